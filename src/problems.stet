@@ -1,0 +1,7 @@
+// Why a district's records can be refused.
+
+pub table Reason | message: Str {
+  no_rate        | "no rate is in force for this kind of home"
+  no_area        | "its rate is by the square foot, so it needs square_feet"
+  too_large      | "an amount is too large to work with"
+}
