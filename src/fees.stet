@@ -1,0 +1,68 @@
+// The fee for one home, as its design changes.
+import time { Date }
+import ./money { Dollars, Money }
+import ./problems { Reason }
+import ./rates { Design, Rate, past_price, price }
+
+// A part of a fee, charged at one day's rates. `base` is that day's price for what was already on
+// the permit, and `amount` is what is still charged on top of it.
+data Layer { day: Date, base: Money, amount: Money }
+
+// A new HomeFee has no design and no fee, as for a home that isn't on the permit.
+pub type HomeFee {
+  pub readonly design: Design? = none,
+  pub readonly total: Money = 0,
+  layers: List<Layer> = [],
+}
+  claim @total == @layers.sum(layer => layer.amount)
+
+pub fn HomeFee.new() -> HomeFee { HomeFee {} }
+
+fn price_or_zero(rates: [Rate], design: Design?, day: Date) -> Money fails Reason {
+  if design is some(known) { price(rates, known, day) } else { 0 }
+}
+
+// Returns the fee after the home is given this design on this day, or is removed if it's none.
+pub fn HomeFee.amended(self, design: Design?, rates: [Rate], day: Date) -> HomeFee fails Reason {
+  claim if succeeds { result.design == design }
+
+  // An unchanged home keeps its fee, and the rates that it was charged at.
+  claim if design == @design { succeeds and identical(result, self) }
+
+  // Current rates are paid on what was added, and on nothing else.
+  claim if succeeds and design != @design and design is not none {
+    added = price_or_zero(rates, design, day) - price_or_zero(rates, @design, day)
+    if added >= 0 { result.total == @total + added } else { result.total <= @total }
+  }
+
+  // Nobody pays for a home that was removed.
+  claim if design is none and @design is not none { succeeds and result.total == 0 }
+
+  if design == @design { return self }
+  new_design = design else return HomeFee.new()
+  base = price_or_zero(rates, @design, day)
+  added = price(rates, new_design, day) - base
+  if added < 0 { return @reduced_to(new_design, rates) }
+
+  total = Dollars(@total).checked_add(added) else fail :too_large
+  HomeFee { design, total, layers: @layers + [Layer { day, base, amount: added }] }
+}
+
+// Each layer keeps only what the cheaper design would have needed of it, at that layer's own rates.
+// So the latest addition is undone first, and at the price that was charged for it.
+fn HomeFee.reduced_to(self, design: Design, rates: [Rate]) -> HomeFee fails Reason {
+  claim if succeeds { result.design == design and result.total <= @total }
+
+  var layers = List<Layer>(), total: Money = 0
+  for at, layer in @layers {
+    invariant total <= @layers[..at].sum(earlier => earlier.amount)
+
+    needed = past_price(rates, design, layer.day) - layer.base
+    if needed <= 0 { continue }
+    amount = min(needed, layer.amount)
+    layers.push(Layer { ..layer, amount })
+    total += amount
+  }
+
+  HomeFee { design, total, layers }
+}

@@ -1,0 +1,70 @@
+import ./helpers { day }
+
+fn rate(kind: Str, year: Int, per_home: Money, per_square_foot: Money = 0) -> Rate {
+  Rate { kind, from: day("{year}-01-01"), per_home, per_square_foot }
+}
+
+fn sample() -> List<Rate> {
+  [
+    rate("flat", 2020, 1000),
+    rate("flat", 2022, 1500),
+    rate("row", 2020, 2000),
+    rate("row", 2022, 3000),
+    rate("house", 2020, 4000),
+    rate("house", 2022, 6000),
+    rate("senior", 2023, 300),
+    rate("loft", 2020, 0, 2),
+    rate("loft", 2022, 0, 5),
+    rate("loft", 2024, 0, 1),
+  ]
+}
+
+// The fee for a home that's given each of these designs in turn, in these years.
+fn fee_after(history: [(Int, Design?)]) -> Money {
+  var fee = HomeFee.new()
+  for (year, design) in history { fee = fee.amended(design, sample(), day("{year}-06-01")) }
+  fee.total
+}
+
+fn of_kind(kind: Str) -> Design? { Design { kind } }
+fn loft(square_feet: Int) -> Design? { Design { kind: "loft", square_feet } }
+
+test "an unchanged home keeps its rate, whether rates rise or fall" {
+  expect fee_after([(2020, loft(1000)), (each(2022, 2024), loft(1000))]) == 2000
+}
+
+test "only the addition pays current rates" {
+  expect fee_after([(2020, loft(1000)), (2022, loft(1100))]) == 2000 + 500
+  expect fee_after([(2020, of_kind("flat")), (2022, of_kind("house"))]) == 1000 + 4500
+}
+
+test "a cheaper design is charged at the home's original rates" {
+  expect fee_after([(2020, loft(1000)), (2022, loft(900))]) == 1800
+  expect fee_after([(2020, of_kind("house")), (2022, of_kind("row"))]) == 2000
+  expect fee_after([(2020, of_kind("house")), (2023, of_kind("senior"))]) == 300
+}
+
+test "growing and then shrinking doesn't win the old rate for an addition" {
+  direct = fee_after([(2020, of_kind("flat")), (2022, of_kind("row"))])
+  expect direct == 2500
+  expect fee_after([(2020, of_kind("flat")), (2022, of_kind("house")), (2023, of_kind("row"))])
+    == direct
+}
+
+test "a home that's removed and put back pays current rates" {
+  expect fee_after([(2020, of_kind("flat")), (2021, none)]) == 0
+  expect fee_after([(2020, of_kind("flat")), (2021, none), (2022, of_kind("flat"))]) == 1500
+}
+
+type Area = Int where 1 <= it <= 9
+
+test "each square foot keeps its price, and the newest go first" (areas: [Area; 6]) {
+  prices = [2, 2, 5, 5, 1, 1]  // For 2020 to 2025.
+  var feet = List<Int>(), history = List<(Int, Design?)>()
+  for at, area in areas {
+    feet.truncate(area)
+    feet.grow_to(area, prices[at])
+    history.push((2020 + at, loft(area)))
+    expect fee_after(history) == Dollars(feet.sum())
+  }
+}
