@@ -22,30 +22,40 @@ fn price_or_zero(rates: [Rate], design: Design?, day: Date) -> Money fails Reaso
   if design is some(known) { price(rates, known, day) } else { 0 }
 }
 
-// Returns the fee after the home is given this design on this day, or is removed if it's none.
-pub fn HomeFee.amended(self, design: Design?, rates: [Rate], day: Date) -> HomeFee fails Reason {
-  claim if succeeds { result.design == design }
+// Gives the home this design on this day, or removes it if that's none.
+pub fn HomeFee.amend(edit self, design: Design?, rates: [Rate], day: Date) fails Reason {
+  spec was = old self
+
+  claim if succeeds { @design == design } else { identical(self, was) }
 
   // An unchanged home keeps its fee, and the rates that it was charged at.
-  claim if design == @design { succeeds and identical(result, self) }
+  claim if design == was.design { succeeds and identical(self, was) }
 
   // Current rates are paid on what was added, and on nothing else.
-  claim if succeeds and design != @design and design is not none {
-    added = price_or_zero(rates, design, day) - price_or_zero(rates, @design, day)
-    if added >= 0 { result.total == @total + added } else { result.total <= @total }
+  claim if succeeds and design != was.design and design is not none {
+    added = price_or_zero(rates, design, day) - price_or_zero(rates, was.design, day)
+    if added >= 0 { @total == was.total + added } else { @total <= was.total }
   }
 
   // Nobody pays for a home that was removed.
-  claim if design is none and @design is not none { succeeds and result.total == 0 }
+  claim if design is none and was.design is not none { succeeds and @total == 0 }
 
-  if design == @design { return self }
-  new_design = design else return HomeFee.new()
+  if design == @design { return }
+  new_design = design else {
+    self = HomeFee.new()
+    return
+  }
+
   base = price_or_zero(rates, @design, day)
   added = price(rates, new_design, day) - base
-  if added < 0 { return @reduced_to(new_design, rates) }
+  if added < 0 {
+    self = @reduced_to(new_design, rates)
+    return
+  }
 
-  total = Dollars(@total).checked_add(added) else fail :too_large
-  HomeFee { design, total, layers: @layers + [Layer { day, base, amount: added }] }
+  @total = Dollars(@total).checked_add(added) else fail :too_large
+  @layers.push(Layer { day, base, amount: added })
+  @design = design
 }
 
 // Each layer keeps only what the cheaper design would have needed of it, at that layer's own rates.

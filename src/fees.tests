@@ -22,7 +22,7 @@ fn sample() -> List<Rate> {
 // The fee for a home that's given each of these designs in turn, in these years.
 fn fee_after(history: [(Int, Design?)]) -> Money {
   var fee = HomeFee.new()
-  for (year, design) in history { fee = fee.amended(design, sample(), day("{year}-06-01")) }
+  for (year, design) in history { fee.amend(design, sample(), day("{year}-06-01")) }
   fee.total
 }
 

@@ -5,3 +5,10 @@ pub table Reason | message: Str {
   no_area        | "its rate is by the square foot, so it needs square_feet"
   too_large      | "an amount is too large to work with"
 }
+
+// `place` names the record that's at fault.
+pub data Problem { place: Text, reason: Reason }
+
+pub Problem is Shown {
+  fn text(self) -> Text { "{@place}: {@reason.message}" }
+}
