@@ -1,4 +1,19 @@
 // Helpers that the tests share.
+import json
 import time { Date }
+import ./records { Records }
 
 pub fn day(text: Str) -> Date { Date.parse(text) else panic("a test's date is misspelled") }
+
+const example_json: [u8] = embed "../examples/district.json"
+
+pub fn example_text() -> Text { example_json.utf8() else panic("the example is UTF-8") }
+
+pub fn example() -> Records { json.decode_strict<Records>(example_json) }
+
+// The example, with a piece of its text replaced.
+pub fn example_with(before: Str, after: Str) -> Records {
+  require example_text().contains(before)
+
+  json.decode_strict<Records>(example_text().replace(before, after))
+}

@@ -1,9 +1,13 @@
 // Why a district's records can be refused.
 
-pub table Reason | message: Str {
-  no_rate        | "no rate is in force for this kind of home"
-  no_area        | "its rate is by the square foot, so it needs square_feet"
-  too_large      | "an amount is too large to work with"
+pub table Reason   | message: Str {
+  no_rate          | "no rate is in force for this kind of home"
+  no_area          | "its rate is by the square foot, so it needs square_feet"
+  repeated_rate    | "there are two rates for this kind of home from this day"
+  unknown_zone     | "its zone isn't in the rules"
+  no_plan          | "it has no plan"
+  deadline_too_far | "its deadline would be after the year 9999"
+  too_large        | "an amount is too large to work with"
 }
 
 // `place` names the record that's at fault.

@@ -1,0 +1,72 @@
+// What a district gives the library: its rules, permits, payments and projects. Each Map is by id,
+// or by date, and its order doesn't matter.
+import json { Json }
+import time { Date }
+import ./accounts { Plan }
+import ./money { Money }
+import ./problems { Problem }
+import ./rates { Rate }
+
+pub data Records {
+  rules: Rules,
+  permits: Map<Text, Permit> = Map(),
+  projects: Map<Text, Project> = Map(),
+}
+
+pub Records is Json
+
+pub type Years = Int where it >= 1, "must be at least 1"
+
+pub data Rules { years_to_spend: Years, zones: Map<Text, Zone> }
+pub data Zone { rates: List<Rate> }
+
+// The earliest plan is the one that was permitted, and each later one amends it.
+pub data Permit {
+  zone: Text,
+  developer: Text,
+  plans: Map<Date, Plan>,
+  payments: Map<Text, Payment> = Map(),
+}
+
+// With no `payer`, the permit's developer paid.
+pub data Payment { date: Date, amount: Money, payer: Text? = none }
+
+pub data Project {
+  zone: Text,
+  classrooms_added: Size,
+  ruled_ineligible: Date? = none,
+  spending: List<Expense> = [],
+}
+
+pub data Expense { date: Date, amount: Money }
+
+// The last day on which money that was collected on this day may be spent.
+pub fn Rules.deadline(self, collected: Date) -> Date? {
+  collected.plus_months(try Int(@years_to_spend).checked_mul(12))
+}
+
+// Refuses records that name something that isn't there, or that could mean two things.
+pub fn Records.validate(self) fails Problem {
+  for id, zone in @rules.zones {
+    var seen = Set<(Text, Date)>()
+    for rate in zone.rates {
+      if seen.has((rate.kind, rate.from)) {
+        fail Problem { place: "zone {id}, {rate.kind} from {rate.from}", reason: :repeated_rate }
+      }
+
+      seen.add((rate.kind, rate.from))
+    }
+  }
+
+  for id, permit in @permits {
+    place = "permit {id}"
+    if not @rules.zones.has(permit.zone) { fail Problem { place, reason: :unknown_zone } }
+    if permit.plans.is_empty() { fail Problem { place, reason: :no_plan } }
+  }
+
+  for id, project in @projects {
+    if not @rules.zones.has(project.zone) {
+      fail Problem { place: "project {id}", reason: :unknown_zone }
+    }
+  }
+}
