@@ -1,0 +1,57 @@
+import ./helpers { day, example, example_with }
+
+// Each payment's amounts that are spent, held and refunded.
+fn standing(records: Records, as_of: Str) -> List<Text> {
+  reconcile(records, day(as_of)).payments.map(line => {
+    "{line.payment} {line.balance.spent} {line.balance.held} {line.balance.refunded}"
+  })
+}
+
+test "money that was spent in time has to go back once its project is ruled ineligible" {
+  expect standing(example(), "2026-01-14")[..2]
+    == ["R-101 6500.00 0.00 0.00", "R-188 4400.00 2600.00 0.00"]
+  expect standing(example(), "2026-01-15")[..2]
+    == ["R-101 3900.00 0.00 2600.00", "R-188 2000.00 5000.00 0.00"]
+}
+
+test "spending is matched again when a redesign takes its money back" {
+  expect standing(example(), "2024-01-31")[2] == "R-203 4500.00 300.00 0.00"
+  expect standing(example(), "2024-02-01")[2] == "R-203 4000.00 0.00 800.00"
+  expect reconcile(example(), day("2024-02-01")).uncovered.map(part => (part.project, part.amount))
+    == [("south portables", 500)]
+}
+
+test "money is at risk through its deadline, and refunded the day after" {
+  deadline = day("2027-06-15")
+  expect reconcile(example(), deadline).at_risk
+    == [AtRisk { zone: "north", deadline, days_left: 0, amount: 5000 }]
+  expect reconcile(example(), day("2027-06-16")).at_risk.is_empty()
+  expect standing(example(), "2027-06-16")[1] == "R-188 2000.00 0.00 5000.00"
+}
+
+test "each zone's next money at risk is listed, soonest first" {
+  expect reconcile(example(), day("2023-01-01")).at_risk == [
+    AtRisk { zone: "north", deadline: day("2025-03-01"), days_left: 790, amount: 1500 },
+    AtRisk { zone: "south", deadline: day("2027-09-01"), days_left: 1704, amount: 4800 },
+  ]
+}
+
+test "a problem names its permit" {
+  today = day("2027-01-08")
+  expect reconcile(example_with(`, "square_feet": 2000`, ""), today) fails Problem {
+    place: "permit birch, plan of 2024-02-01, home lot 1",
+    reason: :no_area,
+  }
+
+  expect reconcile(
+    example_with(`"years_to_spend": 5`, `"years_to_spend": 8000`),
+    today,
+  ) fails Problem { place: "permit alder, payment R-101", reason: :deadline_too_far }
+}
+
+test "a zone's total that's too large is refused" {
+  expect reconcile(example_with("6500", "92233720368547758.07"), day("2027-01-08")) fails Problem {
+    place: "zone north",
+    reason: :too_large,
+  }
+}
