@@ -1,6 +1,8 @@
 {
   "rules": {
     "years_to_spend": 5,
+    "interest_percent": 3,
+    "unspent_goes_to": "owner",
     "zones": {
       "north": {"rates": [
         {"kind": "house", "from": "2019-01-01", "per_home": 4000},
@@ -25,6 +27,9 @@
       "payments": {
         "R-101": {"date": "2020-03-01", "amount": 6500},
         "R-188": {"date": "2022-06-15", "amount": 7000}
+      },
+      "sales": {
+        "lot 1": {"2021-02-01": "Ann Ito", "2024-07-01": "Ben Ruiz"}
       }
     },
     "birch": {

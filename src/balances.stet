@@ -30,9 +30,7 @@ pub fn Balance.of_payment(receipt: Receipt, spent: Money, as_of: Date) -> Balanc
 
   // Nothing is held past its deadline, and until then the district keeps all that pays for homes.
   claim if as_of > receipt.deadline { result.held == 0 }
-  claim if as_of <= receipt.deadline {
-    result.spent + result.held == receipt.shares.sum(share => share.amount)
-  }
+  claim if as_of <= receipt.deadline { result.spent + result.held == receipt.shares.values().sum() }
 
   held = receipt.spendable() - spent - expired(receipt, spent, as_of)
   Balance { collected: receipt.amount, spent, held, refunded: receipt.amount - spent - held }

@@ -2,12 +2,13 @@
 // money, and finds what has to go back. This is the module that callers import.
 import time { Date }
 import ./balances { Balance }
-import ./money { Money }
+import ./money { Dollars, Money }
 import ./permits { replay }
 import ./pools { Fund }
 import ./problems { Problem }
 import ./receipts { Receipt }
 import ./records { Records }
+import ./refunds { refunds_due }
 import ./reports { AtRisk, Fee, Match, PaymentBalance, Report, ZoneBalance }
 import ./spending { match_zone }
 
@@ -23,6 +24,7 @@ pub fn reconcile(records: Records, as_of: Date) -> Report fails Problem {
     var entries = add_permits(edit report, records, zone)
     add_spending(edit report, records, zone, edit entries)
     add_balances(edit report, zone, entries)
+    add_refunds(edit report, records, entries)
   }
 
   report.at_risk.sort_by(risk => risk.deadline)
@@ -101,6 +103,22 @@ fn add_balances(edit report: Report, zone: Str, entries: [Entry]) fails Problem 
   report.zones.push(ZoneBalance { zone, balance: total })
   if next_at_risk(zone, lines, report.as_of) is some(risk) { report.at_risk.push(risk) }
   report.payments.append(lines)
+}
+
+fn add_refunds(edit report: Report, records: Records, entries: [Entry]) fails Problem {
+  for Entry { permit: id, receipt, spent } in entries {
+    permit = records.permits.get(id) else panic("the entry came from this permit")
+    refunds = refunds_due(id, permit, receipt, spent, records.rules, report.as_of) catch reason {
+      fail Problem { place: "permit {id}, payment {receipt.id}", reason }
+    }
+
+    for refund in refunds {
+      report.refunds_total = Dollars(report.refunds_total).checked_add(refund.total)
+        else fail Problem { place: "the total of the refunds", reason: :too_large }
+    }
+
+    report.refunds.append(refunds)
+  }
 }
 
 fn next_at_risk(zone: Str, lines: [PaymentBalance], as_of: Date) -> AtRisk? {

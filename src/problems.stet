@@ -5,6 +5,7 @@ pub table Reason   | message: Str {
   no_area          | "its rate is by the square foot, so it needs square_feet"
   repeated_rate    | "there are two rates for this kind of home from this day"
   unknown_zone     | "its zone isn't in the rules"
+  unknown_home     | "the home isn't in any of the permit's plans"
   no_plan          | "it has no plan"
   deadline_too_far | "its deadline would be after the year 9999"
   too_large        | "an amount is too large to work with"

@@ -1,8 +1,8 @@
 // Where each cent of one payment stands, before any spending is matched to it.
 import time { Date }
-import ./money { Money }
+import ./money { Dollars, Money }
 
-// The part of a payment that pays for one home.
+// One home's part of an amount.
 pub data Share { home: Text, amount: Money }
 
 // `credit` is the part that pays for no home, which the payer can have back.
@@ -13,9 +13,9 @@ pub type Receipt {
   pub readonly deadline: Date,
   pub readonly amount: Money,
   pub readonly credit: Money,
-  pub readonly shares: List<Share> = [],
+  pub readonly shares: Map<Text, Money> = Map(),  // What it pays for each home.
 }
-  claim @amount == @credit + @shares.sum(share => share.amount)
+  claim @amount == @credit + @shares.values().sum()
 
 pub fn Receipt.new(id: Str, payer: Str, collected: Date, deadline: Date, amount: Money) -> Receipt {
   Receipt { id, payer, collected, deadline, amount, credit: amount }
@@ -23,9 +23,21 @@ pub fn Receipt.new(id: Str, payer: Str, collected: Date, deadline: Date, amount:
 
 // The part that pays for homes, which is all that the district may spend.
 pub fn Receipt.spendable(self) -> Money {
-  claim result == @shares.sum(share => share.amount)
+  claim result == @shares.values().sum()
 
   @amount - @credit
+}
+
+// Divides an amount among the payment's homes, in proportion to what it paid for each.
+pub fn Receipt.divide(self, amount: Money) -> List<Share> {
+  require amount <= @spendable()
+  claim result.sum(part => part.amount) == amount
+
+  if amount == 0 { return [] }
+  homes = @shares.keys()
+  parts = Dollars(amount).split_by_weights(@shares.values().map(share => share.units))
+    else panic("some of the payment is spendable")
+  List.filled_by(parts.size, at => Share { home: homes[at], amount: parts[at] })
 }
 
 // Pays as much of a home's unpaid fee as the credit covers.
@@ -36,24 +48,17 @@ pub fn Receipt.pay_for(edit self, home: Str, edit unpaid: Money) {
   if amount == 0 { return }
   unpaid -= amount
   @credit -= amount
-  @shares.push(Share { home, amount })
+  @shares.get_or_insert(home, 0) += amount
 }
 
 // Keeps no more for each home than its limit, and turns the rest back into credit. What's kept
 // comes off the limit, so that the next payment gets only what is left of it.
 pub fn Receipt.keep_within(edit self, edit limits: Map<Text, Money>) {
-  var kept = List<Share>(), credit = @credit
-  for at, share in @shares {
-    invariant credit + kept.sum(each => each.amount)
-      == @credit + @shares[..at].sum(each => each.amount)
-
-    edit limit = limits.get(share.home) else panic("every home that was paid for has a limit")
-    amount = min(share.amount, limit)
-    limit -= amount
-    credit += share.amount - amount
-    if amount > 0 { kept.push(Share { ..share, amount }) }
+  for home, edit share in @shares {
+    edit limit = limits.get(home) else panic("every home that was paid for has a limit")
+    kept = min(share, limit)
+    limit -= kept
+    @credit += share - kept
+    share = kept
   }
-
-  @shares = kept
-  @credit = credit
 }

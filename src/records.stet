@@ -17,7 +17,19 @@ pub Records is Json
 
 pub type Years = Int where it >= 1, "must be at least 1"
 
-pub data Rules { years_to_spend: Years, zones: Map<Text, Zone> }
+pub type Percent = Decimal(4)
+pub type InterestRate = Percent where it >= 0, "can't be negative"
+
+// Who receives a fee that went unspent: the home's owner, or whoever paid it.
+pub type Recipient = owner | payer
+
+pub data Rules {
+  years_to_spend: Years,
+  interest_percent: InterestRate,  // For each year.
+  unspent_goes_to: Recipient,
+  zones: Map<Text, Zone>,
+}
+
 pub data Zone { rates: List<Rate> }
 
 // The earliest plan is the one that was permitted, and each later one amends it.
@@ -26,6 +38,7 @@ pub data Permit {
   developer: Text,
   plans: Map<Date, Plan>,
   payments: Map<Text, Payment> = Map(),
+  sales: Map<Text, Map<Date, Text>> = Map(),  // For each home, who bought it on each day.
 }
 
 // With no `payer`, the permit's developer paid.
@@ -62,6 +75,11 @@ pub fn Records.validate(self) fails Problem {
     place = "permit {id}"
     if not @rules.zones.has(permit.zone) { fail Problem { place, reason: :unknown_zone } }
     if permit.plans.is_empty() { fail Problem { place, reason: :no_plan } }
+    for home, _ in permit.sales {
+      if not permit.plans.any((_, plan) => plan.has(home)) {
+        fail Problem { place: "{place}, sale of {home}", reason: :unknown_home }
+      }
+    }
   }
 
   for id, project in @projects {

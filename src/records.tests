@@ -20,6 +20,11 @@ test "records that are unclear or name what isn't there are refused" {
     reason: :unknown_zone,
   }
 
+  expect example_with(`"lot 1": {"2021`, `"lot 9": {"2021`).validate() fails Problem {
+    place: "permit alder, sale of lot 9",
+    reason: :unknown_home,
+  }
+
   var records = example()
   records.projects["pool"] = Project { zone: "west", classrooms_added: 1 }
   expect records.validate() fails Problem { place: "project pool", reason: :unknown_zone }

@@ -4,12 +4,15 @@ import time { Date }
 import ./balances { Balance }
 import ./money { Money }
 import ./permits { Adjustment }
+import ./refunds { Refund }
 import ./spending { Uncovered }
 
 pub data Report {
   as_of: Date,
   extra_charges: List<Adjustment> = [],
   reductions: List<Adjustment> = [],
+  refunds: List<Refund> = [],
+  refunds_total: Money = 0,    // With interest.
   at_risk: List<AtRisk> = [],  // The soonest is first.
   zones: List<ZoneBalance> = [],
   payments: List<PaymentBalance> = [],
