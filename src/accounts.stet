@@ -2,9 +2,9 @@
 import time { Date }
 import ./fees { HomeFee }
 import ./money { Money }
-import ./problems { Problem }
+import ./problems { Problem, Reason }
 import ./rates { Design, Rate }
-import ./receipts { Receipt }
+import ./receipts { Ground, Receipt }
 
 // All the homes on a permit, by their ids.
 pub type Plan = Map<Text, Design>
@@ -16,7 +16,7 @@ pub data FeeChange { home: Text, before: Money, after: Money }
 
 pub type Account {
   pub readonly homes: Map<Text, Home> = Map(),  // Those that were removed stay, with no fee.
-  pub readonly receipts: List<Receipt> = [],  // The oldest is first.
+  pub readonly receipts: Map<Text, Receipt> = Map(),  // By id, with the oldest first.
   waiting: Deque<Text> = Deque(),  // The homes with unpaid fees, in the order they're paid for.
 }
 
@@ -42,7 +42,7 @@ pub fn Account.amend(edit self, plan: Plan, rates: [Rate], day: Date) -> List<Fe
     if home.unpaid > 0 { @waiting.push_back(id) }
   }
 
-  for edit receipt in @receipts {
+  for _, edit receipt in @receipts {
     receipt.keep_within(edit limits)
 
     // Money that's past its deadline would go straight back, and leave the new home unpaid for.
@@ -53,8 +53,17 @@ pub fn Account.amend(edit self, plan: Plan, rates: [Rate], day: Date) -> List<Fe
 }
 
 pub fn Account.collect(edit self, take receipt: Receipt) {
+  require not @receipts.has(receipt.id)
+
   apply_credit(edit receipt, edit @homes, edit @waiting)
-  @receipts.push(receipt)
+  id = copy receipt.id
+  @receipts[id] = receipt
+}
+
+pub fn Account.pay_back(edit self, payment: Str, ground: Ground, amount: Money, day: Date)
+    fails Reason {
+  edit receipt = @receipts.get(payment) else fail :refund_too_early
+  receipt.pay_back(ground, amount, day)
 }
 
 fn reassess(edit homes: Map<Text, Home>, plan: Plan, rates: [Rate], day: Date) -> List<FeeChange> {

@@ -12,11 +12,13 @@ fn amend(edit account: Account, year: Int, homes: [(Str, Str)]) -> List<FeeChang
 }
 
 fn pay(edit account: Account, year: Int, amount: Money) {
-  account.collect(Receipt.new("p", "Ann", day("{year}-06-01"), day("{year + 5}-06-01"), amount))
+  account.collect(
+    Receipt.new("{year}", "Ann", day("{year}-06-01"), day("{year + 5}-06-01"), amount)
+  )
 }
 
 fn unpaid(account: Account) -> List<Money> { account.homes.map((_, home) => home.unpaid) }
-fn credits(account: Account) -> List<Money> { account.receipts.map(receipt => receipt.credit) }
+fn credits(account: Account) -> List<Money> { account.receipts.map((_, receipt) => receipt.credit) }
 
 test "an added home is charged current rates, and the others are left alone" {
   var account = Account.new()
@@ -68,4 +70,15 @@ test "a home that has no rate is named" {
     place: "plan of 2020-06-01, home b",
     reason: :no_rate,
   }
+}
+
+test "undoing an addition frees its payment, even if the first fee has gone back unspent" {
+  var account = Account.new()
+  _ = amend(edit account, 2020, [("a", "flat")])
+  pay(edit account, 2020, 100)
+  _ = amend(edit account, 2022, [("a", "house")])
+  pay(edit account, 2022, 450)
+  account.pay_back("2020", :unspent, 100, day("2025-07-01"))
+  _ = amend(edit account, 2026, [("a", "flat")])
+  expect unpaid(account) == [0] and credits(account) == [0, 450]
 }

@@ -4,7 +4,7 @@ import time { Date }
 import ./money { Dollars, Money }
 import ./receipts { Receipt }
 
-// `refunded` leaves out interest, which the district pays on top.
+// `refunded` is what has been paid back and what is still owed. Interest is paid on top of it.
 pub type Balance {
   pub readonly collected: Money,
   pub readonly spent: Money,
@@ -30,7 +30,9 @@ pub fn Balance.of_payment(receipt: Receipt, spent: Money, as_of: Date) -> Balanc
 
   // Nothing is held past its deadline, and until then the district keeps all that pays for homes.
   claim if as_of > receipt.deadline { result.held == 0 }
-  claim if as_of <= receipt.deadline { result.spent + result.held == receipt.shares.values().sum() }
+  claim if as_of <= receipt.deadline {
+    result.spent + result.held == receipt.shares.values().sum(share => share.kept)
+  }
 
   held = receipt.spendable() - spent - expired(receipt, spent, as_of)
   Balance { collected: receipt.amount, spent, held, refunded: receipt.amount - spent - held }

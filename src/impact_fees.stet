@@ -52,7 +52,7 @@ fn add_permits(edit report: Report, records: Records, zone: Str) -> List<Entry> 
       })
     }
 
-    for receipt in history.account.receipts { entries.push(Entry { permit: id, receipt }) }
+    for _, receipt in history.account.receipts { entries.push(Entry { permit: id, receipt }) }
   }
 
   entries

@@ -4,7 +4,7 @@ import ./accounts { Account, FeeChange }
 import ./money { Money }
 import ./problems { Problem }
 import ./receipts { Receipt }
-import ./records { Permit, Rules }
+import ./records { PaidRefund, Permit, Rules }
 
 // The amount by which an amendment raised or lowered one home's fee.
 pub data Adjustment { permit: Text, date: Date, home: Text, amount: Money }
@@ -15,14 +15,22 @@ pub data History {
   reductions: List<Adjustment> = [],
 }
 
-type Step = plan | payment(Text)
+type Step = plan | payment(Text) | refund(Text, PaidRefund)
 data Event { date: Date, step: Step }
 
-// On any one day the plan comes first, and then the payments in the order of their ids.
+// On any one day the plan comes first, then the payments in the order of their ids, and then the
+// refunds.
 fn timeline(permit: Permit, as_of: Date) -> List<Event> {
   var events = permit.plans.map((date, _) => Event { date, step: :plan })
-  for entry in permit.payments.entry_list().sorted_by(entry => entry.key[..]) {
+  payments = permit.payments.entry_list().sorted_by(entry => entry.key[..])
+  for entry in payments {
     events.push(Event { date: entry.value.date, step: :payment(entry.key) })
+  }
+
+  for entry in payments {
+    for paid in entry.value.refunded {
+      events.push(Event { date: paid.date, step: :refund(entry.key, paid) })
+    }
   }
 
   events.filter(event => event.date <= as_of).sorted_by(event => event.date)
@@ -41,6 +49,11 @@ pub fn replay(id: Str, permit: Permit, rules: Rules, as_of: Date) -> History fai
         is_amendment = true
       }
       :payment(payment) => history.account.collect(receipt_for(permit, payment, rules))
+      :refund(payment, paid) => {
+        history.account.pay_back(payment, paid.reason, paid.principal, paid.date) catch reason {
+          fail Problem { place: "payment {payment}, refund of {paid.date}", reason }
+        }
+      }
     }
   }
 

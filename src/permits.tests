@@ -15,16 +15,16 @@ test "an amendment lists what it adds, and the first plan isn't an extra charge"
 }
 
 test "a payment counts from its own day" {
-  expect history_of("alder", "2022-06-14").account.receipts.map(receipt => receipt.id) == ["R-101"]
+  expect history_of("alder", "2022-06-14").account.receipts.keys() == ["R-101"]
   account = history_of("alder", "2022-06-15").account
   expect account.homes.map((_, home) => home.unpaid) == [0, 0, 1500]
-  expect account.receipts.all(receipt => receipt.payer == "Alder Homes")
+  expect account.receipts.all((_, receipt) => receipt.payer == "Alder Homes")
 }
 
 test "a smaller home frees money in the payment that was made for it" {
   history = history_of("birch", "2024-02-01")
   expect history.reductions
     == [Adjustment { permit: "birch", date: day("2024-02-01"), home: "lot 1", amount: 800 }]
-  expect history.account.receipts.map(receipt => (receipt.payer, receipt.credit))
+  expect history.account.receipts.map((_, receipt) => (receipt.payer, receipt.credit))
     == [("First Bank", 800)]
 }

@@ -8,6 +8,8 @@ pub table Reason   | message: Str {
   unknown_home     | "the home isn't in any of the permit's plans"
   no_plan          | "it has no plan"
   deadline_too_far | "its deadline would be after the year 9999"
+  refund_too_early | "it was paid before any such refund could be due"
+  refund_too_large | "it's more than the payment had left to refund for that reason"
   too_large        | "an amount is too large to work with"
 }
 

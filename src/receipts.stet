@@ -1,9 +1,17 @@
 // Where each cent of one payment stands, before any spending is matched to it.
 import time { Date }
 import ./money { Dollars, Money }
+import ./problems { Reason }
+
+// How much of a home's fee a payment settles, and how much of that money the district has kept. A
+// fee stays settled when it goes back unspent.
+pub data Share { settles: Money, kept: Money }
 
 // One home's part of an amount.
-pub data Share { home: Text, amount: Money }
+pub data Part { home: Text, amount: Money }
+
+// Money is overpaid if a fee was lowered, or if more than the fee was paid.
+pub type Ground = overpaid | unspent
 
 // `credit` is the part that pays for no home, which the payer can have back.
 pub type Receipt {
@@ -13,9 +21,10 @@ pub type Receipt {
   pub readonly deadline: Date,
   pub readonly amount: Money,
   pub readonly credit: Money,
-  pub readonly shares: Map<Text, Money> = Map(),  // What it pays for each home.
+  pub readonly shares: Map<Text, Share> = Map(),  // By home.
+  pub readonly returned: Money = 0,               // What the district has paid back.
 }
-  claim @amount == @credit + @shares.values().sum()
+  claim @amount == @credit + @shares.values().sum(each => each.kept) + @returned
 
 pub fn Receipt.new(id: Str, payer: Str, collected: Date, deadline: Date, amount: Money) -> Receipt {
   Receipt { id, payer, collected, deadline, amount, credit: amount }
@@ -23,21 +32,21 @@ pub fn Receipt.new(id: Str, payer: Str, collected: Date, deadline: Date, amount:
 
 // The part that pays for homes, which is all that the district may spend.
 pub fn Receipt.spendable(self) -> Money {
-  claim result == @shares.values().sum()
+  claim result == @shares.values().sum(each => each.kept)
 
-  @amount - @credit
+  @amount - @credit - @returned
 }
 
-// Divides an amount among the payment's homes, in proportion to what it paid for each.
-pub fn Receipt.divide(self, amount: Money) -> List<Share> {
+// Divides an amount among the payment's homes, in proportion to what is kept for each.
+pub fn Receipt.divide(self, amount: Money) -> List<Part> {
   require amount <= @spendable()
   claim result.sum(part => part.amount) == amount
 
   if amount == 0 { return [] }
   homes = @shares.keys()
-  parts = Dollars(amount).split_by_weights(@shares.values().map(share => share.units))
+  parts = Dollars(amount).split_by_weights(@shares.values().map(share => share.kept.units))
     else panic("some of the payment is spendable")
-  List.filled_by(parts.size, at => Share { home: homes[at], amount: parts[at] })
+  List.filled_by(parts.size, at => Part { home: homes[at], amount: parts[at] })
 }
 
 // Pays as much of a home's unpaid fee as the credit covers.
@@ -48,17 +57,46 @@ pub fn Receipt.pay_for(edit self, home: Str, edit unpaid: Money) {
   if amount == 0 { return }
   unpaid -= amount
   @credit -= amount
-  @shares.get_or_insert(home, 0) += amount
+  edit share = @shares.get_or_insert(home, Share { settles: 0, kept: 0 })
+  share.settles += amount
+  share.kept += amount
 }
 
-// Keeps no more for each home than its limit, and turns the rest back into credit. What's kept
+// Settles no more for each home than its limit, and turns the rest back into credit. What's settled
 // comes off the limit, so that the next payment gets only what is left of it.
 pub fn Receipt.keep_within(edit self, edit limits: Map<Text, Money>) {
   for home, edit share in @shares {
     edit limit = limits.get(home) else panic("every home that was paid for has a limit")
-    kept = min(share, limit)
-    limit -= kept
-    @credit += share - kept
-    share = kept
+    settles = min(share.settles, limit)
+    kept = min(share.kept, settles)
+    limit -= settles
+    @credit += share.kept - kept
+    share = Share { settles, kept }
   }
+}
+
+// Records that the district paid some of this back. That money can't be spent or refunded again.
+pub fn Receipt.pay_back(edit self, ground: Ground, amount: Money, day: Date) fails Reason {
+  claim if succeeds { @returned == old @returned + amount } else { identical(self, old self) }
+
+  match ground {
+    :overpaid => {
+      if amount > @credit { fail :refund_too_large }
+      @credit -= amount
+    }
+    :unspent => {
+      if day <= @deadline { fail :refund_too_early }
+      if amount > @spendable() { fail :refund_too_large }
+      parts = @divide(amount)
+      for at, part in parts {
+        invariant @shares.values().sum(each => each.kept) + parts[..at].sum(done => done.amount)
+          == (old @shares).values().sum(each => each.kept)
+
+        edit share = @shares.get(part.home) else panic("the parts are of these shares")
+        share.kept -= part.amount
+      }
+    }
+  }
+
+  @returned += amount
 }

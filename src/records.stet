@@ -6,6 +6,7 @@ import ./accounts { Plan }
 import ./money { Money }
 import ./problems { Problem }
 import ./rates { Rate }
+import ./receipts { Ground }
 
 pub data Records {
   rules: Rules,
@@ -42,7 +43,10 @@ pub data Permit {
 }
 
 // With no `payer`, the permit's developer paid.
-pub data Payment { date: Date, amount: Money, payer: Text? = none }
+pub data Payment { date: Date, amount: Money, payer: Text? = none, refunded: List<PaidRefund> = [] }
+
+// A refund that the district has paid, less its interest.
+pub data PaidRefund { date: Date, reason: Ground, principal: Money }
 
 pub data Project {
   zone: Text,

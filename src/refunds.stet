@@ -3,11 +3,8 @@ import time { Date }
 import ./balances { Balance, expired }
 import ./money { Dollars, Money }
 import ./problems { Reason }
-import ./receipts { Receipt }
+import ./receipts { Ground, Receipt }
 import ./records { InterestRate, Permit, Rules }
-
-// Money is overpaid if a fee was lowered, or if more than the fee was paid.
-pub type Ground = overpaid | unspent
 
 // `home` is given if the refund goes to that home's owner.
 pub data Refund {
@@ -34,9 +31,10 @@ pub fn refunds_due(
 ) -> List<Refund> fails Reason {
   require spent <= receipt.spendable(), receipt.collected <= as_of
 
-  // Every cent that the payment's balance calls refunded is listed, and no more.
+  // Every cent that the payment's balance calls refunded is either paid back already or listed.
   claim if succeeds {
-    result.sum(refund => refund.principal) == Balance.of_payment(receipt, spent, as_of).refunded
+    receipt.returned + result.sum(refund => refund.principal)
+      == Balance.of_payment(receipt, spent, as_of).refunded
   }
 
   days = time.days_between(receipt.collected, as_of)

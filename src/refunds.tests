@@ -1,7 +1,7 @@
 import ./helpers { day, example, example_with }
 import ./impact_fees { reconcile }
 import ./problems { Problem }
-import ./records { Records }
+import ./records { PaidRefund, Records }
 
 fn listed(records: Records, as_of: Str) -> List<Text> {
   reconcile(records, day(as_of)).refunds.map(refund => {
@@ -45,4 +45,62 @@ test "interest that's too large is refused" {
     place: "permit alder, payment R-101",
     reason: :too_large,
   }
+}
+
+// The example, in which the district has paid a refund from one of the permit's payments.
+fn with_paid(
+  permit_id: Str,
+  payment_id: Str,
+  date: Str,
+  reason: Ground,
+  principal: Money,
+) -> Records {
+  var records = example()
+  edit permit = records.permits.get(permit_id) else panic("it's in the example")
+  edit payment = permit.payments.get(payment_id) else panic("it's in the example")
+  payment.refunded.push(PaidRefund { date: day(date), reason, principal })
+  records
+}
+
+test "a refund that has been paid is no longer owed, and changes no balance" {
+  records = with_paid("alder", "R-101", "2026-02-01", :unspent, 2600)
+  expect listed(records, "2026-01-31") == listed(example(), "2026-01-31")
+  expect listed(records, "2027-01-08") == ["R-203 overpaid: First Bank 800.00 + 104.55"]
+  today = day("2027-01-08")
+  expect reconcile(records, today).payments == reconcile(example(), today).payments
+}
+
+test "what's left of a refund that was paid in part still earns interest" {
+  records = with_paid("birch", "R-203", "2024-02-01", :overpaid, 400)
+  expect listed(records, "2027-01-08")[2] == "R-203 overpaid: First Bank 400.00 + 52.27"
+}
+
+test "a home that's removed after its unspent fee went back isn't refunded twice" {
+  var records = with_paid("alder", "R-101", "2026-02-01", :unspent, 2600)
+  edit alder = records.permits.get("alder") else panic("it's in the example")
+  var plan = copy alder.plans.get(day("2022-06-01")) else panic("it's in the example")
+  _ = plan.swap_remove("lot 1")
+  alder.plans[day("2026-03-01")] = plan
+
+  // Lot 1 paid 4,000, of which 1,600 has gone back.
+  refunds = reconcile(records, day("2027-01-08")).refunds.filter(refund => refund.permit == "alder")
+  expect refunds.map(refund => (refund.reason, refund.principal)) == [(:overpaid, 2400)]
+}
+
+test "a refund that couldn't have been due is refused" {
+  (date, ground, principal, reason) = each(
+    ("2022-08-31", Ground.overpaid, 1, Reason.refund_too_early),
+    ("2024-01-31", Ground.overpaid, 1, Reason.refund_too_large),
+    ("2024-02-01", Ground.overpaid, 801, Reason.refund_too_large),
+    ("2027-09-01", Ground.unspent, 1, Reason.refund_too_early),
+    ("2027-09-02", Ground.unspent, 4001, Reason.refund_too_large),
+  )
+  records = with_paid("birch", "R-203", date, ground, Dollars(principal))
+  expected = Problem { place: "permit birch, payment R-203, refund of {date}", reason }
+  _ = reconcile(records, day("2030-01-01")) catch problem {
+    expect problem == expected
+    return
+  }
+
+  panic("the refund was accepted")
 }
