@@ -1,0 +1,62 @@
+// These tests run the real main on a simulated machine.
+import server/scenarios { CommandResult, run_command }
+import ./helpers { day, example, example_text }
+import ./reports { Report }
+
+const example_report: [u8] = embed "../examples/district.txt"
+
+fn with_tool(scene: fn()) {
+  scenarios.run(main, autostart: false, files: [("in", example_text())], scene)
+}
+
+fn run_on(input: Str) -> CommandResult { run_command("--as-of 2027-01-08", input: input) }
+
+fn refused(message: Str) -> CommandResult {
+  CommandResult { exit_code: 1, stderr: "impact-fees: {message}\n" }
+}
+
+test "the example is reported, from a file or from standard input" with scenarios {
+  with_tool(() => {
+    expected = CommandResult { stdout: example_report.utf8_lossy() }
+    expect run_command("in --as-of 2027-01-08") == expected
+    expect run_on(example_text()) == expected
+  })
+}
+
+test "--json prints the library's whole report" with scenarios {
+  with_tool(() => {
+    printed = run_command("in --as-of 2027-01-08 --json").stdout
+    expect json.decode_strict<Report>(printed) == reconcile(example(), day("2027-01-08"))
+  })
+}
+
+test "an empty section says so" with scenarios {
+  with_tool(() => {
+    expect run_command("in --as-of 2019-01-01").stdout.contains("\nRefunds owed: none\n")
+  })
+}
+
+test "bad records print no report, and exit with 1" with scenarios {
+  with_tool(() => {
+    expect run_on(example_text().replace(`"south": {`, `"east": {`))
+      == refused("permit birch: its zone isn't in the rules")
+    expect run_on(`{"rules": {}}`) == refused(`"rules.years_to_spend": is needed`)
+  })
+}
+
+test "a missing file or date exits with 2" with scenarios {
+  with_tool(() => {
+    expect run_command("x --as-of 2027-01-08")
+      == CommandResult { exit_code: 2, stderr: "impact-fees: \"x\": no such file or folder\n" }
+    expect run_command("in").exit_code == 2
+    expect run_command("in --as-of 2027-02-30").exit_code == 2
+  })
+}
+
+test "a name can't add lines to the report or control the terminal" with scenarios {
+  with_tool(() => {
+    printed = run_on(example_text().replace("Ben Ruiz", `Ben\n\u001b[2J`)).stdout
+    expect printed.lines().size == example_report.utf8_lossy().lines().size
+    expect not printed.bytes.has(27)
+  })
+}
