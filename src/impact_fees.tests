@@ -1,4 +1,7 @@
 import ./helpers { day, example, example_with }
+import ./receipts { Ground }
+import ./records { PaidRefund }
+import ./worlds { Tick, World, date_of }
 
 // Each payment's amounts that are spent, held and refunded.
 fn standing(records: Records, as_of: Str) -> List<Text> {
@@ -53,5 +56,54 @@ test "a zone's total that's too large is refused" {
   expect reconcile(example_with("6500", "92233720368547758.07"), day("2027-01-08")) fails Problem {
     place: "zone north",
     reason: :too_large,
+  }
+}
+
+fn backwards<K: Key + Copy + Owned, V: Copy + Owned>(map: Map<K, V>) -> Map<K, V> {
+  Map.of(map.entry_list().reversed(), entry => (entry.key, entry.value))
+}
+
+test "the order of the records doesn't matter" (world: World, now: Tick) {
+  var records = world.records()
+  for _, edit zone in records.rules.zones { zone.rates.reverse() }
+  for _, edit permit in records.permits {
+    for _, edit plan in permit.plans { plan = backwards(plan) }
+    permit.plans = backwards(permit.plans)
+    permit.payments = backwards(permit.payments)
+  }
+
+  records.rules.zones = backwards(records.rules.zones)
+  records.permits = backwards(records.permits)
+  records.projects = backwards(records.projects)
+  expect reconcile(records, date_of(now)) == reconcile(world.records(), date_of(now))
+}
+
+test "a district that pays each refund owes nothing, and never returns more than it took" (
+  world: World,
+) {
+  var records = world.records(), paid = Map<Text, Int>()
+  for tick in 0..=10 {
+    date = date_of(tick)
+    before = reconcile(records, date)
+    for line in before.payments {
+      edit permit = records.permits.get(line.permit) else panic("it's in the report")
+      edit payment = permit.payments.get(line.payment) else panic("it's in the report")
+      for reason in Ground.all {
+        due = before.refunds.filter(
+          refund => refund.payment == line.payment and refund.reason == reason
+        )
+        principal = due.sum(refund => refund.principal)
+        if principal > 0 {
+          payment.refunded.push(PaidRefund { date, reason, principal })
+        }
+
+        paid.get_or_insert(line.payment, 0) += principal.units
+      }
+
+      expect paid.get(line.payment)
+        == (line.balance.collected - line.balance.spent - line.balance.held).units
+    }
+
+    expect reconcile(records, date) == Report { ..before, refunds: [], refunds_total: 0 }
   }
 }
