@@ -30,6 +30,6 @@ fn main() -> u8 {
   options = cli.read<Options>("impact-fees") catch e { return cli.report(e) }
   input = io.reader_or_stdin(options.file?.path()).read_all() catch e { return complain(2, "{e}") }
   output = report_on(input, options) catch e { return complain(1, "{e}") }
-  io.write_stdout(output) catch e { return complain(3, "the output is incomplete: {e}") }
+  io.with_stdout(add => add(output)) catch e { return complain(3, "the output is incomplete: {e}") }
   0
 }

@@ -1,5 +1,5 @@
 // These tests run the real main on a simulated machine.
-import server/scenarios { CommandResult, run_command }
+import server/scenarios { CommandResult, run_command, start_command }
 import ./helpers { day, example, example_text }
 import ./reports { Report }
 
@@ -58,5 +58,13 @@ test "a name can't add lines to the report or control the terminal" with scenari
     printed = run_on(example_text().replace("Ben Ruiz", `Ben\n\u001b[2J`)).stdout
     expect printed.lines().size == example_report.utf8_lossy().lines().size
     expect not printed.bytes.has(27)
+  })
+}
+
+test "a reader that goes away ends the command quietly" with scenarios {
+  with_tool(() => {
+    process = start_command("in --as-of 2027-01-08")
+    process.close_output()
+    expect process.wait_for_exit(1m) == 141
   })
 }
