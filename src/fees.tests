@@ -68,3 +68,16 @@ test "each square foot keeps its price, and the newest go first" (areas: [Area; 
     expect fee_after(history) == Dollars(feet.sum())
   }
 }
+
+test "a fee that's too large is refused" {
+  most = Dollars.units(Int.max_value())
+  rates = [
+    rate("flat", 2020, most),
+    rate("flat", 2022, 1),
+    rate("house", 2022, 2),
+    rate("loft", 2022, most, 1),
+  ]
+  var fee = HomeFee.new()
+  fee.amend(of_kind("flat"), rates, day("2020-06-01"))
+  expect fee.amend(each(of_kind("house"), loft(1)), rates, day("2022-06-01")) fails :too_large
+}

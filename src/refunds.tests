@@ -1,4 +1,5 @@
-import ./helpers { day, example, example_with }
+import json
+import ./helpers { day, example, example_text, example_with }
 import ./impact_fees { reconcile }
 import ./problems { Problem }
 import ./records { PaidRefund, Records }
@@ -103,4 +104,19 @@ test "a refund that couldn't have been due is refused" {
   }
 
   panic("the refund was accepted")
+}
+
+test "refunds whose totals are too large are refused" {
+  today = day("2027-01-08")
+  expect reconcile(example_with("4800", "90000000000000000"), today) fails Problem {
+    place: "permit birch, payment R-203",
+    reason: :too_large,
+  }
+
+  half = "50000000000000000"
+  records = json.decode_strict<Records>(example_text().replace("4800", half).replace("6500", half))
+  expect reconcile(records, today) fails Problem {
+    place: "the total of the refunds",
+    reason: :too_large,
+  }
 }
