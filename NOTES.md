@@ -6,6 +6,8 @@ Each has been decided as it says here, and the owner may want it otherwise.
 - **Does spending on the deadline itself count?** The spec says both "before a deadline" and "within their deadline". It counts, and the refund is due the next day.
 - **What is "added" when a home is redesigned?** The difference between the new design and the old one, both at current rates.
 - **Is a fee lowered if it has been spent already?** Yes. The spending is matched again, and the district must find other money for whatever no fee covers.
+- **Does a ruling undo spending that came before it?** Yes, all of the project's. Money that is then unspent and past its deadline is refunded, with no more time to spend it.
+- **Are the "fees" that the library takes the rates, or the payments?** It takes both. A charge that hasn't been paid is listed as unpaid, and can't be spent.
 - **Who receives an unspent fee?** That differs from place to place, so the local rules must say: the home's owner, or whoever paid.
 
 ## Rules that must always hold
@@ -16,3 +18,23 @@ Each has been decided as it says here, and the owner may want it otherwise.
 5. An amended permit pays current rates only on what was added.
 6. Unchanged homes keep their original rate.
 7. Nothing is held past its deadline: it goes back, with interest, to the person whom the local rules name.
+
+## Other rules
+- A report is for the end of its day. Later plans, payments, sales, spending, rulings and paid refunds play no part in it.
+- A home's rates are those in force on the date of the plan that adds it, and not on the date of payment.
+- Current rates decide whether a redesign is dearer or cheaper. If they price both designs the same, the fee doesn't change.
+- A cheaper design undoes the latest addition first, at the rates that were charged for it. If its kind had no rate back then, that kind's first rate stands in.
+- A home that's removed and later put back is a new home.
+- A payment covers unpaid homes one at a time, in the order in which they joined the permit, and by id within one plan. It can't be marked for a particular home.
+- A lowered fee first cancels what's unpaid for that home, and then frees the newest payment for it.
+- Money that's freed, or paid beyond the fees, pays the same permit's other charges while it's within its deadline, and keeps that deadline. Until then it's listed as overpaid, goes back to its payer, and can't be spent.
+- A payment's deadline is its anniversary after `years_to_spend`, or February 28 for a leap day. The rules have one period and one interest rate for all payments.
+- Money can be spent on the day that it's collected. Spending that it didn't cover is never made up from later fees.
+- On one day, payments are used in order of permit id and then payment id, and projects spend in order of id.
+- A payment's unspent money is divided among its homes in proportion to what the district still has of it for each, with odd cents going to the largest remainders.
+- A home's owner is its latest buyer on the day of the report, or the developer if it hasn't been sold.
+- Interest is simple, on a 365-day year, from the payment to the day of the report. It's rounded half up for each refund, and paid on top of the fees.
+- A paid refund is a fact: that money is never spent or refunded again, even if a later change means that it needn't have gone back. A paid unspent refund counts against all of the payment's homes in proportion.
+- A fee that went back unspent isn't charged again.
+- A paid refund is refused if it's for more than the payment has left for that reason, or if it's for unspent money and isn't after the deadline.
+- Records are refused if an amount or a total passes about $92 quadrillion, or a deadline passes the year 9999.
