@@ -1,4 +1,5 @@
 import ./helpers { day, example }
+import ./rates { Design }
 
 fn history_of(id: Str, as_of: Str) -> History {
   records = example()
@@ -12,6 +13,21 @@ test "an amendment lists what it adds, and the first plan isn't an extra charge"
     Adjustment { permit: "alder", date, home: "lot 2", amount: 2500 },
     Adjustment { permit: "alder", date, home: "lot 3", amount: 6000 },
   ]
+}
+
+test "every amendment lists its changes, and not only the first" {
+  records = example()
+  var permit = copy records.permits.get("birch") else panic("it's in the example")
+  for (date, square_feet) in [("2024-03-01", 2100), ("2024-04-01", 2300)] {
+    permit.plans[day(date)] = Map.of_pairs([("lot 1", Design { kind: "house", square_feet })])
+  }
+
+  permit.plans[day("2024-05-01")] = Map()
+  history = replay("birch", permit, records.rules, day("2027-01-08"))
+  expect history.extra_charges.map(each => "{each.date} {each.amount}")
+    == ["2024-03-01 325.00", "2024-04-01 650.00"]
+  expect history.reductions.map(each => "{each.date} {each.amount}")
+    == ["2024-02-01 800.00", "2024-05-01 4975.00"]
 }
 
 test "a payment counts from its own day" {

@@ -32,6 +32,18 @@ test "the local rules can send an unspent fee to whoever paid it" {
     == ["R-101 unspent: Alder Homes 2600.00 + 535.10", "R-203 overpaid: First Bank 800.00 + 104.55"]
 }
 
+test "an unspent fee goes back to a payer who isn't the developer" {
+  var records = example_with(`"amount": 6500`, `"amount": 6500, "payer": "Credit Union"`)
+  records.rules.unspent_goes_to = :payer
+  expect listed(records, "2027-01-08")[0] == "R-101 unspent: Credit Union 2600.00 + 535.10"
+}
+
+test "a home that's sold after the deadline takes its refund to the buyer" {
+  records = example_with("2024-07-01", "2026-07-01")
+  expect listed(records, "2026-06-30")[0] == "R-101 unspent: Ann Ito 1600.00 + 304.04"
+  expect listed(records, "2026-07-01")[0] == "R-101 unspent: Ben Ruiz 1600.00 + 304.18"
+}
+
 test "a home belongs to its buyer from the day of the sale" {
   permit = example().permits.get("alder") else panic("it's in the example")
   owners = ["2021-01-31", "2021-02-01", "2024-06-30", "2024-07-01"].map(
