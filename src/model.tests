@@ -1,32 +1,67 @@
-// Compares the library with a slow model that follows each square foot and each cent by itself.
+// Compares the library with a slow model that follows each cent by itself.
 import ./impact_fees { reconcile }
-import ./worlds { Tick, World, cents_per_foot, date_of, zone_of }
+import ./money { Dollars }
+import ./permits { Adjustment }
+import ./worlds { DrawnHome, DrawnPlan, Tick, World, date_of, zone_of }
 
 data Coin { permit: Int, payment: Int, tick: Int, home: Int? = none, spent_on: Int? = none }
 
-// `feet` has the price at which each square foot was charged.
-data House { permit: Int, home: Int, feet: List<Int> }
+// One cent of a fee. It's charged for any design that cost at least `price` at this tick.
+data Charge { tick: Int, price: Int }
 
-data Model { houses: List<House> = [], coins: List<Coin> = [] }
+data House { permit: Int, home: Int, design: DrawnHome, charges: List<Charge> = [] }
+
+data Model {
+  permitted: List<Int> = [],
+  houses: List<House> = [],
+  coins: List<Coin> = [],
+  extra_charges: List<Adjustment> = [],
+  reductions: List<Adjustment> = [],
+}
 
 fn Coin.pays_for(self, house: House) -> Bool { @permit == house.permit and @home == house.home }
 fn Coin.is_in_time(self, tick: Int) -> Bool { @tick <= tick <= @tick + 2 }
 
 fn House.unpaid(self, coins: [Coin]) -> Int {
-  @feet.sum() - coins.count(coin => coin.pays_for(self))
+  @charges.size - coins.count(coin => coin.pays_for(self))
 }
 
-fn Model.amend(edit self, permit: Int, areas: [Int], tick: Int) {
-  for home, area in areas {
+fn House.redesign(edit self, design: DrawnHome, tick: Int) {
+  zone = zone_of(@permit)
+  (before, after) = (@design.price(zone, tick), design.price(zone, tick))
+  for price in before + 1..after + 1 { @charges.push(Charge { tick, price }) }
+  if after < before {
+    @charges.retain(charge => design.price(zone, charge.tick) >= charge.price)
+  }
+
+  @design = design
+}
+
+fn Model.amend(edit self, plan: DrawnPlan) {
+  permit = plan.permit
+  for home in 0..3 {
     is_known = @houses.any(house => house.permit == permit and house.home == home)
-    if area > 0 and not is_known { @houses.push(House { permit, home, feet: [] }) }
+    if plan.home(home).area > 0 and not is_known {
+      @houses.push(House { permit, home, design: DrawnHome { kind: :house, area: 0 } })
+    }
   }
 
   for edit house in @houses {
     if house.permit != permit { continue }
-    house.feet.truncate(areas[house.home])
-    house.feet.grow_to(areas[house.home], cents_per_foot[zone_of(permit)][tick])
+    before = house.charges.size
+    house.redesign(plan.home(house.home), plan.tick)
+    change = house.charges.size - before
+    if change == 0 or not @permitted.has(permit) { continue }
+    edit list = if change > 0 { @extra_charges } else { @reductions }
+    list.push(Adjustment {
+      permit: "{permit}",
+      date: date_of(plan.tick),
+      home: "{house.home}",
+      amount: Dollars.units(change.abs()),
+    })
   }
+
+  @permitted.push_unique(permit)
 }
 
 // Each house gives up its newest coins if it has too many, and takes the oldest if it has too few.
@@ -63,7 +98,7 @@ fn run_model(world: World, now: Tick) -> Model {
   for tick in 0..=now {
     for permit in 0..3 {
       if world.plans.last_where(plan => plan.permit == permit and plan.tick == tick) is some(plan) {
-        model.amend(permit, plan.areas.map(area => Int(area)), tick)
+        model.amend(plan)
       }
 
       for payment, drawn in world.payments {
@@ -90,8 +125,10 @@ test "the report agrees with the model" (world: World, now: Tick) {
 
   fees = model.houses
     .sorted_by(house => house.permit)
-    .map(house => ("{house.permit}", "{house.home}", house.feet.sum(), house.unpaid(model.coins)))
+    .map(house => ("{house.permit}", "{house.home}", house.charges.size, house.unpaid(model.coins)))
   expect report.fees.map(fee => (fee.permit, fee.home, fee.amount.units, fee.unpaid.units)) == fees
+  expect report.extra_charges == model.extra_charges.sorted_by(change => change.permit[..])
+  expect report.reductions == model.reductions.sorted_by(change => change.permit[..])
 
   expect report.payments.size == world.payments.count(payment => payment.tick <= now)
   for line in report.payments {

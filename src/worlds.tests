@@ -12,7 +12,11 @@ pub type OneOfThree = Int where 0 <= it <= 2
 pub type Area = Int where 0 <= it <= 3  // A home with an area of 0 isn't in the plan.
 pub type Cents = Int where 0 <= it <= 15
 
-pub data DrawnPlan { permit: OneOfThree, tick: Tick, areas: [Area; 3] }
+// A house is priced by its area, a flat by the home, and a loft by both.
+pub type Kind = house | flat | loft
+
+pub data DrawnHome { kind: Kind, area: Area }
+pub data DrawnPlan { permit: OneOfThree, tick: Tick, homes: [DrawnHome; 3] }
 pub data DrawnSum { to: OneOfThree, tick: Tick, cents: Cents }
 
 // Of two plans for the same permit and tick, the later one is used.
@@ -23,7 +27,37 @@ pub data World {
   rulings: [Tick?; 3],
 }
 
-pub const cents_per_foot = [[2, 2, 3, 3, 1, 4, 4, 5], [1, 3, 3, 2, 2, 2, 6, 6]]
+// Each zone's prices at each tick. They rise and fall, so the dearest kind changes too.
+const cents_per_foot = [[2, 2, 3, 3, 1, 4, 4, 5], [1, 3, 3, 2, 2, 2, 6, 6]]
+const cents_per_home = [[4, 4, 2, 7, 7, 9, 3, 3], [5, 1, 1, 6, 8, 8, 8, 4]]
+
+// Lofts have no rate before this.
+const first_loft_tick = 3
+
+// The cents that a kind costs for each home, and for each square foot.
+fn Kind.rate(self, zone: Int, tick: Int) -> (Int, Int) {
+  match self {
+    :house => (0, cents_per_foot[zone][tick])
+    :flat => (cents_per_home[zone][tick], 0)
+    :loft => (cents_per_home[zone][max(tick, first_loft_tick)] / 2, 1)
+  }
+}
+
+// Before lofts had a rate, this is a loft's price at their first one.
+pub fn DrawnHome.price(self, zone: Int, tick: Int) -> Int {
+  (per_home, per_foot) = @kind.rate(zone, tick)
+  if @area == 0 { 0 } else { per_home + per_foot * @area }
+}
+
+// A loft that was drawn too early is a house.
+pub fn DrawnPlan.home(self, number: Int) -> DrawnHome {
+  home = @homes[number]
+  if home.kind is :loft and @tick < first_loft_tick {
+    DrawnHome { ..home, kind: :house }
+  } else {
+    home
+  }
+}
 
 pub fn zone_of(number: OneOfThree) -> Int { number / 2 }
 
@@ -32,17 +66,7 @@ pub fn date_of(tick: Int) -> Date {
 }
 
 pub fn World.records(self) -> Records {
-  var zones = Map<Text, Zone>()
-  for zone, prices in cents_per_foot {
-    zones["{zone}"] = Zone {
-      rates: List.filled_by(8, tick => Rate {
-        kind: "house",
-        from: date_of(tick),
-        per_square_foot: Dollars.units(prices[tick]),
-      }),
-    }
-  }
-
+  zones = Map.of([0, 1], zone => ("{zone}", Zone { rates: rates_of(zone) }))
   var records = Records {
     rules: Rules { years_to_spend: 1, interest_percent: 50, unspent_goes_to: :owner, zones },
   }
@@ -63,17 +87,39 @@ pub fn World.records(self) -> Records {
   records
 }
 
+fn rates_of(zone: Int) -> List<Rate> {
+  var rates = List<Rate>()
+  for kind in Kind.all {
+    first = if kind is :loft { first_loft_tick } else { 0 }
+    for tick in first..8 {
+      (per_home, per_foot) = kind.rate(zone, tick)
+      rates.push(Rate {
+        kind: kind.name,
+        from: date_of(tick),
+        per_home: Dollars.units(per_home),
+        per_square_foot: Dollars.units(per_foot),
+      })
+    }
+  }
+
+  rates
+}
+
 fn World.permit(self, number: OneOfThree) -> Permit {
   var permit = Permit { zone: "{zone_of(number)}", developer: "builder {number}", plans: Map() }
-  permit.plans[date_of(0)] = Map()
   for drawn in @plans.filter(plan => plan.permit == number) {
     var plan = Map<Text, Design>()
-    for home, area in drawn.areas {
-      if area > 0 { plan["{home}"] = Design { kind: "house", square_feet: area } }
+    for home in 0..3 {
+      DrawnHome { kind, area } = drawn.home(home)
+      if area > 0 {
+        plan["{home}"] = Design { kind: kind.name, square_feet: area }
+      }
     }
 
     permit.plans[date_of(drawn.tick)] = plan
   }
+
+  if permit.plans.is_empty() { permit.plans[date_of(0)] = Map() }
 
   for id, drawn in @payments {
     if drawn.to != number { continue }
