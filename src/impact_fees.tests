@@ -70,6 +70,7 @@ test "the order of the records doesn't matter" (world: World, now: Tick) {
     for _, edit plan in permit.plans { plan = backwards(plan) }
     permit.plans = backwards(permit.plans)
     permit.payments = backwards(permit.payments)
+    for _, edit sales in permit.sales { sales = backwards(sales) }
   }
 
   records.rules.zones = backwards(records.rules.zones)
@@ -81,26 +82,27 @@ test "the order of the records doesn't matter" (world: World, now: Tick) {
 test "a district that pays each refund owes nothing, and never returns more than it took" (
   world: World,
 ) {
-  var records = world.records(), paid = Map<Text, Int>()
+  var records = world.records(), paid = Map<(Text, Text), Int>()
   for tick in 0..=10 {
     date = date_of(tick)
     before = reconcile(records, date)
     for line in before.payments {
       edit permit = records.permits.get(line.permit) else panic("it's in the report")
       edit payment = permit.payments.get(line.payment) else panic("it's in the report")
+      key = (line.permit, line.payment)
       for reason in Ground.all {
         due = before.refunds.filter(
-          refund => refund.payment == line.payment and refund.reason == reason
+          refund => (refund.permit, refund.payment) == key and refund.reason == reason
         )
         principal = due.sum(refund => refund.principal)
         if principal > 0 {
           payment.refunded.push(PaidRefund { date, reason, principal })
         }
 
-        paid.get_or_insert(line.payment, 0) += principal.units
+        paid.get_or_insert(key, 0) += principal.units
       }
 
-      expect paid.get(line.payment)
+      expect paid.get(key)
         == (line.balance.collected - line.balance.spent - line.balance.held).units
     }
 

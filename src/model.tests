@@ -1,10 +1,16 @@
 // Compares the library with a slow model that follows each cent by itself.
+import ./balances { Balance }
 import ./impact_fees { reconcile }
 import ./money { Dollars }
 import ./permits { Adjustment }
-import ./worlds { DrawnHome, DrawnPlan, Tick, World, date_of, zone_of }
+import ./receipts { Ground }
+import ./refunds { Refund }
+import ./reports { AtRisk, Match }
+import ./spending { Shortfall, Uncovered }
+import ./worlds { DrawnExpense, DrawnHome, DrawnPlan, Tick, World }
+import ./worlds { buyer, date_of, interest_percent, zone_of }
 
-data Coin { permit: Int, payment: Int, tick: Int, home: Int? = none, spent_on: Int? = none }
+data Coin { permit: Int, payment: Int, tick: Int, home: Int? = none, is_spent: Bool = false }
 
 // One cent of a fee. It's charged for any design that cost at least `price` at this tick.
 data Charge { tick: Int, price: Int }
@@ -15,12 +21,22 @@ data Model {
   permitted: List<Int> = [],
   houses: List<House> = [],
   coins: List<Coin> = [],
+  paid_for: List<(Int, Int, Int)> = [],  // Each permit, payment and home that a coin has joined.
   extra_charges: List<Adjustment> = [],
   reductions: List<Adjustment> = [],
+  matches: List<Match> = [],
+  uncovered: List<Uncovered> = [],
 }
 
 fn Coin.pays_for(self, house: House) -> Bool { @permit == house.permit and @home == house.home }
 fn Coin.is_in_time(self, tick: Int) -> Bool { @tick <= tick <= @tick + 2 }
+
+fn Coin.is_idle(self) -> Bool { @home is not none and not @is_spent }
+fn Coin.is_held(self, tick: Int) -> Bool { @is_idle() and @is_in_time(tick) }
+
+fn Model.coins_of(self, permit: Int, payment: Int) -> List<Coin> {
+  @coins.filter(coin => coin.permit == permit and coin.payment == payment)
+}
 
 fn House.unpaid(self, coins: [Coin]) -> Int {
   @charges.size - coins.count(coin => coin.pays_for(self))
@@ -79,18 +95,85 @@ fn Model.settle(edit self, tick: Int) {
         coin => coin.permit == house.permit and coin.home is none and coin.is_in_time(tick)
       ) else break
       @coins[at].home = house.home
+      @paid_for.push_unique((house.permit, @coins[at].payment, house.home))
     }
   }
 }
 
-fn Model.spend_a_cent(edit self, project: Int, tick: Int) {
+fn Model.spend(edit self, expense: DrawnExpense, is_ruled_out: Bool) {
+  (project, date) = ("{expense.project}", date_of(expense.tick))
+  var used = List<(Int, Int)>()
   for edit coin in @coins {
-    is_free = coin.home is not none and coin.spent_on is none
-    if is_free and zone_of(coin.permit) == zone_of(project) and coin.is_in_time(tick) {
-      coin.spent_on = project
-      return
+    if is_ruled_out or used.size == expense.cents { break }
+    if zone_of(coin.permit) == zone_of(expense.project) and coin.is_held(expense.tick) {
+      coin.is_spent = true
+      used.push((coin.permit, coin.payment))
     }
   }
+
+  for run in used.chunks_by(source => source) {
+    (permit, payment) = ("{run[0].0}", "{run[0].1}")
+    @matches.push(Match { project, date, permit, payment, amount: Dollars.units(run.size) })
+  }
+
+  if is_ruled_out or used.size < expense.cents {
+    reason = if is_ruled_out { Shortfall.ruled_ineligible } else { :no_fees }
+    amount = Dollars.units(expense.cents - used.size)
+    @uncovered.push(Uncovered { project, date, amount, reason })
+  }
+}
+
+// Shares out some of a payment's cents among its homes, by how many coins each has. The odd cents
+// go one at a time to the home that's furthest below its exact share.
+fn Model.share_out(self, permit: Int, payment: Int, cents: Int) -> List<(Int, Int)> {
+  coins = @coins_of(permit, payment).filter(coin => coin.home is not none)
+  homes = @paid_for.filter(each => (each.0, each.1) == (permit, payment)).map(each => each.2)
+  if cents == 0 { return [] }
+
+  exact = homes.map(home => cents * coins.count(coin => coin.home == home))
+  var shares = exact.map(share => share / coins.size)
+  while shares.sum() < cents {
+    behind = List.filled_by(homes.size, at => exact[at] - shares[at] * coins.size)
+    shares[behind.find_where(gap => behind.all(other => other <= gap)) else panic("one is")] += 1
+  }
+
+  List.filled_by(homes.size, at => (homes[at], shares[at]))
+}
+
+// The days from each tick to the next.
+const days_in_tick = [182, 184, 181, 184, 181, 184, 181, 184, 182]
+
+fn Model.refunds(self, world: World, permit: Int, payment: Int, now: Tick) -> List<Refund> {
+  drawn = world.payments_of(permit)[payment]
+  coins = @coins_of(permit, payment)
+  unspent = coins.count(coin => coin.is_idle() and not coin.is_in_time(now))
+  developer = "builder {permit}"
+  payer = if drawn.is_by_bank { "bank" } else { developer }
+
+  var owed: List<(Ground, Text?, Text, Int)> = [
+    (:overpaid, none, payer, coins.count(coin => coin.home is none)),
+  ]
+  match world.unspent_goes_to {
+    :payer => owed.push((:unspent, none, payer, unspent))
+    :owner => for (home, cents) in @share_out(permit, payment, unspent) {
+      sold = world.sales[permit][home].filter(tick => 0 < tick <= now).max()
+      owed.push((:unspent, "{home}", (sold.map(tick => buyer(home, tick)) else developer), cents))
+    }
+  }
+
+  owed.filter(each => each.3 > 0).map(((reason, home, recipient, cents)) => {
+    interest = (cents * interest_percent * days_in_tick[drawn.tick..now].sum() + 18_250) / 36_500
+    Refund {
+      permit: "{permit}",
+      payment: "{payment}",
+      reason,
+      home,
+      recipient,
+      principal: Dollars.units(cents),
+      interest: Dollars.units(interest),
+      total: Dollars.units(cents + interest),
+    }
+  })
 }
 
 fn run_model(world: World, now: Tick) -> Model {
@@ -101,22 +184,36 @@ fn run_model(world: World, now: Tick) -> Model {
         model.amend(plan)
       }
 
-      for payment, drawn in world.payments {
-        if drawn.to != permit or drawn.tick != tick { continue }
-        model.coins.grow_by(drawn.cents, Coin { permit, payment, tick })
+      for payment, drawn in world.payments_of(permit) {
+        if drawn.tick == tick {
+          model.coins.grow_by(drawn.cents, Coin { permit, payment, tick })
+        }
       }
     }
 
     model.settle(tick)
   }
 
-  for expense in world.expenses.sorted_by(expense => (expense.tick, expense.to)) {
-    is_barred = world.rulings[expense.to] is some(ruled) and ruled <= now
-    if is_barred or expense.tick > now { continue }
-    for _ in 0..expense.cents { model.spend_a_cent(expense.to, expense.tick) }
+  in_order = world.expenses.sorted_by(each => (zone_of(each.project), each.tick, each.project))
+  for expense in in_order.filter(each => each.tick <= now) {
+    model.spend(expense, world.rulings[expense.project] is some(ruled) and ruled <= now)
   }
 
   model
+}
+
+// What's collected, spent, held and refunded.
+fn tally(coins: [Coin], now: Tick) -> List<Int> {
+  [
+    coins.size,
+    coins.count(coin => coin.is_spent),
+    coins.count(coin => coin.is_held(now)),
+    coins.count(coin => not coin.is_spent and not coin.is_held(now)),
+  ]
+}
+
+fn Balance.cents(self) -> List<Int> {
+  [@collected, @spent, @held, @refunded].map(each => each.units)
 }
 
 test "the report agrees with the model" (world: World, now: Tick) {
@@ -130,43 +227,41 @@ test "the report agrees with the model" (world: World, now: Tick) {
   expect report.extra_charges == model.extra_charges.sorted_by(change => change.permit[..])
   expect report.reductions == model.reductions.sorted_by(change => change.permit[..])
 
-  expect report.payments.size == world.payments.count(payment => payment.tick <= now)
-  for line in report.payments {
-    coins = model.coins.filter(coin => "{coin.payment}" == line.payment)
-    idle = coins.filter(coin => coin.home is not none and coin.spent_on is none)
-    expect line.balance.collected.units == coins.size
-    expect line.balance.spent.units == coins.count(coin => coin.spent_on is not none)
-    expect line.balance.held.units == idle.count(coin => coin.is_in_time(now))
+  expect report.matches == model.matches and report.uncovered == model.uncovered
 
-    refunds = report.refunds.filter(refund => refund.payment == line.payment)
-    expect refunds
-        .filter(refund => refund.reason is :overpaid)
-        .sum(refund => refund.principal.units)
-      == coins.count(coin => coin.home is none)
-    expect refunds.filter(refund => refund.reason is :unspent).sum(refund => refund.principal.units)
-      == idle.count(coin => not coin.is_in_time(now))
-
-    for project in 0..3 {
-      matches =
-        report.matches.filter(part => part.payment == line.payment and part.project == "{project}")
-      expect matches.sum(part => part.amount.units) == coins.count(coin => coin.spent_on == project)
+  var lines = List<(Text, List<Int>)>(), refunds = List<Refund>()
+  for permit in 0..3 {
+    for tick in 0..=now {
+      for payment, drawn in world.payments_of(permit) {
+        if drawn.tick != tick { continue }
+        heading = "{zone_of(permit)} {permit} {payment} {date_of(tick)} {date_of(tick + 2)}"
+        lines.push((heading, tally(model.coins_of(permit, payment), now)))
+        refunds.append(model.refunds(world, permit, payment, now))
+      }
     }
   }
 
-  outlay = world.expenses.filter(expense => expense.tick <= now).sum(expense => Int(expense.cents))
-  expect report.uncovered.sum(part => part.amount.units)
-    == outlay - model.coins.count(coin => coin.spent_on is not none)
+  expect lines == report.payments.map(line => {
+    ("{line.zone} {line.permit} {line.payment} {line.date} {line.deadline}", line.balance.cents())
+  })
 
+  expect report.refunds == refunds and report.refunds_total == refunds.sum(refund => refund.total)
+
+  var risks = List<AtRisk>()
+  expect report.zones.map(line => line.zone) == ["0", "1"]
   for zone in 0..2 {
-    held = model.coins.filter(
-      coin => zone_of(coin.permit) == zone
-        and coin.home is not none
-        and coin.spent_on is none
-        and coin.is_in_time(now)
-    )
-    expected = held.first()
-      .map(oldest => (date_of(oldest.tick + 2), held.count(coin => coin.tick == oldest.tick)))
-    risk = report.at_risk.first_where(risk => risk.zone == "{zone}")
-    expect risk.map(found => (found.deadline, found.amount.units)) == expected
+    coins = model.coins.filter(coin => zone_of(coin.permit) == zone)
+    expect report.zones[zone].balance.cents() == tally(coins, now)
+
+    held = coins.filter(coin => coin.is_held(now))
+    oldest = held.first() else continue
+    risks.push(AtRisk {
+      zone: "{zone}",
+      deadline: date_of(oldest.tick + 2),
+      days_left: days_in_tick[now..oldest.tick + 2].sum(),
+      amount: Dollars.units(held.count(coin => coin.tick == oldest.tick)),
+    })
   }
+
+  expect report.at_risk == risks.sorted_by(risk => risk.deadline)
 }

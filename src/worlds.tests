@@ -5,7 +5,7 @@ import time { Date }
 import ./helpers { day }
 import ./money { Dollars }
 import ./rates { Design, Rate }
-import ./records { Expense, Payment, Permit, Project, Records, Rules, Zone }
+import ./records { Expense, Payment, Percent, Permit, Project, Recipient, Records, Rules, Zone }
 
 pub type Tick = Int where 0 <= it <= 7
 pub type OneOfThree = Int where 0 <= it <= 2
@@ -17,15 +17,21 @@ pub type Kind = house | flat | loft
 
 pub data DrawnHome { kind: Kind, area: Area }
 pub data DrawnPlan { permit: OneOfThree, tick: Tick, homes: [DrawnHome; 3] }
-pub data DrawnSum { to: OneOfThree, tick: Tick, cents: Cents }
+pub data DrawnPayment { permit: OneOfThree, tick: Tick, cents: Cents, is_by_bank: Bool }
+pub data DrawnExpense { project: OneOfThree, tick: Tick, cents: Cents }
 
 // Of two plans for the same permit and tick, the later one is used.
 pub data World {
   plans: [DrawnPlan; 8],
-  payments: [DrawnSum; 8],
-  expenses: [DrawnSum; 5],
+  payments: [DrawnPayment; 8],
+  expenses: [DrawnExpense; 5],
   rulings: [Tick?; 3],
+  sales: [[[Tick; 2]; 3]; 3],  // For each home of each permit, when it's sold. Tick 0 is no sale.
+  unspent_goes_to: Recipient,
 }
+
+// This is so high that a day's difference shows on a few cents.
+pub const interest_percent = 9999
 
 // Each zone's prices at each tick. They rise and fall, so the dearest kind changes too.
 const cents_per_foot = [[2, 2, 3, 3, 1, 4, 4, 5], [1, 3, 3, 2, 2, 2, 6, 6]]
@@ -68,13 +74,18 @@ pub fn date_of(tick: Int) -> Date {
 pub fn World.records(self) -> Records {
   zones = Map.of([0, 1], zone => ("{zone}", Zone { rates: rates_of(zone) }))
   var records = Records {
-    rules: Rules { years_to_spend: 1, interest_percent: 50, unspent_goes_to: :owner, zones },
+    rules: Rules {
+      years_to_spend: 1,
+      interest_percent: Percent(interest_percent),
+      unspent_goes_to: @unspent_goes_to,
+      zones,
+    },
   }
 
   for number in 0..3 {
     records.permits["{number}"] = @permit(number)
     spending = @expenses
-      .filter(expense => expense.to == number)
+      .filter(expense => expense.project == number)
       .map(expense => Expense { date: date_of(expense.tick), amount: Dollars.units(expense.cents) })
     records.projects["{number}"] = Project {
       zone: "{zone_of(number)}",
@@ -121,13 +132,29 @@ fn World.permit(self, number: OneOfThree) -> Permit {
 
   if permit.plans.is_empty() { permit.plans[date_of(0)] = Map() }
 
-  for id, drawn in @payments {
-    if drawn.to != number { continue }
+  for id, drawn in @payments_of(number) {
     permit.payments["{id}"] = Payment {
       date: date_of(drawn.tick),
       amount: Dollars.units(drawn.cents),
+      payer: if drawn.is_by_bank { "bank" } else { none },
+    }
+  }
+
+  for home, ticks in @sales[number] {
+    if not permit.plans.any((_, plan) => plan.has("{home}")) { continue }
+    for tick in ticks {
+      if tick > 0 {
+        permit.sales.get_or_insert("{home}", Map())[date_of(tick)] = buyer(home, tick)
+      }
     }
   }
 
   permit
 }
+
+// A payment's id is its position here, so different permits use the same ids.
+pub fn World.payments_of(self, permit: Int) -> List<DrawnPayment> {
+  @payments.filter(payment => payment.permit == permit)
+}
+
+pub fn buyer(home: Int, tick: Tick) -> Text { "buyer of {home} at {tick}" }
