@@ -3,14 +3,33 @@ import ./balances { Balance }
 import ./impact_fees { reconcile }
 import ./money { Dollars }
 import ./permits { Adjustment }
+import ./problems { Problem }
 import ./receipts { Ground }
+import ./records { PaidRefund, Records }
 import ./refunds { Refund }
 import ./reports { AtRisk, Match }
 import ./spending { Shortfall, Uncovered }
-import ./worlds { DrawnExpense, DrawnHome, DrawnPlan, Tick, World }
+import ./worlds { Cents, DrawnExpense, DrawnHome, DrawnPlan, Tick, World }
 import ./worlds { buyer, date_of, interest_percent, zone_of }
 
-data Coin { permit: Int, payment: Int, tick: Int, home: Int? = none, is_spent: Bool = false }
+// A coin that went back unspent stays with its home, whose fee it still settles.
+data Coin {
+  permit: Int,
+  payment: Int,
+  tick: Int,
+  home: Int? = none,
+  is_spent: Bool = false,
+  is_returned: Bool = false,
+}
+
+type OneOfEight = Int where 0 <= it <= 7
+
+// The district pays back up to this many cents of one of the world's payments, this many ticks
+// after it was made.
+data DrawnRefund { payment: OneOfEight, wait: Tick, reason: Ground, cents: Cents }
+
+// `most` is all that could have been paid back instead.
+data Paid { permit: Int, payment: Int, refund: PaidRefund, most: Int }
 
 // One cent of a fee. It's charged for any design that cost at least `price` at this tick.
 data Charge { tick: Int, price: Int }
@@ -24,6 +43,7 @@ data Model {
   paid_for: List<(Int, Int, Int)> = [],  // Each permit, payment and home that a coin has joined.
   extra_charges: List<Adjustment> = [],
   reductions: List<Adjustment> = [],
+  paid: List<Paid> = [],
   matches: List<Match> = [],
   uncovered: List<Uncovered> = [],
 }
@@ -31,7 +51,9 @@ data Model {
 fn Coin.pays_for(self, house: House) -> Bool { @permit == house.permit and @home == house.home }
 fn Coin.is_in_time(self, tick: Int) -> Bool { @tick <= tick <= @tick + 2 }
 
-fn Coin.is_idle(self) -> Bool { @home is not none and not @is_spent }
+fn Coin.is_overpaid(self) -> Bool { @home is none and not @is_returned }
+fn Coin.is_kept(self) -> Bool { @home is not none and not @is_returned }
+fn Coin.is_idle(self) -> Bool { @is_kept() and not @is_spent }
 fn Coin.is_held(self, tick: Int) -> Bool { @is_idle() and @is_in_time(tick) }
 
 fn Model.coins_of(self, permit: Int, payment: Int) -> List<Coin> {
@@ -92,7 +114,7 @@ fn Model.settle(edit self, tick: Int) {
   for house in @houses {
     while house.unpaid(@coins) > 0 {
       at = @coins.find_where(
-        coin => coin.permit == house.permit and coin.home is none and coin.is_in_time(tick)
+        coin => coin.permit == house.permit and coin.is_overpaid() and coin.is_in_time(tick)
       ) else break
       @coins[at].home = house.home
       @paid_for.push_unique((house.permit, @coins[at].payment, house.home))
@@ -126,7 +148,7 @@ fn Model.spend(edit self, expense: DrawnExpense, is_ruled_out: Bool) {
 // Shares out some of a payment's cents among its homes, by how many coins each has. The odd cents
 // go one at a time to the home that's furthest below its exact share.
 fn Model.share_out(self, permit: Int, payment: Int, cents: Int) -> List<(Int, Int)> {
-  coins = @coins_of(permit, payment).filter(coin => coin.home is not none)
+  coins = @coins_of(permit, payment).filter(coin => coin.is_kept())
   homes = @paid_for.filter(each => (each.0, each.1) == (permit, payment)).map(each => each.2)
   if cents == 0 { return [] }
 
@@ -140,6 +162,34 @@ fn Model.share_out(self, permit: Int, payment: Int, cents: Int) -> List<(Int, In
   List.filled_by(homes.size, at => (homes[at], shares[at]))
 }
 
+fn Model.pay_back(edit self, permit: Int, payment: Int, drawn: DrawnRefund, tick: Int) {
+  coins = @coins_of(permit, payment)
+  most = match drawn.reason {
+    :overpaid => coins.count(coin => coin.is_overpaid())
+    :unspent => coins.count(coin => coin.is_kept() and not coin.is_in_time(tick))
+  }
+
+  if most == 0 { return }
+  cents = min(drawn.cents, most)
+  shares: List<(Int?, Int)> = match drawn.reason {
+    :overpaid => [(none, cents)]
+    :unspent => @share_out(permit, payment, cents).map(((home, share)) => (some(home), share))
+  }
+
+  for (home, share) in shares {
+    for _ in 0..share {
+      at = @coins.find_last_where(
+        coin => (coin.permit, coin.payment, coin.home) == (permit, payment, home)
+          and not coin.is_returned
+      ) else panic("it has that many")
+      @coins[at].is_returned = true
+    }
+  }
+
+  refund = PaidRefund { date: date_of(tick), reason: drawn.reason, principal: Dollars.units(cents) }
+  @paid.push(Paid { permit, payment, refund, most })
+}
+
 // The days from each tick to the next.
 const days_in_tick = [182, 184, 181, 184, 181, 184, 181, 184, 182]
 
@@ -151,7 +201,7 @@ fn Model.refunds(self, world: World, permit: Int, payment: Int, now: Tick) -> Li
   payer = if drawn.is_by_bank { "bank" } else { developer }
 
   var owed: List<(Ground, Text?, Text, Int)> = [
-    (:overpaid, none, payer, coins.count(coin => coin.home is none)),
+    (:overpaid, none, payer, coins.count(coin => coin.is_overpaid())),
   ]
   match world.unspent_goes_to {
     :payer => owed.push((:unspent, none, payer, unspent))
@@ -176,7 +226,7 @@ fn Model.refunds(self, world: World, permit: Int, payment: Int, now: Tick) -> Li
   })
 }
 
-fn run_model(world: World, now: Tick) -> Model {
+fn run_model(world: World, paid_back: [DrawnRefund], now: Tick) -> Model {
   var model = Model {}
   for tick in 0..=now {
     for permit in 0..3 {
@@ -192,6 +242,12 @@ fn run_model(world: World, now: Tick) -> Model {
     }
 
     model.settle(tick)
+    for refund in paid_back {
+      drawn = world.payments[refund.payment]
+      if drawn.tick + refund.wait != tick { continue }
+      payment = world.payments[..refund.payment].count(each => each.permit == drawn.permit)
+      model.pay_back(drawn.permit, payment, refund, tick)
+    }
   }
 
   in_order = world.expenses.sorted_by(each => (zone_of(each.project), each.tick, each.project))
@@ -216,9 +272,38 @@ fn Balance.cents(self) -> List<Int> {
   [@collected, @spent, @held, @refunded].map(each => each.units)
 }
 
-test "the report agrees with the model" (world: World, now: Tick) {
-  report = reconcile(world.records(), date_of(now))
-  model = run_model(world, now)
+fn records_with(world: World, paid: [Paid]) -> Records {
+  var records = world.records()
+  for each in paid {
+    edit permit = records.permits.get("{each.permit}") else panic("the model paid it")
+    edit payment = permit.payments.get("{each.payment}") else panic("the model paid it")
+    payment.refunded.push(each.refund)
+  }
+
+  records
+}
+
+test "a paid refund is refused if it's a cent more than was there" (
+  world: World,
+  paid_back: [DrawnRefund; 6],
+) {
+  var paid = run_model(world, paid_back, 7).paid
+  last = paid.pop() else return
+  refund = PaidRefund { ..last.refund, principal: Dollars.units(last.most + 1) }
+  records = records_with(world, paid + [Paid { ..last, refund }])
+  place = "permit {last.permit}, payment {last.payment}, refund of {refund.date}"
+  _ = reconcile(records, refund.date) catch problem {
+    expect problem == Problem { place, reason: :refund_too_large }
+    return
+  }
+
+  panic("the refund was accepted")
+}
+
+test "the report agrees with the model" (world: World, paid_back: [DrawnRefund; 6], now: Tick) {
+  // The records have the refunds that will be paid later, too.
+  report = reconcile(records_with(world, run_model(world, paid_back, 7).paid), date_of(now))
+  model = run_model(world, paid_back, now)
 
   fees = model.houses
     .sorted_by(house => house.permit)
