@@ -24,14 +24,14 @@ Each has been decided as it says here, and the owner may want it otherwise.
 - A home's rates are those in force on the date of the plan that adds it, and not on the date of payment.
 - Current rates decide whether a redesign is dearer or cheaper. If they price both designs the same, the fee doesn't change.
 - A cheaper design undoes the latest addition first, at the rates that were charged for it. If its kind had no rate back then, that kind's first rate stands in.
-- A home that's removed and later put back is a new home.
+- A home that's removed and later put back is a new home: it pays current rates, and is paid for after the homes that are already there. Sales are recorded by id, so it keeps its owner.
 - A payment covers unpaid homes one at a time, in the order in which they joined the permit, and by id within one plan. It can't be marked for a particular home.
 - A lowered fee first cancels what's unpaid for that home, and then frees the newest payment for it.
 - Money that's freed, or paid beyond the fees, pays the same permit's other charges while it's within its deadline, and keeps that deadline. Until then it's listed as overpaid, goes back to its payer, and can't be spent.
 - A payment's deadline is its anniversary after `years_to_spend`, or February 28 for a leap day. The rules have one period and one interest rate for all payments.
 - Money can be spent on the day that it's collected. Spending that it didn't cover is never made up from later fees.
 - On one day, payments are used in order of permit id and then payment id, and projects spend in order of id.
-- A payment's unspent money is divided among its homes in proportion to what the district still has of it for each, with odd cents going to the largest remainders.
+- A payment's unspent money is divided among its homes in proportion to what the district still has of it for each, with odd cents going to the largest remainders, or in a tie to the id that it first paid for.
 - A home's owner is its latest buyer on the day of the report, or the developer if it hasn't been sold.
 - Interest is simple, on a 365-day year, from the payment to the day of the report. It's rounded half up for each refund, and paid on top of the fees.
 - A paid refund is a fact: that money is never spent or refunded again, even if a later change means that it needn't have gone back. A paid unspent refund counts against all of the payment's homes in proportion.

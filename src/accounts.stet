@@ -29,10 +29,7 @@ pub fn Account.amend(edit self, plan: Plan, rates: [Rate], day: Date) -> List<Fe
     if succeeds and plan.get(id) == home.fee.design { identical(@homes.get(id)?.fee, home.fee) }
   }
 
-  for id in plan.keys().sorted() {
-    if not @homes.has(id) { @homes[id] = Home { fee: HomeFee.new(), unpaid: 0 } }
-  }
-
+  admit(edit @homes, plan)
   changes = reassess(edit @homes, plan, rates, day)
 
   var limits = Map<Text, Money>()
@@ -64,6 +61,14 @@ pub fn Account.pay_back(edit self, payment: Str, ground: Ground, amount: Money, 
     fails Reason {
   edit receipt = @receipts.get(payment) else fail :refund_too_early
   receipt.pay_back(ground, amount, day)
+}
+
+// Adds the plan's new homes after the others. A home that was removed and is put back is a new one.
+fn admit(edit homes: Map<Text, Home>, plan: Plan) {
+  homes.retain((id, home) => home.fee.design is not none or not plan.has(id))
+  for id in plan.keys().sorted() {
+    if not homes.has(id) { homes[id] = Home { fee: HomeFee.new(), unpaid: 0 } }
+  }
 }
 
 fn reassess(edit homes: Map<Text, Home>, plan: Plan, rates: [Rate], day: Date) -> List<FeeChange> {

@@ -64,6 +64,15 @@ test "freed money pays for what's added, but not after its deadline" {
   expect unpaid(account) == [0, 0, 150] and credits(account) == [250]
 }
 
+test "a home that's put back is paid for after those that joined while it was gone" {
+  var account = Account.new()
+  _ = amend(edit account, 2020, [("a", "flat")])
+  _ = amend(edit account, 2021, [("b", "flat")])
+  _ = amend(edit account, 2022, [("a", "flat"), ("b", "flat")])
+  pay(edit account, 2022, 100)
+  expect account.homes.map((id, home) => "{id} {home.unpaid}") == ["b 0.00", "a 150.00"]
+}
+
 test "a home that has no rate is named" {
   var account = Account.new()
   expect amend(edit account, 2020, [("a", "house"), ("b", "barn")]) fails Problem {

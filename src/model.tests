@@ -78,8 +78,10 @@ fn House.redesign(edit self, design: DrawnHome, tick: Int) {
 fn Model.amend(edit self, plan: DrawnPlan) {
   permit = plan.permit
   for home in 0..3 {
-    is_known = @houses.any(house => house.permit == permit and house.home == home)
-    if plan.home(home).area > 0 and not is_known {
+    is_there =
+      @houses.any(house => (house.permit, house.home) == (permit, home) and house.design.area > 0)
+    if plan.home(home).area > 0 and not is_there {
+      @houses.retain(house => (house.permit, house.home) != (permit, home))
       @houses.push(House { permit, home, design: DrawnHome { kind: :house, area: 0 } })
     }
   }
