@@ -5,6 +5,7 @@ Each has been decided as it says here, and the owner may want it otherwise.
 
 - **Does spending on the deadline itself count?** The spec says both "before a deadline" and "within their deadline". It counts, and the refund is due the next day.
 - **What is "added" when a home is redesigned?** The difference between the new design and the old one, both at current rates.
+- **Should a home that's made cheaper and then changed back owe its first fee again?** It doesn't: the reduction is at the old rates, and the way back is an addition at current ones. So a developer gains if the gap between the designs has narrowed. A $4,000 house that becomes a $1,000 flat, and then a house again when they cost $4,000 and $3,000, owes $2,000.
 - **Is a fee lowered if it has been spent already?** Yes. The spending is matched again, and the district must find other money for whatever no fee covers.
 - **Does a ruling undo spending that came before it?** Yes, all of the project's. Money that is then unspent and past its deadline is refunded, with no more time to spend it.
 - **Are the "fees" that the library takes the rates, or the payments?** It takes both. A charge that hasn't been paid is listed as unpaid, and can't be spent.
@@ -23,7 +24,7 @@ Each has been decided as it says here, and the owner may want it otherwise.
 - A report is for the end of its day. Later plans, payments, sales, spending, rulings and paid refunds play no part in it.
 - A home's rates are those in force on the date of the plan that adds it, and not on the date of payment.
 - Current rates decide whether a redesign is dearer or cheaper. If they price both designs the same, the fee doesn't change.
-- A cheaper design undoes the latest addition first, at the rates that were charged for it. If its kind had no rate back then, that kind's first rate stands in.
+- A cheaper design undoes the latest addition first, at the rates that were charged for it. An earlier charge is lowered only if, at those rates, the design costs less than the one that was added to. If its kind had no rate back then, that kind's first rate stands in.
 - A home that's removed and later put back is a new home: it pays current rates, and is paid for after the homes that are already there. Sales are recorded by id, so it keeps its owner.
 - A payment covers unpaid homes one at a time, in the order in which they joined the permit, and by id within one plan. It can't be marked for a particular home.
 - A lowered fee first cancels what's unpaid for that home, and then frees the newest payment for it.

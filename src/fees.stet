@@ -54,24 +54,24 @@ pub fn HomeFee.amend(edit self, design: Design?, rates: [Rate], day: Date) fails
   }
 
   @total = Dollars(@total).checked_add(added) else fail :too_large
-  @layers.push(Layer { day, base, amount: added })
+  if added > 0 { @layers.push(Layer { day, base, amount: added }) }
   @design = design
 }
 
-// Each layer keeps only what the cheaper design would have needed of it, at that layer's own rates.
-// So the latest addition is undone first, and at the price that was charged for it.
+// Undoes the latest addition first, at the rates that were charged for it. An earlier one is
+// touched only if the design is cheaper than all that the later ones were added to.
 fn HomeFee.reduced_to(self, design: Design, rates: [Rate]) -> HomeFee fails Reason {
   claim if succeeds { result.design == design and result.total <= @total }
 
-  var layers = List<Layer>(), total: Money = 0
-  for at, layer in @layers {
-    invariant total <= @layers[..at].sum(earlier => earlier.amount)
-
-    needed = past_price(rates, design, layer.day) - layer.base
-    if needed <= 0 { continue }
-    amount = min(needed, layer.amount)
-    layers.push(Layer { ..layer, amount })
+  var layers = copy @layers, total = @total
+  while layers.pop() is some(latest) {
+    total -= latest.amount
+    needed = past_price(rates, design, latest.day) - latest.base
+    if needed < 0 { continue }
+    amount = min(needed, latest.amount)
+    if amount > 0 { layers.push(Layer { ..latest, amount }) }
     total += amount
+    break
   }
 
   HomeFee { design, total, layers }

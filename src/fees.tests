@@ -51,6 +51,22 @@ test "growing and then shrinking doesn't win the old rate for an addition" {
     == direct
 }
 
+test "a cheaper design leaves the first fee alone while it only undoes an addition" {
+  // A loft of 400 square feet cost less than a flat in 2020, and costs more in 2022.
+  history: List<(Int, Design?)> = [(2020, of_kind("flat")), (2022, loft(400))]
+  expect fee_after(history) == 1000 + 500
+  expect fee_after(history + [(2022, loft(500)), (2023, loft(400))]) == 1000 + 500
+  expect fee_after(history + [(2023, loft(350))]) == 1000 + 250
+  expect fee_after(history + [(2023, loft(300))]) == 1000
+  expect fee_after(history + [(2023, loft(250))]) == 500
+}
+
+test "a redesign that added nothing doesn't stand in the way of a later reduction" {
+  // A flat and a loft of 300 square feet cost the same in 2022.
+  flat = of_kind("flat")
+  expect fee_after([(2020, flat), (2022, loft(300)), (2022, flat), (2024, loft(400))]) == 800
+}
+
 test "a home that's removed and put back pays current rates" {
   expect fee_after([(2020, of_kind("flat")), (2021, none)]) == 0
   expect fee_after([(2020, of_kind("flat")), (2021, none), (2022, of_kind("flat"))]) == 1500

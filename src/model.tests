@@ -31,7 +31,7 @@ data DrawnRefund { payment: OneOfEight, wait: Tick, reason: Ground, cents: Cents
 // `most` is all that could have been paid back instead.
 data Paid { permit: Int, payment: Int, refund: PaidRefund, most: Int }
 
-// One cent of a fee. It's charged for any design that cost at least `price` at this tick.
+// One cent of a fee, which took the home's price up to `price` at this tick's rates.
 data Charge { tick: Int, price: Int }
 
 data House { permit: Int, home: Int, design: DrawnHome, charges: List<Charge> = [] }
@@ -68,11 +68,15 @@ fn House.redesign(edit self, design: DrawnHome, tick: Int) {
   zone = zone_of(@permit)
   (before, after) = (@design.price(zone, tick), design.price(zone, tick))
   for price in before + 1..after + 1 { @charges.push(Charge { tick, price }) }
-  if after < before {
-    @charges.retain(charge => design.price(zone, charge.tick) >= charge.price)
-  }
-
   @design = design
+
+  // A cheaper design gives up the newest cents, until it comes down to its own price.
+  while after < before {
+    newest = @charges.last() else break
+    excess = newest.price - design.price(zone, newest.tick)
+    if excess > 0 { _ = @charges.pop() }
+    if excess <= 1 { break }
+  }
 }
 
 fn Model.amend(edit self, plan: DrawnPlan) {
