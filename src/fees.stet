@@ -2,7 +2,7 @@
 import time { Date }
 import ./money { Dollars, Money }
 import ./problems { Reason }
-import ./rates { Design, Rate, past_price, price }
+import ./rates { Design, Rate, is_price, past_price, price }
 
 // A part of a fee, charged at one day's rates. `base` is that day's price for what was already on
 // the permit, and `amount` is what is still charged on top of it.
@@ -15,11 +15,27 @@ pub type HomeFee {
   layers: List<Layer> = [],
 }
   claim @total == @layers.sum(layer => layer.amount)
+  claim every layer in @layers { layer.amount > 0 }
+  claim if @design is none { @layers.is_empty() }
 
 pub fn HomeFee.new() -> HomeFee { HomeFee {} }
 
 fn price_or_zero(rates: [Rate], design: Design?, day: Date) -> Money fails Reason {
+  claim if succeeds {
+    if design is some(known) { is_price(result, rates, known, day) } else { result == 0 }
+  }
+
   if design is some(known) { price(rates, known, day) } else { 0 }
+}
+
+// What is left of these charges if the home is given a cheaper design.
+spec fn still_charged(layers: [Layer], design: Design, rates: [Rate]) -> [Layer] fails Reason {
+  latest = layers.last() else return []
+  earlier = layers[..layers.size - 1]
+  cost = past_price(rates, design, latest.day)
+  if cost < latest.base { return still_charged(earlier, design, rates) }
+  if cost == latest.base { return earlier }
+  earlier + [Layer { ..latest, amount: min(cost - latest.base, latest.amount) }]
 }
 
 // Gives the home this design on this day, or removes it if that's none.
@@ -35,6 +51,21 @@ pub fn HomeFee.amend(edit self, design: Design?, rates: [Rate], day: Date) fails
   claim if succeeds and design != was.design and design is not none {
     added = price_or_zero(rates, design, day) - price_or_zero(rates, was.design, day)
     if added >= 0 { @total == was.total + added } else { @total <= was.total }
+  }
+
+  // An addition is remembered with its day, and a cheaper design undoes the latest ones first, each
+  // at its own day's rates.
+  claim if succeeds and design != was.design and design is some(now) {
+    base = price_or_zero(rates, was.design, day)
+    cost = price(rates, now, day)
+    @layers
+      == if cost > base {
+        was.layers + [Layer { day, base, amount: cost - base }]
+      } else if cost == base {
+        was.layers
+      } else {
+        still_charged(was.layers, now, rates)
+      }
   }
 
   // Nobody pays for a home that was removed.
@@ -62,9 +93,14 @@ pub fn HomeFee.amend(edit self, design: Design?, rates: [Rate], day: Date) fails
 // touched only if the design is cheaper than all that the later ones were added to.
 fn HomeFee.reduced_to(self, design: Design, rates: [Rate]) -> HomeFee fails Reason {
   claim if succeeds { result.design == design and result.total <= @total }
+  claim if succeeds { result.layers == still_charged(@layers, design, rates) }
 
   var layers = copy @layers, total = @total
   while layers.pop() is some(latest) {
+    invariant if still_charged(layers, design, rates) returns rest {
+      still_charged(@layers, design, rates) == rest
+    }
+
     total -= latest.amount
     needed = past_price(rates, design, latest.day) - latest.base
     if needed < 0 { continue }
@@ -75,4 +111,25 @@ fn HomeFee.reduced_to(self, design: Design, rates: [Rate]) -> HomeFee fails Reas
   }
 
   HomeFee { design, total, layers }
+}
+
+// A developer gains nothing by making a home dearer and then changing it back: the fee never ends
+// up lower than it was, and if the way back is still a reduction, it's just what it was.
+pub fn undoing_an_addition(
+  before: HomeFee,
+  design: Design,
+  rates: [Rate],
+  day: Date,
+  later: Date,
+) -> (HomeFee, HomeFee) fails Reason {
+  claim if succeeds and result.0.total > before.total {
+    result.1.total >= before.total
+      and if result.1.total < result.0.total { result.1.total == before.total }
+  }
+
+  var changed = copy before
+  changed.amend(design, rates, day)
+  var restored = copy changed
+  restored.amend(before.design, rates, later)
+  (changed, restored)
 }
