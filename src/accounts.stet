@@ -1,10 +1,10 @@
 // One permit's account: the fee for each of its homes, and the payments that cover them.
 import time { Date }
 import ./fees { HomeFee }
-import ./money { Money }
+import ./money { Dollars, Money }
 import ./problems { Problem, Reason }
 import ./rates { Design, Rate }
-import ./receipts { Ground, Receipt }
+import ./receipts { Ground, Receipt, Terms }
 
 // All the homes on a permit, by their ids.
 pub type Plan = Map<Text, Design>
@@ -19,38 +19,62 @@ pub type Account {
   pub readonly receipts: Map<Text, Receipt> = Map(),  // By id, with the oldest first.
   waiting: Deque<Text> = Deque(),  // The homes with unpaid fees, in the order they're paid for.
 }
+  // What's unpaid for a home is its fee, less what the payments settle. They settle nothing else.
+  claim every id: Text {
+    unpaid_for(@homes, id) == fee_for(@homes, id) - settled(@receipts, id)
+  }
+
+pub spec fn fee_for(homes: Map<Text, Home>, id: Str) -> Money { homes.get(id)?.fee.total else 0 }
+pub spec fn unpaid_for(homes: Map<Text, Home>, id: Str) -> Money { homes.get(id)?.unpaid else 0 }
+
+pub spec fn settled(receipts: Map<Text, Receipt>, home: Str) -> Dollars {
+  receipts.values().sum(receipt => receipt.settles(home))
+}
+
+pub spec fn terms_of(receipts: Map<Text, Receipt>, id: Str) -> Terms? {
+  if receipts.get(id) is some(receipt) { receipt.terms() } else { none }
+}
 
 pub fn Account.new() -> Account { Account {} }
 
 // Replaces the permit's plan. Plans and payments have to be given in date order.
 pub fn Account.amend(edit self, plan: Plan, rates: [Rate], day: Date) -> List<FeeChange> {
+  claim if fails { identical(self, old self) }
+  claim if succeeds {
+    every id: Text { @homes.get(id)?.fee.design == plan.get(id) }
+  }
+
+  claim every id: Text { terms_of(@receipts, id) == terms_of(old @receipts, id) }
+
   // Whatever else the plan changes, a home with the same design keeps its fee and its rates.
   claim every id, home in old @homes {
     if succeeds and plan.get(id) == home.fee.design { identical(@homes.get(id)?.fee, home.fee) }
   }
 
-  admit(edit @homes, plan)
-  changes = reassess(edit @homes, plan, rates, day)
+  var homes = admitted(@homes, plan)
+  changes = reassess(edit homes, plan, rates, day)
+  free_excess(edit @receipts, homes)
+  @homes = homes
 
-  var limits = Map<Text, Money>()
   @waiting = Deque()
   for id, home in @homes {
-    limits[id] = home.fee.total
     if home.unpaid > 0 { @waiting.push_back(id) }
   }
 
-  for _, edit receipt in @receipts {
-    receipt.keep_within(edit limits)
-
-    // Money that's past its deadline would go straight back, and leave the new home unpaid for.
-    if day <= receipt.deadline { apply_credit(edit receipt, edit @homes, edit @waiting) }
-  }
-
+  apply_credits(edit @receipts, edit @homes, edit @waiting, day)
   changes
 }
 
 pub fn Account.collect(edit self, take receipt: Receipt) {
   require not @receipts.has(receipt.id)
+  proved require receipt.shares.is_empty()
+  spec terms = (old receipt).terms()
+
+  claim every id: Text {
+    terms_of(@receipts, id) == if id == terms.id { terms } else { terms_of(old @receipts, id) }
+  }
+
+  claim every id: Text { identical(@homes.get(id)?.fee, (old @homes).get(id)?.fee) }
 
   apply_credit(edit receipt, edit @homes, edit @waiting)
   id = copy receipt.id
@@ -59,21 +83,73 @@ pub fn Account.collect(edit self, take receipt: Receipt) {
 
 pub fn Account.pay_back(edit self, payment: Str, ground: Ground, amount: Money, day: Date)
     fails Reason {
+  claim identical(@homes, old @homes)
+  claim every id: Text {
+    id == payment or terms_of(@receipts, id) == terms_of(old @receipts, id)
+  }
+
+  claim if succeeds {
+    terms_of(old @receipts, payment) is some(was)
+      and terms_of(@receipts, payment) == Terms { ..was, returned: was.returned + amount }
+  }
+
   edit receipt = @receipts.get(payment) else fail :refund_too_early
   receipt.pay_back(ground, amount, day)
 }
 
 // Adds the plan's new homes after the others. A home that was removed and is put back is a new one.
-fn admit(edit homes: Map<Text, Home>, plan: Plan) {
+fn admitted(earlier: Map<Text, Home>, plan: Plan) -> Map<Text, Home> {
+  claim every id: Text { result.has(id) == (earlier.has(id) or plan.has(id)) }
+  claim every id, home in result {
+    if earlier.get(id) is some(was) and (was.fee.design is not none or not plan.has(id)) {
+      identical(home, was)
+    } else {
+      home.fee.design is none and home.unpaid == 0
+    }
+  }
+
+  var homes = copy earlier
   homes.retain((id, home) => home.fee.design is not none or not plan.has(id))
-  for id in plan.keys().sorted() {
+  spec staying = homes
+  ids = plan.keys().sorted()
+  prove every id: Text {
+    staying.has(id)
+      == (earlier.get(id) is some(was) and (was.fee.design is not none or not plan.has(id)))
+  }
+
+  prove every id, home in staying { identical(earlier.get(id), home) }
+  prove every id: Text { ids.has(id) == plan.has(id) }
+  for at, id in ids {
+    invariant every other: Text {
+      homes.has(other) == (staying.has(other) or ids[..at].has(other))
+    }
+
+    invariant every other, home in homes {
+      if staying.get(other) is some(was) {
+        identical(home, was)
+      } else {
+        home.fee.design is none and home.unpaid == 0
+      }
+    }
+
     if not homes.has(id) { homes[id] = Home { fee: HomeFee.new(), unpaid: 0 } }
   }
+
+  homes
 }
 
 fn reassess(edit homes: Map<Text, Home>, plan: Plan, rates: [Rate], day: Date) -> List<FeeChange> {
   claim every id, home in old homes {
     if succeeds and plan.get(id) == home.fee.design { identical(homes.get(id), home) }
+  }
+
+  claim every id: Text { homes.has(id) == (old homes).has(id) }
+  claim if succeeds {
+    every id, home in homes {
+      (old homes).get(id) is some(was)
+        and home.fee.design == plan.get(id)
+        and (home.unpaid == max(0, was.unpaid + home.fee.total - was.fee.total))
+    }
   }
 
   var changes = List<FeeChange>()
@@ -94,8 +170,69 @@ fn reassess(edit homes: Map<Text, Home>, plan: Plan, rates: [Rate], day: Date) -
   changes
 }
 
-fn apply_credit(edit receipt: Receipt, edit homes: Map<Text, Home>, edit waiting: Deque<Text>) {
+// Turns what was paid beyond each home's fee back into credit. The oldest payments keep their
+// homes.
+fn free_excess(edit receipts: Map<Text, Receipt>, homes: Map<Text, Home>) {
+  claim every id: Text { terms_of(receipts, id) == terms_of(old receipts, id) }
+  claim every id: Text {
+    settled(receipts, id) == min(settled(old receipts, id), fee_for(homes, id))
+  }
+
+  var limits = Map<Text, Money>()
+  for id, home in homes {
+    invariant every other: Text {
+      (limits.get(other) else 0) == if _rest.has(other) { 0 } else { fee_for(homes, other) }
+    }
+
+    limits[id] = home.fee.total
+  }
+
+  spec all = (old receipts).values()
+  spec var seen = 0
+  for _, edit receipt in receipts {
+    invariant seen == all.size - _rest.size() and 0 <= seen <= all.size
+    invariant every id: Text {
+      (limits.get(id) else 0)
+        == max(0, fee_for(homes, id) - all[..seen].sum(each => each.settles(id)))
+    }
+
+    invariant every id: Text {
+      settled(old receipts, id) - settled(receipts, id)
+        == max(0, all[..seen].sum(each => each.settles(id)) - fee_for(homes, id))
+    }
+
+    prove identical(receipt, all[seen])
+    receipt.keep_within(edit limits)
+    spec seen += 1
+  }
+}
+
+fn apply_credits(
+  edit receipts: Map<Text, Receipt>,
+  edit homes: Map<Text, Home>,
+  edit waiting: Deque<Text>,
+  day: Date,
+) {
+  claim every id: Text { terms_of(receipts, id) == terms_of(old receipts, id) }
   claim every id: Text { identical(homes.get(id)?.fee, (old homes).get(id)?.fee) }
+  claim every id: Text {
+    unpaid_for(homes, id) + settled(receipts, id)
+      == unpaid_for(old homes, id) + settled(old receipts, id)
+  }
+
+  for _, edit receipt in receipts {
+    // Money that's past its deadline would go straight back, and leave the new home unpaid for.
+    if day <= receipt.deadline { apply_credit(edit receipt, edit homes, edit waiting) }
+  }
+}
+
+fn apply_credit(edit receipt: Receipt, edit homes: Map<Text, Home>, edit waiting: Deque<Text>) {
+  claim receipt.terms() == (old receipt).terms()
+  claim every id: Text { identical(homes.get(id)?.fee, (old homes).get(id)?.fee) }
+  claim every id: Text {
+    unpaid_for(homes, id) + receipt.settles(id)
+      == unpaid_for(old homes, id) + (old receipt).settles(id)
+  }
 
   while receipt.credit > 0 {
     id = waiting.pop_front() else return

@@ -25,6 +25,30 @@ pub type Receipt {
   pub readonly returned: Money = 0,               // What the district has paid back.
 }
   claim @amount == @credit + @shares.values().sum(each => each.kept) + @returned
+  claim every _, share in @shares { share.kept <= share.settles }
+
+// What a receipt says of its payment, whichever homes it pays for.
+pub spec data Terms {
+  id: Text,
+  payer: Text,
+  collected: Date,
+  deadline: Date,
+  amount: Money,
+  returned: Money,
+}
+
+pub spec fn Receipt.terms(self) -> Terms {
+  Terms {
+    id: @id,
+    payer: @payer,
+    collected: @collected,
+    deadline: @deadline,
+    amount: @amount,
+    returned: @returned,
+  }
+}
+
+pub spec fn Receipt.settles(self, home: Str) -> Money { @shares.get(home)?.settles else 0 }
 
 pub fn Receipt.new(id: Str, payer: Str, collected: Date, deadline: Date, amount: Money) -> Receipt {
   Receipt { id, payer, collected, deadline, amount, credit: amount }
@@ -52,6 +76,10 @@ pub fn Receipt.divide(self, amount: Money) -> List<Part> {
 // Pays as much of a home's unpaid fee as the credit covers.
 pub fn Receipt.pay_for(edit self, home: Str, edit unpaid: Money) {
   claim old unpaid - unpaid == old @credit - @credit and (unpaid == 0 or @credit == 0)
+  claim @terms() == (old self).terms() and unpaid <= old unpaid
+  claim every id: Text {
+    @settles(id) == (old self).settles(id) + if id == home { old unpaid - unpaid } else { 0 }
+  }
 
   amount = min(unpaid, @credit)
   if amount == 0 { return }
@@ -65,6 +93,13 @@ pub fn Receipt.pay_for(edit self, home: Str, edit unpaid: Money) {
 // Settles no more for each home than its limit, and turns the rest back into credit. What's settled
 // comes off the limit, so that the next payment gets only what is left of it.
 pub fn Receipt.keep_within(edit self, edit limits: Map<Text, Money>) {
+  claim @terms() == (old self).terms()
+  claim every id: Text {
+    limit = (old limits).get(id) else 0
+    @settles(id) == min((old self).settles(id), limit)
+      and (limits.get(id) else 0) == limit - @settles(id)
+  }
+
   for home, edit share in @shares {
     edit limit = limits.get(home) else panic("every home that was paid for has a limit")
     settles = min(share.settles, limit)
@@ -78,6 +113,10 @@ pub fn Receipt.keep_within(edit self, edit limits: Map<Text, Money>) {
 // Records that the district paid some of this back. That money can't be spent or refunded again.
 pub fn Receipt.pay_back(edit self, ground: Ground, amount: Money, day: Date) fails Reason {
   claim if succeeds { @returned == old @returned + amount } else { identical(self, old self) }
+  claim @terms() == Terms { ..(old self).terms(), returned: @returned }
+
+  // A fee that went back unspent isn't charged again.
+  claim every id: Text { @settles(id) == (old self).settles(id) }
 
   match ground {
     :overpaid => {
