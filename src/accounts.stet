@@ -23,6 +23,28 @@ pub type Account {
   claim every id: Text {
     unpaid_for(@homes, id) == fee_for(@homes, id) - settled(@receipts, id)
   }
+  claim are_waiting(@homes, @waiting)
+
+pub spec fn is_paid_up(homes: Map<Text, Home>) -> Bool {
+  every _, home in homes { home.unpaid == 0 }
+}
+
+spec fn are_waiting(homes: Map<Text, Home>, waiting: Deque<Text>) -> Bool {
+  every id, home in homes { home.unpaid == 0 or waiting.items().has(id) }
+}
+
+// Whether these are all the changes to the homes' fees.
+spec fn are_changes(changes: [FeeChange], before: Map<Text, Home>, after: Map<Text, Home>) -> Bool {
+  (every change in changes {
+    change.before != change.after
+      and change.before == fee_for(before, change.home)
+      and change.after == fee_for(after, change.home)
+  })
+    and every id: Text {
+      changes.count(change => change.home == id)
+        == if fee_for(before, id) == fee_for(after, id) { 0 } else { 1 }
+    }
+}
 
 pub spec fn fee_for(homes: Map<Text, Home>, id: Str) -> Money { homes.get(id)?.fee.total else 0 }
 pub spec fn unpaid_for(homes: Map<Text, Home>, id: Str) -> Money { homes.get(id)?.unpaid else 0 }
@@ -46,14 +68,34 @@ pub fn Account.amend(edit self, plan: Plan, rates: [Rate], day: Date) -> List<Fe
 
   claim every id: Text { terms_of(@receipts, id) == terms_of(old @receipts, id) }
 
+  // Each home's fee is amended by itself, at this day's rates, and each change is listed once.
+  claim if succeeds {
+    every id, home in @homes {
+      was = (old @homes).get(id)?.fee else HomeFee.new()
+      identical(was.amended(plan.get(id), rates, day), home.fee)
+    }
+  }
+
+  claim if succeeds { are_changes(result, old @homes, @homes) }
+
+  // Nobody is left owing while money of theirs that's within its deadline pays for nothing.
+  claim if succeeds {
+    every _, receipt in @receipts {
+      receipt.credit == 0 or receipt.deadline < day or is_paid_up(@homes)
+    }
+  }
+
   // Whatever else the plan changes, a home with the same design keeps its fee and its rates.
   claim every id, home in old @homes {
     if succeeds and plan.get(id) == home.fee.design { identical(@homes.get(id)?.fee, home.fee) }
   }
 
   var homes = admitted(@homes, plan)
+  spec starting = homes
+  prove every id: Text { fee_for(starting, id) == fee_for(@homes, id) }
   changes = reassess(edit homes, plan, rates, day)
   free_excess(edit @receipts, homes)
+  spec reassessed = homes
   @homes = homes
 
   @waiting = Deque()
@@ -62,6 +104,11 @@ pub fn Account.amend(edit self, plan: Plan, rates: [Rate], day: Date) -> List<Fe
   }
 
   apply_credits(edit @receipts, edit @homes, edit @waiting, day)
+  prove every id: Text { fee_for(reassessed, id) == fee_for(@homes, id) }
+  prove every id, home in @homes {
+    starting.get(id) is some(was) and identical(was.fee.amended(plan.get(id), rates, day), home.fee)
+  }
+
   changes
 }
 
@@ -75,6 +122,9 @@ pub fn Account.collect(edit self, take receipt: Receipt) {
   }
 
   claim every id: Text { identical(@homes.get(id)?.fee, (old @homes).get(id)?.fee) }
+
+  // None of it is overpaid until every home is paid for.
+  claim @receipts.get(terms.id)?.credit == 0 or is_paid_up(@homes)
 
   apply_credit(edit receipt, edit @homes, edit @waiting)
   id = copy receipt.id
@@ -100,12 +150,9 @@ pub fn Account.pay_back(edit self, payment: Str, ground: Ground, amount: Money, 
 // Adds the plan's new homes after the others. A home that was removed and is put back is a new one.
 fn admitted(earlier: Map<Text, Home>, plan: Plan) -> Map<Text, Home> {
   claim every id: Text { result.has(id) == (earlier.has(id) or plan.has(id)) }
+  claim every id, home in result { identical(home.fee, earlier.get(id)?.fee else HomeFee.new()) }
   claim every id, home in result {
-    if earlier.get(id) is some(was) and (was.fee.design is not none or not plan.has(id)) {
-      identical(home, was)
-    } else {
-      home.fee.design is none and home.unpaid == 0
-    }
+    home.unpaid == unpaid_for(earlier, id) or home.fee.design is none and home.unpaid == 0
   }
 
   var homes = copy earlier
@@ -128,7 +175,7 @@ fn admitted(earlier: Map<Text, Home>, plan: Plan) -> Map<Text, Home> {
       if staying.get(other) is some(was) {
         identical(home, was)
       } else {
-        home.fee.design is none and home.unpaid == 0
+        identical(home, Home { fee: HomeFee.new(), unpaid: 0 })
       }
     }
 
@@ -148,9 +195,12 @@ fn reassess(edit homes: Map<Text, Home>, plan: Plan, rates: [Rate], day: Date) -
     every id, home in homes {
       (old homes).get(id) is some(was)
         and home.fee.design == plan.get(id)
+        and identical(was.fee.amended(plan.get(id), rates, day), home.fee)
         and (home.unpaid == max(0, was.unpaid + home.fee.total - was.fee.total))
     }
   }
+
+  claim if succeeds { are_changes(result, old homes, homes) }
 
   var changes = List<FeeChange>()
   for id, edit home in homes {
@@ -213,6 +263,12 @@ fn apply_credits(
   edit waiting: Deque<Text>,
   day: Date,
 ) {
+  proved require are_waiting(homes, waiting)
+  claim are_waiting(homes, waiting)
+  claim every _, receipt in receipts {
+    receipt.credit == 0 or receipt.deadline < day or is_paid_up(homes)
+  }
+
   claim every id: Text { terms_of(receipts, id) == terms_of(old receipts, id) }
   claim every id: Text { identical(homes.get(id)?.fee, (old homes).get(id)?.fee) }
   claim every id: Text {
@@ -227,6 +283,9 @@ fn apply_credits(
 }
 
 fn apply_credit(edit receipt: Receipt, edit homes: Map<Text, Home>, edit waiting: Deque<Text>) {
+  proved require are_waiting(homes, waiting)
+  claim are_waiting(homes, waiting)
+  claim if receipt.credit > 0 or is_paid_up(old homes) { is_paid_up(homes) }
   claim receipt.terms() == (old receipt).terms()
   claim every id: Text { identical(homes.get(id)?.fee, (old homes).get(id)?.fee) }
   claim every id: Text {

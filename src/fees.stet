@@ -113,23 +113,25 @@ fn HomeFee.reduced_to(self, design: Design, rates: [Rate]) -> HomeFee fails Reas
   HomeFee { design, total, layers }
 }
 
-// A developer gains nothing by making a home dearer and then changing it back: the fee never ends
-// up lower than it was, and if the way back is still a reduction, it's just what it was.
-pub fn undoing_an_addition(
-  before: HomeFee,
+// The fee after an amendment, or none if it's refused. This is for claims, which can't edit.
+pub fn HomeFee.amended(self, design: Design?, rates: [Rate], day: Date) -> HomeFee? {
+  var fee = copy self
+  fee.amend(design, rates, day) catch _ { return none }
+  fee
+}
+
+// A developer gains nothing by making a home dearer and then changing it back. The fee never ends
+// up lower than it was, and if the way back is a reduction, it's just what it was.
+pub proof fn undoing_gains_nothing(
+  first: HomeFee,
   design: Design,
   rates: [Rate],
   day: Date,
   later: Date,
-) -> (HomeFee, HomeFee) fails Reason {
-  claim if succeeds and result.0.total > before.total {
-    result.1.total >= before.total
-      and if result.1.total < result.0.total { result.1.total == before.total }
+) {
+  claim if first.amended(design, rates, day) returns some(dearer) and dearer.total > first.total {
+    if dearer.amended(first.design, rates, later) returns some(restored) {
+      restored.total == first.total or restored.total >= dearer.total
+    }
   }
-
-  var changed = copy before
-  changed.amend(design, rates, day)
-  var restored = copy changed
-  restored.amend(before.design, rates, later)
-  (changed, restored)
 }
