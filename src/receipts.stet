@@ -61,10 +61,18 @@ pub fn Receipt.spendable(self) -> Money {
   @amount - @credit - @returned
 }
 
+// Whether a part is within a cent of its home's exact share of an amount.
+pub spec fn Receipt.is_fair(self, home: Str, part: Money, amount: Money) -> Bool {
+  share = @shares.get(home) else return false
+  whole = @shares.values().sum(each => each.kept.units)
+  (part.units * whole - amount.units * share.kept.units).abs() < whole
+}
+
 // Divides an amount among the payment's homes, in proportion to what is kept for each.
 pub fn Receipt.divide(self, amount: Money) -> List<Part> {
   require amount <= @spendable()
   claim result.sum(part => part.amount) == amount
+  claim every part in result { @is_fair(part.home, part.amount, amount) }
 
   if amount == 0 { return [] }
   homes = @shares.keys()

@@ -20,6 +20,39 @@ pub data Refund {
 
 data Debt { reason: Ground, home: Text?, recipient: Text, principal: Money }
 
+// A home's owner is its latest buyer, or its developer until it's sold.
+pub spec fn is_owner(name: Str, permit: Permit, home: Str, day: Date) -> Bool {
+  sales = permit.sales.get(home) else return name == permit.developer
+  if every date, _ in sales { date > day } { return name == permit.developer }
+  any bought, buyer in sales {
+    buyer == name and bought <= day and every date, _ in sales { date <= bought or date > day }
+  }
+}
+
+// An unspent fee goes to whom the rules name, and an overpayment always goes to its payer.
+pub spec fn is_recipient(
+  name: Str,
+  reason: Ground,
+  home: Text?,
+  payer: Str,
+  permit: Permit,
+  rules: Rules,
+  day: Date,
+) -> Bool {
+  if reason is :unspent and rules.unspent_goes_to is :owner {
+    home is some(owned) and is_owner(name, permit, owned, day)
+  } else {
+    home is none and name == payer
+  }
+}
+
+// Interest is within half a cent of principal * (percent / 100) * (days / 365).
+pub spec fn has_interest(refund: Refund, percent: InterestRate, since: Date, to: Date) -> Bool {
+  exact = refund.principal.units * percent.units * (to.day_number() - since.day_number())
+  2 * (refund.interest.units * 365_000_000 - exact).abs() <= 365_000_000
+    and refund.total == refund.principal + refund.interest
+}
+
 // The refunds that are still owed from a payment, of which `spent` has been spent.
 pub fn refunds_due(
   permit_id: Str,
@@ -37,11 +70,41 @@ pub fn refunds_due(
       == Balance.of_payment(receipt, spent, as_of).refunded
   }
 
+  // Each goes to the right person, with interest from the day of the payment.
+  claim if succeeds {
+    every refund in result {
+      refund.permit == permit_id
+        and refund.payment == receipt.id
+        and is_recipient(
+          refund.recipient, refund.reason, refund.home, receipt.payer, permit, rules, as_of,
+        )
+        and has_interest(refund, rules.interest_percent, receipt.collected, as_of)
+    }
+  }
+
+  // The payer gets back just what pays for no home, and nothing is unspent before its deadline.
+  claim if succeeds {
+    result.sum(refund => if refund.reason is :overpaid { refund.principal } else { 0 })
+        == receipt.credit
+      and every refund in result { refund.reason is :overpaid or as_of > receipt.deadline }
+  }
+
+  // An owner's part is in proportion to what the district kept for that home.
+  claim if succeeds {
+    every refund in result {
+      if refund.home is some(home) {
+        receipt.is_fair(home, refund.principal, receipt.spendable() - spent)
+      }
+    }
+  }
+
   days = time.days_between(receipt.collected, as_of)
   var refunds = List<Refund>()
   owed = debts(permit, receipt, spent, rules, as_of)
   for at, Debt { reason, home, recipient, principal } in owed {
     invariant refunds.sum(refund => refund.principal) == owed[..at].sum(debt => debt.principal)
+    invariant refunds.sum(refund => if refund.reason is :overpaid { refund.principal } else { 0 })
+      == owed[..at].sum(debt => if debt.reason is :overpaid { debt.principal } else { 0 })
 
     if principal == 0 { continue }
     interest = interest_on(principal, rules.interest_percent, days) else fail :too_large
@@ -62,6 +125,24 @@ pub fn refunds_due(
 }
 
 fn debts(permit: Permit, receipt: Receipt, spent: Money, rules: Rules, as_of: Date) -> List<Debt> {
+  require spent <= receipt.spendable()
+  claim result.sum(debt => debt.principal) == receipt.credit + expired(receipt, spent, as_of)
+  claim result.sum(debt => if debt.reason is :overpaid { debt.principal } else { 0 })
+    == receipt.credit
+  claim every debt in result {
+    is_recipient(debt.recipient, debt.reason, debt.home, receipt.payer, permit, rules, as_of)
+  }
+
+  claim every debt in result {
+    debt.reason is :overpaid or debt.principal == 0 or as_of > receipt.deadline
+  }
+
+  claim every debt in result {
+    if debt.home is some(home) {
+      receipt.is_fair(home, debt.principal, expired(receipt, spent, as_of))
+    }
+  }
+
   unspent = expired(receipt, spent, as_of)
   to_payer = Debt {
     reason: :overpaid,
@@ -81,8 +162,9 @@ fn debts(permit: Permit, receipt: Receipt, spent: Money, rules: Rules, as_of: Da
   }
 }
 
-// A home's latest buyer, or its developer until it's sold.
 fn owner(permit: Permit, home: Str, day: Date) -> Text {
+  claim is_owner(result, permit, home, day)
+
   sales = permit.sales.get(home) else return permit.developer
   latest = sales.entry_list().filter(sale => sale.key <= day).max_by(sale => sale.key)
   latest?.value else permit.developer
