@@ -1,9 +1,9 @@
 // Replays a permit's plans and payments, in date order, to find its account on a given day.
 import time { Date }
-import ./accounts { Account, FeeChange }
-import ./money { Money }
+import ./accounts { Account, FeeChange, terms_of }
+import ./money { Dollars, Money }
 import ./problems { Problem }
-import ./receipts { Receipt }
+import ./receipts { Receipt, Terms }
 import ./records { PaidRefund, Permit, Rules }
 
 // The amount by which an amendment raised or lowered one home's fee.
@@ -18,29 +18,157 @@ pub data History {
 type Step = plan | payment(Text) | refund(Text, PaidRefund)
 data Event { date: Date, step: Step }
 
+// Whether a receipt has the payer, date and amount that were recorded for its payment, and the
+// deadline that the rules give it.
+pub spec fn is_recorded(terms: Terms, permit: Permit, rules: Rules) -> Bool {
+  payment = permit.payments.get(terms.id) else return false
+  terms.payer == (payment.payer else permit.developer)
+    and terms.collected == payment.date
+    and terms.amount == payment.amount
+    and rules.is_deadline(terms.deadline, payment.date)
+}
+
+pub spec fn is_collected(permit: Permit, payment: Str, day: Date) -> Bool {
+  permit.payments.get(payment) is some(found) and found.date <= day
+}
+
+pub spec fn paid_back(permit: Permit, payment: Str, day: Date) -> Dollars {
+  if permit.payments.get(payment) is some(found) { found.paid_back(day) } else { 0 }
+}
+
+spec fn Event.collects(self, payment: Str) -> Bool { @step is :payment(id) and id == payment }
+
+spec fn Event.pays_back(self, payment: Str) -> Money {
+  if @step is :refund(id, paid) and id == payment { paid.principal } else { 0 }
+}
+
 // On any one day the plan comes first, then the payments in the order of their ids, and then the
 // refunds.
 fn timeline(permit: Permit, as_of: Date) -> List<Event> {
+  claim every id: Text {
+    result.any(event => event.collects(id)) == is_collected(permit, id, as_of)
+  }
+
+  claim every id: Text {
+    result.sum(event => event.pays_back(id)) == paid_back(permit, id, as_of)
+  }
+
   var events = permit.plans.map((date, _) => Event { date, step: :plan })
   payments = permit.payments.entry_list().sorted_by(entry => entry.key[..])
-  for entry in payments {
+  for at, entry in payments {
+    invariant every event in events { event.step is not :refund(_, _) }
+    invariant every event in events {
+      if event.step is :payment(id) { permit.payments.get(id)?.date == event.date }
+    }
+
+    invariant every done in payments[..at] {
+      events.has(Event { date: done.value.date, step: :payment(done.key) })
+    }
+
     events.push(Event { date: entry.value.date, step: :payment(entry.key) })
   }
 
-  for entry in payments {
-    for paid in entry.value.refunded {
+  spec others = events
+  for at, entry in payments {
+    invariant others.is_prefix_of(events)
+    invariant every event in events {
+      if event.step is :payment(id) { permit.payments.get(id)?.date == event.date }
+    }
+
+    invariant every id: Text {
+      paid_by(events, id, as_of)
+        == payments[..at].sum(done => if done.key == id { done.value.paid_back(as_of) } else { 0 })
+    }
+
+    spec earlier = events
+    for n, paid in entry.value.refunded {
+      invariant others.is_prefix_of(events)
+      invariant every event in events {
+        if event.step is :payment(id) { permit.payments.get(id)?.date == event.date }
+      }
+
+      invariant every id: Text {
+        paid_by(events, id, as_of)
+          == paid_by(earlier, id, as_of)
+            + if entry.key == id {
+              entry.value.refunded[..n].sum(done => if done.date <= as_of {
+                done.principal
+              } else {
+                0
+              })
+            } else {
+              0
+            }
+      }
+
       events.push(Event { date: paid.date, step: :refund(entry.key, paid) })
     }
   }
 
-  events.filter(event => event.date <= as_of).sorted_by(event => event.date)
+  prove every id: Text {
+    permit.payments.entry_list()
+        .sum(done => if done.key == id { done.value.paid_back(as_of) } else { 0 })
+      == paid_back(permit, id, as_of)
+  }
+
+  prove every id: Text { paid_by(events, id, as_of) == paid_back(permit, id, as_of) }
+  prove every id, payment in permit.payments {
+    events.has(Event { date: payment.date, step: :payment(id) })
+  }
+
+  so_far = events.filter(event => event.date <= as_of)
+  prove every id: Text {
+    so_far.sum(event => event.pays_back(id)) == paid_by(events, id, as_of)
+  }
+
+  prove every id: Text {
+    so_far.any(event => event.collects(id)) == is_collected(permit, id, as_of)
+  }
+
+  so_far.sorted_by(event => event.date)
+}
+
+spec fn paid_by(events: [Event], payment: Str, day: Date) -> Dollars {
+  events.sum(event => if event.date <= day { event.pays_back(payment) } else { 0 })
 }
 
 // The permit's zone has to be one of those in the rules.
 pub fn replay(id: Str, permit: Permit, rules: Rules, as_of: Date) -> History fails Problem {
+  // Each payment so far has a receipt, which agrees with its record and with its paid refunds.
+  claim if succeeds {
+    every payment: Text {
+      result.account.receipts.has(payment) == is_collected(permit, payment, as_of)
+    }
+  }
+
+  claim if succeeds {
+    every payment, receipt in result.account.receipts {
+      receipt.id == payment
+        and is_recorded(receipt.terms(), permit, rules)
+        and receipt.returned == paid_back(permit, payment, as_of)
+    }
+  }
+
   zone = rules.zones.get(permit.zone) else panic("the permit's zone was validated")
   var history = History { account: Account.new() }, is_amendment = false
-  for event in timeline(permit, as_of) {
+  events = timeline(permit, as_of)
+  for at, event in events {
+    invariant every payment: Text {
+      (terms_of(history.account.receipts, payment) is not none)
+        == events[..at].any(done => done.collects(payment))
+    }
+
+    invariant every payment: Text {
+      if terms_of(history.account.receipts, payment) is some(terms) {
+        terms.id == payment and is_recorded(terms, permit, rules)
+      }
+    }
+
+    invariant every payment: Text {
+      (terms_of(history.account.receipts, payment)?.returned else 0)
+        == events[..at].sum(done => done.pays_back(payment))
+    }
+
     match event.step {
       :plan => {
         plan = permit.plans.get(event.date) else panic("the event came from this plan")
@@ -61,6 +189,13 @@ pub fn replay(id: Str, permit: Permit, rules: Rules, as_of: Date) -> History fai
 }
 
 fn receipt_for(permit: Permit, id: Str, rules: Rules) -> Receipt fails Problem {
+  claim if succeeds {
+    result.id == id
+      and is_recorded(result.terms(), permit, rules)
+      and result.returned == 0
+      and result.shares.is_empty()
+  }
+
   payment = permit.payments.get(id) else panic("the event came from this payment")
   deadline = rules.deadline(payment.date)
     else fail Problem { place: "payment {id}", reason: :deadline_too_far }

@@ -3,7 +3,7 @@
 import json { Json }
 import time { Date }
 import ./accounts { Plan }
-import ./money { Money }
+import ./money { Dollars, Money }
 import ./problems { Problem }
 import ./rates { Rate }
 import ./receipts { Ground }
@@ -57,13 +57,38 @@ pub data Project {
 
 pub data Expense { date: Date, amount: Money }
 
+// A deadline is the payment's anniversary, or February 28 if that year has no leap day.
+pub spec fn Rules.is_deadline(self, deadline: Date, collected: Date) -> Bool {
+  has_leap_day = deadline.year % 4 == 0 and (deadline.year % 100 != 0 or deadline.year % 400 == 0)
+  is_moved = collected.month == 2 and collected.day == 29 and not has_leap_day
+  deadline.year == collected.year + @years_to_spend
+    and deadline.month == collected.month
+    and deadline.day == if is_moved { 28 } else { collected.day }
+}
+
+// What the district has paid back of this payment by the end of a day.
+pub spec fn Payment.paid_back(self, day: Date) -> Dollars {
+  @refunded.sum(paid => if paid.date <= day { paid.principal } else { 0 })
+}
+
 // The last day on which money that was collected on this day may be spent.
 pub fn Rules.deadline(self, collected: Date) -> Date? {
+  claim if result is some(deadline) { @is_deadline(deadline, collected) }
+  claim (result is none) == (collected.year + @years_to_spend > 9999)
+
   collected.plus_months(try Int(@years_to_spend).checked_mul(12))
 }
 
 // Refuses records that name something that isn't there, or that could mean two things.
 pub fn Records.validate(self) fails Problem {
+  claim if succeeds {
+    every _, permit in @permits { @rules.zones.has(permit.zone) }
+  }
+
+  claim if succeeds {
+    every _, project in @projects { @rules.zones.has(project.zone) }
+  }
+
   for id, zone in @rules.zones {
     var seen = Set<(Text, Date)>()
     for rate in zone.rates {
