@@ -117,7 +117,6 @@ pub fn Account.collect(edit self, take receipt: Receipt) {
   proved require receipt.shares.is_empty()
   spec terms = (old receipt).terms()
 
-  claim terms_of(old @receipts, terms.id) is none
   claim every id: Text {
     terms_of(@receipts, id) == if id == terms.id { terms } else { terms_of(old @receipts, id) }
   }

@@ -71,6 +71,10 @@ pub spec fn Payment.paid_back(self, day: Date) -> Dollars {
   @refunded.sum(paid => if paid.date <= day { paid.principal } else { 0 })
 }
 
+pub spec fn Project.spent_on(self, day: Date) -> Dollars {
+  @spending.sum(expense => if expense.date == day { expense.amount } else { 0 })
+}
+
 // The last day on which money that was collected on this day may be spent.
 pub fn Rules.deadline(self, collected: Date) -> Date? {
   claim if result is some(deadline) { @is_deadline(deadline, collected) }
