@@ -1,41 +1,140 @@
 // School impact fees: recalculates what developers owe, matches a district's spending to the oldest
 // money, and finds what has to go back. This is the module that callers import.
+part proofs/impact_fees
+
 import time { Date }
 import ./balances { Balance }
+import ./guarantees { matched_on, spent_by }
 import ./money { Dollars, Money }
-import ./permits { replay }
-import ./pools { Fund }
+import ./permits { is_collected, is_recorded, paid_back, replay }
+import ./pools { Fund, may_use }
 import ./problems { Problem }
 import ./receipts { Receipt }
 import ./records { Records }
 import ./refunds { refunds_due }
 import ./reports { AtRisk, Fee, Match, PaymentBalance, Report, ZoneBalance }
-import ./spending { match_zone }
+import ./spending { covered_on, drawn_by, is_eligible, match_zone, outlay_on, uncovered_on }
 
 // A payment in the zone that's being worked on.
 data Entry { permit: Text, receipt: Receipt, spent: Money = 0 }
 
 // Works out where everything stands at the end of `as_of`. Records of later days play no part.
 pub fn reconcile(records: Records, as_of: Date) -> Report fails Problem {
+  claim if succeeds { result.as_of == as_of }
+
+  // Each payment so far is listed once, with its zone, date, amount and deadline.
+  claim if succeeds {
+    guarantees.lists_every_payment(result, records)
+      and guarantees.lists_no_payment_twice(result)
+      and guarantees.lists_payments_as_recorded(result, records)
+  }
+
+  // A payment is spent only on its zone's eligible projects, between its date and its deadline.
+  claim if succeeds {
+    guarantees.matches_lawfully(result, records) and guarantees.spends_what_is_matched(result)
+  }
+
+  // Every expense gets its turn.
+  claim if succeeds { guarantees.lists_all_spending(result, records) }
+
   records.validate()
 
   var report = Report { as_of }
-  for zone in records.rules.zones.keys().sorted() {
-    var entries = add_permits(edit report, records, zone)
-    add_spending(edit report, records, zone, edit entries)
-    add_balances(edit report, zone, entries)
-    add_refunds(edit report, records, entries)
+  zones = records.rules.zones.keys().sorted()
+  for at, zone in zones {
+    invariant report.as_of == as_of
+      and covers(report, records, zones[..at])
+      and is_sound(report, records)
+
+    found = reconcile_zone(records, zone, as_of)
+    spec first = report
+    spec second = found
+    add_zone(edit report, found)
+    prove not zones[..at].has(zone)
+    proof join_covers(report, first, second, records, zones[..at], zone)
+    proof join_is_sound(report, first, second, records)
   }
 
+  prove every zone, _ in records.rules.zones { zones.has(zone) }
   report.at_risk.sort_by(risk => risk.deadline)
   report
 }
 
+// No money passes between zones, so each has a report of its own.
+fn reconcile_zone(records: Records, zone: Text, as_of: Date) -> Report fails Problem {
+  claim if succeeds {
+    result.as_of == as_of and covers(result, records, [zone]) and is_sound(result, records)
+  }
+
+  var report = Report { as_of }
+  var entries = add_permits(edit report, records, zone)
+  spec unspent = entries
+  add_spending(edit report, records, zone, edit entries)
+  add_balances(edit report, zone, entries)
+  add_refunds(edit report, records, entries)
+
+  prove every entry in entries { entry.is_recorded_in(records, zone, as_of) }
+  prove every entry in unspent {
+    any line in report.payments { line.is_for(entry.permit, entry.receipt.id) }
+  }
+
+  prove guarantees.lists_no_payment_twice(report)
+  prove guarantees.lists_payments_as_recorded(report, records)
+  prove guarantees.spends_what_is_matched(report)
+  prove guarantees.matches_lawfully(report, records)
+  report
+}
+
+fn add_zone(edit report: Report, take other: Report) fails Problem {
+  proved require report.as_of == other.as_of
+  claim if succeeds { is_join(report, old report, old other) }
+
+  report.refunds_total = add_to_refunds(report.refunds_total, other.refunds_total)
+  report.extra_charges.append(take other.extra_charges)
+  report.reductions.append(take other.reductions)
+  report.refunds.append(take other.refunds)
+  report.at_risk.append(take other.at_risk)
+  report.zones.append(take other.zones)
+  report.payments.append(take other.payments)
+  report.fees.append(take other.fees)
+  report.matches.append(take other.matches)
+  report.uncovered.append(take other.uncovered)
+}
+
+fn add_to_refunds(total: Money, amount: Money) -> Money fails Problem {
+  Dollars(total).checked_add(amount)
+    else fail Problem { place: "the total of the refunds", reason: :too_large }
+}
+
 // Adds the zone's fees to the report, and returns its payments.
 fn add_permits(edit report: Report, records: Records, zone: Str) -> List<Entry> fails Problem {
+  spec as_of = old report.as_of
+
+  claim if succeeds { are_distinct(result) }
+  claim if succeeds {
+    every entry in result {
+      entry.is_recorded_in(records, zone, as_of) and entry.spent == 0
+    }
+  }
+
+  claim if succeeds {
+    every id, permit in records.permits {
+      permit.zone != zone or has_payments_of(result, id, records, as_of)
+    }
+  }
+
   var entries = List<Entry>()
-  ids = records.permits.filter_map((id, permit) => if permit.zone == zone { id } else { none })
-  for id in ids.sorted() {
+  ids = permits_in(records, zone)
+  for at, id in ids {
+    invariant are_distinct(entries)
+    invariant every entry in entries {
+      entry.is_recorded_in(records, zone, as_of)
+        and entry.spent == 0
+        and ids[..at].has(entry.permit)
+    }
+
+    invariant every done in ids[..at] { has_payments_of(entries, done, records, as_of) }
+
     permit = records.permits.get(id) else panic("the id came from this Map")
     history = replay(id, permit, records.rules, report.as_of) catch problem {
       fail Problem { ..problem, place: "permit {id}, {problem.place}" }
@@ -52,13 +151,67 @@ fn add_permits(edit report: Report, records: Records, zone: Str) -> List<Entry> 
       })
     }
 
-    for _, receipt in history.account.receipts { entries.push(Entry { permit: id, receipt }) }
+    own = history.account.receipts.map((_, receipt) => Entry { permit: id, receipt })
+    prove are_distinct(own)
+    prove every entry in own {
+      entry.is_recorded_in(records, zone, as_of) and entry.spent == 0 and entry.permit == id
+    }
+
+    prove has_payments_of(own, id, records, as_of)
+    prove not ids[..at].has(id)
+    entries.append(own)
   }
 
   entries
 }
 
+fn permits_in(records: Records, zone: Str) -> List<Text> {
+  claim every id: Text { result.has(id) == (zone_of(records, id) == zone) }
+  claim result.all_distinct(id => id)
+
+  var ids = List<Text>()
+  for id, permit in records.permits {
+    invariant ids.all_distinct(each => each)
+    invariant every other: Text {
+      ids.has(other) == (zone_of(records, other) == zone and not _rest.has(other))
+    }
+
+    if permit.zone == zone { ids.push(id) }
+  }
+
+  ids.sort()
+  ids
+}
+
 fn add_spending(edit report: Report, records: Records, zone: Str, edit entries: List<Entry>) {
+  proved require report.matches.is_empty() and report.uncovered.is_empty()
+  proved require are_distinct(entries) and every entry in entries { entry.spent == 0 }
+  spec as_of = old report.as_of
+
+  claim entries.size == (old entries).size
+  claim every i, entry in entries {
+    identical(entry, Entry { ..(old entries)[i], spent: entry.spent })
+  }
+
+  claim every entry in entries {
+    entry.spent == spent_by(report.matches, entry.permit, entry.receipt.id, as_of)
+  }
+
+  claim every part in report.matches {
+    part.date <= as_of
+      and is_eligible(records.projects, part.project, zone, as_of)
+      and any entry in entries {
+        entry.is_for(part.permit, part.payment)
+          and entry.receipt.collected <= part.date
+          and part.date <= entry.receipt.deadline
+      }
+  }
+
+  claim every id: Text, day: Date {
+    matched_on(report.matches, id, day) + uncovered_on(report.uncovered, id, day)
+      == outlay_on(records.projects, id, day, zone, as_of)
+  }
+
   funds = List.filled_by(entries.size, number => {
     receipt = entries[number].receipt
     Fund {
@@ -72,22 +225,53 @@ fn add_spending(edit report: Report, records: Records, zone: Str, edit entries: 
 
   matching = match_zone(zone, records.projects, funds, report.as_of)
   report.uncovered.extend(matching.uncovered)
-  for part in matching.covered {
-    edit entry = entries[part.fund]
-    entry.spent += part.amount
-    report.matches.push(Match {
-      project: part.project,
-      date: part.date,
-      permit: entry.permit,
-      payment: entry.receipt.id,
-      amount: part.amount,
-    })
+  report.matches = matching.covered.map(part => Match {
+    project: part.project,
+    date: part.date,
+    permit: entries[part.fund].permit,
+    payment: entries[part.fund].receipt.id,
+    amount: part.amount,
+  })
+
+  prove every part in matching.covered {
+    part.fund < entries.size and may_use(funds[part.fund], zone, part.date)
+  }
+
+  prove every i, entry in entries, part in matching.covered {
+    entries[part.fund].is_for(entry.permit, entry.receipt.id) == (part.fund == i)
+  }
+
+  prove every i, entry in entries, day: Date {
+    spent_by(report.matches, entry.permit, entry.receipt.id, day)
+      == drawn_by(matching.covered, i, day)
+  }
+
+  prove every id: Text, day: Date {
+    matched_on(report.matches, id, day) == covered_on(matching.covered, id, day)
+  }
+
+  for at, part in matching.covered {
+    invariant entries.size == (old entries).size
+    invariant every i, entry in entries {
+      identical(entry, Entry { ..(old entries)[i], spent: entry.spent })
+    }
+
+    invariant every i, entry in entries {
+      entry.spent == drawn_by(matching.covered[..at], i, as_of)
+    }
+
+    entries[part.fund].spent += part.amount
   }
 }
 
 fn add_balances(edit report: Report, zone: Str, entries: [Entry]) fails Problem {
+  proved require report.payments.is_empty()
+  claim if succeeds { are_lines_for(report.payments, entries, zone, report.as_of) }
+
   var total = Balance.zero(), lines = List<PaymentBalance>()
-  for Entry { permit, receipt, spent } in entries {
+  for at, Entry { permit, receipt, spent } in entries {
+    invariant are_lines_for(lines, entries[..at], zone, report.as_of)
+
     balance = Balance.of_payment(receipt, spent, report.as_of)
     total = total.plus(balance) else fail Problem { place: "zone {zone}", reason: :too_large }
     lines.push(PaymentBalance {
@@ -113,8 +297,7 @@ fn add_refunds(edit report: Report, records: Records, entries: [Entry]) fails Pr
     }
 
     for refund in refunds {
-      report.refunds_total = Dollars(report.refunds_total).checked_add(refund.total)
-        else fail Problem { place: "the total of the refunds", reason: :too_large }
+      report.refunds_total = add_to_refunds(report.refunds_total, refund.total)
     }
 
     report.refunds.append(refunds)

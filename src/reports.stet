@@ -37,6 +37,10 @@ pub data PaymentBalance {
   balance: Balance,
 }
 
+pub spec fn PaymentBalance.is_for(self, permit: Str, payment: Str) -> Bool {
+  @permit == permit and @payment == payment
+}
+
 // A home's fee after every amendment. A home that was removed has a fee of 0.
 pub data Fee { permit: Text, home: Text, amount: Money, unpaid: Money }
 

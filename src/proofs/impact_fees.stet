@@ -1,0 +1,116 @@
+// What's true of each zone's report, and why it stays true when those reports are joined.
+part of impact_fees
+
+spec fn zone_of(records: Records, permit: Str) -> Text? { records.permits.get(permit)?.zone }
+
+// Whether this is one of the zone's payments so far, as it was recorded.
+spec fn Entry.is_recorded_in(self, records: Records, zone: Str, as_of: Date) -> Bool {
+  permit = records.permits.get(@permit) else return false
+  permit.zone == zone
+    and is_recorded(@receipt.terms(), permit, records.rules)
+    and @receipt.collected <= as_of
+    and @receipt.returned == paid_back(permit, @receipt.id, as_of)
+}
+
+spec fn Entry.is_for(self, permit: Str, payment: Str) -> Bool {
+  @permit == permit and @receipt.id == payment
+}
+
+spec fn are_distinct(entries: [Entry]) -> Bool {
+  every j in 0..entries.size, i in 0..j {
+    not entries[i].is_for(entries[j].permit, entries[j].receipt.id)
+  }
+}
+
+spec fn has_payments_of(entries: [Entry], id: Str, records: Records, as_of: Date) -> Bool {
+  permit = records.permits.get(id) else return true
+  every payment: Text {
+    if is_collected(permit, payment, as_of) {
+      any entry in entries { entry.is_for(id, payment) }
+    }
+  }
+}
+
+spec fn shows(line: PaymentBalance, entry: Entry, zone: Str, as_of: Date) -> Bool {
+  receipt = entry.receipt
+  kept = receipt.amount - receipt.credit - receipt.returned
+  line.zone == zone
+    and line.is_for(entry.permit, receipt.id)
+    and line.date == receipt.collected
+    and line.deadline == receipt.deadline
+    and line.balance.collected == receipt.amount
+    and line.balance.spent == entry.spent
+    and entry.spent <= kept
+    and line.balance.held == if as_of > receipt.deadline { 0 } else { kept - entry.spent }
+}
+
+spec fn are_lines_for(lines: [PaymentBalance], entries: [Entry], zone: Str, as_of: Date) -> Bool {
+  lines.size == entries.size and every i, line in lines { shows(line, entries[i], zone, as_of) }
+}
+
+// Whether the report is about just these zones, and leaves nothing of theirs out.
+spec fn covers(report: Report, records: Records, zones: [Text]) -> Bool {
+  (every line in report.payments { zones.has(line.zone) })
+    and (every id, permit in records.permits, payment: Text {
+      if zones.has(permit.zone) and is_collected(permit, payment, report.as_of) {
+        any line in report.payments { line.is_for(id, payment) }
+      }
+    })
+    and every id, project in records.projects, day: Date {
+      matched_on(report.matches, id, day) + uncovered_on(report.uncovered, id, day)
+        == if zones.has(project.zone) and day <= report.as_of { project.spent_on(day) } else { 0 }
+    }
+}
+
+// The rules that are as true of some zones as of the whole district.
+spec fn is_sound(report: Report, records: Records) -> Bool {
+  guarantees.lists_no_payment_twice(report)
+    and guarantees.lists_payments_as_recorded(report, records)
+    and guarantees.spends_what_is_matched(report)
+    and guarantees.matches_lawfully(report, records)
+}
+
+spec fn is_join(whole: Report, first: Report, second: Report) -> Bool {
+  whole.as_of == first.as_of
+    and whole.as_of == second.as_of
+    and whole.payments == first.payments + second.payments
+    and whole.matches == first.matches + second.matches
+    and whole.uncovered == first.uncovered + second.uncovered
+}
+
+proof fn join_covers(
+  whole: Report,
+  first: Report,
+  second: Report,
+  records: Records,
+  done: [Text],
+  zone: Text,
+) {
+  require is_join(whole, first, second), not done.has(zone)
+  require covers(first, records, done), covers(second, records, [zone])
+  claim covers(whole, records, done + [zone])
+}
+
+// One zone's lines aren't touched by another's matches.
+proof fn is_untouched(ours: Report, theirs: Report, records: Records) {
+  require is_sound(ours, records), is_sound(theirs, records)
+  require every line in ours.payments, other in theirs.payments { line.zone != other.zone }
+  claim every line in ours.payments, other in theirs.payments { line.permit != other.permit }
+  claim every line in ours.payments, part in theirs.matches { line.permit != part.permit }
+  claim every line in ours.payments, day: Date {
+    spent_by(theirs.matches, line.permit, line.payment, day) == 0
+  }
+}
+
+proof fn join_is_sound(whole: Report, first: Report, second: Report, records: Records) {
+  require is_join(whole, first, second), is_sound(first, records), is_sound(second, records)
+  require every line in first.payments, other in second.payments { line.zone != other.zone }
+  claim is_sound(whole, records)
+
+  is_untouched(first, second, records)
+  is_untouched(second, first, records)
+  prove guarantees.lists_no_payment_twice(whole)
+  prove guarantees.lists_payments_as_recorded(whole, records)
+  prove guarantees.spends_what_is_matched(whole)
+  prove guarantees.matches_lawfully(whole, records)
+}
