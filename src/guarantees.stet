@@ -2,8 +2,10 @@
 // of these rules. None of them calls the code that works a report out.
 import time { Date }
 import ./money { Dollars }
-import ./permits { is_collected }
+import ./permits { is_collected, paid_back }
+import ./receipts { Ground }
 import ./records { Records }
+import ./refunds { Refund, has_interest, is_recipient }
 import ./reports { Match, Report }
 import ./spending { is_eligible, uncovered_on }
 
@@ -18,6 +20,17 @@ pub spec fn spent_by(matches: [Match], permit: Str, payment: Str, day: Date) -> 
 
 pub spec fn matched_on(matches: [Match], project: Str, day: Date) -> Dollars {
   matches.sum(part => if part.project == project and part.date == day { part.amount } else { 0 })
+}
+
+// The principal that's listed as still to go back from a payment, for one reason.
+pub spec fn owed(refunds: [Refund], permit: Str, payment: Str, reason: Ground) -> Dollars {
+  refunds.sum(
+    refund => if refund.permit == permit and refund.payment == payment and refund.reason == reason {
+      refund.principal
+    } else {
+      0
+    }
+  )
 }
 
 pub spec fn lists_every_payment(report: Report, records: Records) -> Bool {
@@ -67,4 +80,43 @@ pub spec fn lists_all_spending(report: Report, records: Records) -> Bool {
     matched_on(report.matches, id, day) + uncovered_on(report.uncovered, id, day)
       == if day <= report.as_of { project.spent_on(day) } else { 0 }
   }
+}
+
+// What a payment hasn't spent and doesn't hold has been paid back or is listed, and not both.
+pub spec fn refunds_the_rest_once(report: Report, records: Records) -> Bool {
+  every line in report.payments {
+    records.permits.get(line.permit) is some(permit)
+      and line.balance.refunded
+        == paid_back(permit, line.payment, report.as_of)
+          + owed(report.refunds, line.permit, line.payment, :overpaid)
+          + owed(report.refunds, line.permit, line.payment, :unspent)
+  }
+}
+
+pub spec fn holds_nothing_late(report: Report) -> Bool {
+  every line in report.payments { report.as_of <= line.deadline or line.balance.held == 0 }
+}
+
+// Each refund is from a listed payment, which is past its deadline if it's for unspent money.
+pub spec fn refunds_nothing_early(report: Report) -> Bool {
+  every refund in report.refunds {
+    any line in report.payments {
+      line.is_for(refund.permit, refund.payment)
+        and (refund.reason is :overpaid or report.as_of > line.deadline)
+    }
+  }
+}
+
+// Whether a refund goes to the person whom the rules name, with interest from its payment's date.
+pub spec fn is_rightful(refund: Refund, records: Records, as_of: Date) -> Bool {
+  permit = records.permits.get(refund.permit) else return false
+  payment = permit.payments.get(refund.payment) else return false
+  payer = payment.payer else permit.developer
+  is_recipient(refund.recipient, refund.reason, refund.home, payer, permit, records.rules, as_of)
+    and has_interest(refund, records.rules.interest_percent, payment.date, as_of)
+}
+
+pub spec fn refunds_rightly(report: Report, records: Records) -> Bool {
+  report.refunds_total == report.refunds.sum(refund => refund.total)
+    and every refund in report.refunds { is_rightful(refund, records, report.as_of) }
 }

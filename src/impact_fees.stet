@@ -4,14 +4,14 @@ part proofs/impact_fees
 
 import time { Date }
 import ./balances { Balance }
-import ./guarantees { matched_on, spent_by }
+import ./guarantees { is_rightful, matched_on, owed, spent_by }
 import ./money { Dollars, Money }
 import ./permits { is_collected, is_recorded, paid_back, replay }
 import ./pools { Fund, may_use }
 import ./problems { Problem }
-import ./receipts { Receipt }
+import ./receipts { Ground, Receipt }
 import ./records { Records }
-import ./refunds { refunds_due }
+import ./refunds { Refund, refunds_due }
 import ./reports { AtRisk, Fee, Match, PaymentBalance, Report, ZoneBalance }
 import ./spending { covered_on, drawn_by, is_eligible, match_zone, outlay_on, uncovered_on }
 
@@ -36,6 +36,16 @@ pub fn reconcile(records: Records, as_of: Date) -> Report fails Problem {
 
   // Every expense gets its turn.
   claim if succeeds { guarantees.lists_all_spending(result, records) }
+
+  // Every other cent is held within its deadline, or goes back once, to the right person.
+  claim if succeeds {
+    guarantees.holds_nothing_late(result) and guarantees.refunds_nothing_early(result)
+  }
+
+  claim if succeeds {
+    guarantees.refunds_the_rest_once(result, records)
+      and guarantees.refunds_rightly(result, records)
+  }
 
   records.validate()
 
@@ -70,10 +80,15 @@ fn reconcile_zone(records: Records, zone: Text, as_of: Date) -> Report fails Pro
   var entries = add_permits(edit report, records, zone)
   spec unspent = entries
   add_spending(edit report, records, zone, edit entries)
+  prove are_distinct(entries)
+  prove every entry in entries { entry.is_recorded_in(records, as_of) }
   add_balances(edit report, zone, entries)
   add_refunds(edit report, records, entries)
 
-  prove every entry in entries { entry.is_recorded_in(records, zone, as_of) }
+  prove every entry in entries {
+    entry.is_recorded_in(records, as_of) and zone_of(records, entry.permit) == zone
+  }
+
   prove every entry in unspent {
     any line in report.payments { line.is_for(entry.permit, entry.receipt.id) }
   }
@@ -82,6 +97,9 @@ fn reconcile_zone(records: Records, zone: Text, as_of: Date) -> Report fails Pro
   prove guarantees.lists_payments_as_recorded(report, records)
   prove guarantees.spends_what_is_matched(report)
   prove guarantees.matches_lawfully(report, records)
+  prove guarantees.holds_nothing_late(report)
+  prove guarantees.refunds_nothing_early(report)
+  prove guarantees.refunds_the_rest_once(report, records)
   report
 }
 
@@ -113,7 +131,9 @@ fn add_permits(edit report: Report, records: Records, zone: Str) -> List<Entry> 
   claim if succeeds { are_distinct(result) }
   claim if succeeds {
     every entry in result {
-      entry.is_recorded_in(records, zone, as_of) and entry.spent == 0
+      entry.is_recorded_in(records, as_of)
+        and zone_of(records, entry.permit) == zone
+        and entry.spent == 0
     }
   }
 
@@ -128,7 +148,8 @@ fn add_permits(edit report: Report, records: Records, zone: Str) -> List<Entry> 
   for at, id in ids {
     invariant are_distinct(entries)
     invariant every entry in entries {
-      entry.is_recorded_in(records, zone, as_of)
+      entry.is_recorded_in(records, as_of)
+        and zone_of(records, entry.permit) == zone
         and entry.spent == 0
         and ids[..at].has(entry.permit)
     }
@@ -154,7 +175,10 @@ fn add_permits(edit report: Report, records: Records, zone: Str) -> List<Entry> 
     own = history.account.receipts.map((_, receipt) => Entry { permit: id, receipt })
     prove are_distinct(own)
     prove every entry in own {
-      entry.is_recorded_in(records, zone, as_of) and entry.spent == 0 and entry.permit == id
+      entry.is_recorded_in(records, as_of)
+        and zone_of(records, entry.permit) == zone
+        and entry.spent == 0
+        and entry.permit == id
     }
 
     prove has_payments_of(own, id, records, as_of)
@@ -290,16 +314,34 @@ fn add_balances(edit report: Report, zone: Str, entries: [Entry]) fails Problem 
 }
 
 fn add_refunds(edit report: Report, records: Records, entries: [Entry]) fails Problem {
-  for Entry { permit: id, receipt, spent } in entries {
+  proved require report.refunds.is_empty() and report.refunds_total == 0 and are_distinct(entries)
+  proved require every entry in entries { entry.is_recorded_in(records, report.as_of) }
+  claim if succeeds { guarantees.refunds_rightly(report, records) }
+  claim if succeeds { are_refunds_for(report.refunds, entries, report.as_of) }
+
+  for at, Entry { permit: id, receipt, spent } in entries {
+    invariant guarantees.refunds_rightly(report, records)
+    invariant are_refunds_for(report.refunds, entries[..at], report.as_of)
+
     permit = records.permits.get(id) else panic("the entry came from this permit")
     refunds = refunds_due(id, permit, receipt, spent, records.rules, report.as_of) catch reason {
       fail Problem { place: "permit {id}, payment {receipt.id}", reason }
     }
 
-    for refund in refunds {
+    spec total_before = report.refunds_total
+    for n, refund in refunds {
+      invariant report.refunds_total == total_before + refunds[..n].sum(done => done.total)
+
       report.refunds_total = add_to_refunds(report.refunds_total, refund.total)
     }
 
+    prove every refund in refunds { is_rightful(refund, records, report.as_of) }
+    prove owed(refunds, id, receipt.id, :overpaid)
+      == refunds.sum(refund => if refund.reason is :overpaid { refund.principal } else { 0 })
+    prove owed(refunds, id, receipt.id, :overpaid) + owed(refunds, id, receipt.id, :unspent)
+      == refunds.sum(refund => refund.principal)
+    prove entries[at].is_refunded_by(refunds, report.as_of)
+    proof adds_refunds(report.refunds, refunds, entries, at, report.as_of)
     report.refunds.append(refunds)
   }
 }

@@ -3,11 +3,10 @@ part of impact_fees
 
 spec fn zone_of(records: Records, permit: Str) -> Text? { records.permits.get(permit)?.zone }
 
-// Whether this is one of the zone's payments so far, as it was recorded.
-spec fn Entry.is_recorded_in(self, records: Records, zone: Str, as_of: Date) -> Bool {
+// Whether this is one of the payments so far, as it was recorded.
+spec fn Entry.is_recorded_in(self, records: Records, as_of: Date) -> Bool {
   permit = records.permits.get(@permit) else return false
-  permit.zone == zone
-    and is_recorded(@receipt.terms(), permit, records.rules)
+  is_recorded(@receipt.terms(), permit, records.rules)
     and @receipt.collected <= as_of
     and @receipt.returned == paid_back(permit, @receipt.id, as_of)
 }
@@ -48,6 +47,46 @@ spec fn are_lines_for(lines: [PaymentBalance], entries: [Entry], zone: Str, as_o
   lines.size == entries.size and every i, line in lines { shows(line, entries[i], zone, as_of) }
 }
 
+spec fn Entry.is_refunded_by(self, refunds: [Refund], as_of: Date) -> Bool {
+  left = @receipt.amount - @receipt.credit - @receipt.returned - @spent
+  owed(refunds, @permit, @receipt.id, :overpaid) == @receipt.credit
+    and owed(refunds, @permit, @receipt.id, :unspent)
+      == if as_of > @receipt.deadline { left } else { 0 }
+}
+
+spec fn Entry.may_refund(self, refund: Refund, as_of: Date) -> Bool {
+  @is_for(refund.permit, refund.payment)
+    and (refund.reason is :overpaid or as_of > @receipt.deadline)
+}
+
+spec fn are_refunds_for(refunds: [Refund], entries: [Entry], as_of: Date) -> Bool {
+  (every entry in entries { entry.is_refunded_by(refunds, as_of) }) and every refund in refunds {
+    any entry in entries { entry.may_refund(refund, as_of) }
+  }
+}
+
+proof fn adds_refunds(earlier: [Refund], added: [Refund], entries: [Entry], at: Int, as_of: Date) {
+  require 0 <= at < entries.size,
+    are_distinct(entries),
+    are_refunds_for(earlier, entries[..at], as_of)
+  require entries[at].is_refunded_by(added, as_of),
+    every refund in added { entries[at].may_refund(refund, as_of) }
+  claim are_refunds_for(earlier + added, entries[..at + 1], as_of)
+
+  prove every refund in earlier { not entries[at].is_for(refund.permit, refund.payment) }
+  prove every reason: Ground {
+    owed(earlier, entries[at].permit, entries[at].receipt.id, reason) == 0
+  }
+
+  prove every entry in entries[..at], refund in added {
+    not entry.is_for(refund.permit, refund.payment)
+  }
+
+  prove every entry in entries[..at], reason: Ground {
+    owed(added, entry.permit, entry.receipt.id, reason) == 0
+  }
+}
+
 // Whether the report is about just these zones, and leaves nothing of theirs out.
 spec fn covers(report: Report, records: Records, zones: [Text]) -> Bool {
   (every line in report.payments { zones.has(line.zone) })
@@ -68,6 +107,10 @@ spec fn is_sound(report: Report, records: Records) -> Bool {
     and guarantees.lists_payments_as_recorded(report, records)
     and guarantees.spends_what_is_matched(report)
     and guarantees.matches_lawfully(report, records)
+    and guarantees.holds_nothing_late(report)
+    and guarantees.refunds_nothing_early(report)
+    and guarantees.refunds_the_rest_once(report, records)
+    and guarantees.refunds_rightly(report, records)
 }
 
 spec fn is_join(whole: Report, first: Report, second: Report) -> Bool {
@@ -76,6 +119,8 @@ spec fn is_join(whole: Report, first: Report, second: Report) -> Bool {
     and whole.payments == first.payments + second.payments
     and whole.matches == first.matches + second.matches
     and whole.uncovered == first.uncovered + second.uncovered
+    and whole.refunds == first.refunds + second.refunds
+    and whole.refunds_total == first.refunds_total + second.refunds_total
 }
 
 proof fn join_covers(
@@ -91,7 +136,7 @@ proof fn join_covers(
   claim covers(whole, records, done + [zone])
 }
 
-// One zone's lines aren't touched by another's matches.
+// One zone's lines aren't touched by another's matches or refunds.
 proof fn is_untouched(ours: Report, theirs: Report, records: Records) {
   require is_sound(ours, records), is_sound(theirs, records)
   require every line in ours.payments, other in theirs.payments { line.zone != other.zone }
@@ -99,6 +144,11 @@ proof fn is_untouched(ours: Report, theirs: Report, records: Records) {
   claim every line in ours.payments, part in theirs.matches { line.permit != part.permit }
   claim every line in ours.payments, day: Date {
     spent_by(theirs.matches, line.permit, line.payment, day) == 0
+  }
+
+  claim every line in ours.payments, refund in theirs.refunds { line.permit != refund.permit }
+  claim every line in ours.payments, reason: Ground {
+    owed(theirs.refunds, line.permit, line.payment, reason) == 0
   }
 }
 
@@ -113,4 +163,7 @@ proof fn join_is_sound(whole: Report, first: Report, second: Report, records: Re
   prove guarantees.lists_payments_as_recorded(whole, records)
   prove guarantees.spends_what_is_matched(whole)
   prove guarantees.matches_lawfully(whole, records)
+  prove guarantees.refunds_nothing_early(whole)
+  prove guarantees.refunds_the_rest_once(whole, records)
+  prove guarantees.refunds_rightly(whole, records)
 }
