@@ -6,7 +6,7 @@ import ./permits { is_collected, paid_back }
 import ./receipts { Ground }
 import ./records { Records }
 import ./refunds { Refund, has_interest, is_recipient }
-import ./reports { Match, Report }
+import ./reports { Match, PaymentBalance, Report }
 import ./spending { is_eligible, uncovered_on }
 
 // What has been spent from a payment by the end of a day.
@@ -79,6 +79,38 @@ pub spec fn lists_all_spending(report: Report, records: Records) -> Bool {
   every id, project in records.projects, day: Date {
     matched_on(report.matches, id, day) + uncovered_on(report.uncovered, id, day)
       == if day <= report.as_of { project.spent_on(day) } else { 0 }
+  }
+}
+
+pub spec fn is_usable(line: PaymentBalance, zone: Str, day: Date) -> Bool {
+  line.zone == zone and line.date <= day and day <= line.deadline
+}
+
+// Whether by the end of a day a payment had spent all that it could. None of it is spent later,
+// held, or listed as unspent.
+pub spec fn is_used_up(line: PaymentBalance, report: Report, day: Date) -> Bool {
+  unspent = owed(report.refunds, line.permit, line.payment, :unspent)
+  spent_by(report.matches, line.permit, line.payment, day)
+    >= line.balance.spent + line.balance.held + unspent
+}
+
+pub spec fn spends_oldest_first(report: Report) -> Bool {
+  every part in report.matches, used in report.payments, older in report.payments {
+    if used.is_for(part.permit, part.payment)
+        and older.date < used.date
+        and is_usable(older, used.zone, part.date) {
+      is_used_up(older, report, part.date)
+    }
+  }
+}
+
+// An eligible project's spending is uncovered only if every payment that it could use is used up.
+pub spec fn covers_all_it_can(report: Report, records: Records) -> Bool {
+  every gap in report.uncovered, line in report.payments {
+    if is_eligible(records.projects, gap.project, line.zone, report.as_of)
+        and is_usable(line, line.zone, gap.date) {
+      is_used_up(line, report, gap.date)
+    }
   }
 }
 

@@ -4,7 +4,7 @@ part proofs/impact_fees
 
 import time { Date }
 import ./balances { Balance }
-import ./guarantees { is_rightful, matched_on, owed, spent_by }
+import ./guarantees { is_rightful, is_usable, is_used_up, matched_on, owed, spent_by }
 import ./money { Dollars, Money }
 import ./permits { is_collected, is_recorded, paid_back, replay }
 import ./pools { Fund, may_use }
@@ -34,8 +34,11 @@ pub fn reconcile(records: Records, as_of: Date) -> Report fails Problem {
     guarantees.matches_lawfully(result, records) and guarantees.spends_what_is_matched(result)
   }
 
-  // Every expense gets its turn.
+  // Every expense gets its turn, takes the oldest money, and falls short only if none is left.
   claim if succeeds { guarantees.lists_all_spending(result, records) }
+  claim if succeeds {
+    guarantees.spends_oldest_first(result) and guarantees.covers_all_it_can(result, records)
+  }
 
   // Every other cent is held within its deadline, or goes back once, to the right person.
   claim if succeeds {
@@ -100,6 +103,12 @@ fn reconcile_zone(records: Records, zone: Text, as_of: Date) -> Report fails Pro
   prove guarantees.holds_nothing_late(report)
   prove guarantees.refunds_nothing_early(report)
   prove guarantees.refunds_the_rest_once(report, records)
+  prove every i, line in report.payments, day: Date {
+    if entries[i].is_used_up(report.matches, day) { is_used_up(line, report, day) }
+  }
+
+  prove guarantees.spends_oldest_first(report)
+  prove guarantees.covers_all_it_can(report, records)
   report
 }
 
@@ -236,6 +245,21 @@ fn add_spending(edit report: Report, records: Records, zone: Str, edit entries: 
       == outlay_on(records.projects, id, day, zone, as_of)
   }
 
+  claim every part in report.matches, used in entries, older in entries {
+    if used.is_for(part.permit, part.payment)
+        and older.receipt.collected < used.receipt.collected
+        and older.is_usable(part.date) {
+      older.is_used_up(report.matches, part.date)
+    }
+  }
+
+  claim every gap in report.uncovered { records.projects.get(gap.project)?.zone == zone }
+  claim every gap in report.uncovered, entry in entries {
+    if is_eligible(records.projects, gap.project, zone, as_of) and entry.is_usable(gap.date) {
+      entry.is_used_up(report.matches, gap.date)
+    }
+  }
+
   funds = List.filled_by(entries.size, number => {
     receipt = entries[number].receipt
     Fund {
@@ -272,6 +296,26 @@ fn add_spending(edit report: Report, records: Records, zone: Str, edit entries: 
 
   prove every id: Text, day: Date {
     matched_on(report.matches, id, day) == covered_on(matching.covered, id, day)
+  }
+
+  prove every i, entry in entries, day: Date {
+    entry.is_usable(day) == may_use(funds[i], zone, day)
+      and entry.is_used_up(report.matches, day)
+        == (drawn_by(matching.covered, funds[i].number, day) >= funds[i].left)
+  }
+
+  prove every part in matching.covered, i in 0..entries.size {
+    if funds[i].collected < funds[part.fund].collected and may_use(funds[i], zone, part.date) {
+      entries[i].is_used_up(report.matches, part.date)
+    }
+  }
+
+  prove every part in report.matches, used in entries, older in entries {
+    if used.is_for(part.permit, part.payment)
+        and older.receipt.collected < used.receipt.collected
+        and older.is_usable(part.date) {
+      older.is_used_up(report.matches, part.date)
+    }
   }
 
   for at, part in matching.covered {

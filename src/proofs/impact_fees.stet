@@ -15,6 +15,15 @@ spec fn Entry.is_for(self, permit: Str, payment: Str) -> Bool {
   @permit == permit and @receipt.id == payment
 }
 
+spec fn Entry.is_usable(self, day: Date) -> Bool {
+  @receipt.collected <= day and day <= @receipt.deadline
+}
+
+spec fn Entry.is_used_up(self, matches: [Match], day: Date) -> Bool {
+  spent_by(matches, @permit, @receipt.id, day)
+    >= @receipt.amount - @receipt.credit - @receipt.returned
+}
+
 spec fn are_distinct(entries: [Entry]) -> Bool {
   every j in 0..entries.size, i in 0..j {
     not entries[i].is_for(entries[j].permit, entries[j].receipt.id)
@@ -90,6 +99,9 @@ proof fn adds_refunds(earlier: [Refund], added: [Refund], entries: [Entry], at: 
 // Whether the report is about just these zones, and leaves nothing of theirs out.
 spec fn covers(report: Report, records: Records, zones: [Text]) -> Bool {
   (every line in report.payments { zones.has(line.zone) })
+    and (every gap in report.uncovered {
+      records.projects.get(gap.project) is some(project) and zones.has(project.zone)
+    })
     and (every id, permit in records.permits, payment: Text {
       if zones.has(permit.zone) and is_collected(permit, payment, report.as_of) {
         any line in report.payments { line.is_for(id, payment) }
@@ -107,6 +119,8 @@ spec fn is_sound(report: Report, records: Records) -> Bool {
     and guarantees.lists_payments_as_recorded(report, records)
     and guarantees.spends_what_is_matched(report)
     and guarantees.matches_lawfully(report, records)
+    and guarantees.spends_oldest_first(report)
+    and guarantees.covers_all_it_can(report, records)
     and guarantees.holds_nothing_late(report)
     and guarantees.refunds_nothing_early(report)
     and guarantees.refunds_the_rest_once(report, records)
@@ -136,6 +150,13 @@ proof fn join_covers(
   claim covers(whole, records, done + [zone])
 }
 
+spec fn are_apart(ours: Report, theirs: Report, records: Records) -> Bool {
+  (every line in ours.payments, other in theirs.payments { line.zone != other.zone })
+    and every line in ours.payments, gap in theirs.uncovered {
+      records.projects.get(gap.project)?.zone != line.zone
+    }
+}
+
 // One zone's lines aren't touched by another's matches or refunds.
 proof fn is_untouched(ours: Report, theirs: Report, records: Records) {
   require is_sound(ours, records), is_sound(theirs, records)
@@ -154,7 +175,7 @@ proof fn is_untouched(ours: Report, theirs: Report, records: Records) {
 
 proof fn join_is_sound(whole: Report, first: Report, second: Report, records: Records) {
   require is_join(whole, first, second), is_sound(first, records), is_sound(second, records)
-  require every line in first.payments, other in second.payments { line.zone != other.zone }
+  require are_apart(first, second, records), are_apart(second, first, records)
   claim is_sound(whole, records)
 
   is_untouched(first, second, records)
@@ -163,6 +184,16 @@ proof fn join_is_sound(whole: Report, first: Report, second: Report, records: Re
   prove guarantees.lists_payments_as_recorded(whole, records)
   prove guarantees.spends_what_is_matched(whole)
   prove guarantees.matches_lawfully(whole, records)
+  prove every line in first.payments, day: Date {
+    is_used_up(line, whole, day) == is_used_up(line, first, day)
+  }
+
+  prove every line in second.payments, day: Date {
+    is_used_up(line, whole, day) == is_used_up(line, second, day)
+  }
+
+  prove guarantees.spends_oldest_first(whole)
+  prove guarantees.covers_all_it_can(whole, records)
   prove guarantees.refunds_nothing_early(whole)
   prove guarantees.refunds_the_rest_once(whole, records)
   prove guarantees.refunds_rightly(whole, records)
