@@ -6,7 +6,7 @@ import ./permits { is_collected, paid_back }
 import ./receipts { Ground }
 import ./records { Records }
 import ./refunds { Refund, has_interest, is_recipient }
-import ./reports { Match, PaymentBalance, Report }
+import ./reports { AtRisk, Match, PaymentBalance, Report, ZoneBalance }
 import ./spending { is_eligible, uncovered_on }
 
 // What has been spent from a payment by the end of a day.
@@ -151,4 +151,36 @@ pub spec fn is_rightful(refund: Refund, records: Records, as_of: Date) -> Bool {
 pub spec fn refunds_rightly(report: Report, records: Records) -> Bool {
   report.refunds_total == report.refunds.sum(refund => refund.total)
     and every refund in report.refunds { is_rightful(refund, records, report.as_of) }
+}
+
+// A Balance's own claim makes `refunded` the rest.
+pub spec fn is_total(total: ZoneBalance, lines: [PaymentBalance]) -> Bool {
+  own = lines.filter(line => line.zone == total.zone)
+  total.balance.collected == own.sum(line => line.balance.collected)
+    and total.balance.spent == own.sum(line => line.balance.spent)
+    and total.balance.held == own.sum(line => line.balance.held)
+}
+
+pub spec fn totals_each_zone(report: Report) -> Bool {
+  (every total in report.zones { is_total(total, report.payments) })
+    and every line in report.payments {
+      any total in report.zones { total.zone == line.zone }
+    }
+}
+
+// Whether this is all the money that's held in its zone with the earliest deadline of any.
+pub spec fn is_next_risk(risk: AtRisk, lines: [PaymentBalance], as_of: Date) -> Bool {
+  own = lines.filter(line => line.zone == risk.zone)
+  risk.amount > 0
+    and risk.amount
+      == own.sum(line => if line.deadline == risk.deadline { line.balance.held } else { 0 })
+    and risk.days_left == risk.deadline.day_number() - as_of.day_number()
+    and every line in own { line.balance.held == 0 or risk.deadline <= line.deadline }
+}
+
+pub spec fn warns_of_each_risk(report: Report) -> Bool {
+  (every risk in report.at_risk { is_next_risk(risk, report.payments, report.as_of) })
+    and every line in report.payments {
+      line.balance.held == 0 or any risk in report.at_risk { risk.zone == line.zone }
+    }
 }

@@ -4,7 +4,7 @@ part proofs/impact_fees
 
 import time { Date }
 import ./balances { Balance }
-import ./guarantees { is_rightful, is_usable, is_used_up, matched_on, owed, spent_by }
+import ./guarantees { is_next_risk, is_rightful, is_total, is_used_up, matched_on, owed, spent_by }
 import ./money { Dollars, Money }
 import ./permits { is_collected, is_recorded, paid_back, replay }
 import ./pools { Fund, may_use }
@@ -50,6 +50,11 @@ pub fn reconcile(records: Records, as_of: Date) -> Report fails Problem {
       and guarantees.refunds_rightly(result, records)
   }
 
+  // Each zone's balance adds up its payments, and its next money at risk is listed.
+  claim if succeeds {
+    guarantees.totals_each_zone(result) and guarantees.warns_of_each_risk(result)
+  }
+
   records.validate()
 
   var report = Report { as_of }
@@ -58,6 +63,7 @@ pub fn reconcile(records: Records, as_of: Date) -> Report fails Problem {
     invariant report.as_of == as_of
       and covers(report, records, zones[..at])
       and is_sound(report, records)
+    invariant is_summed_up(report, zones[..at])
 
     found = reconcile_zone(records, zone, as_of)
     spec first = report
@@ -66,6 +72,7 @@ pub fn reconcile(records: Records, as_of: Date) -> Report fails Problem {
     prove not zones[..at].has(zone)
     proof join_covers(report, first, second, records, zones[..at], zone)
     proof join_is_sound(report, first, second, records)
+    proof join_is_summed_up(report, first, second, zones[..at], zone)
   }
 
   prove every zone, _ in records.rules.zones { zones.has(zone) }
@@ -78,6 +85,8 @@ fn reconcile_zone(records: Records, zone: Text, as_of: Date) -> Report fails Pro
   claim if succeeds {
     result.as_of == as_of and covers(result, records, [zone]) and is_sound(result, records)
   }
+
+  claim if succeeds { is_summed_up(result, [zone]) }
 
   var report = Report { as_of }
   var entries = add_permits(edit report, records, zone)
@@ -334,11 +343,17 @@ fn add_spending(edit report: Report, records: Records, zone: Str, edit entries: 
 
 fn add_balances(edit report: Report, zone: Str, entries: [Entry]) fails Problem {
   proved require report.payments.is_empty()
+    and report.zones.is_empty()
+    and report.at_risk.is_empty()
+  claim if succeeds { is_summed_up(report, [Text(zone)]) }
   claim if succeeds { are_lines_for(report.payments, entries, zone, report.as_of) }
 
   var total = Balance.zero(), lines = List<PaymentBalance>()
   for at, Entry { permit, receipt, spent } in entries {
     invariant are_lines_for(lines, entries[..at], zone, report.as_of)
+    invariant total.collected == lines.sum(line => line.balance.collected)
+    invariant total.spent == lines.sum(line => line.balance.spent)
+    invariant total.held == lines.sum(line => line.balance.held)
 
     balance = Balance.of_payment(receipt, spent, report.as_of)
     total = total.plus(balance) else fail Problem { place: "zone {zone}", reason: :too_large }
@@ -352,6 +367,8 @@ fn add_balances(edit report: Report, zone: Str, entries: [Entry]) fails Problem 
     })
   }
 
+  prove every line in lines { line.zone == zone }
+  prove lines.filter(line => line.zone == zone) == lines
   report.zones.push(ZoneBalance { zone, balance: total })
   if next_at_risk(zone, lines, report.as_of) is some(risk) { report.at_risk.push(risk) }
   report.payments.append(lines)
@@ -391,6 +408,14 @@ fn add_refunds(edit report: Report, records: Records, entries: [Entry]) fails Pr
 }
 
 fn next_at_risk(zone: Str, lines: [PaymentBalance], as_of: Date) -> AtRisk? {
+  proved require every line in lines { line.zone == zone }
+  claim if result is some(risk) {
+    risk.zone == zone and is_next_risk(risk, lines, as_of)
+  } else {
+    every line in lines { line.balance.held == 0 }
+  }
+
+  prove lines.filter(line => line.zone == zone) == lines
   holding = lines.filter(line => line.balance.held > 0)
   deadline = (try holding.min_by(line => line.deadline)).deadline
   amount = holding.filter(line => line.deadline == deadline).sum(line => line.balance.held)

@@ -133,6 +133,8 @@ spec fn is_join(whole: Report, first: Report, second: Report) -> Bool {
     and whole.payments == first.payments + second.payments
     and whole.matches == first.matches + second.matches
     and whole.uncovered == first.uncovered + second.uncovered
+    and whole.zones == first.zones + second.zones
+    and whole.at_risk == first.at_risk + second.at_risk
     and whole.refunds == first.refunds + second.refunds
     and whole.refunds_total == first.refunds_total + second.refunds_total
 }
@@ -197,4 +199,27 @@ proof fn join_is_sound(whole: Report, first: Report, second: Report, records: Re
   prove guarantees.refunds_nothing_early(whole)
   prove guarantees.refunds_the_rest_once(whole, records)
   prove guarantees.refunds_rightly(whole, records)
+}
+
+// Whether the report has the totals and the risks of just these zones.
+spec fn is_summed_up(report: Report, zones: [Text]) -> Bool {
+  guarantees.totals_each_zone(report)
+    and guarantees.warns_of_each_risk(report)
+    and (every total in report.zones { zones.has(total.zone) })
+    and every risk in report.at_risk { zones.has(risk.zone) }
+}
+
+proof fn join_is_summed_up(whole: Report, first: Report, second: Report, done: [Text], zone: Text) {
+  require is_join(whole, first, second), not done.has(zone)
+  require is_summed_up(first, done), is_summed_up(second, [zone])
+  claim is_summed_up(whole, done + [zone])
+
+  prove every line in first.payments { line.zone != zone }
+  prove every line in second.payments { line.zone == zone }
+  prove whole.payments.filter(line => line.zone == zone)
+    == second.payments.filter(line => line.zone == zone)
+  prove every other in done {
+    whole.payments.filter(line => line.zone == other)
+      == first.payments.filter(line => line.zone == other)
+  }
 }
