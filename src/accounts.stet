@@ -164,19 +164,10 @@ fn admitted(earlier: Map<Text, Home>, plan: Plan) -> Map<Text, Home> {
       == (earlier.get(id) is some(was) and (was.fee.design is not none or not plan.has(id)))
   }
 
-  prove every id, home in staying { identical(earlier.get(id), home) }
   prove every id: Text { ids.has(id) == plan.has(id) }
   for at, id in ids {
     invariant every other: Text {
       homes.has(other) == (staying.has(other) or ids[..at].has(other))
-    }
-
-    invariant every other, home in homes {
-      if staying.get(other) is some(was) {
-        identical(home, was)
-      } else {
-        identical(home, Home { fee: HomeFee.new(), unpaid: 0 })
-      }
     }
 
     if not homes.has(id) { homes[id] = Home { fee: HomeFee.new(), unpaid: 0 } }

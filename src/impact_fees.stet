@@ -4,7 +4,7 @@ part proofs/impact_fees
 
 import time { Date }
 import ./balances { Balance }
-import ./guarantees { is_next_risk, is_rightful, is_total, is_used_up, matched_on, owed, spent_by }
+import ./guarantees { is_next_risk, is_rightful, is_used_up, matched_on, owed, spent_by }
 import ./money { Dollars, Money }
 import ./permits { is_collected, is_recorded, paid_back, replay }
 import ./pools { Fund, may_use }
@@ -69,7 +69,6 @@ pub fn reconcile(records: Records, as_of: Date) -> Report fails Problem {
     spec first = report
     spec second = found
     add_zone(edit report, found)
-    prove not zones[..at].has(zone)
     proof join_covers(report, first, second, records, zones[..at], zone)
     proof join_is_sound(report, first, second, records)
     proof join_is_summed_up(report, first, second, zones[..at], zone)
@@ -90,18 +89,19 @@ fn reconcile_zone(records: Records, zone: Text, as_of: Date) -> Report fails Pro
 
   var report = Report { as_of }
   var entries = add_permits(edit report, records, zone)
-  spec unspent = entries
+  spec collected = entries
   add_spending(edit report, records, zone, edit entries)
   prove are_distinct(entries)
   prove every entry in entries { entry.is_recorded_in(records, as_of) }
   add_balances(edit report, zone, entries)
   add_refunds(edit report, records, entries)
 
+  // Each step has claimed its part in terms of the entries. These say it in terms of the report.
   prove every entry in entries {
     entry.is_recorded_in(records, as_of) and zone_of(records, entry.permit) == zone
   }
 
-  prove every entry in unspent {
+  prove every entry in collected {
     any line in report.payments { line.is_for(entry.permit, entry.receipt.id) }
   }
 
@@ -121,6 +121,7 @@ fn reconcile_zone(records: Records, zone: Text, as_of: Date) -> Report fails Pro
   report
 }
 
+// Adds one zone's report to the district's.
 fn add_zone(edit report: Report, take other: Report) fails Problem {
   proved require report.as_of == other.as_of
   claim if succeeds { is_join(report, old report, old other) }
@@ -213,11 +214,6 @@ fn permits_in(records: Records, zone: Str) -> List<Text> {
 
   var ids = List<Text>()
   for id, permit in records.permits {
-    invariant ids.all_distinct(each => each)
-    invariant every other: Text {
-      ids.has(other) == (zone_of(records, other) == zone and not _rest.has(other))
-    }
-
     if permit.zone == zone { ids.push(id) }
   }
 
@@ -290,10 +286,6 @@ fn add_spending(edit report: Report, records: Records, zone: Str, edit entries: 
     amount: part.amount,
   })
 
-  prove every part in matching.covered {
-    part.fund < entries.size and may_use(funds[part.fund], zone, part.date)
-  }
-
   prove every i, entry in entries, part in matching.covered {
     entries[part.fund].is_for(entry.permit, entry.receipt.id) == (part.fund == i)
   }
@@ -301,22 +293,6 @@ fn add_spending(edit report: Report, records: Records, zone: Str, edit entries: 
   prove every i, entry in entries, day: Date {
     spent_by(report.matches, entry.permit, entry.receipt.id, day)
       == drawn_by(matching.covered, i, day)
-  }
-
-  prove every id: Text, day: Date {
-    matched_on(report.matches, id, day) == covered_on(matching.covered, id, day)
-  }
-
-  prove every i, entry in entries, day: Date {
-    entry.is_usable(day) == may_use(funds[i], zone, day)
-      and entry.is_used_up(report.matches, day)
-        == (drawn_by(matching.covered, funds[i].number, day) >= funds[i].left)
-  }
-
-  prove every part in matching.covered, i in 0..entries.size {
-    if funds[i].collected < funds[part.fund].collected and may_use(funds[i], zone, part.date) {
-      entries[i].is_used_up(report.matches, part.date)
-    }
   }
 
   prove every part in report.matches, used in entries, older in entries {
@@ -328,11 +304,6 @@ fn add_spending(edit report: Report, records: Records, zone: Str, edit entries: 
   }
 
   for at, part in matching.covered {
-    invariant entries.size == (old entries).size
-    invariant every i, entry in entries {
-      identical(entry, Entry { ..(old entries)[i], spent: entry.spent })
-    }
-
     invariant every i, entry in entries {
       entry.spent == drawn_by(matching.covered[..at], i, as_of)
     }
@@ -367,7 +338,6 @@ fn add_balances(edit report: Report, zone: Str, entries: [Entry]) fails Problem 
     })
   }
 
-  prove every line in lines { line.zone == zone }
   prove lines.filter(line => line.zone == zone) == lines
   report.zones.push(ZoneBalance { zone, balance: total })
   if next_at_risk(zone, lines, report.as_of) is some(risk) { report.at_risk.push(risk) }

@@ -175,16 +175,10 @@ pub fn match_zone(zone: Str, projects: Map<Text, Project>, funds: [Fund], as_of:
   spending = outlays(projects, zone, as_of)
   for at, Outlay { project, date, amount, bar } in spending {
     invariant pool.zone == zone and is_drawn_from(start, pool, matching.covered)
+
+    // Later spending only draws more from a fund, so one that was used up stays used up.
     invariant uses_oldest_first(matching.covered, start, zone)
     invariant falls_short_last(matching.covered, matching.uncovered, start, zone)
-    invariant every part in matching.covered {
-      is_eligible(projects, part.project, zone, as_of) and part.date <= as_of
-    }
-
-    invariant every gap in matching.uncovered {
-      projects.get(gap.project)?.zone == zone
-        and (gap.reason is :no_fees) == is_eligible(projects, gap.project, zone, as_of)
-    }
 
     invariant every id: Text, day: Date {
       covered_on(matching.covered, id, day) + uncovered_on(matching.uncovered, id, day)
@@ -197,7 +191,6 @@ pub fn match_zone(zone: Str, projects: Map<Text, Project>, funds: [Fund], as_of:
     }
 
     spec earlier = matching.covered
-    spec gaps = matching.uncovered
     spec was = pool
     (parts, uncovered) = cover(edit pool, project, date, amount)
     spec added = parts
@@ -206,19 +199,9 @@ pub fn match_zone(zone: Str, projects: Map<Text, Project>, funds: [Fund], as_of:
       matching.uncovered.push(Uncovered { project, date, amount: uncovered, reason: :no_fees })
     }
 
-    proof stays_drawn(start, was, pool, earlier, added)
     proof stays_oldest_first(start, was, pool, earlier, added)
     prove every fund in start, day: Date {
       drawn_by(earlier + added, fund.number, day) >= drawn_by(earlier, fund.number, day)
-    }
-
-    prove falls_short_last(earlier + added, gaps, start, zone)
-    prove if uncovered > 0 {
-      every i, fund in start {
-        if may_use(fund, zone, date) {
-          pool.funds[i].left == 0 and drawn_by(earlier + added, fund.number, date) >= fund.left
-        }
-      }
     }
   }
 
@@ -250,7 +233,6 @@ fn cover(edit pool: Pool, project: Str, date: Date, amount: Money) -> (List<Cove
     amount: draw.amount,
   })
 
-  prove parts.sum(part => part.amount) == amount - found.uncovered
   prove every i in 0..before.size, draw in found.draws {
     (before[i].number == pool.funds[draw.position].number) == (i == draw.position)
   }

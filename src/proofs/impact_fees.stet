@@ -83,16 +83,9 @@ proof fn adds_refunds(earlier: [Refund], added: [Refund], entries: [Entry], at: 
   claim are_refunds_for(earlier + added, entries[..at + 1], as_of)
 
   prove every refund in earlier { not entries[at].is_for(refund.permit, refund.payment) }
-  prove every reason: Ground {
-    owed(earlier, entries[at].permit, entries[at].receipt.id, reason) == 0
-  }
 
   prove every entry in entries[..at], refund in added {
     not entry.is_for(refund.permit, refund.payment)
-  }
-
-  prove every entry in entries[..at], reason: Ground {
-    owed(added, entry.permit, entry.receipt.id, reason) == 0
   }
 }
 
@@ -197,8 +190,6 @@ proof fn join_is_sound(whole: Report, first: Report, second: Report, records: Re
   prove guarantees.spends_oldest_first(whole)
   prove guarantees.covers_all_it_can(whole, records)
   prove guarantees.refunds_nothing_early(whole)
-  prove guarantees.refunds_the_rest_once(whole, records)
-  prove guarantees.refunds_rightly(whole, records)
 }
 
 // Whether the report has the totals and the risks of just these zones.

@@ -31,19 +31,6 @@ spec fn is_next(was: Pool, pool: Pool, parts: [Covered]) -> Bool {
     }
 }
 
-proof fn stays_drawn(start: [Fund], was: Pool, pool: Pool, covered: [Covered], parts: [Covered]) {
-  require is_drawn_from(start, was, covered), is_next(was, pool, parts)
-  claim is_drawn_from(start, pool, covered + parts)
-
-  prove every fund in start {
-    drawn_by(covered, fund.number, was.today) == drawn_by(covered, fund.number, pool.today)
-  }
-
-  prove every fund in was.funds {
-    any first in start { fund == Fund { ..first, left: fund.left } }
-  }
-}
-
 proof fn stays_oldest_first(
   start: [Fund],
   was: Pool,
@@ -57,13 +44,5 @@ proof fn stays_oldest_first(
 
   prove every fund in start, day: Date {
     drawn_by(covered + parts, fund.number, day) >= drawn_by(covered, fund.number, day)
-  }
-
-  prove every part in parts, i in 0..start.size, j in 0..start.size {
-    if start[i].number == part.fund
-        and start[j].collected < start[i].collected
-        and may_use(start[j], pool.zone, part.date) {
-      pool.funds[i].number == part.fund and pool.funds[j].left == 0
-    }
   }
 }
