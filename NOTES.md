@@ -29,7 +29,7 @@ Each has been decided as it says here, and the owner may want it otherwise.
 - A payment covers unpaid homes one at a time, in the order in which they joined the permit, and by id within one plan. It can't be marked for a particular home.
 - A lowered fee first cancels what's unpaid for that home, and then frees the newest payment for it.
 - Money that's freed, or paid beyond the fees, pays the same permit's other charges while it's within its deadline, and keeps that deadline. Until then it's listed as overpaid, goes back to its payer, and can't be spent.
-- A payment's deadline is its anniversary after `years_to_spend`, or February 28 for a leap day. The rules have one period and one interest rate for all payments.
+- A payment's deadline is its anniversary after `years_to_spend`, or February 28 for a leap day if that year has none. The rules have one period and one interest rate for all payments.
 - Money can be spent on the day that it's collected. Spending that it didn't cover is never made up from later fees.
 - On one day, payments are used in order of permit id and then payment id, and projects spend in order of id.
 - A payment's unspent money is divided among its homes in proportion to what the district still has of it for each, with odd cents going to the largest remainders, or in a tie to the id that it first paid for.

@@ -67,6 +67,12 @@ test "a redesign that added nothing doesn't stand in the way of a later reductio
   expect fee_after([(2020, flat), (2022, loft(300)), (2022, flat), (2024, loft(400))]) == 800
 }
 
+test "a home that's made cheaper and then changed back pays for the way back at current rates" {
+  history: List<(Int, Design?)> = [(2020, of_kind("house")), (2021, of_kind("flat"))]
+  expect fee_after(history + [(2022, of_kind("house"))]) == 1000 + 4500
+  expect fee_after([(2020, loft(1000)), (2021, loft(100)), (2024, loft(1000))]) == 200 + 900
+}
+
 test "a home that's removed and put back pays current rates" {
   expect fee_after([(2020, of_kind("flat")), (2021, none)]) == 0
   expect fee_after([(2020, of_kind("flat")), (2021, none), (2022, of_kind("flat"))]) == 1500

@@ -4,6 +4,7 @@ test "a deadline is the anniversary, or the 28th for a leap day" {
   rules = example().rules
   expect rules.deadline(day("2020-03-01")) == day("2025-03-01")
   expect rules.deadline(day("2020-02-29")) == day("2025-02-28")
+  expect Rules { ..rules, years_to_spend: 4 }.deadline(day("2020-02-29")) == day("2024-02-29")
   expect rules.deadline(day("9995-01-01")) is none
   expect Rules { ..rules, years_to_spend: Int.max_value() }.deadline(day("2020-03-01")) is none
 }

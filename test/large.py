@@ -88,3 +88,10 @@ for match in report["matches"]:
     assert lines[key]["date"] <= match["date"] <= lines[key]["deadline"]
     drawn[key] += match["amount"]
 assert all(line["balance"]["spent"] == drawn[key] for key, line in lines.items())
+
+# A report that can't be written mustn't look like a success.
+if os.path.exists("/dev/full"):
+    with open("/dev/full", "w") as full:
+        command = [os.environ["PROGRAM"], "large.json", "--as-of", AS_OF]
+        lost = subprocess.run(command, stdout=full, stderr=subprocess.PIPE, text=True)
+    assert lost.returncode == 3 and "the output is incomplete" in lost.stderr
