@@ -44,15 +44,29 @@ Start from [examples/district.json](examples/district.json). Amounts are dollars
 A refund is listed, and earns interest, until you add it to its payment's `refunded`. [NOTES.md](NOTES.md) has the finer rules.
 
 ## What's proved, and what's tested
-**Proved,** for every input on which the step returns:
-- Spending is matched only to money from its own zone that has been collected and is within its deadline, and only for a project that adds classrooms and hasn't been ruled ineligible. Working out each deadline, and handing the payments to that step, are only tested.
-- Each expense that is matched takes the oldest money that it may use, takes no more than is there, and falls short only when none is left. That every eligible expense gets its turn is only tested.
-- Each payment's balance, and each zone's, is exactly spent + held + refunded. Nothing is held past its deadline. A payment's listed refunds, with those already paid, come to exactly its refunded amount. That its spent amount equals its matches is only tested.
-- When a plan is accepted, a home whose design is unchanged keeps its fee and its rates.
-- An added or dearer home's fee rises by just the difference at current rates, a cheaper design never raises it, and a removed home's fee is 0. How far a cheaper design lowers it is only tested.
-- The rate that's looked up is the latest one in force for that kind of home, and a rate's price is its amount per home plus its amount for the area. Joining those two steps is only tested.
-- Interest is within half a cent of the exact figure for its days. Counting the days is only tested.
+**Proved of every report that `reconcile` returns** ([src/guarantees.stet](src/guarantees.stet)):
+- Each payment made by the day of the report is listed once, with its recorded zone, date and amount, and the deadline that the rules give it.
+- Each match is for a project that adds classrooms and hasn't been ruled ineligible, in its payment's zone, and between that payment's date and its deadline. A payment's spent amount equals its matches.
+- Each day's spending on each project is all listed, as matched or as uncovered.
+- Spending takes a payment only if every older one that it may use is used up by that day. An eligible project's spending is uncovered only if they all are.
+- Each payment is exactly spent + held + refunded, and each zone's balance adds up its payments. Nothing is held past its deadline, or listed as unspent before then.
+- A payment's listed refunds, with those already paid, come to exactly its refunded amount.
+- An overpayment goes to its payer. An unspent fee goes to its payer or to its home's owner on the day of the report, as the rules say.
+- Interest runs from the payment to the day of the report, and is within half a cent of the exact figure. The total of the refunds adds them up.
+- Each zone that holds money lists all that has the earliest deadline as at risk, with the days left.
 
-**Checked on every call:** expenses are matched in date order, and no payment is spent beyond the part that pays for homes.
+Those proofs stop short of the fees. They don't say how much of a payment pays for homes, and how much is overpaid.
 
-**Only tested:** which homes a payment covers, who receives a refund, the lists of extra charges and of money at risk, the refusal of bad records, and the command. Reports are compared with a model that follows each square foot and each cent. A script runs a district of 160,000 homes and 100,000 expenses, for which a report takes under a second and about 300 MB.
+**Proved of each step** that decides that, whenever the step succeeds:
+- A design's price is the amount per home plus the amount for its area, at the latest rate in force for its kind.
+- A plan amends each home by itself. One whose design is unchanged keeps its fee and its rates, an added or dearer one's fee rises by just the difference at current rates, and a removed one's fee is 0.
+- A cheaper design undoes the latest additions first, each at the rates that were charged for it. Making a home dearer and then changing it back never leaves its fee lower than it was.
+- A home's unpaid amount is its fee less what payments settle, and the district never keeps more for a home than they settle. Paying a refund changes neither the fee nor what's unpaid.
+- A new payment is overpaid only if every home is paid for. After a plan, so is any payment that's within its deadline.
+- An owner's part of an unspent fee is within a cent of that home's proportion.
+
+Giving a permit's plans to those steps in date order, and copying the fees, extra charges and lowered fees into the report, are only tested.
+
+**Checked on every call:** expenses are matched in date order, no payment is collected twice, and none is spent beyond the part that pays for homes. The proofs rely on these checks, and say nothing of a call that panics.
+
+**Only tested:** that good records are accepted and bad ones refused, which homes a payment covers, which payment a lowered fee frees, how a paid refund is shared among homes, who gets an odd cent, the order within one day and of each list, and the command. Every list in a report is compared with a model that follows each cent, on districts with three kinds of home, sales, other payers and paid refunds. A script runs a district of 160,000 homes and 100,000 expenses, for which a report takes under a second and about 300 MB.
