@@ -48,7 +48,7 @@ A refund is listed, and earns interest, until you add it to its payment's `refun
 - Each payment made by the day of the report is listed once, with its recorded zone, date and amount, and the deadline that the rules give it.
 - Each match is for a project that adds classrooms and hasn't been ruled ineligible, in its payment's zone, and between that payment's date and its deadline. A payment's spent amount equals its matches.
 - Each day's spending on each project is all listed, as matched or as uncovered.
-- Spending takes a payment only if every older one that it may use is used up by that day. An eligible project's spending is uncovered only if they all are.
+- Spending takes a payment only if every older one that it may use is used up by that day. An eligible project's spending is uncovered only if every payment that it may use is used up.
 - Each payment is exactly spent + held + refunded, and each zone's balance adds up its payments. Nothing is held past its deadline, or listed as unspent before then.
 - A payment's listed refunds, with those already paid, come to exactly its refunded amount.
 - An overpayment goes to its payer. An unspent fee goes to its payer or to its home's owner on the day of the report, as the rules say.
