@@ -88,6 +88,33 @@ test "what's left of a refund that was paid in part still earns interest" {
   expect listed(records, "2027-01-08")[2] == "R-203 overpaid: First Bank 400.00 + 52.27"
 }
 
+// The example, in which the district has paid these parts of R-101's unspent money.
+fn with_owners_paid(parts: [(Text?, Money)]) -> Records {
+  var records = example()
+  edit alder = records.permits.get("alder") else panic("it's in the example")
+  edit payment = alder.payments.get("R-101") else panic("it's in the example")
+  payment.refunded = parts.map(((home, principal)) => PaidRefund {
+    date: day("2026-02-01"),
+    reason: :unspent,
+    principal,
+    home,
+  })
+
+  records
+}
+
+test "an owner who has been paid isn't listed again, and the other is still owed in full" {
+  expect listed(with_owners_paid([("lot 1", 1600)]), "2027-01-08")
+    == ["R-101 unspent: Alder Homes 1000.00 + 205.81", "R-203 overpaid: First Bank 800.00 + 104.55"]
+}
+
+test "a paid refund has to say whose it was, if the homes' owners are owed more" {
+  expect reconcile(with_owners_paid([(none, 1600)]), day("2027-01-08")) fails Problem {
+    place: "permit alder, payment R-101, refund of 2026-02-01",
+    ..,
+  }
+}
+
 test "a home that's removed after its unspent fee went back isn't refunded twice" {
   var records = with_paid("alder", "R-101", "2026-02-01", :unspent, 2600)
   edit alder = records.permits.get("alder") else panic("it's in the example")
