@@ -109,3 +109,29 @@ test "a district that pays each refund owes nothing, and never returns more than
     expect reconcile(records, date) == Report { ..before, refunds: [], refunds_total: 0 }
   }
 }
+
+test "paying some of the listed refunds strikes out just those, and changes nothing else" (
+  world: World,
+  is_paid: [[Bool; 5]; 11],
+) {
+  var records = world.records()
+  for tick in 0..=10 {
+    date = date_of(tick)
+    before = reconcile(records, date)
+    var refunds = List<Refund>()
+    for at, refund in before.refunds {
+      if is_paid[tick][at % 5] { pay(edit records, refund, date) } else { refunds.push(refund) }
+    }
+
+    refunds_total = refunds.sum(refund => refund.total)
+    expect reconcile(records, date) == Report { ..before, refunds, refunds_total }
+  }
+}
+
+// Records that a listed refund has been paid.
+fn pay(edit records: Records, refund: Refund, date: Date) {
+  Refund { reason, principal, home, .. } = refund
+  edit permit = records.permits.get(refund.permit) else panic("it's in the report")
+  edit payment = permit.payments.get(refund.payment) else panic("it's in the report")
+  payment.refunded.push(PaidRefund { date, reason, principal, home })
+}
