@@ -15,7 +15,7 @@ Each has been decided as it says here, and the owner may want it otherwise.
 1. Spending uses only fees that were already collected, in its own zone, and still within their deadline.
 2. Spending uses the oldest money first, and never goes uncovered while there's money that it may use.
 3. A project that adds no classrooms, or has been ruled ineligible, uses no fees.
-4. Every cent collected is spent, held or refunded, and no cent is refunded twice.
+4. Every cent collected is spent, held or refunded, and no cent is refunded twice. Paying one listed refund changes no other.
 5. An amended permit pays current rates only on what was added.
 6. Unchanged homes keep their original rate.
 7. Nothing is held past its deadline: it goes back, with interest, to the person whom the local rules name.
@@ -32,10 +32,12 @@ Each has been decided as it says here, and the owner may want it otherwise.
 - A payment's deadline is its anniversary after `years_to_spend`, or February 28 for a leap day if that year has none. The rules have one period and one interest rate for all payments.
 - Money can be spent on the day that it's collected. Spending that it didn't cover is never made up from later fees.
 - On one day, payments are used in order of permit id and then payment id, and projects spend in order of id.
-- A payment's unspent money is divided among its homes in proportion to what the district still has of it for each, with odd cents going to the largest remainders, or in a tie to the id that it first paid for.
+- A payment's unspent money is divided among its homes in proportion to what the district has kept, or has returned unspent, for each. Odd cents go to the largest remainders, or in a tie to the id that it first paid for.
+- Each owner is owed that share, less what has been paid for the home. If a later change leaves one with more than a share, the others bear the shortfall in equal amounts.
 - A home's owner is its latest buyer on the day of the report, or the developer if it hasn't been sold.
 - Interest is simple, on a 365-day year, from the payment to the day of the report. It's rounded half up for each refund, and paid on top of the fees.
-- A paid refund is a fact: that money is never spent or refunded again, even if a later change means that it needn't have gone back. A paid unspent refund counts against all of the payment's homes in proportion.
+- A paid refund is a fact: that money is never spent or refunded again, even if a later change means that it needn't have gone back.
+- A paid unspent refund that names no home counts against all of the payment's homes, each for its part. If the rules name owners and the payment has several homes, it's refused whenever they're owed more, as after a later ruling.
 - A fee that went back unspent isn't charged again.
 - A paid refund is refused if it's for more than the payment has left for that reason, or if it's for unspent money and isn't after the deadline.
 - Records are refused if an amount or a total passes about $92 quadrillion, or a deadline passes the year 9999.

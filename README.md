@@ -38,10 +38,10 @@ Start from [examples/district.json](examples/district.json). Amounts are dollars
 | permit | `zone`, `developer`, `plans` by date, `payments`? by id, `sales`? by home and then by date, giving the buyer |
 | plan | All of the permit's homes by id, each with `kind` and `square_feet`?. A later plan amends the permit, and a home that it leaves out is removed |
 | payment | `date`, `amount`, `payer`? if it isn't the developer, `refunded`?, a list of paid refunds |
-| paid refund | `date`, `reason` (`"unspent"` or `"overpaid"`), `principal` |
+| paid refund | `date`, `reason` (`"unspent"` or `"overpaid"`), `principal`, `home`? if it went to that home's owner |
 | project | `zone`, `classrooms_added`, `ruled_ineligible`? on a date, `spending`?, a list of `date` and `amount` |
 
-A refund is listed, and earns interest, until you add it to its payment's `refunded`. [NOTES.md](NOTES.md) has the finer rules.
+A refund is listed, and earns interest, until you add it to its payment's `refunded`, with the reason, principal and home that were listed. [NOTES.md](NOTES.md) has the finer rules.
 
 ## What's proved, and what's tested
 **Proved of every report that `reconcile` returns** ([src/guarantees.stet](src/guarantees.stet)):
@@ -63,10 +63,10 @@ Those proofs stop short of the fees. They don't say how much of a payment pays f
 - A cheaper design undoes the latest additions first, each at the rates that were charged for it. Making a home dearer and then changing it back never leaves its fee lower than it was.
 - A home's unpaid amount is its fee less what payments settle, and the district never keeps more for a home than they settle. Paying a refund changes neither the fee nor what's unpaid.
 - A new payment is overpaid only if every home is paid for. After a plan, so is any payment that's within its deadline.
-- An owner's part of an unspent fee is within a cent of that home's proportion.
+- An owner is never listed for so much that, with what was paid for the home before, it's a cent over the home's proportion of the unspent fee. Nor is it a cent under, unless some home has had more than its own. A paid unspent refund that names a home counts against that home alone.
 
 Giving a permit's plans to those steps in date order, and copying the fees, extra charges and lowered fees into the report, are only tested.
 
 **Checked on every call:** expenses are matched in date order, no payment is collected twice, and none is spent beyond the part that pays for homes. The proofs rely on these checks, and say nothing of a call that panics.
 
-**Only tested:** that good records are accepted and bad ones refused, which homes a payment covers, which payment a lowered fee frees, how a paid refund is shared among homes, who gets an odd cent, the order within one day and of each list, and the command. Every list in a report is compared with a model that follows each cent, on districts with three kinds of home, sales, other payers and paid refunds. A script runs a district of 160,000 homes and 100,000 expenses, for which a report takes under a second and about 300 MB.
+**Only tested:** that good records are accepted and bad ones refused, which homes a payment covers, which payment a lowered fee frees, that paying one refund leaves the others as they were, how a shortfall or a refund that names no home is shared among homes, who gets an odd cent, the order within one day and of each list, and the command. Every list in a report is compared with a model that follows each cent, on districts with three kinds of home, sales, other payers and paid refunds. A script runs a district of 160,000 homes and 100,000 expenses, for which a report takes under a second and about 300 MB.

@@ -131,8 +131,14 @@ pub fn Account.collect(edit self, take receipt: Receipt) {
   @receipts[id] = receipt
 }
 
-pub fn Account.pay_back(edit self, payment: Str, ground: Ground, amount: Money, day: Date)
-    fails Reason {
+pub fn Account.pay_back(
+  edit self,
+  payment: Str,
+  ground: Ground,
+  amount: Money,
+  day: Date,
+  home: Text? = none,
+) fails Reason {
   claim identical(@homes, old @homes)
   claim every id: Text {
     id == payment or terms_of(@receipts, id) == terms_of(old @receipts, id)
@@ -144,7 +150,7 @@ pub fn Account.pay_back(edit self, payment: Str, ground: Ground, amount: Money, 
   }
 
   edit receipt = @receipts.get(payment) else fail :refund_too_early
-  receipt.pay_back(ground, amount, day)
+  receipt.pay_back(ground, amount, day, home)
 }
 
 // Adds the plan's new homes after the others. A home that was removed and is put back is a new one.

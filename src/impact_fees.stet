@@ -6,6 +6,7 @@ import time { Date }
 import ./balances { Balance }
 import ./guarantees { is_next_risk, is_rightful, is_used_up, matched_on, owed, spent_by }
 import ./money { Dollars, Money }
+import ./paid_refunds { check_owners_are_known }
 import ./permits { is_collected, is_recorded, paid_back, replay }
 import ./pools { Fund, may_use }
 import ./problems { Problem }
@@ -94,6 +95,7 @@ fn reconcile_zone(records: Records, zone: Text, as_of: Date) -> Report fails Pro
   prove are_distinct(entries)
   prove every entry in entries { entry.is_recorded_in(records, as_of) }
   add_balances(edit report, zone, entries)
+  check_paid_refunds(records, entries, as_of)
   add_refunds(edit report, records, entries)
 
   // Each step has claimed its part in terms of the entries. These say it in terms of the report.
@@ -342,6 +344,16 @@ fn add_balances(edit report: Report, zone: Str, entries: [Entry]) fails Problem 
   report.zones.push(ZoneBalance { zone, balance: total })
   if next_at_risk(zone, lines, report.as_of) is some(risk) { report.at_risk.push(risk) }
   report.payments.append(lines)
+}
+
+fn check_paid_refunds(records: Records, entries: [Entry], as_of: Date) fails Problem {
+  for Entry { permit, receipt, spent } in entries {
+    payment = records.permits.get(permit)?.payments.get(receipt.id)
+      else panic("the entry came from this payment")
+    check_owners_are_known(payment, receipt, spent, records.rules, as_of) catch problem {
+      fail Problem { ..problem, place: "permit {permit}, {problem.place}" }
+    }
+  }
 }
 
 fn add_refunds(edit report: Report, records: Records, entries: [Entry]) fails Problem {

@@ -1,5 +1,4 @@
 import ./helpers { day, example, example_with }
-import ./receipts { Ground }
 import ./records { PaidRefund }
 import ./worlds { Tick, World, date_of }
 
@@ -86,23 +85,13 @@ test "a district that pays each refund owes nothing, and never returns more than
   for tick in 0..=10 {
     date = date_of(tick)
     before = reconcile(records, date)
+    for refund in before.refunds {
+      pay(edit records, refund, date)
+      paid.get_or_insert((refund.permit, refund.payment), 0) += refund.principal.units
+    }
+
     for line in before.payments {
-      edit permit = records.permits.get(line.permit) else panic("it's in the report")
-      edit payment = permit.payments.get(line.payment) else panic("it's in the report")
-      key = (line.permit, line.payment)
-      for reason in Ground.all {
-        due = before.refunds.filter(
-          refund => (refund.permit, refund.payment) == key and refund.reason == reason
-        )
-        principal = due.sum(refund => refund.principal)
-        if principal > 0 {
-          payment.refunded.push(PaidRefund { date, reason, principal })
-        }
-
-        paid.get_or_insert(key, 0) += principal.units
-      }
-
-      expect paid.get(key)
+      expect (paid.get((line.permit, line.payment)) else 0)
         == (line.balance.collected - line.balance.spent - line.balance.held).units
     }
 

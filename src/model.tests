@@ -3,13 +3,13 @@ import ./balances { Balance }
 import ./impact_fees { reconcile }
 import ./money { Dollars }
 import ./permits { Adjustment }
-import ./problems { Problem }
+import ./problems { Problem, Reason }
 import ./receipts { Ground }
 import ./records { PaidRefund, Records }
 import ./refunds { Refund }
 import ./reports { AtRisk, Match }
 import ./spending { Shortfall, Uncovered }
-import ./worlds { Cents, DrawnExpense, DrawnHome, DrawnPlan, Tick, World }
+import ./worlds { Cents, DrawnExpense, DrawnHome, DrawnPlan, OneOfThree, Tick, World }
 import ./worlds { buyer, date_of, interest_percent, zone_of }
 
 // A coin that went back unspent stays with its home, whose fee it still settles.
@@ -20,16 +20,23 @@ data Coin {
   home: Int? = none,
   is_spent: Bool = false,
   is_returned: Bool = false,
+  returned_for: Int? = none,  // Its home when it went back.
 }
 
 type OneOfEight = Int where 0 <= it <= 7
 
 // The district pays back up to this many cents of one of the world's payments, this many ticks
-// after it was made.
-data DrawnRefund { payment: OneOfEight, wait: Tick, reason: Ground, cents: Cents }
+// after it was made. Unspent money may be for one home.
+data DrawnRefund {
+  payment: OneOfEight,
+  wait: Tick,
+  reason: Ground,
+  cents: Cents,
+  home: OneOfThree?,
+}
 
 // `most` is all that could have been paid back instead.
-data Paid { permit: Int, payment: Int, refund: PaidRefund, most: Int }
+data Paid { permit: Int, payment: Int, tick: Int, refund: PaidRefund, most: Int }
 
 // One cent of a fee, which took the home's price up to `price` at this tick's rates.
 data Charge { tick: Int, price: Int }
@@ -151,34 +158,54 @@ fn Model.spend(edit self, expense: DrawnExpense, is_ruled_out: Bool) {
   }
 }
 
-// Shares out some of a payment's cents among its homes, by how many coins each has. The odd cents
-// go one at a time to the home that's furthest below its exact share.
+// The home that each of a payment's coins is kept for, or went back for.
+fn Model.stakes(self, permit: Int, payment: Int) -> List<Int> {
+  @coins_of(permit, payment)
+    .filter_map(coin => if coin.is_returned { coin.returned_for } else { coin.home })
+}
+
+// Shares out some of a payment's cents among its homes, along with those that have gone back, by
+// how many coins each has. The odd cents go one at a time to the home that's furthest below its
+// exact share. If a home has had too many back, the others take turns to give one up.
 fn Model.share_out(self, permit: Int, payment: Int, cents: Int) -> List<(Int, Int)> {
-  coins = @coins_of(permit, payment).filter(coin => coin.is_kept())
+  (coins, stakes) = (@coins_of(permit, payment), @stakes(permit, payment))
   homes = @paid_for.filter(each => (each.0, each.1) == (permit, payment)).map(each => each.2)
   if cents == 0 { return [] }
 
-  exact = homes.map(home => cents * coins.count(coin => coin.home == home))
-  var shares = exact.map(share => share / coins.size)
-  while shares.sum() < cents {
-    behind = List.filled_by(homes.size, at => exact[at] - shares[at] * coins.size)
+  returned = homes.map(home => coins.count(coin => coin.returned_for == home))
+  unspent = cents + returned.sum()
+  exact = homes.map(home => unspent * stakes.count(each => each == home))
+  var shares = exact.map(share => share / stakes.size)
+  while shares.sum() < unspent {
+    behind = List.filled_by(homes.size, at => exact[at] - shares[at] * stakes.size)
     shares[behind.find_where(gap => behind.all(other => other <= gap)) else panic("one is")] += 1
   }
 
-  List.filled_by(homes.size, at => (homes[at], shares[at]))
+  var owed = List.filled_by(homes.size, at => max(0, shares[at] - returned[at])), turn = 0
+  while owed.sum() > cents {
+    turn = (turn - 1).floor_mod(homes.size)
+    if owed[turn] > 0 { owed[turn] -= 1 }
+  }
+
+  List.filled_by(homes.size, at => (homes[at], owed[at]))
 }
 
 fn Model.pay_back(edit self, permit: Int, payment: Int, drawn: DrawnRefund, tick: Int) {
   coins = @coins_of(permit, payment)
   most = match drawn.reason {
     :overpaid => coins.count(coin => coin.is_overpaid())
-    :unspent => coins.count(coin => coin.is_kept() and not coin.is_in_time(tick))
+    :unspent => coins.count(
+      coin => coin.is_kept()
+        and not coin.is_in_time(tick)
+        and (drawn.home is none or coin.home == drawn.home)
+    )
   }
 
   if most == 0 { return }
   cents = min(drawn.cents, most)
   shares: List<(Int?, Int)> = match drawn.reason {
     :overpaid => [(none, cents)]
+    :unspent if drawn.home is some(home) => [(home, cents)]
     :unspent => @share_out(permit, payment, cents).map(((home, share)) => (some(home), share))
   }
 
@@ -189,11 +216,39 @@ fn Model.pay_back(edit self, permit: Int, payment: Int, drawn: DrawnRefund, tick
           and not coin.is_returned
       ) else panic("it has that many")
       @coins[at].is_returned = true
+      @coins[at].returned_for = home
     }
   }
 
-  refund = PaidRefund { date: date_of(tick), reason: drawn.reason, principal: Dollars.units(cents) }
-  @paid.push(Paid { permit, payment, refund, most })
+  refund = PaidRefund {
+    date: date_of(tick),
+    reason: drawn.reason,
+    principal: Dollars.units(cents),
+    home: drawn.home.map(home => "{home}"),
+  }
+
+  @paid.push(Paid { permit, payment, tick, refund, most })
+}
+
+// The first paid refund that names no home, though several owners share its payment and are owed
+// more.
+fn Model.first_unclear(self, world: World, now: Tick) -> Paid? {
+  unclear = @paid.filter(paid => {
+    world.unspent_goes_to is :owner
+      and paid.refund.reason is :unspent
+      and paid.refund.home is none
+      and paid.refund.principal > 0
+      and Set.of(@stakes(paid.permit, paid.payment)).size > 1
+      and @refunds(world, paid.permit, paid.payment, now).any(refund => refund.reason is :unspent)
+  })
+
+  unclear.min_by(
+    paid => (paid.permit, world.payments_of(paid.permit)[paid.payment].tick, paid.payment)
+  )
+}
+
+fn Paid.problem(self, reason: Reason) -> Problem {
+  Problem { place: "permit {@permit}, payment {@payment}, refund of {@refund.date}", reason }
 }
 
 // The days from each tick to the next.
@@ -297,9 +352,18 @@ test "a paid refund is refused if it's a cent more than was there" (
   last = paid.pop() else return
   refund = PaidRefund { ..last.refund, principal: Dollars.units(last.most + 1) }
   records = records_with(world, paid + [Paid { ..last, refund }])
-  place = "permit {last.permit}, payment {last.payment}, refund of {refund.date}"
+
+  // A fault in an earlier zone is found first.
+  expected = if run_model(world, paid_back, last.tick).first_unclear(world, last.tick)
+        is some(other)
+      and zone_of(other.permit) < zone_of(last.permit) {
+    other.problem(:needs_home)
+  } else {
+    last.problem(:refund_too_large)
+  }
+
   _ = reconcile(records, refund.date) catch problem {
-    expect problem == Problem { place, reason: :refund_too_large }
+    expect problem == expected
     return
   }
 
@@ -308,8 +372,15 @@ test "a paid refund is refused if it's a cent more than was there" (
 
 test "the report agrees with the model" (world: World, paid_back: [DrawnRefund; 6], now: Tick) {
   // The records have the refunds that will be paid later, too.
-  report = reconcile(records_with(world, run_model(world, paid_back, 7).paid), date_of(now))
+  records = records_with(world, run_model(world, paid_back, 7).paid)
   model = run_model(world, paid_back, now)
+  refusal = model.first_unclear(world, now).map(paid => paid.problem(:needs_home))
+  report = reconcile(records, date_of(now)) catch problem {
+    expect refusal == problem
+    return
+  }
+
+  expect refusal is none
 
   fees = model.houses
     .sorted_by(house => house.permit)

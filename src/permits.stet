@@ -178,7 +178,9 @@ pub fn replay(id: Str, permit: Permit, rules: Rules, as_of: Date) -> History fai
       }
       :payment(payment) => history.account.collect(receipt_for(permit, payment, rules))
       :refund(payment, paid) => {
-        history.account.pay_back(payment, paid.reason, paid.principal, paid.date) catch reason {
+        history.account.pay_back(
+          payment, paid.reason, paid.principal, paid.date, paid.home,
+        ) catch reason {
           fail Problem { place: "payment {payment}, refund of {paid.date}", reason }
         }
       }

@@ -3,9 +3,12 @@ import time { Date }
 import ./money { Dollars, Money }
 import ./problems { Reason }
 
-// How much of a home's fee a payment settles, and how much of that money the district has kept. A
-// fee stays settled when it goes back unspent.
-pub data Share { settles: Money, kept: Money }
+// How much of a home's fee a payment settles, how much of that money the district has kept, and how
+// much it has returned unspent. A fee stays settled when it goes back unspent.
+pub data Share { settles: Money = 0, kept: Money = 0, returned: Money = 0 }
+
+// The home's weight when unspent money is divided. Paying a refund doesn't change it.
+pub fn Share.stake(self) -> Money { @kept + @returned }
 
 // One home's part of an amount.
 pub data Part { home: Text, amount: Money }
@@ -61,24 +64,109 @@ pub fn Receipt.spendable(self) -> Money {
   @amount - @credit - @returned
 }
 
-// Whether a part is within a cent of its home's exact share of an amount.
-pub spec fn Receipt.is_fair(self, home: Str, part: Money, amount: Money) -> Bool {
-  share = @shares.get(home) else return false
-  whole = @shares.values().sum(each => each.kept.units)
-  (part.units * whole - amount.units * share.kept.units).abs() < whole
+pub spec fn Receipt.returned_for(self, home: Str) -> Money { @shares.get(home)?.returned else 0 }
+
+spec fn Receipt.stakes(self) -> Int {
+  @shares.values().sum(each => each.kept.units + each.returned.units)
 }
 
-// Divides an amount among the payment's homes, in proportion to what is kept for each.
+// How far a home would be over its exact share of all the unspent money, if it had this part too.
+// `amount` is what's still unspent, and the result is in cents times `stakes`.
+spec fn Receipt.excess(self, share: Share, part: Money, amount: Money) -> Int {
+  unspent = amount.units + @shares.values().sum(each => each.returned.units)
+  (share.returned.units + part.units) * @stakes()
+    - unspent * (share.kept.units + share.returned.units)
+}
+
+spec fn Receipt.is_any_ahead(self, amount: Money) -> Bool {
+  any share in @shares.values() { @excess(share, 0, amount) > 0 }
+}
+
+// Whether a part brings its home to within a cent of its exact share. It may be less only if some
+// home has had more than its own share.
+pub spec fn Receipt.is_fair(self, home: Str, part: Money, amount: Money) -> Bool {
+  share = @shares.get(home) else return false
+  (part == 0 or @excess(share, part, amount) < @stakes())
+    and (@excess(share, part, amount) > -@stakes() or @is_any_ahead(amount))
+}
+
+// Divides what's still unspent among the payment's homes. What has gone back is divided along with
+// it and then taken off, so that paying one home's part leaves the others' as they were.
 pub fn Receipt.divide(self, amount: Money) -> List<Part> {
   require amount <= @spendable()
   claim result.sum(part => part.amount) == amount
   claim every part in result { @is_fair(part.home, part.amount, amount) }
 
   if amount == 0 { return [] }
-  homes = @shares.keys()
-  parts = Dollars(amount).split_by_weights(@shares.values().map(share => share.kept.units))
+  (homes, shares) = (@shares.keys(), @shares.values())
+  unspent: Dollars = amount + shares.sum(share => share.returned)
+  fair = unspent.split_by_weights(shares.map(share => share.stake().units))
     else panic("some of the payment is spendable")
-  List.filled_by(parts.size, at => Part { home: homes[at], amount: parts[at] })
+  var owed = List<Money>.filled_by(fair.size, at => max(0, fair[at] - shares[at].returned))
+
+  spec full = owed
+  spec whole = @stakes()
+  prove shares.map(share => share.stake().units).sum() == whole
+  prove unspent.units == amount.units + shares.sum(each => each.returned.units)
+  prove every i, share in shares {
+    (fair[i].units * whole - unspent.units * (share.kept.units + share.returned.units)).abs()
+      < whole
+  }
+
+  prove every i, share in shares {
+    share.returned > fair[i] or @excess(share, full[i], amount).abs() < whole
+  }
+
+  prove every i, share in shares { share.returned <= fair[i] or @excess(share, 0, amount) > 0 }
+  prove if not @is_any_ahead(amount) {
+    every i, share in shares { full[i] + share.returned == fair[i] }
+  }
+
+  prove if not @is_any_ahead(amount) {
+    full.sum() + shares.sum(share => share.returned) == fair.sum()
+  }
+
+  // A home that has had more than its share leaves the others short.
+  cut_equally(edit owed, owed.sum() - amount)
+  prove every i, share in shares {
+    @excess(share, owed[i], amount) <= @excess(share, full[i], amount)
+  }
+
+  prove every i, share in shares { owed[i] == 0 or @excess(share, owed[i], amount) < whole }
+  prove @is_any_ahead(amount) or owed == full
+  prove every i, share in shares {
+    @excess(share, owed[i], amount) > -whole or @is_any_ahead(amount)
+  }
+
+  prove every i, share in shares { @shares.get(homes[i]) == share }
+  prove every i, home in homes { @is_fair(home, owed[i], amount) }
+  List.filled_by(owed.size, at => Part { home: homes[at], amount: owed[at] })
+}
+
+// Takes the same from each amount, as far as it goes, with the odd cents from the last ones.
+fn cut_equally(edit amounts: List<Money>, total: Money) {
+  require total <= amounts.sum()
+  claim amounts.size == (old amounts).size and amounts.sum() == (old amounts).sum() - total
+  claim every at, amount in amounts { amount <= (old amounts)[at] }
+  claim if total == 0 { amounts == old amounts }
+
+  var left = total
+  while left > 0 {
+    invariant amounts.size == (old amounts).size
+      and amounts.sum() - left == (old amounts).sum() - total
+    invariant every i, amount in amounts { amount <= (old amounts)[i] }
+
+    each = Dollars.units(max(1, left.units / amounts.count(amount => amount > 0)))
+    for at in reverse 0..amounts.size {
+      invariant amounts.size == (old amounts).size
+        and amounts.sum() - left == (old amounts).sum() - total
+      invariant every i, amount in amounts { amount <= (old amounts)[i] }
+
+      cut = min(min(each, amounts[at]), left)
+      amounts[at] -= cut
+      left -= cut
+    }
+  }
 }
 
 // Pays as much of a home's unpaid fee as the credit covers.
@@ -93,7 +181,7 @@ pub fn Receipt.pay_for(edit self, home: Str, edit unpaid: Money) {
   if amount == 0 { return }
   unpaid -= amount
   @credit -= amount
-  edit share = @shares.get_or_insert(home, Share { settles: 0, kept: 0 })
+  edit share = @shares.get_or_insert(home, Share {})
   share.settles += amount
   share.kept += amount
 }
@@ -114,17 +202,26 @@ pub fn Receipt.keep_within(edit self, edit limits: Map<Text, Money>) {
     kept = min(share.kept, settles)
     limit -= settles
     @credit += share.kept - kept
-    share = Share { settles, kept }
+    share = Share { ..share, settles, kept }
   }
 }
 
 // Records that the district paid some of this back. That money can't be spent or refunded again.
-pub fn Receipt.pay_back(edit self, ground: Ground, amount: Money, day: Date) fails Reason {
+// Unspent money counts against the home that it was for, or else is divided among them all.
+pub fn Receipt.pay_back(edit self, ground: Ground, amount: Money, day: Date, home: Text?)
+    fails Reason {
   claim if succeeds { @returned == old @returned + amount } else { identical(self, old self) }
   claim @terms() == Terms { ..(old self).terms(), returned: @returned }
 
   // A fee that went back unspent isn't charged again.
   claim every id: Text { @settles(id) == (old self).settles(id) }
+
+  // What one home's owner is paid counts against that home, and no other.
+  claim if succeeds and ground is :unspent and home is some(paid) {
+    every id: Text {
+      @returned_for(id) == (old self).returned_for(id) + if id == paid { amount } else { 0 }
+    }
+  }
 
   match ground {
     :overpaid => {
@@ -133,17 +230,28 @@ pub fn Receipt.pay_back(edit self, ground: Ground, amount: Money, day: Date) fai
     }
     :unspent => {
       if day <= @deadline { fail :refund_too_early }
-      if amount > @spendable() { fail :refund_too_large }
-      parts = @divide(amount)
-      for at, part in parts {
-        invariant @shares.values().sum(each => each.kept) + parts[..at].sum(done => done.amount)
-          == (old @shares).values().sum(each => each.kept)
+      most = if home is some(id) { @shares.get(id)?.kept else 0 } else { @spendable() }
+      if amount > most { fail :refund_too_large }
+      if amount == 0 { return }
+      if home is some(id) {
+        return_unspent(edit @shares, id, amount)
+      } else {
+        parts = @divide(amount)
+        for at, part in parts {
+          invariant @shares.values().sum(each => each.kept) + parts[..at].sum(done => done.amount)
+            == (old @shares).values().sum(each => each.kept)
 
-        edit share = @shares.get(part.home) else panic("the parts are of these shares")
-        share.kept -= part.amount
+          return_unspent(edit @shares, part.home, part.amount)
+        }
       }
     }
   }
 
   @returned += amount
+}
+
+fn return_unspent(edit shares: Map<Text, Share>, home: Str, amount: Money) {
+  edit share = shares.get(home) else panic("the payment has kept money for this home")
+  share.kept -= amount
+  share.returned += amount
 }

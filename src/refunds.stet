@@ -89,7 +89,7 @@ pub fn refunds_due(
       and every refund in result { refund.reason is :overpaid or as_of > receipt.deadline }
   }
 
-  // An owner's part is in proportion to what the district kept for that home.
+  // An owner's part, with what was paid for that home before, is in proportion to the home's money.
   claim if succeeds {
     every refund in result {
       if refund.home is some(home) {

@@ -111,7 +111,22 @@ test "an owner who has been paid isn't listed again, and the other is still owed
 test "a paid refund has to say whose it was, if the homes' owners are owed more" {
   expect reconcile(with_owners_paid([(none, 1600)]), day("2027-01-08")) fails Problem {
     place: "permit alder, payment R-101, refund of 2026-02-01",
-    ..,
+    reason: :needs_home,
+  }
+}
+
+test "a refund that names no home may pay off the owners who are left" {
+  records = with_owners_paid([("lot 1", 1600), (none, 1000)])
+  expect listed(records, "2027-01-08") == ["R-203 overpaid: First Bank 800.00 + 104.55"]
+}
+
+test "a refund for a home that the payment didn't pay for is refused" {
+  expect reconcile(
+    with_owners_paid([(each("lot 3", "lot 9"), 1)]),
+    day("2027-01-08"),
+  ) fails Problem {
+    place: "permit alder, payment R-101, refund of 2026-02-01",
+    reason: :refund_too_large,
   }
 }
 

@@ -1,0 +1,37 @@
+// Refuses paid refunds that would make a report wrong, in ways that show only once the spending is
+// matched.
+import time { Date }
+import ./balances { expired }
+import ./money { Money }
+import ./problems { Problem, Reason }
+import ./receipts { Receipt }
+import ./records { PaidRefund, Payment, Rules }
+
+// A refund that names no home is taken to have gone to all of the payment's owners. If they're owed
+// more, it may have gone to just one, who would be paid twice with the others' money.
+pub fn check_owners_are_known(
+  payment: Payment,
+  receipt: Receipt,
+  spent: Money,
+  rules: Rules,
+  as_of: Date,
+) fails Problem {
+  require spent <= receipt.spendable()
+
+  if rules.unspent_goes_to is :payer or expired(receipt, spent, as_of) == 0 { return }
+  if receipt.shares.count((_, share) => share.stake() > 0) == 1 { return }
+  for paid in unspent_refunds(payment, as_of) {
+    if paid.home is none { fail refusal(receipt, paid, :needs_home) }
+  }
+}
+
+// The unspent money that has been paid back so far, with the earliest first.
+fn unspent_refunds(payment: Payment, as_of: Date) -> List<PaidRefund> {
+  payment.refunded
+    .filter(paid => paid.reason is :unspent and paid.principal > 0 and paid.date <= as_of)
+    .sorted_by(paid => paid.date)
+}
+
+fn refusal(receipt: Receipt, paid: PaidRefund, reason: Reason) -> Problem {
+  Problem { place: "payment {receipt.id}, refund of {paid.date}", reason }
+}
