@@ -130,6 +130,21 @@ test "a refund for a home that the payment didn't pay for is refused" {
   }
 }
 
+test "an unspent refund is refused if that money was spent" {
+  // Of R-101's 6,500, 3,900 was spent, and the rest is 1,600 for lot 1 and 1,000 for lot 2.
+  parts = each<List<(Text?, Money)>>(
+    [(none, 2600), (none, 2600)],
+    [(none, 2600.01)],
+    [("lot 1", 1600), ("lot 1", 1600)],
+    [("lot 2", 1000), ("lot 2", 1000)],
+    [("lot 1", 1600.01)],
+  )
+  expect reconcile(with_owners_paid(parts), day("2027-01-08")) fails Problem {
+    place: "permit alder, payment R-101, refund of 2026-02-01",
+    ..,
+  }
+}
+
 test "a home that's removed after its unspent fee went back isn't refunded twice" {
   var records = with_paid("alder", "R-101", "2026-02-01", :unspent, 2600)
   edit alder = records.permits.get("alder") else panic("it's in the example")
