@@ -1,6 +1,7 @@
+import arrays
 import ./helpers { day, example, example_with }
 import ./records { PaidRefund }
-import ./worlds { Tick, World, date_of }
+import ./worlds { DrawnPlan, Tick, World, date_of }
 
 // Each payment's amounts that are spent, held and refunded.
 fn standing(records: Records, as_of: Str) -> List<Text> {
@@ -120,7 +121,46 @@ test "paying some of the listed refunds strikes out just those, and changes noth
 // Records that a listed refund has been paid.
 fn pay(edit records: Records, refund: Refund, date: Date) {
   Refund { reason, principal, home, .. } = refund
-  edit permit = records.permits.get(refund.permit) else panic("it's in the report")
-  edit payment = permit.payments.get(refund.payment) else panic("it's in the report")
-  payment.refunded.push(PaidRefund { date, reason, principal, home })
+  record(edit records, refund.permit, refund.payment, PaidRefund { date, reason, principal, home })
+}
+
+fn record(edit records: Records, permit_id: Str, payment_id: Str, take paid: PaidRefund) {
+  edit permit = records.permits.get(permit_id) else panic("it's in the report")
+  edit payment = permit.payments.get(payment_id) else panic("it's in the report")
+  payment.refunded.push(paid)
+}
+
+test "nobody can be recorded as paid more unspent money than was listed" (drawn: World, now: Tick) {
+  // No plan comes after a deadline, so no refund was ever larger than it is now.
+  plans = arrays.map(drawn.plans, plan => DrawnPlan { ..plan, tick: plan.tick % 3 })
+  records = World { ..drawn, plans, unspent_goes_to: :owner }.records()
+  date = date_of(now)
+  report = reconcile(records, date)
+  for line in report.payments {
+    listed = report.refunds.filter(
+      refund => (refund.permit, refund.payment, refund.reason)
+        == (line.permit, line.payment, :unspent)
+    )
+
+    // One home's share may be rounded either way, so only its second cent is sure to be too much.
+    var too_much: List<(Text?, Money)> = [(none, listed.sum(refund => refund.principal) + 0.01)]
+    too_much.append(listed.map(refund => (refund.home, refund.principal + 0.02)))
+    for (home, principal) in too_much {
+      var changed = copy records
+      record(edit changed, line.permit, line.payment, PaidRefund {
+        date,
+        reason: :unspent,
+        principal,
+        home,
+      })
+
+      expect refused_at(changed, date)
+        == "permit {line.permit}, payment {line.payment}, refund of {date}"
+    }
+  }
+}
+
+fn refused_at(records: Records, as_of: Date) -> Text? {
+  _ = reconcile(records, as_of) catch problem { return problem.place }
+  none
 }
