@@ -39,5 +39,6 @@ Each has been decided as it says here, and the owner may want it otherwise.
 - A paid refund is a fact: that money is never spent or refunded again, even if a later change means that it needn't have gone back.
 - A paid unspent refund that names no home counts against all of the payment's homes, each for its part. If the rules name owners and the payment has several homes, it's refused whenever they're owed more, as after a later ruling.
 - A fee that went back unspent isn't charged again.
-- A paid refund is refused if it's for more than the payment has left for that reason, or if it's for unspent money and isn't after the deadline.
+- A paid refund is refused if it's for more than the payment, or its home, has left for that reason on its day, or if it's for unspent money and isn't after the deadline.
+- Paid unspent refunds are also refused if they come to more than was unspent on the deadline, given the rulings up to the day of the report, or to more than a home's share of that, rounded up. One that's marked `despite_spending` is accepted, and the spending is matched again without that money.
 - Records are refused if an amount or a total passes about $92 quadrillion, or a deadline passes the year 9999.

@@ -38,10 +38,10 @@ Start from [examples/district.json](examples/district.json). Amounts are dollars
 | permit | `zone`, `developer`, `plans` by date, `payments`? by id, `sales`? by home and then by date, giving the buyer |
 | plan | All of the permit's homes by id, each with `kind` and `square_feet`?. A later plan amends the permit, and a home that it leaves out is removed |
 | payment | `date`, `amount`, `payer`? if it isn't the developer, `refunded`?, a list of paid refunds |
-| paid refund | `date`, `reason` (`"unspent"` or `"overpaid"`), `principal`, `home`? if it went to that home's owner |
+| paid refund | `date`, `reason` (`"unspent"` or `"overpaid"`), `principal`, `home`? if it went to that home's owner, `despite_spending`? |
 | project | `zone`, `classrooms_added`, `ruled_ineligible`? on a date, `spending`?, a list of `date` and `amount` |
 
-A refund is listed, and earns interest, until you add it to its payment's `refunded`, with the reason, principal and home that were listed. [NOTES.md](NOTES.md) has the finer rules.
+A refund is listed, and earns interest, until you add it to its payment's `refunded`, with the reason, principal and home that were listed. An unspent refund is refused if the records say that its money was spent. If it really was paid, as when an old invoice turns up afterward, set `despite_spending` to `true`. [NOTES.md](NOTES.md) has the finer rules.
 
 ## What's proved, and what's tested
 **Proved of every report that `reconcile` returns** ([src/guarantees.stet](src/guarantees.stet)):

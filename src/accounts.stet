@@ -94,7 +94,7 @@ pub fn Account.amend(edit self, plan: Plan, rates: [Rate], day: Date) -> List<Fe
   spec starting = homes
   prove every id: Text { fee_for(starting, id) == fee_for(@homes, id) }
   changes = reassess(edit homes, plan, rates, day)
-  free_excess(edit @receipts, homes)
+  free_excess(edit @receipts, homes, day)
   spec reassessed = homes
   @homes = homes
 
@@ -219,7 +219,7 @@ fn reassess(edit homes: Map<Text, Home>, plan: Plan, rates: [Rate], day: Date) -
 
 // Turns what was paid beyond each home's fee back into credit. The oldest payments keep their
 // homes.
-fn free_excess(edit receipts: Map<Text, Receipt>, homes: Map<Text, Home>) {
+fn free_excess(edit receipts: Map<Text, Receipt>, homes: Map<Text, Home>, day: Date) {
   claim every id: Text { terms_of(receipts, id) == terms_of(old receipts, id) }
   claim every id: Text {
     settled(receipts, id) == min(settled(old receipts, id), fee_for(homes, id))
@@ -249,7 +249,7 @@ fn free_excess(edit receipts: Map<Text, Receipt>, homes: Map<Text, Home>) {
     }
 
     prove identical(receipt, all[seen])
-    receipt.keep_within(edit limits)
+    receipt.keep_within(edit limits, day)
     spec seen += 1
   }
 }

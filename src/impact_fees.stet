@@ -6,7 +6,7 @@ import time { Date }
 import ./balances { Balance }
 import ./guarantees { is_next_risk, is_rightful, is_used_up, matched_on, owed, spent_by }
 import ./money { Dollars, Money }
-import ./paid_refunds { check_owners_are_known }
+import ./paid_refunds { check_owners_are_known, check_was_unspent }
 import ./permits { is_collected, is_recorded, paid_back, replay }
 import ./pools { Fund, may_use }
 import ./problems { Problem }
@@ -18,6 +18,10 @@ import ./spending { covered_on, drawn_by, is_eligible, match_zone, outlay_on, un
 
 // A payment in the zone that's being worked on.
 data Entry { permit: Text, receipt: Receipt, spent: Money = 0 }
+
+fn Entry.fund(self, number: Size, zone: Str, left: Money) -> Fund {
+  Fund { number, zone, collected: @receipt.collected, deadline: @receipt.deadline, left }
+}
 
 // Works out where everything stands at the end of `as_of`. Records of later days play no part.
 pub fn reconcile(records: Records, as_of: Date) -> Report fails Problem {
@@ -95,7 +99,7 @@ fn reconcile_zone(records: Records, zone: Text, as_of: Date) -> Report fails Pro
   prove are_distinct(entries)
   prove every entry in entries { entry.is_recorded_in(records, as_of) }
   add_balances(edit report, zone, entries)
-  check_paid_refunds(records, entries, as_of)
+  check_paid_refunds(records, zone, entries, as_of)
   add_refunds(edit report, records, entries)
 
   // Each step has claimed its part in terms of the entries. These say it in terms of the report.
@@ -268,14 +272,7 @@ fn add_spending(edit report: Report, records: Records, zone: Str, edit entries: 
   }
 
   funds = List.filled_by(entries.size, number => {
-    receipt = entries[number].receipt
-    Fund {
-      number,
-      zone,
-      collected: receipt.collected,
-      deadline: receipt.deadline,
-      left: receipt.spendable(),
-    }
+    entries[number].fund(number, zone, entries[number].receipt.spendable())
   })
 
   matching = match_zone(zone, records.projects, funds, report.as_of)
@@ -346,14 +343,29 @@ fn add_balances(edit report: Report, zone: Str, entries: [Entry]) fails Problem 
   report.payments.append(lines)
 }
 
-fn check_paid_refunds(records: Records, entries: [Entry], as_of: Date) fails Problem {
-  for Entry { permit, receipt, spent } in entries {
+fn check_paid_refunds(records: Records, zone: Str, entries: [Entry], as_of: Date) fails Problem {
+  unspent = unspent_in_time(records, zone, entries, as_of)
+  for at, Entry { permit, receipt, spent } in entries {
     payment = records.permits.get(permit)?.payments.get(receipt.id)
       else panic("the entry came from this payment")
-    check_owners_are_known(payment, receipt, spent, records.rules, as_of) catch problem {
+    {
+      check_was_unspent(payment, receipt, unspent[at], as_of)
+      check_owners_are_known(payment, receipt, spent, records.rules, as_of)
+    } catch problem {
       fail Problem { ..problem, place: "permit {permit}, {problem.place}" }
     }
   }
+}
+
+// What each payment has left if the spending is matched to the money as it stood on its deadline.
+fn unspent_in_time(records: Records, zone: Str, entries: [Entry], as_of: Date) -> List<Money> {
+  var left = entries.map(entry => entry.receipt.spendable_in_time())
+  funds = List.filled_by(entries.size, number => entries[number].fund(number, zone, left[number]))
+  for part in match_zone(zone, records.projects, funds, as_of).covered {
+    left[part.fund] -= part.amount
+  }
+
+  left
 }
 
 fn add_refunds(edit report: Report, records: Records, entries: [Entry]) fails Problem {

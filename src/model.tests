@@ -26,7 +26,7 @@ data Coin {
 type OneOfEight = Int where 0 <= it <= 7
 
 // The district pays back up to this many cents of one of the world's payments, this many ticks
-// after it was made. Unspent money may be for one home.
+// after it was made, even if they were spent. Unspent money may be for one home.
 data DrawnRefund {
   payment: OneOfEight,
   wait: Tick,
@@ -225,6 +225,7 @@ fn Model.pay_back(edit self, permit: Int, payment: Int, drawn: DrawnRefund, tick
     reason: drawn.reason,
     principal: Dollars.units(cents),
     home: drawn.home.map(home => "{home}"),
+    despite_spending: true,
   }
 
   @paid.push(Paid { permit, payment, tick, refund, most })

@@ -2,10 +2,33 @@
 // matched.
 import time { Date }
 import ./balances { expired }
-import ./money { Money }
+import ./money { Dollars, Money }
 import ./problems { Problem, Reason }
 import ./receipts { Receipt }
 import ./records { PaidRefund, Payment, Rules }
+
+// Refunding money that was spent moves that spending to newer payments, whose owners then get less.
+// `unspent` is what the payment had left on its deadline, given the rulings so far. A later plan
+// can only lower what's due, so a refund that was ever listed passes.
+pub fn check_was_unspent(payment: Payment, receipt: Receipt, unspent: Money, as_of: Date)
+    fails Problem {
+  whole = receipt.spendable_in_time()
+  var total: Money = 0, by_home = Map<Text, Money>()
+  for paid in unspent_refunds(payment, as_of) {
+    total += paid.principal
+    var is_too_much = total > unspent
+    if paid.home is some(home) {
+      share = receipt.shares.get(home) else panic("the refund came out of this home's share")
+      most = Dollars(unspent).mul_div(share.in_time.units, whole.units, :up)
+        else panic("a share is no more than the whole")
+      edit for_home = by_home.get_or_insert(home, 0)
+      for_home += paid.principal
+      if for_home > most { is_too_much = true }
+    }
+
+    if is_too_much and not paid.despite_spending { fail refusal(receipt, paid, :refund_was_spent) }
+  }
+}
 
 // A refund that names no home is taken to have gone to all of the payment's owners. If they're owed
 // more, it may have gone to just one, who would be paid twice with the others' money.

@@ -10,6 +10,7 @@ pub table Reason   | message: Str {
   deadline_too_far | "its deadline would be after the year 9999"
   refund_too_early | "it was paid before any such refund could be due"
   refund_too_large | "it's more than the payment had left to refund for that reason"
+  refund_was_spent | "that money was spent; if it was paid back even so, set despite_spending"
   needs_home       | "the homes' owners are owed more, so it needs the home that it was for"
   too_large        | "an amount is too large to work with"
 }

@@ -3,9 +3,13 @@ import time { Date }
 import ./money { Dollars, Money }
 import ./problems { Reason }
 
-// How much of a home's fee a payment settles, how much of that money the district has kept, and how
-// much it has returned unspent. A fee stays settled when it goes back unspent.
-pub data Share { settles: Money = 0, kept: Money = 0, returned: Money = 0 }
+// What a payment does for one home. A fee stays settled when it goes back unspent.
+pub data Share {
+  settles: Money = 0,   // Of the home's fee.
+  kept: Money = 0,      // What the district still has of that, or has spent.
+  returned: Money = 0,  // What it has paid back unspent.
+  in_time: Money = 0,   // What it had kept on the deadline, or has now if that's still to come.
+}
 
 // The home's weight when unspent money is divided. Paying a refund doesn't change it.
 pub fn Share.stake(self) -> Money { @kept + @returned }
@@ -63,6 +67,9 @@ pub fn Receipt.spendable(self) -> Money {
 
   @amount - @credit - @returned
 }
+
+// What was spendable on the deadline, before any later refund or lowered fee.
+pub fn Receipt.spendable_in_time(self) -> Money { @shares.values().sum(share => share.in_time) }
 
 pub spec fn Receipt.returned_for(self, home: Str) -> Money { @shares.get(home)?.returned else 0 }
 
@@ -184,11 +191,12 @@ pub fn Receipt.pay_for(edit self, home: Str, edit unpaid: Money) {
   edit share = @shares.get_or_insert(home, Share {})
   share.settles += amount
   share.kept += amount
+  share.in_time += amount
 }
 
 // Settles no more for each home than its limit, and turns the rest back into credit. What's settled
 // comes off the limit, so that the next payment gets only what is left of it.
-pub fn Receipt.keep_within(edit self, edit limits: Map<Text, Money>) {
+pub fn Receipt.keep_within(edit self, edit limits: Map<Text, Money>, day: Date) {
   claim @terms() == (old self).terms()
   claim every id: Text {
     limit = (old limits).get(id) else 0
@@ -197,12 +205,23 @@ pub fn Receipt.keep_within(edit self, edit limits: Map<Text, Money>) {
   }
 
   for home, edit share in @shares {
+    invariant every id: Text {
+      was = (old self).settles(id)
+      @settles(id) == if _rest.has(id) { was } else { min(was, (old limits).get(id) else 0) }
+    }
+
+    invariant every id: Text {
+      (limits.get(id) else 0)
+        == ((old limits).get(id) else 0) - if _rest.has(id) { 0 } else { @settles(id) }
+    }
+
     edit limit = limits.get(home) else panic("every home that was paid for has a limit")
     settles = min(share.settles, limit)
     kept = min(share.kept, settles)
     limit -= settles
     @credit += share.kept - kept
-    share = Share { ..share, settles, kept }
+    in_time = if day <= @deadline { kept } else { share.in_time }
+    share = Share { ..share, settles, kept, in_time }
   }
 }
 

@@ -45,9 +45,14 @@ pub data Permit {
 // With no `payer`, the permit's developer paid.
 pub data Payment { date: Date, amount: Money, payer: Text? = none, refunded: List<PaidRefund> = [] }
 
-// A refund that the district has paid, less its interest. `home` is given if it went to that home's
-// owner.
-pub data PaidRefund { date: Date, reason: Ground, principal: Money, home: Text? = none }
+// A refund that the district has paid, less its interest.
+pub data PaidRefund {
+  date: Date,
+  reason: Ground,
+  principal: Money,
+  home: Text? = none,              // If it went to that home's owner.
+  despite_spending: Bool = false,  // It went back as unspent, though the records say it was spent.
+}
 
 pub data Project {
   zone: Text,

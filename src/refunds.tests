@@ -141,8 +141,25 @@ test "an unspent refund is refused if that money was spent" {
   )
   expect reconcile(with_owners_paid(parts), day("2027-01-08")) fails Problem {
     place: "permit alder, payment R-101, refund of 2026-02-01",
-    ..,
+    reason: :refund_was_spent,
   }
+}
+
+test "spent money that really was paid back is a fact, and the spending moves to newer money" {
+  paid = `{"date": "2026-02-01", "reason": "unspent", "principal": 3000, "despite_spending": true}`
+  records = example_with(`"amount": 6500`, `"amount": 6500, "refunded": [` + paid + "]")
+  spent = reconcile(records, day("2027-01-08")).payments.map(line => line.balance.spent)
+  expect spent[..2] == [3500, 2400]
+}
+
+test "a refund that was listed may still be paid after a plan has made it needless" {
+  // Removing lot 2 takes 2,500 out of R-101, which leaves only 100 of it unspent.
+  var records = with_owners_paid([("lot 1", 1600)])
+  edit alder = records.permits.get("alder") else panic("it's in the example")
+  var plan = copy alder.plans.get(day("2022-06-01")) else panic("it's in the example")
+  _ = plan.swap_remove("lot 2")
+  alder.plans[day("2026-01-20")] = plan
+  expect reconcile(records, day("2027-01-08")).payments[0].balance.refunded == 2500 + 1600
 }
 
 test "a home that's removed after its unspent fee went back isn't refunded twice" {

@@ -60,8 +60,11 @@ rules = {
     "unspent_goes_to": "owner",
     "zones": {zone: {"rates": rates} for zone in zones},
 }
-with open("large.json", "w") as file:
-    json.dump({"rules": rules, "permits": permits, "projects": projects}, file)
+
+
+def save():
+    with open("large.json", "w") as file:
+        json.dump({"rules": rules, "permits": permits, "projects": projects}, file)
 
 
 def run(*options):
@@ -69,6 +72,7 @@ def run(*options):
     return subprocess.run(command, check=True, stdout=subprocess.PIPE, text=True).stdout
 
 
+save()
 report = json.loads(run("--json"), parse_float=Decimal)
 assert f"{report['refunds_total']:,}" in run()
 
@@ -88,6 +92,15 @@ for match in report["matches"]:
     assert lines[key]["date"] <= match["date"] <= lines[key]["deadline"]
     drawn[key] += match["amount"]
 assert all(line["balance"]["spent"] == drawn[key] for key, line in lines.items())
+
+# Paying every other refund, owner by owner, strikes out just those.
+for refund in report["refunds"][::2]:
+    payment = permits[refund["permit"]]["payments"][refund["payment"]]
+    paid = {"date": AS_OF, "principal": str(refund["principal"])}
+    paid.update(reason=refund["reason"], home=refund.get("home"))
+    payment.setdefault("refunded", []).append(paid)
+save()
+assert json.loads(run("--json"), parse_float=Decimal)["refunds"] == report["refunds"][1::2]
 
 # A report that can't be written mustn't look like a success.
 if os.path.exists("/dev/full"):
