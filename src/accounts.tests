@@ -91,3 +91,21 @@ test "undoing an addition frees its payment, even if the first fee has gone back
   _ = amend(edit account, 2026, [("a", "flat")])
   expect unpaid(account) == [0] and credits(account) == [0, 450]
 }
+
+test "a plan that gives a home's area isn't told that it has none" {
+  // The home was permitted before fees went by area, so its first plan didn't give one.
+  rates = [
+    Rate { kind: "house", from: day("2020-01-01"), per_home: 400 },
+    Rate { kind: "house", from: day("2022-01-01"), per_square_foot: 3 },
+  ]
+  var account = Account.new()
+  _ = account.amend(Map.of_pairs([("a", Design { kind: "house" })]), rates, day("2020-06-01"))
+  plan: Plan = Map.of_pairs([("a", Design { kind: "house", square_feet: 200 })])
+  _ = account.amend(plan, rates, day("2022-06-01")) catch problem {
+    expect "{problem}"
+      == "plan of 2022-06-01, home a: its rate is by the square foot, so its earlier design needs square_feet"
+    return
+  }
+
+  panic("the plan was accepted")
+}
