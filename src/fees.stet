@@ -68,6 +68,9 @@ pub fn HomeFee.amend(edit self, design: Design?, rates: [Rate], day: Date) fails
       }
   }
 
+  // A design is blamed for having no area only if it has none.
+  claim if fails :no_area { design is some(given) and given.square_feet is none }
+
   // Nobody pays for a home that was removed.
   claim if design is none and was.design is not none { succeeds and @total == 0 }
 
