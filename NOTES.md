@@ -24,6 +24,7 @@ Each has been decided as it says here, and the owner may want it otherwise.
 - A report is for the end of its day. Later plans, payments, sales, spending, rulings and paid refunds play no part in it.
 - A home's rates are those in force on the date of the plan that adds it, and not on the date of payment.
 - Current rates decide whether a redesign is dearer or cheaper. If they price both designs the same, the fee doesn't change.
+- A redesign needs `square_feet` for the old design if today's rate for it goes by area, and for a cheaper new one if an earlier rate that it's priced at did.
 - A cheaper design undoes the latest addition first, at the rates that were charged for it. An earlier charge is lowered only if, at those rates, the design costs less than the one that was added to. If its kind had no rate back then, that kind's first rate stands in.
 - A home that's removed and later put back is a new home: it pays current rates, and is paid for after the homes that are already there. Sales are recorded by id, so it keeps its owner.
 - A payment covers unpaid homes one at a time, in the order in which they joined the permit, and by id within one plan. It can't be marked for a particular home.

@@ -80,7 +80,7 @@ pub fn HomeFee.amend(edit self, design: Design?, rates: [Rate], day: Date) fails
     return
   }
 
-  base = price_or_zero(rates, @design, day)
+  base = price_or_zero(rates, @design, day) catch :no_area { fail :no_earlier_area }
   added = price(rates, new_design, day) - base
   if added < 0 {
     self = @reduced_to(new_design, rates)

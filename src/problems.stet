@@ -3,6 +3,7 @@
 pub table Reason   | message: Str {
   no_rate          | "no rate is in force for this kind of home"
   no_area          | "its rate is by the square foot, so it needs square_feet"
+  no_earlier_area  | "its rate is by the square foot, so its earlier design needs square_feet"
   repeated_rate    | "there are two rates for this kind of home from this day"
   unknown_zone     | "its zone isn't in the rules"
   unknown_home     | "the home isn't in any of the permit's plans"
