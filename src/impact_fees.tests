@@ -160,6 +160,18 @@ test "nobody can be recorded as paid more unspent money than was listed" (drawn:
   }
 }
 
+test "paying one of several owners is refused if it doesn't say which" (world: World) {
+  (records, date) = (world.records(), date_of(10))
+  to_owners = reconcile(records, date).refunds.filter(refund => refund.home is not none)
+  for group in to_owners.chunks_by(refund => (refund.permit[..], refund.payment[..])) {
+    if group.size == 1 { continue }
+    var changed = copy records
+    pay(edit changed, Refund { ..group[0], home: none }, date)
+    expect refused_at(changed, date)
+      == "permit {group[0].permit}, payment {group[0].payment}, refund of {date}"
+  }
+}
+
 fn refused_at(records: Records, as_of: Date) -> Text? {
   _ = reconcile(records, as_of) catch problem { return problem.place }
   none

@@ -36,6 +36,16 @@ test "an empty section says so" with scenarios {
   })
 }
 
+test "a fee of which nothing is paid is listed, and two refunds have a total" with scenarios {
+  with_tool(() => {
+    printed = run_command("in --as-of 2022-06-01").stdout
+    expect printed.contains("  alder   lot 3  6,000.00  6,000.00\n")
+    to_payer = run_on(example_text().replace(`"owner"`, `"payer"`)).stdout
+    expect to_payer.lines()
+      .any(line => line.starts_with("  All refunds") and line.ends_with(" 4,039.65"))
+  })
+}
+
 test "bad records print no report, and exit with 1" with scenarios {
   with_tool(() => {
     expect run_on(example_text().replace(`"south": {`, `"east": {`))

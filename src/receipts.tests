@@ -20,6 +20,8 @@ test "if one owner has had too much, the others share the shortfall equally" {
   var receipt = paying([400, 400, 200, 20])
   receipt.pay_owner("0", 300)
   expect receipt.divide(210).map(part => part.amount) == [0, 155, 55, 0]
+  expect receipt.divide(210.01).map(part => part.amount) == [0, 155.01, 55, 0]
+  expect receipt.divide(210.03).map(part => part.amount) == [0, 155.02, 55.01, 0]
 }
 
 test "paying some of one owner's part leaves each other's as it was, to the cent" (

@@ -145,6 +145,19 @@ test "an unspent refund is refused if that money was spent" {
   }
 }
 
+test "of two paid refunds that come to too much, the later one is refused" {
+  records = example_with(
+    `"amount": 6500`,
+    `"amount": 6500, "refunded": [`
+      + `{"date": "2026-03-01", "reason": "unspent", "principal": 1},`
+      + `{"date": "2026-02-01", "reason": "unspent", "principal": 2600}]`,
+  )
+  expect reconcile(records, day("2027-01-08")) fails Problem {
+    place: "permit alder, payment R-101, refund of 2026-03-01",
+    reason: :refund_was_spent,
+  }
+}
+
 test "spent money that really was paid back is a fact, and the spending moves to newer money" {
   paid = `{"date": "2026-02-01", "reason": "unspent", "principal": 3000, "despite_spending": true}`
   records = example_with(`"amount": 6500`, `"amount": 6500, "refunded": [` + paid + "]")
