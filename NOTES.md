@@ -5,9 +5,14 @@ Each has been decided as it says here, and the owner may want it otherwise.
 
 - **Does spending on the deadline itself count?** The spec says both "before a deadline" and "within their deadline". It counts, and the refund is due the next day.
 - **What is "added" when a home is redesigned?** The difference between the new design and the old one, both at current rates.
-- **Should a home that's made cheaper and then changed back owe its first fee again?** It doesn't: the reduction is at the old rates, and the way back is an addition at current ones. So a developer gains if the gap between the designs has narrowed. A $4,000 house that becomes a $1,000 flat, and then a house again when they cost $4,000 and $3,000, owes $2,000.
+- **Should a home that's made cheaper and then changed back owe its first fee again?** It doesn't: the reduction is at the old rates, and the way back is an addition at current ones. So a developer gains if the gap between the designs has narrowed. A $4,000 house that becomes a $1,000 flat, and then a house again when they cost $4,000 and $3,000, owes $2,000. Two plans a day apart are enough, and the developer is refunded the other $2,000 with interest. If the gap has widened, the same two plans cost the developer more. The alternative is to restore the fee that was taken off, at its old rate.
+- **Is "added" judged for each home, or for the whole permit?** For each home, by its id. So if two lots swap designs, or a lot is renamed, the permit pays current rates though it has the same homes as before. In the example's north zone, a swap of a house and a townhouse costs $1,000. The alternative is to pair up the designs that leave and join in one plan.
 - **Is a fee lowered if it has been spent already?** Yes. The spending is matched again, and the district must find other money for whatever no fee covers.
 - **Does a ruling undo spending that came before it?** Yes, all of the project's. Money that is then unspent and past its deadline is refunded, with no more time to spend it.
+- **May an overpayment that later pays for an addition cover spending from before the addition?** Yes, since the money had been collected. The alternative is to let it be spent only from the day of the addition.
+- **What if an overpayment is paid back just after a plan has used it?** The records are refused, unless the refund is dated before that plan. The alternative is to accept it, and list the plan's charge as unpaid.
+- **What if the district refunds money that it had spent?** That's taken for a slip, and refused, unless the refund is marked `despite_spending`. Then the spending moves to newer payments, whose owners get less back. The alternative is for the district to bear it.
+- **Who bears a lowered fee after some of it went back unspent?** The payer gets back only what the district has beyond the new fee. So if a $4,000 fee has had $1,600 returned to the owner, and falls to $3,000, the payer gets nothing. The alternative is to refund the payer in full, from money that the district has spent.
 - **Are the "fees" that the library takes the rates, or the payments?** It takes both. A charge that hasn't been paid is listed as unpaid, and can't be spent.
 - **Who receives an unspent fee?** That differs from place to place, so the local rules must say: the home's owner, or whoever paid.
 
@@ -29,12 +34,12 @@ Each has been decided as it says here, and the owner may want it otherwise.
 - A home that's removed and later put back is a new home: it pays current rates, and is paid for after the homes that are already there. Sales are recorded by id, so it keeps its owner.
 - A payment covers unpaid homes one at a time, in the order in which they joined the permit, and by id within one plan. It can't be marked for a particular home.
 - A lowered fee first cancels what's unpaid for that home, and then frees the newest payment for it.
-- Money that's freed, or paid beyond the fees, pays the same permit's other charges while it's within its deadline, and keeps that deadline. Until then it's listed as overpaid, goes back to its payer, and can't be spent.
+- Money that's freed, or paid beyond the fees, pays the same permit's other charges while it's within its deadline, and keeps that deadline. While it pays for no home it's listed as overpaid, goes back to its payer, and isn't matched to spending.
 - A payment's deadline is its anniversary after `years_to_spend`, or February 28 for a leap day if that year has none. The rules have one period and one interest rate for all payments.
-- Money can be spent on the day that it's collected. Spending that it didn't cover is never made up from later fees.
+- Money can be spent on the day that it's collected. Spending that it didn't cover is never made up from later payments.
 - On one day, payments are used in order of permit id and then payment id, and projects spend in order of id.
 - A payment's unspent money is divided among its homes in proportion to what the district has kept, or has returned unspent, for each. Odd cents go to the largest remainders, or in a tie to the id that it first paid for.
-- Each owner is owed that share, less what has been paid for the home. If a later change leaves one with more than a share, the others bear the shortfall in equal amounts.
+- Each owner is owed that share, less what has been paid for the home. If a later change leaves one with more than a share, the others bear the shortfall in equal amounts, with odd cents from the last.
 - A home's owner is its latest buyer on the day of the report, or the developer if it hasn't been sold.
 - Interest is simple, on a 365-day year, from the payment to the day of the report. It's rounded half up for each refund, and paid on top of the fees.
 - A paid refund is a fact: that money is never spent or refunded again, even if a later change means that it needn't have gone back.

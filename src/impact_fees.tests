@@ -1,5 +1,6 @@
 import arrays
 import ./helpers { day, example, example_with }
+import ./rates { Design }
 import ./records { PaidRefund }
 import ./worlds { DrawnPlan, Tick, World, date_of }
 
@@ -175,4 +176,38 @@ test "paying one of several owners is refused if it doesn't say which" (world: W
 fn refused_at(records: Records, as_of: Date) -> Text? {
   _ = reconcile(records, as_of) catch problem { return problem.place }
   none
+}
+
+// The next tests show the cases that NOTES.md asks the owner about.
+
+fn Records.replan(edit self, id: Str, date: Str, homes: [(Str, Design)]) {
+  edit permit = @permits.get(id) else panic("it's in the example")
+  permit.plans[day(date)] = Map.of(homes, ((home, design)) => (Text(home), design))
+}
+
+test "two lots that swap designs are amended one by one, so the permit pays more" {
+  var records = example()
+  (house, townhouse) = (Design { kind: "house" }, Design { kind: "townhouse" })
+  records.replan("alder", "2022-06-01", [("lot 1", townhouse), ("lot 2", house)])
+  fees = reconcile(records, day("2022-06-01")).fees.map(fee => fee.amount)
+  expect fees == [2500, 2500 + 2500]
+}
+
+// The example, in which birch's 800 of overpaid money pays for an addition in 2025.
+fn with_credit_used() -> Records {
+  var records = example()
+  records.replan("birch", "2025-01-01", [("lot 1", Design { kind: "house", square_feet: 2400 })])
+  records
+}
+
+test "overpaid money that pays for an addition covers spending from before the addition" {
+  expect standing(with_credit_used(), "2024-12-31")[2] == "R-203 4000.00 0.00 800.00"
+  expect standing(with_credit_used(), "2025-01-01")[2] == "R-203 4500.00 300.00 0.00"
+}
+
+test "an overpayment can't be paid back once it has paid for an addition" {
+  var records = with_credit_used()
+  date = day("2025-01-02")
+  record(edit records, "birch", "R-203", PaidRefund { date, reason: :overpaid, principal: 800 })
+  expect refused_at(records, date) == "permit birch, payment R-203, refund of 2025-01-02"
 }
