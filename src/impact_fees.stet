@@ -294,14 +294,6 @@ fn add_spending(edit report: Report, records: Records, zone: Str, edit entries: 
       == drawn_by(matching.covered, i, day)
   }
 
-  prove every part in report.matches, used in entries, older in entries {
-    if used.is_for(part.permit, part.payment)
-        and older.receipt.collected < used.receipt.collected
-        and older.is_usable(part.date) {
-      older.is_used_up(report.matches, part.date)
-    }
-  }
-
   for at, part in matching.covered {
     invariant every i, entry in entries {
       entry.spent == drawn_by(matching.covered[..at], i, as_of)

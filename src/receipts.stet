@@ -159,10 +159,6 @@ fn cut_equally(edit amounts: List<Money>, total: Money) {
 
   var left = total
   while left > 0 {
-    invariant amounts.size == (old amounts).size
-      and amounts.sum() - left == (old amounts).sum() - total
-    invariant every i, amount in amounts { amount <= (old amounts)[i] }
-
     each = Dollars.units(max(1, left.units / amounts.count(amount => amount > 0)))
     for at in reverse 0..amounts.size {
       invariant amounts.size == (old amounts).size

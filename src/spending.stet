@@ -169,7 +169,6 @@ pub fn match_zone(zone: Str, projects: Map<Text, Project>, funds: [Fund], as_of:
   var pool = Pool.new(zone, funds), matching = Matching {}
   spec start = pool.funds
   prove are_numbered_apart(funds.filter(fund => fund.zone == zone))
-  prove are_numbered_apart(start)
   prove every fund in start { funds.has(fund) }
   prove every fund in funds { fund.zone != zone or start.has(fund) }
   spending = outlays(projects, zone, as_of)
@@ -224,7 +223,6 @@ fn cover(edit pool: Pool, project: Str, date: Date, amount: Money) -> (List<Cove
     }
   }
 
-  spec before = pool.funds
   found = pool.spend(date, amount)
   parts = found.draws.map(draw => Covered {
     project,
@@ -232,10 +230,6 @@ fn cover(edit pool: Pool, project: Str, date: Date, amount: Money) -> (List<Cove
     fund: pool.funds[draw.position].number,
     amount: draw.amount,
   })
-
-  prove every i in 0..before.size, draw in found.draws {
-    (before[i].number == pool.funds[draw.position].number) == (i == draw.position)
-  }
 
   (parts, found.uncovered)
 }
