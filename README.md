@@ -63,10 +63,10 @@ Those proofs stop short of the fees. They don't say how much of a payment pays f
 - A cheaper design undoes the latest additions first, each at the rates that were charged for it. Making a home dearer and then changing it back never leaves its fee lower than it was.
 - A home's unpaid amount is its fee less what payments settle, and the district never keeps more for a home than they settle. Paying a refund changes neither the fee nor what's unpaid.
 - A new payment is overpaid only if every home is paid for. After a plan, so is any payment that's within its deadline.
-- An owner is never listed for so much that, with what was paid for the home before, it's a cent over the home's proportion of the unspent fee. Nor is it a cent under, unless some home has had more than its own. A paid unspent refund that names a home counts against that home alone.
+- A payment's unspent money is divided with one part for each of its homes. Counting what was paid for the home before, no part takes it a cent over its proportion. Nor does one leave it a cent under, unless some home has had more than its own. A paid unspent refund that names a home counts against that home alone.
 
-Giving a permit's plans to those steps in date order, and copying the fees, extra charges and lowered fees into the report, are only tested.
+Giving a permit's plans to those steps in date order, giving them each paid refund's home, and copying the fees, extra charges, lowered fees and each home's part into the report, are only tested.
 
 **Checked on every call:** expenses are matched in date order, no payment is collected twice, and none is spent beyond the part that pays for homes. The proofs rely on these checks, and say nothing of a call that panics.
 
-**Only tested:** that good records are accepted and bad ones refused, which homes a payment covers, which payment a lowered fee frees, that paying one refund leaves the others as they were, how a shortfall or a refund that names no home is shared among homes, who gets an odd cent, the order within one day and of each list, and the command. Every list in a report is compared with a model that follows each cent, on districts with three kinds of home, sales, other payers and paid refunds. A script runs a district of 160,000 homes and 100,000 expenses, for which a report takes under a second and about 300 MB.
+**Only tested:** that good records are accepted and bad ones refused (among them, paid refunds of money that was spent), which homes a payment covers, which payment a lowered fee frees, that paying one refund leaves the others as they were, how a shortfall or a refund that names no home is shared among homes, who gets an odd cent, the order within one day and of each list, and the command. Every list in a report is compared with a model that follows each cent, on districts with three kinds of home, sales, other payers and paid refunds. A script runs a district of 160,000 homes and 100,000 expenses, for which a report takes under a second and about 300 MB.

@@ -1,4 +1,6 @@
 // Where each cent of one payment stands, before any spending is matched to it.
+part proofs/receipts
+
 import time { Date }
 import ./money { Dollars, Money }
 import ./problems { Reason }
@@ -71,7 +73,8 @@ pub fn Receipt.spendable(self) -> Money {
 // What was spendable on the deadline, before any later refund or lowered fee.
 pub fn Receipt.spendable_in_time(self) -> Money { @shares.values().sum(share => share.in_time) }
 
-pub spec fn Receipt.returned_for(self, home: Str) -> Money { @shares.get(home)?.returned else 0 }
+spec fn Receipt.kept_for(self, home: Str) -> Money { @shares.get(home)?.kept else 0 }
+spec fn Receipt.returned_for(self, home: Str) -> Money { @shares.get(home)?.returned else 0 }
 
 spec fn Receipt.stakes(self) -> Int {
   @shares.values().sum(each => each.kept.units + each.returned.units)
@@ -103,6 +106,7 @@ pub fn Receipt.divide(self, amount: Money) -> List<Part> {
   require amount <= @spendable()
   claim result.sum(part => part.amount) == amount
   claim every part in result { @is_fair(part.home, part.amount, amount) }
+  claim amount == 0 or result.map(part => part.home) == @shares.keys()
 
   if amount == 0 { return [] }
   (homes, shares) = (@shares.keys(), @shares.values())
@@ -111,42 +115,13 @@ pub fn Receipt.divide(self, amount: Money) -> List<Part> {
     else panic("some of the payment is spendable")
   var owed = List<Money>.filled_by(fair.size, at => max(0, fair[at] - shares[at].returned))
 
-  spec full = owed
-  spec whole = @stakes()
-  prove shares.map(share => share.stake().units).sum() == whole
-  prove unspent.units == amount.units + shares.sum(each => each.returned.units)
-  prove every i, share in shares {
-    (fair[i].units * whole - unspent.units * (share.kept.units + share.returned.units)).abs()
-      < whole
-  }
-
-  prove every i, share in shares {
-    share.returned > fair[i] or @excess(share, full[i], amount).abs() < whole
-  }
-
-  prove every i, share in shares { share.returned <= fair[i] or @excess(share, 0, amount) > 0 }
-  prove if not @is_any_ahead(amount) {
-    every i, share in shares { full[i] + share.returned == fair[i] }
-  }
-
-  prove if not @is_any_ahead(amount) {
-    full.sum() + shares.sum(share => share.returned) == fair.sum()
-  }
-
   // A home that has had more than its share leaves the others short.
+  spec full = owed
   cut_equally(edit owed, owed.sum() - amount)
-  prove every i, share in shares {
-    @excess(share, owed[i], amount) <= @excess(share, full[i], amount)
-  }
 
-  prove every i, share in shares { owed[i] == 0 or @excess(share, owed[i], amount) < whole }
-  prove @is_any_ahead(amount) or owed == full
-  prove every i, share in shares {
-    @excess(share, owed[i], amount) > -whole or @is_any_ahead(amount)
-  }
-
-  prove every i, share in shares { @shares.get(homes[i]) == share }
-  prove every i, home in homes { @is_fair(home, owed[i], amount) }
+  prove shares.map(share => share.stake().units).sum() == @stakes()
+  prove unspent.units == amount.units + shares.sum(each => each.returned.units)
+  proof divides_fairly(self, amount, fair, full, owed)
   List.filled_by(owed.size, at => Part { home: homes[at], amount: owed[at] })
 }
 
@@ -234,7 +209,9 @@ pub fn Receipt.pay_back(edit self, ground: Ground, amount: Money, day: Date, hom
   // What one home's owner is paid counts against that home, and no other.
   claim if succeeds and ground is :unspent and home is some(paid) {
     every id: Text {
-      @returned_for(id) == (old self).returned_for(id) + if id == paid { amount } else { 0 }
+      moved = if id == paid { amount } else { 0 }
+      @kept_for(id) == (old self).kept_for(id) - moved
+        and @returned_for(id) == (old self).returned_for(id) + moved
     }
   }
 

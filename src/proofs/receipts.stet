@@ -1,0 +1,61 @@
+// Why each home's part of a payment's unspent money is fair.
+part of receipts
+
+// `fair` has each home's share of all the unspent money, `full` what it lacks of that, and `owed`
+// what it gets once any shortfall is cut.
+proof fn divides_fairly(
+  receipt: Receipt,
+  amount: Money,
+  fair: [Dollars],
+  full: [Money],
+  owed: [Money],
+) {
+  spec shares = receipt.shares.values()
+  spec whole = receipt.stakes()
+  spec unspent = amount.units + shares.sum(each => each.returned.units)
+
+  require fair.size == shares.size, full.size == shares.size, owed.size == shares.size
+  require fair.sum() == amount + shares.sum(share => share.returned)
+  require every i, share in shares {
+    (fair[i].units * whole - unspent * (share.kept.units + share.returned.units)).abs() < whole
+  }
+
+  require every i, share in shares {
+    full[i] == max(0, fair[i] - share.returned) and owed[i] <= full[i]
+  }
+
+  require full.sum() != amount or owed == full
+
+  claim every i, home in receipt.shares.keys() { receipt.is_fair(home, owed[i], amount) }
+
+  prove every i, share in shares {
+    share.returned > fair[i] or receipt.excess(share, full[i], amount).abs() < whole
+  }
+
+  prove every i, share in shares {
+    share.returned <= fair[i] or receipt.excess(share, 0, amount) > 0
+  }
+
+  prove if not receipt.is_any_ahead(amount) {
+    every i, share in shares { full[i] + share.returned == fair[i] }
+  }
+
+  prove if not receipt.is_any_ahead(amount) {
+    full.sum() + shares.sum(share => share.returned) == fair.sum()
+  }
+
+  prove every i, share in shares {
+    receipt.excess(share, owed[i], amount) <= receipt.excess(share, full[i], amount)
+  }
+
+  prove every i, share in shares {
+    owed[i] == 0 or receipt.excess(share, owed[i], amount) < whole
+  }
+
+  prove receipt.is_any_ahead(amount) or owed == full
+  prove every i, share in shares {
+    receipt.excess(share, owed[i], amount) > -whole or receipt.is_any_ahead(amount)
+  }
+
+  prove every i, share in shares { receipt.shares.get(receipt.shares.keys()[i]) == share }
+}
