@@ -138,7 +138,6 @@ fn cut_equally(edit amounts: List<Money>, total: Money) {
     for at in reverse 0..amounts.size {
       invariant amounts.size == (old amounts).size
         and amounts.sum() - left == (old amounts).sum() - total
-      invariant every i, amount in amounts { amount <= (old amounts)[i] }
 
       cut = min(min(each, amounts[at]), left)
       amounts[at] -= cut

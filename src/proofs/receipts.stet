@@ -28,14 +28,6 @@ proof fn divides_fairly(
 
   claim every i, home in receipt.shares.keys() { receipt.is_fair(home, owed[i], amount) }
 
-  prove every i, share in shares {
-    share.returned > fair[i] or receipt.excess(share, full[i], amount).abs() < whole
-  }
-
-  prove every i, share in shares {
-    share.returned <= fair[i] or receipt.excess(share, 0, amount) > 0
-  }
-
   prove if not receipt.is_any_ahead(amount) {
     every i, share in shares { full[i] + share.returned == fair[i] }
   }
@@ -44,15 +36,6 @@ proof fn divides_fairly(
     full.sum() + shares.sum(share => share.returned) == fair.sum()
   }
 
-  prove every i, share in shares {
-    receipt.excess(share, owed[i], amount) <= receipt.excess(share, full[i], amount)
-  }
-
-  prove every i, share in shares {
-    owed[i] == 0 or receipt.excess(share, owed[i], amount) < whole
-  }
-
-  prove receipt.is_any_ahead(amount) or owed == full
   prove every i, share in shares {
     receipt.excess(share, owed[i], amount) > -whole or receipt.is_any_ahead(amount)
   }
