@@ -1,8 +1,7 @@
-import arrays
 import ./helpers { day, example, example_with }
 import ./rates { Design }
 import ./records { PaidRefund }
-import ./worlds { DrawnPlan, Tick, World, date_of }
+import ./worlds { Tick, World, date_of }
 
 // Each payment's amounts that are spent, held and refunded.
 fn standing(records: Records, as_of: Str) -> List<Text> {
@@ -133,7 +132,8 @@ fn record(edit records: Records, permit_id: Str, payment_id: Str, take paid: Pai
 
 test "nobody can be recorded as paid more unspent money than was listed" (drawn: World, now: Tick) {
   // No plan comes after a deadline, so no refund was ever larger than it is now.
-  plans = arrays.map(drawn.plans, plan => DrawnPlan { ..plan, tick: plan.tick % 3 })
+  var plans = drawn.plans
+  for edit plan in plans { plan.tick %= 3 }
   records = World { ..drawn, plans, unspent_goes_to: :owner }.records()
   date = date_of(now)
   report = reconcile(records, date)
