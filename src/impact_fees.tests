@@ -211,3 +211,17 @@ test "an overpayment can't be paid back once it has paid for an addition" {
   record(edit records, "birch", "R-203", PaidRefund { date, reason: :overpaid, principal: 800 })
   expect refused_at(records, date) == "permit birch, payment R-203, refund of 2025-01-02"
 }
+
+test "a lowered fee frees only what the district has beyond the new fee" {
+  // Lot 1 paid 4,000, and 1,600 of it has gone back. Its new fee is 2,500.
+  var records = example()
+  paid = PaidRefund { date: day("2026-02-01"), reason: :unspent, principal: 1600, home: "lot 1" }
+  record(edit records, "alder", "R-101", paid)
+  (house, townhouse) = (Design { kind: "house" }, Design { kind: "townhouse" })
+  records.replan("alder", "2026-03-01", [("lot 1", townhouse), ("lot 2", house), ("lot 3", house)])
+  report = reconcile(records, day("2026-03-01"))
+  expect report.fees.map(fee => (fee.amount, fee.unpaid))
+    == [(2500, 0), (5000, 0), (6000, 1500), (4000, 0)]
+  expect report.refunds.filter(refund => refund.permit == "alder").map(refund => refund.home)
+    == ["lot 2"]
+}
