@@ -1,0 +1,54 @@
+// A district with one permit, for tests that follow a few plans and payments.
+import ./helpers { day }
+import ./impact_fees { reconcile }
+import ./money { Money }
+import ./rates { Design, Rate }
+import ./records { Payment, Permit, Records, Rules, Zone }
+
+// A house costs 4,000 and a flat 1,000 from 2020, and each of `later` is a rate from its year.
+pub fn district(later: [(Str, Int, Money)] = []) -> Records {
+  first: List<(Str, Int, Money)> = [("house", 2020, 4000), ("flat", 2020, 1000)]
+  rates = (first + later).map(((kind, year, per_home)) => Rate {
+    kind,
+    from: day("{year}-01-01"),
+    per_home,
+  })
+
+  var records = Records {
+    rules: Rules { years_to_spend: 5, interest_percent: 3, unspent_goes_to: :owner, zones: Map() },
+  }
+
+  records.rules.zones["north"] = Zone { rates }
+  records.permits["alder"] = Permit { zone: "north", developer: "Alder Homes", plans: Map() }
+  records
+}
+
+// Gives each lot's kind, from lot 1 on. A lot with no kind isn't in the plan.
+pub fn plan(edit records: Records, date: Str, kinds: [Str]) {
+  edit permit = records.permits.get("alder") else panic("it's the district's permit")
+  edit homes = permit.plans.get_or_insert(day(date), Map())
+  for at, kind in kinds {
+    if not kind.is_empty() { homes["lot {at + 1}"] = Design { kind } }
+  }
+}
+
+pub fn pay(edit records: Records, id: Str, date: Str, amount: Money) {
+  edit permit = records.permits.get("alder") else panic("it's the district's permit")
+  permit.payments[id] = Payment { date: day(date), amount }
+}
+
+// What the report lists, with a line for each item.
+pub fn outline(records: Records, as_of: Str) -> List<Text> {
+  report = reconcile(records, day(as_of))
+  unpaid = report.fees.filter(fee => fee.unpaid > 0)
+  report.extra_charges.map(each => "{each.home} raised on {each.date} by {each.amount}")
+    + report.reductions.map(each => "{each.home} lowered on {each.date} by {each.amount}")
+    + unpaid.map(fee => "{fee.home} owes {fee.unpaid} of {fee.amount}")
+    + report.refunds.map(
+      each => "{each.payment} {each.reason.name} {each.principal} + {each.interest}"
+    )
+    + report.uncovered.map(each => "{each.project} lacks {each.amount}")
+    + report.payments.map(line => {
+      "{line.payment} spent {line.balance.spent}, held {line.balance.held}, refunded {line.balance.refunded}"
+    })
+}
