@@ -138,3 +138,19 @@ pub proof fn undoing_gains_nothing(
     }
   }
 }
+
+// Nor does a developer gain by making a home cheaper and then changing it back, however the rates
+// move in between.
+pub proof fn restoring_gains_nothing(
+  first: HomeFee,
+  design: Design,
+  rates: [Rate],
+  day: Date,
+  later: Date,
+) {
+  claim if first.amended(design, rates, day) returns some(cheaper) and cheaper.total < first.total {
+    if cheaper.amended(first.design, rates, later) returns some(restored) {
+      restored.total >= first.total
+    }
+  }
+}
