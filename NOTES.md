@@ -5,7 +5,6 @@ Each has been decided as it says here, and the owner may want it otherwise.
 
 - **Does spending on the deadline itself count?** The spec says both "before a deadline" and "within their deadline". It counts, and the refund is due the next day.
 - **What is "added" when a home is redesigned?** The difference between the new design and the old one, both at current rates.
-- **Should a home that's made cheaper and then changed back owe its first fee again?** It doesn't: the reduction is at the old rates, and the way back is an addition at current ones. So a developer gains if the gap between the designs has narrowed. A $4,000 house that becomes a $1,000 flat, and then a house again when they cost $4,000 and $3,000, owes $2,000. Two plans a day apart are enough, and the developer is refunded the other $2,000 with interest. If the gap has widened, the same two plans cost the developer more. The alternative is to restore the fee that was taken off, at its old rate.
 - **Is "added" judged for each home, or for the whole permit?** For each home, by its id. So if two lots swap designs, or a lot is renamed, the permit pays current rates though it has the same homes as before. In the example's north zone, a swap of a house and a townhouse costs $1,000. The alternative is to pair up the designs that leave and join in one plan.
 - **Is a fee lowered if it has been spent already?** Yes. The spending is matched again, and the district must find other money for whatever no fee covers.
 - **Does a ruling undo spending that came before it?** Yes, all of the project's. Money that is then unspent and past its deadline is refunded, with no more time to spend it.
@@ -21,16 +20,19 @@ Each has been decided as it says here, and the owner may want it otherwise.
 2. Spending uses the oldest money first, and never goes uncovered while there's money that it may use.
 3. A project that adds no classrooms, or has been ruled ineligible, uses no fees.
 4. Every cent collected is spent, held or refunded, and no cent is refunded twice. Paying one listed refund changes no other.
-5. An amended permit pays current rates only on what was added.
+5. An amended permit pays current rates only on what was added. Getting back what a home gave up isn't an addition.
 6. Unchanged homes keep their original rate.
 7. Nothing is held past its deadline: it goes back, with interest, to the person whom the local rules name.
+8. Making a home cheaper and then changing it back never leaves its fee lower than it was.
 
 ## Other rules
 - A report is for the end of its day. Later plans, payments, sales, spending, rulings and paid refunds play no part in it.
 - A home's rates are those in force on the date of the plan that adds it, and not on the date of payment.
 - Current rates decide whether a redesign is dearer or cheaper. If they price both designs the same, the fee doesn't change.
-- A redesign needs `square_feet` for the old design if today's rate for it goes by area, and for a cheaper new one if an earlier rate that it's priced at did.
+- A redesign needs `square_feet` for the design that it's priced from if today's rate for it goes by area, and for a cheaper new one if an earlier rate that it's priced at did. Going back to a remembered design needs none.
 - A cheaper design undoes the latest addition first, at the rates that were charged for it. An earlier charge is lowered only if, at those rates, the design costs less than the one that was added to. If its kind had no rate back then, that kind's first rate stands in.
+- Once a home has been made cheaper, the design and charges that it had just before are remembered. Each later design is priced as if the home had gone straight to it from those, on the new plan's day, so the same design owes its earlier fee. That lasts until a plan gives the home that design again, or one that current rates price at least as high. A plan that leaves the home unchanged doesn't end it, whatever the rates have done.
+- Each plan's change in a fee is listed on its own day, as an extra charge or a lowered fee, even if it only restores the fee.
 - A home that's removed and later put back is a new home: it pays current rates, and is paid for after the homes that are already there. Sales are recorded by id, so it keeps its owner.
 - A payment covers unpaid homes one at a time, in the order in which they joined the permit, and by id within one plan. It can't be marked for a particular home.
 - A lowered fee first cancels what's unpaid for that home, and then frees the newest payment for it.

@@ -59,8 +59,10 @@ Those proofs stop short of the fees. They don't say how much of a payment pays f
 
 **Proved of each step** that decides that, whenever the step succeeds:
 - A design's price is the amount per home plus the amount for its area, at the latest rate in force for its kind.
-- A plan amends each home by itself. One whose design is unchanged keeps its fee and its rates, an added or dearer one's fee rises by just the difference at current rates, and a removed one's fee is 0.
-- A cheaper design undoes the latest additions first, each at the rates that were charged for it. Making a home dearer and then changing it back never leaves its fee lower than it was.
+- A plan amends each home by itself. One whose design is unchanged keeps its fee and its rates, and a removed one's fee is 0.
+- A home that was made cheaper is priced from the design and charges that it had just before, until it's given that design again or one that costs at least as much. Any other is priced from those that it has.
+- From there, the same design owes the same fee, an added or dearer one owes just the difference at current rates on top, and a cheaper one undoes the latest additions first, each at the rates that were charged for it.
+- If one plan raises or lowers a home's fee by a redesign, and its next redesign changes it back, the fee is never lower than it was.
 - A home's unpaid amount is its fee less what payments settle, and the district never keeps more for a home than they settle. Paying a refund changes neither the fee nor what's unpaid.
 - A new payment is overpaid only if every home is paid for. After a plan, so is any payment that's within its deadline.
 - A payment's unspent money is divided with one part for each of its homes. Counting what was paid for the home before, no part takes it a cent over its proportion. Nor does one leave it a cent under, unless some home has had more than its own. A paid unspent refund that names a home counts against that home alone.

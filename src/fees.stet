@@ -13,12 +13,22 @@ pub type HomeFee {
   pub readonly design: Design? = none,
   pub readonly total: Money = 0,
   layers: List<Layer> = [],
+  remembered: Frozen<HomeFee>? = none,  // What it was just before the home was made cheaper.
 }
   claim @total == @layers.sum(layer => layer.amount)
   claim every layer in @layers { layer.amount > 0 }
   claim if @design is none { @layers.is_empty() }
+  claim if @remembered is some(dearer) {
+    @design is not none and dearer.design != @design and dearer.remembered is none
+  }
+  claim if @remembered is some(dearer) { @total <= dearer.total }
 
 pub fn HomeFee.new() -> HomeFee { HomeFee {} }
+
+// The design and charges from which the next design is priced.
+fn HomeFee.origin(self) -> HomeFee {
+  if @remembered is some(dearer) { dearer.value } else { self }
+}
 
 fn price_or_zero(rates: [Rate], design: Design?, day: Date) -> Money fails Reason {
   claim if succeeds {
@@ -38,6 +48,15 @@ spec fn still_charged(layers: [Layer], design: Design, rates: [Rate]) -> [Layer]
   earlier + [Layer { ..latest, amount: min(cost - latest.base, latest.amount) }]
 }
 
+// Whether a home that was made cheaper is charged what these rates leave of its remembered fee. A
+// new HomeFee is, and `amend` keeps it so.
+pub spec fn HomeFee.follows(self, rates: [Rate]) -> Bool {
+  dearer = @remembered else return true
+  @design is some(design)
+    and still_charged(dearer.layers, design, rates) returns left
+    and @layers == left
+}
+
 // Gives the home this design on this day, or removes it if that's none.
 pub fn HomeFee.amend(edit self, design: Design?, rates: [Rate], day: Date) fails Reason {
   spec was = old self
@@ -47,26 +66,43 @@ pub fn HomeFee.amend(edit self, design: Design?, rates: [Rate], day: Date) fails
   // An unchanged home keeps its fee, and the rates that it was charged at.
   claim if design == was.design { succeeds and identical(self, was) }
 
+  // Any other design is priced as if the home went straight to it from the remembered one, if there
+  // is one. So going back to that design restores its fee and its rates.
+  spec from = was.remembered?.value else was
+  spec is_new = design != was.design and design != from.design
+  claim if design == from.design { succeeds and identical(self, from) }
+
   // Current rates are paid on what was added, and on nothing else.
-  claim if succeeds and design != was.design and design is not none {
-    added = price_or_zero(rates, design, day) - price_or_zero(rates, was.design, day)
-    if added >= 0 { @total == was.total + added } else { @total <= was.total }
+  claim if succeeds and is_new and design is not none {
+    added = price_or_zero(rates, design, day) - price_or_zero(rates, from.design, day)
+    if added >= 0 { @total == from.total + added } else { @total <= from.total }
   }
 
   // An addition is remembered with its day, and a cheaper design undoes the latest ones first, each
   // at its own day's rates.
-  claim if succeeds and design != was.design and design is some(now) {
-    base = price_or_zero(rates, was.design, day)
+  claim if succeeds and is_new and design is some(now) {
+    base = price_or_zero(rates, from.design, day)
     cost = price(rates, now, day)
     @layers
       == if cost > base {
-        was.layers + [Layer { day, base, amount: cost - base }]
+        from.layers + [Layer { day, base, amount: cost - base }]
       } else if cost == base {
-        was.layers
+        from.layers
       } else {
-        still_charged(was.layers, now, rates)
+        still_charged(from.layers, now, rates)
       }
   }
+
+  // What the home gave up is remembered for just as long as its designs are cheaper.
+  claim if succeeds and is_new and design is some(now) {
+    if price(rates, now, day) < price_or_zero(rates, from.design, day) {
+      identical(@remembered?.value, from)
+    } else {
+      @remembered is none
+    }
+  }
+
+  claim if was.follows(rates) { @follows(rates) }
 
   // A design is blamed for having no area only if it has none.
   claim if fails :no_area { design is some(given) and given.square_feet is none }
@@ -80,10 +116,18 @@ pub fn HomeFee.amend(edit self, design: Design?, rates: [Rate], day: Date) fails
     return
   }
 
+  var fee = @origin()
+  if design != fee.design { fee.redesign(new_design, rates, day) }
+  self = fee
+}
+
+fn HomeFee.redesign(edit self, design: Design, rates: [Rate], day: Date) fails Reason {
+  proved require @remembered is none and @design != design
+
   base = price_or_zero(rates, @design, day) catch :no_area { fail :no_earlier_area }
-  added = price(rates, new_design, day) - base
+  added = price(rates, design, day) - base
   if added < 0 {
-    self = @reduced_to(new_design, rates)
+    self = HomeFee { ..@reduced_to(design, rates), remembered: Frozen.of(self) }
     return
   }
 
@@ -124,7 +168,8 @@ pub fn HomeFee.amended(self, design: Design?, rates: [Rate], day: Date) -> HomeF
 }
 
 // A developer gains nothing by making a home dearer and then changing it back. The fee never ends
-// up lower than it was, and if the way back is a reduction, it's just what it was.
+// up lower than it was. If it had given nothing up, and the way back is a reduction, it's just what
+// it was.
 pub proof fn undoing_gains_nothing(
   first: HomeFee,
   design: Design,
@@ -132,15 +177,19 @@ pub proof fn undoing_gains_nothing(
   day: Date,
   later: Date,
 ) {
+  require first.follows(rates)
+
   claim if first.amended(design, rates, day) returns some(dearer) and dearer.total > first.total {
     if dearer.amended(first.design, rates, later) returns some(restored) {
-      restored.total == first.total or restored.total >= dearer.total
+      restored.total == first.total
+        or restored.total >= dearer.total
+        or first.remembered is not none and restored.total > first.total
     }
   }
 }
 
 // Nor does a developer gain by making a home cheaper and then changing it back, however the rates
-// move in between.
+// move in between. If it had given nothing else up, the fee is just what it was.
 pub proof fn restoring_gains_nothing(
   first: HomeFee,
   design: Design,
@@ -148,9 +197,11 @@ pub proof fn restoring_gains_nothing(
   day: Date,
   later: Date,
 ) {
+  require first.follows(rates)
+
   claim if first.amended(design, rates, day) returns some(cheaper) and cheaper.total < first.total {
     if cheaper.amended(first.design, rates, later) returns some(restored) {
-      restored.total >= first.total
+      restored.total == first.total or first.remembered is not none and restored.total > first.total
     }
   }
 }

@@ -41,7 +41,13 @@ data Paid { permit: Int, payment: Int, tick: Int, refund: PaidRefund, most: Int 
 // One cent of a fee, which took the home's price up to `price` at this tick's rates.
 data Charge { tick: Int, price: Int }
 
-data House { permit: Int, home: Int, design: DrawnHome, charges: List<Charge> = [] }
+data House {
+  permit: Int,
+  home: Int,
+  design: DrawnHome,
+  charges: List<Charge> = [],
+  remembered: (DrawnHome, List<Charge>)? = none,  // From just before it was made cheaper.
+}
 
 data Model {
   permitted: List<Int> = [],
@@ -72,8 +78,15 @@ fn House.unpaid(self, coins: [Coin]) -> Int {
 }
 
 fn House.redesign(edit self, design: DrawnHome, tick: Int) {
+  if design == @design { return }
+  if @remembered.take() is some((earlier, charges)) {
+    @design = earlier
+    @charges = charges
+  }
+
   zone = zone_of(@permit)
   (before, after) = (@design.price(zone, tick), design.price(zone, tick))
+  if after < before and design.area > 0 { @remembered = (@design, @charges) }
   for price in before + 1..after + 1 { @charges.push(Charge { tick, price }) }
   @design = design
 

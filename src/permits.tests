@@ -25,9 +25,9 @@ test "every amendment lists its changes, and not only the first" {
   permit.plans[day("2024-05-01")] = Map()
   history = replay("birch", permit, records.rules, day("2027-01-08"))
   expect history.extra_charges.map(each => "{each.date} {each.amount}")
-    == ["2024-03-01 325.00", "2024-04-01 650.00"]
+    == ["2024-03-01 200.00", "2024-04-01 400.00"]
   expect history.reductions.map(each => "{each.date} {each.amount}")
-    == ["2024-02-01 800.00", "2024-05-01 4975.00"]
+    == ["2024-02-01 800.00", "2024-05-01 4600.00"]
 }
 
 test "a payment counts from its own day" {

@@ -3,7 +3,7 @@ import ./helpers { day }
 import ./impact_fees { reconcile }
 import ./money { Money }
 import ./rates { Design, Rate }
-import ./records { Payment, Permit, Records, Rules, Zone }
+import ./records { PaidRefund, Payment, Permit, Records, Rules, Zone }
 
 // A house costs 4,000 and a flat 1,000 from 2020, and each of `later` is a rate from its year.
 pub fn district(later: [(Str, Int, Money)] = []) -> Records {
@@ -35,6 +35,12 @@ pub fn plan(edit records: Records, date: Str, kinds: [Str]) {
 pub fn pay(edit records: Records, id: Str, date: Str, amount: Money) {
   edit permit = records.permits.get("alder") else panic("it's the district's permit")
   permit.payments[id] = Payment { date: day(date), amount }
+}
+
+pub fn pay_back(edit records: Records, id: Str, date: Str, principal: Money) {
+  edit permit = records.permits.get("alder") else panic("it's the district's permit")
+  edit payment = permit.payments.get(id) else panic("the test made this payment")
+  payment.refunded.push(PaidRefund { date: day(date), reason: :overpaid, principal })
 }
 
 // What the report lists, with a line for each item.
