@@ -118,6 +118,27 @@ test "paying some of the listed refunds strikes out just those, and changes noth
   }
 }
 
+test "a listed overpayment may be paid on any later day, and then pays for no home" (
+  world: World,
+  waits: [Tick; 8],
+) {
+  for listed_on in 0..=7 {
+    var records = world.records()
+    listed = reconcile(records, date_of(listed_on)).refunds.filter(each => each.reason is :overpaid)
+    for at, refund in listed { pay(edit records, refund, date_of(listed_on + waits[at])) }
+
+    report = reconcile(records, date_of(listed_on + 7))
+    for id, _ in records.permits {
+      collected =
+        report.payments.filter(line => line.permit == id).sum(line => line.balance.collected)
+      for_homes = report.fees.filter(fee => fee.permit == id).sum(fee => fee.amount - fee.unpaid)
+      overpaid =
+        (listed + report.refunds).filter(each => each.permit == id and each.reason is :overpaid)
+      expect for_homes == collected - overpaid.sum(refund => refund.principal)
+    }
+  }
+}
+
 // Records that a listed refund has been paid.
 fn pay(edit records: Records, refund: Refund, date: Date) {
   Refund { reason, principal, home, .. } = refund
