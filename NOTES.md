@@ -9,7 +9,6 @@ Each has been decided as it says here, and the owner may want it otherwise.
 - **Is a fee lowered if it has been spent already?** Yes. The spending is matched again, and the district must find other money for whatever no fee covers.
 - **Does a ruling undo spending that came before it?** Yes, all of the project's. Money that is then unspent and past its deadline is refunded, with no more time to spend it.
 - **May an overpayment that later pays for an addition cover spending from before the addition?** Yes, since the money had been collected. The alternative is to let it be spent only from the day of the addition.
-- **What if an overpayment is paid back just after a plan has used it?** The records are refused, unless the refund is dated before that plan. The alternative is to accept it, and list the plan's charge as unpaid.
 - **What if the district refunds money that it had spent?** That's taken for a slip, and refused, unless the refund is marked `despite_spending`. Then the spending moves to newer payments, whose owners get less back. The alternative is for the district to bear it.
 - **Who bears a lowered fee after some of it went back unspent?** The payer gets back only what the district has beyond the new fee. So if a $4,000 fee has had $1,600 returned to the owner, and falls to $3,000, the payer gets nothing. The alternative is to refund the payer in full, from money that the district has spent.
 - **Are the "fees" that the library takes the rates, or the payments?** It takes both. A charge that hasn't been paid is listed as unpaid, and can't be spent.
@@ -19,11 +18,13 @@ Each has been decided as it says here, and the owner may want it otherwise.
 1. Spending uses only fees that were already collected, in its own zone, and still within their deadline.
 2. Spending uses the oldest money first, and never goes uncovered while there's money that it may use.
 3. A project that adds no classrooms, or has been ruled ineligible, uses no fees.
-4. Every cent collected is spent, held or refunded, and no cent is refunded twice. Paying one listed refund changes no other.
+4. Every cent collected is spent, held or refunded, and no cent is refunded twice. Paying a refund that's listed on that day changes no other.
 5. An amended permit pays current rates only on what was added. Getting back what a home gave up isn't an addition.
 6. Unchanged homes keep their original rate.
 7. Nothing is held past its deadline: it goes back, with interest, to the person whom the local rules name.
 8. Making a home cheaper and then changing it back never leaves its fee lower than it was.
+9. An overpayment that a report listed can be recorded as paid on a later day, whatever plans came between, unless that money has already gone back.
+10. Overpaid money that has been paid back pays for no home.
 
 ## Other rules
 - A report is for the end of its day. Later plans, payments, sales, spending, rulings and paid refunds play no part in it.
@@ -47,6 +48,10 @@ Each has been decided as it says here, and the owner may want it otherwise.
 - A paid refund is a fact: that money is never spent or refunded again, even if a later change means that it needn't have gone back.
 - A paid unspent refund that names no home counts against all of the payment's homes, each for its part. If the rules name owners and the payment has several homes, it's refused whenever they're owed more, as after a later ruling.
 - A fee that went back unspent isn't charged again.
-- A paid refund is refused if it's for more than the payment, or its home, has left for that reason on its day, or if it's for unspent money and isn't after the deadline.
+- A paid overpaid refund is accepted if, on these records, the payment had that much overpaid on the refund's day or an earlier one, after taking off its overpaid refunds since then. A larger one is refused. Money that a plan frees and uses at once was never overpaid.
+- It comes first from what's still overpaid, and then from the charges that the payment paid most recently. Those are unpaid again from the refund's day, and are covered like any others: by the permit's other overpaid money, or by later payments. Spending is matched again without that money.
+- It passes over money that has gone back unspent, and is refused if too little is left in the charges that the payment has paid since it was overpaid.
+- On one day, a permit's plan comes first, then its payments, and then its paid refunds, by payment id and as they're listed.
+- A paid unspent refund is refused if it's for more than the payment, or its home, has left on its day, or if it isn't after the deadline.
 - Paid unspent refunds are also refused if they come to more than was unspent on the deadline, given the rulings up to the day of the report, or to more than a home's share of that, rounded up. One that's marked `despite_spending` is accepted, and the spending is matched again without that money.
 - Records are refused if an amount or a total passes about $92 quadrillion, or a deadline passes the year 9999.

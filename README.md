@@ -41,7 +41,7 @@ Start from [examples/district.json](examples/district.json). Amounts are dollars
 | paid refund | `date`, `reason` (`"unspent"` or `"overpaid"`), `principal`, `home`? if it went to that home's owner, `despite_spending`? |
 | project | `zone`, `classrooms_added`, `ruled_ineligible`? on a date, `spending`?, a list of `date` and `amount` |
 
-A refund is listed, and earns interest, until you add it to its payment's `refunded`, with the reason, principal and home that were listed. An unspent refund is refused if the records say that its money was spent. If it really was paid, as when an old invoice turns up afterward, set `despite_spending` to `true`. [NOTES.md](NOTES.md) has the finer rules.
+A refund is listed, and earns interest, until you add it to its payment's `refunded`, with the reason, principal and home that were listed. An overpayment may be paid back even after a plan has put it toward another charge, which is then unpaid again. An unspent refund is refused if the records say that its money was spent. If it really was paid, as when an old invoice turns up afterward, set `despite_spending` to `true`. [NOTES.md](NOTES.md) has the finer rules.
 
 ## What's proved, and what's tested
 **Proved of every report that `reconcile` returns** ([src/guarantees.stet](src/guarantees.stet)):
@@ -63,12 +63,14 @@ Those proofs stop short of the fees. They don't say how much of a payment pays f
 - A home that was made cheaper is priced from the design and charges that it had just before, until it's given that design again or one that costs at least as much. Any other is priced from those that it has.
 - From there, the same design owes the same fee, an added or dearer one owes just the difference at current rates on top, and a cheaper one undoes the latest additions first, each at the rates that were charged for it.
 - If one plan raises or lowers a home's fee by a redesign, and its next redesign changes it back, the fee is never lower than it was.
-- A home's unpaid amount is its fee less what payments settle, and the district never keeps more for a home than they settle. Paying a refund changes neither the fee nor what's unpaid.
-- A new payment is overpaid only if every home is paid for. After a plan, so is any payment that's within its deadline.
+- A home's unpaid amount is its fee less what payments settle, and the district never keeps more for a home than they settle. Paying a refund changes no fee. Nor does it change what's unpaid, unless it's an overpaid refund of more than is still overpaid.
+- Whatever plans come between, a payment's overpaid refunds may come to the most that it has had overpaid, less those paid since, and to no more. One that's within that is accepted if none of the payment has gone back unspent, and always if the money is still overpaid.
+- An overpaid refund comes first from what's still overpaid. The rest comes off what the payment settles for its homes, and only out of money that the district has kept for them.
+- A new payment is overpaid only if every home is paid for. After a plan, or a refund that leaves a charge unpaid again, so is any payment that's within its deadline.
 - A payment's unspent money is divided with one part for each of its homes. Counting what was paid for the home before, no part takes it a cent over its proportion. Nor does one leave it a cent under, unless some home has had more than its own. A paid unspent refund that names a home counts against that home alone.
 
 Giving a permit's plans to those steps in date order, giving them each paid refund's home, and copying the fees, extra charges, lowered fees and each home's part into the report, are only tested.
 
 **Checked on every call:** expenses are matched in date order, no payment is collected twice, and none is spent beyond the part that pays for homes. The proofs rely on these checks, and say nothing of a call that panics.
 
-**Only tested:** that good records are accepted and bad ones refused (among them, paid refunds of money that was spent), which homes a payment covers, which payment a lowered fee frees, that paying one refund leaves the others as they were, how a shortfall or a refund that names no home is shared among homes, who gets an odd cent, the order within one day and of each list, and the command. Every list in a report is compared with a model that follows each cent, on districts with three kinds of home, sales, other payers and paid refunds. A script runs a district of 160,000 homes and 100,000 expenses, for which a report takes under a second and about 300 MB.
+**Only tested:** that good records are accepted and bad ones refused (among them, paid refunds of money that was spent), which homes a payment covers, which payment a lowered fee frees, which charges an overpaid refund leaves unpaid, whether it's accepted after some of its payment has gone back unspent, that paying one listed refund leaves the others as they were, how a shortfall or a refund that names no home is shared among homes, who gets an odd cent, the order within one day and of each list, and the command. Every list in a report is compared with a model that follows each cent, on districts with three kinds of home, sales, other payers and paid refunds. A script runs a district of 160,000 homes and 100,000 expenses, for which a report takes under a second and about 300 MB.

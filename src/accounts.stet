@@ -4,7 +4,7 @@ import ./fees { HomeFee }
 import ./money { Dollars, Money }
 import ./problems { Problem, Reason }
 import ./rates { Design, Rate }
-import ./receipts { Ground, Receipt, Terms }
+import ./receipts { Ground, Part, Receipt, Terms, total_for }
 
 // All the homes on a permit, by their ids.
 pub type Plan = Map<Text, Design>
@@ -24,6 +24,7 @@ pub type Account {
     unpaid_for(@homes, id) == fee_for(@homes, id) - settled(@receipts, id)
   }
   claim are_waiting(@homes, @waiting)
+  claim every _, receipt in @receipts { receipt.credit <= receipt.refundable }
 
 pub spec fn is_paid_up(homes: Map<Text, Home>) -> Bool {
   every _, home in homes { home.unpaid == 0 }
@@ -57,6 +58,14 @@ pub spec fn terms_of(receipts: Map<Text, Receipt>, id: Str) -> Terms? {
   if receipts.get(id) is some(receipt) { receipt.terms() } else { none }
 }
 
+spec fn refundable(receipts: Map<Text, Receipt>, id: Str) -> Money {
+  receipts.get(id)?.refundable else 0
+}
+
+spec fn credit_of(receipts: Map<Text, Receipt>, id: Str) -> Money {
+  receipts.get(id)?.credit else 0
+}
+
 pub fn Account.new() -> Account { Account {} }
 
 // Replaces the permit's plan. Plans and payments have to be given in date order.
@@ -85,6 +94,13 @@ pub fn Account.amend(edit self, plan: Plan, rates: [Rate], day: Date) -> List<Fe
     }
   }
 
+  // What was overpaid may still be paid back, and so may what's overpaid now.
+  claim if succeeds {
+    every id: Text {
+      refundable(@receipts, id) == max(refundable(old @receipts, id), credit_of(@receipts, id))
+    }
+  }
+
   // Whatever else the plan changes, a home with the same design keeps its fee and its rates.
   claim every id, home in old @homes {
     if succeeds and plan.get(id) == home.fee.design { identical(@homes.get(id)?.fee, home.fee) }
@@ -97,12 +113,7 @@ pub fn Account.amend(edit self, plan: Plan, rates: [Rate], day: Date) -> List<Fe
   free_excess(edit @receipts, homes, day)
   spec reassessed = homes
   @homes = homes
-
-  @waiting = Deque()
-  for id, home in @homes {
-    if home.unpaid > 0 { @waiting.push_back(id) }
-  }
-
+  @waiting = unpaid_homes(@homes)
   apply_credits(edit @receipts, edit @homes, edit @waiting, day)
   prove every id: Text { fee_for(reassessed, id) == fee_for(@homes, id) }
   prove every id, home in @homes {
@@ -114,7 +125,7 @@ pub fn Account.amend(edit self, plan: Plan, rates: [Rate], day: Date) -> List<Fe
 
 pub fn Account.collect(edit self, take receipt: Receipt) {
   require not @receipts.has(receipt.id)
-  proved require receipt.shares.is_empty()
+  proved require receipt.shares.is_empty() and receipt.refundable == 0
   spec terms = (old receipt).terms()
 
   claim every id: Text {
@@ -126,7 +137,13 @@ pub fn Account.collect(edit self, take receipt: Receipt) {
   // None of it is overpaid until every home is paid for.
   claim @receipts.get(terms.id)?.credit == 0 or is_paid_up(@homes)
 
+  claim every id: Text {
+    refundable(@receipts, id)
+      == if id == terms.id { credit_of(@receipts, id) } else { refundable(old @receipts, id) }
+  }
+
   apply_credit(edit receipt, edit @homes, edit @waiting)
+  receipt.note_overpaid()
   id = copy receipt.id
   @receipts[id] = receipt
 }
@@ -139,7 +156,13 @@ pub fn Account.pay_back(
   day: Date,
   home: Text? = none,
 ) fails Reason {
-  claim identical(@homes, old @homes)
+  // No fee changes, and nor does what's unpaid, unless money that paid for homes goes back
+  // overpaid.
+  claim every id: Text { identical(@homes.get(id)?.fee, (old @homes).get(id)?.fee) }
+  claim if fails or ground is :unspent or amount <= credit_of(old @receipts, payment) {
+    identical(@homes, old @homes)
+  }
+
   claim every id: Text {
     id == payment or terms_of(@receipts, id) == terms_of(old @receipts, id)
   }
@@ -149,8 +172,62 @@ pub fn Account.pay_back(
       and terms_of(@receipts, payment) == Terms { ..was, returned: was.returned + amount }
   }
 
+  // What was overpaid can go back once, unless some of the payment has gone back unspent.
+  claim if succeeds {
+    every id: Text {
+      refundable(@receipts, id)
+        == refundable(old @receipts, id)
+          - if id == payment and ground is :overpaid { amount } else { 0 }
+    }
+  }
+
+  claim if ground is :overpaid and (old @receipts).get(payment) is some(was) {
+    if amount <= was.credit or amount <= was.refundable and not was.has_returned_unspent() {
+      succeeds
+    }
+  }
+
+  // Charges that are unpaid again are covered by any other overpaid money that's still in time.
+  claim if succeeds and ground is :overpaid and amount > credit_of(old @receipts, payment) {
+    every _, receipt in @receipts {
+      receipt.credit == 0 or receipt.deadline < day or is_paid_up(@homes)
+    }
+  }
+
   edit receipt = @receipts.get(payment) else fail :refund_too_early
-  receipt.pay_back(ground, amount, day, home)
+  if ground is :unspent {
+    receipt.pay_back_unspent(amount, day, home)
+    return
+  }
+
+  unpaid = receipt.pay_back_overpaid(amount, day)
+  if unpaid.is_empty() { return }
+  charge_again(edit @homes, unpaid)
+  @waiting = unpaid_homes(@homes)
+  apply_credits(edit @receipts, edit @homes, edit @waiting, day)
+}
+
+fn charge_again(edit homes: Map<Text, Home>, parts: [Part]) {
+  claim every id: Text { identical(homes.get(id)?.fee, (old homes).get(id)?.fee) }
+  claim every id: Text {
+    unpaid_for(homes, id) == unpaid_for(old homes, id) + total_for(parts, id)
+  }
+
+  for part in parts {
+    edit home = homes.get(part.home) else panic("a home is never dropped from its account")
+    home.unpaid += part.amount
+  }
+}
+
+fn unpaid_homes(homes: Map<Text, Home>) -> Deque<Text> {
+  claim are_waiting(homes, result)
+
+  var waiting = Deque<Text>()
+  for id, home in homes {
+    if home.unpaid > 0 { waiting.push_back(id) }
+  }
+
+  waiting
 }
 
 // Adds the plan's new homes after the others. A home that was removed and is put back is a new one.
@@ -221,6 +298,7 @@ fn reassess(edit homes: Map<Text, Home>, plan: Plan, rates: [Rate], day: Date) -
 // homes.
 fn free_excess(edit receipts: Map<Text, Receipt>, homes: Map<Text, Home>, day: Date) {
   claim every id: Text { terms_of(receipts, id) == terms_of(old receipts, id) }
+  claim every id: Text { refundable(receipts, id) == refundable(old receipts, id) }
   claim every id: Text {
     settled(receipts, id) == min(settled(old receipts, id), fee_for(homes, id))
   }
@@ -273,9 +351,32 @@ fn apply_credits(
       == unpaid_for(old homes, id) + settled(old receipts, id)
   }
 
+  claim every id: Text {
+    credit_of(receipts, id) <= credit_of(old receipts, id)
+      and refundable(receipts, id) == max(refundable(old receipts, id), credit_of(receipts, id))
+  }
+
   for _, edit receipt in receipts {
+    invariant every id: Text {
+      refundable(receipts, id) == max(
+        refundable(old receipts, id),
+        if _rest.has(id) { 0 } else { credit_of(receipts, id) },
+      )
+    }
+
+    invariant every id: Text { credit_of(receipts, id) <= credit_of(old receipts, id) }
+    invariant every id, done in receipts {
+      _rest.has(id) or done.credit == 0 or done.deadline < day or is_paid_up(homes)
+    }
+
+    invariant every id: Text {
+      unpaid_for(homes, id) + settled(receipts, id)
+        == unpaid_for(old homes, id) + settled(old receipts, id)
+    }
+
     // Money that's past its deadline would go straight back, and leave the new home unpaid for.
     if day <= receipt.deadline { apply_credit(edit receipt, edit homes, edit waiting) }
+    receipt.note_overpaid()
   }
 }
 
@@ -284,6 +385,7 @@ fn apply_credit(edit receipt: Receipt, edit homes: Map<Text, Home>, edit waiting
   claim are_waiting(homes, waiting)
   claim if receipt.credit > 0 or is_paid_up(old homes) { is_paid_up(homes) }
   claim receipt.terms() == (old receipt).terms()
+  claim receipt.credit <= old receipt.credit and receipt.refundable == old receipt.refundable
   claim every id: Text { identical(homes.get(id)?.fee, (old homes).get(id)?.fee) }
   claim every id: Text {
     unpaid_for(homes, id) + receipt.settles(id)

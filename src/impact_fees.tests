@@ -226,11 +226,11 @@ test "overpaid money that pays for an addition covers spending from before the a
   expect standing(with_credit_used(), "2025-01-01")[2] == "R-203 4500.00 300.00 0.00"
 }
 
-test "an overpayment can't be paid back once it has paid for an addition" {
+test "spending is matched again if an overpayment goes back after it has paid for an addition" {
   var records = with_credit_used()
   date = day("2025-01-02")
   record(edit records, "birch", "R-203", PaidRefund { date, reason: :overpaid, principal: 800 })
-  expect refused_at(records, date) == "permit birch, payment R-203, refund of 2025-01-02"
+  expect standing(records, "2025-01-02")[2] == "R-203 4000.00 0.00 800.00"
 }
 
 test "a lowered fee frees only what the district has beyond the new fee" {

@@ -49,11 +49,19 @@ data House {
   remembered: (DrawnHome, List<Charge>)? = none,  // From just before it was made cheaper.
 }
 
+// A coin joined a home. `was_overpaid` says whether its payment could have had a refund by then.
+data Use { permit: Int, payment: Int, home: Int, was_overpaid: Bool }
+
+// How many of a payment's coins were overpaid at some time, and how many have gone back since.
+data Surplus { permit: Int, payment: Int, cents: Int, paid_since: Int = 0 }
+
 data Model {
   permitted: List<Int> = [],
   houses: List<House> = [],
   coins: List<Coin> = [],
   paid_for: List<(Int, Int, Int)> = [],  // Each permit, payment and home that a coin has joined.
+  uses: List<Use> = [],
+  surpluses: List<Surplus> = [],
   extra_charges: List<Adjustment> = [],
   reductions: List<Adjustment> = [],
   paid: List<Paid> = [],
@@ -130,22 +138,73 @@ fn Model.amend(edit self, plan: DrawnPlan) {
 
 // Each house gives up its newest coins if it has too many, and takes the oldest if it has too few.
 fn Model.settle(edit self, tick: Int) {
-  for house in @houses {
+  for house in copy @houses {
     while house.unpaid(@coins) < 0 {
       at = @coins.find_last_where(coin => coin.pays_for(house)) else panic("it has too many")
+      if not @coins[at].is_returned { @forget_use(house.permit, @coins[at].payment, house.home) }
       @coins[at].home = none
     }
   }
 
-  for house in @houses {
+  for house in copy @houses {
     while house.unpaid(@coins) > 0 {
       at = @coins.find_where(
         coin => coin.permit == house.permit and coin.is_overpaid() and coin.is_in_time(tick)
       ) else break
       @coins[at].home = house.home
-      @paid_for.push_unique((house.permit, @coins[at].payment, house.home))
+      (permit, payment) = (house.permit, @coins[at].payment)
+      @paid_for.push_unique((permit, payment, house.home))
+      was_overpaid = @refundable(permit, payment) > 0
+      @uses.push(Use { permit, payment, home: house.home, was_overpaid })
     }
   }
+
+  overpaid = @coins.filter(coin => coin.is_overpaid()).map(coin => (coin.permit, coin.payment))
+  for run in overpaid.chunks_by(source => source) {
+    @surpluses.push(Surplus { permit: run[0].0, payment: run[0].1, cents: run.size })
+  }
+}
+
+fn Model.forget_use(edit self, permit: Int, payment: Int, home: Int) {
+  at = @uses.find_last_where(
+    each => (each.permit, each.payment, each.home) == (permit, payment, home)
+  )
+  _ = @uses.remove(at else panic("the coin joined this home"))
+}
+
+fn Model.refundable(self, permit: Int, payment: Int) -> Int {
+  own = @surpluses.filter(each => (each.permit, each.payment) == (permit, payment))
+  own.map(each => each.cents - each.paid_since).max() else 0
+}
+
+// Frees the payment's coin that last paid a charge, if there's one that's still there to pay back.
+fn Model.take_back(edit self, permit: Int, payment: Int) -> Bool {
+  for use in reverse copy @uses {
+    if (use.permit, use.payment) != (permit, payment) { continue }
+
+    // Only a coin that has gone back unspent can put an overpaid refund out of reach.
+    if not use.was_overpaid
+        and @coins_of(permit, payment).any(coin => coin.returned_for is not none) {
+      break
+    }
+
+    at = @coins.find_last_where(
+      coin => (coin.permit, coin.payment, coin.home) == (permit, payment, use.home)
+        and coin.is_kept()
+    ) else continue
+    @coins[at].home = none
+    @forget_use(permit, payment, use.home)
+    return true
+  }
+
+  false
+}
+
+// Makes as many as it can of these cents of a payment overpaid again, and returns how many are.
+fn Model.gather(edit self, permit: Int, payment: Int, cents: Int) -> Int {
+  var found = min(cents, @coins_of(permit, payment).count(coin => coin.is_overpaid()))
+  while found < cents and @take_back(permit, payment) { found += 1 }
+  found
 }
 
 fn Model.spend(edit self, expense: DrawnExpense, is_ruled_out: Bool) {
@@ -206,7 +265,10 @@ fn Model.share_out(self, permit: Int, payment: Int, cents: Int) -> List<(Int, In
 fn Model.pay_back(edit self, permit: Int, payment: Int, drawn: DrawnRefund, tick: Int) {
   coins = @coins_of(permit, payment)
   most = match drawn.reason {
-    :overpaid => coins.count(coin => coin.is_overpaid())
+    :overpaid => {
+      var trial = copy self
+      trial.gather(permit, payment, @refundable(permit, payment))
+    }
     :unspent => coins.count(
       coin => coin.is_kept()
         and not coin.is_in_time(tick)
@@ -216,6 +278,19 @@ fn Model.pay_back(edit self, permit: Int, payment: Int, drawn: DrawnRefund, tick
 
   if most == 0 { return }
   cents = min(drawn.cents, most)
+  if drawn.reason is :overpaid {
+    _ = @gather(permit, payment, cents)
+    for edit surplus in @surpluses {
+      if (surplus.permit, surplus.payment) == (permit, payment) { surplus.paid_since += cents }
+    }
+
+    if @refundable(permit, payment) == 0 {
+      for edit use in @uses {
+        if (use.permit, use.payment) == (permit, payment) { use.was_overpaid = false }
+      }
+    }
+  }
+
   shares: List<(Int?, Int)> = match drawn.reason {
     :overpaid => [(none, cents)]
     :unspent if drawn.home is some(home) => [(home, cents)]
@@ -242,6 +317,7 @@ fn Model.pay_back(edit self, permit: Int, payment: Int, drawn: DrawnRefund, tick
   }
 
   @paid.push(Paid { permit, payment, tick, refund, most })
+  @settle(tick)
 }
 
 // The first paid refund that names no home, though several owners share its payment and are owed
@@ -317,7 +393,7 @@ fn run_model(world: World, paid_back: [DrawnRefund], now: Tick) -> Model {
     }
 
     model.settle(tick)
-    for refund in paid_back {
+    for refund in paid_back.sorted_by(each => each.payment) {
       drawn = world.payments[refund.payment]
       if drawn.tick + refund.wait != tick { continue }
       payment = world.payments[..refund.payment].count(each => each.permit == drawn.permit)

@@ -1,5 +1,8 @@
 // Overpayments that are paid back after a plan has used them.
-import ./records { Records }
+import ./helpers { day }
+import ./money { Money }
+import ./problems { Problem }
+import ./records { Expense, PaidRefund, Project, Records }
 import ./tiny { district, outline, pay, pay_back, plan }
 
 // R-1 is 1,000 more than lot 1's fee, until a plan adds lot 2.
@@ -20,4 +23,153 @@ test "an overpayment may be paid back after a plan has used it, and leaves that 
     "lot 2 owes 4000.00 of 4000.00",
     "R-1 spent 0.00, held 4000.00, refunded 1000.00",
   ]
+}
+
+fn refusal(records: Records) -> Problem? {
+  _ = outline(records, "2030-01-01") catch problem { return problem }
+  none
+}
+
+fn too_large(date: Str) -> Problem {
+  Problem { place: "permit alder, payment R-1, refund of {date}", reason: :refund_too_large }
+}
+
+test "it can't be paid back twice, or for more than it was" {
+  var twice = with_second_house(), larger = with_second_house()
+  pay_back(edit twice, "R-1", "2020-06-05", 1000)
+  pay_back(edit twice, "R-1", "2020-06-08", 1000)
+  expect refusal(twice) == too_large("2020-06-08")
+  pay_back(edit larger, "R-1", "2020-06-05", 1000.01)
+  expect refusal(larger) == too_large("2020-06-05")
+}
+
+test "money that's overpaid twice goes back once" {
+  var records = with_second_house()
+  plan(edit records, "2020-06-02", ["house"])
+  plan(edit records, "2020-06-03", ["house", "house"])
+  pay_back(edit records, "R-1", "2020-06-05", 1000.01)
+  expect refusal(records) == too_large("2020-06-05")
+}
+
+test "money that a plan frees and uses at once was never overpaid" {
+  var records = with_second_house()
+  plan(edit records, "2020-06-02", ["", "house", "house"])
+  pay_back(edit records, "R-1", "2020-06-05", 1000.01)
+  expect refusal(records) == too_large("2020-06-05")
+}
+
+test "it comes first from what's still overpaid, and spending is matched again without the rest" {
+  var records = district()
+  plan(edit records, "2020-02-01", ["", "house"])
+  pay(edit records, "R-1", "2020-02-01", 5500)
+  plan(edit records, "2020-06-01", ["flat", "house"])
+  pay_back(edit records, "R-1", "2020-06-05", 1200)
+  spending: List<Expense> = [Expense { date: day("2020-06-03"), amount: 4800 }]
+  records.projects["annex"] = Project { zone: "north", classrooms_added: 2, spending }
+  expect outline(records, "2020-07-01") == [
+    "lot 1 raised on 2020-06-01 by 1000.00",
+    "lot 1 owes 700.00 of 1000.00",
+    "annex lacks 500.00",
+    "R-1 spent 4300.00, held 0.00, refunded 1200.00",
+  ]
+}
+
+fn unpaid(records: Records, as_of: Str) -> List<Text> {
+  outline(records, as_of).filter(line => line.contains(" owes "))
+}
+
+// R-1 is 3,000 more than lot 1's fee. Of that, 1,000 goes to lot 2, and then the rest to lot 1.
+fn with_two_additions() -> Records {
+  var records = district([("row", 2020, 3000)])
+  plan(edit records, "2020-02-01", ["flat"])
+  pay(edit records, "R-1", "2020-02-01", 4000)
+  plan(edit records, "2020-03-01", ["flat", "flat"])
+  plan(edit records, "2020-04-01", ["row", "flat"])
+  records
+}
+
+test "the rest comes from the latest charges, whichever home joined first" {
+  var records = with_two_additions()
+  pay_back(edit records, "R-1", "2020-06-05", 2300)
+  expect unpaid(records, "2020-06-05")
+    == ["lot 1 owes 2000.00 of 3000.00", "lot 2 owes 300.00 of 1000.00"]
+}
+
+test "a charge that a later plan undid isn't one of them" {
+  var records = with_two_additions()
+  plan(edit records, "2020-05-01", ["flat", "flat"])
+  pay_back(edit records, "R-1", "2020-06-05", 2300)
+  expect unpaid(records, "2020-06-05") == ["lot 2 owes 300.00 of 1000.00"]
+}
+
+test "the permit's other overpaid money covers the charge, and may itself be paid back" {
+  var records = with_second_house()
+  pay(edit records, "R-2", "2020-06-02", 3600)
+  pay_back(edit records, "R-1", "2020-06-05", 1000)
+  expect outline(records, "2020-06-05")[1..] == [
+    "lot 2 owes 400.00 of 4000.00",
+    "R-1 spent 0.00, held 4000.00, refunded 1000.00",
+    "R-2 spent 0.00, held 3600.00, refunded 0.00",
+  ]
+
+  pay_back(edit records, "R-2", each("2020-06-05", "2020-06-06"), 600)
+  expect unpaid(records, "2020-06-06") == ["lot 2 owes 1000.00 of 4000.00"]
+  pay(edit records, "R-3", "2020-06-07", 1000)
+  expect unpaid(records, "2020-06-07").is_empty()
+}
+
+test "other overpaid money doesn't cover the charge once it's past its deadline" {
+  var records = with_second_house()
+  pay(edit records, "R-2", "2020-06-02", 3600)
+  pay_back(edit records, "R-1", "2025-06-03", 1000)
+  expect unpaid(records, "2025-06-03") == ["lot 2 owes 1000.00 of 4000.00"]
+}
+
+fn pay_owner(edit records: Records, home: Text?, principal: Money) {
+  edit permit = records.permits.get("alder") else panic("it's the district's permit")
+  edit payment = permit.payments.get("R-1") else panic("the test made this payment")
+  payment.refunded.push(PaidRefund { date: day("2025-03-01"), reason: :unspent, principal, home })
+}
+
+test "it's refused if that money has gone back unspent, even if its home is then removed" {
+  var records = with_second_house()
+  (home, principal) = each<(Text?, Money)>((none, 5000), ("lot 2", 1000), ("lot 2", 0.01))
+  pay_owner(edit records, home, principal)
+  if each(false, true) { plan(edit records, "2025-03-02", ["house"]) }
+  pay_back(edit records, "R-1", "2025-04-01", 1000)
+  expect refusal(records) == too_large("2025-04-01")
+}
+
+test "it's accepted if only other money has gone back unspent" {
+  var records = with_second_house()
+  pay_owner(edit records, "lot 1", 4000)
+  pay_back(edit records, "R-1", "2025-04-01", 1000)
+  expect outline(records, "2025-04-01")[1..]
+    == ["lot 2 owes 4000.00 of 4000.00", "R-1 spent 0.00, held 0.00, refunded 5000.00"]
+}
+
+test "the part of it that hasn't gone back unspent may still be paid" {
+  var records = with_two_additions()
+  pay_owner(edit records, "lot 1", 3000)
+  pay_back(edit records, "R-1", "2025-04-01", 1000)
+  expect unpaid(records, "2025-04-01") == ["lot 2 owes 1000.00 of 1000.00"]
+}
+
+test "once it has been paid back, it can't go back again as unspent" {
+  var records = with_second_house()
+  pay_back(edit records, "R-1", each("2020-06-05", "2025-02-02"), 1000)
+  pay_owner(edit records, "lot 2", 0.01)
+  expect refusal(records) == too_large("2025-03-01")
+}
+
+test "it counts as gone on the deadline, unless it's paid after that" {
+  var records = with_second_house()
+  spending: List<Expense> = [Expense { date: day("2021-01-01"), amount: 2500 }]
+  records.projects["annex"] = Project { zone: "north", classrooms_added: 2, spending }
+  pay_owner(edit records, "lot 1", 2000)  // As the report listed it on the day after the deadline.
+  var on_time = copy records
+  pay_back(edit on_time, "R-1", "2025-02-01", 1000)
+  expect refusal(on_time) == Problem { ..too_large("2025-03-01"), reason: :refund_was_spent }
+  pay_back(edit records, "R-1", "2025-02-03", 1000)
+  expect refusal(records) is none
 }

@@ -195,6 +195,7 @@ fn receipt_for(permit: Permit, id: Str, rules: Rules) -> Receipt fails Problem {
     result.id == id
       and is_recorded(result.terms(), permit, rules)
       and result.returned == 0
+      and result.refundable == 0
       and result.shares.is_empty()
   }
 

@@ -22,7 +22,9 @@ pub data Part { home: Text, amount: Money }
 // Money is overpaid if a fee was lowered, or if more than the fee was paid.
 pub type Ground = overpaid | unspent
 
-// `credit` is the part that pays for no home, which the payer can have back.
+// `credit` is the part that pays for no home, which the payer can have back. `refundable` is the
+// most that has been overpaid, less the overpaid refunds since then, and `reused` is what the
+// payment has paid for homes while that was above 0.
 pub type Receipt {
   pub readonly id: Text,
   pub readonly payer: Text,
@@ -32,9 +34,23 @@ pub type Receipt {
   pub readonly credit: Money,
   pub readonly shares: Map<Text, Share> = Map(),  // By home.
   pub readonly returned: Money = 0,               // What the district has paid back.
+  pub readonly refundable: Money = 0,
+  reused: List<Part> = [],  // The latest is last.
 }
   claim @amount == @credit + @shares.values().sum(each => each.kept) + @returned
   claim every _, share in @shares { share.kept <= share.settles }
+
+  // Money that was overpaid can be traced to the homes that it has paid for since.
+  claim @refundable <= @credit + @reused.sum(part => part.amount)
+  claim every id: Text { total_for(@reused, id) <= stake_in(@shares, id) }
+
+pub spec fn total_for(parts: [Part], home: Str) -> Dollars {
+  parts.sum(part => if part.home == home { part.amount } else { 0 })
+}
+
+spec fn stake_in(shares: Map<Text, Share>, home: Str) -> Dollars {
+  if shares.get(home) is some(share) { share.kept + share.returned } else { 0 }
+}
 
 // What a receipt says of its payment, whichever homes it pays for.
 pub spec data Terms {
@@ -162,7 +178,12 @@ pub fn Receipt.pay_for(edit self, home: Str, edit unpaid: Money) {
   share.settles += amount
   share.kept += amount
   share.in_time += amount
+  if @refundable > 0 { @reused.push(Part { home, amount }) }
 }
+
+// Call this once the credit has paid what it can. What's left is overpaid, and may be paid back on
+// any later day.
+pub fn Receipt.note_overpaid(edit self) { @refundable = max(@refundable, @credit) }
 
 // Settles no more for each home than its limit, and turns the rest back into credit. What's settled
 // comes off the limit, so that the next payment gets only what is left of it.
@@ -174,6 +195,7 @@ pub fn Receipt.keep_within(edit self, edit limits: Map<Text, Money>, day: Date) 
       and (limits.get(id) else 0) == limit - @settles(id)
   }
 
+  var freed = Map<Text, Money>()
   for home, edit share in @shares {
     invariant every id: Text {
       was = (old self).settles(id)
@@ -185,20 +207,181 @@ pub fn Receipt.keep_within(edit self, edit limits: Map<Text, Money>, day: Date) 
         == ((old limits).get(id) else 0) - if _rest.has(id) { 0 } else { @settles(id) }
     }
 
+    invariant @credit == old @credit + freed.values().sum()
+    invariant every id: Text {
+      stake_in(@shares, id) + (freed.get(id) else 0) == stake_in(old @shares, id)
+        and not (_rest.has(id) and freed.has(id))
+    }
+
     edit limit = limits.get(home) else panic("every home that was paid for has a limit")
     settles = min(share.settles, limit)
     kept = min(share.kept, settles)
     limit -= settles
     @credit += share.kept - kept
+    if kept < share.kept { freed[home] = share.kept - kept }
     in_time = if day <= @deadline { kept } else { share.in_time }
     share = Share { ..share, settles, kept, in_time }
   }
+
+  cut_latest(edit @reused, freed)
 }
 
-// Records that the district paid some of this back. That money can't be spent or refunded again.
-// Unspent money counts against the home that it was for, or else is divided among them all.
-pub fn Receipt.pay_back(edit self, ground: Ground, amount: Money, day: Date, home: Text?)
-    fails Reason {
+// Takes each home's amount off its latest parts, as far as they go.
+fn cut_latest(edit parts: List<Part>, take amounts: Map<Text, Money>) {
+  claim parts.sum(part => part.amount)
+    >= (old parts).sum(part => part.amount) - (old amounts).values().sum()
+  claim every id: Text {
+    total_for(parts, id) == max(0, total_for(old parts, id) - ((old amounts).get(id) else 0))
+  }
+
+  for at in reverse 0..parts.size {
+    invariant parts.size == (old parts).size and parts[..at] == (old parts)[..at]
+    invariant parts.sum(part => part.amount) - amounts.values().sum()
+      == (old parts).sum(part => part.amount) - (old amounts).values().sum()
+    invariant every id: Text {
+      (amounts.get(id) else 0)
+        == max(0, ((old amounts).get(id) else 0) - total_for((old parts)[at..], id))
+    }
+
+    invariant every id: Text {
+      total_for(parts, id) - (amounts.get(id) else 0)
+        == total_for(old parts, id) - ((old amounts).get(id) else 0)
+    }
+
+    edit left = amounts.get(parts[at].home) else continue
+    cut = min(left, parts[at].amount)
+    parts[at].amount -= cut
+    left -= cut
+  }
+
+  parts.retain(part => part.amount > 0)
+}
+
+pub spec fn Receipt.has_returned_unspent(self) -> Bool {
+  any _, share in @shares { share.returned > 0 }
+}
+
+// Records that the district paid back money that is overpaid, or was on an earlier day. If the
+// credit isn't enough, this returns the charges that the rest came from, which are unpaid again.
+pub fn Receipt.pay_back_overpaid(edit self, amount: Money, day: Date) -> List<Part> fails Reason {
+  spec was = old self
+
+  claim if succeeds { @returned == was.returned + amount } else { identical(self, was) }
+  claim @terms() == Terms { ..was.terms(), returned: @returned }
+
+  // What was overpaid can go back once, unless some of the payment has gone back unspent.
+  claim if succeeds { @refundable == was.refundable - amount }
+  claim if amount <= was.refundable and (amount <= was.credit or not was.has_returned_unspent()) {
+    succeeds
+  }
+
+  // It comes from the credit first, and the rest no longer pays for any home.
+  claim if succeeds {
+    @credit == max(0, was.credit - amount)
+      and result.sum(part => part.amount) == max(0, amount - was.credit)
+      and (amount > was.credit or result.is_empty())
+  }
+
+  claim if succeeds {
+    every id: Text {
+      @settles(id) == was.settles(id) - total_for(result, id)
+        and @kept_for(id) == was.kept_for(id) - total_for(result, id)
+    }
+  }
+
+  if amount > @refundable { fail :refund_too_large }
+  var unpaid = List<Part>()
+  if amount > @credit {
+    var shares = copy @shares, reused = copy @reused
+    unpaid = take_back(edit shares, edit reused, amount - @credit, day <= @deadline)
+    @shares = shares
+    @reused = reused
+  }
+
+  @credit -= min(amount, @credit)
+  @refundable -= amount
+  @returned += amount
+  if @refundable == 0 { @reused.clear() }
+  unpaid
+}
+
+// Whether a home's share keeps and settles this much less than it did.
+spec fn is_cut_by(now: Map<Text, Share>, was: Map<Text, Share>, home: Str, cut: Dollars) -> Bool {
+  (after, before) = (now.get(home) else Share {}, was.get(home) else Share {})
+  after.settles == before.settles - cut
+    and after.kept == before.kept - cut
+    and after.returned == before.returned
+}
+
+// Takes an amount from the charges that were paid most recently. Money that has gone back unspent
+// is passed over, since it can't go back again.
+fn take_back(
+  edit shares: Map<Text, Share>,
+  edit reused: List<Part>,
+  amount: Money,
+  is_in_time: Bool,
+) -> List<Part> fails Reason {
+  claim if succeeds {
+    result.sum(part => part.amount) == amount
+      and reused.sum(part => part.amount) == (old reused).sum(part => part.amount) - amount
+      and shares.values().sum(each => each.kept)
+        == (old shares).values().sum(each => each.kept) - amount
+  }
+
+  claim if succeeds {
+    every id: Text {
+      total_for(reused, id) == total_for(old reused, id) - total_for(result, id)
+        and is_cut_by(shares, old shares, id, total_for(result, id))
+    }
+  }
+
+  spec is_all_there = every id: Text {
+    total_for(old reused, id) <= ((old shares).get(id)?.kept else 0)
+  }
+
+  claim if is_all_there and amount <= (old reused).sum(part => part.amount) { succeeds }
+
+  var taken = List<Part>(), left = amount
+  for at in reverse 0..reused.size {
+    invariant reused.size == (old reused).size and reused[..at] == (old reused)[..at]
+    invariant taken.sum(part => part.amount) == amount - left
+    invariant reused.sum(part => part.amount) + amount - left
+      == (old reused).sum(part => part.amount)
+    invariant shares.values().sum(each => each.kept) + amount - left
+      == (old shares).values().sum(each => each.kept)
+    invariant every id: Text {
+      total_for(reused, id) == total_for(old reused, id) - total_for(taken, id)
+        and is_cut_by(shares, old shares, id, total_for(taken, id))
+    }
+
+    invariant if is_all_there {
+      left == max(0, amount - (old reused)[at..].sum(part => part.amount))
+    }
+
+    invariant every id: Text { total_for(taken, id) <= total_for((old reused)[at..], id) }
+
+    home = copy reused[at].home
+    prove reused[at] == (old reused)[at]
+    prove total_for((old reused)[at..], home) <= total_for(old reused, home)
+    prove total_for(taken, home) + reused[at].amount <= total_for(old reused, home)
+    edit share = shares.get(home) else panic("the payment has paid for this home")
+    cut = min(min(left, reused[at].amount), share.kept)
+    if cut == 0 { continue }
+    reused[at].amount -= cut
+    left -= cut
+    share.settles -= cut
+    share.kept -= cut
+    if is_in_time { share.in_time = share.kept }
+    taken.push(Part { home, amount: cut })
+  }
+
+  if left > 0 { fail :refund_too_large }
+  taken
+}
+
+// Records that the district paid back money that went unspent, which can't be spent or refunded
+// again. It counts against the home that it was for, or else is divided among them all.
+pub fn Receipt.pay_back_unspent(edit self, amount: Money, day: Date, home: Text?) fails Reason {
   claim if succeeds { @returned == old @returned + amount } else { identical(self, old self) }
   claim @terms() == Terms { ..(old self).terms(), returned: @returned }
 
@@ -206,7 +389,7 @@ pub fn Receipt.pay_back(edit self, ground: Ground, amount: Money, day: Date, hom
   claim every id: Text { @settles(id) == (old self).settles(id) }
 
   // What one home's owner is paid counts against that home, and no other.
-  claim if succeeds and ground is :unspent and home is some(paid) {
+  claim if succeeds and home is some(paid) {
     every id: Text {
       moved = if id == paid { amount } else { 0 }
       @kept_for(id) == (old self).kept_for(id) - moved
@@ -214,27 +397,19 @@ pub fn Receipt.pay_back(edit self, ground: Ground, amount: Money, day: Date, hom
     }
   }
 
-  match ground {
-    :overpaid => {
-      if amount > @credit { fail :refund_too_large }
-      @credit -= amount
-    }
-    :unspent => {
-      if day <= @deadline { fail :refund_too_early }
-      most = if home is some(id) { @shares.get(id)?.kept else 0 } else { @spendable() }
-      if amount > most { fail :refund_too_large }
-      if amount == 0 { return }
-      if home is some(id) {
-        return_unspent(edit @shares, id, amount)
-      } else {
-        parts = @divide(amount)
-        for at, part in parts {
-          invariant @shares.values().sum(each => each.kept) + parts[..at].sum(done => done.amount)
-            == (old @shares).values().sum(each => each.kept)
+  if day <= @deadline { fail :refund_too_early }
+  most = if home is some(id) { @shares.get(id)?.kept else 0 } else { @spendable() }
+  if amount > most { fail :refund_too_large }
+  if amount == 0 { return }
+  if home is some(id) {
+    return_unspent(edit @shares, id, amount)
+  } else {
+    parts = @divide(amount)
+    for at, part in parts {
+      invariant @shares.values().sum(each => each.kept) + parts[..at].sum(done => done.amount)
+        == (old @shares).values().sum(each => each.kept)
 
-          return_unspent(edit @shares, part.home, part.amount)
-        }
-      }
+      return_unspent(edit @shares, part.home, part.amount)
     }
   }
 

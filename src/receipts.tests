@@ -13,7 +13,7 @@ fn paying(fees: [Money]) -> Receipt {
 }
 
 fn Receipt.pay_owner(edit self, home: Str, amount: Money) {
-  @pay_back(:unspent, amount, day("2026-01-01"), Text(home))
+  @pay_back_unspent(amount, day("2026-01-01"), Text(home))
 }
 
 test "if one owner has had too much, the others share the shortfall equally" {
