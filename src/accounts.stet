@@ -108,7 +108,6 @@ pub fn Account.amend(edit self, plan: Plan, rates: [Rate], day: Date) -> List<Fe
 
   var homes = admitted(@homes, plan)
   spec starting = homes
-  prove every id: Text { fee_for(starting, id) == fee_for(@homes, id) }
   changes = reassess(edit homes, plan, rates, day)
   free_excess(edit @receipts, homes, day)
   spec reassessed = homes

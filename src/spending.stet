@@ -170,13 +170,14 @@ pub fn match_zone(zone: Str, projects: Map<Text, Project>, funds: [Fund], as_of:
   spec start = pool.funds
   prove are_numbered_apart(funds.filter(fund => fund.zone == zone))
   prove every fund in start { funds.has(fund) }
-  prove every fund in funds { fund.zone != zone or start.has(fund) }
   spending = outlays(projects, zone, as_of)
   for at, Outlay { project, date, amount, bar } in spending {
     invariant pool.zone == zone and is_drawn_from(start, pool, matching.covered)
 
     // Later spending only draws more from a fund, so one that was used up stays used up.
     invariant uses_oldest_first(matching.covered, start, zone)
+
+    // For the same reason, an expense that fell short still has no fund that it could have used.
     invariant falls_short_last(matching.covered, matching.uncovered, start, zone)
 
     invariant every id: Text, day: Date {

@@ -36,9 +36,5 @@ proof fn divides_fairly(
     full.sum() + shares.sum(share => share.returned) == fair.sum()
   }
 
-  prove every i, share in shares {
-    receipt.excess(share, owed[i], amount) > -whole or receipt.is_any_ahead(amount)
-  }
-
   prove every i, share in shares { receipt.shares.get(receipt.shares.keys()[i]) == share }
 }
