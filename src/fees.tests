@@ -87,6 +87,14 @@ test "a design that current rates price as high as the remembered one takes its 
   expect fee_after(history + [(2024, loft(400))]) == 1000 + 100
 }
 
+test "a design that came by a tie is priced at the old rates once it's the cheaper one" {
+  flat = of_kind("flat")
+  history: List<(Int, Design?)> = [(2020, flat), (2022, loft(300))]
+  expect fee_after(history) == 1000
+  expect fee_after(history + [(2022, each(flat, loft(100))), (2022, flat), (2024, loft(300))])
+    == 600
+}
+
 test "a cheaper home that's left unchanged keeps its fee, and its memory, when rates overtake it" {
   // A loft of 400 square feet is cheaper than a flat in 2021, and dearer in 2022.
   history: List<(Int, Design?)> = [(2020, of_kind("flat")), (2021, loft(400)), (2022, loft(400))]

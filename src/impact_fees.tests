@@ -199,7 +199,7 @@ fn refused_at(records: Records, as_of: Date) -> Text? {
   none
 }
 
-// The next tests show the cases that NOTES.md asks the owner about.
+// The next tests show rules in NOTES.md that the spec leaves open.
 
 fn Records.replan(edit self, id: Str, date: Str, homes: [(Str, Design)]) {
   edit permit = @permits.get(id) else panic("it's in the example")
