@@ -67,8 +67,8 @@ def save():
         json.dump({"rules": rules, "permits": permits, "projects": projects}, file)
 
 
-def run(*options):
-    command = [os.environ["PROGRAM"], "large.json", "--as-of", AS_OF, *options]
+def run(*options, as_of=AS_OF):
+    command = [os.environ["PROGRAM"], "large.json", "--as-of", as_of, *options]
     return subprocess.run(command, check=True, stdout=subprocess.PIPE, text=True).stdout
 
 
@@ -101,6 +101,32 @@ for refund in report["refunds"][::2]:
     payment.setdefault("refunded", []).append(paid)
 save()
 assert json.loads(run("--json"), parse_float=Decimal)["refunds"] == report["refunds"][1::2]
+
+# The other overpayments are paid late, after each permit has undone its cuts and added a home.
+LATER, LAST = "2027-01-09", "2027-01-10"
+for one in permits.values():
+    _, second = one["plans"].values()
+    one["plans"][LATER] = {**second, "new lot": home()}
+for cut in report["reductions"]:
+    first, _, third = permits[cut["permit"]]["plans"].values()
+    third[cut["home"]] = first[cut["home"]]
+for refund in report["refunds"][1::2]:
+    if refund["reason"] == "overpaid":
+        payment = permits[refund["permit"]]["payments"][refund["payment"]]
+        paid = {"date": LAST, "reason": "overpaid", "principal": str(refund["principal"])}
+        payment.setdefault("refunded", []).append(paid)
+save()
+late = json.loads(run("--json", as_of=LAST), parse_float=Decimal)
+before = {(fee["permit"], fee["home"]): fee["amount"] for fee in report["fees"]}
+after = {(fee["permit"], fee["home"]): fee["amount"] for fee in late["fees"]}
+for cut in report["reductions"]:
+    key = cut["permit"], cut["home"]
+    assert after[key] == before[key] + cut["amount"]
+
+# Nothing that has been paid back as overpaid pays for a home.
+every_refund = report["refunds"] + late["refunds"]
+overpaid = sum(each["principal"] for each in every_refund if each["reason"] == "overpaid")
+assert sum(fee["amount"] - fee["unpaid"] for fee in late["fees"]) == collected - overpaid
 
 # A report that can't be written mustn't look like a success.
 if os.path.exists("/dev/full"):
