@@ -102,6 +102,18 @@ test "a charge that a later plan undid isn't one of them" {
   expect unpaid(records, "2020-06-05") == ["lot 2 owes 300.00 of 1000.00"]
 }
 
+test "nor is one that was undone after a newer charge was paid" {
+  var records = district([("row", 2020, 3000)])
+  plan(edit records, "2020-02-01", ["flat"])
+  pay(edit records, "R-1", "2020-02-01", 5000)
+  plan(edit records, "2020-03-01", ["flat", "flat"])
+  plan(edit records, "2020-04-01", ["row", "flat", "flat"])
+  plan(edit records, "2020-05-01", ["flat", "flat", "flat"])
+  pay_back(edit records, "R-1", "2020-06-05", 3500)
+  expect unpaid(records, "2020-06-05")
+    == ["lot 2 owes 500.00 of 1000.00", "lot 3 owes 1000.00 of 1000.00"]
+}
+
 test "the permit's other overpaid money covers the charge, and may itself be paid back" {
   var records = with_second_house()
   pay(edit records, "R-2", "2020-06-02", 3600)
@@ -136,6 +148,19 @@ test "it's refused if that money has gone back unspent, even if its home is then
   (home, principal) = each<(Text?, Money)>((none, 5000), ("lot 2", 1000), ("lot 2", 0.01))
   pay_owner(edit records, home, principal)
   if each(false, true) { plan(edit records, "2025-03-02", ["house"]) }
+  pay_back(edit records, "R-1", "2025-04-01", 1000)
+  expect refusal(records) == too_large("2025-04-01")
+}
+
+test "a charge that was paid before an earlier overpayment went back doesn't stand in for it" {
+  var records = district()
+  plan(edit records, "2020-02-01", ["house"])
+  pay(edit records, "R-1", "2020-02-01", 5000)
+  plan(edit records, "2020-03-01", ["flat", "flat"])
+  pay_back(edit records, "R-1", "2020-03-02", 3000)
+  plan(edit records, "2020-04-01", ["", "flat"])
+  plan(edit records, "2020-05-01", ["", "flat", "flat"])
+  pay_owner(edit records, "lot 3", 1000)
   pay_back(edit records, "R-1", "2025-04-01", 1000)
   expect refusal(records) == too_large("2025-04-01")
 }
