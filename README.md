@@ -64,12 +64,12 @@ Those proofs stop short of the fees. They don't say how much of a payment pays f
 - From there, the same design owes the same fee, an added or dearer one owes just the difference at current rates on top, and a cheaper one undoes the latest additions first, each at the rates that were charged for it.
 - If one plan raises or lowers a home's fee by a redesign, and its next redesign changes it back, the fee is never lower than it was.
 - A home's unpaid amount is its fee less what payments settle, and the district never keeps more for a home than they settle. Paying a refund changes no fee. Nor does it change what's unpaid, unless it's an overpaid refund of more than is still overpaid.
-- Whatever plans come between, a payment's overpaid refunds may come to the most that it has had overpaid, less those paid since, and to no more. One that's within that is accepted if none of the payment has gone back unspent, and always if the money is still overpaid.
+- Whatever plans come between, an overpaid refund is never for more than the most that its payment has had overpaid, less the overpaid refunds since then. One that's within that is accepted if none of the payment has gone back unspent, and always if the money is still overpaid.
 - An overpaid refund comes first from what's still overpaid. The rest comes off what the payment settles for its homes, and only out of money that the district has kept for them.
 - A new payment is overpaid only if every home is paid for. After a plan, or a refund that leaves a charge unpaid again, so is any payment that's within its deadline.
 - A payment's unspent money is divided with one part for each of its homes. Counting what was paid for the home before, no part takes it a cent over its proportion. Nor does one leave it a cent under, unless some home has had more than its own. A paid unspent refund that names a home counts against that home alone.
 
-Giving a permit's plans to those steps in date order, giving them each paid refund's home, and copying the fees, extra charges, lowered fees and each home's part into the report, are only tested.
+Giving a permit's plans and paid refunds to those steps in date order and with the same rates, giving them each paid refund's home, and copying the fees, extra charges, lowered fees and each home's part into the report, are only tested.
 
 **Checked on every call:** expenses are matched in date order, no payment is collected twice, and none is spent beyond the part that pays for homes. The proofs rely on these checks, and say nothing of a call that panics.
 
