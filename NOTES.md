@@ -3,8 +3,8 @@
 ## Open questions about the spec
 Each has been decided as it says here, and the owner may want it otherwise.
 
-- **What if the latest charge's money has gone back unspent, when an overpayment is paid back late?** The refund moves on to earlier charges, but only to those that the payment has paid since it was overpaid. So if the $1,000 that was overpaid went to lot 2, and then back to lot 2's owner, the refund is refused, though lot 1's money is still there. The alternative is to take lot 1's, and leave it owing.
-- **Should a redesign that costs the same shield a later one?** It doesn't, so a design can come back at a lower fee by way of two ties. A $1,000 flat becomes a loft when both cost $1,500, and then a flat again, with or without cheaper designs in between. If it's made that loft again once lofts are cheaper, that's a reduction, to what the loft cost at the flat's old rates. The alternative is to keep, for each design, the highest fee that it has had.
+- **May a home's `was` be its own id?** It's refused, as an old id that's still in the plan. The alternative is to read it as no change, which would suit records that give every home a `was`.
+- **Where in line is a renumbered home that's removed and then put back?** Among the homes that join in that plan, it goes by the first id that it ever had, so that renumbering changes nothing but the id. If lot 1 became lot 9, and comes back along with a new lot 5, it's paid for first. The alternative is to go by the id in that plan.
 
 ## Rules that must always hold
 1. Spending uses only fees that were already collected, in its own zone, and still within their deadline.
@@ -17,24 +17,34 @@ Each has been decided as it says here, and the owner may want it otherwise.
 8. Making a home cheaper and then changing it back never leaves its fee lower than it was.
 9. An overpayment that a report listed can be recorded as paid on a later day, whatever plans came between, unless that money has already gone back.
 10. Overpaid money that has been paid back pays for no home.
+11. A payment that names homes never pays for any other, so no other home's owner receives its money.
+12. Renumbering a home changes no fee, balance, refund or recipient, only the id that's shown. An id never passes to another home.
+13. Records with neither `homes` nor `was` get the report that they got before those existed, apart from `pays_for`.
 
 ## Other rules
 - A report is for the end of its day. Later plans, payments, sales, spending, rulings and paid refunds play no part in it.
 - The library takes both the rates and the payments. A charge that hasn't been paid is listed as unpaid, and can't be spent.
 - A home's rates are those in force on the date of the plan that adds it, and not on the date of payment.
 - What a redesign adds is the difference between the new design and the one that it's priced from, both at current rates.
-- What's added is judged for each home, by its id. So if two lots swap designs, or a lot is renamed, the permit pays current rates though it has the same homes as before.
+- What's added is judged for each home. So if two lots swap designs, or a lot gets a new id with no `was`, the permit pays current rates though it has the same homes as before.
+- A home with a `was` is the same home. It keeps its fee, rates, remembered design, place in line, payments, owner and paid refunds, and a new design is priced as any redesign.
+- Sales, `homes` and paid refunds may use any of a home's ids, whatever their dates or the report's. A report calls it by the id that it has on the report's day, or had when it was removed. A plan that can't be priced is refused under the id in that plan.
+- Whatever the report's day, these are refused: a `was` that isn't in the plan just before or that two homes claim, a new id that an earlier plan had, an old id in that plan or a later one, and two sales of one home on one day, even to one buyer.
 - Current rates decide whether a redesign is dearer or cheaper. If they price both designs the same, the fee doesn't change.
+- A redesign that costs the same doesn't shield a later one, so a design can come back at a lower fee by way of two ties.
 - A redesign needs `square_feet` for the design that it's priced from if today's rate for it goes by area, and for a cheaper new one if an earlier rate that it's priced at did. Going back to a remembered design needs none.
 - A cheaper design undoes the latest addition first, at the rates that were charged for it. An earlier charge is lowered only if, at those rates, the design costs less than the one that was added to. If its kind had no rate back then, that kind's first rate stands in.
 - Once a home has been made cheaper, the design and charges that it had just before are remembered. Each later design is priced as if the home had gone straight to it from those, on the new plan's day, so the same design owes its earlier fee. That lasts until a plan gives the home that design again, or one that current rates price at least as high. A plan that leaves the home unchanged doesn't end it, whatever the rates have done.
 - Each plan's change in a fee is listed on its own day, as an extra charge or a lowered fee, even if it only restores the fee.
-- A home that's removed and later put back is a new home: it pays current rates, and is paid for after the homes that are already there. Sales are recorded by id, so it keeps its owner.
-- A payment covers unpaid homes one at a time, in the order in which they joined the permit, and by id within one plan. It can't be marked for a particular home.
-- A lowered fee first cancels what's unpaid for that home, and then frees the newest payment for it.
+- A home that's removed and later put back is a new home: it pays current rates, and is paid for after the homes that are already there. Sales and `homes` go by id, so it keeps its owner, and the payments that name it may pay for it.
+- An unmarked payment covers unpaid homes one at a time, in the order in which they joined the permit, and by id within one plan.
+- A payment with `homes` is marked, and pays for those alone, in the order listed. What's left is overpaid, even while other homes are unpaid. Whatever the report's day, it's refused if the list is empty, has an id that's in none of the permit's plans, or names a home twice, by any of its ids.
+- If a marked payment has money left on arrival, it takes the place of unmarked money that pays for its homes and is within its deadline: homes in the order listed, and the newest payment first. It takes no more than the permit's other homes have unpaid. The freed money covers those at once, as if a lowered fee had freed it, and keeps its deadline. This happens only on arrival.
+- A lowered fee first cancels what's unpaid for that home, and then frees the newest payment for it, marked or not.
 - A fee is lowered even if it has been spent. The spending is matched again, and the district must find other money for whatever no fee covers.
 - If a fee is lowered after some of it went back unspent, the payer gets back only what the district has beyond the new fee. So if a $4,000 fee has had $1,600 returned to the owner, and falls to $3,000, the payer gets nothing.
-- Money that's freed, or paid beyond the fees, pays the same permit's other charges while it's within its deadline, and keeps that deadline. While it pays for no home it's listed as overpaid, goes back to its payer, and isn't matched to spending.
+- Money that's freed, or paid beyond the fees, pays the same permit's other charges while it's within its deadline, and keeps that deadline. Marked money pays only those of its own homes, including the first fee of one that a later plan adds. While it pays for no home it's listed as overpaid, goes back to its payer, and isn't matched to spending.
+- Whenever overpaid money covers charges, marked money goes first, and then unmarked, each with the oldest payment first. Spending takes no notice of marks.
 - An overpayment that later pays for an addition may cover spending from before the addition, since the money had been collected.
 - A payment's deadline is its anniversary after `years_to_spend`, or February 28 for a leap day if that year has none. The rules have one period and one interest rate for all payments.
 - Money can be spent on the day that it's collected, and on its deadline. What's left is due back the next day. Spending that it didn't cover is never made up from later payments.
@@ -48,10 +58,11 @@ Each has been decided as it says here, and the owner may want it otherwise.
 - A paid refund is a fact: that money is never spent or refunded again, even if a later change means that it needn't have gone back.
 - A paid unspent refund that names no home counts against all of the payment's homes, each for its part. If the rules name owners and the payment has several homes, it's refused whenever they're owed more, as after a later ruling.
 - A fee that went back unspent isn't charged again.
-- A paid overpaid refund is accepted if, on these records, the payment had that much overpaid on the refund's day or an earlier one, after taking off its overpaid refunds since then. A larger one is refused. Money that a plan frees and uses at once was never overpaid.
+- A paid overpaid refund is accepted if, on these records, the payment had that much overpaid on the refund's day or an earlier one, after taking off its overpaid refunds since then. A larger one is refused. Money that's freed and used at once was never overpaid.
 - It comes first from what's still overpaid, and then from the charges that the payment paid most recently. Those are unpaid again from the refund's day, and are covered like any others: by the permit's other overpaid money, or by later payments. Spending is matched again without that money.
-- It passes over money that has gone back unspent, and is refused if too little is left in the charges that the payment has paid since it was overpaid.
+- It passes over money that has gone back unspent, and is refused if too little is left in the charges that the payment has paid since it was overpaid. So if the overpaid money went to lot 2, and then back to lot 2's owner, lot 1's money isn't touched.
 - On one day, a permit's plan comes first, then its payments, and then its paid refunds, by payment id and as they're listed.
 - A paid unspent refund is refused if it's for more than the payment, or its home, has left on its day, or if it isn't after the deadline.
 - Paid unspent refunds are also refused if they come to more than was unspent on the deadline, given the rulings up to the day of the report, or to more than a home's share of that, rounded up. One that's marked `despite_spending` is accepted, and the spending is matched again without that money. It moves to newer payments, whose owners get less back.
 - Records are refused if an amount or a total passes about $92 quadrillion, or a deadline passes the year 9999.
+- A payment's `pays_for` is how much of each home's fee it settles, counting money that went back unspent, and leaves out amounts of 0. It's in order of id, compared as text, so "lot 10" comes before "lot 2".
