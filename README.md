@@ -21,7 +21,7 @@ The first report is [examples/district.txt](examples/district.txt), which includ
       Zone   Spend by    Days left    Amount
       north  2027-06-15        158  5,000.00
 
-`--json` adds each home's fee, each payment's balance, and which payments covered which spending. With no file, the command reads standard input. It exits with 1 if the records are refused, with 2 for a wrong option or a file that it can't read, and with 3 if its output is lost.
+`--json` adds each home's fee, each payment's balance and how much of each home's fee it settles (`pays_for`), and which payments covered which spending. With no file, the command reads standard input. It exits with 1 if the records are refused, with 2 for a wrong option or a file that it can't read, and with 3 if its output is lost.
 
 ## The library
 Copy src/, apart from main.stet and the .tests files, into your program. Call `reconcile(records, as_of)` from [src/impact_fees.stet](src/impact_fees.stet). It takes [Records](src/records.stet), and returns a [Report](src/reports.stet) or fails with a [Problem](src/problems.stet) that names the record at fault. [examples/what_if.stet](examples/what_if.stet) uses it to ask what a ruling against each project would cost.

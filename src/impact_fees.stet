@@ -326,6 +326,7 @@ fn add_balances(edit report: Report, zone: Str, entries: [Entry]) fails Problem 
       date: receipt.collected,
       deadline: receipt.deadline,
       balance,
+      pays_for: receipt.pays_for(),
     })
   }
 

@@ -4,7 +4,7 @@ import ./impact_fees { reconcile }
 import ./money { Dollars }
 import ./permits { Adjustment }
 import ./problems { Problem, Reason }
-import ./receipts { Ground }
+import ./receipts { Ground, Part }
 import ./records { PaidRefund, Records }
 import ./refunds { Refund }
 import ./reports { AtRisk, Match }
@@ -419,6 +419,15 @@ fn tally(coins: [Coin], now: Tick) -> List<Int> {
   ]
 }
 
+fn pays_for(coins: [Coin]) -> List<Part> {
+  [0, 1, 2]
+    .map(home => Part {
+      home: "{home}",
+      amount: Dollars.units(coins.count(coin => coin.home == home)),
+    })
+    .filter(part => part.amount > 0)
+}
+
 fn Balance.cents(self) -> List<Int> {
   [@collected, @spent, @held, @refunded].map(each => each.units)
 }
@@ -481,20 +490,22 @@ test "the report agrees with the model" (world: World, paid_back: [DrawnRefund; 
 
   expect report.matches == model.matches and report.uncovered == model.uncovered
 
-  var lines = List<(Text, List<Int>)>(), refunds = List<Refund>()
+  var lines = List<(Text, List<Int>, List<Part>)>(), refunds = List<Refund>()
   for permit in 0..3 {
     for tick in 0..=now {
       for payment, drawn in world.payments_of(permit) {
         if drawn.tick != tick { continue }
         heading = "{zone_of(permit)} {permit} {payment} {date_of(tick)} {date_of(tick + 2)}"
-        lines.push((heading, tally(model.coins_of(permit, payment), now)))
+        coins = model.coins_of(permit, payment)
+        lines.push((heading, tally(coins, now), pays_for(coins)))
         refunds.append(model.refunds(world, permit, payment, now))
       }
     }
   }
 
   expect lines == report.payments.map(line => {
-    ("{line.zone} {line.permit} {line.payment} {line.date} {line.deadline}", line.balance.cents())
+    heading = "{line.zone} {line.permit} {line.payment} {line.date} {line.deadline}"
+    (heading, line.balance.cents(), line.pays_for)
   })
 
   expect report.refunds == refunds and report.refunds_total == refunds.sum(refund => refund.total)

@@ -3,7 +3,7 @@ import ./helpers { day }
 import ./money { Money }
 import ./problems { Problem }
 import ./records { Expense, PaidRefund, Project, Records }
-import ./tiny { district, outline, pay, pay_back, plan }
+import ./tiny { district, outline, pay, pay_back, plan, who_paid }
 
 // R-1 is 1,000 more than lot 1's fee, until a plan adds lot 2.
 fn with_second_house() -> Records {
@@ -197,4 +197,12 @@ test "it counts as gone on the deadline, unless it's paid after that" {
   expect refusal(on_time) == Problem { ..too_large("2025-03-01"), reason: :refund_was_spent }
   pay_back(edit records, "R-1", "2025-02-03", 1000)
   expect refusal(records) is none
+}
+
+test "a payment still pays for a home once it has gone back unspent, but not once it's overpaid" {
+  var records = with_second_house()
+  pay_owner(edit records, "lot 1", 4000)
+  pay_back(edit records, "R-1", "2025-04-01", 1000)
+  expect who_paid(records, "2025-03-31") == ["R-1 lot 1 4000.00", "R-1 lot 2 1000.00"]
+  expect who_paid(records, "2025-04-01") == ["R-1 lot 1 4000.00"]
 }

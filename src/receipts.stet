@@ -89,6 +89,20 @@ pub fn Receipt.spendable(self) -> Money {
 // What was spendable on the deadline, before any later refund or lowered fee.
 pub fn Receipt.spendable_in_time(self) -> Money { @shares.values().sum(share => share.in_time) }
 
+// How much of each home's fee the payment settles, in order of id.
+pub fn Receipt.pays_for(self) -> List<Part> {
+  claim every part in result { part.amount > 0 and part.amount == @settles(part.home) }
+  claim every id: Text { total_for(result, id) == @settles(id) }
+
+  var parts = List<Part>()
+  for home, share in @shares {
+    if share.settles > 0 { parts.push(Part { home, amount: share.settles }) }
+  }
+
+  parts.sort_by(part => part.home[..])
+  parts
+}
+
 spec fn Receipt.kept_for(self, home: Str) -> Money { @shares.get(home)?.kept else 0 }
 spec fn Receipt.returned_for(self, home: Str) -> Money { @shares.get(home)?.returned else 0 }
 

@@ -42,3 +42,7 @@ test "paying some of one owner's part leaves each other's as it was, to the cent
     expect receipt.divide(left) == owed or left == 0
   }
 }
+
+test "the homes that a payment pays for are listed by id, as text" {
+  expect paying(List.filled(11, 1)).pays_for().map(part => part.home)[..4] == ["0", "1", "10", "2"]
+}

@@ -4,6 +4,7 @@ import time { Date }
 import ./balances { Balance }
 import ./money { Money }
 import ./permits { Adjustment }
+import ./receipts { Part }
 import ./refunds { Refund }
 import ./spending { Uncovered }
 
@@ -35,6 +36,7 @@ pub data PaymentBalance {
   date: Date,
   deadline: Date,
   balance: Balance,
+  pays_for: List<Part>,  // By home id. It counts money that went back unspent.
 }
 
 pub spec fn PaymentBalance.is_for(self, permit: Str, payment: Str) -> Bool {

@@ -58,3 +58,9 @@ pub fn outline(records: Records, as_of: Str) -> List<Text> {
       "{line.payment} spent {line.balance.spent}, held {line.balance.held}, refunded {line.balance.refunded}"
     })
 }
+
+// Each payment's part in each home's fee.
+pub fn who_paid(records: Records, as_of: Str) -> List<Text> {
+  reconcile(records, day(as_of)).payments
+    .flat_map(line => line.pays_for.map(part => "{line.payment} {part.home} {part.amount}"))
+}
