@@ -4,7 +4,7 @@ import ./fees { HomeFee }
 import ./money { Dollars, Money }
 import ./problems { Problem, Reason }
 import ./rates { Design, Rate }
-import ./receipts { Ground, Part, Receipt, Terms, total_for }
+import ./receipts { Ground, Part, Receipt, Terms, is_allowed, total_for }
 
 // All the homes on a permit, by their ids.
 pub type Plan = Map<Text, Design>
@@ -15,9 +15,12 @@ pub data Home { fee: HomeFee, unpaid: Money }
 pub data FeeChange { home: Text, before: Money, after: Money }
 
 pub type Account {
-  pub readonly homes: Map<Text, Home> = Map(),  // Those that were removed stay, with no fee.
+  pub readonly homes: Map<Text, Home> = Map(),        // Those that were removed stay, with no fee.
   pub readonly receipts: Map<Text, Receipt> = Map(),  // By id, with the oldest first.
-  waiting: Deque<Text> = Deque(),  // The homes with unpaid fees, in the order they're paid for.
+
+  // The homes with unpaid fees, in the order that unmarked money pays for them. One that marked
+  // money has paid for stays until its turn.
+  waiting: Deque<Text> = Deque(),
 }
   // What's unpaid for a home is its fee, less what the payments settle. They settle nothing else.
   claim every id: Text {
@@ -26,8 +29,9 @@ pub type Account {
   claim are_waiting(@homes, @waiting)
   claim every _, receipt in @receipts { receipt.credit <= receipt.refundable }
 
-pub spec fn is_paid_up(homes: Map<Text, Home>) -> Bool {
-  every _, home in homes { home.unpaid == 0 }
+// Whether nothing is unpaid for the homes that are named, or for any home if none are.
+pub spec fn is_paid_up(homes: Map<Text, Home>, named: List<Text>?) -> Bool {
+  every id, home in homes { home.unpaid == 0 or not is_allowed(id, named) }
 }
 
 spec fn are_waiting(homes: Map<Text, Home>, waiting: Deque<Text>) -> Bool {
@@ -87,10 +91,10 @@ pub fn Account.amend(edit self, plan: Plan, rates: [Rate], day: Date) -> List<Fe
 
   claim if succeeds { are_changes(result, old @homes, @homes) }
 
-  // Nobody is left owing while money of theirs that's within its deadline pays for nothing.
+  // No home is left owing while money that may pay for it, and is in time, pays for nothing.
   claim if succeeds {
     every _, receipt in @receipts {
-      receipt.credit == 0 or receipt.deadline < day or is_paid_up(@homes)
+      receipt.credit == 0 or receipt.deadline < day or is_paid_up(@homes, receipt.homes)
     }
   }
 
@@ -133,8 +137,8 @@ pub fn Account.collect(edit self, take receipt: Receipt) {
 
   claim every id: Text { identical(@homes.get(id)?.fee, (old @homes).get(id)?.fee) }
 
-  // None of it is overpaid until every home is paid for.
-  claim @receipts.get(terms.id)?.credit == 0 or is_paid_up(@homes)
+  // None of it is overpaid until every home that it may pay for is paid for.
+  claim @receipts.get(terms.id)?.credit == 0 or is_paid_up(@homes, terms.homes)
 
   claim every id: Text {
     refundable(@receipts, id)
@@ -189,7 +193,7 @@ pub fn Account.pay_back(
   // Charges that are unpaid again are covered by any other overpaid money that's still in time.
   claim if succeeds and ground is :overpaid and amount > credit_of(old @receipts, payment) {
     every _, receipt in @receipts {
-      receipt.credit == 0 or receipt.deadline < day or is_paid_up(@homes)
+      receipt.credit == 0 or receipt.deadline < day or is_paid_up(@homes, receipt.homes)
     }
   }
 
@@ -331,6 +335,7 @@ fn free_excess(edit receipts: Map<Text, Receipt>, homes: Map<Text, Home>, day: D
   }
 }
 
+// Covers what's unpaid with overpaid money: the marked first, and then the unmarked.
 fn apply_credits(
   edit receipts: Map<Text, Receipt>,
   edit homes: Map<Text, Home>,
@@ -340,7 +345,7 @@ fn apply_credits(
   proved require are_waiting(homes, waiting)
   claim are_waiting(homes, waiting)
   claim every _, receipt in receipts {
-    receipt.credit == 0 or receipt.deadline < day or is_paid_up(homes)
+    receipt.credit == 0 or receipt.deadline < day or is_paid_up(homes, receipt.homes)
   }
 
   claim every id: Text { terms_of(receipts, id) == terms_of(old receipts, id) }
@@ -355,6 +360,27 @@ fn apply_credits(
       and refundable(receipts, id) == max(refundable(old receipts, id), credit_of(receipts, id))
   }
 
+  // Money that's past its deadline would go straight back, and leave the new home unpaid for.
+  for _, edit receipt in receipts {
+    invariant every id: Text { credit_of(receipts, id) <= credit_of(old receipts, id) }
+    invariant every id, done in receipts {
+      _rest.has(id)
+        or done.homes is none
+        or done.credit == 0
+        or done.deadline < day
+        or is_paid_up(homes, done.homes)
+    }
+
+    invariant every id: Text {
+      unpaid_for(homes, id) + settled(receipts, id)
+        == unpaid_for(old homes, id) + settled(old receipts, id)
+    }
+
+    if receipt.is_marked() and day <= receipt.deadline {
+      apply_credit(edit receipt, edit homes, edit waiting)
+    }
+  }
+
   for _, edit receipt in receipts {
     invariant every id: Text {
       refundable(receipts, id) == max(
@@ -365,7 +391,10 @@ fn apply_credits(
 
     invariant every id: Text { credit_of(receipts, id) <= credit_of(old receipts, id) }
     invariant every id, done in receipts {
-      _rest.has(id) or done.credit == 0 or done.deadline < day or is_paid_up(homes)
+      _rest.has(id) and done.homes is none
+        or done.credit == 0
+        or done.deadline < day
+        or is_paid_up(homes, done.homes)
     }
 
     invariant every id: Text {
@@ -373,8 +402,10 @@ fn apply_credits(
         == unpaid_for(old homes, id) + settled(old receipts, id)
     }
 
-    // Money that's past its deadline would go straight back, and leave the new home unpaid for.
-    if day <= receipt.deadline { apply_credit(edit receipt, edit homes, edit waiting) }
+    if not receipt.is_marked() and day <= receipt.deadline {
+      apply_credit(edit receipt, edit homes, edit waiting)
+    }
+
     receipt.note_overpaid()
   }
 }
@@ -382,13 +413,24 @@ fn apply_credits(
 fn apply_credit(edit receipt: Receipt, edit homes: Map<Text, Home>, edit waiting: Deque<Text>) {
   proved require are_waiting(homes, waiting)
   claim are_waiting(homes, waiting)
-  claim if receipt.credit > 0 or is_paid_up(old homes) { is_paid_up(homes) }
+  claim receipt.credit == 0 or is_paid_up(homes, receipt.homes)
+  claim every id: Text { unpaid_for(homes, id) <= unpaid_for(old homes, id) }
   claim receipt.terms() == (old receipt).terms()
   claim receipt.credit <= old receipt.credit and receipt.refundable == old receipt.refundable
   claim every id: Text { identical(homes.get(id)?.fee, (old homes).get(id)?.fee) }
   claim every id: Text {
     unpaid_for(homes, id) + receipt.settles(id)
       == unpaid_for(old homes, id) + (old receipt).settles(id)
+  }
+
+  if receipt.credit == 0 { return }
+  if receipt.homes is some(named) {
+    for id in copy named {
+      edit home = homes.get(id) else continue  // A later plan adds it.
+      receipt.pay_for(id, edit home.unpaid)
+    }
+
+    return
   }
 
   while receipt.credit > 0 {

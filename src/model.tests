@@ -17,6 +17,7 @@ data Coin {
   permit: Int,
   payment: Int,
   tick: Int,
+  named: List<Int>?,  // The homes that its payment names.
   home: Int? = none,
   is_spent: Bool = false,
   is_returned: Bool = false,
@@ -136,7 +137,8 @@ fn Model.amend(edit self, plan: DrawnPlan) {
   @permitted.push_unique(permit)
 }
 
-// Each house gives up its newest coins if it has too many, and takes the oldest if it has too few.
+// Each house gives up its newest coins if it has too many. Then each overpaid coin looks for a
+// house that has too few, with the marked ones first, and otherwise the oldest.
 fn Model.settle(edit self, tick: Int) {
   for house in copy @houses {
     while house.unpaid(@coins) < 0 {
@@ -146,16 +148,9 @@ fn Model.settle(edit self, tick: Int) {
     }
   }
 
-  for house in copy @houses {
-    while house.unpaid(@coins) > 0 {
-      at = @coins.find_where(
-        coin => coin.permit == house.permit and coin.is_overpaid() and coin.is_in_time(tick)
-      ) else break
-      @coins[at].home = house.home
-      (permit, payment) = (house.permit, @coins[at].payment)
-      @paid_for.push_unique((permit, payment, house.home))
-      was_overpaid = @refundable(permit, payment) > 0
-      @uses.push(Use { permit, payment, home: house.home, was_overpaid })
+  for is_marked in [true, false] {
+    for at in 0..@coins.size {
+      if (@coins[at].named is not none) == is_marked { @find_home(at, tick) }
     }
   }
 
@@ -163,6 +158,33 @@ fn Model.settle(edit self, tick: Int) {
   for run in overpaid.chunks_by(source => source) {
     @surpluses.push(Surplus { permit: run[0].0, payment: run[0].1, cents: run.size })
   }
+}
+
+// The permit's homes that are short of coins, in the order in which they joined it.
+fn Model.owing(self, permit: Int) -> List<Int> {
+  @houses
+    .filter(house => house.permit == permit and house.unpaid(@coins) > 0)
+    .map(house => house.home)
+}
+
+fn Model.find_home(edit self, at: Int, tick: Int) {
+  coin = @coins[at]
+  if not coin.is_overpaid() or not coin.is_in_time(tick) { return }
+  owing = @owing(coin.permit)
+  home = (coin.named else owing).first_where(each => owing.has(each)) else return
+  @join(at, home)
+}
+
+fn Model.join(edit self, at: Int, home: Int) {
+  @coins[at].home = home
+  (permit, payment) = (@coins[at].permit, @coins[at].payment)
+  @paid_for.push_unique((permit, payment, home))
+  @uses.push(Use { permit, payment, home, was_overpaid: @refundable(permit, payment) > 0 })
+}
+
+fn Model.collect(edit self, coin: Coin, cents: Int) {
+  @coins.grow_by(cents, coin)
+  @settle(coin.tick)
 }
 
 fn Model.forget_use(edit self, permit: Int, payment: Int, home: Int) {
@@ -381,18 +403,18 @@ fn run_model(world: World, paid_back: [DrawnRefund], now: Tick) -> Model {
   var model = Model {}
   for tick in 0..=now {
     for permit in 0..3 {
-      if world.plans.last_where(plan => plan.permit == permit and plan.tick == tick) is some(plan) {
+      if world.plan_at(permit, tick) is some(plan) {
         model.amend(plan)
+        model.settle(tick)
       }
 
       for payment, drawn in world.payments_of(permit) {
         if drawn.tick == tick {
-          model.coins.grow_by(drawn.cents, Coin { permit, payment, tick })
+          model.collect(Coin { permit, payment, tick, named: world.named_by(drawn) }, drawn.cents)
         }
       }
     }
 
-    model.settle(tick)
     for refund in paid_back.sorted_by(each => each.payment) {
       drawn = world.payments[refund.payment]
       if drawn.tick + refund.wait != tick { continue }

@@ -18,13 +18,14 @@ pub data History {
 type Step = plan | payment(Text) | refund(Text, PaidRefund)
 data Event { date: Date, step: Step }
 
-// Whether a receipt has the payer, date and amount that were recorded for its payment, and the
-// deadline that the rules give it.
+// Whether a receipt has the payer, date, amount and homes that were recorded for its payment, and
+// the deadline that the rules give it.
 pub spec fn is_recorded(terms: Terms, permit: Permit, rules: Rules) -> Bool {
   payment = permit.payments.get(terms.id) else return false
   terms.payer == (payment.payer else permit.developer)
     and terms.collected == payment.date
     and terms.amount == payment.amount
+    and terms.homes == payment.homes
     and rules.is_deadline(terms.deadline, payment.date)
 }
 
@@ -202,7 +203,8 @@ fn receipt_for(permit: Permit, id: Str, rules: Rules) -> Receipt fails Problem {
   payment = permit.payments.get(id) else panic("the event came from this payment")
   deadline = rules.deadline(payment.date)
     else fail Problem { place: "payment {id}", reason: :deadline_too_far }
-  Receipt.new(id, payment.payer else permit.developer, payment.date, deadline, payment.amount)
+  payer = payment.payer else permit.developer
+  Receipt.new(id, payer, payment.date, deadline, payment.amount, payment.homes)
 }
 
 fn History.note(edit self, permit: Str, date: Date, changes: [FeeChange]) {

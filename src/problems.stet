@@ -7,6 +7,8 @@ pub table Reason   | message: Str {
   repeated_rate    | "there are two rates for this kind of home from this day"
   unknown_zone     | "its zone isn't in the rules"
   unknown_home     | "the home isn't in any of the permit's plans"
+  no_homes         | "its list of homes is empty"
+  repeated_home    | "the home is named twice"
   no_plan          | "it has no plan"
   deadline_too_far | "its deadline would be after the year 9999"
   refund_too_early | "it was paid before any such refund could be due"

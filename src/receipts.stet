@@ -31,6 +31,7 @@ pub type Receipt {
   pub readonly collected: Date,
   pub readonly deadline: Date,
   pub readonly amount: Money,
+  pub readonly homes: List<Text>?,  // If it's marked, all that it may pay for, in order.
   pub readonly credit: Money,
   pub readonly shares: Map<Text, Share> = Map(),  // By home.
   pub readonly returned: Money = 0,               // What the district has paid back.
@@ -40,9 +41,16 @@ pub type Receipt {
   claim @amount == @credit + @shares.values().sum(each => each.kept) + @returned
   claim every _, share in @shares { share.kept <= share.settles }
 
+  // A payment that names homes never pays for any other.
+  claim every id, _ in @shares { is_allowed(id, @homes) }
+
   // Money that was overpaid can be traced to the homes that it has paid for since.
   claim @refundable <= @credit + @reused.sum(part => part.amount)
   claim every id: Text { total_for(@reused, id) <= stake_in(@shares, id) }
+
+pub spec fn is_allowed(home: Str, named: List<Text>?) -> Bool {
+  if named is some(ids) { ids.has(home) } else { true }
+}
 
 pub spec fn total_for(parts: [Part], home: Str) -> Dollars {
   parts.sum(part => if part.home == home { part.amount } else { 0 })
@@ -59,6 +67,7 @@ pub spec data Terms {
   collected: Date,
   deadline: Date,
   amount: Money,
+  homes: List<Text>?,
   returned: Money,
 }
 
@@ -69,15 +78,25 @@ pub spec fn Receipt.terms(self) -> Terms {
     collected: @collected,
     deadline: @deadline,
     amount: @amount,
+    homes: @homes,
     returned: @returned,
   }
 }
 
 pub spec fn Receipt.settles(self, home: Str) -> Money { @shares.get(home)?.settles else 0 }
 
-pub fn Receipt.new(id: Str, payer: Str, collected: Date, deadline: Date, amount: Money) -> Receipt {
-  Receipt { id, payer, collected, deadline, amount, credit: amount }
+pub fn Receipt.new(
+  id: Str,
+  payer: Str,
+  collected: Date,
+  deadline: Date,
+  amount: Money,
+  take homes: List<Text>? = none,
+) -> Receipt {
+  Receipt { id, payer, collected, deadline, amount, homes, credit: amount }
 }
+
+pub fn Receipt.is_marked(self) -> Bool { @homes is not none }
 
 // The part that pays for homes, which is all that the district may spend.
 pub fn Receipt.spendable(self) -> Money {
@@ -178,6 +197,7 @@ fn cut_equally(edit amounts: List<Money>, total: Money) {
 
 // Pays as much of a home's unpaid fee as the credit covers.
 pub fn Receipt.pay_for(edit self, home: Str, edit unpaid: Money) {
+  proved require is_allowed(home, @homes)
   claim old unpaid - unpaid == old @credit - @credit and (unpaid == 0 or @credit == 0)
   claim @terms() == (old self).terms() and unpaid <= old unpaid
   claim every id: Text {

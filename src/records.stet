@@ -42,8 +42,13 @@ pub data Permit {
   sales: Map<Text, Map<Date, Text>> = Map(),  // For each home, who bought it on each day.
 }
 
-// With no `payer`, the permit's developer paid.
-pub data Payment { date: Date, amount: Money, payer: Text? = none, refunded: List<PaidRefund> = [] }
+pub data Payment {
+  date: Date,
+  amount: Money,
+  payer: Text? = none,        // If it isn't the permit's developer.
+  homes: List<Text>? = none,  // If it's marked, all that it may pay for, in order.
+  refunded: List<PaidRefund> = [],
+}
 
 // A refund that the district has paid, less its interest.
 pub data PaidRefund {
@@ -114,16 +119,36 @@ pub fn Records.validate(self) fails Problem {
     place = "permit {id}"
     if not @rules.zones.has(permit.zone) { fail Problem { place, reason: :unknown_zone } }
     if permit.plans.is_empty() { fail Problem { place, reason: :no_plan } }
-    for home, _ in permit.sales {
-      if not permit.plans.any((_, plan) => plan.has(home)) {
-        fail Problem { place: "{place}, sale of {home}", reason: :unknown_home }
-      }
+    permit.check_homes() catch problem {
+      fail Problem { ..problem, place: "{place}, {problem.place}" }
     }
   }
 
   for id, project in @projects {
     if not @rules.zones.has(project.zone) {
       fail Problem { place: "project {id}", reason: :unknown_zone }
+    }
+  }
+}
+
+fn Permit.has_home(self, id: Str) -> Bool { @plans.any((_, plan) => plan.has(id)) }
+
+fn Permit.check_homes(self) fails Problem {
+  for home, _ in @sales {
+    if not @has_home(home) {
+      fail Problem { place: "sale of {home}", reason: :unknown_home }
+    }
+  }
+
+  for id, payment in @payments {
+    homes = payment.homes else continue
+    if homes.is_empty() { fail Problem { place: "payment {id}", reason: :no_homes } }
+    var named = Set<Text>()
+    for home in homes {
+      place = "payment {id}, home {home}"
+      if not @has_home(home) { fail Problem { place, reason: :unknown_home } }
+      if named.has(home) { fail Problem { place, reason: :repeated_home } }
+      named.add(home)
     }
   }
 }

@@ -37,6 +37,11 @@ pub fn pay(edit records: Records, id: Str, date: Str, amount: Money) {
   permit.payments[id] = Payment { date: day(date), amount }
 }
 
+pub fn pay_for(edit records: Records, id: Str, date: Str, amount: Money, homes: [Str]) {
+  edit permit = records.permits.get("alder") else panic("it's the district's permit")
+  permit.payments[id] = Payment { date: day(date), amount, homes: homes.map(home => Text(home)) }
+}
+
 pub fn pay_back(edit records: Records, id: Str, date: Str, principal: Money) {
   edit permit = records.permits.get("alder") else panic("it's the district's permit")
   edit payment = permit.payments.get(id) else panic("the test made this payment")
@@ -63,4 +68,10 @@ pub fn outline(records: Records, as_of: Str) -> List<Text> {
 pub fn who_paid(records: Records, as_of: Str) -> List<Text> {
   reconcile(records, day(as_of)).payments
     .flat_map(line => line.pays_for.map(part => "{line.payment} {part.home} {part.amount}"))
+}
+
+// Why the records are refused, on a day before any of them counts.
+pub fn refusal_on_any_day(records: Records) -> Text? {
+  _ = reconcile(records, day("2000-01-01")) catch problem { return "{problem}" }
+  none
 }

@@ -17,7 +17,15 @@ pub type Kind = house | flat | loft
 
 pub data DrawnHome { kind: Kind, area: Area }
 pub data DrawnPlan { permit: OneOfThree, tick: Tick, homes: [DrawnHome; 3] }
-pub data DrawnPayment { permit: OneOfThree, tick: Tick, cents: Cents, is_by_bank: Bool }
+
+pub data DrawnPayment {
+  permit: OneOfThree,
+  tick: Tick,
+  cents: Cents,
+  is_by_bank: Bool,
+  homes: [OneOfThree?; 3]?,
+}
+
 pub data DrawnExpense { project: OneOfThree, tick: Tick, cents: Cents }
 
 // Of two plans for the same permit and tick, the later one is used.
@@ -137,6 +145,7 @@ fn World.permit(self, number: OneOfThree) -> Permit {
       date: date_of(drawn.tick),
       amount: Dollars.units(drawn.cents),
       payer: if drawn.is_by_bank { "bank" } else { none },
+      homes: @named_by(drawn).map(homes => homes.map(home => "{home}")),
     }
   }
 
@@ -155,6 +164,25 @@ fn World.permit(self, number: OneOfThree) -> Permit {
 // A payment's id is its position here, so different permits use the same ids.
 pub fn World.payments_of(self, permit: Int) -> List<DrawnPayment> {
   @payments.filter(payment => payment.permit == permit)
+}
+
+// The plan that a permit is given at a tick, if any.
+pub fn World.plan_at(self, permit: Int, tick: Int) -> DrawnPlan? {
+  @plans.last_where(plan => plan.permit == permit and plan.tick == tick)
+}
+
+// The homes that a payment names, leaving out repeats and any that its permit never has.
+pub fn World.named_by(self, payment: DrawnPayment) -> List<Int>? {
+  var named = List<Int>()
+  for home in (try payment.homes).filter_map(each => each) {
+    for tick in 0..8 {
+      if @plan_at(payment.permit, tick) is some(plan) and plan.homes[home].area > 0 {
+        named.push_unique(home)
+      }
+    }
+  }
+
+  if named.is_empty() { none } else { named }
 }
 
 pub fn buyer(home: Int, tick: Tick) -> Text { "buyer of {home} at {tick}" }
