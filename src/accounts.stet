@@ -9,7 +9,17 @@ import ./receipts { Ground, Part, Receipt, Terms, is_allowed, total_for }
 // All the homes on a permit, by their ids.
 pub type Plan = Map<Text, Design>
 
-pub data Home { fee: HomeFee, unpaid: Money }
+// A payment's date and id, by which the oldest comes first.
+pub type Arrival = (Date, Text)
+
+// `unmarked` has each unmarked payment that pays for the home, and may have some that no longer do.
+pub data Home { fee: HomeFee, unpaid: Money, unmarked: Heap<Arrival> = Heap() }
+
+fn is_newer(one: Arrival, other: Arrival) -> Bool { one > other }
+
+// The homes with unpaid fees, in the order that unmarked money pays for them, and the cents that
+// they have unpaid. A home that marked money has paid for stays until its turn.
+data Line { homes: Deque<Text> = Deque(), cents: i128 = 0 }
 
 // A change that a plan made to one home's fee.
 pub data FeeChange { home: Text, before: Money, after: Money }
@@ -17,10 +27,7 @@ pub data FeeChange { home: Text, before: Money, after: Money }
 pub type Account {
   pub readonly homes: Map<Text, Home> = Map(),        // Those that were removed stay, with no fee.
   pub readonly receipts: Map<Text, Receipt> = Map(),  // By id, with the oldest first.
-
-  // The homes with unpaid fees, in the order that unmarked money pays for them. One that marked
-  // money has paid for stays until its turn.
-  waiting: Deque<Text> = Deque(),
+  waiting: Line = Line {},
 }
   // What's unpaid for a home is its fee, less what the payments settle. They settle nothing else.
   claim every id: Text {
@@ -34,8 +41,9 @@ pub spec fn is_paid_up(homes: Map<Text, Home>, named: List<Text>?) -> Bool {
   every id, home in homes { home.unpaid == 0 or not is_allowed(id, named) }
 }
 
-spec fn are_waiting(homes: Map<Text, Home>, waiting: Deque<Text>) -> Bool {
-  every id, home in homes { home.unpaid == 0 or waiting.items().has(id) }
+spec fn are_waiting(homes: Map<Text, Home>, waiting: Line) -> Bool {
+  waiting.cents == homes.values().sum(home => home.unpaid.units)
+    and every id, home in homes { home.unpaid == 0 or waiting.homes.items().has(id) }
 }
 
 // Whether these are all the changes to the homes' fees.
@@ -146,6 +154,11 @@ pub fn Account.collect(edit self, take receipt: Receipt) {
   }
 
   apply_credit(edit receipt, edit @homes, edit @waiting)
+  for (_, payment) in displace(edit receipt, edit @receipts, edit @homes, @waiting.cents) {
+    edit freed = @receipts.get(payment) else panic("a payment is never dropped from its account")
+    apply_credit(edit freed, edit @homes, edit @waiting)
+  }
+
   receipt.note_overpaid()
   id = copy receipt.id
   @receipts[id] = receipt
@@ -222,12 +235,13 @@ fn charge_again(edit homes: Map<Text, Home>, parts: [Part]) {
   }
 }
 
-fn unpaid_homes(homes: Map<Text, Home>) -> Deque<Text> {
+fn unpaid_homes(homes: Map<Text, Home>) -> Line {
   claim are_waiting(homes, result)
 
-  var waiting = Deque<Text>()
+  var waiting = Line {}
   for id, home in homes {
-    if home.unpaid > 0 { waiting.push_back(id) }
+    if home.unpaid > 0 { waiting.homes.push_back(id) }
+    waiting.cents += home.unpaid.units
   }
 
   waiting
@@ -339,7 +353,7 @@ fn free_excess(edit receipts: Map<Text, Receipt>, homes: Map<Text, Home>, day: D
 fn apply_credits(
   edit receipts: Map<Text, Receipt>,
   edit homes: Map<Text, Home>,
-  edit waiting: Deque<Text>,
+  edit waiting: Line,
   day: Date,
 ) {
   proved require are_waiting(homes, waiting)
@@ -410,7 +424,7 @@ fn apply_credits(
   }
 }
 
-fn apply_credit(edit receipt: Receipt, edit homes: Map<Text, Home>, edit waiting: Deque<Text>) {
+fn apply_credit(edit receipt: Receipt, edit homes: Map<Text, Home>, edit waiting: Line) {
   proved require are_waiting(homes, waiting)
   claim are_waiting(homes, waiting)
   claim receipt.credit == 0 or is_paid_up(homes, receipt.homes)
@@ -423,20 +437,54 @@ fn apply_credit(edit receipt: Receipt, edit homes: Map<Text, Home>, edit waiting
       == unpaid_for(old homes, id) + (old receipt).settles(id)
   }
 
-  if receipt.credit == 0 { return }
+  credit = receipt.credit
+  if credit == 0 { return }
   if receipt.homes is some(named) {
     for id in copy named {
       edit home = homes.get(id) else continue  // A later plan adds it.
       receipt.pay_for(id, edit home.unpaid)
     }
-
-    return
+  } else {
+    while receipt.credit > 0 {
+      id = waiting.homes.pop_front() else break
+      edit home = homes.get(id) else panic("a home is never dropped from its account")
+      receipt.pay_for(id, edit home.unpaid)
+      home.unmarked.push((receipt.collected, receipt.id), is_newer)
+      if home.unpaid > 0 { waiting.homes.push_front(id) }
+    }
   }
 
-  while receipt.credit > 0 {
-    id = waiting.pop_front() else return
-    edit home = homes.get(id) else panic("a home is never dropped from its account")
-    receipt.pay_for(id, edit home.unpaid)
-    if home.unpaid > 0 { waiting.push_front(id) }
+  waiting.cents -= (credit - receipt.credit).units
+}
+
+// Puts what's left of a marked payment in place of the unmarked money that pays for its homes, as
+// far as the other homes can use that. Returns the payments that it freed, with the oldest first.
+fn displace(
+  edit marked: Receipt,
+  edit receipts: Map<Text, Receipt>,
+  edit homes: Map<Text, Home>,
+  unpaid_cents: i128,
+) -> List<Arrival> {
+  named = copy marked.homes else return []
+  var left: Money = Dollars.units(Int(min(i128(marked.credit.units), unpaid_cents)))
+  var freed = List<Arrival>()
+  for id in named {
+    edit home = homes.get(id) else continue
+    while left > 0 {
+      newest = copy home.unmarked.peek() else break
+      edit receipt =
+        receipts.get(newest.1) else panic("a payment is never dropped from its account")
+      var amount: Money = receipt.give_up(id, left, marked.collected)
+      if amount == 0 {
+        home.unmarked.pop(is_newer)
+        continue
+      }
+
+      left -= amount
+      marked.pay_for(id, edit amount)
+      freed.push(newest)
+    }
   }
+
+  freed.sorted()
 }

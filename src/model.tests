@@ -182,8 +182,29 @@ fn Model.join(edit self, at: Int, home: Int) {
   @uses.push(Use { permit, payment, home, was_overpaid: @refundable(permit, payment) > 0 })
 }
 
+// A marked coin that finds no home takes the place of the newest unmarked one in its homes, so long
+// as the other homes have room for all that are put out.
 fn Model.collect(edit self, coin: Coin, cents: Int) {
   @coins.grow_by(cents, coin)
+  arrived = @coins.size - cents
+  for at in arrived..@coins.size { @find_home(at, coin.tick) }
+
+  var room = @houses.filter(house => house.permit == coin.permit).sum(house => house.unpaid(@coins))
+  for at in arrived..@coins.size {
+    for home in coin.named else [] {
+      if room == 0 or not @coins[at].is_overpaid() { break }
+      other = @coins.find_last_where(
+        each => (each.permit, each.home) == (coin.permit, home)
+          and each.named is none
+          and each.is_in_time(coin.tick)
+      ) else continue
+      @forget_use(coin.permit, @coins[other].payment, home)
+      @coins[other].home = none
+      @join(at, home)
+      room -= 1
+    }
+  }
+
   @settle(coin.tick)
 }
 

@@ -260,6 +260,29 @@ pub fn Receipt.keep_within(edit self, edit limits: Map<Text, Money>, day: Date) 
   cut_latest(edit @reused, freed)
 }
 
+// Turns up to this much of what pays for a home back into credit, as a lowered fee would, and
+// returns how much that was. Money that's past its deadline stays where it is.
+pub fn Receipt.give_up(edit self, home: Str, most: Money, day: Date) -> Money {
+  claim result == if day <= @deadline { min(most, (old self).kept_for(home)) } else { 0 }
+  claim @terms() == (old self).terms() and @credit == old @credit + result
+  claim every id: Text {
+    @settles(id) == (old self).settles(id) - if id == home { result } else { 0 }
+  }
+
+  if day > @deadline { return 0 }
+  edit share = @shares.get(home) else return 0
+  amount = min(most, share.kept)
+  if amount == 0 { return 0 }
+  share.settles -= amount
+  share.kept -= amount
+  share.in_time = share.kept
+  @credit += amount
+  var freed = Map<Text, Money>()
+  freed[home] = amount
+  cut_latest(edit @reused, freed)
+  amount
+}
+
 // Takes each home's amount off its latest parts, as far as they go.
 fn cut_latest(edit parts: List<Part>, take amounts: Map<Text, Money>) {
   claim parts.sum(part => part.amount)
