@@ -9,6 +9,10 @@ pub table Reason   | message: Str {
   unknown_home     | "the home isn't in any of the permit's plans"
   no_homes         | "its list of homes is empty"
   repeated_home    | "the home is named twice"
+  unknown_was      | "its `was` isn't in the plan just before"
+  repeated_was     | "another home has the same `was`"
+  id_was_used      | "its new id was in an earlier plan"
+  id_is_retired    | "that's the old id of a home that was renumbered"
   no_plan          | "it has no plan"
   deadline_too_far | "its deadline would be after the year 9999"
   refund_too_early | "it was paid before any such refund could be due"
