@@ -36,7 +36,7 @@ Start from [examples/district.json](examples/district.json). Amounts are dollars
 | zone | `rates`, a list |
 | rate | `kind` of home, `from` a date, `per_home`?, `per_square_foot`?. The two are added, and one that's left out is 0 |
 | permit | `zone`, `developer`, `plans` by date, `payments`? by id, `sales`? by home and then by date, giving the buyer |
-| plan | All of the permit's homes by id, each with `kind` and `square_feet`?. A later plan amends the permit, and a home that it leaves out is removed |
+| plan | All of the permit's homes by id, each with `kind`, `square_feet`? and `was`?, its id in the plan just before if this one renumbers it. A later plan amends the permit, and a home that it leaves out is removed |
 | payment | `date`, `amount`, `payer`? if it isn't the developer, `homes`?, a list of the only homes that it may pay for, `refunded`?, a list of paid refunds |
 | paid refund | `date`, `reason` (`"unspent"` or `"overpaid"`), `principal`, `home`? if it went to that home's owner, `despite_spending`? |
 | project | `zone`, `classrooms_added`, `ruled_ineligible`? on a date, `spending`?, a list of `date` and `amount` |

@@ -2,12 +2,15 @@
 import time { Date }
 import ./fees { HomeFee }
 import ./money { Dollars, Money }
-import ./problems { Problem, Reason }
+import ./problems { Reason }
 import ./rates { Design, Rate }
 import ./receipts { Ground, Part, Receipt, Terms, is_allowed, total_for }
 
-// All the homes on a permit, by their ids.
+// All the homes on a permit, by their ids. Those that it adds join the line in this order.
 pub type Plan = Map<Text, Design>
+
+// Why a plan was refused.
+pub data Unpriced { home: Text, reason: Reason }
 
 // A payment's date and id, by which the oldest comes first.
 pub type Arrival = (Date, Text)
@@ -258,7 +261,7 @@ fn admitted(earlier: Map<Text, Home>, plan: Plan) -> Map<Text, Home> {
   var homes = copy earlier
   homes.retain((id, home) => home.fee.design is not none or not plan.has(id))
   spec staying = homes
-  ids = plan.keys().sorted()
+  ids = plan.keys()
   prove every id: Text {
     staying.has(id)
       == (earlier.get(id) is some(was) and (was.fee.design is not none or not plan.has(id)))
@@ -296,9 +299,7 @@ fn reassess(edit homes: Map<Text, Home>, plan: Plan, rates: [Rate], day: Date) -
   var changes = List<FeeChange>()
   for id, edit home in homes {
     before = home.fee.total
-    home.fee.amend(plan.get(id), rates, day) catch reason {
-      fail Problem { place: "plan of {day}, home {id}", reason }
-    }
+    home.fee.amend(plan.get(id), rates, day) catch reason { fail Unpriced { home: id, reason } }
 
     after = home.fee.total
     if after == before { continue }

@@ -31,7 +31,7 @@ test "an added home is charged current rates, and the others are left alone" {
 
 test "a payment covers one home at a time, and what's over is credit" {
   var account = Account.new()
-  _ = amend(edit account, 2020, [("b", "flat"), ("a", "house")])
+  _ = amend(edit account, 2020, [("b", "house"), ("a", "flat")])
   pay(edit account, 2020, 450)
   expect unpaid(account) == [0, 50]
   pay(edit account, 2021, 80)
@@ -75,8 +75,8 @@ test "a home that's put back is paid for after those that joined while it was go
 
 test "a home that has no rate is named" {
   var account = Account.new()
-  expect amend(edit account, 2020, [("a", "house"), ("b", "barn")]) fails Problem {
-    place: "plan of 2020-06-01, home b",
+  expect amend(edit account, 2020, [("a", "house"), ("b", "barn")]) fails Unpriced {
+    home: "b",
     reason: :no_rate,
   }
 }
@@ -101,9 +101,9 @@ test "a plan that gives a home's area isn't told that it has none" {
   var account = Account.new()
   _ = account.amend(Map.of_pairs([("a", Design { kind: "house" })]), rates, day("2020-06-01"))
   plan: Plan = Map.of_pairs([("a", Design { kind: "house", square_feet: 200 })])
-  _ = account.amend(plan, rates, day("2022-06-01")) catch problem {
-    expect "{problem}"
-      == "plan of 2022-06-01, home a: its rate is by the square foot, so its earlier design needs square_feet"
+  _ = account.amend(plan, rates, day("2022-06-01")) catch unpriced {
+    expect "{unpriced.home}: {unpriced.reason.message}"
+      == "a: its rate is by the square foot, so its earlier design needs square_feet"
     return
   }
 

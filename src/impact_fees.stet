@@ -6,6 +6,7 @@ import time { Date }
 import ./balances { Balance }
 import ./guarantees { is_next_risk, is_rightful, is_used_up, matched_on, owed, spent_by }
 import ./money { Dollars, Money }
+import ./numbering { Numbering }
 import ./paid_refunds { check_owners_are_known, check_was_unspent }
 import ./permits { is_collected, is_recorded, paid_back, replay }
 import ./pools { Fund, may_use }
@@ -17,7 +18,7 @@ import ./reports { AtRisk, Fee, Match, PaymentBalance, Report, ZoneBalance }
 import ./spending { covered_on, drawn_by, is_eligible, match_zone, outlay_on, uncovered_on }
 
 // A payment in the zone that's being worked on.
-data Entry { permit: Text, receipt: Receipt, spent: Money = 0 }
+data Entry { permit: Text, numbering: Frozen<Numbering>, receipt: Receipt, spent: Money = 0 }
 
 fn Entry.fund(self, number: Size, zone: Str, left: Money) -> Fund {
   Fund { number, zone, collected: @receipt.collected, deadline: @receipt.deadline, left }
@@ -197,7 +198,12 @@ fn add_permits(edit report: Report, records: Records, zone: Str) -> List<Entry> 
       })
     }
 
-    own = history.account.receipts.map((_, receipt) => Entry { permit: id, receipt })
+    own = history.account.receipts.map((_, receipt) => Entry {
+      permit: id,
+      numbering: history.numbering,
+      receipt,
+    })
+
     prove are_distinct(own)
     prove every entry in own {
       entry.is_recorded_in(records, as_of)
@@ -311,7 +317,7 @@ fn add_balances(edit report: Report, zone: Str, entries: [Entry]) fails Problem 
   claim if succeeds { are_lines_for(report.payments, entries, zone, report.as_of) }
 
   var total = Balance.zero(), lines = List<PaymentBalance>()
-  for at, Entry { permit, receipt, spent } in entries {
+  for at, Entry { permit, receipt, spent, .. } in entries {
     invariant are_lines_for(lines, entries[..at], zone, report.as_of)
     invariant total.collected == lines.sum(line => line.balance.collected)
     invariant total.spent == lines.sum(line => line.balance.spent)
@@ -338,11 +344,11 @@ fn add_balances(edit report: Report, zone: Str, entries: [Entry]) fails Problem 
 
 fn check_paid_refunds(records: Records, zone: Str, entries: [Entry], as_of: Date) fails Problem {
   unspent = unspent_in_time(records, zone, entries, as_of)
-  for at, Entry { permit, receipt, spent } in entries {
+  for at, Entry { permit, numbering, receipt, spent } in entries {
     payment = records.permits.get(permit)?.payments.get(receipt.id)
       else panic("the entry came from this payment")
     {
-      check_was_unspent(payment, receipt, unspent[at], as_of)
+      check_was_unspent(payment, receipt, numbering, unspent[at], as_of)
       check_owners_are_known(payment, receipt, spent, records.rules, as_of)
     } catch problem {
       fail Problem { ..problem, place: "permit {permit}, {problem.place}" }
@@ -367,12 +373,14 @@ fn add_refunds(edit report: Report, records: Records, entries: [Entry]) fails Pr
   claim if succeeds { guarantees.refunds_rightly(report, records) }
   claim if succeeds { are_refunds_for(report.refunds, entries, report.as_of) }
 
-  for at, Entry { permit: id, receipt, spent } in entries {
+  for at, Entry { permit: id, numbering, receipt, spent } in entries {
     invariant guarantees.refunds_rightly(report, records)
     invariant are_refunds_for(report.refunds, entries[..at], report.as_of)
 
     permit = records.permits.get(id) else panic("the entry came from this permit")
-    refunds = refunds_due(id, permit, receipt, spent, records.rules, report.as_of) catch reason {
+    refunds = refunds_due(
+      id, permit, numbering, receipt, spent, records.rules, report.as_of,
+    ) catch reason {
       fail Problem { place: "permit {id}, payment {receipt.id}", reason }
     }
 

@@ -1,5 +1,5 @@
 import ./helpers { day, example, example_with }
-import ./rates { Design }
+import ./numbering { PlannedHome }
 import ./records { PaidRefund }
 import ./worlds { Tick, World, date_of }
 
@@ -201,14 +201,14 @@ fn refused_at(records: Records, as_of: Date) -> Text? {
 
 // The next tests show rules in NOTES.md that the spec leaves open.
 
-fn Records.replan(edit self, id: Str, date: Str, homes: [(Str, Design)]) {
+fn Records.replan(edit self, id: Str, date: Str, homes: [(Str, PlannedHome)]) {
   edit permit = @permits.get(id) else panic("it's in the example")
   permit.plans[day(date)] = Map.of(homes, ((home, design)) => (Text(home), design))
 }
 
 test "two lots that swap designs are amended one by one, so the permit pays more" {
   var records = example()
-  (house, townhouse) = (Design { kind: "house" }, Design { kind: "townhouse" })
+  (house, townhouse) = (PlannedHome { kind: "house" }, PlannedHome { kind: "townhouse" })
   records.replan("alder", "2022-06-01", [("lot 1", townhouse), ("lot 2", house)])
   fees = reconcile(records, day("2022-06-01")).fees.map(fee => fee.amount)
   expect fees == [2500, 2500 + 2500]
@@ -217,7 +217,9 @@ test "two lots that swap designs are amended one by one, so the permit pays more
 // The example, in which birch's 800 of overpaid money pays for an addition in 2025.
 fn with_credit_used() -> Records {
   var records = example()
-  records.replan("birch", "2025-01-01", [("lot 1", Design { kind: "house", square_feet: 2400 })])
+  records.replan("birch", "2025-01-01", [
+    ("lot 1", PlannedHome { kind: "house", square_feet: 2400 }),
+  ])
   records
 }
 
@@ -238,7 +240,7 @@ test "a lowered fee frees only what the district has beyond the new fee" {
   var records = example()
   paid = PaidRefund { date: day("2026-02-01"), reason: :unspent, principal: 1600, home: "lot 1" }
   record(edit records, "alder", "R-101", paid)
-  (house, townhouse) = (Design { kind: "house" }, Design { kind: "townhouse" })
+  (house, townhouse) = (PlannedHome { kind: "house" }, PlannedHome { kind: "townhouse" })
   records.replan("alder", "2026-03-01", [("lot 1", townhouse), ("lot 2", house), ("lot 3", house)])
   report = reconcile(records, day("2026-03-01"))
   expect report.fees.map(fee => (fee.amount, fee.unpaid))

@@ -25,6 +25,17 @@ pub type Numbering {
   }
   claim every first, later in @new_ids, new in later { @first_ids.get(new.id) == first }
 
+// Whether these plans give two ids to the same home.
+pub spec fn is_same_home(plans: Plans, one: Str, other: Str) -> Bool {
+  Numbering.of(plans) returns found and found.first_id(one) == found.first_id(other)
+}
+
+pub spec fn Numbering.is_of(self, plans: Plans) -> Bool {
+  every one: Text, other: Text {
+    is_same_home(plans, one, other) == (@first_id(one) == @first_id(other))
+  }
+}
+
 // Refuses plans in which an id could pass to another home.
 pub fn Numbering.of(plans: Plans) -> Numbering fails Problem {
   var numbering = Numbering {}
@@ -35,15 +46,15 @@ pub fn Numbering.of(plans: Plans) -> Numbering fails Problem {
   for at, date in dates {
     for id, home in plans[date] {
       was = home.was else continue
-      if at == 0 or not plans[dates[at - 1]].has(was) { fail refusal(date, id, :unknown_was) }
-      if retired.has(was) { fail refusal(date, id, :repeated_was) }
-      if used.has(id) { fail refusal(date, id, :id_was_used) }
+      if at == 0 or not plans[dates[at - 1]].has(was) { fail plan_problem(date, id, :unknown_was) }
+      if retired.has(was) { fail plan_problem(date, id, :repeated_was) }
+      if used.has(id) { fail plan_problem(date, id, :id_was_used) }
       retired.add(was)
       numbering.renumber(was, id, date)
     }
 
     for id, _ in plans[date] {
-      if retired.has(id) { fail refusal(date, id, :id_is_retired) }
+      if retired.has(id) { fail plan_problem(date, id, :id_is_retired) }
       used.add(id)
     }
   }
@@ -51,7 +62,7 @@ pub fn Numbering.of(plans: Plans) -> Numbering fails Problem {
   numbering
 }
 
-pub fn refusal(plan: Date, home: Str, reason: Reason) -> Problem {
+pub fn plan_problem(plan: Date, home: Str, reason: Reason) -> Problem {
   Problem { place: "plan of {plan}, home {home}", reason }
 }
 

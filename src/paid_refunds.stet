@@ -3,6 +3,7 @@
 import time { Date }
 import ./balances { expired }
 import ./money { Dollars, Money }
+import ./numbering { Numbering }
 import ./problems { Problem, Reason }
 import ./receipts { Receipt }
 import ./records { PaidRefund, Payment, Rules }
@@ -10,14 +11,20 @@ import ./records { PaidRefund, Payment, Rules }
 // Refunding money that was spent moves that spending to newer payments, whose owners then get less.
 // `unspent` is what the payment had left on its deadline, given the rulings so far. A later plan
 // can only lower what's due, so a refund that was ever listed passes.
-pub fn check_was_unspent(payment: Payment, receipt: Receipt, unspent: Money, as_of: Date)
-    fails Problem {
+pub fn check_was_unspent(
+  payment: Payment,
+  receipt: Receipt,
+  numbering: Numbering,
+  unspent: Money,
+  as_of: Date,
+) fails Problem {
   whole = receipt.spendable_in_time()
   var total: Money = 0, by_home = Map<Text, Money>()
   for paid in unspent_refunds(payment, as_of) {
     total += paid.principal
     var is_too_much = total > unspent
-    if paid.home is some(home) {
+    if paid.home is some(named) {
+      home = numbering.id_on(named, as_of)
       share = receipt.shares.get(home) else panic("the refund came out of this home's share")
       most = Dollars(unspent).mul_div(share.in_time.units, whole.units, :up)
         else panic("a share is no more than the whole")

@@ -1,7 +1,10 @@
-// Replays a permit's plans and payments, in date order, to find its account on a given day.
+// Replays a permit's plans and payments, in date order, to find its account on a given day. The
+// account calls each home by the id that it has on that day from the start, so it never sees a
+// renumbering.
 import time { Date }
-import ./accounts { Account, FeeChange, terms_of }
+import ./accounts { Account, FeeChange, Plan, terms_of }
 import ./money { Dollars, Money }
+import ./numbering { Numbering, PlannedHome, is_same_home, plan_problem }
 import ./problems { Problem }
 import ./receipts { Receipt, Terms }
 import ./records { PaidRefund, Permit, Rules }
@@ -11,6 +14,7 @@ pub data Adjustment { permit: Text, date: Date, home: Text, amount: Money }
 
 pub data History {
   account: Account,
+  numbering: Frozen<Numbering>,
   extra_charges: List<Adjustment> = [],
   reductions: List<Adjustment> = [],
 }
@@ -25,8 +29,15 @@ pub spec fn is_recorded(terms: Terms, permit: Permit, rules: Rules) -> Bool {
   terms.payer == (payment.payer else permit.developer)
     and terms.collected == payment.date
     and terms.amount == payment.amount
-    and terms.homes == payment.homes
+    and are_same_homes(permit, terms.homes, payment.homes)
     and rules.is_deadline(terms.deadline, payment.date)
+}
+
+spec fn are_same_homes(permit: Permit, ours: List<Text>?, recorded: List<Text>?) -> Bool {
+  named = recorded else return ours is none
+  ours is some(ids)
+    and ids.size == named.size
+    and every at, id in ids { is_same_home(permit.plans, id, named[at]) }
 }
 
 pub spec fn is_collected(permit: Permit, payment: Str, day: Date) -> Bool {
@@ -135,6 +146,8 @@ spec fn paid_by(events: [Event], payment: Str, day: Date) -> Dollars {
 
 // The permit's zone has to be one of those in the rules.
 pub fn replay(id: Str, permit: Permit, rules: Rules, as_of: Date) -> History fails Problem {
+  claim if succeeds { result.numbering.is_of(permit.plans) }
+
   // Each payment so far has a receipt, which agrees with its record and with its paid refunds.
   claim if succeeds {
     every payment: Text {
@@ -151,7 +164,8 @@ pub fn replay(id: Str, permit: Permit, rules: Rules, as_of: Date) -> History fai
   }
 
   zone = rules.zones.get(permit.zone) else panic("the permit's zone was validated")
-  var history = History { account: Account.new() }, is_amendment = false
+  numbering = Frozen.of(Numbering.of(permit.plans))
+  var history = History { account: Account.new(), numbering }, is_amendment = false
   events = timeline(permit, as_of)
   for at, event in events {
     invariant every payment: Text {
@@ -172,15 +186,21 @@ pub fn replay(id: Str, permit: Permit, rules: Rules, as_of: Date) -> History fai
 
     match event.step {
       :plan => {
-        plan = permit.plans.get(event.date) else panic("the event came from this plan")
-        changes = history.account.amend(plan, zone.rates, event.date)
+        homes = permit.plans.get(event.date) else panic("the event came from this plan")
+        plan = plan_for(homes, numbering, as_of)
+        changes = history.account.amend(plan, zone.rates, event.date) catch unpriced {
+          fail plan_problem(event.date, numbering.id_on(unpriced.home, event.date), unpriced.reason)
+        }
+
         if is_amendment { history.note(id, event.date, changes) }
         is_amendment = true
       }
-      :payment(payment) => history.account.collect(receipt_for(permit, payment, rules))
+      :payment(payment) =>
+        history.account.collect(receipt_for(permit, payment, rules, numbering, as_of))
       :refund(payment, paid) => {
+        home = paid.home.map(named => Text(numbering.id_on(named, as_of)))
         history.account.pay_back(
-          payment, paid.reason, paid.principal, paid.date, paid.home,
+          payment, paid.reason, paid.principal, paid.date, home,
         ) catch reason {
           fail Problem { place: "payment {payment}, refund of {paid.date}", reason }
         }
@@ -191,7 +211,15 @@ pub fn replay(id: Str, permit: Permit, rules: Rules, as_of: Date) -> History fai
   history
 }
 
-fn receipt_for(permit: Permit, id: Str, rules: Rules) -> Receipt fails Problem {
+// Homes join the line in order of their first ids, so that no renumbering can move one.
+fn plan_for(homes: Map<Text, PlannedHome>, numbering: Numbering, as_of: Date) -> Plan {
+  ids = homes.keys().sorted_by(id => numbering.first_id(id))
+  Map.of(ids, id => (Text(numbering.id_on(id, as_of)), homes[id].design()))
+}
+
+fn receipt_for(permit: Permit, id: Str, rules: Rules, numbering: Numbering, as_of: Date) -> Receipt
+    fails Problem {
+  proved require numbering.is_of(permit.plans)
   claim if succeeds {
     result.id == id
       and is_recorded(result.terms(), permit, rules)
@@ -204,7 +232,8 @@ fn receipt_for(permit: Permit, id: Str, rules: Rules) -> Receipt fails Problem {
   deadline = rules.deadline(payment.date)
     else fail Problem { place: "payment {id}", reason: :deadline_too_far }
   payer = payment.payer else permit.developer
-  Receipt.new(id, payer, payment.date, deadline, payment.amount, payment.homes)
+  homes = payment.homes.map(named => named.map(home => Text(numbering.id_on(home, as_of))))
+  Receipt.new(id, payer, payment.date, deadline, payment.amount, homes)
 }
 
 fn History.note(edit self, permit: Str, date: Date, changes: [FeeChange]) {

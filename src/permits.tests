@@ -1,5 +1,4 @@
 import ./helpers { day, example }
-import ./rates { Design }
 
 fn history_of(id: Str, as_of: Str) -> History {
   records = example()
@@ -19,7 +18,7 @@ test "every amendment lists its changes, and not only the first" {
   records = example()
   var permit = copy records.permits.get("birch") else panic("it's in the example")
   for (date, square_feet) in [("2024-03-01", 2100), ("2024-04-01", 2300)] {
-    permit.plans[day(date)] = Map.of_pairs([("lot 1", Design { kind: "house", square_feet })])
+    permit.plans[day(date)] = Map.of_pairs([("lot 1", PlannedHome { kind: "house", square_feet })])
   }
 
   permit.plans[day("2024-05-01")] = Map()

@@ -13,6 +13,7 @@ pub table Reason   | message: Str {
   repeated_was     | "another home has the same `was`"
   id_was_used      | "its new id was in an earlier plan"
   id_is_retired    | "that's the old id of a home that was renumbered"
+  repeated_sale    | "one home can't be sold twice on one day"
   no_plan          | "it has no plan"
   deadline_too_far | "its deadline would be after the year 9999"
   refund_too_early | "it was paid before any such refund could be due"

@@ -2,8 +2,8 @@
 // or by date, and its order doesn't matter.
 import json { Json }
 import time { Date }
-import ./accounts { Plan }
 import ./money { Dollars, Money }
+import ./numbering { Numbering, Plans }
 import ./problems { Problem }
 import ./rates { Rate }
 import ./receipts { Ground }
@@ -33,11 +33,12 @@ pub data Rules {
 
 pub data Zone { rates: List<Rate> }
 
-// The earliest plan is the one that was permitted, and each later one amends it.
+// The earliest plan is the one that was permitted, and each later one amends it. Sales, payments
+// and paid refunds may call a renumbered home by any of its ids.
 pub data Permit {
   zone: Text,
   developer: Text,
-  plans: Map<Date, Plan>,
+  plans: Plans,
   payments: Map<Text, Payment> = Map(),
   sales: Map<Text, Map<Date, Text>> = Map(),  // For each home, who bought it on each day.
 }
@@ -119,7 +120,7 @@ pub fn Records.validate(self) fails Problem {
     place = "permit {id}"
     if not @rules.zones.has(permit.zone) { fail Problem { place, reason: :unknown_zone } }
     if permit.plans.is_empty() { fail Problem { place, reason: :no_plan } }
-    permit.check_homes() catch problem {
+    permit.validate() catch problem {
       fail Problem { ..problem, place: "{place}, {problem.place}" }
     }
   }
@@ -133,22 +134,39 @@ pub fn Records.validate(self) fails Problem {
 
 fn Permit.has_home(self, id: Str) -> Bool { @plans.any((_, plan) => plan.has(id)) }
 
-fn Permit.check_homes(self) fails Problem {
-  for home, _ in @sales {
+fn Permit.validate(self) fails Problem {
+  numbering = Numbering.of(@plans)
+  @check_sales(numbering)
+  for id, payment in @payments {
+    if payment.homes is some(homes) { @check_named(id, homes, numbering) }
+  }
+}
+
+fn Permit.check_sales(self, numbering: Numbering) fails Problem {
+  var sold_as = Map<(Text, Date), Text>()
+  for home, sales in @sales {
     if not @has_home(home) {
       fail Problem { place: "sale of {home}", reason: :unknown_home }
     }
+
+    if not numbering.is_renumbered(home) { continue }
+    for date, _ in sales {
+      other = sold_as.put((Text(numbering.first_id(home)), date), home) else continue
+      fail Problem { place: "sale of {other} and sale of {home} on {date}", reason: :repeated_sale }
+    }
+  }
+}
+
+fn Permit.check_named(self, payment: Str, homes: [Text], numbering: Numbering) fails Problem {
+  if homes.is_empty() {
+    fail Problem { place: "payment {payment}", reason: :no_homes }
   }
 
-  for id, payment in @payments {
-    homes = payment.homes else continue
-    if homes.is_empty() { fail Problem { place: "payment {id}", reason: :no_homes } }
-    var named = Set<Text>()
-    for home in homes {
-      place = "payment {id}, home {home}"
-      if not @has_home(home) { fail Problem { place, reason: :unknown_home } }
-      if named.has(home) { fail Problem { place, reason: :repeated_home } }
-      named.add(home)
-    }
+  var named = Set<Text>()
+  for home in homes {
+    place = "payment {payment}, home {home}"
+    if not @has_home(home) { fail Problem { place, reason: :unknown_home } }
+    if named.has(numbering.first_id(home)) { fail Problem { place, reason: :repeated_home } }
+    named.add(numbering.first_id(home))
   }
 }

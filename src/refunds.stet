@@ -2,6 +2,7 @@
 import time { Date }
 import ./balances { Balance, expired }
 import ./money { Dollars, Money }
+import ./numbering { Numbering, is_same_home }
 import ./problems { Reason }
 import ./receipts { Ground, Receipt }
 import ./records { InterestRate, Permit, Rules }
@@ -20,12 +21,21 @@ pub data Refund {
 
 data Debt { reason: Ground, home: Text?, recipient: Text, principal: Money }
 
+// Whether a home was sold on a date, under any of its ids.
+spec fn is_sold_on(permit: Permit, home: Str, date: Date) -> Bool {
+  any id, sales in permit.sales { is_same_home(permit.plans, id, home) and sales.has(date) }
+}
+
 // A home's owner is its latest buyer, or its developer until it's sold.
 pub spec fn is_owner(name: Str, permit: Permit, home: Str, day: Date) -> Bool {
-  sales = permit.sales.get(home) else return name == permit.developer
-  if every date, _ in sales { date > day } { return name == permit.developer }
-  any bought, buyer in sales {
-    buyer == name and bought <= day and every date, _ in sales { date <= bought or date > day }
+  if every date: Date { date > day or not is_sold_on(permit, home, date) } {
+    return name == permit.developer
+  }
+
+  any id, sales in permit.sales, bought, buyer in sales {
+    is_same_home(permit.plans, id, home) and buyer == name and bought <= day and every date: Date {
+      date <= bought or date > day or not is_sold_on(permit, home, date)
+    }
   }
 }
 
@@ -57,12 +67,14 @@ pub spec fn has_interest(refund: Refund, percent: InterestRate, since: Date, to:
 pub fn refunds_due(
   permit_id: Str,
   permit: Permit,
+  numbering: Numbering,
   receipt: Receipt,
   spent: Money,
   rules: Rules,
   as_of: Date,
 ) -> List<Refund> fails Reason {
   require spent <= receipt.spendable(), receipt.collected <= as_of
+  proved require numbering.is_of(permit.plans)
 
   // Every cent that the payment's balance calls refunded is either paid back already or listed.
   claim if succeeds {
@@ -100,7 +112,7 @@ pub fn refunds_due(
 
   days = time.days_between(receipt.collected, as_of)
   var refunds = List<Refund>()
-  owed = debts(permit, receipt, spent, rules, as_of)
+  owed = debts(permit, numbering, receipt, spent, rules, as_of)
   for at, Debt { reason, home, recipient, principal } in owed {
     invariant refunds.sum(refund => refund.principal) == owed[..at].sum(debt => debt.principal)
     invariant refunds.sum(refund => if refund.reason is :overpaid { refund.principal } else { 0 })
@@ -124,8 +136,16 @@ pub fn refunds_due(
   refunds
 }
 
-fn debts(permit: Permit, receipt: Receipt, spent: Money, rules: Rules, as_of: Date) -> List<Debt> {
+fn debts(
+  permit: Permit,
+  numbering: Numbering,
+  receipt: Receipt,
+  spent: Money,
+  rules: Rules,
+  as_of: Date,
+) -> List<Debt> {
   require spent <= receipt.spendable()
+  proved require numbering.is_of(permit.plans)
   claim result.sum(debt => debt.principal) == receipt.credit + expired(receipt, spent, as_of)
   claim result.sum(debt => if debt.reason is :overpaid { debt.principal } else { 0 })
     == receipt.credit
@@ -156,17 +176,18 @@ fn debts(permit: Permit, receipt: Receipt, spent: Money, rules: Rules, as_of: Da
     :owner => receipt.divide(unspent).map(part => Debt {
       reason: :unspent,
       home: part.home,
-      recipient: owner(permit, part.home, as_of),
+      recipient: owner(permit, numbering, part.home, as_of),
       principal: part.amount,
     })
   }
 }
 
-fn owner(permit: Permit, home: Str, day: Date) -> Text {
+fn owner(permit: Permit, numbering: Numbering, home: Str, day: Date) -> Text {
+  proved require numbering.is_of(permit.plans)
   claim is_owner(result, permit, home, day)
 
-  sales = permit.sales.get(home) else return permit.developer
-  latest = sales.entry_list().filter(sale => sale.key <= day).max_by(sale => sale.key)
+  sales = numbering.ids_of(home).flat_map(id => permit.sales.get(id)?.entry_list() else [])
+  latest = sales.filter(sale => sale.key <= day).max_by(sale => sale.key)
   latest?.value else permit.developer
 }
 

@@ -47,7 +47,7 @@ test "a home that's sold after the deadline takes its refund to the buyer" {
 test "a home belongs to its buyer from the day of the sale" {
   permit = example().permits.get("alder") else panic("it's in the example")
   owners = ["2021-01-31", "2021-02-01", "2024-06-30", "2024-07-01"].map(
-    date => owner(permit, "lot 1", day(date))
+    date => owner(permit, Numbering.of(permit.plans), "lot 1", day(date))
   )
   expect owners == ["Alder Homes", "Ann Ito", "Ann Ito", "Ben Ruiz"]
 }

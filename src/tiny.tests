@@ -2,7 +2,8 @@
 import ./helpers { day }
 import ./impact_fees { reconcile }
 import ./money { Money }
-import ./rates { Design, Rate }
+import ./numbering { PlannedHome }
+import ./rates { Rate }
 import ./records { PaidRefund, Payment, Permit, Records, Rules, Zone }
 
 // A house costs 4,000 and a flat 1,000 from 2020, and each of `later` is a rate from its year.
@@ -28,7 +29,7 @@ pub fn plan(edit records: Records, date: Str, kinds: [Str]) {
   edit permit = records.permits.get("alder") else panic("it's the district's permit")
   edit homes = permit.plans.get_or_insert(day(date), Map())
   for at, kind in kinds {
-    if not kind.is_empty() { homes["lot {at + 1}"] = Design { kind } }
+    if not kind.is_empty() { homes["lot {at + 1}"] = PlannedHome { kind } }
   }
 }
 
@@ -74,4 +75,15 @@ pub fn who_paid(records: Records, as_of: Str) -> List<Text> {
 pub fn refusal_on_any_day(records: Records) -> Text? {
   _ = reconcile(records, day("2000-01-01")) catch problem { return "{problem}" }
   none
+}
+
+// Adds a plan that's the latest one with a lot renumbered, and of this kind.
+pub fn renumber(edit records: Records, date: Str, was: Str, id: Str, kind: Str) {
+  edit permit = records.permits.get("alder") else panic("it's the district's permit")
+  latest = permit.plans.keys().max() else panic("the test gave it a plan")
+  var homes = copy permit.plans[latest]
+  for _, edit home in homes { home.was = none }
+  homes.swap_remove(was)
+  homes[id] = PlannedHome { kind, was: Text(was) }
+  permit.plans[day(date)] = homes
 }

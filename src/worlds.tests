@@ -4,7 +4,8 @@
 import time { Date }
 import ./helpers { day }
 import ./money { Dollars }
-import ./rates { Design, Rate }
+import ./numbering { PlannedHome }
+import ./rates { Rate }
 import ./records { Expense, Payment, Percent, Permit, Project, Recipient, Records, Rules, Zone }
 
 pub type Tick = Int where 0 <= it <= 7
@@ -127,11 +128,11 @@ fn rates_of(zone: Int) -> List<Rate> {
 fn World.permit(self, number: OneOfThree) -> Permit {
   var permit = Permit { zone: "{zone_of(number)}", developer: "builder {number}", plans: Map() }
   for drawn in @plans.filter(plan => plan.permit == number) {
-    var plan = Map<Text, Design>()
+    var plan = Map<Text, PlannedHome>()
     for home in 0..3 {
       DrawnHome { kind, area } = drawn.home(home)
       if area > 0 {
-        plan["{home}"] = Design { kind: kind.name, square_feet: area }
+        plan["{home}"] = PlannedHome { kind: kind.name, square_feet: area }
       }
     }
 

@@ -7,6 +7,7 @@ spec fn zone_of(records: Records, permit: Str) -> Text? { records.permits.get(pe
 spec fn Entry.is_recorded_in(self, records: Records, as_of: Date) -> Bool {
   permit = records.permits.get(@permit) else return false
   is_recorded(@receipt.terms(), permit, records.rules)
+    and @numbering.is_of(permit.plans)
     and @receipt.collected <= as_of
     and @receipt.returned == paid_back(permit, @receipt.id, as_of)
 }
