@@ -7,6 +7,7 @@ import ./problems { Problem, Reason }
 import ./receipts { Ground, Part }
 import ./records { PaidRefund, Records }
 import ./refunds { Refund }
+import ./replats { Replat }
 import ./reports { AtRisk, Match }
 import ./spending { Shortfall, Uncovered }
 import ./worlds { Cents, DrawnExpense, DrawnHome, DrawnPlan, OneOfThree, Tick, World }
@@ -570,4 +571,26 @@ test "the report agrees with the model" (world: World, paid_back: [DrawnRefund; 
   }
 
   expect report.at_risk == risks.sorted_by(risk => risk.deadline)
+}
+
+fn problem_with(records: Records, now: Tick) -> Problem? {
+  _ = reconcile(records, date_of(now)) catch problem { return problem }
+  none
+}
+
+test "renumbering homes changes only the ids that are shown" (
+  world: World,
+  paid_back: [DrawnRefund; 6],
+  is_despite_spending: Bool,
+  replat: Replat,
+) {
+  var paid = run_model(world, paid_back, 7).paid
+  for edit each in paid { each.refund.despite_spending = is_despite_spending }
+  plain = records_with(world, paid)
+  renumbered = replat.records(plain)
+  for now in 0..8 {
+    expect problem_with(renumbered, now) == problem_with(plain, now)
+    report = reconcile(plain, date_of(now)) catch _ { continue }
+    expect reconcile(renumbered, date_of(now)) == replat.report(plain, report, now)
+  }
 }
