@@ -78,3 +78,38 @@ test "a reader that goes away ends the command quietly" with scenarios {
     expect process.wait_for_exit(1m) == 141
   })
 }
+
+// The owner's cases for marked payments and renumbered lots. Their records and reports are in
+// cases/.
+const cases = embed "cases/"
+
+fn case_file(name: Str) -> Text {
+  (_, contents) = cases.first_where(file => file.0 == name) else panic("it's in cases/")
+  contents.utf8_lossy()
+}
+
+test "each fee stays with its own lot" with scenarios {
+  (name, options) = each(
+    ("own_owner", "--as-of 2025-03-01"),
+    ("lowered_fee", "--as-of 2021-03-01"),
+    ("making_way", "--as-of 2025-03-01"),
+    ("added_lots", "--as-of 2026-12-01"),
+    ("renumbered", "--as-of 2025-07-01"),
+    ("who_paid", "--as-of 2022-04-01 --json"),
+  )
+  with_tool(() => {
+    expect run_command(options, input: case_file("{name}.json"))
+      == CommandResult { stdout: case_file("{name}.out") }
+  })
+}
+
+test "an old id or an unknown lot is refused" with scenarios {
+  with_tool(() => {
+    expect run_command("--as-of 2022-06-01", input: case_file("old_id.json")) == refused(
+      "permit alder, plan of 2023-04-01, home lot 1: that's the old id of a home that was renumbered"
+    )
+    expect run_command("--as-of 2021-01-01", input: case_file("unknown_lot.json")) == refused(
+      "permit alder, payment R-2, home lot 9: the home isn't in any of the permit's plans"
+    )
+  })
+}

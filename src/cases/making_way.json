@@ -1,0 +1,24 @@
+{
+  "rules": {
+    "years_to_spend": 5,
+    "interest_percent": 3,
+    "unspent_goes_to": "owner",
+    "zones": {
+      "north": {
+        "rates": [{"kind": "house", "from": "2020-01-01", "per_home": 4000}, {"kind": "house", "from": "2022-01-01", "per_home": 6000}, {"kind": "flat", "from": "2020-01-01", "per_home": 2500}, {"kind": "flat", "from": "2022-01-01", "per_home": 3000}]
+      }
+    }
+  },
+  "permits": {
+    "alder": {
+      "zone": "north",
+      "developer": "Alder Homes",
+      "plans": {"2020-02-01": {"lot 1": {"kind": "house"}, "lot 2": {"kind": "flat"}}},
+      "payments": {
+        "R-1": {"date": "2020-02-01", "amount": 4000},
+        "R-2": {"date": "2021-02-01", "amount": 4000, "homes": ["lot 1"], "payer": "First Bank"}
+      },
+      "sales": {"lot 1": {"2021-02-01": "Ben Ruiz"}, "lot 2": {"2021-06-01": "Ida Chen"}}
+    }
+  }
+}
