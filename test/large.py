@@ -128,6 +128,38 @@ every_refund = report["refunds"] + late["refunds"]
 overpaid = sum(each["principal"] for each in every_refund if each["reason"] == "overpaid")
 assert sum(fee["amount"] - fee["unpaid"] for fee in late["fees"]) == collected - overpaid
 
+# Every lot is renumbered, and nothing changes but its id.
+for one in permits.values():
+    latest = one["plans"][LATER]
+    one["plans"][LAST] = {f"{lot}A": {**design, "was": lot} for lot, design in latest.items()}
+save()
+for name in ["extra_charges", "reductions", "fees", "refunds"]:
+    for line in late[name]:
+        if "home" in line:
+            line["home"] += "A"
+for line in late["payments"]:
+    parts = [{**part, "home": part["home"] + "A"} for part in line["pays_for"]]
+    line["pays_for"] = sorted(parts, key=lambda part: part["home"])
+assert json.loads(run("--json", as_of=LAST), parse_float=Decimal) == late
+
+# Half of a tower is paid for, by one deposit or by many, and then makes way for that half's buyers.
+lots = [f"lot {n:05}" for n in range(TOWER_HOMES)]
+first_half = lots[: TOWER_HOMES // 2]
+flat = {"kind": "flat", "square_feet": 400}  # It costs 1,900 in 2000.
+bought = {lot: {"date": day(20), "amount": 1900, "homes": [lot]} for lot in first_half}
+deposits = {
+    "one": {"D": {"date": day(0), "amount": 1900 * len(first_half)}},
+    "many": {f"D{lot}": {"date": day(15), "amount": 1900} for lot in first_half},
+}
+tower = {"zone": zones[0], "developer": "Builder", "plans": {day(10): dict.fromkeys(lots, flat)}}
+permits = {name: {**tower, "payments": {**paid, **bought}} for name, paid in deposits.items()}
+save()
+towers = json.loads(run("--json", as_of=day(20)), parse_float=Decimal)
+assert not towers["refunds"] and all(fee["unpaid"] == 0 for fee in towers["fees"])
+for line in towers["payments"]:
+    if line["payment"] in bought:
+        assert line["pays_for"] == [{"home": line["payment"], "amount": 1900}]
+
 # A report that can't be written mustn't look like a success.
 if os.path.exists("/dev/full"):
     with open("/dev/full", "w") as full:
