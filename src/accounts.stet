@@ -44,6 +44,13 @@ pub spec fn is_paid_up(homes: Map<Text, Home>, named: List<Text>?) -> Bool {
   every id, home in homes { home.unpaid == 0 or not is_allowed(id, named) }
 }
 
+// Whether no home is left owing while money that may pay for it, and is in time, pays for nothing.
+pub spec fn is_applied(receipts: Map<Text, Receipt>, homes: Map<Text, Home>, day: Date) -> Bool {
+  every _, receipt in receipts {
+    receipt.credit == 0 or receipt.deadline < day or is_paid_up(homes, receipt.homes)
+  }
+}
+
 spec fn are_waiting(homes: Map<Text, Home>, waiting: Line) -> Bool {
   waiting.cents == homes.values().sum(home => home.unpaid.units)
     and every id, home in homes { home.unpaid == 0 or waiting.homes.items().has(id) }
@@ -102,12 +109,7 @@ pub fn Account.amend(edit self, plan: Plan, rates: [Rate], day: Date) -> List<Fe
 
   claim if succeeds { are_changes(result, old @homes, @homes) }
 
-  // No home is left owing while money that may pay for it, and is in time, pays for nothing.
-  claim if succeeds {
-    every _, receipt in @receipts {
-      receipt.credit == 0 or receipt.deadline < day or is_paid_up(@homes, receipt.homes)
-    }
-  }
+  claim if succeeds { is_applied(@receipts, @homes, day) }
 
   // What was overpaid may still be paid back, and so may what's overpaid now.
   claim if succeeds {
@@ -125,6 +127,14 @@ pub fn Account.amend(edit self, plan: Plan, rates: [Rate], day: Date) -> List<Fe
   spec starting = homes
   changes = reassess(edit homes, plan, rates, day)
   free_excess(edit @receipts, homes, day)
+  prove every id: Text {
+    unpaid_for(homes, id) == max(0, fee_for(homes, id) - settled(old @receipts, id))
+  }
+
+  prove every id: Text {
+    unpaid_for(homes, id) == fee_for(homes, id) - settled(@receipts, id)
+  }
+
   spec reassessed = homes
   @homes = homes
   @waiting = unpaid_homes(@homes)
@@ -140,6 +150,7 @@ pub fn Account.amend(edit self, plan: Plan, rates: [Rate], day: Date) -> List<Fe
 pub fn Account.collect(edit self, take receipt: Receipt) {
   require not @receipts.has(receipt.id)
   proved require receipt.shares.is_empty() and receipt.refundable == 0
+  proved require is_applied(@receipts, @homes, receipt.collected)
   spec terms = (old receipt).terms()
 
   claim every id: Text {
@@ -150,6 +161,14 @@ pub fn Account.collect(edit self, take receipt: Receipt) {
 
   // None of it is overpaid until every home that it may pay for is paid for.
   claim @receipts.get(terms.id)?.credit == 0 or is_paid_up(@homes, terms.homes)
+  claim is_applied(@receipts, @homes, terms.collected)
+
+  // Making way leaves no other payment overpaid, and no home owing more.
+  claim every id: Text {
+    id == terms.id or credit_of(@receipts, id) == credit_of(old @receipts, id)
+  }
+
+  claim every id: Text { unpaid_for(@homes, id) <= unpaid_for(old @homes, id) }
 
   claim every id: Text {
     refundable(@receipts, id)
@@ -157,11 +176,7 @@ pub fn Account.collect(edit self, take receipt: Receipt) {
   }
 
   apply_credit(edit receipt, edit @homes, edit @waiting)
-  for (_, payment) in displace(edit receipt, edit @receipts, edit @homes, @waiting.cents) {
-    edit freed = @receipts.get(payment) else panic("a payment is never dropped from its account")
-    apply_credit(edit freed, edit @homes, edit @waiting)
-  }
-
+  make_way(edit receipt, edit @receipts, edit @homes, edit @waiting)
   receipt.note_overpaid()
   id = copy receipt.id
   @receipts[id] = receipt
@@ -208,10 +223,10 @@ pub fn Account.pay_back(
 
   // Charges that are unpaid again are covered by any other overpaid money that's still in time.
   claim if succeeds and ground is :overpaid and amount > credit_of(old @receipts, payment) {
-    every _, receipt in @receipts {
-      receipt.credit == 0 or receipt.deadline < day or is_paid_up(@homes, receipt.homes)
-    }
+    is_applied(@receipts, @homes, day)
   }
+
+  claim if is_applied(old @receipts, old @homes, day) { is_applied(@receipts, @homes, day) }
 
   edit receipt = @receipts.get(payment) else fail :refund_too_early
   if ground is :unspent {
@@ -359,10 +374,7 @@ fn apply_credits(
 ) {
   proved require are_waiting(homes, waiting)
   claim are_waiting(homes, waiting)
-  claim every _, receipt in receipts {
-    receipt.credit == 0 or receipt.deadline < day or is_paid_up(homes, receipt.homes)
-  }
-
+  claim is_applied(receipts, homes, day)
   claim every id: Text { terms_of(receipts, id) == terms_of(old receipts, id) }
   claim every id: Text { identical(homes.get(id)?.fee, (old homes).get(id)?.fee) }
   claim every id: Text {
@@ -430,6 +442,7 @@ fn apply_credit(edit receipt: Receipt, edit homes: Map<Text, Home>, edit waiting
   claim are_waiting(homes, waiting)
   claim receipt.credit == 0 or is_paid_up(homes, receipt.homes)
   claim every id: Text { unpaid_for(homes, id) <= unpaid_for(old homes, id) }
+  claim waiting.cents - receipt.credit.units == old waiting.cents - (old receipt.credit).units
   claim receipt.terms() == (old receipt).terms()
   claim receipt.credit <= old receipt.credit and receipt.refundable == old receipt.refundable
   claim every id: Text { identical(homes.get(id)?.fee, (old homes).get(id)?.fee) }
@@ -441,7 +454,10 @@ fn apply_credit(edit receipt: Receipt, edit homes: Map<Text, Home>, edit waiting
   credit = receipt.credit
   if credit == 0 { return }
   if receipt.homes is some(named) {
-    for id in copy named {
+    ids = copy named
+    for at, id in ids {
+      invariant receipt.credit == 0 or every done in ids[..at] { unpaid_for(homes, done) == 0 }
+
       edit home = homes.get(id) else continue  // A later plan adds it.
       receipt.pay_for(id, edit home.unpaid)
     }
@@ -458,20 +474,138 @@ fn apply_credit(edit receipt: Receipt, edit homes: Map<Text, Home>, edit waiting
   waiting.cents -= (credit - receipt.credit).units
 }
 
-// Puts what's left of a marked payment in place of the unmarked money that pays for its homes, as
-// far as the other homes can use that. Returns the payments that it freed, with the oldest first.
+// The overpaid money that may move to any home.
+spec fn loose(receipts: Map<Text, Receipt>, day: Date) -> Int {
+  receipts.values().sum(receipt => if receipt.may_move(day) { receipt.credit.units } else { 0 })
+}
+
+spec fn may_move(receipts: Map<Text, Receipt>, id: Str, day: Date) -> Bool {
+  receipts.get(id) is some(receipt) and receipt.may_move(day)
+}
+
+// Moves the unmarked money that pays for a new payment's homes on to the other homes, so that the
+// payment can take its place.
+fn make_way(
+  edit marked: Receipt,
+  edit receipts: Map<Text, Receipt>,
+  edit homes: Map<Text, Home>,
+  edit waiting: Line,
+) {
+  spec day = old marked.collected
+  proved require are_waiting(homes, waiting) and is_applied(receipts, homes, marked.collected)
+  claim are_waiting(homes, waiting)
+  claim marked.terms() == (old marked).terms()
+  claim marked.credit <= old marked.credit and marked.refundable == old marked.refundable
+  claim every id: Text { terms_of(receipts, id) == terms_of(old receipts, id) }
+  claim every id: Text { refundable(receipts, id) == refundable(old receipts, id) }
+  claim every id: Text { credit_of(receipts, id) == credit_of(old receipts, id) }
+  claim every id: Text { identical(homes.get(id)?.fee, (old homes).get(id)?.fee) }
+  claim every id: Text { unpaid_for(homes, id) <= unpaid_for(old homes, id) }
+  claim every id: Text {
+    unpaid_for(homes, id) + settled(receipts, id) + marked.settles(id)
+      == unpaid_for(old homes, id) + settled(old receipts, id) + (old marked).settles(id)
+  }
+
+  most = Dollars.units(Int(min(i128(marked.credit.units), waiting.cents)))
+  if most == 0 { return }
+  prove not is_paid_up(homes, none)
+  prove every _, receipt in receipts { not receipt.may_move(day) or receipt.credit == 0 }
+  prove loose(receipts, day) == 0
+  freed = displace(edit marked, edit receipts, edit homes, most)
+  for at, (_, payment) in freed {
+    invariant are_waiting(homes, waiting) and loose(receipts, day) <= waiting.cents
+    invariant every id: Text { terms_of(receipts, id) == terms_of(old receipts, id) }
+    invariant every id: Text { refundable(receipts, id) == refundable(old receipts, id) }
+    invariant every id: Text {
+      may_move(old receipts, id, day) or credit_of(receipts, id) == credit_of(old receipts, id)
+    }
+
+    invariant every id: Text {
+      waiting.cents == 0
+        or credit_of(receipts, id) == credit_of(old receipts, id)
+        or freed[at..].any(each => each.1 == id)
+    }
+
+    invariant every id: Text { identical(homes.get(id)?.fee, (old homes).get(id)?.fee) }
+    invariant every id: Text { unpaid_for(homes, id) <= unpaid_for(old homes, id) }
+    invariant every id: Text {
+      unpaid_for(homes, id) + settled(receipts, id) + marked.settles(id)
+        == unpaid_for(old homes, id) + settled(old receipts, id) + (old marked).settles(id)
+    }
+
+    edit receipt = receipts.get(payment) else panic("a payment is never dropped from its account")
+    prove receipt.may_move(day)
+    apply_credit(edit receipt, edit homes, edit waiting)
+    prove receipt.credit == 0 or waiting.cents == 0
+  }
+
+  prove if waiting.cents == 0 {
+    every _, receipt in receipts { not receipt.may_move(day) or receipt.credit == 0 }
+  }
+}
+
+// Puts up to this much of a marked payment in place of the unmarked money that pays for its homes.
+// Returns the payments that it freed, with the oldest first.
 fn displace(
   edit marked: Receipt,
   edit receipts: Map<Text, Receipt>,
   edit homes: Map<Text, Home>,
-  unpaid_cents: i128,
+  most: Money,
 ) -> List<Arrival> {
+  spec day = old marked.collected
+  proved require most <= marked.credit
+  claim marked.terms() == (old marked).terms()
+  claim marked.credit <= old marked.credit and marked.refundable == old marked.refundable
+  claim every id: Text { terms_of(receipts, id) == terms_of(old receipts, id) }
+  claim every id: Text { refundable(receipts, id) == refundable(old receipts, id) }
+  claim loose(receipts, day) <= loose(old receipts, day) + most.units
+  claim every each in result { may_move(old receipts, each.1, day) }
+  claim every id: Text {
+    credit_of(receipts, id) == credit_of(old receipts, id) or result.any(each => each.1 == id)
+  }
+
+  claim every id: Text { identical(homes.get(id)?.fee, (old homes).get(id)?.fee) }
+  claim every id: Text { unpaid_for(homes, id) == unpaid_for(old homes, id) }
+  claim homes.values().sum(home => home.unpaid.units)
+    == (old homes).values().sum(home => home.unpaid.units)
+  claim every id: Text {
+    settled(receipts, id) + marked.settles(id)
+      == settled(old receipts, id) + (old marked).settles(id)
+  }
+
   named = copy marked.homes else return []
-  var left: Money = Dollars.units(Int(min(i128(marked.credit.units), unpaid_cents)))
-  var freed = List<Arrival>()
+  var left: Money = most, freed = List<Arrival>()
   for id in named {
+    invariant left <= marked.credit and marked.terms() == (old marked).terms()
+    invariant loose(receipts, day) + left.units == loose(old receipts, day) + most.units
+    invariant every other: Text { terms_of(receipts, other) == terms_of(old receipts, other) }
+    invariant every each in freed { may_move(old receipts, each.1, day) }
+    invariant every other: Text {
+      credit_of(receipts, other) == credit_of(old receipts, other)
+        or freed.any(each => each.1 == other)
+    }
+
+    invariant every other: Text {
+      settled(receipts, other) + marked.settles(other)
+        == settled(old receipts, other) + (old marked).settles(other)
+    }
+
     edit home = homes.get(id) else continue
     while left > 0 {
+      invariant left <= marked.credit and marked.terms() == (old marked).terms()
+      invariant loose(receipts, day) + left.units == loose(old receipts, day) + most.units
+      invariant every other: Text { terms_of(receipts, other) == terms_of(old receipts, other) }
+      invariant every each in freed { may_move(old receipts, each.1, day) }
+      invariant every other: Text {
+        credit_of(receipts, other) == credit_of(old receipts, other)
+          or freed.any(each => each.1 == other)
+      }
+
+      invariant every other: Text {
+        settled(receipts, other) + marked.settles(other)
+          == settled(old receipts, other) + (old marked).settles(other)
+      }
+
       newest = copy home.unmarked.peek() else break
       edit receipt =
         receipts.get(newest.1) else panic("a payment is never dropped from its account")

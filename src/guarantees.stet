@@ -1,7 +1,9 @@
 // What's true of every report, in terms of the records that it came from. `reconcile` claims each
-// of these rules. None of them calls the code that works a report out.
+// of these rules. None of them calls the code that works a report out, apart from `Numbering.of`,
+// whose own claims say which ids are one home.
 import time { Date }
 import ./money { Dollars }
+import ./numbering { is_same_home }
 import ./permits { is_collected, paid_back }
 import ./receipts { Ground }
 import ./records { Records }
@@ -151,6 +153,25 @@ pub spec fn is_rightful(refund: Refund, records: Records, as_of: Date) -> Bool {
 pub spec fn refunds_rightly(report: Report, records: Records) -> Bool {
   report.refunds_total == report.refunds.sum(refund => refund.total)
     and every refund in report.refunds { is_rightful(refund, records, report.as_of) }
+}
+
+// Whether a payment names no homes, or names this one by any of its ids.
+pub spec fn may_pay_for(records: Records, permit_id: Str, payment: Str, home: Str) -> Bool {
+  permit = records.permits.get(permit_id) else return false
+  named = permit.payments.get(payment)?.homes else return true
+  any id in named { is_same_home(permit.plans, id, home) }
+}
+
+pub spec fn pays_for_no_other_home(lines: [PaymentBalance], records: Records) -> Bool {
+  every line in lines, part in line.pays_for {
+    may_pay_for(records, line.permit, line.payment, part.home)
+  }
+}
+
+pub spec fn refunds_no_other_owner(refunds: [Refund], records: Records) -> Bool {
+  every refund in refunds {
+    if refund.home is some(home) { may_pay_for(records, refund.permit, refund.payment, home) }
+  }
 }
 
 // A Balance's own claim makes `refunded` the rest.

@@ -56,6 +56,12 @@ pub fn reconcile(records: Records, as_of: Date) -> Report fails Problem {
       and guarantees.refunds_rightly(result, records)
   }
 
+  // A payment that names homes never pays for any other, and no other home's owner receives it.
+  claim if succeeds {
+    guarantees.pays_for_no_other_home(result.payments, records)
+      and guarantees.refunds_no_other_owner(result.refunds, records)
+  }
+
   // Each zone's balance adds up its payments, and its next money at risk is listed.
   claim if succeeds {
     guarantees.totals_each_zone(result) and guarantees.warns_of_each_risk(result)
@@ -112,6 +118,7 @@ fn reconcile_zone(records: Records, zone: Text, as_of: Date) -> Report fails Pro
     any line in report.payments { line.is_for(entry.permit, entry.receipt.id) }
   }
 
+  proof pays_only_named(report.payments, entries, zone, records, as_of)
   prove guarantees.lists_no_payment_twice(report)
   prove guarantees.lists_payments_as_recorded(report, records)
   prove guarantees.spends_what_is_matched(report)
@@ -371,10 +378,12 @@ fn add_refunds(edit report: Report, records: Records, entries: [Entry]) fails Pr
   proved require report.refunds.is_empty() and report.refunds_total == 0 and are_distinct(entries)
   proved require every entry in entries { entry.is_recorded_in(records, report.as_of) }
   claim if succeeds { guarantees.refunds_rightly(report, records) }
+  claim if succeeds { guarantees.refunds_no_other_owner(report.refunds, records) }
   claim if succeeds { are_refunds_for(report.refunds, entries, report.as_of) }
 
   for at, Entry { permit: id, numbering, receipt, spent } in entries {
     invariant guarantees.refunds_rightly(report, records)
+    invariant guarantees.refunds_no_other_owner(report.refunds, records)
     invariant are_refunds_for(report.refunds, entries[..at], report.as_of)
 
     permit = records.permits.get(id) else panic("the entry came from this permit")
@@ -391,6 +400,8 @@ fn add_refunds(edit report: Report, records: Records, entries: [Entry]) fails Pr
       report.refunds_total = add_to_refunds(report.refunds_total, refund.total)
     }
 
+    proof shares_are_named(entries[at], records, report.as_of)
+    prove guarantees.refunds_no_other_owner(refunds, records)
     prove every refund in refunds { is_rightful(refund, records, report.as_of) }
     prove owed(refunds, id, receipt.id, :overpaid)
       == refunds.sum(refund => if refund.reason is :overpaid { refund.principal } else { 0 })

@@ -2,7 +2,7 @@
 // account calls each home by the id that it has on that day from the start, so it never sees a
 // renumbering.
 import time { Date }
-import ./accounts { Account, FeeChange, Plan, terms_of }
+import ./accounts { Account, FeeChange, Plan, is_applied, terms_of }
 import ./money { Dollars, Money }
 import ./numbering { Numbering, PlannedHome, is_same_home, plan_problem }
 import ./problems { Problem }
@@ -57,6 +57,11 @@ spec fn Event.pays_back(self, payment: Str) -> Money {
 // On any one day the plan comes first, then the payments in the order of their ids, and then the
 // refunds.
 fn timeline(permit: Permit, as_of: Date) -> List<Event> {
+  claim every j in 0..result.size, i in 0..j { result[i].date <= result[j].date }
+  claim every event in result {
+    if event.step is :payment(id) { permit.payments.get(id)?.date == event.date }
+  }
+
   claim every id: Text {
     result.any(event => event.collects(id)) == is_collected(permit, id, as_of)
   }
@@ -168,6 +173,10 @@ pub fn replay(id: Str, permit: Permit, rules: Rules, as_of: Date) -> History fai
   var history = History { account: Account.new(), numbering }, is_amendment = false
   events = timeline(permit, as_of)
   for at, event in events {
+    invariant every later in events[at..] {
+      is_applied(history.account.receipts, history.account.homes, later.date)
+    }
+
     invariant every payment: Text {
       (terms_of(history.account.receipts, payment) is not none)
         == events[..at].any(done => done.collects(payment))
@@ -200,12 +209,15 @@ pub fn replay(id: Str, permit: Permit, rules: Rules, as_of: Date) -> History fai
       :refund(payment, paid) => {
         home = paid.home.map(named => Text(numbering.id_on(named, as_of)))
         history.account.pay_back(
-          payment, paid.reason, paid.principal, paid.date, home,
+          payment, paid.reason, paid.principal, event.date, home,
         ) catch reason {
           fail Problem { place: "payment {payment}, refund of {paid.date}", reason }
         }
       }
     }
+
+    prove is_applied(history.account.receipts, history.account.homes, event.date)
+    prove every later in events[at + 1..] { event.date <= later.date }
   }
 
   history

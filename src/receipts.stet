@@ -260,16 +260,19 @@ pub fn Receipt.keep_within(edit self, edit limits: Map<Text, Money>, day: Date) 
   cut_latest(edit @reused, freed)
 }
 
-// Turns up to this much of what pays for a home back into credit, as a lowered fee would, and
-// returns how much that was. Money that's past its deadline stays where it is.
+// Only unmarked money that's within its deadline makes way for a marked payment.
+pub fn Receipt.may_move(self, day: Date) -> Bool { not @is_marked() and day <= @deadline }
+
+// Turns up to this much of what pays for a home back into credit, if it may move, and returns how
+// much that was.
 pub fn Receipt.give_up(edit self, home: Str, most: Money, day: Date) -> Money {
-  claim result == if day <= @deadline { min(most, (old self).kept_for(home)) } else { 0 }
+  claim result == if @may_move(day) { min(most, (old self).kept_for(home)) } else { 0 }
   claim @terms() == (old self).terms() and @credit == old @credit + result
   claim every id: Text {
     @settles(id) == (old self).settles(id) - if id == home { result } else { 0 }
   }
 
-  if day > @deadline { return 0 }
+  if not @may_move(day) { return 0 }
   edit share = @shares.get(home) else return 0
   amount = min(most, share.kept)
   if amount == 0 { return 0 }

@@ -186,9 +186,44 @@ fn owner(permit: Permit, numbering: Numbering, home: Str, day: Date) -> Text {
   proved require numbering.is_of(permit.plans)
   claim is_owner(result, permit, home, day)
 
-  sales = numbering.ids_of(home).flat_map(id => permit.sales.get(id)?.entry_list() else [])
+  sales = sales_of(permit, numbering, home)
+  prove every date: Date {
+    is_sold_on(permit, home, date) == sales.any(sale => sale.key == date)
+  }
+
   latest = sales.filter(sale => sale.key <= day).max_by(sale => sale.key)
   latest?.value else permit.developer
+}
+
+// A home's buyers by date, under all of its ids.
+fn sales_of(permit: Permit, numbering: Numbering, home: Str) -> List<MapEntry<Date, Text>> {
+  proved require numbering.is_of(permit.plans)
+  claim every sale in result {
+    any id, sales in permit.sales {
+      is_same_home(permit.plans, id, home) and sales.get(sale.key) == sale.value
+    }
+  }
+
+  claim every id, sales in permit.sales, date, _ in sales {
+    if is_same_home(permit.plans, id, home) { result.any(sale => sale.key == date) }
+  }
+
+  var found = List<MapEntry<Date, Text>>()
+  ids = numbering.ids_of(home)
+  prove every id: Text { ids.has(id) == is_same_home(permit.plans, id, home) }
+  for at, id in ids {
+    invariant every sale in found {
+      any other, sales in permit.sales { ids.has(other) and sales.get(sale.key) == sale.value }
+    }
+
+    invariant every other, sales in permit.sales, date, _ in sales {
+      if ids[..at].has(other) { found.any(sale => sale.key == date) }
+    }
+
+    if permit.sales.get(id) is some(sales) { found.append(sales.entry_list()) }
+  }
+
+  found
 }
 
 // Simple interest, with 365 days to a year. Returns none if it's too large.

@@ -49,12 +49,40 @@ spec fn shows(line: PaymentBalance, entry: Entry, zone: Str, as_of: Date) -> Boo
     and line.deadline == receipt.deadline
     and line.balance.collected == receipt.amount
     and line.balance.spent == entry.spent
+    and (every part in line.pays_for { receipt.shares.has(part.home) })
     and entry.spent <= kept
     and line.balance.held == if as_of > receipt.deadline { 0 } else { kept - entry.spent }
 }
 
 spec fn are_lines_for(lines: [PaymentBalance], entries: [Entry], zone: Str, as_of: Date) -> Bool {
   lines.size == entries.size and every i, line in lines { shows(line, entries[i], zone, as_of) }
+}
+
+proof fn shares_are_named(entry: Entry, records: Records, as_of: Date) {
+  require entry.is_recorded_in(records, as_of)
+  claim every home, _ in entry.receipt.shares {
+    guarantees.may_pay_for(records, entry.permit, entry.receipt.id, home)
+  }
+}
+
+proof fn pays_only_named(
+  lines: [PaymentBalance],
+  entries: [Entry],
+  zone: Str,
+  records: Records,
+  as_of: Date,
+) {
+  require are_lines_for(lines, entries, zone, as_of)
+  require every entry in entries { entry.is_recorded_in(records, as_of) }
+  claim guarantees.pays_for_no_other_home(lines, records)
+
+  prove every i in 0..lines.size {
+    every part in lines[i].pays_for {
+      guarantees.may_pay_for(records, lines[i].permit, lines[i].payment, part.home)
+    }
+  } by {
+    shares_are_named(entries[i], records, as_of)
+  }
 }
 
 spec fn Entry.is_refunded_by(self, refunds: [Refund], as_of: Date) -> Bool {
@@ -119,6 +147,8 @@ spec fn is_sound(report: Report, records: Records) -> Bool {
     and guarantees.refunds_nothing_early(report)
     and guarantees.refunds_the_rest_once(report, records)
     and guarantees.refunds_rightly(report, records)
+    and guarantees.pays_for_no_other_home(report.payments, records)
+    and guarantees.refunds_no_other_owner(report.refunds, records)
 }
 
 spec fn is_join(whole: Report, first: Report, second: Report) -> Bool {
