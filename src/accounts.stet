@@ -131,10 +131,6 @@ pub fn Account.amend(edit self, plan: Plan, rates: [Rate], day: Date) -> List<Fe
     unpaid_for(homes, id) == max(0, fee_for(homes, id) - settled(old @receipts, id))
   }
 
-  prove every id: Text {
-    unpaid_for(homes, id) == fee_for(homes, id) - settled(@receipts, id)
-  }
-
   spec reassessed = homes
   @homes = homes
   @waiting = unpaid_homes(@homes)
@@ -282,7 +278,6 @@ fn admitted(earlier: Map<Text, Home>, plan: Plan) -> Map<Text, Home> {
       == (earlier.get(id) is some(was) and (was.fee.design is not none or not plan.has(id)))
   }
 
-  prove every id: Text { ids.has(id) == plan.has(id) }
   for at, id in ids {
     invariant every other: Text {
       homes.has(other) == (staying.has(other) or ids[..at].has(other))

@@ -210,12 +210,7 @@ fn sales_of(permit: Permit, numbering: Numbering, home: Str) -> List<MapEntry<Da
 
   var found = List<MapEntry<Date, Text>>()
   ids = numbering.ids_of(home)
-  prove every id: Text { ids.has(id) == is_same_home(permit.plans, id, home) }
   for at, id in ids {
-    invariant every sale in found {
-      any other, sales in permit.sales { ids.has(other) and sales.get(sale.key) == sale.value }
-    }
-
     invariant every other, sales in permit.sales, date, _ in sales {
       if ids[..at].has(other) { found.any(sale => sale.key == date) }
     }

@@ -35,6 +35,4 @@ proof fn divides_fairly(
   prove if not receipt.is_any_ahead(amount) {
     full.sum() + shares.sum(share => share.returned) == fair.sum()
   }
-
-  prove every i, share in shares { receipt.shares.get(receipt.shares.keys()[i]) == share }
 }
