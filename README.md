@@ -41,6 +41,10 @@ Start from [examples/district.json](examples/district.json). Amounts are dollars
 | paid refund | `date`, `reason` (`"unspent"` or `"overpaid"`), `principal`, `home`? if it went to that home's owner, `despite_spending`? |
 | project | `zone`, `classrooms_added`, `ruled_ineligible`? on a date, `spending`?, a list of `date` and `amount` |
 
+A payment with `homes` is *marked*. It pays for those homes alone, in the order listed, and what's left is overpaid. If unmarked money already pays for them when it arrives, that money moves on to the permit's other homes, as far as they're unpaid and it's within its deadline.
+
+A home with a `was` is the same home under a new id. Sales, `homes` and paid refunds may use any of its ids, and a report uses the one that it has on the report's day. An id never passes to another home, so a replat that reuses numbers needs distinct ids, such as `"lot 2 (replat)"`.
+
 A refund is listed, and earns interest, until you add it to its payment's `refunded`, with the reason, principal and home that were listed. An overpayment may be paid back even after a plan has put it toward another charge, which is then unpaid again. An unspent refund is refused if the records say that its money was spent. If it really was paid, as when an old invoice turns up afterward, set `despite_spending` to `true`. [NOTES.md](NOTES.md) has the finer rules.
 
 ## What's proved, and what's tested
@@ -51,7 +55,8 @@ A refund is listed, and earns interest, until you add it to its payment's `refun
 - Spending takes a payment only if every older one that it may use is used up by that day. An eligible project's spending is uncovered only if every payment that it may use is used up.
 - Each payment is exactly spent + held + refunded, and each zone's balance adds up its payments. Nothing is held past its deadline, or listed as unspent before then.
 - A payment's listed refunds, with those already paid, come to exactly its refunded amount.
-- An overpayment goes to its payer. An unspent fee goes to its payer or to its home's owner on the day of the report, as the rules say.
+- An overpayment goes to its payer. An unspent fee goes to its payer or to its home's owner on the day of the report, as the rules say. Sales under any of the home's ids count.
+- A payment that names homes has no other home in its `pays_for`, and none of its refunds is for another home.
 - Interest runs from the payment to the day of the report, and is within half a cent of the exact figure. The total of the refunds adds them up.
 - Each zone that holds money lists all that has the earliest deadline as at risk, with the days left.
 
@@ -59,6 +64,7 @@ Those proofs stop short of the fees. They don't say how much of a payment pays f
 
 **Proved of each step** that decides that, whenever the step succeeds:
 - A design's price is the amount per home plus the amount for its area, at the latest rate in force for its kind.
+- Each `was` makes its two ids one home, nothing else joins ids, and no two homes in a plan are ever taken for one.
 - A plan amends each home by itself. One whose design is unchanged keeps its fee and its rates, and a removed one's fee is 0.
 - A home that was made cheaper is priced from the design and charges that it had just before, until it's given that design again or one that costs at least as much. Any other is priced from those that it has.
 - From there, the same design owes the same fee, an added or dearer one owes just the difference at current rates on top, and a cheaper one undoes the latest additions first, each at the rates that were charged for it.
@@ -66,11 +72,12 @@ Those proofs stop short of the fees. They don't say how much of a payment pays f
 - A home's unpaid amount is its fee less what payments settle, and the district never keeps more for a home than they settle. Paying a refund changes no fee. Nor does it change what's unpaid, unless it's an overpaid refund of more than is still overpaid.
 - Whatever plans come between, an overpaid refund is never for more than the most that its payment has had overpaid, less the overpaid refunds since then. One that's within that is accepted if none of the payment has gone back unspent, and always if the money is still overpaid.
 - An overpaid refund comes first from what's still overpaid. The rest comes off what the payment settles for its homes, and only out of money that the district has kept for them.
-- A new payment is overpaid only if every home is paid for. After a plan, or a refund that leaves a charge unpaid again, so is any payment that's within its deadline.
+- After each plan, payment or paid refund, a payment that's within its deadline is overpaid only if every home that it may pay for is paid for.
+- Only unmarked money that's within its deadline makes way. A new payment changes no other's overpaid amount, and leaves no home owing more.
 - A payment's unspent money is divided with one part for each of its homes. Counting what was paid for the home before, no part takes it a cent over its proportion. Nor does one leave it a cent under, unless some home has had more than its own. A paid unspent refund that names a home counts against that home alone.
 
-Giving a permit's plans and paid refunds to those steps in date order and with the same rates, giving them each paid refund's home, and copying the fees, extra charges, lowered fees and each home's part into the report, are only tested.
+Giving those steps each plan's homes, the same rates each time and each paid refund's home, and copying the fees, extra charges, lowered fees, the amounts in `pays_for` and each home's part into the report, are only tested.
 
-**Checked on every call:** expenses are matched in date order, no payment is collected twice, and none is spent beyond the part that pays for homes. The proofs rely on these checks, and say nothing of a call that panics.
+**Checked on every call:** expenses are matched in date order, no payment is collected twice, no new id is given twice, and none is spent beyond the part that pays for homes. The proofs rely on these checks, and say nothing of a call that panics.
 
-**Only tested:** that good records are accepted and bad ones refused (among them, paid refunds of money that was spent), which homes a payment covers, which payment a lowered fee frees, which charges an overpaid refund leaves unpaid, whether it's accepted after some of its payment has gone back unspent, that paying one listed refund leaves the others as they were, how a shortfall or a refund that names no home is shared among homes, who gets an odd cent, the order within one day and of each list, and the command. Every list in a report is compared with a model that follows each cent, on districts with three kinds of home, sales, other payers and paid refunds. A script runs a district of 160,000 homes and 100,000 expenses, for which a report takes under a second and about 300 MB.
+**Only tested:** that good records are accepted and bad ones refused (among them, paid refunds of money that was spent), which of its homes a payment covers, that marked money goes first, how much makes way and from which payment, that renumbering changes only the ids and which id is shown, which payment a lowered fee frees, which charges an overpaid refund leaves unpaid, whether it's accepted after some of its payment has gone back unspent, that paying one listed refund leaves the others as they were, how a shortfall or a refund that names no home is shared among homes, who gets an odd cent, the order within one day and of each list, and the command. Every list in a report is compared with a model that follows each cent, on districts with three kinds of home, sales, other payers, marked payments and paid refunds. Those districts' homes are also renumbered at random, and the reports compared. A script runs a district of 160,000 homes and 100,000 expenses, for which a report takes under a second and about 350 MB.
