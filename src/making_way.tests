@@ -1,6 +1,7 @@
 // Unmarked money that makes way for a marked payment.
+import ./helpers { day }
 import ./problems { Problem }
-import ./records { Records }
+import ./records { Expense, PaidRefund, Project, Records }
 import ./tiny { district, outline, pay, pay_back, pay_for, plan, who_paid }
 
 // R-1 pays for lot 1 on 2020-02-01, and the other lots are unpaid.
@@ -47,6 +48,14 @@ test "the newest payment is freed first, and the oldest then covers the first ho
     == ["R-9 lot 1 2000.00", "R-9 lot 2 1000.00", "R-8 lot 3 1000.00", "R-7 lot 1 2000.00"]
 }
 
+test "of two payments on one day, the one with the later id is the newer" {
+  var records = district()
+  plan(edit records, "2020-02-01", ["house", "flat"])
+  for id in ["R-2", "R-3", "R-1"] { pay(edit records, id, "2020-02-01", 1000) }
+  pay_for(edit records, "R-4", "2020-03-01", 2000, ["lot 1"])
+  expect who_paid(records, "2020-03-01").has("R-3 lot 2 1000.00")
+}
+
 test "marked money doesn't make way, even if it has another home to go to" {
   var records = district()
   plan(edit records, "2020-02-01", ["house", "house"])
@@ -77,6 +86,29 @@ test "an overpayment that's paid back late comes from the home that it has moved
   pay_for(edit records, "R-2", "2020-04-01", 1000, ["lot 2"])
   pay_back(edit records, "R-1", "2020-05-01", 1000)
   expect who_paid(records, "2020-05-01") == ["R-1 lot 1 4000.00", "R-2 lot 2 1000.00"]
+}
+
+test "a charge that it has left isn't one of those that it paid most recently" {
+  var records = district([("row", 2020, 3000)])
+  plan(edit records, "2020-02-01", ["flat"])
+  pay(edit records, "R-1", "2020-02-01", 4000)
+  plan(edit records, "2020-03-01", ["flat", "flat"])
+  plan(edit records, "2020-04-01", ["row", "flat", "row"])
+  pay_for(edit records, "R-2", "2020-05-01", 2000, ["lot 1"])
+  pay_back(edit records, "R-1", "2020-06-01", 3000)
+  expect who_paid(records, "2020-06-01") == ["R-1 lot 1 1000.00", "R-2 lot 1 2000.00"]
+}
+
+test "the home that it moved to may have back what went unspent, and no more" {
+  var records = first_paid(["house", "house"])
+  pay_for(edit records, "R-2", "2020-03-01", 4000, ["lot 1"])
+  spending: List<Expense> = [Expense { date: day("2021-01-01"), amount: 1000 }]
+  records.projects["annex"] = Project { zone: "north", classrooms_added: 2, spending }
+  paid = PaidRefund { date: day("2025-02-02"), reason: :unspent, principal: 3000, home: "lot 2" }
+  records.permits["alder"].payments["R-1"].refunded = [paid]
+  expect outline(records, "2025-02-02")[0] == "R-1 spent 1000.00, held 0.00, refunded 3000.00"
+  records.permits["alder"].payments["R-1"].refunded.push(PaidRefund { ..paid, principal: 0.01 })
+  expect outline(records, "2025-02-02") fails Problem { reason: :refund_was_spent, .. }
 }
 
 test "the other homes may have more unpaid than one amount can hold" {

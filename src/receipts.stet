@@ -266,7 +266,8 @@ pub fn Receipt.may_move(self, day: Date) -> Bool { not @is_marked() and day <= @
 // Turns up to this much of what pays for a home back into credit, if it may move, and returns how
 // much that was.
 pub fn Receipt.give_up(edit self, home: Str, most: Money, day: Date) -> Money {
-  claim result == if @may_move(day) { min(most, (old self).kept_for(home)) } else { 0 }
+  claim result
+    == if @homes is none and day <= @deadline { min(most, (old self).kept_for(home)) } else { 0 }
   claim @terms() == (old self).terms() and @credit == old @credit + result
   claim every id: Text {
     @settles(id) == (old self).settles(id) - if id == home { result } else { 0 }
