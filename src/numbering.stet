@@ -54,8 +54,7 @@ spec fn Numbering.follows(self, plan: Map<Text, PlannedHome>) -> Bool {
   }) and every one, _ in plan, other, _ in plan { one == other or @first(one) != @first(other) }
 }
 
-// Whether each id so far is its home's first or comes from one, and a home has just one that's in
-// use.
+// Whether each renumbered home's first id is retired, and no home has two ids that aren't.
 spec fn Numbering.agrees_with(self, used: Set<Text>, retired: Set<Text>) -> Bool {
   (every _, first in @first_ids { retired.has(first) })
     and (every id in retired { used.has(id) })
