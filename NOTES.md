@@ -3,8 +3,9 @@
 ## Open questions about the spec
 Each has been decided as it says here, and the owner may want it otherwise.
 
-- **May a home's `was` be its own id?** It's refused, as an old id that's still in the plan. The alternative is to read it as no change, which would suit records that give every home a `was`.
-- **Where in line is a renumbered home that's removed and then put back?** Among the homes that join in that plan, it goes by the first id that it ever had, so that renumbering changes nothing but the id. If lot 1 became lot 9, and comes back along with a new lot 5, it's paid for first. The alternative is to go by the id in that plan.
+- **What if another payment's overpayment is paid back, and it was overpaid only because of the check that bounces?** A builder pays a $4,000 fee twice, the district returns the second check's money, and the first check bounces. Had the first never been made, the second was never overpaid, so its refund would be refused, and every later report with it. Rule 9 outranks that: the refund is accepted, even if it's paid after the bounce, and the home owes $4,000 again. The alternative is to refuse the records.
+- **What if the district has paid a refund from the check that bounces?** From the day of the bounce, the refund is left out along with its payment, so no report shows that the district is out that money. The alternative is to list it as owed to the district, which needs a new section.
+- **What if a bounce comes after another payment's unspent money has gone back?** That refund is judged as if the check had never been made. So it's refused if its money now counts as spent, until it's marked `despite_spending`. It's also refused if its money no longer pays for the home that it names, until its `home` is changed or left out. The alternative is to let it stand, as an overpaid refund does.
 
 ## Rules that must always hold
 1. Spending uses only fees that were already collected, in its own zone, and still within their deadline.
@@ -15,14 +16,16 @@ Each has been decided as it says here, and the owner may want it otherwise.
 6. Unchanged homes keep their original rate.
 7. Nothing is held past its deadline: it goes back, with interest, to the person whom the local rules name.
 8. Making a home cheaper and then changing it back never leaves its fee lower than it was.
-9. An overpayment that a report listed can be recorded as paid on a later day, whatever plans came between, unless that money has already gone back.
+9. An overpayment that a report listed can be recorded as paid on a later day, whatever plans or bounces came between, unless that money has already gone back.
 10. Overpaid money that has been paid back pays for no home.
 11. A payment that names homes never pays for any other, so no other home's owner receives its money.
 12. Renumbering a home changes no fee, balance, refund or recipient, only the id that's shown. An id never passes to another home.
-13. Records with neither `homes` nor `was` get the report that they got before those existed, apart from `pays_for`.
+13. Records with no `homes`, `was` or `bounced` get the report that they got before those existed, apart from `pays_for`.
+14. From the day that it bounces, a payment pays for no home and covers no spending.
+15. Records with no `bounced` get the report that they got before it existed. So does any day before a bounce.
 
 ## Other rules
-- A report is for the end of its day. Later plans, payments, sales, spending, rulings and paid refunds play no part in it.
+- A report is for the end of its day. Later plans, payments, bounces, sales, spending, rulings and paid refunds play no part in it.
 - The library takes both the rates and the payments. A charge that hasn't been paid is listed as unpaid, and can't be spent.
 - A home's rates are those in force on the date of the plan that adds it, and not on the date of payment.
 - What a redesign adds is the difference between the new design and the one that it's priced from, both at current rates.
@@ -30,6 +33,7 @@ Each has been decided as it says here, and the owner may want it otherwise.
 - A home with a `was` is the same home. It keeps its fee, rates, remembered design, place in line, payments, owner and paid refunds, and a new design is priced as any redesign.
 - Sales, `homes` and paid refunds may use any of a home's ids, whatever their dates or the report's. A report calls it by the id that it has on the report's day, or had when it was removed. A plan that can't be priced is refused under the id in that plan.
 - Whatever the report's day, these are refused: a `was` that isn't in the plan just before or that two homes claim, a new id that an earlier plan had, an old id in that plan or a later one, and two sales of one home on one day, even to one buyer.
+- A `was` that's the home's own id is refused, as an old id that's still in the plan.
 - Current rates decide whether a redesign is dearer or cheaper. If they price both designs the same, the fee doesn't change.
 - A redesign that costs the same doesn't shield a later one, so a design can come back at a lower fee by way of two ties.
 - A redesign needs `square_feet` for the design that it's priced from if today's rate for it goes by area, and for a cheaper new one if an earlier rate that it's priced at did. Going back to a remembered design needs none.
@@ -37,6 +41,7 @@ Each has been decided as it says here, and the owner may want it otherwise.
 - Once a home has been made cheaper, the design and charges that it had just before are remembered. Each later design is priced as if the home had gone straight to it from those, on the new plan's day, so the same design owes its earlier fee. That lasts until a plan gives the home that design again, or one that current rates price at least as high. A plan that leaves the home unchanged doesn't end it, whatever the rates have done.
 - Each plan's change in a fee is listed on its own day, as an extra charge or a lowered fee, even if it only restores the fee.
 - A home that's removed and later put back is a new home: it pays current rates, and is paid for after the homes that are already there. Sales and `homes` go by id, so it keeps its owner, and the payments that name it may pay for it.
+- A renumbered home that's put back goes by its first id among the homes that join in that plan. If lot 1 became lot 9, and comes back along with a new lot 5, it's paid for first.
 - An unmarked payment covers unpaid homes one at a time, in the order in which they joined the permit, and by id within one plan.
 - A payment with `homes` is marked, and pays for those alone, in the order listed. What's left is overpaid, even while other homes are unpaid. Whatever the report's day, it's refused if the list is empty, has an id that's in none of the permit's plans, or names a home twice, by any of its ids.
 - If a marked payment has money left on arrival, it takes the place of unmarked money that pays for its homes and is within its deadline: homes in the order listed, and the newest payment first. It takes no more than the permit's other homes have unpaid. The freed money covers those at once, as if a lowered fee had freed it, and keeps its deadline. This happens only on arrival.
@@ -61,6 +66,9 @@ Each has been decided as it says here, and the owner may want it otherwise.
 - A paid overpaid refund is accepted if, on these records, the payment had that much overpaid on the refund's day or an earlier one, after taking off its overpaid refunds since then. A larger one is refused. Money that's freed and used at once was never overpaid.
 - It comes first from what's still overpaid, and then from the charges that the payment paid most recently. Those are unpaid again from the refund's day, and are covered like any others: by the permit's other overpaid money, or by later payments. Spending is matched again without that money.
 - It passes over money that has gone back unspent, and is refused if too little is left in the charges that the payment has paid since it was overpaid. So if the overpaid money went to lot 2, and then back to lot 2's owner, lot 1's money isn't touched.
+- From the day that a payment bounces, reports are worked out as if it had never been made, so money that made way for it is back where it was. A bounce changes no fee, and adds no penalty.
+- A check bounces whole, on its own date or a later one. Whatever the report's day, an earlier `bounced` is refused, and a bounced payment's `homes` are checked like any other's.
+- An overpaid refund that would have been accepted on the day before a bounce is still accepted. From the bounce on, that money is taken to be in the charges that its payment had paid most recently, so it can't be paid back once those have gone back unspent.
 - On one day, a permit's plan comes first, then its payments, and then its paid refunds, by payment id and as they're listed.
 - A paid unspent refund is refused if it's for more than the payment, or its home, has left on its day, or if it isn't after the deadline.
 - Paid unspent refunds are also refused if they come to more than was unspent on the deadline, given the rulings up to the day of the report, or to more than a home's share of that, rounded up. One that's marked `despite_spending` is accepted, and the spending is matched again without that money. It moves to newer payments, whose owners get less back.
