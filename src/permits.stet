@@ -41,11 +41,12 @@ spec fn are_same_homes(permit: Permit, ours: List<Text>?, recorded: List<Text>?)
 }
 
 pub spec fn is_collected(permit: Permit, payment: Str, day: Date) -> Bool {
-  permit.payments.get(payment) is some(found) and found.date <= day
+  permit.payments.get(payment) is some(found) and found.date <= day and not found.has_bounced(day)
 }
 
 pub spec fn paid_back(permit: Permit, payment: Str, day: Date) -> Dollars {
-  if permit.payments.get(payment) is some(found) { found.paid_back(day) } else { 0 }
+  found = permit.payments.get(payment) else return 0
+  if found.has_bounced(day) { 0 } else { found.paid_back(day) }
 }
 
 spec fn Event.collects(self, payment: Str) -> Bool { @step is :payment(id) and id == payment }
@@ -55,7 +56,7 @@ spec fn Event.pays_back(self, payment: Str) -> Money {
 }
 
 // On any one day the plan comes first, then the payments in the order of their ids, and then the
-// refunds.
+// refunds. A payment that has bounced is left out, along with its refunds.
 fn timeline(permit: Permit, as_of: Date) -> List<Event> {
   claim every j in 0..result.size, i in 0..j { result[i].date <= result[j].date }
   claim every event in result {
@@ -71,7 +72,9 @@ fn timeline(permit: Permit, as_of: Date) -> List<Event> {
   }
 
   var events = permit.plans.map((date, _) => Event { date, step: :plan })
-  payments = permit.payments.entry_list().sorted_by(entry => entry.key[..])
+  var payments = permit.payments.entry_list()
+  payments.retain(entry => not entry.value.has_bounced(as_of))
+  payments.sort_by(entry => entry.key[..])
   for at, entry in payments {
     invariant every event in events { event.step is not :refund(_, _) }
     invariant every event in events {

@@ -16,6 +16,7 @@ pub table Reason   | message: Str {
   repeated_sale    | "one home can't be sold twice on one day"
   no_plan          | "it has no plan"
   deadline_too_far | "its deadline would be after the year 9999"
+  bounce_too_early | "it can't have bounced before its own date"
   refund_too_early | "it was paid before any such refund could be due"
   refund_too_large | "it's more than the payment had left to refund for that reason"
   refund_was_spent | "that money was spent; if it was paid back even so, set despite_spending"

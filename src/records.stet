@@ -49,7 +49,11 @@ pub data Payment {
   payer: Text? = none,        // If it isn't the permit's developer.
   homes: List<Text>? = none,  // If it's marked, all that it may pay for, in order.
   refunded: List<PaidRefund> = [],
+  bounced: Date? = none,  // When the bank returned it.
 }
+
+// From the day that it bounces, a payment counts as never made.
+pub fn Payment.has_bounced(self, day: Date) -> Bool { @bounced is some(date) and date <= day }
 
 // A refund that the district has paid, less its interest.
 pub data PaidRefund {
@@ -139,6 +143,9 @@ fn Permit.validate(self) fails Problem {
   @check_sales(numbering)
   for id, payment in @payments {
     if payment.homes is some(homes) { @check_named(id, homes, numbering) }
+    if payment.bounced is some(date) and date < payment.date {
+      fail Problem { place: "payment {id}", reason: :bounce_too_early }
+    }
   }
 }
 

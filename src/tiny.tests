@@ -49,6 +49,12 @@ pub fn pay_back(edit records: Records, id: Str, date: Str, principal: Money) {
   payment.refunded.push(PaidRefund { date: day(date), reason: :overpaid, principal })
 }
 
+pub fn bounce(edit records: Records, id: Str, date: Str) {
+  edit permit = records.permits.get("alder") else panic("it's the district's permit")
+  edit payment = permit.payments.get(id) else panic("the test made this payment")
+  payment.bounced = day(date)
+}
+
 // What the report lists, with a line for each item.
 pub fn outline(records: Records, as_of: Str) -> List<Text> {
   report = reconcile(records, day(as_of))

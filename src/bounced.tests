@@ -1,0 +1,68 @@
+// Checks that the bank returns.
+import ./money { Money }
+import ./problems { Problem }
+import ./records { Records }
+import ./tiny { bounce, district, outline, pay, pay_back, pay_for, plan }
+import ./tiny { refusal_on_any_day, who_paid }
+
+// R-1 pays this much toward a house on 2020-02-01, and bounces on 2020-02-20.
+fn with_bad_check(amount: Money = 4000) -> Records {
+  var records = district([("house", 2021, 6000)])
+  plan(edit records, "2020-02-01", ["house"])
+  pay(edit records, "R-1", "2020-02-01", amount)
+  bounce(edit records, "R-1", "2020-02-20")
+  records
+}
+
+test "a check counts until the day that it bounces" {
+  expect outline(with_bad_check(), "2020-02-19") == ["R-1 spent 0.00, held 4000.00, refunded 0.00"]
+  expect outline(with_bad_check(), "2020-02-20") == ["lot 1 owes 4000.00 of 4000.00"]
+}
+
+test "its replacement pays the same fee, and has its own deadline" {
+  var records = with_bad_check()
+  pay(edit records, "R-2", "2021-06-01", 4000)
+  expect outline(records, "2026-06-01") == ["R-2 spent 0.00, held 4000.00, refunded 0.00"]
+}
+
+test "a replacement that came before the bounce is overpaid only until then" {
+  var records = with_bad_check()
+  pay(edit records, "R-2", "2020-02-19", 4000)
+  expect outline(records, "2020-02-19")[0] == "R-2 overpaid 4000.00 + 0.00"
+  expect outline(records, "2020-02-20") == ["R-2 spent 0.00, held 4000.00, refunded 0.00"]
+}
+
+test "money that made way for it is back where it was" {
+  var records = district()
+  plan(edit records, "2020-02-01", ["house", "house"])
+  pay(edit records, "R-1", "2020-02-01", 4000)
+  pay_for(edit records, "R-2", "2020-03-01", 4000, ["lot 1"])
+  bounce(edit records, "R-2", "2020-03-10")
+  expect who_paid(records, "2020-03-09") == ["R-1 lot 2 4000.00", "R-2 lot 1 4000.00"]
+  expect who_paid(records, "2020-03-10") == ["R-1 lot 1 4000.00"]
+}
+
+test "its own paid refunds are left out with it" {
+  var records = with_bad_check(5000)
+  pay_back(edit records, "R-1", each("2020-02-10", "2020-02-20", "2020-02-25"), 1000)
+  expect outline(records, "2020-03-01") == ["lot 1 owes 4000.00 of 4000.00"]
+}
+
+test "it may bounce on its own date, but not before" {
+  var records = with_bad_check()
+  bounce(edit records, "R-1", "2020-02-01")
+  expect outline(records, "2020-02-01") == ["lot 1 owes 4000.00 of 4000.00"]
+  bounce(edit records, "R-1", "2020-01-31")
+  expect refusal_on_any_day(records)
+    == "permit alder, payment R-1: it can't have bounced before its own date"
+}
+
+test "its homes are still checked" {
+  var records = with_bad_check()
+  pay_for(edit records, "R-2", "2020-03-01", 4000, ["lot 9"])
+  bounce(edit records, "R-2", "2020-03-01")
+  expect outline(records, each("2020-01-01", "2020-04-01")) fails Problem {
+    place: "permit alder, payment R-2, home lot 9",
+    reason: :unknown_home,
+  }
+}
