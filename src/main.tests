@@ -79,8 +79,8 @@ test "a reader that goes away ends the command quietly" with scenarios {
   })
 }
 
-// The owner's cases for marked payments and renumbered lots. Their records and reports are in
-// cases/.
+// The owner's cases for marked payments, renumbered lots and bounced checks. Their records and
+// reports are in cases/.
 const cases = embed "cases/"
 
 fn case_file(name: Str) -> Text {
@@ -111,5 +111,29 @@ test "an old id or an unknown lot is refused" with scenarios {
     expect run_command("--as-of 2021-01-01", input: case_file("unknown_lot.json")) == refused(
       "permit alder, payment R-2, home lot 9: the home isn't in any of the permit's plans"
     )
+  })
+}
+
+test "a check is left out from the day that it bounces" with scenarios {
+  (input, options, output) = each(
+    ("bounced", "--as-of 2020-03-19", "before_bounce"),
+    ("bounced", "--as-of 2020-03-20", "bounced"),
+    ("replaced", "--as-of 2026-04-01", "replaced"),
+    ("bounced_at_once", "--as-of 2020-03-31", "bounced_at_once"),
+    ("way_back", "--as-of 2020-03-31 --json", "way_back"),
+    ("only_check", "--as-of 2027-01-08", "only_check"),
+  )
+  with_tool(() => {
+    expect run_command(options, input: case_file("{input}.json"))
+      == CommandResult { stdout: case_file("{output}.out") }
+  })
+}
+
+test "a bounce before its payment, or a bounced check's bad homes, is refused" with scenarios {
+  with_tool(() => {
+    expect run_command("--as-of 2020-03-05", input: case_file("early_bounce.json"))
+      == refused("permit oak, payment R-7: it can't have bounced before its own date")
+    expect run_command("--as-of 2020-03-31", input: case_file("bounced_homes.json"))
+      == refused("permit oak, payment R-4, home lot 1: the home is named twice")
   })
 }
