@@ -145,9 +145,10 @@ pub fn Account.amend(edit self, plan: Plan, rates: [Rate], day: Date) -> List<Fe
 
 pub fn Account.collect(edit self, take receipt: Receipt) {
   require not @receipts.has(receipt.id)
-  proved require receipt.shares.is_empty() and receipt.refundable == 0
+  proved require receipt.shares.is_empty()
   proved require is_applied(@receipts, @homes, receipt.collected)
   spec terms = (old receipt).terms()
+  spec promised = old receipt.refundable
 
   claim every id: Text {
     terms_of(@receipts, id) == if id == terms.id { terms } else { terms_of(old @receipts, id) }
@@ -168,7 +169,11 @@ pub fn Account.collect(edit self, take receipt: Receipt) {
 
   claim every id: Text {
     refundable(@receipts, id)
-      == if id == terms.id { credit_of(@receipts, id) } else { refundable(old @receipts, id) }
+      == if id == terms.id {
+        max(promised, credit_of(@receipts, id))
+      } else {
+        refundable(old @receipts, id)
+      }
   }
 
   apply_credit(edit receipt, edit @homes, edit @waiting)

@@ -3,7 +3,7 @@ import ./money { Money }
 import ./problems { Problem }
 import ./records { Records }
 import ./tiny { bounce, district, outline, pay, pay_back, pay_for, plan }
-import ./tiny { refusal_on_any_day, who_paid }
+import ./tiny { refusal_on_any_day, renumber, who_paid }
 
 // R-1 pays this much toward a house on 2020-02-01, and bounces on 2020-02-20.
 fn with_bad_check(amount: Money = 4000) -> Records {
@@ -65,4 +65,86 @@ test "its homes are still checked" {
     place: "permit alder, payment R-2, home lot 9",
     reason: :unknown_home,
   }
+}
+
+// R-2 pays the same fee again, so all of it is overpaid until R-1 bounces.
+fn paid_twice() -> Records {
+  var records = with_bad_check()
+  pay(edit records, "R-2", "2020-02-05", 4000)
+  records
+}
+
+fn refusal(records: Records, as_of: Str) -> Problem? {
+  _ = outline(records, as_of) catch problem { return problem }
+  none
+}
+
+fn too_large(date: Str) -> Problem {
+  Problem { place: "permit alder, payment R-2, refund of {date}", reason: :refund_too_large }
+}
+
+test "an overpayment that it caused may be paid back on any day, and then pays for no home" {
+  var records = paid_twice()
+  expect outline(records, "2020-02-05")[0] == "R-2 overpaid 4000.00 + 0.00"
+  pay_back(edit records, "R-2", each("2020-02-05", "2020-02-20", "2027-01-01"), 4000)
+  expect outline(records, "2027-01-01")
+    == ["lot 1 owes 4000.00 of 4000.00", "R-2 spent 0.00, held 0.00, refunded 4000.00"]
+}
+
+test "but not twice, or for more than it was" {
+  var records = with_bad_check(1000)
+  pay(edit records, "R-2", "2020-02-05", 4000)
+  pay_back(edit records, "R-2", "2020-02-10", 600)
+  pay_back(edit records, "R-2", "2020-02-25", 400)
+  pay_back(edit records, "R-2", "2020-02-26", 0.01)
+  expect outline(records, "2020-02-25")[0] == "lot 1 owes 1000.00 of 4000.00"
+  expect refusal(records, "2020-02-26") == too_large("2020-02-26")
+}
+
+test "nor before it was overpaid" {
+  var records = district()
+  plan(edit records, "2020-02-01", ["house", "house"])
+  for id in ["R-1", "R-2"] { pay(edit records, id, "2020-02-01", 4000) }
+  plan(edit records, "2020-02-10", ["house"])
+  bounce(edit records, "R-1", "2020-02-20")
+  pay_back(edit records, "R-2", "2020-02-09", 4000)
+  expect refusal(records, "2020-03-01") == too_large("2020-02-09")
+}
+
+test "a payment on the day of the bounce was never overpaid" {
+  var records = with_bad_check()
+  pay(edit records, "R-2", "2020-02-20", 4000)
+  pay_back(edit records, "R-2", "2020-02-20", 0.01)
+  expect refusal(records, "2020-03-01") == too_large("2020-02-20")
+}
+
+test "the refund stands when the replacement bounces too, and the next one pays" {
+  var records = paid_twice()
+  pay_back(edit records, "R-2", each("2020-02-10", "2020-03-25"), 4000)
+  pay(edit records, "R-3", "2020-03-01", 4000)
+  bounce(edit records, "R-3", "2020-03-20")
+  pay(edit records, "R-4", "2020-04-01", 4000)
+  expect who_paid(records, "2020-03-31").is_empty()
+  expect who_paid(records, "2020-04-01") == ["R-4 lot 1 4000.00"]
+}
+
+test "it comes from the charges that were paid most recently" {
+  var records = district()
+  plan(edit records, "2020-02-01", ["flat", "house"])
+  pay(edit records, "R-1", "2020-02-01", 500)
+  pay(edit records, "R-2", "2020-02-02", 5000)
+  plan(edit records, "2020-02-10", ["house", "flat"])
+  renumber(edit records, "2020-02-15", "lot 1", "lot 9", "house")
+  bounce(edit records, "R-1", "2020-02-20")
+  pay_back(edit records, "R-2", "2020-02-25", 500)
+  expect who_paid(records, "2020-02-25") == ["R-2 lot 2 1000.00", "R-2 lot 9 3500.00"]
+}
+
+test "a check that bounces on the calendar's first day has no earlier report" {
+  var records = paid_twice()
+  first = "0000-01-01"
+  pay(edit records, "R-0", first, 1)
+  bounce(edit records, "R-0", first)
+  pay_back(edit records, "R-2", "2020-02-10", 4000)
+  expect outline(records, "2020-03-01")[0] == "lot 1 owes 4000.00 of 4000.00"
 }

@@ -19,6 +19,10 @@ pub data History {
   reductions: List<Adjustment> = [],
 }
 
+// What each payment's overpaid refunds could come to on the day before the permit's latest bounce.
+// They still may, even if the payment would never have been overpaid without that check.
+data Promised { amounts: Map<Text, Money> = Map() }
+
 type Step = plan | payment(Text) | refund(Text, PaidRefund)
 data Event { date: Date, step: Step }
 
@@ -152,24 +156,49 @@ spec fn paid_by(events: [Event], payment: Str, day: Date) -> Dollars {
   events.sum(event => if event.date <= day { event.pays_back(payment) } else { 0 })
 }
 
-// The permit's zone has to be one of those in the rules.
-pub fn replay(id: Str, permit: Permit, rules: Rules, as_of: Date) -> History fails Problem {
-  claim if succeeds { result.numbering.is_of(permit.plans) }
-
-  // Each payment so far has a receipt, which agrees with its record and with its paid refunds.
-  claim if succeeds {
-    every payment: Text {
-      result.account.receipts.has(payment) == is_collected(permit, payment, as_of)
-    }
-  }
-
-  claim if succeeds {
-    every payment, receipt in result.account.receipts {
+// Whether each payment so far has a receipt, which agrees with its record and with its paid
+// refunds.
+spec fn History.is_of(self, permit: Permit, rules: Rules, as_of: Date) -> Bool {
+  @numbering.is_of(permit.plans)
+    and (every payment: Text {
+      @account.receipts.has(payment) == is_collected(permit, payment, as_of)
+    })
+    and every payment, receipt in @account.receipts {
       receipt.id == payment
         and is_recorded(receipt.terms(), permit, rules)
         and receipt.returned == paid_back(permit, payment, as_of)
     }
+}
+
+// The permit's zone has to be one of those in the rules.
+pub fn replay(id: Str, permit: Permit, rules: Rules, as_of: Date) -> History fails Problem {
+  claim if succeeds { result.is_of(permit, rules, as_of) }
+
+  replay_with(id, permit, rules, as_of, Promised {}) catch problem {
+    // The refund may be of money that was overpaid only because of a check that has bounced.
+    if problem.reason is not :refund_too_large { fail problem }
+    replay_with(id, permit, rules, as_of, promised_by(id, permit, rules, as_of))
   }
+}
+
+// Each bounce rewrites the permit's history, so this replays it as it stood on the day before each.
+fn promised_by(id: Str, permit: Permit, rules: Rules, as_of: Date) -> Promised fails Problem {
+  var promised = Promised {}
+  bounces = Set.of(permit.payments.filter_map((_, payment) => payment.bounced))
+  for bounce in bounces.keys().filter(date => date <= as_of).sorted() {
+    eve = bounce.plus_days(-1) else continue  // No report is for an earlier day.
+    receipts = replay_with(id, permit, rules, eve, promised).account.receipts
+    promised = Promised {
+      amounts: Map.of(receipts.values(), receipt => (receipt.id, receipt.overpaid_limit())),
+    }
+  }
+
+  promised
+}
+
+fn replay_with(id: Str, permit: Permit, rules: Rules, as_of: Date, promised: Promised) -> History
+    fails Problem {
+  claim if succeeds { result.is_of(permit, rules, as_of) }
 
   zone = rules.zones.get(permit.zone) else panic("the permit's zone was validated")
   numbering = Frozen.of(Numbering.of(permit.plans))
@@ -207,8 +236,11 @@ pub fn replay(id: Str, permit: Permit, rules: Rules, as_of: Date) -> History fai
         if is_amendment { history.note(id, event.date, changes) }
         is_amendment = true
       }
-      :payment(payment) =>
-        history.account.collect(receipt_for(permit, payment, rules, numbering, as_of))
+      :payment(payment) => {
+        var receipt = receipt_for(permit, payment, rules, numbering, as_of)
+        if promised.amounts.get(payment) is some(amount) { receipt.promise(amount) }
+        history.account.collect(receipt)
+      }
       :refund(payment, paid) => {
         home = paid.home.map(named => Text(numbering.id_on(named, as_of)))
         history.account.pay_back(

@@ -23,8 +23,8 @@ pub data Part { home: Text, amount: Money }
 pub type Ground = overpaid | unspent
 
 // `credit` is the part that pays for no home, which the payer can have back. `refundable` is the
-// most that has been overpaid, less the overpaid refunds since then, and `reused` is what the
-// payment has paid for homes while that was above 0.
+// most that has been overpaid or promised, less the overpaid refunds since then, and `reused` is
+// what the payment has paid for homes while that was above 0.
 pub type Receipt {
   pub readonly id: Text,
   pub readonly payer: Text,
@@ -218,6 +218,18 @@ pub fn Receipt.pay_for(edit self, home: Str, edit unpaid: Money) {
 // Call this once the credit has paid what it can. What's left is overpaid, and may be paid back on
 // any later day.
 pub fn Receipt.note_overpaid(edit self) { @refundable = max(@refundable, @credit) }
+
+// Lets this much of a new payment be paid back as overpaid, whatever homes it goes on to pay for.
+pub fn Receipt.promise(edit self, amount: Money) {
+  require amount <= @credit
+
+  @refundable = amount
+}
+
+// What the payment's overpaid refunds may come to, counting those that have been paid.
+pub fn Receipt.overpaid_limit(self) -> Money {
+  @returned - @shares.values().sum(share => share.returned) + @refundable
+}
 
 // Settles no more for each home than its limit, and turns the rest back into credit. What's settled
 // comes off the limit, so that the next payment gets only what is left of it.
