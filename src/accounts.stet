@@ -242,6 +242,16 @@ pub fn Account.pay_back(
   apply_credits(edit @receipts, edit @homes, edit @waiting, day)
 }
 
+pub fn Account.place_promised(edit self, payment: Str) {
+  claim identical(@homes, old @homes)
+  claim every id: Text { terms_of(@receipts, id) == terms_of(old @receipts, id) }
+  claim every day: Date {
+    if is_applied(old @receipts, old @homes, day) { is_applied(@receipts, @homes, day) }
+  }
+
+  if edit @receipts.get(payment) is some(receipt) { receipt.place_promised() }
+}
+
 fn charge_again(edit homes: Map<Text, Home>, parts: [Part]) {
   claim every id: Text { identical(homes.get(id)?.fee, (old homes).get(id)?.fee) }
   claim every id: Text {

@@ -1,7 +1,8 @@
 // Checks that the bank returns.
+import ./helpers { day }
 import ./money { Money }
 import ./problems { Problem }
-import ./records { Records }
+import ./records { Expense, PaidRefund, Project, Records }
 import ./tiny { bounce, district, outline, pay, pay_back, pay_for, plan }
 import ./tiny { refusal_on_any_day, renumber, who_paid }
 
@@ -147,4 +148,75 @@ test "a check that bounces on the calendar's first day has no earlier report" {
   bounce(edit records, "R-0", first)
   pay_back(edit records, "R-2", "2020-02-10", 4000)
   expect outline(records, "2020-03-01")[0] == "lot 1 owes 4000.00 of 4000.00"
+}
+
+// R-2 is 1,000 overpaid until R-1 bounces. Without R-1, that money pays for lot 2.
+fn with_two_lots(bounced: Str) -> Records {
+  var records = district()
+  plan(edit records, "2020-02-01", ["house", "flat"])
+  pay_for(edit records, "R-1", "2020-02-01", 1000, ["lot 2"])
+  pay(edit records, "R-2", "2020-02-05", 5000)
+  bounce(edit records, "R-1", bounced)
+  records
+}
+
+fn return_unspent(edit records: Records, home: Text?, principal: Money) {
+  paid = PaidRefund { date: day("2025-03-01"), reason: :unspent, principal, home }
+  records.permits["alder"].payments["R-2"].refunded.push(paid)
+}
+
+test "the overpayment can't be paid back once its new home's owner has had it" {
+  var records = with_two_lots("2020-02-20")
+  return_unspent(edit records, "lot 2", each<Money>(1000, 0.01))
+  pay_back(edit records, "R-2", "2025-04-01", 1000)
+  expect refusal(records, "2025-04-01") == too_large("2025-04-01")
+}
+
+test "it can if only other money has gone back unspent" {
+  var records = with_two_lots("2020-02-20")
+  return_unspent(edit records, "lot 1", 4000)
+  pay_back(edit records, "R-2", "2025-04-01", 1000)
+  expect who_paid(records, "2025-04-01") == ["R-2 lot 1 4000.00"]
+}
+
+test "or if the unspent money went back before the bounce, when it was no part of that" {
+  var records = with_two_lots("2025-03-02")
+  return_unspent(edit records, none, 4000)
+  pay_back(edit records, "R-2", each("2025-03-01", "2025-04-01"), 1000)
+  expect outline(records, "2025-04-01").last() == "R-2 spent 0.00, held 0.00, refunded 5000.00"
+}
+
+test "a later bounce doesn't bring back an overpayment that has gone back unspent" {
+  var records = with_two_lots("2020-02-20")
+  return_unspent(edit records, "lot 2", 1000)
+  pay(edit records, "R-3", "2025-03-10", 1)
+  bounce(edit records, "R-3", "2025-03-20")
+  pay_back(edit records, "R-2", "2025-04-01", 1000)
+  expect refusal(records, "2025-04-01") == too_large("2025-04-01")
+}
+
+test "an unspent refund is judged as if the check had never been made" {
+  var records = district()
+  plan(edit records, "2020-02-01", ["house", "house"])
+  pay(edit records, "R-2", "2020-02-05", 4000)
+  pay_for(edit records, "R-3", "2025-02-01", 4000, ["lot 1"])
+  bounce(edit records, "R-3", "2025-03-02")
+  var unnamed = copy records
+  return_unspent(edit records, "lot 2", 4000)
+  expect refusal(records, "2025-03-01") is none
+  expect refusal(records, "2025-03-02") == too_large("2025-03-01")
+  return_unspent(edit unnamed, none, 4000)
+  expect who_paid(unnamed, "2025-03-02") == ["R-2 lot 1 4000.00"]
+}
+
+test "so it needs despite_spending if the check had covered the spending" {
+  var records = with_two_lots("2025-03-02")
+  spending: List<Expense> = [Expense { date: day("2021-01-01"), amount: 1000 }]
+  records.projects["annex"] = Project { zone: "north", classrooms_added: 2, spending }
+  pay_back(edit records, "R-2", "2020-03-01", 1000)
+  return_unspent(edit records, "lot 1", 4000)
+  expect refusal(records, "2025-03-01") is none
+  expect refusal(records, "2025-03-02")?.reason == :refund_was_spent
+  records.permits["alder"].payments["R-2"].refunded[1].despite_spending = true
+  expect outline(records, "2025-03-02").has("annex lacks 1000.00")
 }

@@ -21,7 +21,13 @@ pub data History {
 
 // What each payment's overpaid refunds could come to on the day before the permit's latest bounce.
 // They still may, even if the payment would never have been overpaid without that check.
-data Promised { amounts: Map<Text, Money> = Map() }
+data Promised { bounce: Date? = none, amounts: Map<Text, Money> = Map() }
+
+// Since the bounce, an unspent refund may be of the very money that was promised.
+fn Promised.may_be_in(self, payment: Str, paid: PaidRefund) -> Bool {
+  is_promised = (@amounts.get(payment) else 0) > 0
+  is_promised and paid.reason is :unspent and @bounce is some(day) and day <= paid.date
+}
 
 type Step = plan | payment(Text) | refund(Text, PaidRefund)
 data Event { date: Date, step: Step }
@@ -189,6 +195,7 @@ fn promised_by(id: Str, permit: Permit, rules: Rules, as_of: Date) -> Promised f
     eve = bounce.plus_days(-1) else continue  // No report is for an earlier day.
     receipts = replay_with(id, permit, rules, eve, promised).account.receipts
     promised = Promised {
+      bounce,
       amounts: Map.of(receipts.values(), receipt => (receipt.id, receipt.overpaid_limit())),
     }
   }
@@ -242,6 +249,7 @@ fn replay_with(id: Str, permit: Permit, rules: Rules, as_of: Date, promised: Pro
         history.account.collect(receipt)
       }
       :refund(payment, paid) => {
+        if promised.may_be_in(payment, paid) { history.account.place_promised(payment) }
         home = paid.home.map(named => Text(numbering.id_on(named, as_of)))
         history.account.pay_back(
           payment, paid.reason, paid.principal, event.date, home,

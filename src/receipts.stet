@@ -226,9 +226,24 @@ pub fn Receipt.promise(edit self, amount: Money) {
   @refundable = amount
 }
 
-// What the payment's overpaid refunds may come to, counting those that have been paid.
+// What the payment's overpaid refunds may come to, counting those that have been paid. Money that
+// has gone back unspent can't go back again.
 pub fn Receipt.overpaid_limit(self) -> Money {
-  @returned - @shares.values().sum(share => share.returned) + @refundable
+  var by_home = Map<Text, Money>()
+  for part in @reused { by_home.get_or_insert(part.home, 0) += part.amount }
+  left = @credit + by_home.map((home, amount) => min(amount, @shares[home].kept)).sum()
+  @returned - @shares.values().sum(share => share.returned) + min(@refundable, left)
+}
+
+// Takes what was promised to be in the latest charges, so that no earlier one can stand in for it
+// once it has gone back unspent.
+pub fn Receipt.place_promised(edit self) {
+  var shares = copy @shares, reused = copy @reused
+  latest = take_back(edit shares, edit reused, max(0, @refundable - @credit), false) catch _ {
+    return  // Some has gone back already, so it was placed then.
+  }
+
+  @reused = latest.reversed()
 }
 
 // Settles no more for each home than its limit, and turns the rest back into credit. What's settled
