@@ -1,7 +1,7 @@
 import ./helpers { day, example, example_with }
 import ./numbering { PlannedHome }
 import ./records { PaidRefund }
-import ./worlds { Tick, World, date_of }
+import ./worlds { Bounces, DrawnBounce, Tick, World, date_of, with_bounces }
 
 // Each payment's amounts that are spent, held and refunded.
 fn standing(records: Records, as_of: Str) -> List<Text> {
@@ -122,8 +122,20 @@ test "a listed overpayment may be paid on any later day, and then pays for no ho
   world: World,
   waits: [Tick; 8],
 ) {
+  pay_late(world, waits, Map())
+}
+
+test "it may be paid whatever checks have bounced" (
+  world: World,
+  waits: [Tick; 8],
+  bounces: [DrawnBounce; 4],
+) {
+  pay_late(world, waits, world.bounces(bounces))
+}
+
+fn pay_late(world: World, waits: [Tick; 8], bounces: Bounces) {
   for listed_on in 0..=7 {
-    var records = world.records()
+    var records = with_bounces(world.records(), bounces)
     listed = reconcile(records, date_of(listed_on)).refunds.filter(each => each.reason is :overpaid)
     for at, refund in listed { pay(edit records, refund, date_of(listed_on + waits[at])) }
 
@@ -132,8 +144,11 @@ test "a listed overpayment may be paid on any later day, and then pays for no ho
       collected =
         report.payments.filter(line => line.permit == id).sum(line => line.balance.collected)
       for_homes = report.fees.filter(fee => fee.permit == id).sum(fee => fee.amount - fee.unpaid)
+      good = listed.filter(
+        each => report.payments.any(line => (line.permit, line.payment) == (id, each.payment))
+      )
       overpaid =
-        (listed + report.refunds).filter(each => each.permit == id and each.reason is :overpaid)
+        (good + report.refunds).filter(each => each.permit == id and each.reason is :overpaid)
       expect for_homes == collected - overpaid.sum(refund => refund.principal)
     }
   }

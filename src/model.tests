@@ -10,8 +10,9 @@ import ./refunds { Refund }
 import ./replats { Replat }
 import ./reports { AtRisk, Match }
 import ./spending { Shortfall, Uncovered }
-import ./worlds { Cents, DrawnExpense, DrawnHome, DrawnPlan, OneOfThree, Tick, World }
-import ./worlds { buyer, date_of, interest_percent, zone_of }
+import ./worlds { Bounces, Cents, DrawnBounce, DrawnExpense, DrawnHome, DrawnPlan, OneOfEight }
+import ./worlds { OneOfThree, Tick, World, buyer, date_of, interest_percent }
+import ./worlds { with_bounces, without_bounced, zone_of }
 
 // A coin that went back unspent stays with its home, whose fee it still settles.
 data Coin {
@@ -25,8 +26,6 @@ data Coin {
   returned_for: Int? = none,  // Its home when it went back.
 }
 
-type OneOfEight = Int where 0 <= it <= 7
-
 // The district pays back up to this many cents of one of the world's payments, this many ticks
 // after it was made, even if they were spent. Unspent money may be for one home.
 data DrawnRefund {
@@ -38,7 +37,7 @@ data DrawnRefund {
 }
 
 // `most` is all that could have been paid back instead.
-data Paid { permit: Int, payment: Int, tick: Int, refund: PaidRefund, most: Int }
+data Paid { permit: Int, payment: Int, tick: Int, refund: PaidRefund, most: Int, home: Int? }
 
 // One cent of a fee, which took the home's price up to `price` at this tick's rates.
 data Charge { tick: Int, price: Int }
@@ -69,6 +68,7 @@ data Model {
   paid: List<Paid> = [],
   matches: List<Match> = [],
   uncovered: List<Uncovered> = [],
+  is_undone: Bool = false,  // A bounce took away money that had gone back unspent.
 }
 
 fn Coin.pays_for(self, house: House) -> Bool { @permit == house.permit and @home == house.home }
@@ -306,24 +306,38 @@ fn Model.share_out(self, permit: Int, payment: Int, cents: Int) -> List<(Int, In
   List.filled_by(homes.size, at => (homes[at], owed[at]))
 }
 
-fn Model.pay_back(edit self, permit: Int, payment: Int, drawn: DrawnRefund, tick: Int) {
-  coins = @coins_of(permit, payment)
-  most = match drawn.reason {
+// How many more cents a payment could pay back.
+fn Model.most(self, permit: Int, payment: Int, reason: Ground, home: Int?, tick: Int) -> Int {
+  match reason {
     :overpaid => {
       var trial = copy self
       trial.gather(permit, payment, @refundable(permit, payment))
     }
-    :unspent => coins.count(
-      coin => coin.is_kept()
-        and not coin.is_in_time(tick)
-        and (drawn.home is none or coin.home == drawn.home)
+    :unspent => @coins_of(permit, payment).count(
+      coin => coin.is_kept() and not coin.is_in_time(tick) and (home is none or coin.home == home)
     )
   }
+}
 
-  if most == 0 { return }
-  cents = min(drawn.cents, most)
-  if drawn.reason is :overpaid {
-    _ = @gather(permit, payment, cents)
+// As much of a drawn refund as can be paid.
+fn Model.allow(self, permit: Int, payment: Int, drawn: DrawnRefund, tick: Int) -> Paid? {
+  most = @most(permit, payment, drawn.reason, drawn.home, tick)
+  if most == 0 { return none }
+  refund = PaidRefund {
+    date: date_of(tick),
+    reason: drawn.reason,
+    principal: Dollars.units(min(drawn.cents, most)),
+    home: drawn.home.map(home => "{home}"),
+    despite_spending: true,
+  }
+
+  Paid { permit, payment, tick, refund, most, home: drawn.home }
+}
+
+fn Model.pay_back(edit self, paid: Paid, past: Past) {
+  (permit, payment, cents) = (paid.permit, paid.payment, paid.refund.principal.units)
+  if paid.refund.reason is :overpaid {
+    if @gather(permit, payment, cents) < cents { panic("no bounce undoes an overpaid refund") }
     for edit surplus in @surpluses {
       if (surplus.permit, surplus.payment) == (permit, payment) { surplus.paid_since += cents }
     }
@@ -333,11 +347,16 @@ fn Model.pay_back(edit self, permit: Int, payment: Int, drawn: DrawnRefund, tick
         if (use.permit, use.payment) == (permit, payment) { use.was_overpaid = false }
       }
     }
+  } else if cents > @most(permit, payment, :unspent, paid.home, paid.tick) {
+    @is_undone = true
+    return
+  } else if past.promises.get((permit, payment)) is some((since, promised)) {
+    if promised > 0 and since <= paid.tick { @place_promised(permit, payment) }
   }
 
-  shares: List<(Int?, Int)> = match drawn.reason {
+  shares: List<(Int?, Int)> = match paid.refund.reason {
     :overpaid => [(none, cents)]
-    :unspent if drawn.home is some(home) => [(home, cents)]
+    :unspent if paid.home is some(home) => [(home, cents)]
     :unspent => @share_out(permit, payment, cents).map(((home, share)) => (some(home), share))
   }
 
@@ -352,16 +371,30 @@ fn Model.pay_back(edit self, permit: Int, payment: Int, drawn: DrawnRefund, tick
     }
   }
 
-  refund = PaidRefund {
-    date: date_of(tick),
-    reason: drawn.reason,
-    principal: Dollars.units(cents),
-    home: drawn.home.map(home => "{home}"),
-    despite_spending: true,
-  }
+  @settle(paid.tick)
+}
 
-  @paid.push(Paid { permit, payment, tick, refund, most })
-  @settle(tick)
+// How many of a payment's cents have gone back as overpaid, or still could.
+fn Model.promised(self, permit: Int, payment: Int) -> Int {
+  gone = @coins_of(permit, payment).count(coin => coin.is_returned and coin.returned_for is none)
+  gone + @most(permit, payment, :overpaid, none, 0)
+}
+
+// After a bounce, the cents that may still go back as overpaid are the last that joined a home.
+fn Model.place_promised(edit self, permit: Int, payment: Int) {
+  coins = @coins_of(permit, payment)
+  var left = @refundable(permit, payment) - coins.count(coin => coin.is_overpaid())
+  var kept = coins.filter(coin => coin.is_kept()).filter_map(coin => coin.home)
+  for at in reverse 0..@uses.size {
+    edit use = @uses[at]
+    if (use.permit, use.payment) != (permit, payment) { continue }
+    if left <= 0 {
+      use.was_overpaid = false
+    } else if kept.find(use.home) is some(found) {
+      _ = kept.remove(found)
+      left -= 1
+    }
+  }
 }
 
 // The first paid refund that names no home, though several owners share its payment and are owed
@@ -421,8 +454,41 @@ fn Model.refunds(self, world: World, permit: Int, payment: Int, now: Tick) -> Li
   })
 }
 
-fn run_model(world: World, paid_back: [DrawnRefund], now: Tick) -> Model {
-  var model = Model {}
+// What bounces leave of the histories before them. The refunds up to `until` are facts. A promise
+// is the tick of a payment's permit's latest bounce, and the cents that could go back just before.
+data Past {
+  until: Int = -1,
+  paid: List<Paid> = [],
+  promises: Map<(Int, Int), (Int, Int)> = Map(),
+  is_undone: Bool = false,
+}
+
+// History is begun again whenever a check bounces.
+fn run_model(world: World, paid_back: [DrawnRefund], now: Tick, bounces: Bounces = Map()) -> Model {
+  var past = Past {}
+  for tick in 1..=now {
+    permits = bounces.keys().filter(place => bounces[place] == tick).map(place => place.0)
+    if permits.is_empty() { continue }
+    eve = run_history(world, paid_back, tick - 1, bounces, past)
+    past = Past { ..past, until: tick - 1, paid: eve.paid, is_undone: eve.is_undone }
+    for permit in permits {
+      for payment in 0..8 {
+        past.promises[(permit, payment)] = (tick, eve.promised(permit, payment))
+      }
+    }
+  }
+
+  run_history(world, paid_back, now, bounces, past)
+}
+
+fn run_history(
+  world: World,
+  paid_back: [DrawnRefund],
+  now: Tick,
+  bounces: Bounces,
+  past: Past,
+) -> Model {
+  var model = Model { is_undone: past.is_undone }
   for tick in 0..=now {
     for permit in 0..3 {
       if world.plan_at(permit, tick) is some(plan) {
@@ -431,17 +497,29 @@ fn run_model(world: World, paid_back: [DrawnRefund], now: Tick) -> Model {
       }
 
       for payment, drawn in world.payments_of(permit) {
-        if drawn.tick == tick {
-          model.collect(Coin { permit, payment, tick, named: world.named_by(drawn) }, drawn.cents)
+        if drawn.tick != tick or has_bounced(bounces, permit, payment, now) { continue }
+        if past.promises.get((permit, payment)) is some((_, cents)) {
+          model.surpluses.push(Surplus { permit, payment, cents })
         }
+
+        model.collect(Coin { permit, payment, tick, named: world.named_by(drawn) }, drawn.cents)
       }
     }
 
+    for paid in past.paid.filter(each => each.tick == tick) {
+      if not has_bounced(bounces, paid.permit, paid.payment, now) { model.pay_back(paid, past) }
+      model.paid.push(paid)
+    }
+
     for refund in paid_back.sorted_by(each => each.payment) {
-      drawn = world.payments[refund.payment]
-      if drawn.tick + refund.wait != tick { continue }
-      payment = world.payments[..refund.payment].count(each => each.permit == drawn.permit)
-      model.pay_back(drawn.permit, payment, refund, tick)
+      if tick <= past.until or world.payments[refund.payment].tick + refund.wait != tick {
+        continue
+      }
+
+      (permit, payment) = world.place_of(refund.payment)
+      paid = model.allow(permit, payment, refund, tick) else continue
+      model.pay_back(paid, past)
+      model.paid.push(paid)
     }
   }
 
@@ -451,6 +529,10 @@ fn run_model(world: World, paid_back: [DrawnRefund], now: Tick) -> Model {
   }
 
   model
+}
+
+fn has_bounced(bounces: Bounces, permit: Int, payment: Int, now: Int) -> Bool {
+  bounces.get((permit, payment)) is some(tick) and tick <= now
 }
 
 // What's collected, spent, held and refunded.
@@ -491,14 +573,33 @@ test "a paid refund is refused if it's a cent more than was there" (
   world: World,
   paid_back: [DrawnRefund; 6],
 ) {
-  var paid = run_model(world, paid_back, 7).paid
+  check_a_cent_more(world, paid_back, Map())
+}
+
+test "it's refused after checks have bounced, too" (
+  world: World,
+  paid_back: [DrawnRefund; 12],
+  bounces: [DrawnBounce; 3],
+) {
+  check_a_cent_more(world, paid_back, world.bounces(bounces))
+}
+
+fn check_a_cent_more(world: World, paid_back: [DrawnRefund], bounces: Bounces) {
+  var paid = run_model(world, paid_back, 7, bounces).paid
   last = paid.pop() else return
   refund = PaidRefund { ..last.refund, principal: Dollars.units(last.most + 1) }
-  records = records_with(world, paid + [Paid { ..last, refund }])
+  records = with_bounces(records_with(world, paid + [Paid { ..last, refund }]), bounces)
+  model = run_model(world, paid_back, last.tick, bounces)
+  if model.is_undone { return }
+
+  // Whatever is accepted without the bounced checks is accepted with them.
+  if bounces.any((_, tick) => tick <= last.tick)
+      and problem_with(without_bounced(records, last.tick), last.tick) is none {
+    return
+  }
 
   // A fault in an earlier zone is found first.
-  expected = if run_model(world, paid_back, last.tick).first_unclear(world, last.tick)
-        is some(other)
+  expected = if model.first_unclear(world, last.tick) is some(other)
       and zone_of(other.permit) < zone_of(last.permit) {
     other.problem(:needs_home)
   } else {
@@ -514,9 +615,22 @@ test "a paid refund is refused if it's a cent more than was there" (
 }
 
 test "the report agrees with the model" (world: World, paid_back: [DrawnRefund; 6], now: Tick) {
+  check_report(world, paid_back, now, Map())
+}
+
+test "it agrees when checks bounce, too" (
+  world: World,
+  paid_back: [DrawnRefund; 12],
+  bounces: [DrawnBounce; 3],
+) {
+  for now in 0..8 { check_report(world, paid_back, now, world.bounces(bounces)) }
+}
+
+fn check_report(world: World, paid_back: [DrawnRefund], now: Tick, bounces: Bounces) {
   // The records have the refunds that will be paid later, too.
-  records = records_with(world, run_model(world, paid_back, 7).paid)
-  model = run_model(world, paid_back, now)
+  records = with_bounces(records_with(world, run_model(world, paid_back, 7, bounces).paid), bounces)
+  model = run_model(world, paid_back, now, bounces)
+  if model.is_undone { return }  // The next test has these.
   refusal = model.first_unclear(world, now).map(paid => paid.problem(:needs_home))
   report = reconcile(records, date_of(now)) catch problem {
     expect refusal == problem
@@ -538,7 +652,7 @@ test "the report agrees with the model" (world: World, paid_back: [DrawnRefund; 
   for permit in 0..3 {
     for tick in 0..=now {
       for payment, drawn in world.payments_of(permit) {
-        if drawn.tick != tick { continue }
+        if drawn.tick != tick or has_bounced(bounces, permit, payment, now) { continue }
         heading = "{zone_of(permit)} {permit} {payment} {date_of(tick)} {date_of(tick + 2)}"
         coins = model.coins_of(permit, payment)
         lines.push((heading, tally(coins, now), pays_for(coins)))
@@ -571,6 +685,32 @@ test "the report agrees with the model" (world: World, paid_back: [DrawnRefund; 
   }
 
   expect report.at_risk == risks.sorted_by(risk => risk.deadline)
+}
+
+test "a report is as if a check had never bounced, and then as if it had never been made" (
+  world: World,
+  paid_back: [DrawnRefund; 12],
+  drawn: [DrawnBounce; 3],
+  is_paid_regardless: Bool,
+) {
+  bounces = world.bounces(drawn)
+  paid = run_model(world, paid_back, 7, if is_paid_regardless { Map() } else { bounces }).paid
+  records = with_bounces(records_with(world, paid), bounces)
+  for now in 0..8 {
+    plain = without_bounced(records, now)
+    if problem_with(plain, now) is some(problem) {
+      // Only an overpaid refund is let off, and only by a bounce in its own permit.
+      is_let_off = paid.any(each => {
+        each.refund.reason is :overpaid
+          and problem == each.problem(:refund_too_large)
+          and bounces.any((place, tick) => place.0 == each.permit and tick <= now)
+      })
+
+      expect is_let_off or problem_with(records, now) is not none
+    } else {
+      expect reconcile(records, date_of(now)) == reconcile(plain, date_of(now))
+    }
+  }
 }
 
 fn problem_with(records: Records, now: Tick) -> Problem? {

@@ -10,6 +10,7 @@ import ./records { Expense, Payment, Percent, Permit, Project, Recipient, Record
 
 pub type Tick = Int where 0 <= it <= 7
 pub type OneOfThree = Int where 0 <= it <= 2
+pub type OneOfEight = Int where 0 <= it <= 7
 pub type Area = Int where 0 <= it <= 3  // A home with an area of 0 isn't in the plan.
 pub type Cents = Int where 0 <= it <= 15
 
@@ -28,6 +29,9 @@ pub data DrawnPayment {
 }
 
 pub data DrawnExpense { project: OneOfThree, tick: Tick, cents: Cents }
+
+// One of the world's payments bounces, this many ticks after it was made.
+pub data DrawnBounce { payment: OneOfEight, wait: Tick }
 
 // Of two plans for the same permit and tick, the later one is used.
 pub data World {
@@ -165,6 +169,37 @@ fn World.permit(self, number: OneOfThree) -> Permit {
 // A payment's id is its position here, so different permits use the same ids.
 pub fn World.payments_of(self, permit: Int) -> List<DrawnPayment> {
   @payments.filter(payment => payment.permit == permit)
+}
+
+// The permit and the id of one of the world's payments.
+pub fn World.place_of(self, payment: OneOfEight) -> (Int, Int) {
+  permit = @payments[payment].permit
+  (permit, @payments[..payment].count(each => each.permit == permit))
+}
+
+// The tick at which each check bounces, by its permit and id.
+pub type Bounces = Map<(Int, Int), Int>
+
+pub fn World.bounces(self, drawn: [DrawnBounce]) -> Bounces {
+  Map.of(drawn, each => (@place_of(each.payment), @payments[each.payment].tick + each.wait))
+}
+
+pub fn with_bounces(take records: Records, bounces: Bounces) -> Records {
+  for (permit, payment), tick in bounces {
+    records.permits["{permit}"].payments["{payment}"].bounced = date_of(tick)
+  }
+
+  records
+}
+
+// The records with no bounces, and without the payments that had bounced by a tick.
+pub fn without_bounced(take records: Records, now: Int) -> Records {
+  for _, edit permit in records.permits {
+    permit.payments.retain((_, payment) => (payment.bounced else date_of(now + 1)) > date_of(now))
+    for _, edit payment in permit.payments { payment.bounced = none }
+  }
+
+  records
 }
 
 // The plan that a permit is given at a tick, if any.
