@@ -54,6 +54,7 @@ pub spec fn lists_payments_as_recorded(report: Report, records: Records) -> Bool
       and line.zone == permit.zone
       and line.date == payment.date
       and line.date <= report.as_of
+      and payment.is_good(report.as_of)
       and line.balance.collected == payment.amount
       and records.rules.is_deadline(line.deadline, line.date)
   }
@@ -171,6 +172,17 @@ pub spec fn pays_for_no_other_home(lines: [PaymentBalance], records: Records) ->
 pub spec fn refunds_no_other_owner(refunds: [Refund], records: Records) -> Bool {
   every refund in refunds {
     if refund.home is some(home) { may_pay_for(records, refund.permit, refund.payment, home) }
+  }
+}
+
+// A check that has bounced has no line, so it pays for no home. Nor is it spent or refunded.
+pub spec fn uses_no_bounced_check(report: Report, records: Records) -> Bool {
+  every id, permit in records.permits, check, payment in permit.payments {
+    if payment.bounced is some(day) and day <= report.as_of {
+      (every line in report.payments { not line.is_for(id, check) })
+        and (every part in report.matches { part.permit != id or part.payment != check })
+        and every refund in report.refunds { refund.permit != id or refund.payment != check }
+    }
   }
 }
 

@@ -28,7 +28,8 @@ fn Entry.fund(self, number: Size, zone: Str, left: Money) -> Fund {
 pub fn reconcile(records: Records, as_of: Date) -> Report fails Problem {
   claim if succeeds { result.as_of == as_of }
 
-  // Each payment so far is listed once, with its zone, date, amount and deadline.
+  // Each payment so far that hasn't bounced is listed once, with its zone, date, amount and
+  // deadline.
   claim if succeeds {
     guarantees.lists_every_payment(result, records)
       and guarantees.lists_no_payment_twice(result)
@@ -61,6 +62,9 @@ pub fn reconcile(records: Records, as_of: Date) -> Report fails Problem {
     guarantees.pays_for_no_other_home(result.payments, records)
       and guarantees.refunds_no_other_owner(result.refunds, records)
   }
+
+  // From the day that it bounces, a payment pays for no home and covers no spending.
+  claim if succeeds { guarantees.uses_no_bounced_check(result, records) }
 
   // Each zone's balance adds up its payments, and its next money at risk is listed.
   claim if succeeds {

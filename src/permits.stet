@@ -51,12 +51,12 @@ spec fn are_same_homes(permit: Permit, ours: List<Text>?, recorded: List<Text>?)
 }
 
 pub spec fn is_collected(permit: Permit, payment: Str, day: Date) -> Bool {
-  permit.payments.get(payment) is some(found) and found.date <= day and not found.has_bounced(day)
+  permit.payments.get(payment) is some(found) and found.date <= day and found.is_good(day)
 }
 
 pub spec fn paid_back(permit: Permit, payment: Str, day: Date) -> Dollars {
   found = permit.payments.get(payment) else return 0
-  if found.has_bounced(day) { 0 } else { found.paid_back(day) }
+  if found.is_good(day) { found.paid_back(day) } else { 0 }
 }
 
 spec fn Event.collects(self, payment: Str) -> Bool { @step is :payment(id) and id == payment }
@@ -137,13 +137,14 @@ fn timeline(permit: Permit, as_of: Date) -> List<Event> {
 
   prove every id: Text {
     permit.payments.entry_list()
+        .filter(entry => not entry.value.has_bounced(as_of))
         .sum(done => if done.key == id { done.value.paid_back(as_of) } else { 0 })
       == paid_back(permit, id, as_of)
   }
 
   prove every id: Text { paid_by(events, id, as_of) == paid_back(permit, id, as_of) }
   prove every id, payment in permit.payments {
-    events.has(Event { date: payment.date, step: :payment(id) })
+    events.has(Event { date: payment.date, step: :payment(id) }) == payment.is_good(as_of)
   }
 
   so_far = events.filter(event => event.date <= as_of)

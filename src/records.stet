@@ -82,6 +82,11 @@ pub spec fn Rules.is_deadline(self, deadline: Date, collected: Date) -> Bool {
     and deadline.day == if is_moved { 28 } else { collected.day }
 }
 
+// Whether the bank hasn't returned this payment by the end of a day.
+pub spec fn Payment.is_good(self, day: Date) -> Bool {
+  if @bounced is some(returned) { day < returned } else { true }
+}
+
 // What the district has paid back of this payment by the end of a day.
 pub spec fn Payment.paid_back(self, day: Date) -> Dollars {
   @refunded.sum(paid => if paid.date <= day { paid.principal } else { 0 })

@@ -8,7 +8,7 @@ spec fn Entry.is_recorded_in(self, records: Records, as_of: Date) -> Bool {
   permit = records.permits.get(@permit) else return false
   is_recorded(@receipt.terms(), permit, records.rules)
     and @numbering.is_of(permit.plans)
-    and @receipt.collected <= as_of
+    and is_collected(permit, @receipt.id, as_of)
     and @receipt.returned == paid_back(permit, @receipt.id, as_of)
 }
 
