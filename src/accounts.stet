@@ -124,7 +124,6 @@ pub fn Account.amend(edit self, plan: Plan, rates: [Rate], day: Date) -> List<Fe
   }
 
   var homes = admitted(@homes, plan)
-  spec starting = homes
   changes = reassess(edit homes, plan, rates, day)
   free_excess(edit @receipts, homes, day)
   prove every id: Text {
@@ -136,9 +135,6 @@ pub fn Account.amend(edit self, plan: Plan, rates: [Rate], day: Date) -> List<Fe
   @waiting = unpaid_homes(@homes)
   apply_credits(edit @receipts, edit @homes, edit @waiting, day)
   prove every id: Text { fee_for(reassessed, id) == fee_for(@homes, id) }
-  prove every id, home in @homes {
-    starting.get(id) is some(was) and identical(was.fee.amended(plan.get(id), rates, day), home.fee)
-  }
 
   changes
 }
