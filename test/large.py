@@ -142,6 +142,25 @@ for line in late["payments"]:
     line["pays_for"] = sorted(parts, key=lambda part: part["home"])
 assert json.loads(run("--json", as_of=LAST), parse_float=Decimal) == late
 
+# The first report's overpayments are paid back, and then each permit's R0 bounces.
+for one in permits.values():
+    for payment in one["payments"].values():
+        payment["refunded"] = []
+    one["payments"]["R0"]["bounced"] = LATER
+overpaid = [each for each in report["refunds"] if each["reason"] == "overpaid"]
+for refund in overpaid:
+    paid = {"date": AS_OF, "reason": "overpaid", "principal": str(refund["principal"])}
+    permits[refund["permit"]]["payments"][refund["payment"]]["refunded"].append(paid)
+save()
+bounced = json.loads(run("--json", as_of=LATER), parse_float=Decimal)
+for name in ["payments", "matches", "refunds"]:
+    assert bounced[name] and all(line["payment"] != "R0" for line in bounced[name])
+good = collected - sum(one["payments"]["R0"]["amount"] for one in permits.values())
+assert sum(zone["balance"]["collected"] for zone in bounced["zones"]) == good
+overpaid += [each for each in bounced["refunds"] if each["reason"] == "overpaid"]
+good -= sum(each["principal"] for each in overpaid if each["payment"] != "R0")
+assert sum(fee["amount"] - fee["unpaid"] for fee in bounced["fees"]) == good
+
 # Half of a tower is paid for, by one deposit or by many, and then makes way for that half's buyers.
 lots = [f"lot {n:05}" for n in range(TOWER_HOMES)]
 first_half = lots[: TOWER_HOMES // 2]
