@@ -102,7 +102,26 @@ test "but not twice, or for more than it was" {
   expect refusal(records, "2020-02-26") == too_large("2020-02-26")
 }
 
-test "nor before it was overpaid" {
+test "a second bounce doesn't make it any larger" {
+  var records = with_bad_check(1000)
+  pay(edit records, "R-2", "2020-02-05", 4000)
+  pay(edit records, "R-3", "2020-03-01", 1)
+  bounce(edit records, "R-3", "2020-03-20")
+  pay_back(edit records, "R-2", "2020-03-25", 1000)
+  pay_back(edit records, "R-2", "2020-03-26", 0.01)
+  expect refusal(records, "2020-03-26") == too_large("2020-03-26")
+}
+
+test "a later bounce, and a bad refund before it, play no part" {
+  var records = paid_twice()
+  pay_back(edit records, "R-2", "2020-02-10", 4000)
+  pay_back(edit records, "R-2", "2020-03-10", 1)
+  pay(edit records, "R-3", "2020-03-01", 4000)
+  bounce(edit records, "R-3", "2020-03-20")
+  expect who_paid(records, "2020-03-09") == ["R-3 lot 1 4000.00"]
+}
+
+test "it can't be paid back before it was overpaid" {
   var records = district()
   plan(edit records, "2020-02-01", ["house", "house"])
   for id in ["R-1", "R-2"] { pay(edit records, id, "2020-02-01", 4000) }
@@ -166,7 +185,7 @@ fn return_unspent(edit records: Records, home: Text?, principal: Money) {
 }
 
 test "the overpayment can't be paid back once its new home's owner has had it" {
-  var records = with_two_lots("2020-02-20")
+  var records = with_two_lots(each("2020-02-20", "2025-03-01"))
   return_unspent(edit records, "lot 2", each<Money>(1000, 0.01))
   pay_back(edit records, "R-2", "2025-04-01", 1000)
   expect refusal(records, "2025-04-01") == too_large("2025-04-01")
@@ -179,7 +198,16 @@ test "it can if only other money has gone back unspent" {
   expect who_paid(records, "2025-04-01") == ["R-2 lot 1 4000.00"]
 }
 
-test "or if the unspent money went back before the bounce, when it was no part of that" {
+test "and it still comes from the latest charge first" {
+  var records = with_two_lots("2020-02-20")
+  records.permits["alder"].payments["R-1"].amount = 2000
+  records.permits["alder"].payments["R-1"].homes = none
+  return_unspent(edit records, "lot 1", 100)
+  pay_back(edit records, "R-2", "2025-04-01", 600)
+  expect who_paid(records, "2025-04-01") == ["R-2 lot 1 4000.00", "R-2 lot 2 400.00"]
+}
+
+test "unspent money that went back before the bounce was no part of the overpayment" {
   var records = with_two_lots("2025-03-02")
   return_unspent(edit records, none, 4000)
   pay_back(edit records, "R-2", each("2025-03-01", "2025-04-01"), 1000)
