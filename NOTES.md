@@ -68,7 +68,7 @@ Each has been decided as it says here, and the owner may want it otherwise.
 - It passes over money that has gone back unspent, and is refused if too little is left in the charges that the payment has paid since it was overpaid. So if the overpaid money went to lot 2, and then back to lot 2's owner, lot 1's money isn't touched.
 - From the day that a payment bounces, reports are worked out as if it had never been made, so money that made way for it is back where it was. A bounce changes no fee, and adds no penalty.
 - A check bounces whole, on its own date or a later one. Whatever the report's day, an earlier `bounced` is refused, and a bounced payment's `homes` are checked like any other's.
-- An overpaid refund that would have been accepted on the day before a bounce is still accepted. From the bounce on, that money is taken to be in the charges that its payment had paid most recently, so it can't be paid back once those have gone back unspent.
+- An overpaid refund that would have been accepted on the day before a bounce is still accepted, even if it's larger than the payment would have had overpaid without that check. From the bounce on, that money is taken to be in the charges that its payment had paid most recently, so it can't be paid back once those have gone back unspent.
 - On one day, a permit's plan comes first, then its payments, and then its paid refunds, by payment id and as they're listed.
 - A paid unspent refund is refused if it's for more than the payment, or its home, has left on its day, or if it isn't after the deadline.
 - Paid unspent refunds are also refused if they come to more than was unspent on the deadline, given the rulings up to the day of the report, or to more than a home's share of that, rounded up. One that's marked `despite_spending` is accepted, and the spending is matched again without that money. It moves to newer payments, whose owners get less back.

@@ -37,7 +37,7 @@ Start from [examples/district.json](examples/district.json). Amounts are dollars
 | rate | `kind` of home, `from` a date, `per_home`?, `per_square_foot`?. The two are added, and one that's left out is 0 |
 | permit | `zone`, `developer`, `plans` by date, `payments`? by id, `sales`? by home and then by date, giving the buyer |
 | plan | All of the permit's homes by id, each with `kind`, `square_feet`? and `was`?, its id in the plan just before if this one renumbers it. A later plan amends the permit, and a home that it leaves out is removed |
-| payment | `date`, `amount`, `payer`? if it isn't the developer, `homes`?, a list of the only homes that it may pay for, `refunded`?, a list of paid refunds |
+| payment | `date`, `amount`, `payer`? if it isn't the developer, `homes`?, a list of the only homes that it may pay for, `refunded`?, a list of paid refunds, `bounced`?, the date on which the bank returned it |
 | paid refund | `date`, `reason` (`"unspent"` or `"overpaid"`), `principal`, `home`? if it went to that home's owner, `despite_spending`? |
 | project | `zone`, `classrooms_added`, `ruled_ineligible`? on a date, `spending`?, a list of `date` and `amount` |
 
@@ -45,11 +45,21 @@ A payment with `homes` is *marked*. It pays for those homes alone, in the order 
 
 A home with a `was` is the same home under a new id. Sales, `homes` and paid refunds may use any of its ids, and a report uses the one that it has on the report's day. An id never passes to another home, so a replat that reuses numbers needs distinct ids, such as `"lot 2 (replat)"`.
 
+If the bank returns a check, leave its payment in and add `bounced`. Record the replacement as a new payment, with its own id and date, from which its deadline runs:
+
+    "payments": {
+      "R-1": {"date": "2020-03-02", "amount": 4000, "homes": ["lot 1"], "bounced": "2020-03-20"},
+      "R-3": {"date": "2020-04-15", "amount": 4000, "homes": ["lot 1"]}
+    }
+
+Reports for days before the bounce stay as they were. From that day on, they're worked out as if the payment had never been made, and any refund that you paid from it is left out too. But if it made another payment overpaid, that refund may still be recorded, and the charges that it comes from are unpaid again.
+
 A refund is listed, and earns interest, until you add it to its payment's `refunded`, with the reason, principal and home that were listed. An overpayment may be paid back even after a plan has put it toward another charge, which is then unpaid again. An unspent refund is refused if the records say that its money was spent. If it really was paid, as when an old invoice turns up afterward, set `despite_spending` to `true`. [NOTES.md](NOTES.md) has the finer rules.
 
 ## What's proved, and what's tested
 **Proved of every report that `reconcile` returns** ([src/guarantees.stet](src/guarantees.stet)):
-- Each payment made by the day of the report is listed once, with its recorded zone, date and amount, and the deadline that the rules give it.
+- Each payment made by the day of the report is listed once, unless it has bounced by then, with its recorded zone, date and amount, and the deadline that the rules give it.
+- From the day that it bounces, a payment isn't listed, so it has no `pays_for` and is in no balance, and no match or refund is from it.
 - Each match is for a project that adds classrooms and hasn't been ruled ineligible, in its payment's zone, and between that payment's date and its deadline. A payment's spent amount equals its matches.
 - Each day's spending on each project is all listed, as matched or as uncovered.
 - Spending takes a payment only if every older one that it may use is used up by that day. An eligible project's spending is uncovered only if every payment that it may use is used up.
@@ -69,8 +79,8 @@ Those proofs stop short of the fees. They don't say how much of a payment pays f
 - A home that was made cheaper is priced from the design and charges that it had just before, until it's given that design again or one that costs at least as much. Any other is priced from those that it has.
 - From there, the same design owes the same fee, an added or dearer one owes just the difference at current rates on top, and a cheaper one undoes the latest additions first, each at the rates that were charged for it.
 - If one plan raises or lowers a home's fee by a redesign, and its next redesign changes it back, the fee is never lower than it was.
-- A home's unpaid amount is its fee less what payments settle, and the district never keeps more for a home than they settle. Paying a refund changes no fee. Nor does it change what's unpaid, unless it's an overpaid refund of more than is still overpaid.
-- Whatever plans come between, an overpaid refund is never for more than the most that its payment has had overpaid, less the overpaid refunds since then. One that's within that is accepted if none of the payment has gone back unspent, and always if the money is still overpaid.
+- A home's unpaid amount is its fee less what's settled by payments that haven't bounced, and the district never keeps more for a home than they settle. Paying a refund changes no fee. Nor does it change what's unpaid, unless it's an overpaid refund of more than is still overpaid.
+- Whatever plans come between, an overpaid refund is never for more than the most that its payment has had overpaid, or has carried over from before a bounce, less the overpaid refunds since then. One that's within that is accepted if none of the payment has gone back unspent, and always if the money is still overpaid.
 - An overpaid refund comes first from what's still overpaid. The rest comes off what the payment settles for its homes, and only out of money that the district has kept for them.
 - After each plan, payment or paid refund, a payment that's within its deadline is overpaid only if every home that it may pay for is paid for.
 - Only unmarked money that's within its deadline makes way. A new payment changes no other's overpaid amount, and leaves no home owing more.
@@ -80,4 +90,4 @@ Giving those steps each plan's homes, the same rates each time and each paid ref
 
 **Checked on every call:** expenses are matched in date order, no payment is collected twice, no new id is given twice, and none is spent beyond the part that pays for homes. The proofs rely on these checks, and say nothing of a call that panics.
 
-**Only tested:** that good records are accepted and bad ones refused (among them, paid refunds of money that was spent), which of its homes a payment covers, that marked money goes first, how much makes way and from which payment, that renumbering changes only the ids and which id is shown, which payment a lowered fee frees, which charges an overpaid refund leaves unpaid, whether it's accepted after some of its payment has gone back unspent, that paying one listed refund leaves the others as they were, how a shortfall or a refund that names no home is shared among homes, who gets an odd cent, the order within one day and of each list, and the command. Every list in a report is compared with a model that follows each cent, on districts with three kinds of home, sales, other payers, marked payments and paid refunds. Those districts' homes are also renumbered at random, and the reports compared. A script runs a district of 160,000 homes and 100,000 expenses, for which a report takes under a second and about 350 MB.
+**Only tested:** that good records are accepted and bad ones refused (among them, paid refunds of money that was spent), which of its homes a payment covers, that marked money goes first, how much makes way and from which payment, that renumbering changes only the ids and which id is shown, which payment a lowered fee frees, which charges an overpaid refund leaves unpaid, whether it's accepted after some of its payment has gone back unspent, that paying one listed refund leaves the others as they were, that a bounce changes no earlier report and leaves later ones as if the check had never been made, how much of an overpayment is carried over a bounce, how a shortfall or a refund that names no home is shared among homes, who gets an odd cent, the order within one day and of each list, and the command. Every list in a report is compared with a model that follows each cent, on districts with three kinds of home, sales, other payers, marked payments, paid refunds and bounced checks. Those districts' homes are also renumbered at random, or their bounced checks deleted, and the reports compared. Scripts run a district of 160,000 homes and 100,000 expenses, for which a report takes under a second and about 350 MB.
