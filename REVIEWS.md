@@ -1,0 +1,60 @@
+# Reviews
+
+## 2027-01-09, of bb34a35
+Two bugs, both in a fee that's lowered after some of it went back unspent. I found none in bounced checks.
+
+**What I tried**, through the built command:
+- 60,000 random histories of one permit, with redesigns, removals, marked payments, bounces, spending, rulings, and listed refunds paid that day or later. None panicked. Paying a listed refund changed no other, and late overpaid refunds were accepted. A bounce gave the report of the records without that check, whenever those were accepted. The only refusals were the third open question's.
+- Odd amounts, dates and names, repeated keys, a file cut short or given twice, the report piped back in, and a full disk.
+- Renumbered lots along with sales and paid refunds, the days around a deadline, and a leap day.
+- The 160,000-home district, and a permit of 5,000 homes with 50 bounce dates (5 s) or 200 (32 s).
+
+### Bug 1. A developer is billed again for a fee that was paid in full
+Oak pays $4,000 for a house, and $1,600 goes back unspent to its owner. The house is made a row house, and then a house again. Run this with `--as-of 2025-07-01`:
+
+    {"rules": {"years_to_spend": 5, "interest_percent": 3, "unspent_goes_to": "owner",
+       "zones": {"north": {"rates": [{"kind": "house", "from": "2015-01-01", "per_home": 4000},
+                                     {"kind": "row", "from": "2015-01-01", "per_home": 3000}]}}},
+     "permits": {"oak": {"zone": "north", "developer": "Oak",
+       "plans": {"2020-02-01": {"lot 1": {"kind": "house"}},
+                 "2025-06-01": {"lot 1": {"kind": "row"}},
+                 "2025-07-01": {"lot 1": {"kind": "house"}}},
+       "payments": {"R-1": {"date": "2020-02-01", "amount": 4000, "refunded": [
+         {"date": "2025-03-01", "reason": "unspent", "principal": 1600, "home": "lot 1"}]}},
+       "sales": {"lot 1": {"2021-01-01": "Ann"}}}},
+     "projects": {"wing": {"zone": "north", "classrooms_added": 2,
+       "spending": [{"date": "2021-01-01", "amount": 2400}]}}}
+
+**Right:** nothing is unpaid. Oak paid the whole $4,000 fee, and got nothing back when it was lowered. NOTES.md says "A fee that went back unspent isn't charged again", and "Getting back what a home gave up isn't an addition".
+
+**The program** lists lot 1 under "Fees not yet paid", with 1,000.00 of 4,000.00 unpaid. No report lists a refund to Oak. If Oak pays the bill, the district has collected 5,000.00 for a $4,000 house, and none of it is listed as overpaid.
+
+### Bug 2. If the fee was paid with two checks, the developer gets the owner's refund
+The same house is paid for with $3,000 and $1,000 on one day. $1,400 is spent, $1,600 goes back to the owner, and the fee falls to $3,000. Run this with `--as-of 2025-06-01`:
+
+    {"rules": {"years_to_spend": 5, "interest_percent": 3, "unspent_goes_to": "owner",
+       "zones": {"north": {"rates": [{"kind": "house", "from": "2015-01-01", "per_home": 4000},
+                                     {"kind": "row", "from": "2015-01-01", "per_home": 3000}]}}},
+     "permits": {"oak": {"zone": "north", "developer": "Oak",
+       "plans": {"2020-02-01": {"lot 1": {"kind": "house"}},
+                 "2025-06-01": {"lot 1": {"kind": "row"}}},
+       "payments": {"R-1": {"date": "2020-02-01", "amount": 3000, "refunded": [
+         {"date": "2025-03-01", "reason": "unspent", "principal": 1600, "home": "lot 1"}]},
+                    "R-2": {"date": "2020-02-01", "amount": 1000}},
+       "sales": {"lot 1": {"2021-01-01": "Ann"}}}},
+     "projects": {"wing": {"zone": "north", "classrooms_added": 2,
+       "spending": [{"date": "2021-01-01", "amount": 1400}]}}}
+
+**Right:** Oak gets nothing, and Ann is still owed R-2's $1,000 as unspent. The district has $2,400, which is less than the new fee. NOTES.md gives these very figures: "the payer gets back only what the district has beyond the new fee. So if a $4,000 fee has had $1,600 returned to the owner, and falls to $3,000, the payer gets nothing." With one check for $4,000, the program does list the $1,000 for Ann.
+
+**The program** lists 1,000.00 as overpaid to Oak, with 160.03 of interest, and nothing for Ann. If R-2 is dated 2020-08-01, and so is still in time, Oak gets $1,000 that the district should hold.
+
+### For the owner to decide
+Each of these follows README.md or NOTES.md, but could hurt a district. Houses cost $4,000, and there are five years to spend.
+
+1. **A refund from a check that bounces vanishes** (the second open question). A $5,000 check has $1,000 paid back as overpaid, and then bounces. The report says that $4,000 is unpaid and 0.00 was refunded, though the builder now owes $5,000. Nothing warns of it.
+2. **A bounce that you hear of late can stop every report.** R-1 bounces on 2020-02-20, and the builder pays again that day. Until the bounce is entered, reports list R-2 as overpaid, and you pay it back on 02-22. Once it's entered, the whole district's report is refused, unless you falsify a date. Had R-2 come a day before the bounce, the refund would stand.
+3. **So can an unspent refund that crosses with a plan.** Ann is listed for $4,000 on 2025-02-28 and paid on 03-05, but a plan of 03-01 lowers the fee to $3,000. The records are refused, even with `despite_spending`. An overpaid refund that crosses with a plan is accepted.
+4. **So can a bounce after another payment's unspent refund** (the third open question), and one of its cures loses the earlier reports. R-1 made way for a marked check and moved to lot 2, whose owner was refunded, and then the check bounced. With the refund's `home` changed to lot 1, later reports run, but the one for the refund's own day is refused. With `home` left out, both run.
+5. **A rate with no amount is taken as free.** Leave out both `per_home` and `per_square_foot`, and each payment for that kind of home is listed for a full refund.
+6. **A mistyped amount or date isn't located.** The message is like `"permits.*.payments.*.amount": must have at most 2 digits after the point`, with no permit, payment or line.
