@@ -72,22 +72,36 @@ A refund is listed, and earns interest, until you add it to its payment's `refun
 
 Those proofs stop short of the fees. They don't say how much of a payment pays for homes, and how much is overpaid.
 
-**Proved of each step** that decides that, whenever the step succeeds:
+**Proved of each step** that works out fees and overpayments, whenever the step succeeds:
 - A design's price is the amount per home plus the amount for its area, at the latest rate in force for its kind.
 - Each `was` makes its two ids one home, nothing else joins ids, and no two homes in a plan are ever taken for one.
 - A plan amends each home by itself. One whose design is unchanged keeps its fee and its rates, and a removed one's fee is 0.
 - A home that was made cheaper is priced from the design and charges that it had just before, until it's given that design again or one that costs at least as much. Any other is priced from those that it has.
 - From there, the same design owes the same fee, an added or dearer one owes just the difference at current rates on top, and a cheaper one undoes the latest additions first, each at the rates that were charged for it.
 - If one plan raises or lowers a home's fee by a redesign, and its next redesign changes it back, the fee is never lower than it was.
-- A home's unpaid amount is its fee less what's settled by payments that haven't bounced, and the district never keeps more for a home than they settle. Paying a refund changes no fee. Nor does it change what's unpaid, unless it's an overpaid refund of more than is still overpaid.
-- Whatever plans come between, an overpaid refund is never for more than the most that its payment has had overpaid, or has carried over from before a bounce, less the overpaid refunds since then. One that's within that is accepted if none of the payment has gone back unspent, and always if the money is still overpaid.
+- A home's unpaid amount is its fee less what's settled by payments that haven't bounced, and the district never keeps more for a home than they settle.
+- Paying a refund changes no fee. Nor does it change what's unpaid, unless it's an overpaid refund of more than is still overpaid.
+- An overpaid refund has a limit, which no later plan lowers: the most that its payment has had overpaid, or has carried over from before a bounce, less the overpaid refunds since then. A larger one is refused. One within the limit is accepted if the money is still overpaid, or if none of the payment has gone back unspent.
 - An overpaid refund comes first from what's still overpaid. The rest comes off what the payment settles for its homes, and only out of money that the district has kept for them.
 - After each plan, payment or paid refund, a payment that's within its deadline is overpaid only if every home that it may pay for is paid for.
 - Only unmarked money that's within its deadline makes way. A new payment changes no other's overpaid amount, and leaves no home owing more.
-- A payment's unspent money is divided with one part for each of its homes. Counting what was paid for the home before, no part takes it a cent over its proportion. Nor does one leave it a cent under, unless some home has had more than its own. A paid unspent refund that names a home counts against that home alone.
+- A payment's unspent money is divided among its homes in proportion, to within a cent, counting the unspent refunds already paid for each. The one exception is when a home has already had more than its share, and then the others may get less.
+- A paid unspent refund that names a home counts against that home alone.
 
-Giving those steps each plan's homes, the same rates each time and each paid refund's home, and copying the fees, extra charges, lowered fees, the amounts in `pays_for` and each home's part into the report, are only tested.
+The code around those steps is only tested. It gives them the plans, the rates and each paid refund's home. It also copies their answers into the report: the fees, what's unpaid, extra charges, lowered fees, the amounts in `pays_for` and each owner's part.
 
-**Checked on every call:** expenses are matched in date order, no payment is collected twice, no new id is given twice, and none is spent beyond the part that pays for homes. The proofs rely on these checks, and say nothing of a call that panics.
+**Not proved:** how much money a lowered fee gives back, or that a builder is never billed for a fee that it has already paid. Both can go wrong if a fee is lowered after some of it went back unspent, as [REVIEWS.md](REVIEWS.md) shows.
 
-**Only tested:** that good records are accepted and bad ones refused (among them, paid refunds of money that was spent), which of its homes a payment covers, that marked money goes first, how much makes way and from which payment, that renumbering changes only the ids and which id is shown, which payment a lowered fee frees, which charges an overpaid refund leaves unpaid, whether it's accepted after some of its payment has gone back unspent, that paying one listed refund leaves the others as they were, that a bounce changes no earlier report and leaves later ones as if the check had never been made, how much of an overpayment is carried over a bounce, how a shortfall or a refund that names no home is shared among homes, who gets an odd cent, the order within one day and of each list, and the command. Every list in a report is compared with a model that follows each cent, on districts with three kinds of home, sales, other payers, marked payments, paid refunds and bounced checks. Those districts' homes are also renumbered at random, or their bounced checks deleted, and the reports compared. Scripts run a district of 160,000 homes and 100,000 expenses, for which a report takes under a second and about 350 MB.
+**Checked on every call:** expenses are matched in date order, no payment is collected twice, no new id is given twice, and no payment is spent beyond the part that pays for homes. The proofs rely on these checks, and say nothing of a call that panics.
+
+**Only tested:**
+- That good records are accepted and bad ones refused, such as a paid refund of money that was spent.
+- Which of its homes a payment covers, that marked money goes first, how much makes way and from which payment, and which payment a lowered fee frees.
+- That renumbering changes only the ids, and which id is shown.
+- Which charges an overpaid refund leaves unpaid, and whether it's accepted after some of its payment has gone back unspent.
+- That paying one listed refund leaves the others as they were.
+- That a bounce changes no earlier report and leaves later ones as if the check had never been made, and how much of an overpayment is carried over it.
+- How a shortfall, or a refund that names no home, is shared among homes, and who gets an odd cent.
+- The order within one day and of each list, and the command.
+
+Every list in a report is compared with a model that follows each cent, on districts with three kinds of home, sales, other payers, marked payments, paid refunds and bounced checks. Those districts' homes are also renumbered at random, or their bounced checks deleted, and the reports compared. Scripts run a district of 160,000 homes and 100,000 expenses, for which a report takes under a second and about 350 MB.
