@@ -137,3 +137,15 @@ test "a bounce before its payment, or a bounced check's bad homes, is refused" w
       == refused("permit oak, payment R-4, home lot 1: the home is named twice")
   })
 }
+
+// The owner's cases of wrong reports after a refund had been paid.
+fn check_case(name: Str, options: Str) {
+  with_tool(() => {
+    expect run_command(options, input: case_file("{name}.json"))
+      == CommandResult { stdout: case_file("{name}.out") }
+  })
+}
+
+test "what was paid for a home still counts when its fee rises again" with scenarios {
+  check_case(each("fee_restored", "fee_restored_in_part"), "--as-of 2025-07-01")
+}
