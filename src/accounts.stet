@@ -76,6 +76,11 @@ pub spec fn settled(receipts: Map<Text, Receipt>, home: Str) -> Dollars {
   receipts.values().sum(receipt => receipt.settles(home))
 }
 
+// What the district still has of the money that was paid for a home, or has spent.
+spec fn kept(receipts: Map<Text, Receipt>, home: Str) -> Dollars {
+  receipts.values().sum(receipt => receipt.kept_for(home))
+}
+
 pub spec fn terms_of(receipts: Map<Text, Receipt>, id: Str) -> Terms? {
   if receipts.get(id) is some(receipt) { receipt.terms() } else { none }
 }
@@ -110,6 +115,14 @@ pub fn Account.amend(edit self, plan: Plan, rates: [Rate], day: Date) -> List<Fe
   claim if succeeds { are_changes(result, old @homes, @homes) }
 
   claim if succeeds { is_applied(@receipts, @homes, day) }
+
+  // What was paid for a home counts until it's freed, or the home is removed.
+  claim if succeeds {
+    every id: Text {
+      settled(@receipts, id) - kept(@receipts, id)
+        == if plan.has(id) { settled(old @receipts, id) - kept(old @receipts, id) } else { 0 }
+    }
+  }
 
   // What was overpaid may still be paid back, and so may what's overpaid now.
   claim if succeeds {

@@ -122,7 +122,7 @@ pub fn Receipt.pays_for(self) -> List<Part> {
   parts
 }
 
-spec fn Receipt.kept_for(self, home: Str) -> Money { @shares.get(home)?.kept else 0 }
+pub spec fn Receipt.kept_for(self, home: Str) -> Money { @shares.get(home)?.kept else 0 }
 spec fn Receipt.returned_for(self, home: Str) -> Money { @shares.get(home)?.returned else 0 }
 
 spec fn Receipt.stakes(self) -> Int {
