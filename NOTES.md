@@ -23,6 +23,7 @@ Each has been decided as it says here, and the owner may want it otherwise.
 13. Records with no `homes`, `was` or `bounced` get the report that they got before those existed, apart from `pays_for`.
 14. From the day that it bounces, a payment pays for no home and covers no spending.
 15. Records with no `bounced` get the report that they got before it existed. So does any day before a bounce.
+16. A builder is never billed for money that it has paid toward that home and not had freed or refunded as overpaid.
 
 ## Other rules
 - A report is for the end of its day. Later plans, payments, bounces, sales, spending, rulings and paid refunds play no part in it.
@@ -62,7 +63,7 @@ Each has been decided as it says here, and the owner may want it otherwise.
 - Interest is simple, on a 365-day year, from the payment to the day of the report. It's rounded half up for each refund, and paid on top of the fees.
 - A paid refund is a fact: that money is never spent or refunded again, even if a later change means that it needn't have gone back.
 - A paid unspent refund that names no home counts against all of the payment's homes, each for its part. If the rules name owners and the payment has several homes, it's refused whenever they're owed more, as after a later ruling.
-- A fee that went back unspent isn't charged again.
+- A fee that went back unspent isn't charged again, even if it falls and then rises. That money counts toward its home until the home is removed.
 - A paid overpaid refund is accepted if, on these records, the payment had that much overpaid on the refund's day or an earlier one, after taking off its overpaid refunds since then. A larger one is refused. Money that's freed and used at once was never overpaid.
 - It comes first from what's still overpaid, and then from the charges that the payment paid most recently. Those are unpaid again from the refund's day, and are covered like any others: by the permit's other overpaid money, or by later payments. Spending is matched again without that money.
 - It passes over money that has gone back unspent, and is refused if too little is left in the charges that the payment has paid since it was overpaid. So if the overpaid money went to lot 2, and then back to lot 2's owner, lot 1's money isn't touched.
@@ -74,3 +75,4 @@ Each has been decided as it says here, and the owner may want it otherwise.
 - Paid unspent refunds are also refused if they come to more than was unspent on the deadline, given the rulings up to the day of the report, or to more than a home's share of that, rounded up. One that's marked `despite_spending` is accepted, and the spending is matched again without that money. It moves to newer payments, whose owners get less back.
 - Records are refused if an amount or a total passes about $92 quadrillion, or a deadline passes the year 9999.
 - A payment's `pays_for` is how much of each home's fee it settles, counting money that went back unspent, and leaves out amounts of 0. It's in order of id, compared as text, so "lot 10" comes before "lot 2".
+- A home's `pays_for` amounts total its fee less what's unpaid. If more than a lowered fee has been paid, they leave out money that went back unspent, the newest payment's first.

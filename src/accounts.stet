@@ -31,11 +31,10 @@ pub type Account {
   pub readonly homes: Map<Text, Home> = Map(),        // Those that were removed stay, with no fee.
   pub readonly receipts: Map<Text, Receipt> = Map(),  // By id, with the oldest first.
   waiting: Line = Line {},
+  spare: Map<Text, Money> = Map(),  // What's settled beyond a home's fee, for when that rises.
 }
-  // What's unpaid for a home is its fee, less what the payments settle. They settle nothing else.
-  claim every id: Text {
-    unpaid_for(@homes, id) == fee_for(@homes, id) - settled(@receipts, id)
-  }
+  // What's unpaid for a home is its fee, less what the payments settle.
+  claim are_counted(@homes, @spare, @receipts)
   claim are_waiting(@homes, @waiting)
   claim every _, receipt in @receipts { receipt.credit <= receipt.refundable }
 
@@ -48,6 +47,17 @@ pub spec fn is_paid_up(homes: Map<Text, Home>, named: List<Text>?) -> Bool {
 pub spec fn is_applied(receipts: Map<Text, Receipt>, homes: Map<Text, Home>, day: Date) -> Bool {
   every _, receipt in receipts {
     receipt.credit == 0 or receipt.deadline < day or is_paid_up(homes, receipt.homes)
+  }
+}
+
+spec fn are_counted(
+  homes: Map<Text, Home>,
+  spare: Map<Text, Money>,
+  receipts: Map<Text, Receipt>,
+) -> Bool {
+  every id: Text {
+    unpaid_for(homes, id) == max(0, fee_for(homes, id) - settled(receipts, id))
+      and (spare.get(id) else 0) == max(0, settled(receipts, id) - fee_for(homes, id))
   }
 }
 
@@ -139,9 +149,7 @@ pub fn Account.amend(edit self, plan: Plan, rates: [Rate], day: Date) -> List<Fe
   var homes = admitted(@homes, plan)
   changes = reassess(edit homes, plan, rates, day)
   free_excess(edit @receipts, homes, day)
-  prove every id: Text {
-    unpaid_for(homes, id) == max(0, fee_for(homes, id) - settled(old @receipts, id))
-  }
+  @spare = count_unpaid(edit homes, @receipts)
 
   spec reassessed = homes
   @homes = homes
@@ -246,7 +254,7 @@ pub fn Account.pay_back(
 
   unpaid = receipt.pay_back_overpaid(amount, day)
   if unpaid.is_empty() { return }
-  charge_again(edit @homes, unpaid)
+  charge_again(edit @homes, edit @spare, unpaid)
   @waiting = unpaid_homes(@homes)
   apply_credits(edit @receipts, edit @homes, edit @waiting, day)
 }
@@ -261,16 +269,52 @@ pub fn Account.place_promised(edit self, payment: Str) {
   if edit @receipts.get(payment) is some(receipt) { receipt.place_promised() }
 }
 
-fn charge_again(edit homes: Map<Text, Home>, parts: [Part]) {
+// Leaves each home settled for no more than its fee, as a report shows it. The newest payments'
+// spare money is dropped first, and no later plan could count it.
+pub fn Account.close(edit self) {
+  claim identical(@homes, old @homes)
+  claim every id: Text { terms_of(@receipts, id) == terms_of(old @receipts, id) }
+  claim every id: Text {
+    settled(@receipts, id) == fee_for(@homes, id) - unpaid_for(@homes, id)
+  }
+
+  if @spare.is_empty() { return }
+  for id in reverse @receipts.keys() { @receipts[id].drop_spare(edit @spare) }
+}
+
+fn charge_again(edit homes: Map<Text, Home>, edit spare: Map<Text, Money>, parts: [Part]) {
   claim every id: Text { identical(homes.get(id)?.fee, (old homes).get(id)?.fee) }
   claim every id: Text {
-    unpaid_for(homes, id) == unpaid_for(old homes, id) + total_for(parts, id)
+    was_spare = (old spare).get(id) else 0
+    unpaid_for(homes, id) == unpaid_for(old homes, id) + max(0, total_for(parts, id) - was_spare)
+      and (spare.get(id) else 0) == max(0, was_spare - total_for(parts, id))
   }
 
   for part in parts {
     edit home = homes.get(part.home) else panic("a home is never dropped from its account")
-    home.unpaid += part.amount
+    covered = min(part.amount, spare.get(part.home) else 0)
+    if covered > 0 { spare[part.home] -= covered }
+    home.unpaid += part.amount - covered
   }
+}
+
+// Works out what's unpaid for each home, and returns what's settled beyond their fees.
+fn count_unpaid(edit homes: Map<Text, Home>, receipts: Map<Text, Receipt>) -> Map<Text, Money> {
+  claim every id: Text { identical(homes.get(id)?.fee, (old homes).get(id)?.fee) }
+  claim are_counted(homes, result, receipts)
+
+  for _, edit home in homes { home.unpaid = home.fee.total }
+  var spare = Map<Text, Money>()
+  for _, receipt in receipts {
+    for id, share in receipt.shares {
+      edit home = homes.get(id) else panic("a home is never dropped from its account")
+      covered = min(share.settles, home.unpaid)
+      home.unpaid -= covered
+      if covered < share.settles { spare.get_or_insert(id, 0) += share.settles - covered }
+    }
+  }
+
+  spare
 }
 
 fn unpaid_homes(homes: Map<Text, Home>) -> Line {
@@ -289,9 +333,6 @@ fn unpaid_homes(homes: Map<Text, Home>) -> Line {
 fn admitted(earlier: Map<Text, Home>, plan: Plan) -> Map<Text, Home> {
   claim every id: Text { result.has(id) == (earlier.has(id) or plan.has(id)) }
   claim every id, home in result { identical(home.fee, earlier.get(id)?.fee else HomeFee.new()) }
-  claim every id, home in result {
-    home.unpaid == unpaid_for(earlier, id) or home.fee.design is none and home.unpaid == 0
-  }
 
   var homes = copy earlier
   homes.retain((id, home) => home.fee.design is not none or not plan.has(id))
@@ -324,7 +365,6 @@ fn reassess(edit homes: Map<Text, Home>, plan: Plan, rates: [Rate], day: Date) -
       (old homes).get(id) is some(was)
         and home.fee.design == plan.get(id)
         and identical(was.fee.amended(plan.get(id), rates, day), home.fee)
-        and (home.unpaid == max(0, was.unpaid + home.fee.total - was.fee.total))
     }
   }
 
@@ -336,11 +376,7 @@ fn reassess(edit homes: Map<Text, Home>, plan: Plan, rates: [Rate], day: Date) -
     home.fee.amend(plan.get(id), rates, day) catch reason { fail Unpriced { home: id, reason } }
 
     after = home.fee.total
-    if after == before { continue }
-
-    // A reduction cancels what's unpaid before it frees any money.
-    home.unpaid = max(0, home.unpaid + (after - before))
-    changes.push(FeeChange { home: id, before, after })
+    if after != before { changes.push(FeeChange { home: id, before, after }) }
   }
 
   changes
@@ -351,37 +387,13 @@ fn reassess(edit homes: Map<Text, Home>, plan: Plan, rates: [Rate], day: Date) -
 fn free_excess(edit receipts: Map<Text, Receipt>, homes: Map<Text, Home>, day: Date) {
   claim every id: Text { terms_of(receipts, id) == terms_of(old receipts, id) }
   claim every id: Text { refundable(receipts, id) == refundable(old receipts, id) }
-  claim every id: Text {
-    settled(receipts, id) == min(settled(old receipts, id), fee_for(homes, id))
-  }
 
   var limits = Map<Text, Money>()
   for id, home in homes {
-    invariant every other: Text {
-      (limits.get(other) else 0) == if _rest.has(other) { 0 } else { fee_for(homes, other) }
-    }
-
-    limits[id] = home.fee.total
+    if home.fee.design is not none { limits[id] = home.fee.total }
   }
 
-  spec all = (old receipts).values()
-  spec var seen = 0
-  for _, edit receipt in receipts {
-    invariant seen == all.size - _rest.size() and 0 <= seen <= all.size
-    invariant every id: Text {
-      (limits.get(id) else 0)
-        == max(0, fee_for(homes, id) - all[..seen].sum(each => each.settles(id)))
-    }
-
-    invariant every id: Text {
-      settled(old receipts, id) - settled(receipts, id)
-        == max(0, all[..seen].sum(each => each.settles(id)) - fee_for(homes, id))
-    }
-
-    prove identical(receipt, all[seen])
-    receipt.keep_within(edit limits, day)
-    spec seen += 1
-  }
+  for _, edit receipt in receipts { receipt.keep_within(edit limits, day) }
 }
 
 // Covers what's unpaid with overpaid money: the marked first, and then the unmarked.

@@ -5,7 +5,7 @@ import ./impact_fees { reconcile }
 import ./money { Dollars, Money }
 import ./records { PaidRefund, Records }
 import ./reports { Report }
-import ./tiny { district, pay, plan }
+import ./tiny { district, outline, pay, pay_back, plan, who_paid }
 
 type Thousands = Int where 1 <= it <= 4
 type Pick = Int where 0 <= it <= 3
@@ -70,4 +70,50 @@ test "a builder is billed only for what it hasn't paid, or has had back as overp
     expect report.payments.flat_map(line => line.pays_for).sum(part => part.amount)
       == fee.amount - fee.unpaid
   }
+}
+
+fn return_unspent(edit records: Records, id: Str, principal: Money) {
+  paid = PaidRefund { date: day("2025-03-01"), reason: :unspent, principal, home: "lot 1" }
+  records.permits["alder"].payments[id].refunded.push(paid)
+}
+
+fn unpaid(records: Records) -> List<Text> {
+  outline(records, "2026-01-01").filter(line => line.contains(" owes "))
+}
+
+test "a home that's removed and put back owes its whole fee" {
+  var records = house_paid_with([4])
+  return_unspent(edit records, "R-0", 1600)
+  plan(edit records, "2025-06-01", [""])
+  plan(edit records, "2025-07-01", ["4"])
+  expect unpaid(records) == ["lot 1 owes 4000.00 of 4000.00"]
+}
+
+test "one whose fee only falls to nothing doesn't" {
+  var records = district([("shed", 2020, 0)])
+  plan(edit records, "2020-02-01", ["house"])
+  pay(edit records, "R-0", "2020-02-01", 4000)
+  return_unspent(edit records, "R-0", 1600)
+  plan(edit records, "2025-06-01", ["shed"])
+  plan(edit records, "2025-07-01", ["house"])
+  expect unpaid(records) == ["lot 1 owes 2400.00 of 4000.00"]
+}
+
+test "a late overpaid refund is billed only as far as it leaves the lowered fee short" {
+  var records = house_paid_with([4])
+  plan(edit records, "2021-01-01", ["2"])
+  plan(edit records, "2021-02-01", ["4"])
+  return_unspent(edit records, "R-0", 1600)
+  plan(edit records, "2025-06-01", ["3"])
+  pay_back(edit records, "R-0", "2025-06-02", 600)
+  expect unpaid(records).is_empty()
+  pay_back(edit records, "R-0", "2025-06-03", 600)
+  expect unpaid(records) == ["lot 1 owes 200.00 of 3000.00"]
+}
+
+test "of the money that went back unspent, the oldest is shown as paying a lowered fee" {
+  var records = house_paid_with([2, 2])
+  for id in ["R-0", "R-1"] { return_unspent(edit records, id, 2000) }
+  plan(edit records, "2025-06-01", ["3"])
+  expect who_paid(records, "2025-06-01") == ["R-0 lot 1 2000.00", "R-1 lot 1 1000.00"]
 }

@@ -14,7 +14,7 @@ import ./worlds { Bounces, Cents, DrawnBounce, DrawnExpense, DrawnHome, DrawnPla
 import ./worlds { OneOfThree, Tick, World, buyer, date_of, interest_percent }
 import ./worlds { with_bounces, without_bounced, zone_of }
 
-// A coin that went back unspent stays with its home, whose fee it still settles.
+// A coin that went back unspent stays with its home until that's removed, and still pays for it.
 data Coin {
   permit: Int,
   payment: Int,
@@ -84,7 +84,7 @@ fn Model.coins_of(self, permit: Int, payment: Int) -> List<Coin> {
 }
 
 fn House.unpaid(self, coins: [Coin]) -> Int {
-  @charges.size - coins.count(coin => coin.pays_for(self))
+  max(0, @charges.size - coins.count(coin => coin.pays_for(self)))
 }
 
 fn House.redesign(edit self, design: DrawnHome, tick: Int) {
@@ -142,8 +142,11 @@ fn Model.amend(edit self, plan: DrawnPlan) {
 // house that has too few, with the marked ones first, and otherwise the oldest.
 fn Model.settle(edit self, tick: Int) {
   for house in copy @houses {
-    while house.unpaid(@coins) < 0 {
-      at = @coins.find_last_where(coin => coin.pays_for(house)) else panic("it has too many")
+    var room = house.charges.size
+    for at in 0..@coins.size {
+      if not @coins[at].pays_for(house) { continue }
+      room -= 1
+      if room >= 0 or @coins[at].is_returned and house.design.area > 0 { continue }
       if not @coins[at].is_returned { @forget_use(house.permit, @coins[at].payment, house.home) }
       @coins[at].home = none
     }
@@ -528,7 +531,18 @@ fn run_history(
     model.spend(expense, world.rulings[expense.project] is some(ruled) and ruled <= now)
   }
 
+  model.drop_spare()
   model
+}
+
+// A house that has more coins than its fee is shown without the newest that went back unspent.
+fn Model.drop_spare(edit self) {
+  for house in copy @houses {
+    while @coins.count(coin => coin.pays_for(house)) > house.charges.size {
+      at = @coins.find_last_where(coin => coin.pays_for(house) and coin.is_returned)
+      @coins[at else panic("it keeps no more than its fee")].home = none
+    }
+  }
 }
 
 fn has_bounced(bounces: Bounces, permit: Int, payment: Int, now: Int) -> Bool {

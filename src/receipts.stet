@@ -5,7 +5,8 @@ import time { Date }
 import ./money { Dollars, Money }
 import ./problems { Reason }
 
-// What a payment does for one home. A fee stays settled when it goes back unspent.
+// What a payment does for one home. Money that goes back unspent still settles the home's fee,
+// however that falls and rises, until the home is removed.
 pub data Share {
   settles: Money = 0,   // Of the home's fee.
   kept: Money = 0,      // What the district still has of that, or has spent.
@@ -123,6 +124,7 @@ pub fn Receipt.pays_for(self) -> List<Part> {
 }
 
 pub spec fn Receipt.kept_for(self, home: Str) -> Money { @shares.get(home)?.kept else 0 }
+pub spec fn Receipt.gone_for(self, home: Str) -> Dollars { @settles(home) - @kept_for(home) }
 spec fn Receipt.returned_for(self, home: Str) -> Money { @shares.get(home)?.returned else 0 }
 
 spec fn Receipt.stakes(self) -> Int {
@@ -246,26 +248,21 @@ pub fn Receipt.place_promised(edit self) {
   @reused = latest.reversed()
 }
 
-// Settles no more for each home than its limit, and turns the rest back into credit. What's settled
-// comes off the limit, so that the next payment gets only what is left of it.
+// Keeps no more for each home than its limit, and turns the rest back into credit. What's settled
+// comes off the limit, so that the next payment gets only what is left of it. A home with no limit
+// has been removed.
 pub fn Receipt.keep_within(edit self, edit limits: Map<Text, Money>, day: Date) {
   claim @terms() == (old self).terms()
+  claim every id: Text { limits.has(id) == (old limits).has(id) }
   claim every id: Text {
-    limit = (old limits).get(id) else 0
-    @settles(id) == min((old self).settles(id), limit)
-      and (limits.get(id) else 0) == limit - @settles(id)
+    @gone_for(id) == if limits.has(id) { (old self).gone_for(id) } else { 0 }
   }
 
   var freed = Map<Text, Money>()
   for home, edit share in @shares {
+    invariant every id: Text { limits.has(id) == (old limits).has(id) }
     invariant every id: Text {
-      was = (old self).settles(id)
-      @settles(id) == if _rest.has(id) { was } else { min(was, (old limits).get(id) else 0) }
-    }
-
-    invariant every id: Text {
-      (limits.get(id) else 0)
-        == ((old limits).get(id) else 0) - if _rest.has(id) { 0 } else { @settles(id) }
+      @gone_for(id) == if _rest.has(id) or limits.has(id) { (old self).gone_for(id) } else { 0 }
     }
 
     invariant @credit == old @credit + freed.values().sum()
@@ -274,10 +271,13 @@ pub fn Receipt.keep_within(edit self, edit limits: Map<Text, Money>, day: Date) 
         and not (_rest.has(id) and freed.has(id))
     }
 
-    edit limit = limits.get(home) else panic("every home that was paid for has a limit")
-    settles = min(share.settles, limit)
-    kept = min(share.kept, settles)
-    limit -= settles
+    var kept: Money = 0, settles: Money = 0
+    if edit limits.get(home) is some(limit) {
+      kept = min(share.kept, limit)
+      settles = share.settles - (share.kept - kept)
+      limit -= min(settles, limit)
+    }
+
     @credit += share.kept - kept
     if kept < share.kept { freed[home] = share.kept - kept }
     in_time = if day <= @deadline { kept } else { share.in_time }
@@ -285,6 +285,24 @@ pub fn Receipt.keep_within(edit self, edit limits: Map<Text, Money>, day: Date) 
   }
 
   cut_latest(edit @reused, freed)
+}
+
+// Stops counting money that went back unspent, up to each home's spare amount, which it comes off.
+pub fn Receipt.drop_spare(edit self, edit spare: Map<Text, Money>) {
+  claim @terms() == (old self).terms()
+  claim every id: Text {
+    cut = min((old spare).get(id) else 0, (old self).gone_for(id))
+    @settles(id) == (old self).settles(id) - cut
+      and @kept_for(id) == (old self).kept_for(id)
+      and (spare.get(id) else 0) == ((old spare).get(id) else 0) - cut
+  }
+
+  for home, edit share in @shares {
+    edit left = spare.get(home) else continue
+    cut = min(left, share.settles - share.kept)
+    share.settles -= cut
+    left -= cut
+  }
 }
 
 // Only unmarked money that's within its deadline makes way for a marked payment.
