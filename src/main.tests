@@ -149,3 +149,7 @@ fn check_case(name: Str, options: Str) {
 test "what was paid for a home still counts when its fee rises again" with scenarios {
   check_case(each("fee_restored", "fee_restored_in_part"), "--as-of 2025-07-01")
 }
+
+test "an owner's refund doesn't go to a developer who paid with two checks" with scenarios {
+  check_case("two_checks", "--as-of 2025-06-01")
+}
