@@ -35,6 +35,7 @@ pub type Account {
 }
   // What's unpaid for a home is its fee, less what the payments settle.
   claim are_counted(@homes, @spare, @receipts)
+  claim every id: Text { kept(@receipts, id) <= fee_for(@homes, id) }
   claim are_waiting(@homes, @waiting)
   claim every _, receipt in @receipts { receipt.credit <= receipt.refundable }
 
@@ -125,6 +126,13 @@ pub fn Account.amend(edit self, plan: Plan, rates: [Rate], day: Date) -> List<Fe
   claim if succeeds { are_changes(result, old @homes, @homes) }
 
   claim if succeeds { is_applied(@receipts, @homes, day) }
+
+  // A plan frees just what the district has for a home beyond its new fee.
+  claim if succeeds {
+    every id: Text {
+      kept(@receipts, id) >= min(kept(old @receipts, id), fee_for(@homes, id))
+    }
+  }
 
   // What was paid for a home counts until it's freed, or the home is removed.
   claim if succeeds {

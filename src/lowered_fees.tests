@@ -72,6 +72,28 @@ test "a builder is billed only for what it hasn't paid, or has had back as overp
   }
 }
 
+// What the district has of the payments, apart from what's overpaid.
+fn kept(records: Records, report: Report) -> Money {
+  paid = records.permits["alder"].payments.values().flat_map(payment => payment.refunded)
+  paid_toward(records, report)
+    - paid.filter(each => each.reason is :unspent).sum(each => each.principal)
+}
+
+test "a lowered fee gives back just what the district has beyond it, however it was paid" (
+  checks: [Thousands; 3],
+  steps: [Step; 12],
+) {
+  var records = house_paid_with(checks)
+  for at, step in steps {
+    before = reconcile(records, day_of(at))
+    step.record(edit records, day_of(at))
+    after = reconcile(records, day_of(at))
+    if step is :redesign(price) and dollars(price) < before.fees[0].amount {
+      expect kept(records, after) == min(kept(records, before), dollars(price))
+    }
+  }
+}
+
 fn return_unspent(edit records: Records, id: Str, principal: Money) {
   paid = PaidRefund { date: day("2025-03-01"), reason: :unspent, principal, home: "lot 1" }
   records.permits["alder"].payments[id].refunded.push(paid)
