@@ -23,7 +23,8 @@ Each has been decided as it says here, and the owner may want it otherwise.
 13. Records with no `homes`, `was` or `bounced` get the report that they got before those existed, apart from `pays_for`.
 14. From the day that it bounces, a payment pays for no home and covers no spending.
 15. Records with no `bounced` get the report that they got before it existed. So does any day before a bounce.
-16. A builder is never billed for money that it has paid toward that home and not had freed or refunded as overpaid.
+16. A lowered fee gives back only what the district has beyond the new fee.
+17. A builder is never billed for money that it has paid toward that home and not had freed or refunded as overpaid.
 
 ## Other rules
 - A report is for the end of its day. Later plans, payments, bounces, sales, spending, rulings and paid refunds play no part in it.
@@ -46,9 +47,9 @@ Each has been decided as it says here, and the owner may want it otherwise.
 - An unmarked payment covers unpaid homes one at a time, in the order in which they joined the permit, and by id within one plan.
 - A payment with `homes` is marked, and pays for those alone, in the order listed. What's left is overpaid, even while other homes are unpaid. Whatever the report's day, it's refused if the list is empty, has an id that's in none of the permit's plans, or names a home twice, by any of its ids.
 - If a marked payment has money left on arrival, it takes the place of unmarked money that pays for its homes and is within its deadline: homes in the order listed, and the newest payment first. It takes no more than the permit's other homes have unpaid. The freed money covers those at once, as if a lowered fee had freed it, and keeps its deadline. This happens only on arrival.
-- A lowered fee first cancels what's unpaid for that home, and then frees the newest payment for it, marked or not.
+- A lowered fee frees what the district has kept or spent for that home beyond the new fee, counting all of its payments together. The newest payment's is freed first, marked or not.
 - A fee is lowered even if it has been spent. The spending is matched again, and the district must find other money for whatever no fee covers.
-- If a fee is lowered after some of it went back unspent, the payer gets back only what the district has beyond the new fee. So if a $4,000 fee has had $1,600 returned to the owner, and falls to $3,000, the payer gets nothing.
+- Money that went back unspent is no longer the district's. So if a $4,000 fee has had $1,600 returned to the owner, and falls to $3,000, the payer gets nothing, however many checks paid it.
 - Money that's freed, or paid beyond the fees, pays the same permit's other charges while it's within its deadline, and keeps that deadline. Marked money pays only those of its own homes, including the first fee of one that a later plan adds. While it pays for no home it's listed as overpaid, goes back to its payer, and isn't matched to spending.
 - Whenever overpaid money covers charges, marked money goes first, and then unmarked, each with the oldest payment first. Spending takes no notice of marks.
 - An overpayment that later pays for an addition may cover spending from before the addition, since the money had been collected.
@@ -75,4 +76,4 @@ Each has been decided as it says here, and the owner may want it otherwise.
 - Paid unspent refunds are also refused if they come to more than was unspent on the deadline, given the rulings up to the day of the report, or to more than a home's share of that, rounded up. One that's marked `despite_spending` is accepted, and the spending is matched again without that money. It moves to newer payments, whose owners get less back.
 - Records are refused if an amount or a total passes about $92 quadrillion, or a deadline passes the year 9999.
 - A payment's `pays_for` is how much of each home's fee it settles, counting money that went back unspent, and leaves out amounts of 0. It's in order of id, compared as text, so "lot 10" comes before "lot 2".
-- A home's `pays_for` amounts total its fee less what's unpaid. If more than a lowered fee has been paid, they leave out money that went back unspent, the newest payment's first.
+- A home's `pays_for` amounts total its fee less what's unpaid. If more than a lowered fee has been paid, the oldest payments are the ones that count, so a newer one may show nothing for a home whose money it holds.

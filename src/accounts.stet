@@ -34,7 +34,7 @@ pub type Account {
   spare: Map<Text, Money> = Map(),  // What's settled beyond a home's fee, for when that rises.
 }
   // What's unpaid for a home is its fee, less what the payments settle.
-  claim are_counted(@homes, @spare, @receipts)
+  claim every id: Text { is_counted(@homes, @spare, id, settled(@receipts, id)) }
   claim every id: Text { kept(@receipts, id) <= fee_for(@homes, id) }
   claim are_waiting(@homes, @waiting)
   claim every _, receipt in @receipts { receipt.credit <= receipt.refundable }
@@ -51,15 +51,15 @@ pub spec fn is_applied(receipts: Map<Text, Receipt>, homes: Map<Text, Home>, day
   }
 }
 
-spec fn are_counted(
+// Whether a home has what's unpaid or spare, given how much is settled for it.
+spec fn is_counted(
   homes: Map<Text, Home>,
   spare: Map<Text, Money>,
-  receipts: Map<Text, Receipt>,
+  id: Str,
+  paid: Dollars,
 ) -> Bool {
-  every id: Text {
-    unpaid_for(homes, id) == max(0, fee_for(homes, id) - settled(receipts, id))
-      and (spare.get(id) else 0) == max(0, settled(receipts, id) - fee_for(homes, id))
-  }
+  unpaid_for(homes, id) == max(0, fee_for(homes, id) - paid)
+    and (spare.get(id) else 0) == max(0, paid - fee_for(homes, id))
 }
 
 spec fn are_waiting(homes: Map<Text, Home>, waiting: Line) -> Bool {
@@ -90,6 +90,21 @@ pub spec fn settled(receipts: Map<Text, Receipt>, home: Str) -> Dollars {
 // What the district still has of the money that was paid for a home, or has spent.
 spec fn kept(receipts: Map<Text, Receipt>, home: Str) -> Dollars {
   receipts.values().sum(receipt => receipt.kept_for(home))
+}
+
+// What has gone back unspent, and still settles a home's fee.
+spec fn gone(receipts: Map<Text, Receipt>, home: Str) -> Dollars {
+  receipts.values().sum(receipt => receipt.gone_for(home))
+}
+
+proof fn settled_is_kept_or_gone(receipts: Map<Text, Receipt>) {
+  claim every id: Text {
+    settled(receipts, id) == kept(receipts, id) + gone(receipts, id) and gone(receipts, id) >= 0
+  }
+}
+
+spec fn is_planned(homes: Map<Text, Home>, id: Str) -> Bool {
+  homes.get(id)?.fee.design is not none
 }
 
 pub spec fn terms_of(receipts: Map<Text, Receipt>, id: Str) -> Terms? {
@@ -137,8 +152,7 @@ pub fn Account.amend(edit self, plan: Plan, rates: [Rate], day: Date) -> List<Fe
   // What was paid for a home counts until it's freed, or the home is removed.
   claim if succeeds {
     every id: Text {
-      settled(@receipts, id) - kept(@receipts, id)
-        == if plan.has(id) { settled(old @receipts, id) - kept(old @receipts, id) } else { 0 }
+      gone(@receipts, id) == if plan.has(id) { gone(old @receipts, id) } else { 0 }
     }
   }
 
@@ -159,11 +173,13 @@ pub fn Account.amend(edit self, plan: Plan, rates: [Rate], day: Date) -> List<Fe
   free_excess(edit @receipts, homes, day)
   @spare = count_unpaid(edit homes, @receipts)
 
+  proof settled_is_kept_or_gone(@receipts)
   spec reassessed = homes
   @homes = homes
   @waiting = unpaid_homes(@homes)
   apply_credits(edit @receipts, edit @homes, edit @waiting, day)
   prove every id: Text { fee_for(reassessed, id) == fee_for(@homes, id) }
+  proof settled_is_kept_or_gone(@receipts)
 
   changes
 }
@@ -201,11 +217,14 @@ pub fn Account.collect(edit self, take receipt: Receipt) {
       }
   }
 
+  proof settled_is_kept_or_gone(@receipts)
   apply_credit(edit receipt, edit @homes, edit @waiting)
   make_way(edit receipt, edit @receipts, edit @homes, edit @waiting)
   receipt.note_overpaid()
   id = copy receipt.id
   @receipts[id] = receipt
+  prove every home: Text { gone(@receipts, home) == gone(old @receipts, home) }
+  proof settled_is_kept_or_gone(@receipts)
 }
 
 pub fn Account.pay_back(
@@ -264,7 +283,9 @@ pub fn Account.pay_back(
   if unpaid.is_empty() { return }
   charge_again(edit @homes, edit @spare, unpaid)
   @waiting = unpaid_homes(@homes)
+  proof settled_is_kept_or_gone(@receipts)
   apply_credits(edit @receipts, edit @homes, edit @waiting, day)
+  proof settled_is_kept_or_gone(@receipts)
 }
 
 pub fn Account.place_promised(edit self, payment: Str) {
@@ -277,17 +298,38 @@ pub fn Account.place_promised(edit self, payment: Str) {
   if edit @receipts.get(payment) is some(receipt) { receipt.place_promised() }
 }
 
-// Leaves each home settled for no more than its fee, as a report shows it. The newest payments'
-// spare money is dropped first, and no later plan could count it.
-pub fn Account.close(edit self) {
-  claim identical(@homes, old @homes)
-  claim every id: Text { terms_of(@receipts, id) == terms_of(old @receipts, id) }
+// How much of each home's fee each payment settles. Where more than a fee has been paid, the oldest
+// payments are the ones that count.
+pub fn Account.pays_for(self) -> List<List<Part>> {
+  claim result.size == @receipts.size
+  claim every i, parts in result, part in parts { @receipts.values()[i].shares.has(part.home) }
   claim every id: Text {
-    settled(@receipts, id) == fee_for(@homes, id) - unpaid_for(@homes, id)
+    result.sum(parts => total_for(parts, id)) == fee_for(@homes, id) - unpaid_for(@homes, id)
   }
 
-  if @spare.is_empty() { return }
-  for id in reverse @receipts.keys() { @receipts[id].drop_spare(edit @spare) }
+  var limits = Map<Text, Money>(), found = List<List<Part>>()
+  for id, _ in @spare { limits[id] = @homes[id].fee.total }
+  spec all = @receipts.values()
+  for _, receipt in @receipts {
+    invariant found.size == all.size - _rest.size()
+    invariant every i, parts in found, part in parts { all[i].shares.has(part.home) }
+    invariant every id: Text {
+      so_far = all[..found.size].sum(each => each.settles(id))
+      shown = found.sum(parts => total_for(parts, id))
+      if @spare.has(id) {
+        shown == min(so_far, fee_for(@homes, id))
+          and limits.get(id) is some(left)
+          and left == fee_for(@homes, id) - shown
+      } else {
+        shown == so_far and not limits.has(id)
+      }
+    }
+
+    prove identical(receipt, all[found.size])
+    found.push(receipt.pays_for(edit limits))
+  }
+
+  found
 }
 
 fn charge_again(edit homes: Map<Text, Home>, edit spare: Map<Text, Money>, parts: [Part]) {
@@ -309,17 +351,37 @@ fn charge_again(edit homes: Map<Text, Home>, edit spare: Map<Text, Money>, parts
 // Works out what's unpaid for each home, and returns what's settled beyond their fees.
 fn count_unpaid(edit homes: Map<Text, Home>, receipts: Map<Text, Receipt>) -> Map<Text, Money> {
   claim every id: Text { identical(homes.get(id)?.fee, (old homes).get(id)?.fee) }
-  claim are_counted(homes, result, receipts)
+  claim every id: Text { is_counted(homes, result, id, settled(receipts, id)) }
 
   for _, edit home in homes { home.unpaid = home.fee.total }
   var spare = Map<Text, Money>()
+  spec all = receipts.values()
+  spec var seen = 0
   for _, receipt in receipts {
+    invariant seen == all.size - _rest.size() and 0 <= seen <= all.size
+    invariant every id: Text {
+      is_counted(homes, spare, id, all[..seen].sum(each => each.settles(id)))
+    }
+
+    prove identical(receipt, all[seen])
     for id, share in receipt.shares {
+      invariant every other: Text {
+        earlier = all[..seen].sum(each => each.settles(other))
+        is_counted(
+          homes,
+          spare,
+          other,
+          earlier + if _rest.has(other) { 0 } else { receipt.settles(other) },
+        )
+      }
+
       edit home = homes.get(id) else panic("a home is never dropped from its account")
       covered = min(share.settles, home.unpaid)
       home.unpaid -= covered
       if covered < share.settles { spare.get_or_insert(id, 0) += share.settles - covered }
     }
+
+    spec seen += 1
   }
 
   spare
@@ -390,18 +452,53 @@ fn reassess(edit homes: Map<Text, Home>, plan: Plan, rates: [Rate], day: Date) -
   changes
 }
 
-// Turns what was paid beyond each home's fee back into credit. The oldest payments keep their
-// homes.
+// Turns what the district has beyond each home's fee back into credit. The oldest payments keep
+// their homes.
 fn free_excess(edit receipts: Map<Text, Receipt>, homes: Map<Text, Home>, day: Date) {
   claim every id: Text { terms_of(receipts, id) == terms_of(old receipts, id) }
   claim every id: Text { refundable(receipts, id) == refundable(old receipts, id) }
+  claim every id: Text {
+    kept(receipts, id) == min(kept(old receipts, id), fee_for(homes, id))
+  }
+
+  claim every id: Text {
+    gone(receipts, id) == if is_planned(homes, id) { gone(old receipts, id) } else { 0 }
+  }
 
   var limits = Map<Text, Money>()
   for id, home in homes {
+    invariant every other: Text {
+      limits.has(other) == (not _rest.has(other) and is_planned(homes, other))
+        and (limits.get(other) else 0) == if _rest.has(other) { 0 } else { fee_for(homes, other) }
+    }
+
     if home.fee.design is not none { limits[id] = home.fee.total }
   }
 
-  for _, edit receipt in receipts { receipt.keep_within(edit limits, day) }
+  spec all = (old receipts).values()
+  spec var seen = 0
+  for _, edit receipt in receipts {
+    invariant seen == all.size - _rest.size() and 0 <= seen <= all.size
+    invariant every id: Text { limits.has(id) == is_planned(homes, id) }
+    invariant every id: Text {
+      (limits.get(id) else 0)
+        == max(0, fee_for(homes, id) - all[..seen].sum(each => each.kept_for(id)))
+    }
+
+    invariant every id: Text {
+      kept(old receipts, id) - kept(receipts, id)
+        == max(0, all[..seen].sum(each => each.kept_for(id)) - fee_for(homes, id))
+    }
+
+    invariant every id: Text {
+      gone(old receipts, id) - gone(receipts, id)
+        == if is_planned(homes, id) { 0 } else { all[..seen].sum(each => each.gone_for(id)) }
+    }
+
+    prove identical(receipt, all[seen])
+    receipt.keep_within(edit limits, day)
+    spec seen += 1
+  }
 }
 
 // Covers what's unpaid with overpaid money: the marked first, and then the unmarked.
@@ -414,6 +511,8 @@ fn apply_credits(
   proved require are_waiting(homes, waiting)
   claim are_waiting(homes, waiting)
   claim is_applied(receipts, homes, day)
+  claim every id: Text { gone(receipts, id) == gone(old receipts, id) }
+  claim every id: Text { unpaid_for(homes, id) <= unpaid_for(old homes, id) }
   claim every id: Text { terms_of(receipts, id) == terms_of(old receipts, id) }
   claim every id: Text { identical(homes.get(id)?.fee, (old homes).get(id)?.fee) }
   claim every id: Text {
@@ -429,6 +528,7 @@ fn apply_credits(
   // Money that's past its deadline would go straight back, and leave the new home unpaid for.
   for _, edit receipt in receipts {
     invariant every id: Text { credit_of(receipts, id) <= credit_of(old receipts, id) }
+    invariant every id: Text { gone(receipts, id) == gone(old receipts, id) }
     invariant every id, done in receipts {
       _rest.has(id)
         or done.homes is none
@@ -456,6 +556,7 @@ fn apply_credits(
     }
 
     invariant every id: Text { credit_of(receipts, id) <= credit_of(old receipts, id) }
+    invariant every id: Text { gone(receipts, id) == gone(old receipts, id) }
     invariant every id, done in receipts {
       _rest.has(id) and done.homes is none
         or done.credit == 0
@@ -483,6 +584,7 @@ fn apply_credit(edit receipt: Receipt, edit homes: Map<Text, Home>, edit waiting
   claim every id: Text { unpaid_for(homes, id) <= unpaid_for(old homes, id) }
   claim waiting.cents - receipt.credit.units == old waiting.cents - (old receipt.credit).units
   claim receipt.terms() == (old receipt).terms()
+  claim every id: Text { receipt.gone_for(id) == (old receipt).gone_for(id) }
   claim receipt.credit <= old receipt.credit and receipt.refundable == old receipt.refundable
   claim every id: Text { identical(homes.get(id)?.fee, (old homes).get(id)?.fee) }
   claim every id: Text {
@@ -534,6 +636,8 @@ fn make_way(
   proved require are_waiting(homes, waiting) and is_applied(receipts, homes, marked.collected)
   claim are_waiting(homes, waiting)
   claim marked.terms() == (old marked).terms()
+  claim every id: Text { marked.gone_for(id) == (old marked).gone_for(id) }
+  claim every id: Text { gone(receipts, id) == gone(old receipts, id) }
   claim marked.credit <= old marked.credit and marked.refundable == old marked.refundable
   claim every id: Text { terms_of(receipts, id) == terms_of(old receipts, id) }
   claim every id: Text { refundable(receipts, id) == refundable(old receipts, id) }
@@ -594,6 +698,8 @@ fn displace(
   spec day = old marked.collected
   proved require most <= marked.credit
   claim marked.terms() == (old marked).terms()
+  claim every id: Text { marked.gone_for(id) == (old marked).gone_for(id) }
+  claim every id: Text { gone(receipts, id) == gone(old receipts, id) }
   claim marked.credit <= old marked.credit and marked.refundable == old marked.refundable
   claim every id: Text { terms_of(receipts, id) == terms_of(old receipts, id) }
   claim every id: Text { refundable(receipts, id) == refundable(old receipts, id) }

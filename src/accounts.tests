@@ -81,7 +81,7 @@ test "a home that has no rate is named" {
   }
 }
 
-test "undoing an addition frees its payment, even if the first fee has gone back unspent" {
+test "undoing an addition leaves the district the first fee, though that has gone back unspent" {
   var account = Account.new()
   _ = amend(edit account, 2020, [("a", "flat")])
   pay(edit account, 2020, 100)
@@ -89,7 +89,7 @@ test "undoing an addition frees its payment, even if the first fee has gone back
   pay(edit account, 2022, 450)
   account.pay_back("2020", :unspent, 100, day("2025-07-01"))
   _ = amend(edit account, 2026, [("a", "flat")])
-  expect unpaid(account) == [0] and credits(account) == [0, 450]
+  expect unpaid(account) == [0] and credits(account) == [0, 350]
 }
 
 test "a plan that gives a home's area isn't told that it has none" {

@@ -11,14 +11,20 @@ import ./paid_refunds { check_owners_are_known, check_was_unspent }
 import ./permits { is_collected, is_recorded, paid_back, replay }
 import ./pools { Fund, may_use }
 import ./problems { Problem }
-import ./receipts { Ground, Receipt }
+import ./receipts { Ground, Part, Receipt }
 import ./records { Records }
 import ./refunds { Refund, refunds_due }
 import ./reports { AtRisk, Fee, Match, PaymentBalance, Report, ZoneBalance }
 import ./spending { covered_on, drawn_by, is_eligible, match_zone, outlay_on, uncovered_on }
 
 // A payment in the zone that's being worked on.
-data Entry { permit: Text, numbering: Frozen<Numbering>, receipt: Receipt, spent: Money = 0 }
+data Entry {
+  permit: Text,
+  numbering: Frozen<Numbering>,
+  receipt: Receipt,
+  pays_for: List<Part>,
+  spent: Money = 0,
+}
 
 fn Entry.fund(self, number: Size, zone: Str, left: Money) -> Fund {
   Fund { number, zone, collected: @receipt.collected, deadline: @receipt.deadline, left }
@@ -209,10 +215,12 @@ fn add_permits(edit report: Report, records: Records, zone: Str) -> List<Entry> 
       })
     }
 
-    own = history.account.receipts.map((_, receipt) => Entry {
+    (receipts, pays_for) = (history.account.receipts.values(), history.account.pays_for())
+    own = List.filled_by(receipts.size, n => Entry {
       permit: id,
       numbering: history.numbering,
-      receipt,
+      receipt: receipts[n],
+      pays_for: pays_for[n],
     })
 
     prove are_distinct(own)
@@ -328,7 +336,7 @@ fn add_balances(edit report: Report, zone: Str, entries: [Entry]) fails Problem 
   claim if succeeds { are_lines_for(report.payments, entries, zone, report.as_of) }
 
   var total = Balance.zero(), lines = List<PaymentBalance>()
-  for at, Entry { permit, receipt, spent, .. } in entries {
+  for at, Entry { permit, receipt, pays_for, spent, .. } in entries {
     invariant are_lines_for(lines, entries[..at], zone, report.as_of)
     invariant total.collected == lines.sum(line => line.balance.collected)
     invariant total.spent == lines.sum(line => line.balance.spent)
@@ -343,7 +351,7 @@ fn add_balances(edit report: Report, zone: Str, entries: [Entry]) fails Problem 
       date: receipt.collected,
       deadline: receipt.deadline,
       balance,
-      pays_for: receipt.pays_for(),
+      pays_for,
     })
   }
 
@@ -355,7 +363,7 @@ fn add_balances(edit report: Report, zone: Str, entries: [Entry]) fails Problem 
 
 fn check_paid_refunds(records: Records, zone: Str, entries: [Entry], as_of: Date) fails Problem {
   unspent = unspent_in_time(records, zone, entries, as_of)
-  for at, Entry { permit, numbering, receipt, spent } in entries {
+  for at, Entry { permit, numbering, receipt, spent, .. } in entries {
     payment = records.permits.get(permit)?.payments.get(receipt.id)
       else panic("the entry came from this payment")
     {
@@ -385,7 +393,7 @@ fn add_refunds(edit report: Report, records: Records, entries: [Entry]) fails Pr
   claim if succeeds { guarantees.refunds_no_other_owner(report.refunds, records) }
   claim if succeeds { are_refunds_for(report.refunds, entries, report.as_of) }
 
-  for at, Entry { permit: id, numbering, receipt, spent } in entries {
+  for at, Entry { permit: id, numbering, receipt, spent, .. } in entries {
     invariant guarantees.refunds_rightly(report, records)
     invariant guarantees.refunds_no_other_owner(report.refunds, records)
     invariant are_refunds_for(report.refunds, entries[..at], report.as_of)

@@ -133,9 +133,18 @@ test "a late overpaid refund is billed only as far as it leaves the lowered fee 
   expect unpaid(records) == ["lot 1 owes 200.00 of 3000.00"]
 }
 
-test "of the money that went back unspent, the oldest is shown as paying a lowered fee" {
+test "the oldest money is shown as paying a lowered fee, whatever has gone back since" {
   var records = house_paid_with([2, 2])
-  for id in ["R-0", "R-1"] { return_unspent(edit records, id, 2000) }
+  return_unspent(edit records, each("R-0", "R-1"), 2000)
   plan(edit records, "2025-06-01", ["3"])
   expect who_paid(records, "2025-06-01") == ["R-0 lot 1 2000.00", "R-1 lot 1 1000.00"]
+}
+
+test "a lowered fee frees the newest money that the district still has" {
+  var records = house_paid_with([1, 2, 1])
+  return_unspent(edit records, "R-2", 1000)
+  plan(edit records, "2025-06-01", ["2"])
+  expect outline(records, "2025-06-01").filter(line => line.contains("overpaid"))
+    == ["R-1 overpaid 1000.00 + 160.03"]
+  expect who_paid(records, "2025-06-01") == ["R-0 lot 1 1000.00", "R-1 lot 1 1000.00"]
 }

@@ -23,6 +23,7 @@ data Coin {
   home: Int? = none,
   is_spent: Bool = false,
   is_returned: Bool = false,
+  is_spare: Bool = false,
   returned_for: Int? = none,  // Its home when it went back.
 }
 
@@ -138,17 +139,19 @@ fn Model.amend(edit self, plan: DrawnPlan) {
   @permitted.push_unique(permit)
 }
 
-// Each house gives up its newest coins if it has too many. Then each overpaid coin looks for a
+// Each house gives up its newest coins if it keeps too many. Then each overpaid coin looks for a
 // house that has too few, with the marked ones first, and otherwise the oldest.
 fn Model.settle(edit self, tick: Int) {
   for house in copy @houses {
-    var room = house.charges.size
-    for at in 0..@coins.size {
-      if not @coins[at].pays_for(house) { continue }
-      room -= 1
-      if room >= 0 or @coins[at].is_returned and house.design.area > 0 { continue }
-      if not @coins[at].is_returned { @forget_use(house.permit, @coins[at].payment, house.home) }
+    while @coins.count(coin => coin.pays_for(house) and coin.is_kept()) > house.charges.size {
+      at = @coins.find_last_where(coin => coin.pays_for(house) and coin.is_kept())
+        else panic("it has too many")
+      @forget_use(house.permit, @coins[at].payment, house.home)
       @coins[at].home = none
+    }
+
+    for edit coin in @coins {
+      if coin.pays_for(house) and house.design.area == 0 { coin.home = none }
     }
   }
 
@@ -531,16 +534,16 @@ fn run_history(
     model.spend(expense, world.rulings[expense.project] is some(ruled) and ruled <= now)
   }
 
-  model.drop_spare()
+  model.mark_spare()
   model
 }
 
-// A house that has more coins than its fee is shown without the newest that went back unspent.
-fn Model.drop_spare(edit self) {
+// A house that has more coins than its fee is shown without the newest.
+fn Model.mark_spare(edit self) {
   for house in copy @houses {
-    while @coins.count(coin => coin.pays_for(house)) > house.charges.size {
-      at = @coins.find_last_where(coin => coin.pays_for(house) and coin.is_returned)
-      @coins[at else panic("it keeps no more than its fee")].home = none
+    for _ in house.charges.size..@coins.count(coin => coin.pays_for(house)) {
+      at = @coins.find_last_where(coin => coin.pays_for(house) and not coin.is_spare)
+      @coins[at else panic("it has too many")].is_spare = true
     }
   }
 }
@@ -563,7 +566,7 @@ fn pays_for(coins: [Coin]) -> List<Part> {
   [0, 1, 2]
     .map(home => Part {
       home: "{home}",
-      amount: Dollars.units(coins.count(coin => coin.home == home)),
+      amount: Dollars.units(coins.count(coin => coin.home == home and not coin.is_spare)),
     })
     .filter(part => part.amount > 0)
 }

@@ -264,7 +264,6 @@ fn replay_with(id: Str, permit: Permit, rules: Rules, as_of: Date, promised: Pro
     prove every later in events[at + 1..] { event.date <= later.date }
   }
 
-  history.account.close()
   history
 }
 

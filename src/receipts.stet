@@ -109,14 +109,29 @@ pub fn Receipt.spendable(self) -> Money {
 // What was spendable on the deadline, before any later refund or lowered fee.
 pub fn Receipt.spendable_in_time(self) -> Money { @shares.values().sum(share => share.in_time) }
 
-// How much of each home's fee the payment settles, in order of id.
-pub fn Receipt.pays_for(self) -> List<Part> {
-  claim every part in result { part.amount > 0 and part.amount == @settles(part.home) }
-  claim every id: Text { total_for(result, id) == @settles(id) }
+// How much of each home's fee the payment settles, in order of id. If a home has a limit, it's no
+// more than that, and comes off it.
+pub fn Receipt.pays_for(self, edit limits: Map<Text, Money>) -> List<Part> {
+  claim every part in result { part.amount > 0 and @shares.has(part.home) }
+  claim every id: Text {
+    if (old limits).get(id) is some(limit) {
+      total_for(result, id) == min(@settles(id), limit)
+        and limits.get(id) is some(left)
+        and left == limit - total_for(result, id)
+    } else {
+      total_for(result, id) == @settles(id) and not limits.has(id)
+    }
+  }
 
   var parts = List<Part>()
   for home, share in @shares {
-    if share.settles > 0 { parts.push(Part { home, amount: share.settles }) }
+    var amount = share.settles
+    if edit limits.get(home) is some(limit) {
+      amount = min(amount, limit)
+      limit -= amount
+    }
+
+    if amount > 0 { parts.push(Part { home, amount }) }
   }
 
   parts.sort_by(part => part.home[..])
@@ -202,6 +217,7 @@ pub fn Receipt.pay_for(edit self, home: Str, edit unpaid: Money) {
   proved require is_allowed(home, @homes)
   claim old unpaid - unpaid == old @credit - @credit and (unpaid == 0 or @credit == 0)
   claim @terms() == (old self).terms() and unpaid <= old unpaid
+  claim every id: Text { @gone_for(id) == (old self).gone_for(id) }
   claim every id: Text {
     @settles(id) == (old self).settles(id) + if id == home { old unpaid - unpaid } else { 0 }
   }
@@ -248,12 +264,18 @@ pub fn Receipt.place_promised(edit self) {
   @reused = latest.reversed()
 }
 
-// Keeps no more for each home than its limit, and turns the rest back into credit. What's settled
+// Keeps no more for each home than its limit, and turns the rest back into credit. What's kept
 // comes off the limit, so that the next payment gets only what is left of it. A home with no limit
 // has been removed.
 pub fn Receipt.keep_within(edit self, edit limits: Map<Text, Money>, day: Date) {
   claim @terms() == (old self).terms()
   claim every id: Text { limits.has(id) == (old limits).has(id) }
+  claim every id: Text {
+    limit = (old limits).get(id) else 0
+    @kept_for(id) == min((old self).kept_for(id), limit)
+      and (limits.get(id) else 0) == limit - @kept_for(id)
+  }
+
   claim every id: Text {
     @gone_for(id) == if limits.has(id) { (old self).gone_for(id) } else { 0 }
   }
@@ -261,6 +283,16 @@ pub fn Receipt.keep_within(edit self, edit limits: Map<Text, Money>, day: Date) 
   var freed = Map<Text, Money>()
   for home, edit share in @shares {
     invariant every id: Text { limits.has(id) == (old limits).has(id) }
+    invariant every id: Text {
+      was = (old self).kept_for(id)
+      @kept_for(id) == if _rest.has(id) { was } else { min(was, (old limits).get(id) else 0) }
+    }
+
+    invariant every id: Text {
+      (limits.get(id) else 0)
+        == ((old limits).get(id) else 0) - if _rest.has(id) { 0 } else { @kept_for(id) }
+    }
+
     invariant every id: Text {
       @gone_for(id) == if _rest.has(id) or limits.has(id) { (old self).gone_for(id) } else { 0 }
     }
@@ -275,7 +307,7 @@ pub fn Receipt.keep_within(edit self, edit limits: Map<Text, Money>, day: Date) 
     if edit limits.get(home) is some(limit) {
       kept = min(share.kept, limit)
       settles = share.settles - (share.kept - kept)
-      limit -= min(settles, limit)
+      limit -= kept
     }
 
     @credit += share.kept - kept
@@ -287,24 +319,6 @@ pub fn Receipt.keep_within(edit self, edit limits: Map<Text, Money>, day: Date) 
   cut_latest(edit @reused, freed)
 }
 
-// Stops counting money that went back unspent, up to each home's spare amount, which it comes off.
-pub fn Receipt.drop_spare(edit self, edit spare: Map<Text, Money>) {
-  claim @terms() == (old self).terms()
-  claim every id: Text {
-    cut = min((old spare).get(id) else 0, (old self).gone_for(id))
-    @settles(id) == (old self).settles(id) - cut
-      and @kept_for(id) == (old self).kept_for(id)
-      and (spare.get(id) else 0) == ((old spare).get(id) else 0) - cut
-  }
-
-  for home, edit share in @shares {
-    edit left = spare.get(home) else continue
-    cut = min(left, share.settles - share.kept)
-    share.settles -= cut
-    left -= cut
-  }
-}
-
 // Only unmarked money that's within its deadline makes way for a marked payment.
 pub fn Receipt.may_move(self, day: Date) -> Bool { not @is_marked() and day <= @deadline }
 
@@ -314,6 +328,7 @@ pub fn Receipt.give_up(edit self, home: Str, most: Money, day: Date) -> Money {
   claim result
     == if @homes is none and day <= @deadline { min(most, (old self).kept_for(home)) } else { 0 }
   claim @terms() == (old self).terms() and @credit == old @credit + result
+  claim every id: Text { @gone_for(id) == (old self).gone_for(id) }
   claim every id: Text {
     @settles(id) == (old self).settles(id) - if id == home { result } else { 0 }
   }
@@ -492,7 +507,9 @@ pub fn Receipt.pay_back_unspent(edit self, amount: Money, day: Date, home: Text?
   claim @terms() == Terms { ..(old self).terms(), returned: @returned }
 
   // A fee that went back unspent isn't charged again.
-  claim every id: Text { @settles(id) == (old self).settles(id) }
+  claim every id: Text {
+    @settles(id) == (old self).settles(id) and @kept_for(id) <= (old self).kept_for(id)
+  }
 
   // What one home's owner is paid counts against that home, and no other.
   claim if succeeds and home is some(paid) {

@@ -44,5 +44,7 @@ test "paying some of one owner's part leaves each other's as it was, to the cent
 }
 
 test "the homes that a payment pays for are listed by id, as text" {
-  expect paying(List.filled(11, 1)).pays_for().map(part => part.home)[..4] == ["0", "1", "10", "2"]
+  var limits = Map<Text, Money>()
+  expect paying(List.filled(11, 1)).pays_for(edit limits).map(part => part.home)[..4]
+    == ["0", "1", "10", "2"]
 }

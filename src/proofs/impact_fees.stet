@@ -10,6 +10,7 @@ spec fn Entry.is_recorded_in(self, records: Records, as_of: Date) -> Bool {
     and @numbering.is_of(permit.plans)
     and is_collected(permit, @receipt.id, as_of)
     and @receipt.returned == paid_back(permit, @receipt.id, as_of)
+    and every part in @pays_for { @receipt.shares.has(part.home) }
 }
 
 spec fn Entry.is_for(self, permit: Str, payment: Str) -> Bool {
@@ -49,7 +50,7 @@ spec fn shows(line: PaymentBalance, entry: Entry, zone: Str, as_of: Date) -> Boo
     and line.deadline == receipt.deadline
     and line.balance.collected == receipt.amount
     and line.balance.spent == entry.spent
-    and (every part in line.pays_for { receipt.shares.has(part.home) })
+    and line.pays_for == entry.pays_for
     and entry.spent <= kept
     and line.balance.held == if as_of > receipt.deadline { 0 } else { kept - entry.spent }
 }
