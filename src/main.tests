@@ -153,3 +153,12 @@ test "what was paid for a home still counts when its fee rises again" with scena
 test "an owner's refund doesn't go to a developer who paid with two checks" with scenarios {
   check_case("two_checks", "--as-of 2025-06-01")
 }
+
+test "a refund from a bounced check is owed back, or taken off its payer's refunds" with scenarios {
+  (name, options) = each(
+    ("owed_back", "--as-of 2020-03-20"),
+    ("taken_off", "--as-of 2020-06-14"),
+    ("taken_off_in_part", "--as-of 2020-06-14 --json"),
+  )
+  check_case(name, options)
+}
