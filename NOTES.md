@@ -1,17 +1,13 @@
 # Notes
 
 ## Open questions about the spec
-Each has been decided as it says here, and the owner may want it otherwise.
-
-- **What if another payment's overpayment is paid back, and it was overpaid only because of the check that bounces?** A builder pays a $4,000 fee twice, the district returns the second check's money, and the first check bounces. Had the first never been made, the second was never overpaid, so its refund would be refused, and every later report with it. Rule 9 outranks that: the refund is accepted, even if it's paid after the bounce, and the home owes $4,000 again. The alternative is to refuse the records.
-- **What if the district has paid a refund from the check that bounces?** From the day of the bounce, the refund is left out along with its payment, so no report shows that the district is out that money. The alternative is to list it as owed to the district, which needs a new section.
-- **What if a bounce comes after another payment's unspent money has gone back?** That refund is judged as if the check had never been made. So it's refused if its money now counts as spent, until it's marked `despite_spending`. It's also refused if its money no longer pays for the home that it names, until its `home` is changed or left out. The alternative is to let it stand, as an overpaid refund does.
+None.
 
 ## Rules that must always hold
 1. Spending uses only fees that were already collected, in its own zone, and still within their deadline.
 2. Spending uses the oldest money first, and never goes uncovered while there's money that it may use.
 3. A project that adds no classrooms, or has been ruled ineligible, uses no fees.
-4. Every cent collected is spent, held or refunded, and no cent is refunded twice. Paying a refund that's listed on that day changes no other.
+4. Every cent collected is spent, held or refunded, counting what's taken off for a debt as refunded, and no cent is refunded twice. Paying a refund that's listed on that day changes no other.
 5. An amended permit pays current rates only on what was added. Getting back what a home gave up isn't an addition.
 6. Unchanged homes keep their original rate.
 7. Nothing is held past its deadline: it goes back, with interest, to the person whom the local rules name.
@@ -20,11 +16,12 @@ Each has been decided as it says here, and the owner may want it otherwise.
 10. Overpaid money that has been paid back pays for no home.
 11. A payment that names homes never pays for any other, so no other home's owner receives its money.
 12. Renumbering a home changes no fee, balance, refund or recipient, only the id that's shown. An id never passes to another home.
-13. Records with no `homes`, `was` or `bounced` get the report that they got before those existed, apart from `pays_for`.
+13. Records with no `homes`, `was` or `bounced` get the report that they got before those existed, apart from `pays_for`, an empty `owed_back`, and what rules 9, 16 and 17 change.
 14. From the day that it bounces, a payment pays for no home and covers no spending.
-15. Records with no `bounced` get the report that they got before it existed. So does any day before a bounce.
+15. Records with no `bounced` get the report that they got before it existed, apart from an empty `owed_back` and what rules 9, 16 and 17 change. So does any day before a bounce.
 16. A lowered fee gives back only what the district has beyond the new fee.
 17. A builder is never billed for money that it has paid toward that home and not had freed or refunded as overpaid.
+18. Every cent refunded as overpaid from a bounced check is either listed as owed back or taken off its payer's refunds, and only once.
 
 ## Other rules
 - A report is for the end of its day. Later plans, payments, bounces, sales, spending, rulings and paid refunds play no part in it.
@@ -69,8 +66,12 @@ Each has been decided as it says here, and the owner may want it otherwise.
 - It comes first from what's still overpaid, and then from the charges that the payment paid most recently. Those are unpaid again from the refund's day, and are covered like any others: by the permit's other overpaid money, or by later payments. Spending is matched again without that money.
 - It passes over money that has gone back unspent, and is refused if too little is left in the charges that the payment has paid since it was overpaid. So if the overpaid money went to lot 2, and then back to lot 2's owner, lot 1's money isn't touched.
 - From the day that a payment bounces, reports are worked out as if it had never been made, so money that made way for it is back where it was. A bounce changes no fee, and adds no penalty.
+- Its payer then owes back the principal of its overpaid refunds so far, without interest. They're taken as recorded, and never refused for their dates or amounts. Its unspent refunds are left out.
+- That debt comes off the principal of the same payer's overpaid refunds on the same permit, with the oldest payment and the oldest bounced check first. A check's age goes by its own date and then its id, and not by when it bounced. Only what's left is listed, and earns interest.
+- What's taken off is still overpaid in every other way. It's refunded in the balances, it may be recorded as paid back, and it pays for a later charge. In those last two cases the debt is owed again.
 - A check bounces whole, on its own date or a later one. Whatever the report's day, an earlier `bounced` is refused, and a bounced payment's `homes` are checked like any other's.
-- An overpaid refund that would have been accepted on the day before a bounce is still accepted, even if it's larger than the payment would have had overpaid without that check. From the bounce on, that money is taken to be in the charges that its payment had paid most recently, so it can't be paid back once those have gone back unspent.
+- An overpaid refund that would have been accepted on the day before a bounce is still accepted, even if it's paid after the bounce, or is larger than the payment would have had overpaid without that check. The charges that it comes from are unpaid again. From the bounce on, that money is taken to be in the charges that its payment had paid most recently, so it can't be paid back once those have gone back unspent.
+- Another payment's unspent refund is judged as if the check had never been made. So it's refused if its money now counts as spent, until it's marked `despite_spending`. It's also refused if its money no longer pays for the home that it names, until its `home` is changed or left out.
 - On one day, a permit's plan comes first, then its payments, and then its paid refunds, by payment id and as they're listed.
 - A paid unspent refund is refused if it's for more than the payment, or its home, has left on its day, or if it isn't after the deadline.
 - Paid unspent refunds are also refused if they come to more than was unspent on the deadline, given the rulings up to the day of the report, or to more than a home's share of that, rounded up. One that's marked `despite_spending` is accepted, and the spending is matched again without that money. It moves to newer payments, whose owners get less back.

@@ -21,7 +21,7 @@ The first report is [examples/district.txt](examples/district.txt), which includ
       Zone   Spend by    Days left    Amount
       north  2027-06-15        158  5,000.00
 
-`--json` adds each home's fee, each payment's balance and how much of each home's fee it settles (`pays_for`), and which payments covered which spending. With no file, the command reads standard input. It exits with 1 if the records are refused, with 2 for a wrong option or a file that it can't read, and with 3 if its output is lost.
+`--json` adds each home's fee, each payment's balance and how much of each home's fee it settles (`pays_for`), and which payments covered which spending. It always ends with `owed_back`, though the printed report leaves that section out if it's empty. With no file, the command reads standard input. It exits with 1 if the records are refused, with 2 for a wrong option or a file that it can't read, and with 3 if its output is lost.
 
 ## The library
 Copy src/, apart from main.stet and the .tests files, into your program. Call `reconcile(records, as_of)` from [src/impact_fees.stet](src/impact_fees.stet). It takes [Records](src/records.stet), and returns a [Report](src/reports.stet) or fails with a [Problem](src/problems.stet) that names the record at fault. [examples/what_if.stet](examples/what_if.stet) uses it to ask what a ruling against each project would cost.
@@ -52,7 +52,9 @@ If the bank returns a check, leave its payment in and add `bounced`. Record the 
       "R-3": {"date": "2020-04-15", "amount": 4000, "homes": ["lot 1"]}
     }
 
-Reports for days before the bounce stay as they were. From that day on, they're worked out as if the payment had never been made, and any refund that you paid from it is left out too. But if it made another payment overpaid, that refund may still be recorded, and the charges that it comes from are unpaid again.
+Reports for days before the bounce stay as they were. From that day on, they're worked out as if the payment had never been made, and any unspent refund that you paid from it is left out too. But if it made another payment overpaid, that refund may still be recorded, and the charges that it comes from are unpaid again.
+
+If you paid an overpaid refund from the check, its payer owes that back, without interest. The debt is taken off the same payer's overpaid refunds on that permit, and what's left of it is listed under "Owed back to the district". The balances still count what's taken off as refunded. Record a repayment as an ordinary payment, which goes to any unpaid fees first.
 
 A refund is listed, and earns interest, until you add it to its payment's `refunded`, with the reason, principal and home that were listed. An overpayment may be paid back even after a plan has put it toward another charge, which is then unpaid again. An unspent refund is refused if the records say that its money was spent. If it really was paid, as when an old invoice turns up afterward, set `despite_spending` to `true`. [NOTES.md](NOTES.md) has the finer rules.
 

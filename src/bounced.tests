@@ -43,10 +43,11 @@ test "money that made way for it is back where it was" {
   expect who_paid(records, "2020-03-10") == ["R-1 lot 1 4000.00"]
 }
 
-test "its own paid refunds are left out with it" {
+test "its own overpaid refunds are owed back" {
   var records = with_bad_check(5000)
   pay_back(edit records, "R-1", each("2020-02-10", "2020-02-20", "2020-02-25"), 1000)
-  expect outline(records, "2020-03-01") == ["lot 1 owes 4000.00 of 4000.00"]
+  expect outline(records, "2020-03-01")
+    == ["lot 1 owes 4000.00 of 4000.00", "Alder Homes owes back 1000.00 of R-1"]
 }
 
 test "it may bounce on its own date, but not before" {

@@ -4,6 +4,7 @@
 import time { Date }
 import ./money { Dollars }
 import ./numbering { is_same_home }
+import ./owed_back { is_debt, owed_by }
 import ./permits { is_collected, paid_back }
 import ./receipts { Ground }
 import ./records { Records }
@@ -117,14 +118,74 @@ pub spec fn covers_all_it_can(report: Report, records: Records) -> Bool {
   }
 }
 
-// What a payment hasn't spent and doesn't hold has been paid back or is listed, and not both.
+pub spec fn payer_of(records: Records, permit_id: Str, payment: Str) -> Text? {
+  permit = try records.permits.get(permit_id)
+  (try permit.payments.get(payment)).payer else permit.developer
+}
+
+// What a payment hasn't spent and doesn't hold has been paid back or is listed, and not both. All
+// that may be missing is what its payer owes for bounced checks.
 pub spec fn refunds_the_rest_once(report: Report, records: Records) -> Bool {
   every line in report.payments {
     records.permits.get(line.permit) is some(permit)
-      and line.balance.refunded
-        == paid_back(permit, line.payment, report.as_of)
-          + owed(report.refunds, line.permit, line.payment, :overpaid)
-          + owed(report.refunds, line.permit, line.payment, :unspent)
+      and payer_of(records, line.permit, line.payment) is some(payer)
+      and 0
+        <= line.balance.refunded
+          - paid_back(permit, line.payment, report.as_of)
+          - owed(report.refunds, line.permit, line.payment, :overpaid)
+          - owed(report.refunds, line.permit, line.payment, :unspent)
+        <= permit.debt_of(payer, report.as_of)
+  }
+}
+
+// What the balances call refunded, of one payer's payments on a permit, and hasn't been paid back.
+pub spec fn due_from(
+  lines: [PaymentBalance],
+  records: Records,
+  id: Str,
+  payer: Str,
+  day: Date,
+) -> Dollars {
+  permit = records.permits.get(id) else return 0
+  lines.sum(line => if line.permit == id and payer_of(records, id, line.payment) == payer {
+    line.balance.refunded - paid_back(permit, line.payment, day)
+  } else {
+    0
+  })
+}
+
+pub spec fn listed_from(refunds: [Refund], records: Records, id: Str, payer: Str) -> Dollars {
+  refunds.sum(refund => if refund.permit == id and payer_of(records, id, refund.payment) == payer {
+    refund.principal
+  } else {
+    0
+  })
+}
+
+// What a payer is listed as owing back on a permit, and what has been taken off its refunds there.
+pub spec fn recovered(report: Report, records: Records, id: Str, payer: Str) -> Dollars {
+  owed_by(report.owed_back, id, payer)
+    + due_from(report.payments, records, id, payer, report.as_of)
+    - listed_from(report.refunds, records, id, payer)
+}
+
+// Every cent refunded as overpaid from a bounced check is owed back or taken off, and only once.
+pub spec fn recovers_each_debt_once(report: Report, records: Records) -> Bool {
+  every id, permit in records.permits, payer: Text {
+    recovered(report, records, id, payer) == permit.debt_of(payer, report.as_of)
+  }
+}
+
+pub spec fn lists_only_debts(report: Report, records: Records) -> Bool {
+  every debt in report.owed_back {
+    records.permits.get(debt.permit) is some(permit) and is_debt(debt, permit, report.as_of)
+  }
+}
+
+// The district is never told to refund an overpayment to a payer that owes it on the same permit.
+pub spec fn refunds_no_debtor(report: Report) -> Bool {
+  every debt in report.owed_back, refund in report.refunds {
+    refund.reason is :unspent or refund.permit != debt.permit or refund.recipient != debt.payer
   }
 }
 

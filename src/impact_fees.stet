@@ -4,9 +4,11 @@ part proofs/impact_fees
 
 import time { Date }
 import ./balances { Balance }
+import ./guarantees { due_from, listed_from, recovered }
 import ./guarantees { is_next_risk, is_rightful, is_used_up, matched_on, owed, spent_by }
 import ./money { Dollars, Money }
 import ./numbering { Numbering }
+import ./owed_back { OwedBack, is_debt, owed_by, set_off, taken_from }
 import ./paid_refunds { check_owners_are_known, check_was_unspent }
 import ./permits { is_collected, is_recorded, paid_back, replay }
 import ./pools { Fund, may_use }
@@ -23,6 +25,7 @@ data Entry {
   numbering: Frozen<Numbering>,
   receipt: Receipt,
   pays_for: List<Part>,
+  taken_off: Money,  // The part of its overpayment that pays its payer's debts.
   spent: Money = 0,
 }
 
@@ -71,6 +74,13 @@ pub fn reconcile(records: Records, as_of: Date) -> Report fails Problem {
 
   // From the day that it bounces, a payment pays for no home and covers no spending.
   claim if succeeds { guarantees.uses_no_bounced_check(result, records) }
+
+  // What was refunded as overpaid from it is owed back or taken off its payer's refunds, once.
+  claim if succeeds {
+    guarantees.recovers_each_debt_once(result, records)
+      and guarantees.lists_only_debts(result, records)
+      and guarantees.refunds_no_debtor(result)
+  }
 
   // Each zone's balance adds up its payments, and its next money at risk is listed.
   claim if succeeds {
@@ -129,6 +139,9 @@ fn reconcile_zone(records: Records, zone: Text, as_of: Date) -> Report fails Pro
   }
 
   proof pays_only_named(report.payments, entries, zone, records, as_of)
+  proof shows_what_is_due(report.payments, entries, zone, records, as_of)
+  prove are_set_off(report.owed_back, entries, records, zone, as_of)
+  prove guarantees.refunds_no_debtor(report)
   prove guarantees.lists_no_payment_twice(report)
   prove guarantees.lists_payments_as_recorded(report, records)
   prove guarantees.spends_what_is_matched(report)
@@ -160,6 +173,7 @@ fn add_zone(edit report: Report, take other: Report) fails Problem {
   report.fees.append(take other.fees)
   report.matches.append(take other.matches)
   report.uncovered.append(take other.uncovered)
+  report.owed_back.append(take other.owed_back)
 }
 
 fn add_to_refunds(total: Money, amount: Money) -> Money fails Problem {
@@ -167,11 +181,20 @@ fn add_to_refunds(total: Money, amount: Money) -> Money fails Problem {
     else fail Problem { place: "the total of the refunds", reason: :too_large }
 }
 
-// Adds the zone's fees to the report, and returns its payments.
+// Adds the zone's fees and debts to the report, and returns its payments.
 fn add_permits(edit report: Report, records: Records, zone: Str) -> List<Entry> fails Problem {
+  proved require report.owed_back.is_empty()
   spec as_of = old report.as_of
 
   claim if succeeds { are_distinct(result) }
+  claim if succeeds { are_set_off(report.owed_back, result, records, zone, as_of) }
+  claim if succeeds {
+    every id, permit in records.permits, payer: Text {
+      owed_by(report.owed_back, id, payer) + taken_off_by(result, id, payer)
+        == if permit.zone == zone { permit.debt_of(payer, as_of) } else { 0 }
+    }
+  }
+
   claim if succeeds {
     every entry in result {
       entry.is_recorded_in(records, as_of)
@@ -198,10 +221,16 @@ fn add_permits(edit report: Report, records: Records, zone: Str) -> List<Entry> 
     }
 
     invariant every done in ids[..at] { has_payments_of(entries, done, records, as_of) }
+    invariant are_set_off(report.owed_back, entries, records, zone, as_of)
+    invariant every debt in report.owed_back { ids[..at].has(debt.permit) }
+    invariant every other, its in records.permits, payer: Text {
+      owed_by(report.owed_back, other, payer) + taken_off_by(entries, other, payer)
+        == if ids[..at].has(other) { its.debt_of(payer, as_of) } else { 0 }
+    }
 
     permit = records.permits.get(id) else panic("the id came from this Map")
     history = replay(id, permit, records.rules, report.as_of) catch problem {
-      fail Problem { ..problem, place: "permit {id}, {problem.place}" }
+      fail problem.in_permit(id)
     }
 
     report.extra_charges.extend(history.extra_charges)
@@ -216,11 +245,14 @@ fn add_permits(edit report: Report, records: Records, zone: Str) -> List<Entry> 
     }
 
     (receipts, pays_for) = (history.account.receipts.values(), history.account.pays_for())
+    debts = set_off(id, permit, receipts, report.as_of) catch problem { fail problem.in_permit(id) }
+    report.owed_back.extend(debts.owed_back)
     own = List.filled_by(receipts.size, n => Entry {
       permit: id,
       numbering: history.numbering,
       receipt: receipts[n],
       pays_for: pays_for[n],
+      taken_off: debts.taken_off[n],
     })
 
     prove are_distinct(own)
@@ -233,6 +265,12 @@ fn add_permits(edit report: Report, records: Records, zone: Str) -> List<Entry> 
 
     prove has_payments_of(own, id, records, as_of)
     prove not ids[..at].has(id)
+    proof takes_off_the_same(own, id, receipts, debts.taken_off)
+    prove every other: Text, payer: Text {
+      other == id or owed_by(debts.owed_back, other, payer) == 0
+    }
+
+    prove are_set_off(debts.owed_back, own, records, zone, as_of)
     entries.append(own)
   }
 
@@ -258,6 +296,10 @@ fn add_spending(edit report: Report, records: Records, zone: Str, edit entries: 
   spec as_of = old report.as_of
 
   claim entries.size == (old entries).size
+  claim every id: Text, payer: Text {
+    taken_off_by(entries, id, payer) == taken_off_by(old entries, id, payer)
+  }
+
   claim every i, entry in entries {
     identical(entry, Entry { ..(old entries)[i], spent: entry.spent })
   }
@@ -370,7 +412,7 @@ fn check_paid_refunds(records: Records, zone: Str, entries: [Entry], as_of: Date
       check_was_unspent(payment, receipt, numbering, unspent[at], as_of)
       check_owners_are_known(payment, receipt, spent, records.rules, as_of)
     } catch problem {
-      fail Problem { ..problem, place: "permit {permit}, {problem.place}" }
+      fail problem.in_permit(permit)
     }
   }
 }
@@ -392,15 +434,25 @@ fn add_refunds(edit report: Report, records: Records, entries: [Entry]) fails Pr
   claim if succeeds { guarantees.refunds_rightly(report, records) }
   claim if succeeds { guarantees.refunds_no_other_owner(report.refunds, records) }
   claim if succeeds { are_refunds_for(report.refunds, entries, report.as_of) }
+  claim if succeeds {
+    every id: Text, payer: Text {
+      listed_from(report.refunds, records, id, payer) + taken_off_by(entries, id, payer)
+        == due_by(entries, id, payer, report.as_of)
+    }
+  }
 
-  for at, Entry { permit: id, numbering, receipt, spent, .. } in entries {
+  for at, Entry { permit: id, numbering, receipt, spent, taken_off, .. } in entries {
     invariant guarantees.refunds_rightly(report, records)
     invariant guarantees.refunds_no_other_owner(report.refunds, records)
     invariant are_refunds_for(report.refunds, entries[..at], report.as_of)
+    invariant every other: Text, payer: Text {
+      listed_from(report.refunds, records, other, payer) + taken_off_by(entries[..at], other, payer)
+        == due_by(entries[..at], other, payer, report.as_of)
+    }
 
     permit = records.permits.get(id) else panic("the entry came from this permit")
     refunds = refunds_due(
-      id, permit, numbering, receipt, spent, records.rules, report.as_of,
+      id, permit, numbering, receipt, spent, taken_off, records.rules, report.as_of,
     ) catch reason {
       fail Problem { place: "permit {id}, payment {receipt.id}", reason }
     }
@@ -420,6 +472,11 @@ fn add_refunds(edit report: Report, records: Records, entries: [Entry]) fails Pr
     prove owed(refunds, id, receipt.id, :overpaid) + owed(refunds, id, receipt.id, :unspent)
       == refunds.sum(refund => refund.principal)
     prove entries[at].is_refunded_by(refunds, report.as_of)
+    prove every other: Text, payer: Text {
+      listed_from(refunds, records, other, payer)
+        == if entries[at].is_by(other, payer) { refunds.sum(refund => refund.principal) } else { 0 }
+    }
+
     proof adds_refunds(report.refunds, refunds, entries, at, report.as_of)
     report.refunds.append(refunds)
   }

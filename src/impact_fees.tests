@@ -144,12 +144,10 @@ fn pay_late(world: World, waits: [Tick; 8], bounces: Bounces) {
       collected =
         report.payments.filter(line => line.permit == id).sum(line => line.balance.collected)
       for_homes = report.fees.filter(fee => fee.permit == id).sum(fee => fee.amount - fee.unpaid)
-      good = listed.filter(
-        each => report.payments.any(line => (line.permit, line.payment) == (id, each.payment))
-      )
       overpaid =
-        (good + report.refunds).filter(each => each.permit == id and each.reason is :overpaid)
-      expect for_homes == collected - overpaid.sum(refund => refund.principal)
+        (listed + report.refunds).filter(each => each.permit == id and each.reason is :overpaid)
+      owed_back = report.owed_back.filter(debt => debt.permit == id).sum(debt => debt.amount)
+      expect for_homes == collected - overpaid.sum(refund => refund.principal) + owed_back
     }
   }
 }

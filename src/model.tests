@@ -2,16 +2,17 @@
 import ./balances { Balance }
 import ./impact_fees { reconcile }
 import ./money { Dollars }
+import ./owed_back { OwedBack }
 import ./permits { Adjustment }
 import ./problems { Problem, Reason }
 import ./receipts { Ground, Part }
 import ./records { PaidRefund, Records }
 import ./refunds { Refund }
 import ./replats { Replat }
-import ./reports { AtRisk, Match }
+import ./reports { AtRisk, Match, Report }
 import ./spending { Shortfall, Uncovered }
 import ./worlds { Bounces, Cents, DrawnBounce, DrawnExpense, DrawnHome, DrawnPlan, OneOfEight }
-import ./worlds { OneOfThree, Tick, World, buyer, date_of, interest_percent }
+import ./worlds { DrawnPayment, OneOfThree, Tick, World, buyer, date_of, interest_percent }
 import ./worlds { with_bounces, without_bounced, zone_of }
 
 // A coin that went back unspent stays with its home until that's removed, and still pays for it.
@@ -24,7 +25,8 @@ data Coin {
   is_spent: Bool = false,
   is_returned: Bool = false,
   is_spare: Bool = false,
-  returned_for: Int? = none,  // Its home when it went back.
+  is_taken_off: Bool = false,  // It's overpaid, and pays off a cent of a bounced check's refund.
+  returned_for: Int? = none,   // Its home when it went back.
 }
 
 // The district pays back up to this many cents of one of the world's payments, this many ticks
@@ -69,6 +71,7 @@ data Model {
   paid: List<Paid> = [],
   matches: List<Match> = [],
   uncovered: List<Uncovered> = [],
+  owed_back: List<OwedBack> = [],
   is_undone: Bool = false,  // A bounce took away money that had gone back unspent.
 }
 
@@ -435,7 +438,7 @@ fn Model.refunds(self, world: World, permit: Int, payment: Int, now: Tick) -> Li
   payer = if drawn.is_by_bank { "bank" } else { developer }
 
   var owed: List<(Ground, Text?, Text, Int)> = [
-    (:overpaid, none, payer, coins.count(coin => coin.is_overpaid())),
+    (:overpaid, none, payer, coins.count(coin => coin.is_overpaid() and not coin.is_taken_off)),
   ]
   match world.unspent_goes_to {
     :payer => owed.push((:unspent, none, payer, unspent))
@@ -535,7 +538,38 @@ fn run_history(
   }
 
   model.mark_spare()
+  for permit in 0..3 {
+    checks = world.payments_of(permit)
+    for check in List.filled_by(checks.size, at => at).sorted_by(each => checks[each].tick) {
+      if has_bounced(bounces, permit, check, now) { model.recover(checks, permit, check) }
+    }
+  }
+
   model
+}
+
+// Each cent that went back as overpaid from a bounced check takes its payer's oldest overpaid coin,
+// or else is owed back.
+fn Model.recover(edit self, checks: [DrawnPayment], permit: Int, check: Int) {
+  is_by_bank = checks[check].is_by_bank
+  var cents = @paid
+    .filter(paid => (paid.permit, paid.payment, paid.refund.reason) == (permit, check, :overpaid))
+    .sum(paid => paid.refund.principal.units)
+  for edit coin in @coins {
+    if coin.permit != permit or checks[coin.payment].is_by_bank != is_by_bank { continue }
+    if cents == 0 or not coin.is_overpaid() or coin.is_taken_off { continue }
+    coin.is_taken_off = true
+    cents -= 1
+  }
+
+  if cents == 0 { return }
+  payer = if is_by_bank { "bank" } else { "builder {permit}" }
+  @owed_back.push(OwedBack {
+    permit: "{permit}",
+    payment: "{check}",
+    payer,
+    amount: Dollars.units(cents),
+  })
 }
 
 // A house that has more coins than its fee is shown without the newest.
@@ -685,6 +719,8 @@ fn check_report(world: World, paid_back: [DrawnRefund], now: Tick, bounces: Boun
 
   expect report.refunds == refunds and report.refunds_total == refunds.sum(refund => refund.total)
 
+  expect report.owed_back == model.owed_back
+
   var risks = List<AtRisk>()
   expect report.zones.map(line => line.zone) == ["0", "1"]
   for zone in 0..2 {
@@ -725,9 +761,36 @@ test "a report is as if a check had never bounced, and then as if it had never b
 
       expect is_let_off or problem_with(records, now) is not none
     } else {
-      expect reconcile(records, date_of(now)) == reconcile(plain, date_of(now))
+      debts = paid.filter(each => {
+        each.refund.reason is :overpaid
+          and each.tick <= now
+          and has_bounced(bounces, each.permit, each.payment, now)
+      })
+
+      debtors = debts.map(each => {
+        permit = records.permits["{each.permit}"]
+        ("{each.permit}", permit.payments["{each.payment}"].payer else permit.developer)
+      })
+
+      expect without_debts(reconcile(records, date_of(now)), debtors)
+        == without_debts(reconcile(plain, date_of(now)), debtors)
     }
   }
+}
+
+// Leaves out what these payers owe back on these permits, and their overpaid refunds there.
+fn without_debts(take report: Report, debtors: [(Text, Text)]) -> Report {
+  for refund in report.refunds {
+    if refund.reason is :overpaid and debtors.has((refund.permit, refund.recipient)) {
+      report.refunds_total -= refund.total
+    }
+  }
+
+  report.refunds.retain(
+    each => each.reason is :unspent or not debtors.has((each.permit, each.recipient))
+  )
+  report.owed_back.retain(debt => not debtors.has((debt.permit, debt.payer)))
+  report
 }
 
 fn problem_with(records: Records, now: Tick) -> Problem? {

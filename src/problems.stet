@@ -30,3 +30,7 @@ pub data Problem { place: Text, reason: Reason }
 pub Problem is Shown {
   fn text(self) -> Text { "{@place}: {@reason.message}" }
 }
+
+pub fn Problem.in_permit(self, id: Str) -> Problem {
+  Problem { ..self, place: "permit {id}, {@place}" }
+}

@@ -52,7 +52,8 @@ pub data Payment {
   bounced: Date? = none,  // When the bank returned it.
 }
 
-// From the day that it bounces, a payment counts as never made.
+// From the day that it bounces, a payment counts as never made, and its overpaid refunds are owed
+// back.
 pub fn Payment.has_bounced(self, day: Date) -> Bool { @bounced is some(date) and date <= day }
 
 // A refund that the district has paid, less its interest.
@@ -90,6 +91,21 @@ pub spec fn Payment.is_good(self, day: Date) -> Bool {
 // What the district has paid back of this payment by the end of a day.
 pub spec fn Payment.paid_back(self, day: Date) -> Dollars {
   @refunded.sum(paid => if paid.date <= day { paid.principal } else { 0 })
+}
+
+// What's owed back for this payment, if it has bounced, before any is taken off other refunds.
+pub spec fn Payment.debt(self, day: Date) -> Dollars {
+  if @is_good(day) { return 0 }
+  @refunded.sum(paid => if paid.reason is :overpaid and paid.date <= day {
+    paid.principal
+  } else {
+    0
+  })
+}
+
+pub spec fn Permit.debt_of(self, payer: Str, day: Date) -> Dollars {
+  @payments.values()
+    .sum(check => if (check.payer else @developer) == payer { check.debt(day) } else { 0 })
 }
 
 pub spec fn Project.spent_on(self, day: Date) -> Dollars {

@@ -63,22 +63,24 @@ pub spec fn has_interest(refund: Refund, percent: InterestRate, since: Date, to:
     and refund.total == refund.principal + refund.interest
 }
 
-// The refunds that are still owed from a payment, of which `spent` has been spent.
+// The refunds that are still owed from a payment, of which `spent` has been spent. `taken_off` is
+// the part of its overpayment that pays its payer's debts.
 pub fn refunds_due(
   permit_id: Str,
   permit: Permit,
   numbering: Numbering,
   receipt: Receipt,
   spent: Money,
+  taken_off: Money,
   rules: Rules,
   as_of: Date,
 ) -> List<Refund> fails Reason {
-  require spent <= receipt.spendable(), receipt.collected <= as_of
+  require spent <= receipt.spendable(), taken_off <= receipt.credit, receipt.collected <= as_of
   proved require numbering.is_of(permit.plans)
 
-  // Every cent that the payment's balance calls refunded is either paid back already or listed.
+  // Every cent that the payment's balance calls refunded is paid back already, taken off or listed.
   claim if succeeds {
-    receipt.returned + result.sum(refund => refund.principal)
+    receipt.returned + taken_off + result.sum(refund => refund.principal)
       == Balance.of_payment(receipt, spent, as_of).refunded
   }
 
@@ -87,6 +89,7 @@ pub fn refunds_due(
     every refund in result {
       refund.permit == permit_id
         and refund.payment == receipt.id
+        and refund.principal > 0
         and is_recipient(
           refund.recipient, refund.reason, refund.home, receipt.payer, permit, rules, as_of,
         )
@@ -94,10 +97,10 @@ pub fn refunds_due(
     }
   }
 
-  // The payer gets back just what pays for no home, and nothing is unspent before its deadline.
+  // The payer gets back just what pays for no home or debt, and nothing is unspent too early.
   claim if succeeds {
     result.sum(refund => if refund.reason is :overpaid { refund.principal } else { 0 })
-        == receipt.credit
+        == receipt.credit - taken_off
       and every refund in result { refund.reason is :overpaid or as_of > receipt.deadline }
   }
 
@@ -112,7 +115,7 @@ pub fn refunds_due(
 
   days = time.days_between(receipt.collected, as_of)
   var refunds = List<Refund>()
-  owed = debts(permit, numbering, receipt, spent, rules, as_of)
+  owed = debts(permit, numbering, receipt, spent, taken_off, rules, as_of)
   for at, Debt { reason, home, recipient, principal } in owed {
     invariant refunds.sum(refund => refund.principal) == owed[..at].sum(debt => debt.principal)
     invariant refunds.sum(refund => if refund.reason is :overpaid { refund.principal } else { 0 })
@@ -141,14 +144,16 @@ fn debts(
   numbering: Numbering,
   receipt: Receipt,
   spent: Money,
+  taken_off: Money,
   rules: Rules,
   as_of: Date,
 ) -> List<Debt> {
-  require spent <= receipt.spendable()
+  require spent <= receipt.spendable(), taken_off <= receipt.credit
   proved require numbering.is_of(permit.plans)
-  claim result.sum(debt => debt.principal) == receipt.credit + expired(receipt, spent, as_of)
+  claim result.sum(debt => debt.principal)
+    == receipt.credit - taken_off + expired(receipt, spent, as_of)
   claim result.sum(debt => if debt.reason is :overpaid { debt.principal } else { 0 })
-    == receipt.credit
+    == receipt.credit - taken_off
   claim every debt in result {
     is_recipient(debt.recipient, debt.reason, debt.home, receipt.payer, permit, rules, as_of)
   }
@@ -168,7 +173,7 @@ fn debts(
     reason: :overpaid,
     home: none,
     recipient: receipt.payer,
-    principal: receipt.credit,
+    principal: receipt.credit - taken_off,
   }
 
   [to_payer] + match rules.unspent_goes_to {

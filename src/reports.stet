@@ -3,6 +3,7 @@ import json { Json }
 import time { Date }
 import ./balances { Balance }
 import ./money { Money }
+import ./owed_back { OwedBack }
 import ./permits { Adjustment }
 import ./receipts { Part }
 import ./refunds { Refund }
@@ -20,6 +21,7 @@ pub data Report {
   fees: List<Fee> = [],
   matches: List<Match> = [],        // By zone, and then by date.
   uncovered: List<Uncovered> = [],  // By zone, and then by date.
+  owed_back: List<OwedBack> = [],   // A permit's oldest check is first.
 }
 
 pub Report is Json

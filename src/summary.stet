@@ -5,7 +5,7 @@ import ./permits { Adjustment }
 import ./reports { Report }
 
 pub fn summarize(report: Report) -> Text {
-  sections = [
+  owed = [
     "School impact fees as of {report.as_of}\n",
     adjustments("Extra charges", report.extra_charges),
     adjustments("Fees lowered", report.reductions),
@@ -18,6 +18,8 @@ pub fn summarize(report: Report) -> Text {
         .map(fee => [fee.permit, fee.home, dollars(fee.amount), dollars(fee.unpaid)]),
     ),
     refunds(report),
+  ]
+  standing = [
     section(
       "Next money at risk",
       ["Zone", "Spend by"],
@@ -42,7 +44,7 @@ pub fn summarize(report: Report) -> Text {
     ),
     zones(report),
   ]
-  sections.join("\n")
+  (owed + owed_back(report) + standing).join("\n")
 }
 
 fn adjustments(title: Str, changes: [Adjustment]) -> Text {
@@ -68,6 +70,14 @@ fn refunds(report: Report) -> Text {
 
   labels = ["To", "Permit", "Payment", "Home", "Why"]
   section("Refunds owed", labels, ["Principal", "Interest", "Total"], rows)
+}
+
+// This section is left out if it would be empty.
+fn owed_back(report: Report) -> List<Text> {
+  if report.owed_back.is_empty() { return [] }
+  rows: List<List<Text>> =
+    report.owed_back.map(debt => [debt.payer, debt.permit, debt.payment, dollars(debt.amount)])
+  [section("Owed back to the district", ["Payer", "Permit", "Payment"], ["Amount"], rows)]
 }
 
 fn zones(report: Report) -> Text {

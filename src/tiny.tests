@@ -65,6 +65,7 @@ pub fn outline(records: Records, as_of: Str) -> List<Text> {
     + report.refunds.map(
       each => "{each.payment} {each.reason.name} {each.principal} + {each.interest}"
     )
+    + report.owed_back.map(each => "{each.payer} owes back {each.amount} of {each.payment}")
     + report.uncovered.map(each => "{each.project} lacks {each.amount}")
     + report.payments.map(line => {
       "{line.payment} spent {line.balance.spent}, held {line.balance.held}, refunded {line.balance.refunded}"

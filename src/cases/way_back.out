@@ -65,5 +65,6 @@
     }
   ],
   "matches": [],
-  "uncovered": []
+  "uncovered": [],
+  "owed_back": []
 }

@@ -92,5 +92,6 @@
     }
   ],
   "matches": [],
-  "uncovered": []
+  "uncovered": [],
+  "owed_back": []
 }

@@ -10,6 +10,7 @@ spec fn Entry.is_recorded_in(self, records: Records, as_of: Date) -> Bool {
     and @numbering.is_of(permit.plans)
     and is_collected(permit, @receipt.id, as_of)
     and @receipt.returned == paid_back(permit, @receipt.id, as_of)
+    and @taken_off <= min(@receipt.credit, permit.debt_of(@receipt.payer, as_of))
     and every part in @pays_for { @receipt.shares.has(part.home) }
 }
 
@@ -88,14 +89,18 @@ proof fn pays_only_named(
 
 spec fn Entry.is_refunded_by(self, refunds: [Refund], as_of: Date) -> Bool {
   left = @receipt.amount - @receipt.credit - @receipt.returned - @spent
-  owed(refunds, @permit, @receipt.id, :overpaid) == @receipt.credit
+  owed(refunds, @permit, @receipt.id, :overpaid) == @receipt.credit - @taken_off
     and owed(refunds, @permit, @receipt.id, :unspent)
       == if as_of > @receipt.deadline { left } else { 0 }
 }
 
 spec fn Entry.may_refund(self, refund: Refund, as_of: Date) -> Bool {
   @is_for(refund.permit, refund.payment)
-    and (refund.reason is :overpaid or as_of > @receipt.deadline)
+    and if refund.reason is :overpaid {
+      @taken_off < @receipt.credit
+    } else {
+      as_of > @receipt.deadline
+    }
 }
 
 spec fn are_refunds_for(refunds: [Refund], entries: [Entry], as_of: Date) -> Bool {
@@ -119,11 +124,93 @@ proof fn adds_refunds(earlier: [Refund], added: [Refund], entries: [Entry], at: 
   }
 }
 
+spec fn Entry.is_by(self, permit: Str, payer: Str) -> Bool {
+  @permit == permit and @receipt.payer == payer
+}
+
+spec fn taken_off_by(entries: [Entry], permit: Str, payer: Str) -> Dollars {
+  entries.sum(entry => if entry.is_by(permit, payer) { entry.taken_off } else { 0 })
+}
+
+// What has still to go back from a payment, before any of it is taken off.
+spec fn Entry.due(self, as_of: Date) -> Dollars {
+  if as_of > @receipt.deadline {
+    @receipt.amount - @receipt.returned - @spent
+  } else {
+    @receipt.credit
+  }
+}
+
+spec fn due_by(entries: [Entry], permit: Str, payer: Str, as_of: Date) -> Dollars {
+  entries.sum(entry => if entry.is_by(permit, payer) { entry.due(as_of) } else { 0 })
+}
+
+// Whether these are debts in the zone, whose payers have had all their overpayments taken off.
+spec fn are_set_off(
+  debts: [OwedBack],
+  entries: [Entry],
+  records: Records,
+  zone: Str,
+  as_of: Date,
+) -> Bool {
+  (every debt in debts {
+    records.permits.get(debt.permit) is some(permit)
+      and permit.zone == zone
+      and is_debt(debt, permit, as_of)
+  })
+    and every debt in debts, entry in entries {
+      not entry.is_by(debt.permit, debt.payer) or entry.taken_off == entry.receipt.credit
+    }
+}
+
+proof fn takes_off_the_same(own: [Entry], id: Str, receipts: [Receipt], amounts: [Money]) {
+  require own.size == receipts.size, own.size == amounts.size
+  require every i, entry in own {
+    entry.is_by(id, receipts[i].payer) and entry.taken_off == amounts[i]
+  }
+
+  claim every other: Text, payer: Text {
+    taken_off_by(own, other, payer)
+      == if other == id { taken_from(receipts, amounts, payer) } else { 0 }
+  }
+
+  if own.size > 0 {
+    last = own.size - 1
+    takes_off_the_same(own[..last], id, receipts[..last], amounts[..last])
+  }
+}
+
+proof fn shows_what_is_due(
+  lines: [PaymentBalance],
+  entries: [Entry],
+  zone: Str,
+  records: Records,
+  as_of: Date,
+) {
+  require are_lines_for(lines, entries, zone, as_of)
+  require every entry in entries { entry.is_recorded_in(records, as_of) }
+  claim every id: Text, payer: Text {
+    due_from(lines, records, id, payer, as_of) == due_by(entries, id, payer, as_of)
+  }
+
+  if lines.size > 0 {
+    last = lines.size - 1
+    shows_what_is_due(lines[..last], entries[..last], zone, records, as_of)
+  }
+}
+
 // Whether the report is about just these zones, and leaves nothing of theirs out.
 spec fn covers(report: Report, records: Records, zones: [Text]) -> Bool {
   (every line in report.payments { zones.has(line.zone) })
     and (every gap in report.uncovered {
       records.projects.get(gap.project) is some(project) and zones.has(project.zone)
+    })
+    and (every debt in report.owed_back {
+      records.permits.get(debt.permit) is some(permit) and zones.has(permit.zone)
+    })
+    and (every id, permit in records.permits, payer: Text {
+      recovered(report, records, id, payer)
+        == if zones.has(permit.zone) { permit.debt_of(payer, report.as_of) } else { 0 }
     })
     and (every id, permit in records.permits, payment: Text {
       if zones.has(permit.zone) and is_collected(permit, payment, report.as_of) {
@@ -148,6 +235,8 @@ spec fn is_sound(report: Report, records: Records) -> Bool {
     and guarantees.refunds_nothing_early(report)
     and guarantees.refunds_the_rest_once(report, records)
     and guarantees.refunds_rightly(report, records)
+    and guarantees.lists_only_debts(report, records)
+    and guarantees.refunds_no_debtor(report)
     and guarantees.pays_for_no_other_home(report.payments, records)
     and guarantees.refunds_no_other_owner(report.refunds, records)
 }
@@ -161,6 +250,7 @@ spec fn is_join(whole: Report, first: Report, second: Report) -> Bool {
     and whole.zones == first.zones + second.zones
     and whole.at_risk == first.at_risk + second.at_risk
     and whole.refunds == first.refunds + second.refunds
+    and whole.owed_back == first.owed_back + second.owed_back
     and whole.refunds_total == first.refunds_total + second.refunds_total
 }
 
@@ -179,6 +269,9 @@ proof fn join_covers(
 
 spec fn are_apart(ours: Report, theirs: Report, records: Records) -> Bool {
   (every line in ours.payments, other in theirs.payments { line.zone != other.zone })
+    and (every line in ours.payments, debt in theirs.owed_back {
+      zone_of(records, debt.permit) != line.zone
+    })
     and every line in ours.payments, gap in theirs.uncovered {
       records.projects.get(gap.project)?.zone != line.zone
     }
