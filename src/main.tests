@@ -162,3 +162,7 @@ test "a refund from a bounced check is owed back, or taken off its payer's refun
   )
   check_case(name, options)
 }
+
+test "a refund stands when the district hears of a bounce late" with scenarios {
+  check_case("heard_late", "--as-of 2020-02-22")
+}
