@@ -133,13 +133,21 @@ test "it may be paid whatever checks have bounced" (
   pay_late(world, waits, world.bounces(bounces))
 }
 
-fn pay_late(world: World, waits: [Tick; 8], bounces: Bounces) {
+test "it may be paid before any bounce has been entered" (
+  world: World,
+  waits: [Tick; 8],
+  bounces: [DrawnBounce; 4],
+) {
+  pay_late(world, waits, Map(), heard_late: world.bounces(bounces))
+}
+
+fn pay_late(world: World, waits: [Tick; 8], bounces: Bounces, heard_late: Bounces = Map()) {
   for listed_on in 0..=7 {
     var records = with_bounces(world.records(), bounces)
     listed = reconcile(records, date_of(listed_on)).refunds.filter(each => each.reason is :overpaid)
     for at, refund in listed { pay(edit records, refund, date_of(listed_on + waits[at])) }
 
-    report = reconcile(records, date_of(listed_on + 7))
+    report = reconcile(with_bounces(records, heard_late), date_of(listed_on + 7))
     for id, _ in records.permits {
       collected =
         report.payments.filter(line => line.permit == id).sum(line => line.balance.collected)

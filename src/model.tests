@@ -778,6 +778,21 @@ test "a report is as if a check had never bounced, and then as if it had never b
   }
 }
 
+test "entering bounces never gets an overpaid refund refused" (
+  world: World,
+  paid_back: [DrawnRefund; 12],
+  bounces: [DrawnBounce; 3],
+) {
+  paid = run_model(world, paid_back, 7).paid
+  records = with_bounces(records_with(world, paid), world.bounces(bounces))
+  for now in 0..8 {
+    problem = problem_with(records, now) else continue
+    expect paid.any(
+      each => each.refund.reason is :unspent and problem == each.problem(problem.reason)
+    )
+  }
+}
+
 // Leaves out what these payers owe back on these permits, and their overpaid refunds there.
 fn without_debts(take report: Report, debtors: [(Text, Text)]) -> Report {
   for refund in report.refunds {
