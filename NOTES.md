@@ -1,7 +1,10 @@
 # Notes
 
 ## Open questions about the spec
-None.
+Each has been decided as it says here, and the owner may want it otherwise.
+
+- **What if a refund was listed while only some of a permit's bounces had been entered?** It's accepted if it would be with all of them entered, with none, or on the day before one. So if one bounce is entered on time and a later one isn't, a refund that needs just that mix is still refused. The alternative is to try every mix, or to record the day on which each bounce was entered.
+- **What if the district has paid a developer a refund that was wrongly listed as overpaid, when a fee paid with several checks was lowered?** Under rule 16 that money was never overpaid, so the refund is refused. The alternative is to accept it, and list it as owed back.
 
 ## Rules that must always hold
 1. Spending uses only fees that were already collected, in its own zone, and still within their deadline.
@@ -62,15 +65,16 @@ None.
 - A paid refund is a fact: that money is never spent or refunded again, even if a later change means that it needn't have gone back.
 - A paid unspent refund that names no home counts against all of the payment's homes, each for its part. If the rules name owners and the payment has several homes, it's refused whenever they're owed more, as after a later ruling.
 - A fee that went back unspent isn't charged again, even if it falls and then rises. That money counts toward its home until the home is removed.
-- A paid overpaid refund is accepted if, on these records, the payment had that much overpaid on the refund's day or an earlier one, after taking off its overpaid refunds since then. A larger one is refused. Money that's freed and used at once was never overpaid.
+- A paid overpaid refund is accepted if, on these records, the payment had that much overpaid on the refund's day or an earlier one, after taking off its overpaid refunds since then. A larger one is refused, unless a bounce lets it off, as below. Money that's freed and used at once was never overpaid.
 - It comes first from what's still overpaid, and then from the charges that the payment paid most recently. Those are unpaid again from the refund's day, and are covered like any others: by the permit's other overpaid money, or by later payments. Spending is matched again without that money.
 - It passes over money that has gone back unspent, and is refused if too little is left in the charges that the payment has paid since it was overpaid. So if the overpaid money went to lot 2, and then back to lot 2's owner, lot 1's money isn't touched.
 - From the day that a payment bounces, reports are worked out as if it had never been made, so money that made way for it is back where it was. A bounce changes no fee, and adds no penalty.
-- Its payer then owes back the principal of its overpaid refunds so far, without interest. They're taken as recorded, and never refused for their dates or amounts. Its unspent refunds are left out.
+- Its payer then owes back the principal of its overpaid refunds so far, without interest. They're taken as recorded, even if they were never due. Its unspent refunds are left out.
 - That debt comes off the principal of the same payer's overpaid refunds on the same permit, with the oldest payment and the oldest bounced check first. A check's age goes by its own date and then its id, and not by when it bounced. Only what's left is listed, and earns interest.
 - What's taken off is still overpaid in every other way. It's refunded in the balances, it may be recorded as paid back, and it pays for a later charge. In those last two cases the debt is owed again.
 - A check bounces whole, on its own date or a later one. Whatever the report's day, an earlier `bounced` is refused, and a bounced payment's `homes` are checked like any other's.
-- An overpaid refund that would have been accepted on the day before a bounce is still accepted, even if it's paid after the bounce, or is larger than the payment would have had overpaid without that check. The charges that it comes from are unpaid again. From the bounce on, that money is taken to be in the charges that its payment had paid most recently, so it can't be paid back once those have gone back unspent.
+- An overpaid refund that would have been accepted on the day before a bounce is still accepted, even if it's paid after the bounce, or is larger than the payment would have had overpaid without that check. The charges that it comes from are unpaid again. From the bounce on, that money is taken to be in the charges that its payment had paid most recently, so only the next rule lets it be paid back once those have gone back unspent.
+- An overpaid refund is also accepted if it would be with none of the permit's bounces entered, and so would its payment's earlier refunds. Another payment's refund that wouldn't be is left out when that's judged. It comes from what's still overpaid, and then from any of the payment's charges, the most recent first, passing over money that has gone back unspent.
 - Another payment's unspent refund is judged as if the check had never been made. So it's refused if its money now counts as spent, until it's marked `despite_spending`. It's also refused if its money no longer pays for the home that it names, until its `home` is changed or left out.
 - On one day, a permit's plan comes first, then its payments, and then its paid refunds, by payment id and as they're listed.
 - A paid unspent refund is refused if it's for more than the payment, or its home, has left on its day, or if it isn't after the deadline.

@@ -52,7 +52,7 @@ If the bank returns a check, leave its payment in and add `bounced`. Record the 
       "R-3": {"date": "2020-04-15", "amount": 4000, "homes": ["lot 1"]}
     }
 
-Reports for days before the bounce stay as they were. From that day on, they're worked out as if the payment had never been made, and any unspent refund that you paid from it is left out too. But if it made another payment overpaid, that refund may still be recorded, and the charges that it comes from are unpaid again.
+Reports for days before the bounce stay as they were. From that day on, they're worked out as if the payment had never been made, and any unspent refund that you paid from it is left out too. But if it made another payment overpaid, or would have until you entered the bounce, that refund may still be recorded, and the charges that it comes from are unpaid again.
 
 If you paid an overpaid refund from the check, its payer owes that back, without interest. The debt is taken off the same payer's overpaid refunds on that permit, and what's left of it is listed under "Owed back to the district". The balances still count what's taken off as refunded. Record a repayment as an ordinary payment, which goes to any unpaid fees first.
 

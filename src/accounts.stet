@@ -243,7 +243,7 @@ pub fn Account.pay_back(
   }
 
   claim every id: Text {
-    id == payment or terms_of(@receipts, id) == terms_of(old @receipts, id)
+    succeeds and id == payment or terms_of(@receipts, id) == terms_of(old @receipts, id)
   }
 
   claim if succeeds {
@@ -254,9 +254,11 @@ pub fn Account.pay_back(
   // What was overpaid can go back once, unless some of the payment has gone back unspent.
   claim if succeeds {
     every id: Text {
-      refundable(@receipts, id)
-        == refundable(old @receipts, id)
-          - if id == payment and ground is :overpaid { amount } else { 0 }
+      refundable(@receipts, id) == max(
+        0,
+        refundable(old @receipts, id)
+          - if id == payment and ground is :overpaid { amount } else { 0 },
+      )
     }
   }
 
@@ -264,6 +266,10 @@ pub fn Account.pay_back(
     if amount <= was.credit or amount <= was.refundable and not was.has_returned_unspent() {
       succeeds
     }
+  }
+
+  claim if ground is :overpaid and (old @receipts).get(payment) is some(was) {
+    if was.is_vouched_for(amount) { succeeds } else { fails or amount <= was.refundable }
   }
 
   // Charges that are unpaid again are covered by any other overpaid money that's still in time.

@@ -132,11 +132,42 @@ test "it can't be paid back before it was overpaid" {
   expect refusal(records, "2020-03-01") == too_large("2020-02-09")
 }
 
-test "a payment on the day of the bounce was never overpaid" {
+test "a payment on or after the day of the bounce was overpaid, until the bounce was entered" {
+  var records = with_bad_check(1000)
+  date = each("2020-02-20", "2020-02-25")
+  pay(edit records, "R-2", date, 4000)
+  pay_back(edit records, "R-2", date, 1000)
+  pay_back(edit records, "R-2", "2020-03-02", 0.01)
+  expect outline(records, "2020-03-01")[0] == "lot 1 owes 1000.00 of 4000.00"
+  expect refusal(records, "2020-03-02") == too_large("2020-03-02")
+}
+
+test "it too can't be paid back before it would have been overpaid" {
   var records = with_bad_check()
+  plan(edit records, "2020-02-10", ["house", "house"])
+  pay(edit records, "R-2", "2020-02-25", 4000)
+  plan(edit records, "2020-03-10", ["house"])
+  pay_back(edit records, "R-2", "2020-03-09", 4000)
+  expect refusal(records, "2020-04-01") == too_large("2020-03-09")
+}
+
+test "another payment's refund doesn't spoil it, though that's only good with the bounce" {
+  var records = with_bad_check()
+  plan(edit records, "2020-02-10", ["house", "house"])
+  pay(edit records, "R-3", "2020-02-25", 4000)
+  plan(edit records, "2025-03-01", ["", "house"])
+  pay_back(edit records, "R-3", "2025-03-02", 4000)
+  pay(edit records, "R-2", "2025-03-03", 4000)
+  pay_back(edit records, "R-2", "2025-03-04", 4000)
+  expect outline(records, "2025-03-04").has("lot 2 owes 4000.00 of 4000.00")
+}
+
+test "nor does a bounced check's refund that was never due" {
+  var records = with_bad_check()
+  pay_back(edit records, "R-1", "2020-02-10", 1)
   pay(edit records, "R-2", "2020-02-20", 4000)
-  pay_back(edit records, "R-2", "2020-02-20", 0.01)
-  expect refusal(records, "2020-03-01") == too_large("2020-02-20")
+  pay_back(edit records, "R-2", "2020-02-22", 4000)
+  expect refusal(records, "2020-03-01") is none
 }
 
 test "the refund stands when the replacement bounces too, and the next one pays" {
@@ -156,7 +187,7 @@ test "it comes from the charges that were paid most recently" {
   pay(edit records, "R-2", "2020-02-02", 5000)
   plan(edit records, "2020-02-10", ["house", "flat"])
   renumber(edit records, "2020-02-15", "lot 1", "lot 9", "house")
-  bounce(edit records, "R-1", "2020-02-20")
+  bounce(edit records, "R-1", each("2020-02-20", "2020-02-01"))
   pay_back(edit records, "R-2", "2020-02-25", 500)
   expect who_paid(records, "2020-02-25") == ["R-2 lot 2 1000.00", "R-2 lot 9 3500.00"]
 }
@@ -213,6 +244,15 @@ test "unspent money that went back before the bounce was no part of the overpaym
   return_unspent(edit records, none, 4000)
   pay_back(edit records, "R-2", each("2025-03-01", "2025-04-01"), 1000)
   expect outline(records, "2025-04-01").last() == "R-2 spent 0.00, held 0.00, refunded 5000.00"
+}
+
+test "it passes over the latest charge, if that has gone back unspent in part" {
+  var records = with_two_lots("2020-02-01")
+  records.permits["alder"].payments["R-1"].amount = 2000
+  records.permits["alder"].payments["R-1"].homes = none
+  return_unspent(edit records, "lot 2", 400)
+  pay_back(edit records, "R-2", "2025-04-01", 2000)
+  expect who_paid(records, "2025-04-01") == ["R-2 lot 1 2600.00", "R-2 lot 2 400.00"]
 }
 
 test "a later bounce doesn't bring back an overpayment that has gone back unspent" {

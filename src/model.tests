@@ -72,7 +72,8 @@ data Model {
   matches: List<Match> = [],
   uncovered: List<Uncovered> = [],
   owed_back: List<OwedBack> = [],
-  is_undone: Bool = false,  // A bounce took away money that had gone back unspent.
+  refused: List<(Int, Int)> = [],  // The payments that had a refund which it would have refused.
+  is_undone: Bool = false,         // A bounce took away money that had gone back unspent.
 }
 
 fn Coin.pays_for(self, house: House) -> Bool { @permit == house.permit and @home == house.home }
@@ -227,16 +228,17 @@ fn Model.forget_use(edit self, permit: Int, payment: Int, home: Int) {
 
 fn Model.refundable(self, permit: Int, payment: Int) -> Int {
   own = @surpluses.filter(each => (each.permit, each.payment) == (permit, payment))
-  own.map(each => each.cents - each.paid_since).max() else 0
+  max(0, own.map(each => each.cents - each.paid_since).max() else 0)
 }
 
 // Frees the payment's coin that last paid a charge, if there's one that's still there to pay back.
-fn Model.take_back(edit self, permit: Int, payment: Int) -> Bool {
+fn Model.take_back(edit self, permit: Int, payment: Int, is_vouched: Bool) -> Bool {
   for use in reverse copy @uses {
     if (use.permit, use.payment) != (permit, payment) { continue }
 
     // Only a coin that has gone back unspent can put an overpaid refund out of reach.
-    if not use.was_overpaid
+    if not is_vouched
+        and not use.was_overpaid
         and @coins_of(permit, payment).any(coin => coin.returned_for is not none) {
       break
     }
@@ -254,9 +256,9 @@ fn Model.take_back(edit self, permit: Int, payment: Int) -> Bool {
 }
 
 // Makes as many as it can of these cents of a payment overpaid again, and returns how many are.
-fn Model.gather(edit self, permit: Int, payment: Int, cents: Int) -> Int {
+fn Model.gather(edit self, permit: Int, payment: Int, cents: Int, is_vouched: Bool = false) -> Int {
   var found = min(cents, @coins_of(permit, payment).count(coin => coin.is_overpaid()))
-  while found < cents and @take_back(permit, payment) { found += 1 }
+  while found < cents and @take_back(permit, payment, is_vouched) { found += 1 }
   found
 }
 
@@ -328,9 +330,32 @@ fn Model.most(self, permit: Int, payment: Int, reason: Ground, home: Int?, tick:
   }
 }
 
+// How many cents a model that knows of no bounce would let a payment pay back as overpaid.
+fn Model.vouches(self, permit: Int, payment: Int, tick: Int) -> Int {
+  if @refused.has((permit, payment)) { 0 } else { @most(permit, payment, :overpaid, none, tick) }
+}
+
+// Pays a refund, unless it or one of its payment's earlier ones would be refused.
+fn Model.try_paying(edit self, paid: Paid) {
+  most = @most(paid.permit, paid.payment, paid.refund.reason, paid.home, paid.tick)
+  if paid.refund.principal.units > most { @refused.push((paid.permit, paid.payment)) }
+  if not @refused.has((paid.permit, paid.payment)) { @pay_back(paid, Past {}, 0) }
+}
+
 // As much of a drawn refund as can be paid.
-fn Model.allow(self, permit: Int, payment: Int, drawn: DrawnRefund, tick: Int) -> Paid? {
-  most = @most(permit, payment, drawn.reason, drawn.home, tick)
+fn Model.allow(
+  self,
+  permit: Int,
+  payment: Int,
+  drawn: DrawnRefund,
+  tick: Int,
+  vouched: Int,
+) -> Paid? {
+  var most = @most(permit, payment, drawn.reason, drawn.home, tick)
+  if drawn.reason is :overpaid and not @coins_of(permit, payment).is_empty() {
+    most = max(most, vouched)
+  }
+
   if most == 0 { return none }
   refund = PaidRefund {
     date: date_of(tick),
@@ -343,10 +368,13 @@ fn Model.allow(self, permit: Int, payment: Int, drawn: DrawnRefund, tick: Int) -
   Paid { permit, payment, tick, refund, most, home: drawn.home }
 }
 
-fn Model.pay_back(edit self, paid: Paid, past: Past) {
+fn Model.pay_back(edit self, paid: Paid, past: Past, vouched: Int) {
   (permit, payment, cents) = (paid.permit, paid.payment, paid.refund.principal.units)
   if paid.refund.reason is :overpaid {
-    if @gather(permit, payment, cents) < cents { panic("no bounce undoes an overpaid refund") }
+    if @gather(permit, payment, cents, cents <= vouched) < cents {
+      panic("no bounce undoes an overpaid refund")
+    }
+
     for edit surplus in @surpluses {
       if (surplus.permit, surplus.payment) == (permit, payment) { surplus.paid_since += cents }
     }
@@ -497,26 +525,41 @@ fn run_history(
   bounces: Bounces,
   past: Past,
 ) -> Model {
-  var model = Model { is_undone: past.is_undone }
+  // A second model knows of no bounce. It's only needed for the permits that have had one.
+  var model = Model { is_undone: past.is_undone }, unaware = Model {}
+  has_bounces =
+    [0, 1, 2].map(permit => bounces.any((place, tick) => place.0 == permit and tick <= now))
   for tick in 0..=now {
     for permit in 0..3 {
       if world.plan_at(permit, tick) is some(plan) {
         model.amend(plan)
         model.settle(tick)
+        if has_bounces[permit] {
+          unaware.amend(plan)
+          unaware.settle(tick)
+        }
       }
 
       for payment, drawn in world.payments_of(permit) {
-        if drawn.tick != tick or has_bounced(bounces, permit, payment, now) { continue }
+        if drawn.tick != tick { continue }
+        coin = Coin { permit, payment, tick, named: world.named_by(drawn) }
+        if has_bounces[permit] { unaware.collect(coin, drawn.cents) }
+        if has_bounced(bounces, permit, payment, now) { continue }
         if past.promises.get((permit, payment)) is some((_, cents)) {
           model.surpluses.push(Surplus { permit, payment, cents })
         }
 
-        model.collect(Coin { permit, payment, tick, named: world.named_by(drawn) }, drawn.cents)
+        model.collect(coin, drawn.cents)
       }
     }
 
     for paid in past.paid.filter(each => each.tick == tick) {
-      if not has_bounced(bounces, paid.permit, paid.payment, now) { model.pay_back(paid, past) }
+      vouched = unaware.vouches(paid.permit, paid.payment, tick)
+      if not has_bounced(bounces, paid.permit, paid.payment, now) {
+        model.pay_back(paid, past, vouched)
+      }
+
+      unaware.try_paying(paid)
       model.paid.push(paid)
     }
 
@@ -526,8 +569,10 @@ fn run_history(
       }
 
       (permit, payment) = world.place_of(refund.payment)
-      paid = model.allow(permit, payment, refund, tick) else continue
-      model.pay_back(paid, past)
+      vouched = unaware.vouches(permit, payment, tick)
+      paid = model.allow(permit, payment, refund, tick, vouched) else continue
+      model.pay_back(paid, past, vouched)
+      unaware.try_paying(paid)
       model.paid.push(paid)
     }
   }
@@ -786,10 +831,10 @@ test "entering bounces never gets an overpaid refund refused" (
   paid = run_model(world, paid_back, 7).paid
   records = with_bounces(records_with(world, paid), world.bounces(bounces))
   for now in 0..8 {
-    problem = problem_with(records, now) else continue
-    expect paid.any(
-      each => each.refund.reason is :unspent and problem == each.problem(problem.reason)
-    )
+    problem = problem_with(records, now)
+    expect problem is none or paid.any(each => {
+      each.refund.reason is :unspent and problem == problem.map(found => each.problem(found.reason))
+    })
   }
 }
 

@@ -20,8 +20,13 @@ pub data History {
 }
 
 // What each payment's overpaid refunds could come to on the day before the permit's latest bounce.
-// They still may, even if the payment would never have been overpaid without that check.
-data Promised { bounce: Date? = none, amounts: Map<Text, Money> = Map() }
+// They still may, even if the payment would never have been overpaid without that check. `vouched`
+// is the total of each one's refunds that would be accepted if no bounce had been entered.
+data Promised {
+  bounce: Date? = none,
+  amounts: Map<Text, Money> = Map(),
+  vouched: Map<Text, Money> = Map(),
+}
 
 // Since the bounce, an unspent refund may be of the very money that was promised.
 fn Promised.may_be_in(self, payment: Str, paid: PaidRefund) -> Bool {
@@ -182,35 +187,71 @@ pub fn replay(id: Str, permit: Permit, rules: Rules, as_of: Date) -> History fai
   claim if succeeds { result.is_of(permit, rules, as_of) }
 
   replay_with(id, permit, rules, as_of, Promised {}) catch problem {
-    // The refund may be of money that was overpaid only because of a check that has bounced.
-    if problem.reason is not :refund_too_large { fail problem }
-    replay_with(id, permit, rules, as_of, promised_by(id, permit, rules, as_of))
+    has_bounces = permit.payments.any((_, payment) => payment.has_bounced(as_of))
+    if problem.reason is not :refund_too_large or not has_bounces { fail problem }
+    replay_promised(id, permit, rules, as_of)
   }
 }
 
+// Allows for refunds of money that was overpaid only because of a check that has bounced.
+fn replay_promised(id: Str, permit: Permit, rules: Rules, as_of: Date) -> History fails Problem {
+  claim if succeeds { result.is_of(permit, rules, as_of) }
+
+  vouched = Promised { vouched: accepted_without_bounces(id, permit, rules, as_of) }
+  {
+    promised = promised_by(id, permit, rules, as_of, vouched)
+    replay_with(id, permit, rules, as_of, promised)
+  } catch problem {
+    // What's vouched for stands even if the records were refused on the day before some bounce.
+    replay_with(id, permit, rules, as_of, vouched) catch _ { fail problem }
+  }
+}
+
+// What each payment's refunds come to, up to the first that would be refused if none of the
+// permit's bounces had been entered.
+fn accepted_without_bounces(id: Str, permit: Permit, rules: Rules, as_of: Date) -> Map<Text, Money>
+    fails Problem {
+  var unaware = copy permit
+  for _, edit payment in unaware.payments { payment.bounced = none }
+  receipts = replay_with(id, unaware, rules, as_of, Promised {}, is_trial: true).account.receipts
+  Map.of(receipts.values(), receipt => (receipt.id, receipt.returned))
+}
+
 // Each bounce rewrites the permit's history, so this replays it as it stood on the day before each.
-fn promised_by(id: Str, permit: Permit, rules: Rules, as_of: Date) -> Promised fails Problem {
-  var promised = Promised {}
+fn promised_by(
+  id: Str,
+  permit: Permit,
+  rules: Rules,
+  as_of: Date,
+  take promised: Promised,
+) -> Promised fails Problem {
   bounces = Set.of(permit.payments.filter_map((_, payment) => payment.bounced))
   for bounce in bounces.keys().filter(date => date <= as_of).sorted() {
     eve = bounce.plus_days(-1) else continue  // No report is for an earlier day.
     receipts = replay_with(id, permit, rules, eve, promised).account.receipts
-    promised = Promised {
-      bounce,
-      amounts: Map.of(receipts.values(), receipt => (receipt.id, receipt.overpaid_limit())),
-    }
+    promised.bounce = bounce
+    promised.amounts = Map.of(receipts.values(), receipt => (receipt.id, receipt.overpaid_limit()))
   }
 
   promised
 }
 
-fn replay_with(id: Str, permit: Permit, rules: Rules, as_of: Date, promised: Promised) -> History
-    fails Problem {
-  claim if succeeds { result.is_of(permit, rules, as_of) }
+// A trial doesn't stop at a refund that's refused, but leaves out that and its payment's later
+// ones.
+fn replay_with(
+  id: Str,
+  permit: Permit,
+  rules: Rules,
+  as_of: Date,
+  promised: Promised,
+  is_trial: Bool = false,
+) -> History fails Problem {
+  claim if succeeds and not is_trial { result.is_of(permit, rules, as_of) }
 
   zone = rules.zones.get(permit.zone) else panic("the permit's zone was validated")
   numbering = Frozen.of(Numbering.of(permit.plans))
   var history = History { account: Account.new(), numbering }, is_amendment = false
+  var refused = Set<Text>()
   events = timeline(permit, as_of)
   for at, event in events {
     invariant every later in events[at..] {
@@ -228,7 +269,7 @@ fn replay_with(id: Str, permit: Permit, rules: Rules, as_of: Date, promised: Pro
       }
     }
 
-    invariant every payment: Text {
+    invariant is_trial or every payment: Text {
       (terms_of(history.account.receipts, payment)?.returned else 0)
         == events[..at].sum(done => done.pays_back(payment))
     }
@@ -247,15 +288,21 @@ fn replay_with(id: Str, permit: Permit, rules: Rules, as_of: Date, promised: Pro
       :payment(payment) => {
         var receipt = receipt_for(permit, payment, rules, numbering, as_of)
         if promised.amounts.get(payment) is some(amount) { receipt.promise(amount) }
+        if promised.vouched.get(payment) is some(amount) { receipt.vouch_for(amount) }
         history.account.collect(receipt)
       }
+      :refund(payment, _) if is_trial and refused.has(payment) => {}
       :refund(payment, paid) => {
         if promised.may_be_in(payment, paid) { history.account.place_promised(payment) }
         home = paid.home.map(named => Text(numbering.id_on(named, as_of)))
         history.account.pay_back(
           payment, paid.reason, paid.principal, event.date, home,
         ) catch reason {
-          fail Problem { place: "payment {payment}, refund of {paid.date}", reason }
+          if not is_trial {
+            fail Problem { place: "payment {payment}, refund of {paid.date}", reason }
+          }
+
+          refused.add(payment)
         }
       }
     }

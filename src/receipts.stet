@@ -25,7 +25,8 @@ pub type Ground = overpaid | unspent
 
 // `credit` is the part that pays for no home, which the payer can have back. `refundable` is the
 // most that has been overpaid or promised, less the overpaid refunds since then, and `reused` is
-// what the payment has paid for homes while that was above 0.
+// what the payment has paid for homes while that was above 0. Its refunds need no other grounds
+// until they come to `vouched`, and until then `charges` is all that it has paid for homes.
 pub type Receipt {
   pub readonly id: Text,
   pub readonly payer: Text,
@@ -37,7 +38,9 @@ pub type Receipt {
   pub readonly shares: Map<Text, Share> = Map(),  // By home.
   pub readonly returned: Money = 0,               // What the district has paid back.
   pub readonly refundable: Money = 0,
-  reused: List<Part> = [],  // The latest is last.
+  pub readonly vouched: Money = 0,
+  reused: List<Part> = [],   // The latest is last.
+  charges: List<Part> = [],  // The latest is last.
 }
   claim @amount == @credit + @shares.values().sum(each => each.kept) + @returned
   claim every _, share in @shares { share.kept <= share.settles }
@@ -49,6 +52,10 @@ pub type Receipt {
   claim @refundable <= @credit + @reused.sum(part => part.amount)
   claim every id: Text { total_for(@reused, id) <= stake_in(@shares, id) }
 
+  // So can all that's kept, for as long as a refund is vouched for.
+  claim @vouched <= @amount
+  claim @vouched <= @returned or every id: Text { kept_in(@shares, id) <= total_for(@charges, id) }
+
 pub spec fn is_allowed(home: Str, named: List<Text>?) -> Bool {
   if named is some(ids) { ids.has(home) } else { true }
 }
@@ -56,6 +63,8 @@ pub spec fn is_allowed(home: Str, named: List<Text>?) -> Bool {
 pub spec fn total_for(parts: [Part], home: Str) -> Dollars {
   parts.sum(part => if part.home == home { part.amount } else { 0 })
 }
+
+spec fn kept_in(shares: Map<Text, Share>, home: Str) -> Money { shares.get(home)?.kept else 0 }
 
 spec fn stake_in(shares: Map<Text, Share>, home: Str) -> Dollars {
   if shares.get(home) is some(share) { share.kept + share.returned } else { 0 }
@@ -231,6 +240,7 @@ pub fn Receipt.pay_for(edit self, home: Str, edit unpaid: Money) {
   share.kept += amount
   share.in_time += amount
   if @refundable > 0 { @reused.push(Part { home, amount }) }
+  if @vouched > @returned { @charges.push(Part { home, amount }) }
 }
 
 // Call this once the credit has paid what it can. What's left is overpaid, and may be paid back on
@@ -244,20 +254,37 @@ pub fn Receipt.promise(edit self, amount: Money) {
   @refundable = amount
 }
 
+// Accepts a new payment's overpaid refunds until all of its refunds come to this much.
+pub fn Receipt.vouch_for(edit self, amount: Money) {
+  require amount <= @amount
+  proved require @shares.is_empty()
+
+  @vouched = amount
+}
+
+pub fn Receipt.is_vouched_for(self, amount: Money) -> Bool { amount <= @vouched - @returned }
+
 // What the payment's overpaid refunds may come to, counting those that have been paid. Money that
 // has gone back unspent can't go back again.
 pub fn Receipt.overpaid_limit(self) -> Money {
-  var by_home = Map<Text, Money>()
-  for part in @reused { by_home.get_or_insert(part.home, 0) += part.amount }
-  left = @credit + by_home.map((home, amount) => min(amount, @shares[home].kept)).sum()
+  left = @credit + by_home(@reused).map((home, amount) => min(amount, @shares[home].kept)).sum()
   @returned - @shares.values().sum(share => share.returned) + min(@refundable, left)
+}
+
+fn by_home(parts: [Part]) -> Map<Text, Money> {
+  claim every id: Text { (result.get(id) else 0) == total_for(parts, id) }
+  claim result.values().sum() == parts.sum(part => part.amount)
+
+  var totals = Map<Text, Money>()
+  for part in parts { totals.get_or_insert(part.home, 0) += part.amount }
+  totals
 }
 
 // Takes what was promised to be in the latest charges, so that no earlier one can stand in for it
 // once it has gone back unspent.
 pub fn Receipt.place_promised(edit self) {
-  var shares = copy @shares, reused = copy @reused
-  latest = take_back(edit shares, edit reused, max(0, @refundable - @credit), false) catch _ {
+  var shares = copy @shares
+  latest = take_back(edit shares, @reused, max(0, @refundable - @credit), false) catch _ {
     return  // Some has gone back already, so it was placed then.
   }
 
@@ -300,6 +327,7 @@ pub fn Receipt.keep_within(edit self, edit limits: Map<Text, Money>, day: Date) 
     invariant @credit == old @credit + freed.values().sum()
     invariant every id: Text {
       stake_in(@shares, id) + (freed.get(id) else 0) == stake_in(old @shares, id)
+        and kept_in(@shares, id) + (freed.get(id) else 0) == kept_in(old @shares, id)
         and not (_rest.has(id) and freed.has(id))
     }
 
@@ -316,6 +344,7 @@ pub fn Receipt.keep_within(edit self, edit limits: Map<Text, Money>, day: Date) 
     share = Share { ..share, settles, kept, in_time }
   }
 
+  cut_latest(edit @charges, copy freed)
   cut_latest(edit @reused, freed)
 }
 
@@ -343,6 +372,7 @@ pub fn Receipt.give_up(edit self, home: Str, most: Money, day: Date) -> Money {
   @credit += amount
   var freed = Map<Text, Money>()
   freed[home] = amount
+  cut_latest(edit @charges, copy freed)
   cut_latest(edit @reused, freed)
   amount
 }
@@ -391,7 +421,8 @@ pub fn Receipt.pay_back_overpaid(edit self, amount: Money, day: Date) -> List<Pa
   claim @terms() == Terms { ..was.terms(), returned: @returned }
 
   // What was overpaid can go back once, unless some of the payment has gone back unspent.
-  claim if succeeds { @refundable == was.refundable - amount }
+  claim if succeeds { @refundable == max(0, was.refundable - amount) }
+  claim if was.is_vouched_for(amount) { succeeds } else { fails or amount <= was.refundable }
   claim if amount <= was.refundable and (amount <= was.credit or not was.has_returned_unspent()) {
     succeeds
   }
@@ -410,17 +441,20 @@ pub fn Receipt.pay_back_overpaid(edit self, amount: Money, day: Date) -> List<Pa
     }
   }
 
-  if amount > @refundable { fail :refund_too_large }
+  is_vouched = @is_vouched_for(amount)
+  if amount > @refundable and not is_vouched { fail :refund_too_large }
   var unpaid = List<Part>()
   if amount > @credit {
-    var shares = copy @shares, reused = copy @reused
-    unpaid = take_back(edit shares, edit reused, amount - @credit, day <= @deadline)
+    var shares = copy @shares
+    parts = if is_vouched { @charges[..] } else { @reused[..] }
+    unpaid = take_back(edit shares, parts, amount - @credit, day <= @deadline)
     @shares = shares
-    @reused = reused
+    cut_latest(edit @reused, by_home(unpaid))
+    cut_latest(edit @charges, by_home(unpaid))
   }
 
   @credit -= min(amount, @credit)
-  @refundable -= amount
+  @refundable -= min(amount, @refundable)
   @returned += amount
   if @refundable == 0 { @reused.clear() }
   unpaid
@@ -434,66 +468,62 @@ spec fn is_cut_by(now: Map<Text, Share>, was: Map<Text, Share>, home: Str, cut: 
     and after.returned == before.returned
 }
 
-// Takes an amount from the charges that were paid most recently. Money that has gone back unspent
-// is passed over, since it can't go back again.
+// Takes an amount from the latest of these charges. Money that has gone back unspent is passed
+// over, since it can't go back again.
 fn take_back(
   edit shares: Map<Text, Share>,
-  edit reused: List<Part>,
+  charges: [Part],
   amount: Money,
   is_in_time: Bool,
 ) -> List<Part> fails Reason {
   claim if succeeds {
     result.sum(part => part.amount) == amount
-      and reused.sum(part => part.amount) == (old reused).sum(part => part.amount) - amount
       and shares.values().sum(each => each.kept)
         == (old shares).values().sum(each => each.kept) - amount
   }
 
   claim if succeeds {
     every id: Text {
-      total_for(reused, id) == total_for(old reused, id) - total_for(result, id)
+      total_for(result, id) <= total_for(charges, id)
         and is_cut_by(shares, old shares, id, total_for(result, id))
     }
   }
 
-  spec is_all_there = every id: Text {
-    total_for(old reused, id) <= ((old shares).get(id)?.kept else 0)
-  }
-
-  claim if is_all_there and amount <= (old reused).sum(part => part.amount) { succeeds }
+  spec is_all_there = every id: Text { total_for(charges, id) <= kept_in(old shares, id) }
+  spec is_all_listed = every id: Text { kept_in(old shares, id) <= total_for(charges, id) }
+  claim if is_all_there and amount <= charges.sum(part => part.amount) { succeeds }
+  claim if is_all_listed and amount <= (old shares).values().sum(each => each.kept) { succeeds }
 
   var taken = List<Part>(), left = amount
-  for at in reverse 0..reused.size {
-    invariant reused.size == (old reused).size and reused[..at] == (old reused)[..at]
-    invariant taken.sum(part => part.amount) == amount - left
-    invariant reused.sum(part => part.amount) + amount - left
-      == (old reused).sum(part => part.amount)
+  for at, part in reverse charges {
+    invariant taken.sum(each => each.amount) == amount - left
     invariant shares.values().sum(each => each.kept) + amount - left
       == (old shares).values().sum(each => each.kept)
-    invariant every id: Text {
-      total_for(reused, id) == total_for(old reused, id) - total_for(taken, id)
-        and is_cut_by(shares, old shares, id, total_for(taken, id))
-    }
-
+    invariant every id: Text { is_cut_by(shares, old shares, id, total_for(taken, id)) }
     invariant if is_all_there {
-      left == max(0, amount - (old reused)[at..].sum(part => part.amount))
+      left == max(0, amount - charges[at..].sum(each => each.amount))
     }
 
-    invariant every id: Text { total_for(taken, id) <= total_for((old reused)[at..], id) }
+    invariant if is_all_listed and left > 0 {
+      every id: Text { kept_in(shares, id) <= total_for(charges[..at], id) }
+    }
 
-    home = copy reused[at].home
-    prove reused[at] == (old reused)[at]
-    prove total_for((old reused)[at..], home) <= total_for(old reused, home)
-    prove total_for(taken, home) + reused[at].amount <= total_for(old reused, home)
-    edit share = shares.get(home) else panic("the payment has paid for this home")
-    cut = min(min(left, reused[at].amount), share.kept)
+    invariant every id: Text { total_for(taken, id) <= total_for(charges[at..], id) }
+
+    prove total_for(charges[at..], part.home) <= total_for(charges, part.home)
+    prove total_for(taken, part.home) + part.amount <= total_for(charges, part.home)
+    edit share = shares.get(part.home) else panic("the payment has paid for this home")
+    cut = min(min(left, part.amount), share.kept)
     if cut == 0 { continue }
-    reused[at].amount -= cut
     left -= cut
     share.settles -= cut
     share.kept -= cut
     if is_in_time { share.in_time = share.kept }
-    taken.push(Part { home, amount: cut })
+    taken.push(Part { home: part.home, amount: cut })
+  }
+
+  prove if is_all_listed and left > 0 {
+    every _, share in shares { share.kept == 0 }
   }
 
   if left > 0 { fail :refund_too_large }
