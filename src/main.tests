@@ -166,3 +166,7 @@ test "a refund from a bounced check is owed back, or taken off its payer's refun
 test "a refund stands when the district hears of a bounce late" with scenarios {
   check_case("heard_late", "--as-of 2020-02-22")
 }
+
+test "two refunds that were listed together stand when an earlier plan arrives" with scenarios {
+  check_case("listed_together", "--as-of 2025-03-05")
+}
