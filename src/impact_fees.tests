@@ -1,7 +1,7 @@
 import ./helpers { day, example, example_with }
 import ./numbering { PlannedHome }
 import ./records { PaidRefund }
-import ./worlds { Bounces, DrawnBounce, Tick, World, date_of, with_bounces }
+import ./worlds { Bounces, Cents, DrawnBounce, Tick, World, date_of, with_bounces }
 
 // Each payment's amounts that are spent, held and refunded.
 fn standing(records: Records, as_of: Str) -> List<Text> {
@@ -158,6 +158,38 @@ fn pay_late(world: World, waits: [Tick; 8], bounces: Bounces, heard_late: Bounce
       expect for_homes == collected - overpaid.sum(refund => refund.principal) + owed_back
     }
   }
+}
+
+test "an overpayment may be paid whenever its payer is owed that much, whatever it has had first" (
+  drawn: World,
+  first: [Cents; 8],
+) {
+  world = World { ..drawn, unspent_goes_to: :payer }
+  date = date_of(10)
+  var records = world.records()
+  for at, refund in reconcile(records, date).refunds.filter(each => each.reason is :unspent) {
+    principal = min(refund.principal, Dollars.units(first[at]))
+    pay(edit records, Refund { ..refund, principal }, date)
+  }
+
+  before = reconcile(records, date)
+  for listed_on in 0..=7 {
+    for refund in reconcile(records, date_of(listed_on)).refunds {
+      due = owed_from(before, refund)
+      if refund.reason is :unspent or due == 0 { continue }
+      principal = min(refund.principal, due)
+      var changed = copy records
+      pay(edit changed, Refund { ..refund, principal }, date)
+      expect owed_from(reconcile(changed, date), refund) == due - principal
+    }
+  }
+}
+
+// The principal that a report lists from this refund's payment, for either reason.
+fn owed_from(report: Report, refund: Refund) -> Money {
+  report.refunds
+    .filter(each => (each.permit, each.payment) == (refund.permit, refund.payment))
+    .sum(each => each.principal)
 }
 
 // Records that a listed refund has been paid.
