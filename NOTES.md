@@ -68,6 +68,8 @@ Each has been decided as it says here, and the owner may want it otherwise.
 - A paid overpaid refund is accepted if, on these records, the payment had that much overpaid on the refund's day or an earlier one, after taking off its overpaid refunds since then. A larger one is refused, unless a bounce lets it off, as below. Money that's freed and used at once was never overpaid.
 - It comes first from what's still overpaid, and then from the charges that the payment paid most recently. Those are unpaid again from the refund's day, and are covered like any others: by the permit's other overpaid money, or by later payments. Spending is matched again without that money.
 - It passes over money that has gone back unspent, and is refused if too little is left in the charges that the payment has paid since it was overpaid. So if the overpaid money went to lot 2, and then back to lot 2's owner, lot 1's money isn't touched.
+- If unspent fees go to the payer, a refund that's refused only for that is accepted when that much of the payment is still owed to the payer. It then comes from the latest charges, whether or not they have gone back, and what had gone back for them is divided among the payment's homes again.
+- What's still owed goes by the spending as it stood on the deadline, given the rulings up to the day of the report. After a bounce in the permit, or one in its zone since that deadline, it's enough that that much of the payment hasn't gone back.
 - From the day that a payment bounces, reports are worked out as if it had never been made, so money that made way for it is back where it was. A bounce changes no fee, and adds no penalty.
 - Its payer then owes back the principal of its overpaid refunds so far, without interest. They're taken as recorded, even if they were never due. Its unspent refunds are left out.
 - That debt comes off the principal of the same payer's overpaid refunds on the same permit, with the oldest payment and the oldest bounced check first. A check's age goes by its own date and then its id, and not by when it bounced. Only what's left is listed, and earns interest.

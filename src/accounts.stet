@@ -227,6 +227,7 @@ pub fn Account.collect(edit self, take receipt: Receipt) {
   proof settled_is_kept_or_gone(@receipts)
 }
 
+// `is_all_payers` says that unspent fees go to the payer, as overpayments do.
 pub fn Account.pay_back(
   edit self,
   payment: Str,
@@ -234,6 +235,7 @@ pub fn Account.pay_back(
   amount: Money,
   day: Date,
   home: Text? = none,
+  is_all_payers: Bool = false,
 ) fails Reason {
   // No fee changes, and nor does what's unpaid, unless money that paid for homes goes back
   // overpaid.
@@ -285,7 +287,7 @@ pub fn Account.pay_back(
     return
   }
 
-  unpaid = receipt.pay_back_overpaid(amount, day)
+  unpaid = receipt.pay_back_overpaid(amount, day, is_all_payers)
   if unpaid.is_empty() { return }
   charge_again(edit @homes, edit @spare, unpaid)
   @waiting = unpaid_homes(@homes)

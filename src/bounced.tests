@@ -255,6 +255,14 @@ test "it passes over the latest charge, if that has gone back unspent in part" {
   expect who_paid(records, "2025-04-01") == ["R-2 lot 1 2600.00", "R-2 lot 2 400.00"]
 }
 
+test "if unspent fees go to the payer, it still comes from that charge alone" {
+  var records = with_two_lots(each("2020-02-01", "2020-02-20", "2025-03-01"))
+  records.rules.unspent_goes_to = :payer
+  return_unspent(edit records, none, 1600)
+  pay_back(edit records, "R-2", "2025-04-01", 1000)
+  expect who_paid(records, "2025-04-01") == ["R-2 lot 1 4000.00"]
+}
+
 test "a later bounce doesn't bring back an overpayment that has gone back unspent" {
   var records = with_two_lots("2020-02-20")
   return_unspent(edit records, "lot 2", 1000)

@@ -24,6 +24,7 @@ data Coin {
   home: Int? = none,
   is_spent: Bool = false,
   is_returned: Bool = false,
+  was_kept: Bool = false,  // On its deadline.
   is_spare: Bool = false,
   is_taken_off: Bool = false,  // It's overpaid, and pays off a cent of a bounced check's refund.
   returned_for: Int? = none,   // Its home when it went back.
@@ -60,6 +61,7 @@ data Use { permit: Int, payment: Int, home: Int, was_overpaid: Bool }
 data Surplus { permit: Int, payment: Int, cents: Int, paid_since: Int = 0 }
 
 data Model {
+  is_all_payers: Bool,
   permitted: List<Int> = [],
   houses: List<House> = [],
   coins: List<Coin> = [],
@@ -317,12 +319,66 @@ fn Model.share_out(self, permit: Int, payment: Int, cents: Int) -> List<(Int, In
   List.filled_by(homes.size, at => (homes[at], owed[at]))
 }
 
-// How many more cents a payment could pay back.
-fn Model.most(self, permit: Int, payment: Int, reason: Ground, home: Int?, tick: Int) -> Int {
+// How many of a payment's cents that were overpaid are still there to pay back.
+fn Model.traced(self, permit: Int, payment: Int) -> Int {
+  var trial = copy self
+  trial.gather(permit, payment, @refundable(permit, payment))
+}
+
+// How many of a payment's cents are spent, if each payment has the coins that it had on its
+// deadline.
+fn Model.spent_in_time(self, world: World, permit: Int, payment: Int, now: Tick) -> Int {
+  coins =
+    @coins.filter(coin => coin.was_kept).map(coin => Coin { ..coin, home: 0, is_returned: false })
+  var trial = Model { is_all_payers: @is_all_payers, coins }
+  trial.spend_all(world, now)
+  trial.coins_of(permit, payment).count(coin => coin.is_spent)
+}
+
+fn Model.spend_all(edit self, world: World, now: Tick) {
+  in_order = world.expenses.sorted_by(each => (zone_of(each.project), each.tick, each.project))
+  for expense in in_order.filter(each => each.tick <= now) {
+    @spend(expense, world.rulings[expense.project] is some(ruled) and ruled <= now)
+  }
+}
+
+// Makes the coins that last paid a charge overpaid again, even those that went back unspent, and
+// returns how many those were.
+fn Model.swap(edit self, permit: Int, payment: Int, cents: Int) -> Int {
+  var moved = 0
+  for _ in @coins_of(permit, payment).count(coin => coin.is_overpaid())..cents {
+    home = @uses.last_where(use => (use.permit, use.payment) == (permit, payment))?.home
+      else panic("it has paid that many charges")
+    at = @coins.find_last_where(
+      coin => (coin.permit, coin.payment, coin.home) == (permit, payment, home) and coin.is_kept()
+    )
+      else @coins.find_last_where(
+        coin => (coin.permit, coin.payment, coin.returned_for) == (permit, payment, home)
+      )
+      else panic("a coin joined this home")
+    if @coins[at].is_returned { moved += 1 }
+    @coins[at] = Coin { ..@coins[at], home: none, is_returned: false, returned_for: none }
+    @forget_use(permit, payment, home)
+  }
+
+  moved
+}
+
+// How many more cents a payment could pay back, if this many count as spent.
+fn Model.most(
+  self,
+  permit: Int,
+  payment: Int,
+  reason: Ground,
+  home: Int?,
+  tick: Int,
+  spent: Int = 0,
+) -> Int {
   match reason {
     :overpaid => {
-      var trial = copy self
-      trial.gather(permit, payment, @refundable(permit, payment))
+      traced = @traced(permit, payment)
+      owed = @coins_of(permit, payment).count(coin => not coin.is_returned) - spent
+      if @is_all_payers { max(traced, min(owed, @refundable(permit, payment))) } else { traced }
     }
     :unspent => @coins_of(permit, payment).count(
       coin => coin.is_kept() and not coin.is_in_time(tick) and (home is none or coin.home == home)
@@ -350,8 +406,9 @@ fn Model.allow(
   drawn: DrawnRefund,
   tick: Int,
   vouched: Int,
+  spent: Int,
 ) -> Paid? {
-  var most = @most(permit, payment, drawn.reason, drawn.home, tick)
+  var most = @most(permit, payment, drawn.reason, drawn.home, tick, spent)
   if drawn.reason is :overpaid and not @coins_of(permit, payment).is_empty() {
     most = max(most, vouched)
   }
@@ -370,7 +427,9 @@ fn Model.allow(
 
 fn Model.pay_back(edit self, paid: Paid, past: Past, vouched: Int) {
   (permit, payment, cents) = (paid.permit, paid.payment, paid.refund.principal.units)
+  var moved = 0
   if paid.refund.reason is :overpaid {
+    if @is_all_payers and cents > @traced(permit, payment) { moved = @swap(permit, payment, cents) }
     if @gather(permit, payment, cents, cents <= vouched) < cents {
       panic("no bounce undoes an overpaid refund")
     }
@@ -397,6 +456,16 @@ fn Model.pay_back(edit self, paid: Paid, past: Past, vouched: Int) {
     :unspent => @share_out(permit, payment, cents).map(((home, share)) => (some(home), share))
   }
 
+  @return_coins(permit, payment, shares)
+  @return_coins(
+    permit,
+    payment,
+    @share_out(permit, payment, moved).map(((home, share)) => (some(home), share)),
+  )
+  @settle(paid.tick)
+}
+
+fn Model.return_coins(edit self, permit: Int, payment: Int, shares: [(Int?, Int)]) {
   for (home, share) in shares {
     for _ in 0..share {
       at = @coins.find_last_where(
@@ -407,8 +476,6 @@ fn Model.pay_back(edit self, paid: Paid, past: Past, vouched: Int) {
       @coins[at].returned_for = home
     }
   }
-
-  @settle(paid.tick)
 }
 
 // How many of a payment's cents have gone back as overpaid, or still could.
@@ -526,7 +593,8 @@ fn run_history(
   past: Past,
 ) -> Model {
   // A second model knows of no bounce. It's only needed for the permits that have had one.
-  var model = Model { is_undone: past.is_undone }, unaware = Model {}
+  is_all_payers = world.unspent_goes_to is :payer
+  var model = Model { is_all_payers, is_undone: past.is_undone }, unaware = Model { is_all_payers }
   has_bounces =
     [0, 1, 2].map(permit => bounces.any((place, tick) => place.0 == permit and tick <= now))
   for tick in 0..=now {
@@ -570,18 +638,26 @@ fn run_history(
 
       (permit, payment) = world.place_of(refund.payment)
       vouched = unaware.vouches(permit, payment, tick)
-      paid = model.allow(permit, payment, refund, tick, vouched) else continue
+
+      // Spending doesn't count once a bounce may have caused it.
+      deadline = world.payments[refund.payment].tick + 2
+      is_let_off = has_bounces[permit]
+        or bounces.any(
+          (place, when) => zone_of(place.0) == zone_of(permit) and deadline < when <= now
+        )
+      spent = if is_let_off { 0 } else { model.spent_in_time(world, permit, payment, tick) }
+      paid = model.allow(permit, payment, refund, tick, vouched, spent) else continue
       model.pay_back(paid, past, vouched)
       unaware.try_paying(paid)
       model.paid.push(paid)
     }
+
+    for edit coin in model.coins {
+      if coin.is_in_time(tick) { coin.was_kept = coin.is_kept() }
+    }
   }
 
-  in_order = world.expenses.sorted_by(each => (zone_of(each.project), each.tick, each.project))
-  for expense in in_order.filter(each => each.tick <= now) {
-    model.spend(expense, world.rulings[expense.project] is some(ruled) and ruled <= now)
-  }
-
+  model.spend_all(world, now)
   model.mark_spare()
   for permit in 0..3 {
     checks = world.payments_of(permit)
@@ -720,6 +796,38 @@ test "it agrees when checks bounce, too" (
   bounces: [DrawnBounce; 3],
 ) {
   for now in 0..8 { check_report(world, paid_back, now, world.bounces(bounces)) }
+}
+
+// One permit has all the plans and payments. Three early payments have all the refunds, most of
+// them after the deadline, so that overpaid and unspent ones often meet.
+test "it agrees when one payment has many refunds, and refuses a cent more" (
+  drawn: World,
+  drawn_refunds: [DrawnRefund; 12],
+  drawn_bounces: [DrawnBounce?; 2],
+) {
+  var world = drawn, paid_back = drawn_refunds
+  for at, edit plan in world.plans { plan = DrawnPlan { ..plan, permit: 0, tick: at } }
+  for at, edit payment in world.payments {
+    payment.permit = 0
+    if at < 3 {
+      payment = DrawnPayment { ..payment, tick: payment.tick % 2, cents: 15 - payment.cents }
+    } else if at > 3 {
+      payment.cents = 0
+    }
+  }
+
+  for edit refund in paid_back {
+    refund = DrawnRefund {
+      ..refund,
+      payment: refund.payment % 3,
+      wait: 3 + refund.wait % 4,
+      cents: 1 + refund.cents % 6,
+    }
+  }
+
+  bounces = world.bounces(drawn_bounces.filter_map(each => each))
+  for now in 3..8 { check_report(world, paid_back, now, bounces) }
+  check_a_cent_more(world, paid_back, bounces)
 }
 
 fn check_report(world: World, paid_back: [DrawnRefund], now: Tick, bounces: Bounces) {

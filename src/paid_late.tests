@@ -2,7 +2,7 @@
 import ./helpers { day }
 import ./money { Money }
 import ./problems { Problem }
-import ./records { Expense, PaidRefund, Project, Records }
+import ./records { Expense, PaidRefund, Payment, Permit, Project, Records }
 import ./tiny { district, outline, pay, pay_back, plan, who_paid }
 
 // R-1 is 1,000 more than lot 1's fee, until a plan adds lot 2.
@@ -205,4 +205,61 @@ test "a payment still pays for a home once it has gone back unspent, but not onc
   pay_back(edit records, "R-1", "2025-04-01", 1000)
   expect who_paid(records, "2025-03-31") == ["R-1 lot 1 4000.00", "R-1 lot 2 1000.00"]
   expect who_paid(records, "2025-04-01") == ["R-1 lot 1 4000.00"]
+}
+
+// Unspent fees go to the payer. Of R-1's 5,000, 2,400 is spent, and this much goes back unspent.
+fn with_payer_paid(principal: Money, home: Text? = none) -> Records {
+  var records = with_second_house()
+  records.rules.unspent_goes_to = :payer
+  spending: List<Expense> = [Expense { date: day("2021-01-01"), amount: 2400 }]
+  records.projects["annex"] = Project { zone: "north", classrooms_added: 2, spending }
+  pay_owner(edit records, home, principal)
+  records
+}
+
+test "a payer's two refunds may be paid in either order, and the overpayment in parts" {
+  var records = with_payer_paid(1600)
+  date = each("2025-02-15", "2025-03-01", "2025-04-01")
+  for part in each<List<Money>>([1000], [600, 400], [900, 100]) {
+    pay_back(edit records, "R-1", date, part)
+  }
+
+  expect outline(records, "2025-04-01")[1..]
+    == ["lot 2 owes 4000.00 of 4000.00", "R-1 spent 2400.00, held 0.00, refunded 2600.00"]
+}
+
+test "that holds even if the unspent refund named the home that the overpayment went to" {
+  var records = with_payer_paid(520, "lot 2")
+  pay_back(edit records, "R-1", "2025-04-01", 1000)
+  expect who_paid(records, "2025-04-01") == ["R-1 lot 1 4000.00"]
+}
+
+test "or if that home has been removed since" {
+  var records = with_payer_paid(1600)
+  plan(edit records, "2025-03-02", ["house"])
+  pay_back(edit records, "R-1", "2025-04-01", 1000)
+  expect outline(records, "2025-04-01")[2..] == ["R-1 spent 2400.00, held 0.00, refunded 2600.00"]
+}
+
+test "but not if the payer is no longer owed that much, or never overpaid it" {
+  (unspent, overpaid) = each<(Money, Money)>((2600, 1000), (1600.01, 1000), (1000, 1000.01))
+  var records = with_payer_paid(unspent)
+  pay_back(edit records, "R-1", "2025-04-01", overpaid)
+  expect refusal(records) == too_large("2025-04-01")
+}
+
+test "another permit's bounce doesn't undo it, though that leaves the money spent" {
+  var records = with_payer_paid(1600)
+  records.permits["birch"] = Permit {
+    ..records.permits["alder"],
+    payments: Map.of_pairs([
+      ("R-0", Payment { date: day("2020-01-15"), amount: 500, bounced: day("2025-05-01") }),
+    ]),
+  }
+
+  records.projects["annex"].spending[0].amount = 2900
+  pay_back(edit records, "R-1", "2025-04-01", 1000)
+  expect refusal(records) is none
+  records.permits["birch"].payments["R-0"].bounced = day("2025-02-01")
+  expect refusal(records) == too_large("2025-04-01")
 }

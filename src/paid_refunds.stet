@@ -37,6 +37,14 @@ pub fn check_was_unspent(
   }
 }
 
+// An overpaid refund can take the place of unspent money that has gone back only if that much of
+// the payment was still owed. If not, its payer has had the overpayment already.
+pub fn check_was_owed(receipt: Receipt, unspent: Money) fails Problem {
+  spent = receipt.spendable_in_time() - unspent
+  swap = receipt.swaps.first_where(each => each.left < spent) else return
+  fail Problem { place: "payment {receipt.id}, refund of {swap.date}", reason: :refund_too_large }
+}
+
 // A refund that names no home is taken to have gone to all of the payment's owners. If they're owed
 // more, it may have gone to just one, who would be paid twice with the others' money.
 pub fn check_owners_are_known(

@@ -187,8 +187,7 @@ pub fn replay(id: Str, permit: Permit, rules: Rules, as_of: Date) -> History fai
   claim if succeeds { result.is_of(permit, rules, as_of) }
 
   replay_with(id, permit, rules, as_of, Promised {}) catch problem {
-    has_bounces = permit.payments.any((_, payment) => payment.has_bounced(as_of))
-    if problem.reason is not :refund_too_large or not has_bounces { fail problem }
+    if problem.reason is not :refund_too_large or permit.bounces(as_of).is_empty() { fail problem }
     replay_promised(id, permit, rules, as_of)
   }
 }
@@ -225,12 +224,14 @@ fn promised_by(
   as_of: Date,
   take promised: Promised,
 ) -> Promised fails Problem {
-  bounces = Set.of(permit.payments.filter_map((_, payment) => payment.bounced))
-  for bounce in bounces.keys().filter(date => date <= as_of).sorted() {
+  for bounce in permit.bounces(as_of) {
     eve = bounce.plus_days(-1) else continue  // No report is for an earlier day.
     receipts = replay_with(id, permit, rules, eve, promised).account.receipts
     promised.bounce = bounce
-    promised.amounts = Map.of(receipts.values(), receipt => (receipt.id, receipt.overpaid_limit()))
+    promised.amounts = Map.of(
+      receipts.values(),
+      receipt => (receipt.id, receipt.overpaid_limit(rules.is_all_payers())),
+    )
   }
 
   promised
@@ -296,7 +297,12 @@ fn replay_with(
         if promised.may_be_in(payment, paid) { history.account.place_promised(payment) }
         home = paid.home.map(named => Text(numbering.id_on(named, as_of)))
         history.account.pay_back(
-          payment, paid.reason, paid.principal, event.date, home,
+          payment,
+          paid.reason,
+          paid.principal,
+          event.date,
+          home,
+          rules.is_all_payers(),
         ) catch reason {
           if not is_trial {
             fail Problem { place: "payment {payment}, refund of {paid.date}", reason }

@@ -23,6 +23,10 @@ pub data Part { home: Text, amount: Money }
 // Money is overpaid if a fee was lowered, or if more than the fee was paid.
 pub type Ground = overpaid | unspent
 
+// An overpaid refund that took the place of unspent money which had gone back to the same payer.
+// `left` is what the district then had of the payment, or had spent.
+pub data Swap { date: Date, left: Money }
+
 // `credit` is the part that pays for no home, which the payer can have back. `refundable` is the
 // most that has been overpaid or promised, less the overpaid refunds since then, and `reused` is
 // what the payment has paid for homes while that was above 0. Its refunds need no other grounds
@@ -39,6 +43,7 @@ pub type Receipt {
   pub readonly returned: Money = 0,               // What the district has paid back.
   pub readonly refundable: Money = 0,
   pub readonly vouched: Money = 0,
+  pub readonly swaps: List<Swap> = [],
   reused: List<Part> = [],   // The latest is last.
   charges: List<Part> = [],  // The latest is last.
 }
@@ -265,9 +270,11 @@ pub fn Receipt.vouch_for(edit self, amount: Money) {
 pub fn Receipt.is_vouched_for(self, amount: Money) -> Bool { amount <= @vouched - @returned }
 
 // What the payment's overpaid refunds may come to, counting those that have been paid. Money that
-// has gone back unspent can't go back again.
-pub fn Receipt.overpaid_limit(self) -> Money {
-  left = @credit + by_home(@reused).map((home, amount) => min(amount, @shares[home].kept)).sum()
+// has gone back unspent can't go back again, but other money may stand in for it if it's all the
+// payer's.
+pub fn Receipt.overpaid_limit(self, is_all_payers: Bool) -> Money {
+  traced = by_home(@reused).map((home, amount) => min(amount, @shares[home].kept)).sum()
+  left = @credit + if is_all_payers { @spendable() } else { traced }
   @returned - @shares.values().sum(share => share.returned) + min(@refundable, left)
 }
 
@@ -414,7 +421,13 @@ pub spec fn Receipt.has_returned_unspent(self) -> Bool {
 
 // Records that the district paid back money that is overpaid, or was on an earlier day. If the
 // credit isn't enough, this returns the charges that the rest came from, which are unpaid again.
-pub fn Receipt.pay_back_overpaid(edit self, amount: Money, day: Date) -> List<Part> fails Reason {
+// `is_all_payers` says that unspent fees go to the payer too.
+pub fn Receipt.pay_back_overpaid(
+  edit self,
+  amount: Money,
+  day: Date,
+  is_all_payers: Bool,
+) -> List<Part> fails Reason {
   spec was = old self
 
   claim if succeeds { @returned == was.returned + amount } else { identical(self, was) }
@@ -427,27 +440,42 @@ pub fn Receipt.pay_back_overpaid(edit self, amount: Money, day: Date) -> List<Pa
     succeeds
   }
 
+  // If that went to the payer, it's enough that this much of the payment hasn't gone back.
+  claim if is_all_payers and day > was.deadline {
+    if amount <= min(was.refundable, was.amount - was.returned) { succeeds }
+  }
+
   // It comes from the credit first, and the rest no longer pays for any home.
   claim if succeeds {
-    @credit == max(0, was.credit - amount)
-      and result.sum(part => part.amount) == max(0, amount - was.credit)
-      and (amount > was.credit or result.is_empty())
+    @credit == max(0, was.credit - amount) and result.is_empty() == (amount <= was.credit)
   }
 
   claim if succeeds {
     every id: Text {
-      @settles(id) == was.settles(id) - total_for(result, id)
-        and @kept_for(id) == was.kept_for(id) - total_for(result, id)
+      @settles(id) == was.settles(id) - total_for(result, id) and @kept_for(id) <= was.kept_for(id)
     }
+  }
+
+  // Unless it's a swap, that's just the money that the district has kept for those homes.
+  claim @swaps == was.swaps or is_all_payers and day > was.deadline
+  claim if succeeds and @swaps == was.swaps {
+    result.sum(part => part.amount) == max(0, amount - was.credit)
+      and every id: Text { @kept_for(id) == was.kept_for(id) - total_for(result, id) }
   }
 
   is_vouched = @is_vouched_for(amount)
   if amount > @refundable and not is_vouched { fail :refund_too_large }
   var unpaid = List<Part>()
   if amount > @credit {
+    may_swap = is_all_payers and day > @deadline and amount <= @amount - @returned
+    if may_swap and amount > @refundable { return @swap(amount, day) }
     var shares = copy @shares
-    parts = if is_vouched { @charges[..] } else { @reused[..] }
-    unpaid = take_back(edit shares, parts, amount - @credit, day <= @deadline)
+    parts = if is_vouched and not may_swap { @charges[..] } else { @reused[..] }
+    unpaid = take_back(edit shares, parts, amount - @credit, day <= @deadline) catch reason {
+      if may_swap { return @swap(amount, day) }
+      fail reason
+    }
+
     @shares = shares
     cut_latest(edit @reused, by_home(unpaid))
     cut_latest(edit @charges, by_home(unpaid))
@@ -458,6 +486,91 @@ pub fn Receipt.pay_back_overpaid(edit self, amount: Money, day: Date) -> List<Pa
   @returned += amount
   if @refundable == 0 { @reused.clear() }
   unpaid
+}
+
+// Pays back the credit and the latest charges, even where those have gone back unspent. What had
+// gone back is then divided among the homes again, as if this refund had been paid first.
+fn Receipt.swap(edit self, amount: Money, day: Date) -> List<Part> {
+  require @credit < amount <= @amount - @returned
+  spec was = old self
+
+  claim @terms() == Terms { ..was.terms(), returned: was.returned + amount }
+  claim @credit == 0 and @refundable == max(0, was.refundable - amount) and not result.is_empty()
+  claim @swaps == was.swaps + [Swap { date: day, left: @spendable() }]
+  claim every id: Text {
+    @settles(id) == was.settles(id) - total_for(result, id) and @kept_for(id) <= was.kept_for(id)
+  }
+
+  parts = if @is_vouched_for(amount) { @charges[..] } else { @reused[..] }
+  cuts = latest_of(parts, amount - @credit)
+  (unpaid, moved) = cut_stakes(edit @shares, cuts)
+  cut_latest(edit @reused, by_home(cuts))
+  cut_latest(edit @charges, by_home(cuts))
+  @credit = 0
+  @refundable -= min(amount, @refundable)
+  @returned += amount - moved
+  if @refundable == 0 { @reused.clear() }
+  @spread_unspent(moved)
+  @swaps.push(Swap { date: day, left: @spendable() })
+  unpaid
+}
+
+// The last of these charges, up to this amount.
+fn latest_of(charges: [Part], amount: Money) -> List<Part> {
+  claim result.sum(part => part.amount) == amount
+
+  var latest = List<Part>(), left = amount
+  for part in reverse charges {
+    invariant latest.sum(each => each.amount) + left == amount
+
+    cut = min(left, part.amount)
+    if cut > 0 { latest.push(Part { home: part.home, amount: cut }) }
+    left -= cut
+  }
+
+  if left > 0 { panic("what may be paid back can be traced to the charges") }
+  latest
+}
+
+// Takes each part from what's kept for its home, and then from what has gone back. Returns what the
+// homes no longer have settled, and how much had gone back.
+fn cut_stakes(edit shares: Map<Text, Share>, cuts: [Part]) -> (List<Part>, Money) {
+  claim result.0.size == cuts.size
+  claim shares.values().sum(each => each.kept) + cuts.sum(cut => cut.amount)
+    == (old shares).values().sum(each => each.kept) + result.1
+  claim every id: Text {
+    (after, before) = (shares.get(id) else Share {}, (old shares).get(id) else Share {})
+    after.settles == before.settles - total_for(result.0, id)
+      and after.kept == max(0, before.kept - total_for(cuts, id))
+      and stake_in(shares, id) == stake_in(old shares, id) - total_for(cuts, id)
+      and (before.kept > before.settles or after.kept <= after.settles)
+      and shares.has(id) == (old shares).has(id)
+  }
+
+  var unpaid = List<Part>(), moved: Money = 0
+  for at, Part { home, amount } in cuts {
+    invariant shares.values().sum(each => each.kept) + cuts[..at].sum(cut => cut.amount)
+      == (old shares).values().sum(each => each.kept) + moved
+    invariant every id: Text {
+      (after, before) = (shares.get(id) else Share {}, (old shares).get(id) else Share {})
+      after.settles == before.settles - total_for(unpaid, id)
+        and after.kept == max(0, before.kept - total_for(cuts[..at], id))
+        and stake_in(shares, id) == stake_in(old shares, id) - total_for(cuts[..at], id)
+        and (before.kept > before.settles or after.kept <= after.settles)
+        and shares.has(id) == (old shares).has(id)
+    }
+
+    edit share = shares.get(home) else panic("the payment has paid for this home")
+    kept = min(amount, share.kept)
+    settles = min(amount, share.settles)  // It's 0 if the home has been removed since.
+    share.kept -= kept
+    share.returned -= amount - kept
+    share.settles -= settles
+    moved += amount - kept
+    unpaid.push(Part { home, amount: settles })
+  }
+
+  (unpaid, moved)
 }
 
 // Whether a home's share keeps and settles this much less than it did.
@@ -556,14 +669,25 @@ pub fn Receipt.pay_back_unspent(edit self, amount: Money, day: Date, home: Text?
   if amount == 0 { return }
   if home is some(id) {
     return_unspent(edit @shares, id, amount)
+    @returned += amount
   } else {
-    parts = @divide(amount)
-    for at, part in parts {
-      invariant @shares.values().sum(each => each.kept) + parts[..at].sum(done => done.amount)
-        == (old @shares).values().sum(each => each.kept)
+    @spread_unspent(amount)
+  }
+}
 
-      return_unspent(edit @shares, part.home, part.amount)
-    }
+fn Receipt.spread_unspent(edit self, amount: Money) {
+  require amount <= @spendable()
+  claim @terms() == Terms { ..(old self).terms(), returned: old @returned + amount }
+  claim every id: Text {
+    @settles(id) == (old self).settles(id) and @kept_for(id) <= (old self).kept_for(id)
+  }
+
+  parts = @divide(amount)
+  for at, part in parts {
+    invariant @shares.values().sum(each => each.kept) + parts[..at].sum(done => done.amount)
+      == (old @shares).values().sum(each => each.kept)
+
+    return_unspent(edit @shares, part.home, part.amount)
   }
 
   @returned += amount

@@ -31,6 +31,9 @@ pub data Rules {
   zones: Map<Text, Zone>,
 }
 
+// Whether every refund of a payment goes to its payer.
+pub fn Rules.is_all_payers(self) -> Bool { @unspent_goes_to is :payer }
+
 pub data Zone { rates: List<Rate> }
 
 // The earliest plan is the one that was permitted, and each later one amends it. Sales, payments
@@ -41,6 +44,14 @@ pub data Permit {
   plans: Plans,
   payments: Map<Text, Payment> = Map(),
   sales: Map<Text, Map<Date, Text>> = Map(),  // For each home, who bought it on each day.
+}
+
+// The days on which its checks have bounced so far, in order.
+pub fn Permit.bounces(self, as_of: Date) -> List<Date> {
+  var days =
+    @payments.filter_map((_, payment) => payment.bounced).filter(day => day <= as_of).sorted()
+  days.dedup()
+  days
 }
 
 pub data Payment {
