@@ -564,6 +564,7 @@ data Past {
   until: Int = -1,
   paid: List<Paid> = [],
   promises: Map<(Int, Int), (Int, Int)> = Map(),
+  plain: List<Int> = [],  // The permits whose refunds are tried with no allowance for bounces.
   is_undone: Bool = false,
 }
 
@@ -582,6 +583,15 @@ fn run_model(world: World, paid_back: [DrawnRefund], now: Tick, bounces: Bounces
     }
   }
 
+  model = run_history(world, paid_back, now, bounces, past)
+  if bounces.is_empty() or not model.is_all_payers { return model }
+
+  // A promise can change which homes a payer's refund comes from. It plays no part in a permit
+  // whose refunds are all good without it.
+  past = Past { ..past, until: now, paid: model.paid, plain: [0, 1, 2], is_undone: model.is_undone }
+  plain = run_history(world, paid_back, now, bounces, past)
+  if plain.refused.is_empty() { return plain }
+  past.plain.retain(permit => plain.refused.all(place => place.0 != permit))
   run_history(world, paid_back, now, bounces, past)
 }
 
@@ -613,7 +623,7 @@ fn run_history(
         coin = Coin { permit, payment, tick, named: world.named_by(drawn) }
         if has_bounces[permit] { unaware.collect(coin, drawn.cents) }
         if has_bounced(bounces, permit, payment, now) { continue }
-        if past.promises.get((permit, payment)) is some((_, cents)) {
+        if past.promises.get((permit, payment)) is some((_, cents)) and not past.plain.has(permit) {
           model.surpluses.push(Surplus { permit, payment, cents })
         }
 
@@ -624,7 +634,11 @@ fn run_history(
     for paid in past.paid.filter(each => each.tick == tick) {
       vouched = unaware.vouches(paid.permit, paid.payment, tick)
       if not has_bounced(bounces, paid.permit, paid.payment, now) {
-        model.pay_back(paid, past, vouched)
+        if past.plain.has(paid.permit) {
+          model.try_paying(paid)
+        } else {
+          model.pay_back(paid, past, vouched)
+        }
       }
 
       unaware.try_paying(paid)

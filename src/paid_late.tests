@@ -3,7 +3,7 @@ import ./helpers { day }
 import ./money { Money }
 import ./problems { Problem }
 import ./records { Expense, PaidRefund, Payment, Permit, Project, Records }
-import ./tiny { district, outline, pay, pay_back, plan, who_paid }
+import ./tiny { bounce, district, outline, pay, pay_back, plan, who_paid }
 
 // R-1 is 1,000 more than lot 1's fee, until a plan adds lot 2.
 fn with_second_house() -> Records {
@@ -262,4 +262,12 @@ test "another permit's bounce doesn't undo it, though that leaves the money spen
   expect refusal(records) is none
   records.permits["birch"].payments["R-0"].bounced = day("2025-02-01")
   expect refusal(records) == too_large("2025-04-01")
+}
+
+test "nor does a bounce between the two refunds make it come from another home" {
+  var records = with_payer_paid(1600)
+  pay(edit records, "R-2", "2025-03-10", 1)
+  bounce(edit records, "R-2", "2025-03-20")
+  pay_back(edit records, "R-1", "2025-04-01", 1000)
+  expect who_paid(records, "2025-04-01") == ["R-1 lot 1 4000.00"]
 }
