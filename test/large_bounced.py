@@ -27,5 +27,13 @@ assert sum(zone["balance"]["collected"] for zone in after["zones"]) == good
 
 # Only good checks pay for homes, and none of their money that's overpaid or has been paid back.
 overpaid += [each for each in after["refunds"] if each["reason"] == "overpaid"]
-good -= sum(each["principal"] for each in overpaid if each["payment"] != "R0")
-assert sum(fee["amount"] - fee["unpaid"] for fee in after["fees"]) == good
+good -= sum(each["principal"] for each in overpaid)
+owed_back = sum(debt["amount"] for debt in after["owed_back"])
+assert owed_back > 0
+assert sum(fee["amount"] - fee["unpaid"] for fee in after["fees"]) == good + owed_back
+
+# The same checks are found to have bounced on their own dates, and every refund still stands.
+for one in permits.values():
+    one["payments"]["R0"]["bounced"] = one["payments"]["R0"]["date"]
+save(permits)
+assert json.loads(run("--json", as_of=LATER), parse_float=Decimal) == after
