@@ -4,6 +4,7 @@
 Each has been decided as it says here, and the owner may want it otherwise.
 
 - **What if a refund was listed while only some of a permit's bounces had been entered?** It's accepted if it would be with all of them entered, with none, or on the day before one. So if one bounce is entered on time and a later one isn't, a refund that needs just that mix is still refused. The alternative is to try every mix, or to record the day on which each bounce was entered.
+- **When is a payment "still owed to its payer", for an overpaid refund that follows an unspent one?** It goes by the spending as it stood on the deadline, and spending is ignored after a bounce that may have added to it, as the rules below say. So a few refunds are accepted that no longer show as owed, which seemed better than stopping the report. If an old invoice later shows that the money was spent, the refund is refused until the unspent one is given another `home`.
 - **What if the district has paid a developer a refund that was wrongly listed as overpaid, when a fee paid with several checks was lowered?** Under rule 16 that money was never overpaid, so the refund is refused. The alternative is to accept it, and list it as owed back.
 
 ## Rules that must always hold

@@ -56,7 +56,7 @@ Reports for days before the bounce stay as they were. From that day on, they're 
 
 If you paid an overpaid refund from the check, its payer owes that back, without interest. The debt is taken off the same payer's overpaid refunds on that permit, and what's left of it is listed under "Owed back to the district". The balances still count what's taken off as refunded. Record a repayment as an ordinary payment, which goes to any unpaid fees first.
 
-A refund is listed, and earns interest, until you add it to its payment's `refunded`, with the reason, principal and home that were listed. An overpayment may be paid back even after a plan has put it toward another charge, which is then unpaid again. An unspent refund is refused if the records say that its money was spent. If it really was paid, as when an old invoice turns up afterward, set `despite_spending` to `true`. [NOTES.md](NOTES.md) has the finer rules.
+A refund is listed, and earns interest, until you add it to its payment's `refunded`, with the reason, principal and home that were listed. An overpayment may be paid back even after a plan has put it toward another charge, which is then unpaid again. If unspent fees go to the payer, that holds whenever that much of the payment is still owed to it, whichever refund was paid first. An unspent refund is refused if the records say that its money was spent. If it really was paid, as when an old invoice turns up afterward, set `despite_spending` to `true`. [NOTES.md](NOTES.md) has the finer rules.
 
 ## What's proved, and what's tested
 **Proved of every report that `reconcile` returns** ([src/guarantees.stet](src/guarantees.stet)):
@@ -66,7 +66,8 @@ A refund is listed, and earns interest, until you add it to its payment's `refun
 - Each day's spending on each project is all listed, as matched or as uncovered.
 - Spending takes a payment only if every older one that it may use is used up by that day. An eligible project's spending is uncovered only if every payment that it may use is used up.
 - Each payment is exactly spent + held + refunded, and each zone's balance adds up its payments. Nothing is held past its deadline, or listed as unspent before then.
-- A payment's listed refunds, with those already paid, come to exactly its refunded amount.
+- A payment's listed refunds, with those already paid, come to exactly its refunded amount, unless its payer has had an overpaid refund from a bounced check on that permit. Then they may come to less, and the difference is what's taken off.
+- Every cent refunded as overpaid from a bounced check is either listed as owed back by its payer or taken off that payer's refunds on the permit, and only once. No check is listed for more than its own such refunds, and no overpayment is listed for a payer that still owes on that permit.
 - An overpayment goes to its payer. An unspent fee goes to its payer or to its home's owner on the day of the report, as the rules say. Sales under any of the home's ids count.
 - A payment that names homes has no other home in its `pays_for`, and none of its refunds is for another home.
 - Interest runs from the payment to the day of the report, and is within half a cent of the exact figure. The total of the refunds adds them up.
@@ -81,28 +82,29 @@ Those proofs stop short of the fees. They don't say how much of a payment pays f
 - A home that was made cheaper is priced from the design and charges that it had just before, until it's given that design again or one that costs at least as much. Any other is priced from those that it has.
 - From there, the same design owes the same fee, an added or dearer one owes just the difference at current rates on top, and a cheaper one undoes the latest additions first, each at the rates that were charged for it.
 - If one plan raises or lowers a home's fee by a redesign, and its next redesign changes it back, the fee is never lower than it was.
-- A home's unpaid amount is its fee less what's settled by payments that haven't bounced, and the district never keeps more for a home than they settle.
+- A home's unpaid amount is its fee less what payments that haven't bounced have paid toward it, or 0 if that's more. A plan takes off that only the money that it frees, unless it removes the home. An unspent refund takes off nothing.
+- The district never keeps more for a home than its fee, or than was paid toward it. After a plan it keeps at least the new fee, or all that it had if that's less, counting all of the home's payments together.
+- A home's `pays_for` amounts total its fee less what's unpaid.
 - Paying a refund changes no fee. Nor does it change what's unpaid, unless it's an overpaid refund of more than is still overpaid.
-- An overpaid refund has a limit, which no later plan lowers: the most that its payment has had overpaid, or has carried over from before a bounce, less the overpaid refunds since then. A larger one is refused. One within the limit is accepted if the money is still overpaid, or if none of the payment has gone back unspent.
-- An overpaid refund comes first from what's still overpaid. The rest comes off what the payment settles for its homes, and only out of money that the district has kept for them.
+- An overpaid refund has a limit, which no later plan lowers: the most that its payment has had overpaid, or has carried over from before a bounce, less the overpaid refunds since then. One within the limit is accepted if the money is still overpaid, or if none of the payment has gone back unspent. A larger one is refused, unless it was found to be good with no bounce entered, and then it's accepted.
+- An overpaid refund comes first from what's still overpaid. The rest comes off what the payment has paid toward its homes. If unspent fees go to owners, or the deadline hasn't passed, it comes only out of money that the district has kept for them.
 - After each plan, payment or paid refund, a payment that's within its deadline is overpaid only if every home that it may pay for is paid for.
 - Only unmarked money that's within its deadline makes way. A new payment changes no other's overpaid amount, and leaves no home owing more.
 - A payment's unspent money is divided among its homes in proportion, to within a cent, counting the unspent refunds already paid for each. The one exception is when a home has already had more than its share, and then the others may get less.
 - A paid unspent refund that names a home counts against that home alone.
 
-The code around those steps is only tested. It gives them the plans, the rates and each paid refund's home. It also copies their answers into the report: the fees, what's unpaid, extra charges, lowered fees, the amounts in `pays_for` and each owner's part.
-
-**Not proved:** how much money a lowered fee gives back, or that a builder is never billed for a fee that it has already paid. Both can go wrong if a fee is lowered after some of it went back unspent, as [REVIEWS.md](REVIEWS.md) shows.
+The code around those steps is only tested. It gives them the plans, the rates, the rule for unspent fees and each paid refund's home. It also copies their answers into the report: the fees, what's unpaid, extra charges, lowered fees, the amounts in `pays_for` and each owner's part.
 
 **Checked on every call:** expenses are matched in date order, no payment is collected twice, no new id is given twice, and no payment is spent beyond the part that pays for homes. The proofs rely on these checks, and say nothing of a call that panics.
 
 **Only tested:**
 - That good records are accepted and bad ones refused, such as a paid refund of money that was spent.
-- Which of its homes a payment covers, that marked money goes first, how much makes way and from which payment, and which payment a lowered fee frees.
+- Which of its homes a payment covers, that marked money goes first, how much makes way and from which payment, which payment a lowered fee frees, and which are shown in `pays_for` when more than a fee has been paid.
 - That renumbering changes only the ids, and which id is shown.
-- Which charges an overpaid refund leaves unpaid, and whether it's accepted after some of its payment has gone back unspent.
+- Which charges an overpaid refund leaves unpaid, and whether it's accepted after some of its payment has gone back unspent, including whether its payer was still owed that much.
 - That paying one listed refund leaves the others as they were.
-- That a bounce changes no earlier report and leaves later ones as if the check had never been made, and how much of an overpayment is carried over it.
+- That a bounce changes no earlier report and leaves later ones as if the check had never been made, how much of an overpayment is carried over it, and which refunds would be good with no bounce entered.
+- That a debt is taken off the oldest payment first, and pays off the oldest check first.
 - How a shortfall, or a refund that names no home, is shared among homes, and who gets an odd cent.
 - The order within one day and of each list, and the command.
 

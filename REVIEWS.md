@@ -1,4 +1,5 @@
 # Reviews
+Bugs 1 to 3 below have since been fixed, and so have items 1 and 2. The owner has accepted item 4 as a rule.
 
 ## 2027-01-09, of bb34a35
 Two bugs, both in a fee that's lowered after some of it went back unspent. I found none in bounced checks.
