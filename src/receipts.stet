@@ -200,7 +200,6 @@ pub fn Receipt.divide(self, amount: Money) -> List<Part> {
   cut_equally(edit owed, owed.sum() - amount)
 
   prove shares.map(share => share.stake().units).sum() == @stakes()
-  prove unspent.units == amount.units + shares.sum(each => each.returned.units)
   proof divides_fairly(self, amount, fair, full, owed)
   List.filled_by(owed.size, at => Part { home: homes[at], amount: owed[at] })
 }

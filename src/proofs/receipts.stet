@@ -32,6 +32,7 @@ proof fn divides_fairly(
     every i, share in shares { full[i] + share.returned == fair[i] }
   }
 
+  // So unless some home is ahead, there's no shortfall to cut.
   prove if not receipt.is_any_ahead(amount) {
     full.sum() + shares.sum(share => share.returned) == fair.sum()
   }
