@@ -763,6 +763,13 @@ fn displace(
       edit receipt =
         receipts.get(newest.1) else panic("a payment is never dropped from its account")
       var amount: Money = receipt.give_up(id, left, marked.collected)
+
+      // What was given up is all that's missing, until the marked payment takes its place.
+      prove every other: Text {
+        settled(receipts, other) + marked.settles(other) + (if other == id { amount } else { 0 })
+          == settled(old receipts, other) + (old marked).settles(other)
+      }
+
       if amount == 0 {
         home.unmarked.pop(is_newer)
         continue
