@@ -79,13 +79,22 @@ test "a reader that goes away ends the command quietly" with scenarios {
   })
 }
 
-// The owner's cases for marked payments, renumbered lots and bounced checks. Their records and
-// reports are in cases/.
+// The owner's cases. Their records and reports are in cases/.
 const cases = embed "cases/"
 
 fn case_file(name: Str) -> Text {
   (_, contents) = cases.first_where(file => file.0 == name) else panic("it's in cases/")
   contents.utf8_lossy()
+}
+
+fn case_report(name: Str) -> CommandResult { CommandResult { stdout: case_file("{name}.out") } }
+
+// Unless the test expects something else, a case prints the report that has its name.
+fn check_case(name: Str, options: Str, expected: CommandResult? = none) {
+  with_tool(() => {
+    expect run_command(options, input: case_file("{name}.json"))
+      == (expected else case_report(name))
+  })
 }
 
 test "each fee stays with its own lot" with scenarios {
@@ -97,25 +106,27 @@ test "each fee stays with its own lot" with scenarios {
     ("renumbered", "--as-of 2025-07-01"),
     ("who_paid", "--as-of 2022-04-01 --json"),
   )
-  with_tool(() => {
-    expect run_command(options, input: case_file("{name}.json"))
-      == CommandResult { stdout: case_file("{name}.out") }
-  })
+  check_case(name, options)
 }
 
 test "an old id or an unknown lot is refused" with scenarios {
-  with_tool(() => {
-    expect run_command("--as-of 2022-06-01", input: case_file("old_id.json")) == refused(
-      "permit alder, plan of 2023-04-01, home lot 1: that's the old id of a home that was renumbered"
-    )
-    expect run_command("--as-of 2021-01-01", input: case_file("unknown_lot.json")) == refused(
-      "permit alder, payment R-2, home lot 9: the home isn't in any of the permit's plans"
-    )
-  })
+  (name, options, message) = each(
+    (
+      "old_id",
+      "--as-of 2022-06-01",
+      "plan of 2023-04-01, home lot 1: that's the old id of a home that was renumbered",
+    ),
+    (
+      "unknown_lot",
+      "--as-of 2021-01-01",
+      "payment R-2, home lot 9: the home isn't in any of the permit's plans",
+    ),
+  )
+  check_case(name, options, refused("permit alder, {message}"))
 }
 
 test "a check is left out from the day that it bounces" with scenarios {
-  (input, options, output) = each(
+  (name, options, report) = each(
     ("bounced", "--as-of 2020-03-19", "before_bounce"),
     ("bounced", "--as-of 2020-03-20", "bounced"),
     ("replaced", "--as-of 2026-04-01", "replaced"),
@@ -123,27 +134,15 @@ test "a check is left out from the day that it bounces" with scenarios {
     ("way_back", "--as-of 2020-03-31 --json", "way_back"),
     ("only_check", "--as-of 2027-01-08", "only_check"),
   )
-  with_tool(() => {
-    expect run_command(options, input: case_file("{input}.json"))
-      == CommandResult { stdout: case_file("{output}.out") }
-  })
+  check_case(name, options, case_report(report))
 }
 
 test "a bounce before its payment, or a bounced check's bad homes, is refused" with scenarios {
-  with_tool(() => {
-    expect run_command("--as-of 2020-03-05", input: case_file("early_bounce.json"))
-      == refused("permit oak, payment R-7: it can't have bounced before its own date")
-    expect run_command("--as-of 2020-03-31", input: case_file("bounced_homes.json"))
-      == refused("permit oak, payment R-4, home lot 1: the home is named twice")
-  })
-}
-
-// The owner's cases of wrong reports after a refund had been paid.
-fn check_case(name: Str, options: Str) {
-  with_tool(() => {
-    expect run_command(options, input: case_file("{name}.json"))
-      == CommandResult { stdout: case_file("{name}.out") }
-  })
+  (name, options, message) = each(
+    ("early_bounce", "--as-of 2020-03-05", "R-7: it can't have bounced before its own date"),
+    ("bounced_homes", "--as-of 2020-03-31", "R-4, home lot 1: the home is named twice"),
+  )
+  check_case(name, options, refused("permit oak, payment {message}"))
 }
 
 test "what was paid for a home still counts when its fee rises again" with scenarios {
