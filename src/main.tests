@@ -169,3 +169,42 @@ test "a refund stands when the district hears of a bounce late" with scenarios {
 test "two refunds that were listed together stand when an earlier plan arrives" with scenarios {
   check_case("listed_together", "--as-of 2025-03-05")
 }
+
+test "a ruling, an addition and a gym each count in their own zone" with scenarios {
+  check_case("two_zones", "--as-of 2025-06-01")
+}
+
+test "a leap day's payment can be spent until February 28" with scenarios {
+  check_case("leap_day", "--as-of 2025-03-01")
+}
+
+test "a refund of spent money is refused until it's marked despite_spending" with scenarios {
+  check_case(
+    "was_spent",
+    "--as-of 2025-04-01",
+    refused(
+      "permit oak, payment R-1, refund of 2025-03-01: "
+        + "that money was spent; if it was paid back even so, set despite_spending"
+    ),
+  )
+  check_case("despite_spending", "--as-of 2025-04-01")
+}
+
+test "of two bounced checks with one date, the lower id's debt is paid off first" with scenarios {
+  check_case("same_day_checks", "--as-of 2020-04-01")
+}
+
+test "a later refund doesn't vouch for one that's too large with no bounce entered" with scenarios {
+  check_case(
+    "never_overpaid",
+    "--as-of 2025-04-01",
+    refused(
+      "permit oak, payment R-1, refund of 2020-06-01: "
+        + "it's more than the payment had left to refund for that reason"
+    ),
+  )
+}
+
+test "a payer's refund that's only vouched for comes from the latest charges" with scenarios {
+  check_case("latest_charges", "--as-of 2025-06-01")
+}
