@@ -297,3 +297,18 @@ test "so it needs despite_spending if the check had covered the spending" {
   records.permits["alder"].payments["R-2"].refunded[1].despite_spending = true
   expect outline(records, "2025-03-02").has("annex lacks 1000.00")
 }
+
+// R-3 comes after the bounce, and is 1,000 overpaid. That goes to lot 2, and then the rest moves to
+// lot 3. R-2's refund is there so that the permit needs an allowance for the bounce.
+test "a payment that carries nothing over a bounce isn't held to its latest charges" {
+  var records = paid_twice()
+  records.rules.unspent_goes_to = :payer
+  pay_back(edit records, "R-2", "2020-02-10", 4000)
+  pay(edit records, "R-3", "2020-03-01", 5000)
+  plan(edit records, "2020-04-01", ["house", "flat"])
+  plan(edit records, "2020-05-01", ["", "flat", "house"])
+  paid = PaidRefund { date: day("2025-04-01"), reason: :unspent, principal: 4000, home: "lot 3" }
+  records.permits["alder"].payments["R-3"].refunded.push(paid)
+  pay_back(edit records, "R-3", "2025-05-01", 1000)
+  expect who_paid(records, "2025-05-01") == ["R-3 lot 3 4000.00"]
+}

@@ -271,3 +271,23 @@ test "nor does a bounce between the two refunds make it come from another home" 
   pay_back(edit records, "R-1", "2025-04-01", 1000)
   expect who_paid(records, "2025-04-01") == ["R-1 lot 1 4000.00"]
 }
+
+test "a bounce after an unspent refund lets a late overpaid one come out of another home's money" {
+  var records = with_second_house()
+  pay_owner(edit records, "lot 2", 400)
+  pay_back(edit records, "R-1", "2025-04-01", 1000)
+  expect refusal(records) == too_large("2025-04-01")
+  pay(edit records, "R-2", "2025-03-10", 1)
+  bounce(edit records, "R-2", "2025-03-20")
+  expect who_paid(records, "2025-04-01") == ["R-1 lot 1 3600.00", "R-1 lot 2 400.00"]
+}
+
+test "paying a late overpaid refund in two parts can change whose home is paid for" {
+  var records = district()
+  pay(edit records, "R-1", "2020-01-10", 8000)
+  pay(edit records, "R-2", "2020-01-20", 4000)
+  plan(edit records, "2020-02-01", ["house", "house"])
+  (parts, home) = each<(List<Money>, Str)>(([8000], "lot 1"), ([4000, 4000], "lot 2"))
+  for part in parts { pay_back(edit records, "R-1", "2020-03-01", part) }
+  expect who_paid(records, "2020-03-01") == ["R-2 {home} 4000.00"]
+}
