@@ -4,7 +4,8 @@ import ./fees { HomeFee }
 import ./money { Dollars, Money }
 import ./problems { Reason }
 import ./rates { Design, Rate }
-import ./receipts { Ground, Part, Receipt, Terms, is_allowed, total_for }
+import ./receipts { Ground, Receipt, Terms, is_allowed }
+import ./shares { Part, total_for }
 
 // All the homes on a permit, by their ids. Those that it adds join the line in this order.
 pub type Plan = Map<Text, Design>

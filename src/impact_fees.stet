@@ -13,10 +13,11 @@ import ./paid_refunds { check_owners_are_known, check_was_owed, check_was_unspen
 import ./permits { is_collected, is_recorded, paid_back, replay }
 import ./pools { Fund, may_use }
 import ./problems { Problem }
-import ./receipts { Ground, Part, Receipt }
+import ./receipts { Ground, Receipt }
 import ./records { Records }
 import ./refunds { Refund, refunds_due }
 import ./reports { AtRisk, Fee, Match, PaymentBalance, Report, ZoneBalance }
+import ./shares { Part }
 import ./spending { covered_on, drawn_by, is_eligible, match_zone, outlay_on, uncovered_on }
 
 // A payment in the zone that's being worked on.

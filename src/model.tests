@@ -5,11 +5,12 @@ import ./money { Dollars }
 import ./owed_back { OwedBack }
 import ./permits { Adjustment }
 import ./problems { Problem, Reason }
-import ./receipts { Ground, Part }
+import ./receipts { Ground }
 import ./records { PaidRefund, Records }
 import ./refunds { Refund }
 import ./replats { Replat }
 import ./reports { AtRisk, Match, Report }
+import ./shares { Part }
 import ./spending { Shortfall, Uncovered }
 import ./worlds { Bounces, Cents, DrawnBounce, DrawnExpense, DrawnHome, DrawnPlan, OneOfEight }
 import ./worlds { DrawnPayment, OneOfThree, Tick, World, buyer, date_of, interest_percent }

@@ -1,24 +1,9 @@
 // Where each cent of one payment stands, before any spending is matched to it.
-part proofs/receipts
-
 import time { Date }
+import ./dividing { return_unspent, spread_unspent }
 import ./money { Dollars, Money }
 import ./problems { Reason }
-
-// What a payment does for one home. Money that goes back unspent still settles the home's fee,
-// however that falls and rises, until the home is removed.
-pub data Share {
-  settles: Money = 0,   // Of the home's fee.
-  kept: Money = 0,      // What the district still has of that, or has spent.
-  returned: Money = 0,  // What it has paid back unspent.
-  in_time: Money = 0,   // What it had kept on the deadline, or has now if that's still to come.
-}
-
-// The home's weight when unspent money is divided. Paying a refund doesn't change it.
-pub fn Share.stake(self) -> Money { @kept + @returned }
-
-// One home's part of an amount.
-pub data Part { home: Text, amount: Money }
+import ./shares { Part, Share, by_home, kept_in, stake_in, total_for, total_kept }
 
 // Money is overpaid if a fee was lowered, or if more than the fee was paid.
 pub type Ground = overpaid | unspent
@@ -47,7 +32,7 @@ pub type Receipt {
   reused: List<Part> = [],   // The latest is last.
   charges: List<Part> = [],  // The latest is last.
 }
-  claim @amount == @credit + @shares.values().sum(each => each.kept) + @returned
+  claim @amount == @credit + total_kept(@shares) + @returned
   claim every _, share in @shares { share.kept <= share.settles }
 
   // A payment that names homes never pays for any other.
@@ -63,16 +48,6 @@ pub type Receipt {
 
 pub spec fn is_allowed(home: Str, named: List<Text>?) -> Bool {
   if named is some(ids) { ids.has(home) } else { true }
-}
-
-pub spec fn total_for(parts: [Part], home: Str) -> Dollars {
-  parts.sum(part => if part.home == home { part.amount } else { 0 })
-}
-
-spec fn kept_in(shares: Map<Text, Share>, home: Str) -> Money { shares.get(home)?.kept else 0 }
-
-spec fn stake_in(shares: Map<Text, Share>, home: Str) -> Dollars {
-  if shares.get(home) is some(share) { share.kept + share.returned } else { 0 }
 }
 
 // What a receipt says of its payment, whichever homes it pays for.
@@ -115,7 +90,7 @@ pub fn Receipt.is_marked(self) -> Bool { @homes is not none }
 
 // The part that pays for homes, which is all that the district may spend.
 pub fn Receipt.spendable(self) -> Money {
-  claim result == @shares.values().sum(each => each.kept)
+  claim result == total_kept(@shares)
 
   @amount - @credit - @returned
 }
@@ -155,75 +130,6 @@ pub fn Receipt.pays_for(self, edit limits: Map<Text, Money>) -> List<Part> {
 pub spec fn Receipt.kept_for(self, home: Str) -> Money { @shares.get(home)?.kept else 0 }
 pub spec fn Receipt.gone_for(self, home: Str) -> Dollars { @settles(home) - @kept_for(home) }
 spec fn Receipt.returned_for(self, home: Str) -> Money { @shares.get(home)?.returned else 0 }
-
-spec fn Receipt.stakes(self) -> Int {
-  @shares.values().sum(each => each.kept.units + each.returned.units)
-}
-
-// How far a home would be over its exact share of all the unspent money, if it had this part too.
-// `amount` is what's still unspent, and the result is in cents times `stakes`.
-spec fn Receipt.excess(self, share: Share, part: Money, amount: Money) -> Int {
-  unspent = amount.units + @shares.values().sum(each => each.returned.units)
-  (share.returned.units + part.units) * @stakes()
-    - unspent * (share.kept.units + share.returned.units)
-}
-
-spec fn Receipt.is_any_ahead(self, amount: Money) -> Bool {
-  any share in @shares.values() { @excess(share, 0, amount) > 0 }
-}
-
-// Whether a part brings its home to within a cent of its exact share. It may be less only if some
-// home has had more than its own share.
-pub spec fn Receipt.is_fair(self, home: Str, part: Money, amount: Money) -> Bool {
-  share = @shares.get(home) else return false
-  (part == 0 or @excess(share, part, amount) < @stakes())
-    and (@excess(share, part, amount) > -@stakes() or @is_any_ahead(amount))
-}
-
-// Divides what's still unspent among the payment's homes. What has gone back is divided along with
-// it and then taken off, so that paying one home's part leaves the others' as they were.
-pub fn Receipt.divide(self, amount: Money) -> List<Part> {
-  require amount <= @spendable()
-  claim result.sum(part => part.amount) == amount
-  claim every part in result { @is_fair(part.home, part.amount, amount) }
-  claim amount == 0 or result.map(part => part.home) == @shares.keys()
-
-  if amount == 0 { return [] }
-  (homes, shares) = (@shares.keys(), @shares.values())
-  unspent: Dollars = amount + shares.sum(share => share.returned)
-  fair = unspent.split_by_weights(shares.map(share => share.stake().units))
-    else panic("some of the payment is spendable")
-  var owed = List<Money>.filled_by(fair.size, at => max(0, fair[at] - shares[at].returned))
-
-  // A home that has had more than its share leaves the others short.
-  spec full = owed
-  cut_equally(edit owed, owed.sum() - amount)
-
-  prove shares.map(share => share.stake().units).sum() == @stakes()
-  proof divides_fairly(self, amount, fair, full, owed)
-  List.filled_by(owed.size, at => Part { home: homes[at], amount: owed[at] })
-}
-
-// Takes the same from each amount, as far as it goes, with the odd cents from the last ones.
-fn cut_equally(edit amounts: List<Money>, total: Money) {
-  require total <= amounts.sum()
-  claim amounts.size == (old amounts).size and amounts.sum() == (old amounts).sum() - total
-  claim every at, amount in amounts { amount <= (old amounts)[at] }
-  claim if total == 0 { amounts == old amounts }
-
-  var left = total
-  while left > 0 {
-    each = Dollars.units(max(1, left.units / amounts.count(amount => amount > 0)))
-    for at in reverse 0..amounts.size {
-      invariant amounts.size == (old amounts).size
-        and amounts.sum() - left == (old amounts).sum() - total
-
-      cut = min(min(each, amounts[at]), left)
-      amounts[at] -= cut
-      left -= cut
-    }
-  }
-}
 
 // Pays as much of a home's unpaid fee as the credit covers.
 pub fn Receipt.pay_for(edit self, home: Str, edit unpaid: Money) {
@@ -275,15 +181,6 @@ pub fn Receipt.overpaid_limit(self, is_all_payers: Bool) -> Money {
   traced = by_home(@reused).map((home, amount) => min(amount, @shares[home].kept)).sum()
   left = @credit + if is_all_payers { @spendable() } else { traced }
   @returned - @shares.values().sum(share => share.returned) + min(@refundable, left)
-}
-
-fn by_home(parts: [Part]) -> Map<Text, Money> {
-  claim every id: Text { (result.get(id) else 0) == total_for(parts, id) }
-  claim result.values().sum() == parts.sum(part => part.amount)
-
-  var totals = Map<Text, Money>()
-  for part in parts { totals.get_or_insert(part.home, 0) += part.amount }
-  totals
 }
 
 // Takes what was promised to be in the latest charges, so that no earlier one can stand in for it
@@ -507,9 +404,9 @@ fn Receipt.swap(edit self, amount: Money, day: Date) -> List<Part> {
   cut_latest(edit @charges, by_home(cuts))
   @credit = 0
   @refundable -= min(amount, @refundable)
-  @returned += amount - moved
+  @returned += amount
   if @refundable == 0 { @reused.clear() }
-  @spread_unspent(moved)
+  spread_unspent(edit @shares, moved)
   @swaps.push(Swap { date: day, left: @spendable() })
   unpaid
 }
@@ -668,32 +565,9 @@ pub fn Receipt.pay_back_unspent(edit self, amount: Money, day: Date, home: Text?
   if amount == 0 { return }
   if home is some(id) {
     return_unspent(edit @shares, id, amount)
-    @returned += amount
   } else {
-    @spread_unspent(amount)
-  }
-}
-
-fn Receipt.spread_unspent(edit self, amount: Money) {
-  require amount <= @spendable()
-  claim @terms() == Terms { ..(old self).terms(), returned: old @returned + amount }
-  claim every id: Text {
-    @settles(id) == (old self).settles(id) and @kept_for(id) <= (old self).kept_for(id)
-  }
-
-  parts = @divide(amount)
-  for at, part in parts {
-    invariant @shares.values().sum(each => each.kept) + parts[..at].sum(done => done.amount)
-      == (old @shares).values().sum(each => each.kept)
-
-    return_unspent(edit @shares, part.home, part.amount)
+    spread_unspent(edit @shares, amount)
   }
 
   @returned += amount
-}
-
-fn return_unspent(edit shares: Map<Text, Share>, home: Str, amount: Money) {
-  edit share = shares.get(home) else panic("the payment has kept money for this home")
-  share.kept -= amount
-  share.returned += amount
 }

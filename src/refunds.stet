@@ -1,6 +1,7 @@
 // What has to go back from a payment, to whom, and with how much interest.
 import time { Date }
 import ./balances { Balance, expired }
+import ./dividing { divide, is_fair }
 import ./money { Dollars, Money }
 import ./numbering { Numbering, is_same_home }
 import ./problems { Reason }
@@ -108,7 +109,7 @@ pub fn refunds_due(
   claim if succeeds {
     every refund in result {
       if refund.home is some(home) {
-        receipt.is_fair(home, refund.principal, receipt.spendable() - spent)
+        is_fair(receipt.shares, home, refund.principal, receipt.spendable() - spent)
       }
     }
   }
@@ -164,7 +165,7 @@ fn debts(
 
   claim every debt in result {
     if debt.home is some(home) {
-      receipt.is_fair(home, debt.principal, expired(receipt, spent, as_of))
+      is_fair(receipt.shares, home, debt.principal, expired(receipt, spent, as_of))
     }
   }
 
@@ -178,7 +179,7 @@ fn debts(
 
   [to_payer] + match rules.unspent_goes_to {
     :payer => [Debt { ..to_payer, reason: :unspent, principal: unspent }]
-    :owner => receipt.divide(unspent).map(part => Debt {
+    :owner => divide(receipt.shares, unspent).map(part => Debt {
       reason: :unspent,
       home: part.home,
       recipient: owner(permit, numbering, part.home, as_of),

@@ -5,8 +5,8 @@ import ./balances { Balance }
 import ./money { Money }
 import ./owed_back { OwedBack }
 import ./permits { Adjustment }
-import ./receipts { Part }
 import ./refunds { Refund }
+import ./shares { Part }
 import ./spending { Uncovered }
 
 pub data Report {
