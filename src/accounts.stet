@@ -38,7 +38,7 @@ pub type Account {
   claim every id: Text { is_counted(@homes, @spare, id, settled(@receipts, id)) }
   claim every id: Text { kept(@receipts, id) <= fee_for(@homes, id) }
   claim are_waiting(@homes, @waiting)
-  claim every _, receipt in @receipts { receipt.credit <= receipt.refundable }
+  claim every _, receipt in @receipts { receipt.credit <= receipt.refundable() }
 
 // Whether nothing is unpaid for the homes that are named, or for any home if none are.
 pub spec fn is_paid_up(homes: Map<Text, Home>, named: List<Text>?) -> Bool {
@@ -113,7 +113,7 @@ pub spec fn terms_of(receipts: Map<Text, Receipt>, id: Str) -> Terms? {
 }
 
 spec fn refundable(receipts: Map<Text, Receipt>, id: Str) -> Money {
-  receipts.get(id)?.refundable else 0
+  receipts.get(id)?.refundable() else 0
 }
 
 spec fn credit_of(receipts: Map<Text, Receipt>, id: Str) -> Money {
@@ -190,7 +190,7 @@ pub fn Account.collect(edit self, take receipt: Receipt) {
   proved require receipt.shares.is_empty()
   proved require is_applied(@receipts, @homes, receipt.collected)
   spec terms = (old receipt).terms()
-  spec promised = old receipt.refundable
+  spec promised = old receipt.refundable()
 
   claim every id: Text {
     terms_of(@receipts, id) == if id == terms.id { terms } else { terms_of(old @receipts, id) }
@@ -266,13 +266,13 @@ pub fn Account.pay_back(
   }
 
   claim if ground is :overpaid and (old @receipts).get(payment) is some(was) {
-    if amount <= was.credit or amount <= was.refundable and not was.has_returned_unspent() {
+    if amount <= was.credit or amount <= was.refundable() and not was.has_returned_unspent() {
       succeeds
     }
   }
 
   claim if ground is :overpaid and (old @receipts).get(payment) is some(was) {
-    if was.is_vouched_for(amount) { succeeds } else { fails or amount <= was.refundable }
+    if was.is_vouched_for(amount) { succeeds } else { fails or amount <= was.refundable() }
   }
 
   // Charges that are unpaid again are covered by any other overpaid money that's still in time.
@@ -594,7 +594,7 @@ fn apply_credit(edit receipt: Receipt, edit homes: Map<Text, Home>, edit waiting
   claim waiting.cents - receipt.credit.units == old waiting.cents - (old receipt.credit).units
   claim receipt.terms() == (old receipt).terms()
   claim every id: Text { receipt.gone_for(id) == (old receipt).gone_for(id) }
-  claim receipt.credit <= old receipt.credit and receipt.refundable == old receipt.refundable
+  claim receipt.credit <= old receipt.credit and receipt.refundable() == old receipt.refundable()
   claim every id: Text { identical(homes.get(id)?.fee, (old homes).get(id)?.fee) }
   claim every id: Text {
     unpaid_for(homes, id) + receipt.settles(id)
@@ -647,7 +647,7 @@ fn make_way(
   claim marked.terms() == (old marked).terms()
   claim every id: Text { marked.gone_for(id) == (old marked).gone_for(id) }
   claim every id: Text { gone(receipts, id) == gone(old receipts, id) }
-  claim marked.credit <= old marked.credit and marked.refundable == old marked.refundable
+  claim marked.credit <= old marked.credit and marked.refundable() == old marked.refundable()
   claim every id: Text { terms_of(receipts, id) == terms_of(old receipts, id) }
   claim every id: Text { refundable(receipts, id) == refundable(old receipts, id) }
   claim every id: Text { credit_of(receipts, id) == credit_of(old receipts, id) }
@@ -709,7 +709,7 @@ fn displace(
   claim marked.terms() == (old marked).terms()
   claim every id: Text { marked.gone_for(id) == (old marked).gone_for(id) }
   claim every id: Text { gone(receipts, id) == gone(old receipts, id) }
-  claim marked.credit <= old marked.credit and marked.refundable == old marked.refundable
+  claim marked.credit <= old marked.credit and marked.refundable() == old marked.refundable()
   claim every id: Text { terms_of(receipts, id) == terms_of(old receipts, id) }
   claim every id: Text { refundable(receipts, id) == refundable(old receipts, id) }
   claim loose(receipts, day) <= loose(old receipts, day) + most.units

@@ -333,7 +333,7 @@ fn receipt_for(permit: Permit, id: Str, rules: Rules, numbering: Numbering, as_o
     result.id == id
       and is_recorded(result.terms(), permit, rules)
       and result.returned == 0
-      and result.refundable == 0
+      and result.refundable() == 0
       and result.shares.is_empty()
   }
 

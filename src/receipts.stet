@@ -1,5 +1,6 @@
 // Where each cent of one payment stands, before any spending is matched to it.
 import time { Date }
+import ./allowances { Allowances }
 import ./dividing { return_unspent, spread_unspent }
 import ./money { Dollars, Money }
 import ./problems { Reason }
@@ -12,10 +13,7 @@ pub type Ground = overpaid | unspent
 // `left` is what the district then had of the payment, or had spent.
 pub data Swap { date: Date, left: Money }
 
-// `credit` is the part that pays for no home, which the payer can have back. `refundable` is the
-// most that has been overpaid or promised, less the overpaid refunds since then, and `reused` is
-// what the payment has paid for homes while that was above 0. Its refunds need no other grounds
-// until they come to `vouched`, and until then `charges` is all that it has paid for homes.
+// `credit` is the part that pays for no home, which the payer can have back.
 pub type Receipt {
   pub readonly id: Text,
   pub readonly payer: Text,
@@ -26,11 +24,8 @@ pub type Receipt {
   pub readonly credit: Money,
   pub readonly shares: Map<Text, Share> = Map(),  // By home.
   pub readonly returned: Money = 0,               // What the district has paid back.
-  pub readonly refundable: Money = 0,
-  pub readonly vouched: Money = 0,
+  pub readonly allowances: Allowances = Allowances {},
   pub readonly swaps: List<Swap> = [],
-  reused: List<Part> = [],   // The latest is last.
-  charges: List<Part> = [],  // The latest is last.
 }
   claim @amount == @credit + total_kept(@shares) + @returned
   claim every _, share in @shares { share.kept <= share.settles }
@@ -39,12 +34,16 @@ pub type Receipt {
   claim every id, _ in @shares { is_allowed(id, @homes) }
 
   // Money that was overpaid can be traced to the homes that it has paid for since.
-  claim @refundable <= @credit + @reused.sum(part => part.amount)
-  claim every id: Text { total_for(@reused, id) <= stake_in(@shares, id) }
+  claim @allowances.overpaid.left <= @credit + @allowances.overpaid.charges.sum(part => part.amount)
+  claim every id: Text {
+    total_for(@allowances.overpaid.charges, id) <= stake_in(@shares, id)
+  }
 
   // So can all that's kept, for as long as a refund is vouched for.
-  claim @vouched <= @amount
-  claim @vouched <= @returned or every id: Text { kept_in(@shares, id) <= total_for(@charges, id) }
+  claim @allowances.vouched.left <= @amount - @returned
+  claim @allowances.vouched.left == 0 or every id: Text {
+    kept_in(@shares, id) <= total_for(@allowances.vouched.charges, id)
+  }
 
 pub spec fn is_allowed(home: Str, named: List<Text>?) -> Bool {
   if named is some(ids) { ids.has(home) } else { true }
@@ -149,49 +148,58 @@ pub fn Receipt.pay_for(edit self, home: Str, edit unpaid: Money) {
   share.settles += amount
   share.kept += amount
   share.in_time += amount
-  if @refundable > 0 { @reused.push(Part { home, amount }) }
-  if @vouched > @returned { @charges.push(Part { home, amount }) }
+  @allowances.note_charge(home, amount)
 }
+
+// How much may go back as overpaid without being vouched for.
+pub fn Receipt.refundable(self) -> Money { @allowances.overpaid.left }
 
 // Call this once the credit has paid what it can. What's left is overpaid, and may be paid back on
 // any later day.
-pub fn Receipt.note_overpaid(edit self) { @refundable = max(@refundable, @credit) }
+pub fn Receipt.note_overpaid(edit self) { @allowances.overpaid.left = max(@refundable(), @credit) }
 
 // Lets this much of a new payment be paid back as overpaid, whatever homes it goes on to pay for.
 pub fn Receipt.promise(edit self, amount: Money) {
   require amount <= @credit
 
-  @refundable = amount
+  @allowances.overpaid.left = amount
 }
 
 // Accepts a new payment's overpaid refunds until all of its refunds come to this much.
 pub fn Receipt.vouch_for(edit self, amount: Money) {
-  require amount <= @amount
+  require amount <= @credit
   proved require @shares.is_empty()
 
-  @vouched = amount
+  @allowances.vouched.left = amount
 }
 
-pub fn Receipt.is_vouched_for(self, amount: Money) -> Bool { amount <= @vouched - @returned }
+pub fn Receipt.is_vouched_for(self, amount: Money) -> Bool { amount <= @allowances.vouched.left }
 
 // What the payment's overpaid refunds may come to, counting those that have been paid. Money that
 // has gone back unspent can't go back again, but other money may stand in for it if it's all the
 // payer's.
 pub fn Receipt.overpaid_limit(self, is_all_payers: Bool) -> Money {
-  traced = by_home(@reused).map((home, amount) => min(amount, @shares[home].kept)).sum()
+  traced = by_home(@allowances.overpaid.charges)
+    .map((home, amount) => min(amount, @shares[home].kept))
+    .sum()
   left = @credit + if is_all_payers { @spendable() } else { traced }
-  @returned - @shares.values().sum(share => share.returned) + min(@refundable, left)
+  @returned - @shares.values().sum(share => share.returned) + min(@refundable(), left)
 }
 
 // Takes what was promised to be in the latest charges, so that no earlier one can stand in for it
 // once it has gone back unspent.
 pub fn Receipt.place_promised(edit self) {
   var shares = copy @shares
-  latest = take_back(edit shares, @reused, max(0, @refundable - @credit), false) catch _ {
+  latest = take_back(
+    edit shares,
+    @allowances.overpaid.charges,
+    max(0, @refundable() - @credit),
+    false,
+  ) catch _ {
     return  // Some has gone back already, so it was placed then.
   }
 
-  @reused = latest.reversed()
+  @allowances.overpaid.charges = latest.reversed()
 }
 
 // Keeps no more for each home than its limit, and turns the rest back into credit. What's kept
@@ -247,8 +255,7 @@ pub fn Receipt.keep_within(edit self, edit limits: Map<Text, Money>, day: Date) 
     share = Share { ..share, settles, kept, in_time }
   }
 
-  cut_latest(edit @charges, copy freed)
-  cut_latest(edit @reused, freed)
+  @allowances.forget(freed)
 }
 
 // Only unmarked money that's within its deadline makes way for a marked payment.
@@ -275,40 +282,8 @@ pub fn Receipt.give_up(edit self, home: Str, most: Money, day: Date) -> Money {
   @credit += amount
   var freed = Map<Text, Money>()
   freed[home] = amount
-  cut_latest(edit @charges, copy freed)
-  cut_latest(edit @reused, freed)
+  @allowances.forget(freed)
   amount
-}
-
-// Takes each home's amount off its latest parts, as far as they go.
-fn cut_latest(edit parts: List<Part>, take amounts: Map<Text, Money>) {
-  claim parts.sum(part => part.amount)
-    >= (old parts).sum(part => part.amount) - (old amounts).values().sum()
-  claim every id: Text {
-    total_for(parts, id) == max(0, total_for(old parts, id) - ((old amounts).get(id) else 0))
-  }
-
-  for at in reverse 0..parts.size {
-    invariant parts.size == (old parts).size and parts[..at] == (old parts)[..at]
-    invariant parts.sum(part => part.amount) - amounts.values().sum()
-      == (old parts).sum(part => part.amount) - (old amounts).values().sum()
-    invariant every id: Text {
-      (amounts.get(id) else 0)
-        == max(0, ((old amounts).get(id) else 0) - total_for((old parts)[at..], id))
-    }
-
-    invariant every id: Text {
-      total_for(parts, id) - (amounts.get(id) else 0)
-        == total_for(old parts, id) - ((old amounts).get(id) else 0)
-    }
-
-    edit left = amounts.get(parts[at].home) else continue
-    cut = min(left, parts[at].amount)
-    parts[at].amount -= cut
-    left -= cut
-  }
-
-  parts.retain(part => part.amount > 0)
 }
 
 pub spec fn Receipt.has_returned_unspent(self) -> Bool {
@@ -330,15 +305,15 @@ pub fn Receipt.pay_back_overpaid(
   claim @terms() == Terms { ..was.terms(), returned: @returned }
 
   // What was overpaid can go back once, unless some of the payment has gone back unspent.
-  claim if succeeds { @refundable == max(0, was.refundable - amount) }
-  claim if was.is_vouched_for(amount) { succeeds } else { fails or amount <= was.refundable }
-  claim if amount <= was.refundable and (amount <= was.credit or not was.has_returned_unspent()) {
+  claim if succeeds { @refundable() == max(0, was.refundable() - amount) }
+  claim if was.is_vouched_for(amount) { succeeds } else { fails or amount <= was.refundable() }
+  claim if amount <= was.refundable() and (amount <= was.credit or not was.has_returned_unspent()) {
     succeeds
   }
 
   // If that went to the payer, it's enough that this much of the payment hasn't gone back.
   claim if is_all_payers and day > was.deadline {
-    if amount <= min(was.refundable, was.amount - was.returned) { succeeds }
+    if amount <= min(was.refundable(), was.amount - was.returned) { succeeds }
   }
 
   // It comes from the credit first, and the rest no longer pays for any home.
@@ -360,27 +335,31 @@ pub fn Receipt.pay_back_overpaid(
   }
 
   is_vouched = @is_vouched_for(amount)
-  if amount > @refundable and not is_vouched { fail :refund_too_large }
+  if amount > @refundable() and not is_vouched { fail :refund_too_large }
   var unpaid = List<Part>()
   if amount > @credit {
     may_swap = is_all_payers and day > @deadline and amount <= @amount - @returned
-    if may_swap and amount > @refundable { return @swap(amount, day) }
+    if may_swap and amount > @refundable() { return @swap(amount, day) }
     var shares = copy @shares
-    parts = if is_vouched and not may_swap { @charges[..] } else { @reused[..] }
+    parts = if is_vouched and not may_swap {
+      @allowances.vouched.charges[..]
+    } else {
+      @allowances.overpaid.charges[..]
+    }
+
     unpaid = take_back(edit shares, parts, amount - @credit, day <= @deadline) catch reason {
       if may_swap { return @swap(amount, day) }
       fail reason
     }
 
     @shares = shares
-    cut_latest(edit @reused, by_home(unpaid))
-    cut_latest(edit @charges, by_home(unpaid))
+    @allowances.forget(by_home(unpaid))
   }
 
   @credit -= min(amount, @credit)
-  @refundable -= min(amount, @refundable)
   @returned += amount
-  if @refundable == 0 { @reused.clear() }
+  @allowances.overpaid.use_up(amount)
+  @allowances.vouched.use_up(amount)
   unpaid
 }
 
@@ -391,21 +370,27 @@ fn Receipt.swap(edit self, amount: Money, day: Date) -> List<Part> {
   spec was = old self
 
   claim @terms() == Terms { ..was.terms(), returned: was.returned + amount }
-  claim @credit == 0 and @refundable == max(0, was.refundable - amount) and not result.is_empty()
+  claim @credit == 0
+    and @refundable() == max(0, was.refundable() - amount)
+    and not result.is_empty()
   claim @swaps == was.swaps + [Swap { date: day, left: @spendable() }]
   claim every id: Text {
     @settles(id) == was.settles(id) - total_for(result, id) and @kept_for(id) <= was.kept_for(id)
   }
 
-  parts = if @is_vouched_for(amount) { @charges[..] } else { @reused[..] }
+  parts = if @is_vouched_for(amount) {
+    @allowances.vouched.charges[..]
+  } else {
+    @allowances.overpaid.charges[..]
+  }
+
   cuts = latest_of(parts, amount - @credit)
   (unpaid, moved) = cut_stakes(edit @shares, cuts)
-  cut_latest(edit @reused, by_home(cuts))
-  cut_latest(edit @charges, by_home(cuts))
+  @allowances.forget(by_home(cuts))
   @credit = 0
-  @refundable -= min(amount, @refundable)
   @returned += amount
-  if @refundable == 0 { @reused.clear() }
+  @allowances.overpaid.use_up(amount)
+  @allowances.vouched.use_up(amount)
   spread_unspent(edit @shares, moved)
   @swaps.push(Swap { date: day, left: @spendable() })
   unpaid
@@ -570,4 +555,5 @@ pub fn Receipt.pay_back_unspent(edit self, amount: Money, day: Date, home: Text?
   }
 
   @returned += amount
+  @allowances.vouched.use_up(amount)
 }
