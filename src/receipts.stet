@@ -1,6 +1,6 @@
 // Where each cent of one payment stands, before any spending is matched to it.
 import time { Date }
-import ./allowances { Allowances }
+import ./allowances { Allowances, Taken }
 import ./dividing { return_unspent, spread_unspent }
 import ./money { Dollars, Money }
 import ./problems { Reason }
@@ -39,10 +39,10 @@ pub type Receipt {
     total_for(@allowances.overpaid.charges, id) <= stake_in(@shares, id)
   }
 
-  // So can all that's kept, for as long as a refund is vouched for.
+  // So can all of its stakes in homes, for as long as a refund is vouched for.
   claim @allowances.vouched.left <= @amount - @returned
   claim @allowances.vouched.left == 0 or every id: Text {
-    kept_in(@shares, id) <= total_for(@allowances.vouched.charges, id)
+    stake_in(@shares, id) <= total_for(@allowances.vouched.charges, id)
   }
 
 pub spec fn is_allowed(home: Str, named: List<Text>?) -> Bool {
@@ -189,17 +189,11 @@ pub fn Receipt.overpaid_limit(self, is_all_payers: Bool) -> Money {
 // Takes what was promised to be in the latest charges, so that no earlier one can stand in for it
 // once it has gone back unspent.
 pub fn Receipt.place_promised(edit self) {
-  var shares = copy @shares
-  latest = take_back(
-    edit shares,
-    @allowances.overpaid.charges,
-    max(0, @refundable() - @credit),
-    false,
-  ) catch _ {
-    return  // Some has gone back already, so it was placed then.
-  }
+  edit overpaid = @allowances.overpaid
 
-  @allowances.overpaid.charges = latest.reversed()
+  // If too little is there, some has gone back already, and it was placed then.
+  latest = overpaid.take_back(max(0, overpaid.left - @credit), @shares, :kept) else return
+  overpaid.charges = latest.charges.reversed()
 }
 
 // Keeps no more for each home than its limit, and turns the rest back into credit. What's kept
@@ -334,26 +328,20 @@ pub fn Receipt.pay_back_overpaid(
       and every id: Text { @kept_for(id) == was.kept_for(id) - total_for(result, id) }
   }
 
-  is_vouched = @is_vouched_for(amount)
-  if amount > @refundable() and not is_vouched { fail :refund_too_large }
+  if amount > @refundable() and not @is_vouched_for(amount) { fail :refund_too_large }
+  if amount > @amount - @returned { fail :refund_too_large }
   var unpaid = List<Part>()
   if amount > @credit {
-    may_swap = is_all_payers and day > @deadline and amount <= @amount - @returned
-    if may_swap and amount > @refundable() { return @swap(amount, day) }
-    var shares = copy @shares
-    parts = if is_vouched and not may_swap {
-      @allowances.vouched.charges[..]
-    } else {
-      @allowances.overpaid.charges[..]
-    }
+    taken = @find_in_charges(amount, day, is_all_payers) else fail :refund_too_large
+    @shares = take taken.shares
+    @allowances.forget(by_home(taken.charges))
+    unpaid = take taken.unpaid
 
-    unpaid = take_back(edit shares, parts, amount - @credit, day <= @deadline) catch reason {
-      if may_swap { return @swap(amount, day) }
-      fail reason
+    // What had gone back is divided among the homes again, as if this refund had been paid first.
+    if taken.returned > 0 {
+      spread_unspent(edit @shares, taken.returned)
+      @swaps.push(Swap { date: day, left: @amount - @returned - amount })
     }
-
-    @shares = shares
-    @allowances.forget(by_home(unpaid))
   }
 
   @credit -= min(amount, @credit)
@@ -363,165 +351,24 @@ pub fn Receipt.pay_back_overpaid(
   unpaid
 }
 
-// Pays back the credit and the latest charges, even where those have gone back unspent. What had
-// gone back is then divided among the homes again, as if this refund had been paid first.
-fn Receipt.swap(edit self, amount: Money, day: Date) -> List<Part> {
-  require @credit < amount <= @amount - @returned
-  spec was = old self
+// Finds the part of an overpaid refund that's beyond the credit.
+fn Receipt.find_in_charges(self, amount: Money, day: Date, is_all_payers: Bool) -> Taken? {
+  proved require amount > @credit
 
-  claim @terms() == Terms { ..was.terms(), returned: was.returned + amount }
-  claim @credit == 0
-    and @refundable() == max(0, was.refundable() - amount)
-    and not result.is_empty()
-  claim @swaps == was.swaps + [Swap { date: day, left: @spendable() }]
-  claim every id: Text {
-    @settles(id) == was.settles(id) - total_for(result, id) and @kept_for(id) <= was.kept_for(id)
+  (rest, is_in_time) = (amount - @credit, day <= @deadline)
+  Allowances { overpaid, vouched } = @allowances
+  widest = if @is_vouched_for(amount) { vouched } else { overpaid }
+
+  // Money that has gone back to an owner is out of reach, and none goes back before the deadline.
+  if not is_all_payers or is_in_time { return widest.take_back(rest, @shares, :kept, is_in_time) }
+
+  // A payer's refund passes over such money too, if it can. It looks only in what was overpaid, or
+  // a vouched one would reach an older charge where, with no bounce, it would have been a swap.
+  if amount <= overpaid.left and overpaid.take_back(rest, @shares, :kept) is some(taken) {
+    return taken
   }
 
-  parts = if @is_vouched_for(amount) {
-    @allowances.vouched.charges[..]
-  } else {
-    @allowances.overpaid.charges[..]
-  }
-
-  cuts = latest_of(parts, amount - @credit)
-  (unpaid, moved) = cut_stakes(edit @shares, cuts)
-  @allowances.forget(by_home(cuts))
-  @credit = 0
-  @returned += amount
-  @allowances.overpaid.use_up(amount)
-  @allowances.vouched.use_up(amount)
-  spread_unspent(edit @shares, moved)
-  @swaps.push(Swap { date: day, left: @spendable() })
-  unpaid
-}
-
-// The last of these charges, up to this amount.
-fn latest_of(charges: [Part], amount: Money) -> List<Part> {
-  claim result.sum(part => part.amount) == amount
-
-  var latest = List<Part>(), left = amount
-  for part in reverse charges {
-    invariant latest.sum(each => each.amount) + left == amount
-
-    cut = min(left, part.amount)
-    if cut > 0 { latest.push(Part { home: part.home, amount: cut }) }
-    left -= cut
-  }
-
-  if left > 0 { panic("what may be paid back can be traced to the charges") }
-  latest
-}
-
-// Takes each part from what's kept for its home, and then from what has gone back. Returns what the
-// homes no longer have settled, and how much had gone back.
-fn cut_stakes(edit shares: Map<Text, Share>, cuts: [Part]) -> (List<Part>, Money) {
-  claim result.0.size == cuts.size
-  claim shares.values().sum(each => each.kept) + cuts.sum(cut => cut.amount)
-    == (old shares).values().sum(each => each.kept) + result.1
-  claim every id: Text {
-    (after, before) = (shares.get(id) else Share {}, (old shares).get(id) else Share {})
-    after.settles == before.settles - total_for(result.0, id)
-      and after.kept == max(0, before.kept - total_for(cuts, id))
-      and stake_in(shares, id) == stake_in(old shares, id) - total_for(cuts, id)
-      and (before.kept > before.settles or after.kept <= after.settles)
-      and shares.has(id) == (old shares).has(id)
-  }
-
-  var unpaid = List<Part>(), moved: Money = 0
-  for at, Part { home, amount } in cuts {
-    invariant shares.values().sum(each => each.kept) + cuts[..at].sum(cut => cut.amount)
-      == (old shares).values().sum(each => each.kept) + moved
-    invariant every id: Text {
-      (after, before) = (shares.get(id) else Share {}, (old shares).get(id) else Share {})
-      after.settles == before.settles - total_for(unpaid, id)
-        and after.kept == max(0, before.kept - total_for(cuts[..at], id))
-        and stake_in(shares, id) == stake_in(old shares, id) - total_for(cuts[..at], id)
-        and (before.kept > before.settles or after.kept <= after.settles)
-        and shares.has(id) == (old shares).has(id)
-    }
-
-    edit share = shares.get(home) else panic("the payment has paid for this home")
-    kept = min(amount, share.kept)
-    settles = min(amount, share.settles)  // It's 0 if the home has been removed since.
-    share.kept -= kept
-    share.returned -= amount - kept
-    share.settles -= settles
-    moved += amount - kept
-    unpaid.push(Part { home, amount: settles })
-  }
-
-  (unpaid, moved)
-}
-
-// Whether a home's share keeps and settles this much less than it did.
-spec fn is_cut_by(now: Map<Text, Share>, was: Map<Text, Share>, home: Str, cut: Dollars) -> Bool {
-  (after, before) = (now.get(home) else Share {}, was.get(home) else Share {})
-  after.settles == before.settles - cut
-    and after.kept == before.kept - cut
-    and after.returned == before.returned
-}
-
-// Takes an amount from the latest of these charges. Money that has gone back unspent is passed
-// over, since it can't go back again.
-fn take_back(
-  edit shares: Map<Text, Share>,
-  charges: [Part],
-  amount: Money,
-  is_in_time: Bool,
-) -> List<Part> fails Reason {
-  claim if succeeds {
-    result.sum(part => part.amount) == amount
-      and shares.values().sum(each => each.kept)
-        == (old shares).values().sum(each => each.kept) - amount
-  }
-
-  claim if succeeds {
-    every id: Text {
-      total_for(result, id) <= total_for(charges, id)
-        and is_cut_by(shares, old shares, id, total_for(result, id))
-    }
-  }
-
-  spec is_all_there = every id: Text { total_for(charges, id) <= kept_in(old shares, id) }
-  spec is_all_listed = every id: Text { kept_in(old shares, id) <= total_for(charges, id) }
-  claim if is_all_there and amount <= charges.sum(part => part.amount) { succeeds }
-  claim if is_all_listed and amount <= (old shares).values().sum(each => each.kept) { succeeds }
-
-  var taken = List<Part>(), left = amount
-  for at, part in reverse charges {
-    invariant taken.sum(each => each.amount) == amount - left
-    invariant shares.values().sum(each => each.kept) + amount - left
-      == (old shares).values().sum(each => each.kept)
-    invariant every id: Text { is_cut_by(shares, old shares, id, total_for(taken, id)) }
-    invariant if is_all_there {
-      left == max(0, amount - charges[at..].sum(each => each.amount))
-    }
-
-    invariant if is_all_listed and left > 0 {
-      every id: Text { kept_in(shares, id) <= total_for(charges[..at], id) }
-    }
-
-    invariant every id: Text { total_for(taken, id) <= total_for(charges[at..], id) }
-
-    prove total_for(charges[at..], part.home) <= total_for(charges, part.home)
-    prove total_for(taken, part.home) + part.amount <= total_for(charges, part.home)
-    edit share = shares.get(part.home) else panic("the payment has paid for this home")
-    cut = min(min(left, part.amount), share.kept)
-    if cut == 0 { continue }
-    left -= cut
-    share.settles -= cut
-    share.kept -= cut
-    if is_in_time { share.in_time = share.kept }
-    taken.push(Part { home: part.home, amount: cut })
-  }
-
-  prove if is_all_listed and left > 0 {
-    every _, share in shares { share.kept == 0 }
-  }
-
-  if left > 0 { fail :refund_too_large }
-  taken
+  widest.take_back(rest, @shares, :kept_or_returned)
 }
 
 // Records that the district paid back money that went unspent, which can't be spent or refunded
