@@ -190,7 +190,7 @@ pub fn Account.collect(edit self, take receipt: Receipt) {
   proved require receipt.shares.is_empty()
   proved require is_applied(@receipts, @homes, receipt.collected)
   spec terms = (old receipt).terms()
-  spec promised = old receipt.refundable()
+  spec carried_over = old receipt.refundable()
 
   claim every id: Text {
     terms_of(@receipts, id) == if id == terms.id { terms } else { terms_of(old @receipts, id) }
@@ -212,7 +212,7 @@ pub fn Account.collect(edit self, take receipt: Receipt) {
   claim every id: Text {
     refundable(@receipts, id)
       == if id == terms.id {
-        max(promised, credit_of(@receipts, id))
+        max(carried_over, credit_of(@receipts, id))
       } else {
         refundable(old @receipts, id)
       }
@@ -295,16 +295,6 @@ pub fn Account.pay_back(
   proof settled_is_kept_or_gone(@receipts)
   apply_credits(edit @receipts, edit @homes, edit @waiting, day)
   proof settled_is_kept_or_gone(@receipts)
-}
-
-pub fn Account.place_promised(edit self, payment: Str) {
-  claim identical(@homes, old @homes)
-  claim every id: Text { terms_of(@receipts, id) == terms_of(old @receipts, id) }
-  claim every day: Date {
-    if is_applied(old @receipts, old @homes, day) { is_applied(@receipts, @homes, day) }
-  }
-
-  if edit @receipts.get(payment) is some(receipt) { receipt.place_promised() }
 }
 
 // How much of each home's fee each payment settles. Where more than a fee has been paid, the oldest

@@ -1,5 +1,6 @@
 // Why an overpaid refund may still be paid once its money has gone toward homes, and which charges
 // it then comes from.
+import time { Date }
 import ./money { Dollars, Money }
 import ./shares { Part, Share, kept_in, stake_in, total_for, total_kept }
 
@@ -123,8 +124,9 @@ pub fn Allowance.take_back(
 
 // A refund needs just one of these to cover it.
 pub data Allowances {
-  // The most that has been overpaid or promised, less the overpaid refunds since then.
+  // The most that has been overpaid or carried over, less the overpaid refunds since then.
   overpaid: Allowance = Allowance {},
+  carried_over: Date? = none,  // The day of the bounce, if some of that was carried over one.
 
   // The refunds of either kind that are still to come, and would be good with no bounce entered.
   // It's given before the payment pays for anything, so it has all of the charges.

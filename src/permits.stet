@@ -28,12 +28,6 @@ data Promised {
   vouched: Map<Text, Money> = Map(),
 }
 
-// Since the bounce, an unspent refund may be of the very money that was promised.
-fn Promised.may_be_in(self, payment: Str, paid: PaidRefund) -> Bool {
-  is_promised = (@amounts.get(payment) else 0) > 0
-  is_promised and paid.reason is :unspent and @bounce is some(day) and day <= paid.date
-}
-
 type Step = plan | payment(Text) | refund(Text, PaidRefund)
 data Event { date: Date, step: Step }
 
@@ -288,13 +282,15 @@ fn replay_with(
       }
       :payment(payment) => {
         var receipt = receipt_for(permit, payment, rules, numbering, as_of)
-        if promised.amounts.get(payment) is some(amount) { receipt.promise(amount) }
+        if promised.bounce is some(bounce) and promised.amounts.get(payment) is some(amount) {
+          receipt.carry_over(amount, bounce)
+        }
+
         if promised.vouched.get(payment) is some(amount) { receipt.vouch_for(amount) }
         history.account.collect(receipt)
       }
       :refund(payment, _) if is_trial and refused.has(payment) => {}
       :refund(payment, paid) => {
-        if promised.may_be_in(payment, paid) { history.account.place_promised(payment) }
         home = paid.home.map(named => Text(numbering.id_on(named, as_of)))
         history.account.pay_back(
           payment,

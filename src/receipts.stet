@@ -158,11 +158,15 @@ pub fn Receipt.refundable(self) -> Money { @allowances.overpaid.left }
 // any later day.
 pub fn Receipt.note_overpaid(edit self) { @allowances.overpaid.left = max(@refundable(), @credit) }
 
-// Lets this much of a new payment be paid back as overpaid, whatever homes it goes on to pay for.
-pub fn Receipt.promise(edit self, amount: Money) {
+// Lets this much of a new payment be paid back as overpaid, as it could be before a bounce,
+// whatever homes it goes on to pay for.
+pub fn Receipt.carry_over(edit self, amount: Money, bounce: Date) {
   require amount <= @credit
 
+  // A payment that carries nothing over is judged as if there had been no bounce.
+  if amount == 0 { return }
   @allowances.overpaid.left = amount
+  @allowances.carried_over = bounce
 }
 
 // Accepts a new payment's overpaid refunds until all of its refunds come to this much.
@@ -186,9 +190,9 @@ pub fn Receipt.overpaid_limit(self, is_all_payers: Bool) -> Money {
   @returned - @shares.values().sum(share => share.returned) + min(@refundable(), left)
 }
 
-// Takes what was promised to be in the latest charges, so that no earlier one can stand in for it
-// once it has gone back unspent.
-pub fn Receipt.place_promised(edit self) {
+// Takes what was carried over a bounce to be in the latest charges, so that no earlier one can
+// stand in for it once it has gone back unspent.
+fn Receipt.place_carried_over(edit self) {
   edit overpaid = @allowances.overpaid
 
   // If too little is there, some has gone back already, and it was placed then.
@@ -356,7 +360,7 @@ fn Receipt.find_in_charges(self, amount: Money, day: Date, is_all_payers: Bool) 
   proved require amount > @credit
 
   (rest, is_in_time) = (amount - @credit, day <= @deadline)
-  Allowances { overpaid, vouched } = @allowances
+  (overpaid, vouched) = (@allowances.overpaid, @allowances.vouched)
   widest = if @is_vouched_for(amount) { vouched } else { overpaid }
 
   // Money that has gone back to an owner is out of reach, and none goes back before the deadline.
@@ -394,6 +398,7 @@ pub fn Receipt.pay_back_unspent(edit self, amount: Money, day: Date, home: Text?
   if day <= @deadline { fail :refund_too_early }
   most = if home is some(id) { @shares.get(id)?.kept else 0 } else { @spendable() }
   if amount > most { fail :refund_too_large }
+  if @allowances.carried_over is some(bounce) and bounce <= day { @place_carried_over() }
   if amount == 0 { return }
   if home is some(id) {
     return_unspent(edit @shares, id, amount)
