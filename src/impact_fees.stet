@@ -4,13 +4,14 @@ part proofs/impact_fees
 
 import time { Date }
 import ./balances { Balance }
+import ./bounces { history_of }
 import ./guarantees { due_from, listed_from, recovered }
 import ./guarantees { is_next_risk, is_rightful, is_used_up, matched_on, owed, spent_by }
 import ./money { Dollars, Money }
 import ./numbering { Numbering }
 import ./owed_back { OwedBack, is_debt, owed_by, set_off, taken_from }
 import ./paid_refunds { check_owners_are_known, check_was_owed, check_was_unspent }
-import ./permits { is_collected, is_recorded, paid_back, replay }
+import ./permits { is_collected, is_recorded, paid_back }
 import ./pools { Fund, may_use }
 import ./problems { Problem }
 import ./receipts { Ground, Receipt }
@@ -226,7 +227,7 @@ fn add_permits(edit report: Report, records: Records, zone: Str) -> List<Entry> 
     }
 
     permit = records.permits.get(id) else panic("the id came from this Map")
-    history = replay(id, permit, records.rules, report.as_of) catch problem {
+    history = history_of(id, permit, records.rules, report.as_of) catch problem {
       fail problem.in_permit(id)
     }
 
@@ -402,14 +403,14 @@ fn add_balances(edit report: Report, zone: Str, entries: [Entry]) fails Problem 
 
 fn check_paid_refunds(records: Records, zone: Str, entries: [Entry], as_of: Date) fails Problem {
   unspent = unspent_in_time(records, zone, entries, as_of)
-  bounces = latest_bounces(records, zone, as_of)
-  latest = bounces.values().max()
+  by_permit = latest_bounces(records, zone, as_of)
+  latest = by_permit.values().max()
   for at, Entry { permit, numbering, receipt, spent, .. } in entries {
     payment = records.permits.get(permit)?.payments.get(receipt.id)
       else panic("the entry came from this payment")
 
     // Money that a bounce has left spent may have been owed without it.
-    is_let_off = bounces.has(permit) or latest is some(day) and day > receipt.deadline
+    is_let_off = by_permit.has(permit) or latest is some(day) and day > receipt.deadline
     {
       if not is_let_off { check_was_owed(receipt, unspent[at]) }
       check_was_unspent(payment, receipt, numbering, unspent[at], as_of)

@@ -15,18 +15,17 @@ pub data Adjustment { permit: Text, date: Date, home: Text, amount: Money }
 pub data History {
   account: Account,
   numbering: Frozen<Numbering>,
+  is_permitted: Bool = false,  // Once it is, each plan is an amendment.
   extra_charges: List<Adjustment> = [],
   reductions: List<Adjustment> = [],
 }
 
-// What each payment's overpaid refunds could come to on the day before the permit's latest bounce.
-// They still may, even if the payment would never have been overpaid without that check. `vouched`
-// is the total of each one's refunds that would be accepted if no bounce had been entered.
-data Promised {
-  bounce: Date? = none,
-  amounts: Map<Text, Money> = Map(),
-  vouched: Map<Text, Money> = Map(),
-}
+// An amount for each of a permit's payments, by id.
+pub type ByPayment = Map<Text, Money>
+
+// What each payment's overpaid refunds could come to on the day before a bounce. They still may,
+// even if the payment would never have been overpaid without that check.
+pub data CarriedOver { bounce: Date, amounts: ByPayment }
 
 type Step = plan | payment(Text) | refund(Text, PaidRefund)
 data Event { date: Date, step: Step }
@@ -164,7 +163,7 @@ spec fn paid_by(events: [Event], payment: Str, day: Date) -> Dollars {
 
 // Whether each payment so far has a receipt, which agrees with its record and with its paid
 // refunds.
-spec fn History.is_of(self, permit: Permit, rules: Rules, as_of: Date) -> Bool {
+pub spec fn History.is_of(self, permit: Permit, rules: Rules, as_of: Date) -> Bool {
   @numbering.is_of(permit.plans)
     and (every payment: Text {
       @account.receipts.has(payment) == is_collected(permit, payment, as_of)
@@ -176,79 +175,22 @@ spec fn History.is_of(self, permit: Permit, rules: Rules, as_of: Date) -> Bool {
     }
 }
 
-// The permit's zone has to be one of those in the rules.
-pub fn replay(id: Str, permit: Permit, rules: Rules, as_of: Date) -> History fails Problem {
-  claim if succeeds { result.is_of(permit, rules, as_of) }
-
-  replay_with(id, permit, rules, as_of, Promised {}) catch problem {
-    if problem.reason is not :refund_too_large or permit.bounces(as_of).is_empty() { fail problem }
-    replay_promised(id, permit, rules, as_of)
-  }
-}
-
-// Allows for refunds of money that was overpaid only because of a check that has bounced.
-fn replay_promised(id: Str, permit: Permit, rules: Rules, as_of: Date) -> History fails Problem {
-  claim if succeeds { result.is_of(permit, rules, as_of) }
-
-  vouched = Promised { vouched: accepted_without_bounces(id, permit, rules, as_of) }
-  {
-    promised = promised_by(id, permit, rules, as_of, vouched)
-    replay_with(id, permit, rules, as_of, promised)
-  } catch problem {
-    // What's vouched for stands even if the records were refused on the day before some bounce.
-    replay_with(id, permit, rules, as_of, vouched) catch _ { fail problem }
-  }
-}
-
-// What each payment's refunds come to, up to the first that would be refused if none of the
-// permit's bounces had been entered.
-fn accepted_without_bounces(id: Str, permit: Permit, rules: Rules, as_of: Date) -> Map<Text, Money>
-    fails Problem {
-  var unaware = copy permit
-  for _, edit payment in unaware.payments { payment.bounced = none }
-  receipts = replay_with(id, unaware, rules, as_of, Promised {}, is_trial: true).account.receipts
-  Map.of(receipts.values(), receipt => (receipt.id, receipt.returned))
-}
-
-// Each bounce rewrites the permit's history, so this replays it as it stood on the day before each.
-fn promised_by(
+// Stops at the first record that's refused. `vouched` is what each payment's refunds may come to
+// with no other grounds. The permit's zone has to be one of those in the rules.
+pub fn replay(
   id: Str,
   permit: Permit,
   rules: Rules,
   as_of: Date,
-  take promised: Promised,
-) -> Promised fails Problem {
-  for bounce in permit.bounces(as_of) {
-    eve = bounce.plus_days(-1) else continue  // No report is for an earlier day.
-    receipts = replay_with(id, permit, rules, eve, promised).account.receipts
-    promised.bounce = bounce
-    promised.amounts = Map.of(
-      receipts.values(),
-      receipt => (receipt.id, receipt.overpaid_limit(rules.is_all_payers())),
-    )
-  }
-
-  promised
-}
-
-// A trial doesn't stop at a refund that's refused, but leaves out that and its payment's later
-// ones.
-fn replay_with(
-  id: Str,
-  permit: Permit,
-  rules: Rules,
-  as_of: Date,
-  promised: Promised,
-  is_trial: Bool = false,
+  vouched: ByPayment = Map(),
+  carried_over: CarriedOver? = none,
 ) -> History fails Problem {
-  claim if succeeds and not is_trial { result.is_of(permit, rules, as_of) }
+  claim if succeeds { result.is_of(permit, rules, as_of) }
 
-  zone = rules.zones.get(permit.zone) else panic("the permit's zone was validated")
-  numbering = Frozen.of(Numbering.of(permit.plans))
-  var history = History { account: Account.new(), numbering }, is_amendment = false
-  var refused = Set<Text>()
+  var history = History.new(permit)
   events = timeline(permit, as_of)
   for at, event in events {
+    invariant history.numbering.is_of(permit.plans)
     invariant every later in events[at..] {
       is_applied(history.account.receipts, history.account.homes, later.date)
     }
@@ -264,49 +206,23 @@ fn replay_with(
       }
     }
 
-    invariant is_trial or every payment: Text {
+    invariant every payment: Text {
       (terms_of(history.account.receipts, payment)?.returned else 0)
         == events[..at].sum(done => done.pays_back(payment))
     }
 
     match event.step {
-      :plan => {
-        homes = permit.plans.get(event.date) else panic("the event came from this plan")
-        plan = plan_for(homes, numbering, as_of)
-        changes = history.account.amend(plan, zone.rates, event.date) catch unpriced {
-          fail plan_problem(event.date, numbering.id_on(unpriced.home, event.date), unpriced.reason)
-        }
-
-        if is_amendment { history.note(id, event.date, changes) }
-        is_amendment = true
-      }
+      :plan => history.amend(id, permit, rules, event.date, as_of)
       :payment(payment) => {
-        var receipt = receipt_for(permit, payment, rules, numbering, as_of)
-        if promised.bounce is some(bounce) and promised.amounts.get(payment) is some(amount) {
-          receipt.carry_over(amount, bounce)
+        var receipt = receipt_for(permit, payment, rules, history.numbering, as_of)
+        if vouched.get(payment) is some(amount) { receipt.vouch_for(amount) }
+        if carried_over is some(carried) and carried.amounts.get(payment) is some(amount) {
+          receipt.carry_over(amount, carried.bounce)
         }
 
-        if promised.vouched.get(payment) is some(amount) { receipt.vouch_for(amount) }
         history.account.collect(receipt)
       }
-      :refund(payment, _) if is_trial and refused.has(payment) => {}
-      :refund(payment, paid) => {
-        home = paid.home.map(named => Text(numbering.id_on(named, as_of)))
-        history.account.pay_back(
-          payment,
-          paid.reason,
-          paid.principal,
-          event.date,
-          home,
-          rules.is_all_payers(),
-        ) catch reason {
-          if not is_trial {
-            fail Problem { place: "payment {payment}, refund of {paid.date}", reason }
-          }
-
-          refused.add(payment)
-        }
-      }
+      :refund(payment, paid) => history.pay_back(payment, paid, rules, event.date, as_of)
     }
 
     prove is_applied(history.account.receipts, history.account.homes, event.date)
@@ -314,6 +230,67 @@ fn replay_with(
   }
 
   history
+}
+
+// What each payment's refunds come to, up to the first that's refused. The other payments' refunds
+// are judged without that one and those that follow it.
+pub fn accepted_refunds(id: Str, permit: Permit, rules: Rules, as_of: Date) -> ByPayment
+    fails Problem {
+  var history = History.new(permit), refused = Set<Text>()
+  events = timeline(permit, as_of)
+  for at, event in events {
+    invariant history.numbering.is_of(permit.plans)
+    invariant every later in events[at..] {
+      is_applied(history.account.receipts, history.account.homes, later.date)
+    }
+
+    match event.step {
+      :plan => history.amend(id, permit, rules, event.date, as_of)
+      :payment(payment) => {
+        history.account.collect(receipt_for(permit, payment, rules, history.numbering, as_of))
+      }
+      :refund(payment, _) if refused.has(payment) => {}
+      :refund(payment, paid) => history.pay_back(payment, paid, rules, event.date, as_of) catch _ {
+        refused.add(payment)
+      }
+    }
+
+    prove is_applied(history.account.receipts, history.account.homes, event.date)
+    prove every later in events[at + 1..] { event.date <= later.date }
+  }
+
+  Map.of(history.account.receipts.values(), receipt => (receipt.id, receipt.returned))
+}
+
+fn History.new(permit: Permit) -> History fails Problem {
+  History { account: Account.new(), numbering: Frozen.of(Numbering.of(permit.plans)) }
+}
+
+fn History.amend(edit self, id: Str, permit: Permit, rules: Rules, date: Date, as_of: Date)
+    fails Problem {
+  zone = rules.zones.get(permit.zone) else panic("the permit's zone was validated")
+  homes = permit.plans.get(date) else panic("the event came from this plan")
+  changes = @account.amend(plan_for(homes, @numbering, as_of), zone.rates, date) catch unpriced {
+    fail plan_problem(date, @numbering.id_on(unpriced.home, date), unpriced.reason)
+  }
+
+  if @is_permitted { @note(id, date, changes) }
+  @is_permitted = true
+}
+
+fn History.pay_back(
+  edit self,
+  payment: Str,
+  paid: PaidRefund,
+  rules: Rules,
+  date: Date,
+  as_of: Date,
+) fails Problem {
+  PaidRefund { reason: ground, principal, .. } = paid
+  home = paid.home.map(named => Text(@numbering.id_on(named, as_of)))
+  @account.pay_back(payment, ground, principal, date, home, rules.is_all_payers()) catch reason {
+    fail Problem { place: "payment {payment}, refund of {date}", reason }
+  }
 }
 
 // Homes join the line in order of their first ids, so that no renumbering can move one.
