@@ -3,6 +3,7 @@
 // the district has already paid. There are two allowances for those:
 // - A refund is *vouched* for if it would be good with none of the bounces entered.
 // - What could be paid back on the day before a bounce is *carried over* it.
+// Once the spending is matched, a bounce also lets a refund off one check in paid_refunds.stet.
 import time { Date }
 import ./permits { ByPayment, CarriedOver, History, accepted_refunds, replay }
 import ./problems { Problem }

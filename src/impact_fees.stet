@@ -10,7 +10,7 @@ import ./guarantees { is_next_risk, is_rightful, is_used_up, matched_on, owed, s
 import ./money { Dollars, Money }
 import ./numbering { Numbering }
 import ./owed_back { OwedBack, is_debt, owed_by, set_off, taken_from }
-import ./paid_refunds { check_owners_are_known, check_was_owed, check_was_unspent }
+import ./paid_refunds { ZoneBounces, check_owners_are_known, check_was_owed, check_was_unspent }
 import ./permits { is_collected, is_recorded, paid_back }
 import ./pools { Fund, may_use }
 import ./problems { Problem }
@@ -403,33 +403,18 @@ fn add_balances(edit report: Report, zone: Str, entries: [Entry]) fails Problem 
 
 fn check_paid_refunds(records: Records, zone: Str, entries: [Entry], as_of: Date) fails Problem {
   unspent = unspent_in_time(records, zone, entries, as_of)
-  by_permit = latest_bounces(records, zone, as_of)
-  latest = by_permit.values().max()
+  bounced = ZoneBounces.of(records, zone, as_of)
   for at, Entry { permit, numbering, receipt, spent, .. } in entries {
     payment = records.permits.get(permit)?.payments.get(receipt.id)
       else panic("the entry came from this payment")
-
-    // Money that a bounce has left spent may have been owed without it.
-    is_let_off = by_permit.has(permit) or latest is some(day) and day > receipt.deadline
     {
-      if not is_let_off { check_was_owed(receipt, unspent[at]) }
+      check_was_owed(permit, receipt, unspent[at], bounced)
       check_was_unspent(payment, receipt, numbering, unspent[at], as_of)
       check_owners_are_known(payment, receipt, spent, records.rules, as_of)
     } catch problem {
       fail problem.in_permit(permit)
     }
   }
-}
-
-// The day of the latest bounce so far, for each of the zone's permits that has had one.
-fn latest_bounces(records: Records, zone: Str, as_of: Date) -> Map<Text, Date> {
-  var latest = Map<Text, Date>()
-  for id, permit in records.permits {
-    if permit.zone != zone { continue }
-    if permit.bounces(as_of).last() is some(day) { latest[id] = day }
-  }
-
-  latest
 }
 
 // What each payment has left if the spending is matched to the money as it stood on its deadline.

@@ -6,7 +6,7 @@ import ./money { Dollars, Money }
 import ./numbering { Numbering }
 import ./problems { Problem, Reason }
 import ./receipts { Receipt }
-import ./records { PaidRefund, Payment, Rules }
+import ./records { PaidRefund, Payment, Records, Rules }
 
 // Refunding money that was spent moves that spending to newer payments, whose owners then get less.
 // `unspent` is what the payment had left on its deadline, given the rulings so far. A later plan
@@ -37,9 +37,32 @@ pub fn check_was_unspent(
   }
 }
 
+// The permits in one zone that have had a check bounce so far, and the day of the latest.
+pub type ZoneBounces { permits: Set<Text> = Set(), latest: Date? = none }
+
+pub fn ZoneBounces.of(records: Records, zone: Str, as_of: Date) -> ZoneBounces {
+  var found = ZoneBounces {}
+  for id, permit in records.permits {
+    if permit.zone != zone { continue }
+    day = permit.bounces(as_of).last() else continue
+    found.permits.add(id)
+    found.latest = max(day, found.latest else day)
+  }
+
+  found
+}
+
+// A bounce can move spending onto a payment, and leave money spent that was owed when it was paid
+// back. One in another permit does that only if it's after the payment's deadline.
+fn ZoneBounces.lets_off(self, permit: Str, receipt: Receipt) -> Bool {
+  @permits.has(permit) or @latest is some(day) and day > receipt.deadline
+}
+
 // An overpaid refund can take the place of unspent money that has gone back only if that much of
 // the payment was still owed. If not, its payer has had the overpayment already.
-pub fn check_was_owed(receipt: Receipt, unspent: Money) fails Problem {
+pub fn check_was_owed(permit: Str, receipt: Receipt, unspent: Money, bounced: ZoneBounces)
+    fails Problem {
+  if bounced.lets_off(permit, receipt) { return }
   spent = receipt.spendable_in_time() - unspent
   swap = receipt.swaps.first_where(each => each.left < spent) else return
   fail Problem { place: "payment {receipt.id}, refund of {swap.date}", reason: :refund_too_large }
