@@ -306,8 +306,8 @@ pub fn Account.pays_for(self) -> List<List<Part>> {
     result.sum(parts => total_for(parts, id)) == fee_for(@homes, id) - unpaid_for(@homes, id)
   }
 
-  var limits = Map<Text, Money>(), found = List<List<Part>>()
-  for id, _ in @spare { limits[id] = @homes[id].fee.total }
+  var caps = Map<Text, Money>(), found = List<List<Part>>()
+  for id, _ in @spare { caps[id] = @homes[id].fee.total }
   spec all = @receipts.values()
   for _, receipt in @receipts {
     invariant found.size == all.size - _rest.size()
@@ -317,15 +317,15 @@ pub fn Account.pays_for(self) -> List<List<Part>> {
       shown = found.sum(parts => total_for(parts, id))
       if @spare.has(id) {
         shown == min(so_far, fee_for(@homes, id))
-          and limits.get(id) is some(left)
+          and caps.get(id) is some(left)
           and left == fee_for(@homes, id) - shown
       } else {
-        shown == so_far and not limits.has(id)
+        shown == so_far and not caps.has(id)
       }
     }
 
     prove identical(receipt, all[found.size])
-    found.push(receipt.pays_for(edit limits))
+    found.push(receipt.pays_for(edit caps))
   }
 
   found
@@ -464,23 +464,23 @@ fn free_excess(edit receipts: Map<Text, Receipt>, homes: Map<Text, Home>, day: D
     gone(receipts, id) == if is_planned(homes, id) { gone(old receipts, id) } else { 0 }
   }
 
-  var limits = Map<Text, Money>()
+  var fees = Map<Text, Money>()
   for id, home in homes {
     invariant every other: Text {
-      limits.has(other) == (not _rest.has(other) and is_planned(homes, other))
-        and (limits.get(other) else 0) == if _rest.has(other) { 0 } else { fee_for(homes, other) }
+      fees.has(other) == (not _rest.has(other) and is_planned(homes, other))
+        and (fees.get(other) else 0) == if _rest.has(other) { 0 } else { fee_for(homes, other) }
     }
 
-    if home.fee.design is not none { limits[id] = home.fee.total }
+    if home.fee.design is not none { fees[id] = home.fee.total }
   }
 
   spec all = (old receipts).values()
   spec var seen = 0
   for _, edit receipt in receipts {
     invariant seen == all.size - _rest.size() and 0 <= seen <= all.size
-    invariant every id: Text { limits.has(id) == is_planned(homes, id) }
+    invariant every id: Text { fees.has(id) == is_planned(homes, id) }
     invariant every id: Text {
-      (limits.get(id) else 0)
+      (fees.get(id) else 0)
         == max(0, fee_for(homes, id) - all[..seen].sum(each => each.kept_for(id)))
     }
 
@@ -495,7 +495,7 @@ fn free_excess(edit receipts: Map<Text, Receipt>, homes: Map<Text, Home>, day: D
     }
 
     prove identical(receipt, all[seen])
-    receipt.keep_within(edit limits, day)
+    receipt.keep_within(edit fees, day)
     spec seen += 1
   }
 }

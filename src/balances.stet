@@ -4,7 +4,8 @@ import time { Date }
 import ./money { Dollars, Money }
 import ./receipts { Receipt }
 
-// `refunded` is what has been paid back and what is still owed. Interest is paid on top of it.
+// `refunded` is what has been paid back, what is still owed, and what's taken off for its payer's
+// debts. Interest is paid on top of it.
 pub type Balance {
   pub readonly collected: Money,
   pub readonly spent: Money,

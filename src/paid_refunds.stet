@@ -52,8 +52,8 @@ pub fn ZoneBounces.of(records: Records, zone: Str, as_of: Date) -> ZoneBounces {
   found
 }
 
-// A bounce can move spending onto a payment, and leave money spent that was owed when it was paid
-// back. One in another permit does that only if it's after the payment's deadline.
+// A bounce can leave money spent that was owed when it was paid back. One in another permit counts
+// only if it's after the payment's deadline, as reports allowed for an earlier one by then.
 fn ZoneBounces.lets_off(self, permit: Str, receipt: Receipt) -> Bool {
   @permits.has(permit) or @latest is some(day) and day > receipt.deadline
 }

@@ -8,7 +8,7 @@ pub data Fund { number: Size, zone: Text, collected: Date, deadline: Date, left:
 // Money that was taken from the fund at this position in the pool.
 pub data Draw { position: Size, amount: Money }
 
-pub data Match { draws: List<Draw>, uncovered: Money }
+pub data Funding { draws: List<Draw>, uncovered: Money }
 
 pub spec fn may_use(fund: Fund, zone: Str, day: Date) -> Bool {
   fund.zone == zone and fund.collected <= day and day <= fund.deadline
@@ -37,7 +37,7 @@ pub fn Pool.new(zone: Str, funds: [Fund]) -> Pool {
   Pool { zone, funds: own, today: Date { year: 0, month: 1, day: 1 }, next: 0 }
 }
 
-pub fn Pool.spend(edit self, day: Date, amount: Money) -> Match {
+pub fn Pool.spend(edit self, day: Date, amount: Money) -> Funding {
   require @today <= day
   spec before = old @funds
 
@@ -82,7 +82,7 @@ pub fn Pool.spend(edit self, day: Date, amount: Money) -> Match {
     draws.push(Draw { position: @next, amount: taken })
   }
 
-  Match { draws, uncovered: needed }
+  Funding { draws, uncovered: needed }
 }
 
 spec fn taken_from(position: Int, draw: Draw) -> Money {

@@ -18,7 +18,7 @@ test "the oldest money goes first, and another zone's is never used" {
   expect pool.spend(day("2022-01-01"), 120).draws
     == [Draw { position: 0, amount: 100 }, Draw { position: 1, amount: 20 }]
   expect pool.spend(day("2022-01-01"), 45)
-    == Match { draws: [Draw { position: 1, amount: 30 }], uncovered: 15 }
+    == Funding { draws: [Draw { position: 1, amount: 30 }], uncovered: 15 }
 }
 
 test "money can be spent from the day that it's collected" {
@@ -37,5 +37,5 @@ test "money can be spent on its deadline, but not the day after" {
 
 test "a zone with no money covers nothing" {
   var pool = Pool.new("east", [])
-  expect pool.spend(day("2025-03-01"), 10) == Match { draws: [], uncovered: 10 }
+  expect pool.spend(day("2025-03-01"), 10) == Funding { draws: [], uncovered: 10 }
 }

@@ -97,26 +97,26 @@ pub fn Receipt.spendable(self) -> Money {
 // What was spendable on the deadline, before any later refund or lowered fee.
 pub fn Receipt.spendable_in_time(self) -> Money { @shares.values().sum(share => share.in_time) }
 
-// How much of each home's fee the payment settles, in order of id. If a home has a limit, it's no
+// How much of each home's fee the payment settles, in order of id. If a home has a cap, it's no
 // more than that, and comes off it.
-pub fn Receipt.pays_for(self, edit limits: Map<Text, Money>) -> List<Part> {
+pub fn Receipt.pays_for(self, edit caps: Map<Text, Money>) -> List<Part> {
   claim every part in result { part.amount > 0 and @shares.has(part.home) }
   claim every id: Text {
-    if (old limits).get(id) is some(limit) {
-      total_for(result, id) == min(@settles(id), limit)
-        and limits.get(id) is some(left)
-        and left == limit - total_for(result, id)
+    if (old caps).get(id) is some(cap) {
+      total_for(result, id) == min(@settles(id), cap)
+        and caps.get(id) is some(left)
+        and left == cap - total_for(result, id)
     } else {
-      total_for(result, id) == @settles(id) and not limits.has(id)
+      total_for(result, id) == @settles(id) and not caps.has(id)
     }
   }
 
   var parts = List<Part>()
   for home, share in @shares {
     var amount = share.settles
-    if edit limits.get(home) is some(limit) {
-      amount = min(amount, limit)
-      limit -= amount
+    if edit caps.get(home) is some(cap) {
+      amount = min(amount, cap)
+      cap -= amount
     }
 
     if amount > 0 { parts.push(Part { home, amount }) }
@@ -200,37 +200,37 @@ fn Receipt.place_carried_over(edit self) {
   overpaid.charges = latest.charges.reversed()
 }
 
-// Keeps no more for each home than its limit, and turns the rest back into credit. What's kept
-// comes off the limit, so that the next payment gets only what is left of it. A home with no limit
-// has been removed.
-pub fn Receipt.keep_within(edit self, edit limits: Map<Text, Money>, day: Date) {
+// Keeps no more for each home than its fee, and turns the rest back into credit. What's kept comes
+// off the fee, so that the next payment gets only what is left of it. `fees` has every home in the
+// plan, so any other has been removed.
+pub fn Receipt.keep_within(edit self, edit fees: Map<Text, Money>, day: Date) {
   claim @terms() == (old self).terms()
-  claim every id: Text { limits.has(id) == (old limits).has(id) }
+  claim every id: Text { fees.has(id) == (old fees).has(id) }
   claim every id: Text {
-    limit = (old limits).get(id) else 0
-    @kept_for(id) == min((old self).kept_for(id), limit)
-      and (limits.get(id) else 0) == limit - @kept_for(id)
+    fee = (old fees).get(id) else 0
+    @kept_for(id) == min((old self).kept_for(id), fee)
+      and (fees.get(id) else 0) == fee - @kept_for(id)
   }
 
   claim every id: Text {
-    @gone_for(id) == if limits.has(id) { (old self).gone_for(id) } else { 0 }
+    @gone_for(id) == if fees.has(id) { (old self).gone_for(id) } else { 0 }
   }
 
   var freed = Map<Text, Money>()
   for home, edit share in @shares {
-    invariant every id: Text { limits.has(id) == (old limits).has(id) }
+    invariant every id: Text { fees.has(id) == (old fees).has(id) }
     invariant every id: Text {
       was = (old self).kept_for(id)
-      @kept_for(id) == if _rest.has(id) { was } else { min(was, (old limits).get(id) else 0) }
+      @kept_for(id) == if _rest.has(id) { was } else { min(was, (old fees).get(id) else 0) }
     }
 
     invariant every id: Text {
-      (limits.get(id) else 0)
-        == ((old limits).get(id) else 0) - if _rest.has(id) { 0 } else { @kept_for(id) }
+      (fees.get(id) else 0)
+        == ((old fees).get(id) else 0) - if _rest.has(id) { 0 } else { @kept_for(id) }
     }
 
     invariant every id: Text {
-      @gone_for(id) == if _rest.has(id) or limits.has(id) { (old self).gone_for(id) } else { 0 }
+      @gone_for(id) == if _rest.has(id) or fees.has(id) { (old self).gone_for(id) } else { 0 }
     }
 
     invariant @credit == old @credit + freed.values().sum()
@@ -241,10 +241,10 @@ pub fn Receipt.keep_within(edit self, edit limits: Map<Text, Money>, day: Date) 
     }
 
     var kept: Money = 0, settles: Money = 0
-    if edit limits.get(home) is some(limit) {
-      kept = min(share.kept, limit)
+    if edit fees.get(home) is some(fee) {
+      kept = min(share.kept, fee)
       settles = share.settles - (share.kept - kept)
-      limit -= kept
+      fee -= kept
     }
 
     @credit += share.kept - kept

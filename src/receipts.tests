@@ -7,6 +7,6 @@ test "the homes that a payment pays for are listed by id, as text" {
     receipt.pay_for("{at}", edit unpaid)
   }
 
-  var limits = Map<Text, Money>()
-  expect receipt.pays_for(edit limits).map(part => part.home)[..4] == ["0", "1", "10", "2"]
+  var caps = Map<Text, Money>()
+  expect receipt.pays_for(edit caps).map(part => part.home)[..4] == ["0", "1", "10", "2"]
 }

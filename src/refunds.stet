@@ -20,7 +20,8 @@ pub data Refund {
   total: Money,
 }
 
-data Debt { reason: Ground, home: Text?, recipient: Text, principal: Money }
+// What the district owes one person from a payment, before interest.
+data Due { reason: Ground, home: Text?, recipient: Text, principal: Money }
 
 // Whether a home was sold on a date, under any of its ids.
 spec fn is_sold_on(permit: Permit, home: Str, date: Date) -> Bool {
@@ -116,11 +117,11 @@ pub fn refunds_due(
 
   days = time.days_between(receipt.collected, as_of)
   var refunds = List<Refund>()
-  owed = debts(permit, numbering, receipt, spent, taken_off, rules, as_of)
-  for at, Debt { reason, home, recipient, principal } in owed {
-    invariant refunds.sum(refund => refund.principal) == owed[..at].sum(debt => debt.principal)
+  owed = amounts_due(permit, numbering, receipt, spent, taken_off, rules, as_of)
+  for at, Due { reason, home, recipient, principal } in owed {
+    invariant refunds.sum(refund => refund.principal) == owed[..at].sum(due => due.principal)
     invariant refunds.sum(refund => if refund.reason is :overpaid { refund.principal } else { 0 })
-      == owed[..at].sum(debt => if debt.reason is :overpaid { debt.principal } else { 0 })
+      == owed[..at].sum(due => if due.reason is :overpaid { due.principal } else { 0 })
 
     if principal == 0 { continue }
     interest = interest_on(principal, rules.interest_percent, days) else fail :too_large
@@ -140,7 +141,7 @@ pub fn refunds_due(
   refunds
 }
 
-fn debts(
+fn amounts_due(
   permit: Permit,
   numbering: Numbering,
   receipt: Receipt,
@@ -148,29 +149,29 @@ fn debts(
   taken_off: Money,
   rules: Rules,
   as_of: Date,
-) -> List<Debt> {
+) -> List<Due> {
   require spent <= receipt.spendable(), taken_off <= receipt.credit
   proved require numbering.is_of(permit.plans)
-  claim result.sum(debt => debt.principal)
+  claim result.sum(due => due.principal)
     == receipt.credit - taken_off + expired(receipt, spent, as_of)
-  claim result.sum(debt => if debt.reason is :overpaid { debt.principal } else { 0 })
+  claim result.sum(due => if due.reason is :overpaid { due.principal } else { 0 })
     == receipt.credit - taken_off
-  claim every debt in result {
-    is_recipient(debt.recipient, debt.reason, debt.home, receipt.payer, permit, rules, as_of)
+  claim every due in result {
+    is_recipient(due.recipient, due.reason, due.home, receipt.payer, permit, rules, as_of)
   }
 
-  claim every debt in result {
-    debt.reason is :overpaid or debt.principal == 0 or as_of > receipt.deadline
+  claim every due in result {
+    due.reason is :overpaid or due.principal == 0 or as_of > receipt.deadline
   }
 
-  claim every debt in result {
-    if debt.home is some(home) {
-      is_fair(receipt.shares, home, debt.principal, expired(receipt, spent, as_of))
+  claim every due in result {
+    if due.home is some(home) {
+      is_fair(receipt.shares, home, due.principal, expired(receipt, spent, as_of))
     }
   }
 
   unspent = expired(receipt, spent, as_of)
-  to_payer = Debt {
+  to_payer = Due {
     reason: :overpaid,
     home: none,
     recipient: receipt.payer,
@@ -178,8 +179,8 @@ fn debts(
   }
 
   [to_payer] + match rules.unspent_goes_to {
-    :payer => [Debt { ..to_payer, reason: :unspent, principal: unspent }]
-    :owner => divide(receipt.shares, unspent).map(part => Debt {
+    :payer => [Due { ..to_payer, reason: :unspent, principal: unspent }]
+    :owner => divide(receipt.shares, unspent).map(part => Due {
       reason: :unspent,
       home: part.home,
       recipient: owner(permit, numbering, part.home, as_of),
