@@ -16,8 +16,12 @@ pub data Unpriced { home: Text, reason: Reason }
 // A payment's date and id, by which the oldest comes first.
 pub type Arrival = (Date, Text)
 
-// `unmarked` has each unmarked payment that pays for the home, and may have some that no longer do.
-pub data Home { fee: HomeFee, unpaid: Money, unmarked: Heap<Arrival> = Heap() }
+// `settled` is what the payments have paid toward the home. It's more than the fee if that has been
+// lowered since some went back unspent, and the rest counts if the fee rises again. `unmarked` has
+// each unmarked payment that pays for the home, and may have some that no longer do.
+pub data Home { fee: HomeFee, settled: Money = 0, unmarked: Heap<Arrival> = Heap() }
+
+pub fn Home.unpaid(self) -> Money { max(0, @fee.total - @settled) }
 
 fn is_newer(one: Arrival, other: Arrival) -> Bool { one > other }
 
@@ -32,17 +36,21 @@ pub type Account {
   pub readonly homes: Map<Text, Home> = Map(),        // Those that were removed stay, with no fee.
   pub readonly receipts: Map<Text, Receipt> = Map(),  // By id, with the oldest first.
   waiting: Line = Line {},
-  spare: Map<Text, Money> = Map(),  // What's settled beyond a home's fee, for when that rises.
 }
+  claim every id: Text { settled_for(@homes, id) == settled(@receipts, id) }
+
   // What's unpaid for a home is its fee, less what the payments settle.
-  claim every id: Text { is_counted(@homes, @spare, id, settled(@receipts, id)) }
+  claim every id: Text {
+    unpaid_for(@homes, id) == max(0, fee_for(@homes, id) - settled(@receipts, id))
+  }
+
   claim every id: Text { kept(@receipts, id) <= fee_for(@homes, id) }
   claim are_waiting(@homes, @waiting)
   claim every _, receipt in @receipts { receipt.credit <= receipt.refundable() }
 
 // Whether nothing is unpaid for the homes that are named, or for any home if none are.
 pub spec fn is_paid_up(homes: Map<Text, Home>, named: List<Text>?) -> Bool {
-  every id, home in homes { home.unpaid == 0 or not is_allowed(id, named) }
+  every id, home in homes { home.unpaid() == 0 or not is_allowed(id, named) }
 }
 
 // Whether no home is left owing while money that may pay for it, and is in time, pays for nothing.
@@ -52,20 +60,9 @@ pub spec fn is_applied(receipts: Map<Text, Receipt>, homes: Map<Text, Home>, day
   }
 }
 
-// Whether a home has what's unpaid or spare, given how much is settled for it.
-spec fn is_counted(
-  homes: Map<Text, Home>,
-  spare: Map<Text, Money>,
-  id: Str,
-  paid: Dollars,
-) -> Bool {
-  unpaid_for(homes, id) == max(0, fee_for(homes, id) - paid)
-    and (spare.get(id) else 0) == max(0, paid - fee_for(homes, id))
-}
-
 spec fn are_waiting(homes: Map<Text, Home>, waiting: Line) -> Bool {
-  waiting.cents == homes.values().sum(home => home.unpaid.units)
-    and every id, home in homes { home.unpaid == 0 or waiting.homes.items().has(id) }
+  waiting.cents == homes.values().sum(home => home.unpaid().units)
+    and every id, home in homes { home.unpaid() == 0 or waiting.homes.items().has(id) }
 }
 
 // Whether these are all the changes to the homes' fees.
@@ -82,7 +79,17 @@ spec fn are_changes(changes: [FeeChange], before: Map<Text, Home>, after: Map<Te
 }
 
 pub spec fn fee_for(homes: Map<Text, Home>, id: Str) -> Money { homes.get(id)?.fee.total else 0 }
-pub spec fn unpaid_for(homes: Map<Text, Home>, id: Str) -> Money { homes.get(id)?.unpaid else 0 }
+pub spec fn settled_for(homes: Map<Text, Home>, id: Str) -> Money { homes.get(id)?.settled else 0 }
+
+pub spec fn unpaid_for(homes: Map<Text, Home>, id: Str) -> Money {
+  if homes.get(id) is some(home) { home.unpaid() } else { 0 }
+}
+
+// Whether all that's newly settled for a home has come off what it had unpaid.
+spec fn is_paid_down(homes: Map<Text, Home>, before: Map<Text, Home>, id: Str) -> Bool {
+  paid = settled_for(homes, id) - settled_for(before, id)
+  paid >= 0 and unpaid_for(homes, id) == unpaid_for(before, id) - paid
+}
 
 pub spec fn settled(receipts: Map<Text, Receipt>, home: Str) -> Dollars {
   receipts.values().sum(receipt => receipt.settles(home))
@@ -172,7 +179,7 @@ pub fn Account.amend(edit self, plan: Plan, rates: [Rate], day: Date) -> List<Fe
   var homes = admitted(@homes, plan)
   changes = reassess(edit homes, plan, rates, day)
   free_excess(edit @receipts, homes, day)
-  @spare = count_unpaid(edit homes, @receipts)
+  count_settled(edit homes, @receipts)
 
   proof settled_is_kept_or_gone(@receipts)
   spec reassessed = homes
@@ -290,7 +297,7 @@ pub fn Account.pay_back(
 
   unpaid = receipt.pay_back_overpaid(amount, day, is_all_payers)
   if unpaid.is_empty() { return }
-  charge_again(edit @homes, edit @spare, unpaid)
+  charge_again(edit @homes, unpaid)
   @waiting = unpaid_homes(@homes)
   proof settled_is_kept_or_gone(@receipts)
   apply_credits(edit @receipts, edit @homes, edit @waiting, day)
@@ -307,7 +314,10 @@ pub fn Account.pays_for(self) -> List<List<Part>> {
   }
 
   var caps = Map<Text, Money>(), found = List<List<Part>>()
-  for id, _ in @spare { caps[id] = @homes[id].fee.total }
+  for id, home in @homes {
+    if home.settled > home.fee.total { caps[id] = home.fee.total }
+  }
+
   spec all = @receipts.values()
   for _, receipt in @receipts {
     invariant found.size == all.size - _rest.size()
@@ -315,7 +325,7 @@ pub fn Account.pays_for(self) -> List<List<Part>> {
     invariant every id: Text {
       so_far = all[..found.size].sum(each => each.settles(id))
       shown = found.sum(parts => total_for(parts, id))
-      if @spare.has(id) {
+      if settled_for(@homes, id) > fee_for(@homes, id) {
         shown == min(so_far, fee_for(@homes, id))
           and caps.get(id) is some(left)
           and left == fee_for(@homes, id) - shown
@@ -331,59 +341,45 @@ pub fn Account.pays_for(self) -> List<List<Part>> {
   found
 }
 
-fn charge_again(edit homes: Map<Text, Home>, edit spare: Map<Text, Money>, parts: [Part]) {
+fn charge_again(edit homes: Map<Text, Home>, parts: [Part]) {
   claim every id: Text { identical(homes.get(id)?.fee, (old homes).get(id)?.fee) }
   claim every id: Text {
-    was_spare = (old spare).get(id) else 0
-    unpaid_for(homes, id) == unpaid_for(old homes, id) + max(0, total_for(parts, id) - was_spare)
-      and (spare.get(id) else 0) == max(0, was_spare - total_for(parts, id))
+    settled_for(homes, id) == settled_for(old homes, id) - total_for(parts, id)
   }
 
   for part in parts {
     edit home = homes.get(part.home) else panic("a home is never dropped from its account")
-    covered = min(part.amount, spare.get(part.home) else 0)
-    if covered > 0 { spare[part.home] -= covered }
-    home.unpaid += part.amount - covered
+    home.settled -= part.amount
   }
 }
 
-// Works out what's unpaid for each home, and returns what's settled beyond their fees.
-fn count_unpaid(edit homes: Map<Text, Home>, receipts: Map<Text, Receipt>) -> Map<Text, Money> {
+fn count_settled(edit homes: Map<Text, Home>, receipts: Map<Text, Receipt>) {
   claim every id: Text { identical(homes.get(id)?.fee, (old homes).get(id)?.fee) }
-  claim every id: Text { is_counted(homes, result, id, settled(receipts, id)) }
+  claim every id: Text { settled_for(homes, id) == settled(receipts, id) }
 
-  for _, edit home in homes { home.unpaid = home.fee.total }
-  var spare = Map<Text, Money>()
+  for _, edit home in homes { home.settled = 0 }
   spec all = receipts.values()
   spec var seen = 0
   for _, receipt in receipts {
     invariant seen == all.size - _rest.size() and 0 <= seen <= all.size
     invariant every id: Text {
-      is_counted(homes, spare, id, all[..seen].sum(each => each.settles(id)))
+      settled_for(homes, id) == all[..seen].sum(each => each.settles(id))
     }
 
     prove identical(receipt, all[seen])
     for id, share in receipt.shares {
       invariant every other: Text {
         earlier = all[..seen].sum(each => each.settles(other))
-        is_counted(
-          homes,
-          spare,
-          other,
-          earlier + if _rest.has(other) { 0 } else { receipt.settles(other) },
-        )
+        settled_for(homes, other)
+          == earlier + if _rest.has(other) { 0 } else { receipt.settles(other) }
       }
 
       edit home = homes.get(id) else panic("a home is never dropped from its account")
-      covered = min(share.settles, home.unpaid)
-      home.unpaid -= covered
-      if covered < share.settles { spare.get_or_insert(id, 0) += share.settles - covered }
+      home.settled += share.settles
     }
 
     spec seen += 1
   }
-
-  spare
 }
 
 fn unpaid_homes(homes: Map<Text, Home>) -> Line {
@@ -391,8 +387,8 @@ fn unpaid_homes(homes: Map<Text, Home>) -> Line {
 
   var waiting = Line {}
   for id, home in homes {
-    if home.unpaid > 0 { waiting.homes.push_back(id) }
-    waiting.cents += home.unpaid.units
+    if home.unpaid() > 0 { waiting.homes.push_back(id) }
+    waiting.cents += home.unpaid().units
   }
 
   waiting
@@ -417,7 +413,7 @@ fn admitted(earlier: Map<Text, Home>, plan: Plan) -> Map<Text, Home> {
       homes.has(other) == (staying.has(other) or ids[..at].has(other))
     }
 
-    if not homes.has(id) { homes[id] = Home { fee: HomeFee.new(), unpaid: 0 } }
+    if not homes.has(id) { homes[id] = Home { fee: HomeFee.new() } }
   }
 
   homes
@@ -511,12 +507,12 @@ fn apply_credits(
   claim are_waiting(homes, waiting)
   claim is_applied(receipts, homes, day)
   claim every id: Text { gone(receipts, id) == gone(old receipts, id) }
-  claim every id: Text { unpaid_for(homes, id) <= unpaid_for(old homes, id) }
+  claim every id: Text { is_paid_down(homes, old homes, id) }
   claim every id: Text { terms_of(receipts, id) == terms_of(old receipts, id) }
   claim every id: Text { identical(homes.get(id)?.fee, (old homes).get(id)?.fee) }
   claim every id: Text {
-    unpaid_for(homes, id) + settled(receipts, id)
-      == unpaid_for(old homes, id) + settled(old receipts, id)
+    settled(receipts, id) - settled_for(homes, id)
+      == settled(old receipts, id) - settled_for(old homes, id)
   }
 
   claim every id: Text {
@@ -537,8 +533,8 @@ fn apply_credits(
     }
 
     invariant every id: Text {
-      unpaid_for(homes, id) + settled(receipts, id)
-        == unpaid_for(old homes, id) + settled(old receipts, id)
+      settled(receipts, id) - settled_for(homes, id)
+        == settled(old receipts, id) - settled_for(old homes, id)
     }
 
     if receipt.is_marked() and day <= receipt.deadline {
@@ -564,8 +560,8 @@ fn apply_credits(
     }
 
     invariant every id: Text {
-      unpaid_for(homes, id) + settled(receipts, id)
-        == unpaid_for(old homes, id) + settled(old receipts, id)
+      settled(receipts, id) - settled_for(homes, id)
+        == settled(old receipts, id) - settled_for(old homes, id)
     }
 
     if not receipt.is_marked() and day <= receipt.deadline {
@@ -580,15 +576,15 @@ fn apply_credit(edit receipt: Receipt, edit homes: Map<Text, Home>, edit waiting
   proved require are_waiting(homes, waiting)
   claim are_waiting(homes, waiting)
   claim receipt.credit == 0 or is_paid_up(homes, receipt.homes)
-  claim every id: Text { unpaid_for(homes, id) <= unpaid_for(old homes, id) }
+  claim every id: Text { is_paid_down(homes, old homes, id) }
   claim waiting.cents - receipt.credit.units == old waiting.cents - (old receipt.credit).units
   claim receipt.terms() == (old receipt).terms()
   claim every id: Text { receipt.gone_for(id) == (old receipt).gone_for(id) }
   claim receipt.credit <= old receipt.credit and receipt.refundable() == old receipt.refundable()
   claim every id: Text { identical(homes.get(id)?.fee, (old homes).get(id)?.fee) }
   claim every id: Text {
-    unpaid_for(homes, id) + receipt.settles(id)
-      == unpaid_for(old homes, id) + (old receipt).settles(id)
+    receipt.settles(id) - settled_for(homes, id)
+      == (old receipt).settles(id) - settled_for(old homes, id)
   }
 
   credit = receipt.credit
@@ -599,15 +595,15 @@ fn apply_credit(edit receipt: Receipt, edit homes: Map<Text, Home>, edit waiting
       invariant receipt.credit == 0 or every done in ids[..at] { unpaid_for(homes, done) == 0 }
 
       edit home = homes.get(id) else continue  // A later plan adds it.
-      receipt.pay_for(id, edit home.unpaid)
+      home.settled += receipt.pay_for(id, home.unpaid())
     }
   } else {
     while receipt.credit > 0 {
       id = waiting.homes.pop_front() else break
       edit home = homes.get(id) else panic("a home is never dropped from its account")
-      receipt.pay_for(id, edit home.unpaid)
+      home.settled += receipt.pay_for(id, home.unpaid())
       home.unmarked.push((receipt.collected, receipt.id), is_newer)
-      if home.unpaid > 0 { waiting.homes.push_front(id) }
+      if home.unpaid() > 0 { waiting.homes.push_front(id) }
     }
   }
 
@@ -642,10 +638,10 @@ fn make_way(
   claim every id: Text { refundable(receipts, id) == refundable(old receipts, id) }
   claim every id: Text { credit_of(receipts, id) == credit_of(old receipts, id) }
   claim every id: Text { identical(homes.get(id)?.fee, (old homes).get(id)?.fee) }
-  claim every id: Text { unpaid_for(homes, id) <= unpaid_for(old homes, id) }
+  claim every id: Text { is_paid_down(homes, old homes, id) }
   claim every id: Text {
-    unpaid_for(homes, id) + settled(receipts, id) + marked.settles(id)
-      == unpaid_for(old homes, id) + settled(old receipts, id) + (old marked).settles(id)
+    settled(receipts, id) + marked.settles(id) - settled_for(homes, id)
+      == settled(old receipts, id) + (old marked).settles(id) - settled_for(old homes, id)
   }
 
   most = Dollars.units(Int(min(i128(marked.credit.units), waiting.cents)))
@@ -669,10 +665,10 @@ fn make_way(
     }
 
     invariant every id: Text { identical(homes.get(id)?.fee, (old homes).get(id)?.fee) }
-    invariant every id: Text { unpaid_for(homes, id) <= unpaid_for(old homes, id) }
+    invariant every id: Text { is_paid_down(homes, old homes, id) }
     invariant every id: Text {
-      unpaid_for(homes, id) + settled(receipts, id) + marked.settles(id)
-        == unpaid_for(old homes, id) + settled(old receipts, id) + (old marked).settles(id)
+      settled(receipts, id) + marked.settles(id) - settled_for(homes, id)
+        == settled(old receipts, id) + (old marked).settles(id) - settled_for(old homes, id)
     }
 
     edit receipt = receipts.get(payment) else panic("a payment is never dropped from its account")
@@ -709,9 +705,9 @@ fn displace(
   }
 
   claim every id: Text { identical(homes.get(id)?.fee, (old homes).get(id)?.fee) }
-  claim every id: Text { unpaid_for(homes, id) == unpaid_for(old homes, id) }
-  claim homes.values().sum(home => home.unpaid.units)
-    == (old homes).values().sum(home => home.unpaid.units)
+  claim every id: Text { settled_for(homes, id) == settled_for(old homes, id) }
+  claim homes.values().sum(home => home.unpaid().units)
+    == (old homes).values().sum(home => home.unpaid().units)
   claim every id: Text {
     settled(receipts, id) + marked.settles(id)
       == settled(old receipts, id) + (old marked).settles(id)
@@ -753,7 +749,7 @@ fn displace(
       newest = copy home.unmarked.peek() else break
       edit receipt =
         receipts.get(newest.1) else panic("a payment is never dropped from its account")
-      var amount: Money = receipt.give_up(id, left, marked.collected)
+      amount = receipt.give_up(id, left, marked.collected)
 
       // What was given up is all that's missing, until the marked payment takes its place.
       prove every other: Text {
@@ -767,7 +763,7 @@ fn displace(
       }
 
       left -= amount
-      marked.pay_for(id, edit amount)
+      _ = marked.pay_for(id, amount)
       freed.push(newest)
     }
   }

@@ -17,7 +17,7 @@ fn pay(edit account: Account, year: Int, amount: Money) {
   )
 }
 
-fn unpaid(account: Account) -> List<Money> { account.homes.map((_, home) => home.unpaid) }
+fn unpaid(account: Account) -> List<Money> { account.homes.map((_, home) => home.unpaid()) }
 fn credits(account: Account) -> List<Money> { account.receipts.map((_, receipt) => receipt.credit) }
 
 test "an added home is charged current rates, and the others are left alone" {
@@ -70,7 +70,7 @@ test "a home that's put back is paid for after those that joined while it was go
   _ = amend(edit account, 2021, [("b", "flat")])
   _ = amend(edit account, 2022, [("a", "flat"), ("b", "flat")])
   pay(edit account, 2022, 100)
-  expect account.homes.map((id, home) => "{id} {home.unpaid}") == ["b 0.00", "a 150.00"]
+  expect account.homes.map((id, home) => "{id} {home.unpaid()}") == ["b 0.00", "a 150.00"]
 }
 
 test "a home that has no rate is named" {

@@ -5,11 +5,7 @@ import ./worlds { Cents }
 // A payment that has paid these fees, for homes "0", "1" and so on.
 fn paying(fees: [Money]) -> Receipt {
   var receipt = Receipt.new("R", "Ann", day("2020-01-01"), day("2025-01-01"), fees.sum())
-  for at, fee in fees {
-    var unpaid: Money = fee
-    receipt.pay_for("{at}", edit unpaid)
-  }
-
+  for at, fee in fees { _ = receipt.pay_for("{at}", fee) }
   receipt
 }
 

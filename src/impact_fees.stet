@@ -238,7 +238,7 @@ fn add_permits(edit report: Report, records: Records, zone: Str) -> List<Entry> 
         permit: id,
         home: home_id,
         amount: home.fee.total,
-        unpaid: home.unpaid,
+        unpaid: home.unpaid(),
       })
     }
 

@@ -32,7 +32,7 @@ test "every amendment lists its changes, and not only the first" {
 test "a payment counts from its own day" {
   expect history_of("alder", "2022-06-14").account.receipts.keys() == ["R-101"]
   account = history_of("alder", "2022-06-15").account
-  expect account.homes.map((_, home) => home.unpaid) == [0, 0, 1500]
+  expect account.homes.map((_, home) => home.unpaid()) == [0, 0, 1500]
   expect account.receipts.all((_, receipt) => receipt.payer == "Alder Homes")
 }
 

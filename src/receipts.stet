@@ -130,25 +130,25 @@ pub spec fn Receipt.kept_for(self, home: Str) -> Money { @shares.get(home)?.kept
 pub spec fn Receipt.gone_for(self, home: Str) -> Dollars { @settles(home) - @kept_for(home) }
 spec fn Receipt.returned_for(self, home: Str) -> Money { @shares.get(home)?.returned else 0 }
 
-// Pays as much of a home's unpaid fee as the credit covers.
-pub fn Receipt.pay_for(edit self, home: Str, edit unpaid: Money) {
+// Pays as much of a home's unpaid fee as the credit covers, and returns how much that was.
+pub fn Receipt.pay_for(edit self, home: Str, unpaid: Money) -> Money {
   proved require is_allowed(home, @homes)
-  claim old unpaid - unpaid == old @credit - @credit and (unpaid == 0 or @credit == 0)
-  claim @terms() == (old self).terms() and unpaid <= old unpaid
+  claim result == min(unpaid, old @credit) and @credit == old @credit - result
+  claim @terms() == (old self).terms()
   claim every id: Text { @gone_for(id) == (old self).gone_for(id) }
   claim every id: Text {
-    @settles(id) == (old self).settles(id) + if id == home { old unpaid - unpaid } else { 0 }
+    @settles(id) == (old self).settles(id) + if id == home { result } else { 0 }
   }
 
   amount = min(unpaid, @credit)
-  if amount == 0 { return }
-  unpaid -= amount
+  if amount == 0 { return 0 }
   @credit -= amount
   edit share = @shares.get_or_insert(home, Share {})
   share.settles += amount
   share.kept += amount
   share.in_time += amount
   @allowances.note_charge(home, amount)
+  amount
 }
 
 // How much may go back as overpaid without being vouched for.
