@@ -2,11 +2,12 @@
 // account calls each home by the id that it has on that day from the start, so it never sees a
 // renumbering.
 import time { Date }
-import ./accounts { Account, FeeChange, Plan, is_applied, terms_of }
+import ./accounts { Account, FeeChange, Plan }
+import ./credits { is_applied }
 import ./money { Dollars, Money }
 import ./numbering { Numbering, PlannedHome, is_same_home, plan_problem }
 import ./problems { Problem }
-import ./receipts { Receipt, Terms }
+import ./receipts { Receipt, Terms, terms_of }
 import ./records { PaidRefund, Permit, Rules }
 
 // The amount by which an amendment raised or lowered one home's fee.

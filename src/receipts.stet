@@ -409,3 +409,37 @@ pub fn Receipt.pay_back_unspent(edit self, amount: Money, day: Date, home: Text?
   @returned += amount
   @allowances.vouched.use_up(amount)
 }
+
+// The rest are for claims about all of a permit's receipts, by id.
+
+pub spec fn terms_of(receipts: Map<Text, Receipt>, id: Str) -> Terms? {
+  if receipts.get(id) is some(receipt) { receipt.terms() } else { none }
+}
+
+pub spec fn refundable(receipts: Map<Text, Receipt>, id: Str) -> Money {
+  receipts.get(id)?.refundable() else 0
+}
+
+pub spec fn credit_of(receipts: Map<Text, Receipt>, id: Str) -> Money {
+  receipts.get(id)?.credit else 0
+}
+
+pub spec fn settled(receipts: Map<Text, Receipt>, home: Str) -> Dollars {
+  receipts.values().sum(receipt => receipt.settles(home))
+}
+
+// What the district still has of the money that was paid for a home, or has spent.
+pub spec fn kept(receipts: Map<Text, Receipt>, home: Str) -> Dollars {
+  receipts.values().sum(receipt => receipt.kept_for(home))
+}
+
+// What has gone back unspent, and still settles a home's fee.
+pub spec fn gone(receipts: Map<Text, Receipt>, home: Str) -> Dollars {
+  receipts.values().sum(receipt => receipt.gone_for(home))
+}
+
+pub proof fn settled_is_kept_or_gone(receipts: Map<Text, Receipt>) {
+  claim every id: Text {
+    settled(receipts, id) == kept(receipts, id) + gone(receipts, id) and gone(receipts, id) >= 0
+  }
+}
