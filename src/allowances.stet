@@ -35,7 +35,6 @@ spec fn within(reach: Reach, shares: Map<Text, Share>, home: Str) -> Dollars {
 pub data Taken {
   shares: Map<Text, Share>,  // As it would leave them.
   charges: List<Part> = [],  // The latest is first.
-  unpaid: List<Part> = [],   // The same, less what settled nothing as its home had been removed.
   returned: Money = 0,       // How much of it had gone back unspent.
 }
 
@@ -46,8 +45,7 @@ spec fn Taken.is_from(self, shares: Map<Text, Share>, home: Str) -> Bool {
   @shares.has(home) == shares.has(home)
     and after.kept == max(0, before.kept - cut)
     and stake_in(@shares, home) == stake_in(shares, home) - cut
-    and after.settles == before.settles - total_for(@unpaid, home)
-    and after.kept <= after.settles
+    and after.settles == max(0, before.settles - cut)
     and (@returned > 0 or cut <= before.kept)
 }
 
@@ -59,15 +57,12 @@ pub fn Allowance.take_back(
   reach: Reach,
   is_in_time: Bool = false,
 ) -> Taken? {
-  proved require every _, share in shares { share.kept <= share.settles }
   spec charges = @charges
 
   claim if result is some(taken) {
     taken.charges.sum(part => part.amount) == amount
       and total_kept(taken.shares) == total_kept(shares) - amount + taken.returned
-      and taken.unpaid.size == taken.charges.size
       and (taken.returned == 0 or reach is :kept_or_returned)
-      and (taken.returned > 0 or taken.unpaid == taken.charges)
   }
 
   claim if result is some(taken) {
@@ -85,9 +80,7 @@ pub fn Allowance.take_back(
   for at, Part { home, amount: charged } in reverse @charges {
     invariant taken.charges.sum(each => each.amount) == amount - left
     invariant total_kept(taken.shares) + amount - left == total_kept(shares) + taken.returned
-    invariant taken.unpaid.size == taken.charges.size
     invariant taken.returned == 0 or reach is :kept_or_returned
-    invariant taken.returned > 0 or taken.unpaid == taken.charges
     invariant every id: Text { taken.is_from(shares, id) }
     invariant if is_all_there {
       left == max(0, amount - charges[at..].sum(each => each.amount))
@@ -99,19 +92,19 @@ pub fn Allowance.take_back(
 
     invariant every id: Text { total_for(taken.charges, id) <= total_for(charges[at..], id) }
 
+    if left == 0 { break }
     prove total_for(charges[at..], home) <= total_for(charges, home)
     prove total_for(taken.charges, home) + charged <= total_for(charges, home)
     edit share = taken.shares.get(home) else panic("the payment has paid for this home")
     cut = min(min(left, charged), reach.of(share))
     if cut == 0 { continue }
-    (kept, settles) = (min(cut, share.kept), min(cut, share.settles))
+    kept = min(cut, share.kept)
     left -= cut
-    share.settles -= settles
+    share.settles -= min(cut, share.settles)  // It's 0 if the home has been removed since.
     share.kept -= kept
     share.returned -= cut - kept
     if is_in_time { share.in_time = share.kept }
     taken.charges.push(Part { home, amount: cut })
-    taken.unpaid.push(Part { home, amount: settles })
     taken.returned += cut - kept
   }
 
@@ -139,9 +132,13 @@ pub fn Allowances.note_charge(edit self, home: Str, amount: Money) {
 }
 
 // Forgets this much of each home's latest charges, which the payment no longer pays.
-pub fn Allowances.forget(edit self, take amounts: Map<Text, Money>) {
-  cut_latest(edit @vouched.charges, copy amounts)
-  cut_latest(edit @overpaid.charges, amounts)
+pub fn Allowances.forget(edit self, amounts: Map<Text, Money>) {
+  @overpaid.forget(amounts)
+  @vouched.forget(amounts)
+}
+
+fn Allowance.forget(edit self, amounts: Map<Text, Money>) {
+  if not @charges.is_empty() { cut_latest(edit @charges, copy amounts) }
 }
 
 // Takes each home's amount off its latest parts, as far as they go.

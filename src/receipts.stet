@@ -337,9 +337,10 @@ pub fn Receipt.pay_back_overpaid(
   var unpaid = List<Part>()
   if amount > @credit {
     taken = @find_in_charges(amount, day, is_all_payers) else fail :refund_too_large
+    cuts = by_home(taken.charges)
+    unpaid = settled_of(cuts, @shares)
     @shares = take taken.shares
-    @allowances.forget(by_home(taken.charges))
-    unpaid = take taken.unpaid
+    @allowances.forget(cuts)
 
     // What had gone back is divided among the homes again, as if this refund had been paid first.
     if taken.returned > 0 {
@@ -353,6 +354,25 @@ pub fn Receipt.pay_back_overpaid(
   @allowances.overpaid.use_up(amount)
   @allowances.vouched.use_up(amount)
   unpaid
+}
+
+// How much of each home's amount settles its fee. None does if the home has been removed.
+fn settled_of(amounts: Map<Text, Money>, shares: Map<Text, Share>) -> List<Part> {
+  claim result.size == amounts.size
+  claim every id: Text {
+    total_for(result, id) == min(amounts.get(id) else 0, shares.get(id)?.settles else 0)
+  }
+
+  claim if every id, amount in amounts { amount <= (shares.get(id)?.settles else 0) } {
+    result.sum(part => part.amount) == amounts.values().sum()
+  }
+
+  var parts = List<Part>()
+  for home, amount in amounts {
+    parts.push(Part { home, amount: min(amount, shares[home].settles) })
+  }
+
+  parts
 }
 
 // Finds the part of an overpaid refund that's beyond the credit.
