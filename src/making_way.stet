@@ -114,6 +114,11 @@ fn displace(
     invariant left <= marked.credit and marked.terms() == (old marked).terms()
     invariant loose(receipts, day) + left.units == loose(old receipts, day) + most.units
     invariant every other: Text { terms_of(receipts, other) == terms_of(old receipts, other) }
+    invariant every other: Text { gone(receipts, other) == gone(old receipts, other) }
+    invariant every other: Text {
+      refundable(receipts, other) == refundable(old receipts, other)
+    }
+
     invariant every each in freed { may_move(old receipts, each.1, day) }
     invariant every other: Text {
       credit_of(receipts, other) == credit_of(old receipts, other)
@@ -130,6 +135,11 @@ fn displace(
       invariant left <= marked.credit and marked.terms() == (old marked).terms()
       invariant loose(receipts, day) + left.units == loose(old receipts, day) + most.units
       invariant every other: Text { terms_of(receipts, other) == terms_of(old receipts, other) }
+      invariant every other: Text { gone(receipts, other) == gone(old receipts, other) }
+      invariant every other: Text {
+        refundable(receipts, other) == refundable(old receipts, other)
+      }
+
       invariant every each in freed { may_move(old receipts, each.1, day) }
       invariant every other: Text {
         credit_of(receipts, other) == credit_of(old receipts, other)

@@ -156,7 +156,14 @@ pub fn Receipt.refundable(self) -> Money { @allowances.overpaid.left }
 
 // Call this once the credit has paid what it can. What's left is overpaid, and may be paid back on
 // any later day.
-pub fn Receipt.note_overpaid(edit self) { @allowances.overpaid.left = max(@refundable(), @credit) }
+pub fn Receipt.note_overpaid(edit self) {
+  claim @refundable() == max((old self).refundable(), @credit) and @credit == old @credit
+  claim every id: Text {
+    @settles(id) == (old self).settles(id) and @gone_for(id) == (old self).gone_for(id)
+  }
+
+  @allowances.overpaid.left = max(@refundable(), @credit)
+}
 
 // Lets this much of a new payment be paid back as overpaid, as it could be before a bounce,
 // whatever homes it goes on to pay for.
@@ -177,7 +184,8 @@ pub fn Receipt.vouch_for(edit self, amount: Money) {
   @allowances.vouched.left = amount
 }
 
-pub fn Receipt.is_vouched_for(self, amount: Money) -> Bool { amount <= @allowances.vouched.left }
+fn Receipt.vouched(self) -> Money { @allowances.vouched.left }
+pub fn Receipt.is_vouched_for(self, amount: Money) -> Bool { amount <= @vouched() }
 
 // What the payment's overpaid refunds may come to, counting those that have been paid. Money that
 // has gone back unspent can't go back again, but other money may stand in for it if it's all the
@@ -304,6 +312,7 @@ pub fn Receipt.pay_back_overpaid(
 
   // What was overpaid can go back once, unless some of the payment has gone back unspent.
   claim if succeeds { @refundable() == max(0, was.refundable() - amount) }
+  claim if succeeds { @vouched() == max(0, was.vouched() - amount) }
   claim if was.is_vouched_for(amount) { succeeds } else { fails or amount <= was.refundable() }
   claim if amount <= was.refundable() and (amount <= was.credit or not was.has_returned_unspent()) {
     succeeds
@@ -327,13 +336,13 @@ pub fn Receipt.pay_back_overpaid(
 
   // Unless it's a swap, that's just the money that the district has kept for those homes.
   claim @swaps == was.swaps or is_all_payers and day > was.deadline
+  claim @swaps == was.swaps or @swaps == was.swaps + [Swap { date: day, left: @spendable() }]
   claim if succeeds and @swaps == was.swaps {
     result.sum(part => part.amount) == max(0, amount - was.credit)
       and every id: Text { @kept_for(id) == was.kept_for(id) - total_for(result, id) }
   }
 
   if amount > @refundable() and not @is_vouched_for(amount) { fail :refund_too_large }
-  if amount > @amount - @returned { fail :refund_too_large }
   var unpaid = List<Part>()
   if amount > @credit {
     taken = @find_in_charges(amount, day, is_all_payers) else fail :refund_too_large
@@ -392,6 +401,8 @@ fn Receipt.find_in_charges(self, amount: Money, day: Date, is_all_payers: Bool) 
     return taken
   }
 
+  // A swap needs other money that the district has kept, to stand in for what has gone back.
+  if rest > @spendable() { return none }
   widest.take_back(rest, @shares, :kept_or_returned)
 }
 
@@ -400,6 +411,7 @@ fn Receipt.find_in_charges(self, amount: Money, day: Date, is_all_payers: Bool) 
 pub fn Receipt.pay_back_unspent(edit self, amount: Money, day: Date, home: Text?) fails Reason {
   claim if succeeds { @returned == old @returned + amount } else { identical(self, old self) }
   claim @terms() == Terms { ..(old self).terms(), returned: @returned }
+  claim if succeeds { @vouched() == max(0, (old self).vouched() - amount) }
 
   // A fee that went back unspent isn't charged again.
   claim every id: Text {
