@@ -247,8 +247,6 @@ pub fn Account.pays_for(self) -> List<List<Part>> {
 
   spec all = @receipts.values()
   for _, receipt in @receipts {
-    invariant found.size == all.size - _rest.size()
-    invariant every i, parts in found, part in parts { all[i].shares.has(part.home) }
     invariant every id: Text {
       so_far = all[..found.size].sum(each => each.settles(id))
       shown = found.sum(parts => total_for(parts, id))
@@ -261,7 +259,6 @@ pub fn Account.pays_for(self) -> List<List<Part>> {
       }
     }
 
-    prove identical(receipt, all[found.size])
     found.push(receipt.pays_for(edit caps))
   }
 

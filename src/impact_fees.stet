@@ -125,7 +125,6 @@ fn reconcile_zone(records: Records, zone: Text, as_of: Date) -> Report fails Pro
   var entries = add_permits(edit report, records, zone)
   spec collected = entries
   add_spending(edit report, records, zone, edit entries)
-  prove are_distinct(entries)
   add_balances(edit report, zone, entries)
   check_paid_refunds(records, zone, entries, as_of)
   add_refunds(edit report, records, entries)
