@@ -1,10 +1,9 @@
 // Checks that the bank returns.
-import ./helpers { day }
 import ./money { Money }
 import ./problems { Problem }
-import ./records { Expense, PaidRefund, Project, Records }
+import ./records { Records }
 import ./tiny { bounce, district, outline, pay, pay_back, pay_for, plan }
-import ./tiny { refusal_on_any_day, renumber, who_paid }
+import ./tiny { refusal_on_any_day, renumber, who_paid, return_unspent, spend }
 
 // R-1 pays this much toward a house on 2020-02-01, and bounces on 2020-02-20.
 fn with_bad_check(amount: Money = 4000) -> Records {
@@ -211,21 +210,16 @@ fn with_two_lots(bounced: Str) -> Records {
   records
 }
 
-fn return_unspent(edit records: Records, home: Text?, principal: Money) {
-  paid = PaidRefund { date: day("2025-03-01"), reason: :unspent, principal, home }
-  records.permits["alder"].payments["R-2"].refunded.push(paid)
-}
-
 test "the overpayment can't be paid back once its new home's owner has had it" {
   var records = with_two_lots(each("2020-02-20", "2025-03-01"))
-  return_unspent(edit records, "lot 2", each<Money>(1000, 0.01))
+  return_unspent(edit records, "R-2", "2025-03-01", each<Money>(1000, 0.01), "lot 2")
   pay_back(edit records, "R-2", "2025-04-01", 1000)
   expect refusal(records, "2025-04-01") == too_large("2025-04-01")
 }
 
 test "it can if only other money has gone back unspent" {
   var records = with_two_lots("2020-02-20")
-  return_unspent(edit records, "lot 1", 4000)
+  return_unspent(edit records, "R-2", "2025-03-01", 4000, "lot 1")
   pay_back(edit records, "R-2", "2025-04-01", 1000)
   expect who_paid(records, "2025-04-01") == ["R-2 lot 1 4000.00"]
 }
@@ -234,14 +228,14 @@ test "and it still comes from the latest charge first" {
   var records = with_two_lots("2020-02-20")
   records.permits["alder"].payments["R-1"].amount = 2000
   records.permits["alder"].payments["R-1"].homes = none
-  return_unspent(edit records, "lot 1", 100)
+  return_unspent(edit records, "R-2", "2025-03-01", 100, "lot 1")
   pay_back(edit records, "R-2", "2025-04-01", 600)
   expect who_paid(records, "2025-04-01") == ["R-2 lot 1 4000.00", "R-2 lot 2 400.00"]
 }
 
 test "unspent money that went back before the bounce was no part of the overpayment" {
   var records = with_two_lots("2025-03-02")
-  return_unspent(edit records, none, 4000)
+  return_unspent(edit records, "R-2", "2025-03-01", 4000, none)
   pay_back(edit records, "R-2", each("2025-03-01", "2025-04-01"), 1000)
   expect outline(records, "2025-04-01").last() == "R-2 spent 0.00, held 0.00, refunded 5000.00"
 }
@@ -250,7 +244,7 @@ test "it passes over the latest charge, if that has gone back unspent in part" {
   var records = with_two_lots("2020-02-01")
   records.permits["alder"].payments["R-1"].amount = 2000
   records.permits["alder"].payments["R-1"].homes = none
-  return_unspent(edit records, "lot 2", 400)
+  return_unspent(edit records, "R-2", "2025-03-01", 400, "lot 2")
   pay_back(edit records, "R-2", "2025-04-01", 2000)
   expect who_paid(records, "2025-04-01") == ["R-2 lot 1 2600.00", "R-2 lot 2 400.00"]
 }
@@ -258,14 +252,14 @@ test "it passes over the latest charge, if that has gone back unspent in part" {
 test "if unspent fees go to the payer, it still comes from that charge alone" {
   var records = with_two_lots(each("2020-02-01", "2020-02-20", "2025-03-01"))
   records.rules.unspent_goes_to = :payer
-  return_unspent(edit records, none, 1600)
+  return_unspent(edit records, "R-2", "2025-03-01", 1600, none)
   pay_back(edit records, "R-2", "2025-04-01", 1000)
   expect who_paid(records, "2025-04-01") == ["R-2 lot 1 4000.00"]
 }
 
 test "a later bounce doesn't bring back an overpayment that has gone back unspent" {
   var records = with_two_lots("2020-02-20")
-  return_unspent(edit records, "lot 2", 1000)
+  return_unspent(edit records, "R-2", "2025-03-01", 1000, "lot 2")
   pay(edit records, "R-3", "2025-03-10", 1)
   bounce(edit records, "R-3", "2025-03-20")
   pay_back(edit records, "R-2", "2025-04-01", 1000)
@@ -279,19 +273,18 @@ test "an unspent refund is judged as if the check had never been made" {
   pay_for(edit records, "R-3", "2025-02-01", 4000, ["lot 1"])
   bounce(edit records, "R-3", "2025-03-02")
   var unnamed = copy records
-  return_unspent(edit records, "lot 2", 4000)
+  return_unspent(edit records, "R-2", "2025-03-01", 4000, "lot 2")
   expect refusal(records, "2025-03-01") is none
   expect refusal(records, "2025-03-02") == too_large("2025-03-01")
-  return_unspent(edit unnamed, none, 4000)
+  return_unspent(edit unnamed, "R-2", "2025-03-01", 4000, none)
   expect who_paid(unnamed, "2025-03-02") == ["R-2 lot 1 4000.00"]
 }
 
 test "so it needs despite_spending if the check had covered the spending" {
   var records = with_two_lots("2025-03-02")
-  spending: List<Expense> = [Expense { date: day("2021-01-01"), amount: 1000 }]
-  records.projects["annex"] = Project { zone: "north", classrooms_added: 2, spending }
+  spend(edit records, "2021-01-01", 1000)
   pay_back(edit records, "R-2", "2020-03-01", 1000)
-  return_unspent(edit records, "lot 1", 4000)
+  return_unspent(edit records, "R-2", "2025-03-01", 4000, "lot 1")
   expect refusal(records, "2025-03-01") is none
   expect refusal(records, "2025-03-02")?.reason == :refund_was_spent
   records.permits["alder"].payments["R-2"].refunded[1].despite_spending = true
@@ -307,8 +300,7 @@ test "a payment that carries nothing over a bounce isn't held to its latest char
   pay(edit records, "R-3", "2020-03-01", 5000)
   plan(edit records, "2020-04-01", ["house", "flat"])
   plan(edit records, "2020-05-01", ["", "flat", "house"])
-  paid = PaidRefund { date: day("2025-04-01"), reason: :unspent, principal: 4000, home: "lot 3" }
-  records.permits["alder"].payments["R-3"].refunded.push(paid)
+  return_unspent(edit records, "R-3", "2025-04-01", 4000, "lot 3")
   pay_back(edit records, "R-3", "2025-05-01", 1000)
   expect who_paid(records, "2025-05-01") == ["R-3 lot 3 4000.00"]
 }

@@ -1,7 +1,7 @@
 // Helpers that the tests share.
 import json
 import time { Date }
-import ./records { Records }
+import ./records { PaidRefund, Records }
 
 pub fn day(text: Str) -> Date { Date.parse(text) else panic("a test's date is misspelled") }
 
@@ -16,4 +16,9 @@ pub fn example_with(before: Str, after: Str) -> Records {
   require example_text().contains(before)
 
   json.decode_strict<Records>(example_text().replace(before, after))
+}
+
+// Records that the district has paid a refund.
+pub fn record(edit records: Records, permit: Str, payment: Str, take paid: PaidRefund) {
+  records.permits[permit].payments[payment].refunded.push(paid)
 }

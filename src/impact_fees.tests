@@ -1,4 +1,4 @@
-import ./helpers { day, example, example_with }
+import ./helpers { day, example, example_with, record }
 import ./numbering { PlannedHome }
 import ./records { PaidRefund }
 import ./worlds { Bounces, Cents, DrawnBounce, Tick, World, date_of, with_bounces }
@@ -196,12 +196,6 @@ fn owed_from(report: Report, refund: Refund) -> Money {
 fn pay(edit records: Records, refund: Refund, date: Date) {
   Refund { reason, principal, home, .. } = refund
   record(edit records, refund.permit, refund.payment, PaidRefund { date, reason, principal, home })
-}
-
-fn record(edit records: Records, permit_id: Str, payment_id: Str, take paid: PaidRefund) {
-  edit permit = records.permits.get(permit_id) else panic("it's in the report")
-  edit payment = permit.payments.get(payment_id) else panic("it's in the report")
-  payment.refunded.push(paid)
 }
 
 test "nobody can be recorded as paid more unspent money than was listed" (drawn: World, now: Tick) {

@@ -1,11 +1,11 @@
 // One house, whose fee falls and rises while its money goes back.
 import time { Date }
-import ./helpers { day }
+import ./helpers { day, record }
 import ./impact_fees { reconcile }
 import ./money { Dollars, Money }
 import ./records { PaidRefund, Records }
 import ./reports { Report }
-import ./tiny { district, outline, pay, pay_back, plan, who_paid }
+import ./tiny { district, outline, pay, pay_back, plan, return_unspent, who_paid }
 
 type Thousands = Int where 1 <= it <= 4
 type Pick = Int where 0 <= it <= 3
@@ -28,7 +28,7 @@ fn day_of(step: Int) -> Date {
   day("2025-03-01").plus_days(step) else panic("there are few steps")
 }
 
-fn Step.record(self, edit records: Records, date: Date) {
+fn Step.apply(self, edit records: Records, date: Date) {
   match self {
     :redesign(price) => plan(edit records, "{date}", ["{price}"])
     :payment(check) => pay(edit records, "{date}", "{date}", dollars(check))
@@ -37,12 +37,8 @@ fn Step.record(self, edit records: Records, date: Date) {
       if listed.is_empty() { return }
       refund = listed[pick % listed.size]
       principal = min(refund.principal, dollars(most))
-      records.permits["alder"].payments[refund.payment].refunded.push(PaidRefund {
-        date,
-        reason: refund.reason,
-        principal,
-        home: refund.home,
-      })
+      paid = PaidRefund { date, reason: refund.reason, principal, home: refund.home }
+      record(edit records, "alder", refund.payment, paid)
     }
   }
 }
@@ -63,7 +59,7 @@ test "a builder is billed only for what it hasn't paid, or has had back as overp
 ) {
   var records = house_paid_with(checks)
   for at, step in steps {
-    step.record(edit records, day_of(at))
+    step.apply(edit records, day_of(at))
     report = reconcile(records, day_of(at))
     fee = report.fees[0]
     expect fee.unpaid == max(0, fee.amount - paid_toward(records, report))
@@ -86,17 +82,12 @@ test "a lowered fee gives back just what the district has beyond it, however it 
   var records = house_paid_with(checks)
   for at, step in steps {
     before = reconcile(records, day_of(at))
-    step.record(edit records, day_of(at))
+    step.apply(edit records, day_of(at))
     after = reconcile(records, day_of(at))
     if step is :redesign(price) and dollars(price) < before.fees[0].amount {
       expect kept(records, after) == min(kept(records, before), dollars(price))
     }
   }
-}
-
-fn return_unspent(edit records: Records, id: Str, principal: Money) {
-  paid = PaidRefund { date: day("2025-03-01"), reason: :unspent, principal, home: "lot 1" }
-  records.permits["alder"].payments[id].refunded.push(paid)
 }
 
 fn unpaid(records: Records) -> List<Text> {
@@ -105,7 +96,7 @@ fn unpaid(records: Records) -> List<Text> {
 
 test "a home that's removed and put back owes its whole fee" {
   var records = house_paid_with([4])
-  return_unspent(edit records, "R-0", 1600)
+  return_unspent(edit records, "R-0", "2025-03-01", 1600, "lot 1")
   plan(edit records, "2025-06-01", [""])
   plan(edit records, "2025-07-01", ["4"])
   expect unpaid(records) == ["lot 1 owes 4000.00 of 4000.00"]
@@ -115,7 +106,7 @@ test "one whose fee only falls to nothing doesn't" {
   var records = district([("shed", 2020, 0)])
   plan(edit records, "2020-02-01", ["house"])
   pay(edit records, "R-0", "2020-02-01", 4000)
-  return_unspent(edit records, "R-0", 1600)
+  return_unspent(edit records, "R-0", "2025-03-01", 1600, "lot 1")
   plan(edit records, "2025-06-01", ["shed"])
   plan(edit records, "2025-07-01", ["house"])
   expect unpaid(records) == ["lot 1 owes 2400.00 of 4000.00"]
@@ -125,7 +116,7 @@ test "a late overpaid refund is billed only as far as it leaves the lowered fee 
   var records = house_paid_with([4])
   plan(edit records, "2021-01-01", ["2"])
   plan(edit records, "2021-02-01", ["4"])
-  return_unspent(edit records, "R-0", 1600)
+  return_unspent(edit records, "R-0", "2025-03-01", 1600, "lot 1")
   plan(edit records, "2025-06-01", ["3"])
   pay_back(edit records, "R-0", "2025-06-02", 600)
   expect unpaid(records).is_empty()
@@ -135,14 +126,14 @@ test "a late overpaid refund is billed only as far as it leaves the lowered fee 
 
 test "the oldest money is shown as paying a lowered fee, whatever has gone back since" {
   var records = house_paid_with([2, 2])
-  return_unspent(edit records, each("R-0", "R-1"), 2000)
+  return_unspent(edit records, each("R-0", "R-1"), "2025-03-01", 2000, "lot 1")
   plan(edit records, "2025-06-01", ["3"])
   expect who_paid(records, "2025-06-01") == ["R-0 lot 1 2000.00", "R-1 lot 1 1000.00"]
 }
 
 test "a lowered fee frees the newest money that the district still has" {
   var records = house_paid_with([1, 2, 1])
-  return_unspent(edit records, "R-2", 1000)
+  return_unspent(edit records, "R-2", "2025-03-01", 1000, "lot 1")
   plan(edit records, "2025-06-01", ["2"])
   expect outline(records, "2025-06-01").filter(line => line.contains("overpaid"))
     == ["R-1 overpaid 1000.00 + 160.03"]

@@ -1,8 +1,7 @@
 // Unmarked money that makes way for a marked payment.
-import ./helpers { day }
 import ./problems { Problem }
-import ./records { Expense, PaidRefund, Project, Records }
-import ./tiny { district, outline, pay, pay_back, pay_for, plan, who_paid }
+import ./records { Records }
+import ./tiny { district, outline, pay, pay_back, pay_for, plan, who_paid, return_unspent, spend }
 
 // R-1 pays for lot 1 on 2020-02-01, and the other lots are unpaid.
 fn first_paid(kinds: [Str]) -> Records {
@@ -102,12 +101,10 @@ test "a charge that it has left isn't one of those that it paid most recently" {
 test "the home that it moved to may have back what went unspent, and no more" {
   var records = first_paid(["house", "house"])
   pay_for(edit records, "R-2", "2020-03-01", 4000, ["lot 1"])
-  spending: List<Expense> = [Expense { date: day("2021-01-01"), amount: 1000 }]
-  records.projects["annex"] = Project { zone: "north", classrooms_added: 2, spending }
-  paid = PaidRefund { date: day("2025-02-02"), reason: :unspent, principal: 3000, home: "lot 2" }
-  records.permits["alder"].payments["R-1"].refunded = [paid]
+  spend(edit records, "2021-01-01", 1000)
+  return_unspent(edit records, "R-1", "2025-02-02", 3000, "lot 2")
   expect outline(records, "2025-02-02")[0] == "R-1 spent 1000.00, held 0.00, refunded 3000.00"
-  records.permits["alder"].payments["R-1"].refunded.push(PaidRefund { ..paid, principal: 0.01 })
+  return_unspent(edit records, "R-1", "2025-02-02", 0.01, "lot 2")
   expect outline(records, "2025-02-02") fails Problem { reason: :refund_was_spent, .. }
 }
 

@@ -1,5 +1,6 @@
 // Compares the library with a slow model that follows each cent by itself.
 import ./balances { Balance }
+import ./helpers { record }
 import ./impact_fees { reconcile }
 import ./money { Dollars }
 import ./owed_back { OwedBack }
@@ -748,9 +749,7 @@ fn Balance.cents(self) -> List<Int> {
 fn records_with(world: World, paid: [Paid]) -> Records {
   var records = world.records()
   for each in paid {
-    edit permit = records.permits.get("{each.permit}") else panic("the model paid it")
-    edit payment = permit.payments.get("{each.payment}") else panic("the model paid it")
-    payment.refunded.push(each.refund)
+    record(edit records, "{each.permit}", "{each.payment}", each.refund)
   }
 
   records

@@ -1,9 +1,9 @@
 // Overpaid refunds that were paid from checks which then bounced.
 import ./impact_fees { reconcile }
 import ./worlds { DrawnBounce, World, date_of, with_bounces }
-import ./helpers { day }
+import ./helpers { day, record }
 import ./records { PaidRefund, Records }
-import ./tiny { bounce, district, outline, pay, pay_back, plan }
+import ./tiny { bounce, district, outline, pay, pay_back, plan, return_unspent }
 
 test "a payer is listed for just what it has overpaid and not had back, whatever has bounced" (
   world: World,
@@ -31,7 +31,7 @@ test "a payer is listed for just what it has overpaid and not had back, whatever
     if not is_paid[tick] { continue }
     for refund in overpaid {
       paid = PaidRefund { date, reason: :overpaid, principal: refund.principal }
-      records.permits[refund.permit].payments[refund.payment].refunded.push(paid)
+      record(edit records, refund.permit, refund.payment, paid)
     }
   }
 }
@@ -53,8 +53,7 @@ fn debts(records: Records, as_of: Str) -> List<Text> {
 test "a debt begins with the bounce, and counts the overpaid refunds paid so far" {
   var records = with_debt()
   pay_back(edit records, "R-1", "2020-03-25", 200)
-  unspent = PaidRefund { date: day("2025-04-01"), reason: :unspent, principal: 3800 }
-  records.permits["alder"].payments["R-1"].refunded.push(unspent)
+  return_unspent(edit records, "R-1", "2025-04-01", 3800, none)
   expect debts(records, "2020-03-19").is_empty()
   expect debts(records, "2020-03-24") == ["alder R-1 1000.00"]
   expect debts(records, each("2020-03-25", "2026-01-01")) == ["alder R-1 1200.00"]

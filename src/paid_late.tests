@@ -2,8 +2,8 @@
 import ./helpers { day }
 import ./money { Money }
 import ./problems { Problem }
-import ./records { Expense, PaidRefund, Payment, Permit, Project, Records }
-import ./tiny { bounce, district, outline, pay, pay_back, plan, who_paid }
+import ./records { Payment, Permit, Records }
+import ./tiny { bounce, district, outline, pay, pay_back, plan, who_paid, return_unspent, spend }
 
 // R-1 is 1,000 more than lot 1's fee, until a plan adds lot 2.
 fn with_second_house() -> Records {
@@ -64,8 +64,7 @@ test "it comes first from what's still overpaid, and spending is matched again w
   pay(edit records, "R-1", "2020-02-01", 5500)
   plan(edit records, "2020-06-01", ["flat", "house"])
   pay_back(edit records, "R-1", "2020-06-05", 1200)
-  spending: List<Expense> = [Expense { date: day("2020-06-03"), amount: 4800 }]
-  records.projects["annex"] = Project { zone: "north", classrooms_added: 2, spending }
+  spend(edit records, "2020-06-03", 4800)
   expect outline(records, "2020-07-01") == [
     "lot 1 raised on 2020-06-01 by 1000.00",
     "lot 1 owes 700.00 of 1000.00",
@@ -137,16 +136,10 @@ test "other overpaid money doesn't cover the charge once it's past its deadline"
   expect unpaid(records, "2025-06-03") == ["lot 2 owes 1000.00 of 4000.00"]
 }
 
-fn pay_owner(edit records: Records, home: Text?, principal: Money) {
-  edit permit = records.permits.get("alder") else panic("it's the district's permit")
-  edit payment = permit.payments.get("R-1") else panic("the test made this payment")
-  payment.refunded.push(PaidRefund { date: day("2025-03-01"), reason: :unspent, principal, home })
-}
-
 test "it's refused if that money has gone back unspent, even if its home is then removed" {
   var records = with_second_house()
   (home, principal) = each<(Text?, Money)>((none, 5000), ("lot 2", 1000), ("lot 2", 0.01))
-  pay_owner(edit records, home, principal)
+  return_unspent(edit records, "R-1", "2025-03-01", principal, home)
   if each(false, true) { plan(edit records, "2025-03-02", ["house"]) }
   pay_back(edit records, "R-1", "2025-04-01", 1000)
   expect refusal(records) == too_large("2025-04-01")
@@ -160,14 +153,14 @@ test "a charge that was paid before an earlier overpayment went back doesn't sta
   pay_back(edit records, "R-1", "2020-03-02", 3000)
   plan(edit records, "2020-04-01", ["", "flat"])
   plan(edit records, "2020-05-01", ["", "flat", "flat"])
-  pay_owner(edit records, "lot 3", 1000)
+  return_unspent(edit records, "R-1", "2025-03-01", 1000, "lot 3")
   pay_back(edit records, "R-1", "2025-04-01", 1000)
   expect refusal(records) == too_large("2025-04-01")
 }
 
 test "it's accepted if only other money has gone back unspent" {
   var records = with_second_house()
-  pay_owner(edit records, "lot 1", 4000)
+  return_unspent(edit records, "R-1", "2025-03-01", 4000, "lot 1")
   pay_back(edit records, "R-1", "2025-04-01", 1000)
   expect outline(records, "2025-04-01")[1..]
     == ["lot 2 owes 4000.00 of 4000.00", "R-1 spent 0.00, held 0.00, refunded 5000.00"]
@@ -175,7 +168,7 @@ test "it's accepted if only other money has gone back unspent" {
 
 test "the part of it that hasn't gone back unspent may still be paid" {
   var records = with_two_additions()
-  pay_owner(edit records, "lot 1", 3000)
+  return_unspent(edit records, "R-1", "2025-03-01", 3000, "lot 1")
   pay_back(edit records, "R-1", "2025-04-01", 1000)
   expect unpaid(records, "2025-04-01") == ["lot 2 owes 1000.00 of 1000.00"]
 }
@@ -183,15 +176,16 @@ test "the part of it that hasn't gone back unspent may still be paid" {
 test "once it has been paid back, it can't go back again as unspent" {
   var records = with_second_house()
   pay_back(edit records, "R-1", each("2020-06-05", "2025-02-02"), 1000)
-  pay_owner(edit records, "lot 2", 0.01)
+  return_unspent(edit records, "R-1", "2025-03-01", 0.01, "lot 2")
   expect refusal(records) == too_large("2025-03-01")
 }
 
 test "it counts as gone on the deadline, unless it's paid after that" {
   var records = with_second_house()
-  spending: List<Expense> = [Expense { date: day("2021-01-01"), amount: 2500 }]
-  records.projects["annex"] = Project { zone: "north", classrooms_added: 2, spending }
-  pay_owner(edit records, "lot 1", 2000)  // As the report listed it on the day after the deadline.
+  spend(edit records, "2021-01-01", 2500)
+
+  // As the report listed it on the day after the deadline.
+  return_unspent(edit records, "R-1", "2025-03-01", 2000, "lot 1")
   var on_time = copy records
   pay_back(edit on_time, "R-1", "2025-02-01", 1000)
   expect refusal(on_time) == Problem { ..too_large("2025-03-01"), reason: :refund_was_spent }
@@ -201,7 +195,7 @@ test "it counts as gone on the deadline, unless it's paid after that" {
 
 test "a payment still pays for a home once it has gone back unspent, but not once it's overpaid" {
   var records = with_second_house()
-  pay_owner(edit records, "lot 1", 4000)
+  return_unspent(edit records, "R-1", "2025-03-01", 4000, "lot 1")
   pay_back(edit records, "R-1", "2025-04-01", 1000)
   expect who_paid(records, "2025-03-31") == ["R-1 lot 1 4000.00", "R-1 lot 2 1000.00"]
   expect who_paid(records, "2025-04-01") == ["R-1 lot 1 4000.00"]
@@ -211,9 +205,8 @@ test "a payment still pays for a home once it has gone back unspent, but not onc
 fn with_payer_paid(principal: Money, home: Text? = none) -> Records {
   var records = with_second_house()
   records.rules.unspent_goes_to = :payer
-  spending: List<Expense> = [Expense { date: day("2021-01-01"), amount: 2400 }]
-  records.projects["annex"] = Project { zone: "north", classrooms_added: 2, spending }
-  pay_owner(edit records, home, principal)
+  spend(edit records, "2021-01-01", 2400)
+  return_unspent(edit records, "R-1", "2025-03-01", principal, home)
   records
 }
 
@@ -274,7 +267,7 @@ test "nor does a bounce between the two refunds make it come from another home" 
 
 test "a bounce after an unspent refund lets a late overpaid one come out of another home's money" {
   var records = with_second_house()
-  pay_owner(edit records, "lot 2", 400)
+  return_unspent(edit records, "R-1", "2025-03-01", 400, "lot 2")
   pay_back(edit records, "R-1", "2025-04-01", 1000)
   expect refusal(records) == too_large("2025-04-01")
   pay(edit records, "R-2", "2025-03-10", 1)

@@ -1,8 +1,9 @@
 import json
-import ./helpers { day, example, example_text, example_with }
+import ./helpers { day, example, example_text, example_with, record }
 import ./impact_fees { reconcile }
 import ./problems { Problem }
 import ./records { PaidRefund, Records }
+import ./tiny { return_unspent }
 
 fn listed(records: Records, as_of: Str) -> List<Text> {
   reconcile(records, day(as_of)).refunds.map(refund => {
@@ -60,23 +61,18 @@ test "interest that's too large is refused" {
   }
 }
 
-// The example, in which the district has paid a refund from one of the permit's payments.
-fn with_paid(
-  permit_id: Str,
-  payment_id: Str,
-  date: Str,
-  reason: Ground,
-  principal: Money,
-) -> Records {
+// The example, in which the district has paid these parts of R-101's unspent money.
+fn with_owners_paid(parts: [(Text?, Money)]) -> Records {
   var records = example()
-  edit permit = records.permits.get(permit_id) else panic("it's in the example")
-  edit payment = permit.payments.get(payment_id) else panic("it's in the example")
-  payment.refunded.push(PaidRefund { date: day(date), reason, principal })
+  for (home, principal) in parts {
+    return_unspent(edit records, "R-101", "2026-02-01", principal, home)
+  }
+
   records
 }
 
 test "a refund that has been paid is no longer owed, and changes no balance" {
-  records = with_paid("alder", "R-101", "2026-02-01", :unspent, 2600)
+  records = with_owners_paid([(none, 2600)])
   expect listed(records, "2026-01-31") == listed(example(), "2026-01-31")
   expect listed(records, "2027-01-08") == ["R-203 overpaid: First Bank 800.00 + 104.55"]
   today = day("2027-01-08")
@@ -84,23 +80,10 @@ test "a refund that has been paid is no longer owed, and changes no balance" {
 }
 
 test "what's left of a refund that was paid in part still earns interest" {
-  records = with_paid("birch", "R-203", "2024-02-01", :overpaid, 400)
-  expect listed(records, "2027-01-08")[2] == "R-203 overpaid: First Bank 400.00 + 52.27"
-}
-
-// The example, in which the district has paid these parts of R-101's unspent money.
-fn with_owners_paid(parts: [(Text?, Money)]) -> Records {
   var records = example()
-  edit alder = records.permits.get("alder") else panic("it's in the example")
-  edit payment = alder.payments.get("R-101") else panic("it's in the example")
-  payment.refunded = parts.map(((home, principal)) => PaidRefund {
-    date: day("2026-02-01"),
-    reason: :unspent,
-    principal,
-    home,
-  })
-
-  records
+  paid = PaidRefund { date: day("2024-02-01"), reason: :overpaid, principal: 400 }
+  record(edit records, "birch", "R-203", paid)
+  expect listed(records, "2027-01-08")[2] == "R-203 overpaid: First Bank 400.00 + 52.27"
 }
 
 test "an owner who has been paid isn't listed again, and the other is still owed in full" {
@@ -176,7 +159,7 @@ test "a refund that was listed may still be paid after a plan has made it needle
 }
 
 test "a home that's removed after its unspent fee went back isn't refunded twice" {
-  var records = with_paid("alder", "R-101", "2026-02-01", :unspent, 2600)
+  var records = with_owners_paid([(none, 2600)])
   edit alder = records.permits.get("alder") else panic("it's in the example")
   var plan = copy alder.plans.get(day("2022-06-01")) else panic("it's in the example")
   _ = plan.swap_remove("lot 1")
@@ -195,7 +178,9 @@ test "a refund that couldn't have been due is refused" {
     ("2027-09-01", Ground.unspent, 1, Reason.refund_too_early),
     ("2027-09-02", Ground.unspent, 4001, Reason.refund_too_large),
   )
-  records = with_paid("birch", "R-203", date, ground, Dollars(principal))
+  var records = example()
+  paid = PaidRefund { date: day(date), reason: ground, principal: Dollars(principal) }
+  record(edit records, "birch", "R-203", paid)
   expected = Problem { place: "permit birch, payment R-203, refund of {date}", reason }
   _ = reconcile(records, day("2030-01-01")) catch problem {
     expect problem == expected

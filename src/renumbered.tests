@@ -1,10 +1,12 @@
 // Lots that a plan renumbers.
 import ./helpers { day }
 import ./impact_fees { reconcile }
-import ./money { Money }
 import ./problems { Problem }
-import ./records { Expense, PaidRefund, Project, Records }
-import ./tiny { district, outline, pay, pay_for, plan, refusal_on_any_day, renumber, who_paid }
+import ./records { Records }
+import ./tiny {
+  district, outline, pay, pay_for, plan, refusal_on_any_day, renumber, who_paid, return_unspent,
+  spend,
+}
 
 // Lot 1 becomes lot 9 on 2022-02-01, when houses have gone up to 6,000.
 fn replatted(kind: Str = "house") -> Records {
@@ -17,17 +19,6 @@ fn replatted(kind: Str = "house") -> Records {
 fn sell(edit records: Records, home: Str, date: Str, buyer: Str) {
   edit permit = records.permits.get("alder") else panic("it's the district's permit")
   permit.sales.get_or_insert(home, Map())[day(date)] = Text(buyer)
-}
-
-fn pay_owner(edit records: Records, home: Str, principal: Money) {
-  edit permit = records.permits.get("alder") else panic("it's the district's permit")
-  edit payment = permit.payments.get("R-1") else panic("the test made this payment")
-  payment.refunded.push(PaidRefund {
-    date: day("2025-03-01"),
-    reason: :unspent,
-    principal,
-    home: Text(home),
-  })
 }
 
 fn owed(records: Records, as_of: Str) -> List<Text> {
@@ -75,12 +66,11 @@ test "its owner is the latest buyer under any id" {
 test "what was paid back under each id counts against the one home" {
   var records = replatted()
   pay(edit records, "R-1", "2020-02-01", 8000)
-  spending: List<Expense> = [Expense { date: day("2021-01-01"), amount: 2000 }]
-  records.projects["annex"] = Project { zone: "north", classrooms_added: 2, spending }
-  pay_owner(edit records, "lot 1", 1000)
-  pay_owner(edit records, "lot 9", 2000)
+  spend(edit records, "2021-01-01", 2000)
+  return_unspent(edit records, "R-1", "2025-03-01", 1000, "lot 1")
+  return_unspent(edit records, "R-1", "2025-03-01", 2000, "lot 9")
   expect owed(records, "2025-03-01") == ["Alder Homes lot 2 3000.00"]
-  pay_owner(edit records, each("lot 1", "lot 9"), 0.01)
+  return_unspent(edit records, "R-1", "2025-03-01", 0.01, Text(each("lot 1", "lot 9")))
   expect owed(records, "2025-03-01") fails Problem { reason: :refund_was_spent, .. }
 }
 

@@ -1,10 +1,10 @@
 // A district with one permit, for tests that follow a few plans and payments.
-import ./helpers { day }
+import ./helpers { day, record }
 import ./impact_fees { reconcile }
 import ./money { Money }
 import ./numbering { PlannedHome }
 import ./rates { Rate }
-import ./records { PaidRefund, Payment, Permit, Records, Rules, Zone }
+import ./records { Expense, PaidRefund, Payment, Permit, Project, Records, Rules, Zone }
 
 // A house costs 4,000 and a flat 1,000 from 2020, and each of `later` is a rate from its year.
 pub fn district(later: [(Str, Int, Money)] = []) -> Records {
@@ -44,9 +44,18 @@ pub fn pay_for(edit records: Records, id: Str, date: Str, amount: Money, homes: 
 }
 
 pub fn pay_back(edit records: Records, id: Str, date: Str, principal: Money) {
-  edit permit = records.permits.get("alder") else panic("it's the district's permit")
-  edit payment = permit.payments.get(id) else panic("the test made this payment")
-  payment.refunded.push(PaidRefund { date: day(date), reason: :overpaid, principal })
+  record(edit records, "alder", id, PaidRefund { date: day(date), reason: :overpaid, principal })
+}
+
+pub fn return_unspent(edit records: Records, id: Str, date: Str, principal: Money, home: Text?) {
+  paid = PaidRefund { date: day(date), reason: :unspent, principal, home }
+  record(edit records, "alder", id, paid)
+}
+
+// Adds an annex, which is the district's one project, and has one expense.
+pub fn spend(edit records: Records, date: Str, amount: Money) {
+  spending: List<Expense> = [Expense { date: day(date), amount }]
+  records.projects["annex"] = Project { zone: "north", classrooms_added: 2, spending }
 }
 
 pub fn bounce(edit records: Records, id: Str, date: Str) {
