@@ -1,9 +1,10 @@
 // Checks that the bank returns.
+import ./helpers { day, refusal }
 import ./money { Money }
 import ./problems { Problem }
 import ./records { Records }
-import ./tiny { bounce, district, outline, pay, pay_back, pay_for, plan }
-import ./tiny { refusal_on_any_day, renumber, who_paid, return_unspent, spend }
+import ./tiny { before_all, bounce, district, outline, pay, pay_back, pay_for, plan, renumber }
+import ./tiny { return_unspent, spend, too_large, who_paid }
 
 // R-1 pays this much toward a house on 2020-02-01, and bounces on 2020-02-20.
 fn with_bad_check(amount: Money = 4000) -> Records {
@@ -54,7 +55,7 @@ test "it may bounce on its own date, but not before" {
   bounce(edit records, "R-1", "2020-02-01")
   expect outline(records, "2020-02-01") == ["lot 1 owes 4000.00 of 4000.00"]
   bounce(edit records, "R-1", "2020-01-31")
-  expect refusal_on_any_day(records)
+  expect refusal(records, before_all)?.text()
     == "permit alder, payment R-1: it can't have bounced before its own date"
 }
 
@@ -75,15 +76,6 @@ fn paid_twice() -> Records {
   records
 }
 
-fn refusal(records: Records, as_of: Str) -> Problem? {
-  _ = outline(records, as_of) catch problem { return problem }
-  none
-}
-
-fn too_large(date: Str) -> Problem {
-  Problem { place: "permit alder, payment R-2, refund of {date}", reason: :refund_too_large }
-}
-
 test "an overpayment that it caused may be paid back on any day, and then pays for no home" {
   var records = paid_twice()
   expect outline(records, "2020-02-05")[0] == "R-2 overpaid 4000.00 + 0.00"
@@ -99,7 +91,7 @@ test "but not twice, or for more than it was" {
   pay_back(edit records, "R-2", "2020-02-25", 400)
   pay_back(edit records, "R-2", "2020-02-26", 0.01)
   expect outline(records, "2020-02-25")[0] == "lot 1 owes 1000.00 of 4000.00"
-  expect refusal(records, "2020-02-26") == too_large("2020-02-26")
+  expect refusal(records, day("2020-02-26")) == too_large("R-2", "2020-02-26")
 }
 
 test "a second bounce doesn't make it any larger" {
@@ -109,7 +101,7 @@ test "a second bounce doesn't make it any larger" {
   bounce(edit records, "R-3", "2020-03-20")
   pay_back(edit records, "R-2", "2020-03-25", 1000)
   pay_back(edit records, "R-2", "2020-03-26", 0.01)
-  expect refusal(records, "2020-03-26") == too_large("2020-03-26")
+  expect refusal(records, day("2020-03-26")) == too_large("R-2", "2020-03-26")
 }
 
 test "a later bounce, and a bad refund before it, play no part" {
@@ -128,7 +120,7 @@ test "it can't be paid back before it was overpaid" {
   plan(edit records, "2020-02-10", ["house"])
   bounce(edit records, "R-1", "2020-02-20")
   pay_back(edit records, "R-2", "2020-02-09", 4000)
-  expect refusal(records, "2020-03-01") == too_large("2020-02-09")
+  expect refusal(records, day("2020-03-01")) == too_large("R-2", "2020-02-09")
 }
 
 test "a payment on or after the day of the bounce was overpaid, until the bounce was entered" {
@@ -138,7 +130,7 @@ test "a payment on or after the day of the bounce was overpaid, until the bounce
   pay_back(edit records, "R-2", date, 1000)
   pay_back(edit records, "R-2", "2020-03-02", 0.01)
   expect outline(records, "2020-03-01")[0] == "lot 1 owes 1000.00 of 4000.00"
-  expect refusal(records, "2020-03-02") == too_large("2020-03-02")
+  expect refusal(records, day("2020-03-02")) == too_large("R-2", "2020-03-02")
 }
 
 test "it too can't be paid back before it would have been overpaid" {
@@ -147,7 +139,7 @@ test "it too can't be paid back before it would have been overpaid" {
   pay(edit records, "R-2", "2020-02-25", 4000)
   plan(edit records, "2020-03-10", ["house"])
   pay_back(edit records, "R-2", "2020-03-09", 4000)
-  expect refusal(records, "2020-04-01") == too_large("2020-03-09")
+  expect refusal(records, day("2020-04-01")) == too_large("R-2", "2020-03-09")
 }
 
 test "another payment's refund doesn't spoil it, though that's only good with the bounce" {
@@ -166,7 +158,7 @@ test "nor does a bounced check's refund that was never due" {
   pay_back(edit records, "R-1", "2020-02-10", 1)
   pay(edit records, "R-2", "2020-02-20", 4000)
   pay_back(edit records, "R-2", "2020-02-22", 4000)
-  expect refusal(records, "2020-03-01") is none
+  expect refusal(records, day("2020-03-01")) is none
 }
 
 test "the refund stands when the replacement bounces too, and the next one pays" {
@@ -214,7 +206,7 @@ test "the overpayment can't be paid back once its new home's owner has had it" {
   var records = with_two_lots(each("2020-02-20", "2025-03-01"))
   return_unspent(edit records, "R-2", "2025-03-01", each<Money>(1000, 0.01), "lot 2")
   pay_back(edit records, "R-2", "2025-04-01", 1000)
-  expect refusal(records, "2025-04-01") == too_large("2025-04-01")
+  expect refusal(records, day("2025-04-01")) == too_large("R-2", "2025-04-01")
 }
 
 test "it can if only other money has gone back unspent" {
@@ -263,7 +255,7 @@ test "a later bounce doesn't bring back an overpayment that has gone back unspen
   pay(edit records, "R-3", "2025-03-10", 1)
   bounce(edit records, "R-3", "2025-03-20")
   pay_back(edit records, "R-2", "2025-04-01", 1000)
-  expect refusal(records, "2025-04-01") == too_large("2025-04-01")
+  expect refusal(records, day("2025-04-01")) == too_large("R-2", "2025-04-01")
 }
 
 test "an unspent refund is judged as if the check had never been made" {
@@ -274,8 +266,8 @@ test "an unspent refund is judged as if the check had never been made" {
   bounce(edit records, "R-3", "2025-03-02")
   var unnamed = copy records
   return_unspent(edit records, "R-2", "2025-03-01", 4000, "lot 2")
-  expect refusal(records, "2025-03-01") is none
-  expect refusal(records, "2025-03-02") == too_large("2025-03-01")
+  expect refusal(records, day("2025-03-01")) is none
+  expect refusal(records, day("2025-03-02")) == too_large("R-2", "2025-03-01")
   return_unspent(edit unnamed, "R-2", "2025-03-01", 4000, none)
   expect who_paid(unnamed, "2025-03-02") == ["R-2 lot 1 4000.00"]
 }
@@ -285,8 +277,8 @@ test "so it needs despite_spending if the check had covered the spending" {
   spend(edit records, "2021-01-01", 1000)
   pay_back(edit records, "R-2", "2020-03-01", 1000)
   return_unspent(edit records, "R-2", "2025-03-01", 4000, "lot 1")
-  expect refusal(records, "2025-03-01") is none
-  expect refusal(records, "2025-03-02")?.reason == :refund_was_spent
+  expect refusal(records, day("2025-03-01")) is none
+  expect refusal(records, day("2025-03-02"))?.reason == :refund_was_spent
   records.permits["alder"].payments["R-2"].refunded[1].despite_spending = true
   expect outline(records, "2025-03-02").has("annex lacks 1000.00")
 }

@@ -1,6 +1,8 @@
 // Helpers that the tests share.
 import json
 import time { Date }
+import ./impact_fees { reconcile }
+import ./problems { Problem }
 import ./records { PaidRefund, Records }
 
 pub fn day(text: Str) -> Date { Date.parse(text) else panic("a test's date is misspelled") }
@@ -21,4 +23,10 @@ pub fn example_with(before: Str, after: Str) -> Records {
 // Records that the district has paid a refund.
 pub fn record(edit records: Records, permit: Str, payment: Str, take paid: PaidRefund) {
   records.permits[permit].payments[payment].refunded.push(paid)
+}
+
+// Why the records are refused on this day, if they are.
+pub fn refusal(records: Records, as_of: Date) -> Problem? {
+  _ = reconcile(records, as_of) catch problem { return problem }
+  none
 }

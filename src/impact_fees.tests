@@ -1,4 +1,4 @@
-import ./helpers { day, example, example_with, record }
+import ./helpers { day, example, example_with, record, refusal }
 import ./numbering { PlannedHome }
 import ./records { PaidRefund }
 import ./worlds { Bounces, Cents, DrawnBounce, Tick, World, date_of, with_bounces }
@@ -223,7 +223,7 @@ test "nobody can be recorded as paid more unspent money than was listed" (drawn:
         home,
       })
 
-      expect refused_at(changed, date)
+      expect refusal(changed, date)?.place
         == "permit {line.permit}, payment {line.payment}, refund of {date}"
     }
   }
@@ -236,14 +236,9 @@ test "paying one of several owners is refused if it doesn't say which" (world: W
     if group.size == 1 { continue }
     var changed = copy records
     pay(edit changed, Refund { ..group[0], home: none }, date)
-    expect refused_at(changed, date)
+    expect refusal(changed, date)?.place
       == "permit {group[0].permit}, payment {group[0].payment}, refund of {date}"
   }
-}
-
-fn refused_at(records: Records, as_of: Date) -> Text? {
-  _ = reconcile(records, as_of) catch problem { return problem.place }
-  none
 }
 
 // The next tests show rules in NOTES.md that the spec leaves open.

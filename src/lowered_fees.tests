@@ -5,7 +5,7 @@ import ./impact_fees { reconcile }
 import ./money { Dollars, Money }
 import ./records { PaidRefund, Records }
 import ./reports { Report }
-import ./tiny { district, outline, pay, pay_back, plan, return_unspent, who_paid }
+import ./tiny { district, outline, pay, pay_back, plan, return_unspent, unpaid, who_paid }
 
 type Thousands = Int where 1 <= it <= 4
 type Pick = Int where 0 <= it <= 3
@@ -90,16 +90,12 @@ test "a lowered fee gives back just what the district has beyond it, however it 
   }
 }
 
-fn unpaid(records: Records) -> List<Text> {
-  outline(records, "2026-01-01").filter(line => line.contains(" owes "))
-}
-
 test "a home that's removed and put back owes its whole fee" {
   var records = house_paid_with([4])
   return_unspent(edit records, "R-0", "2025-03-01", 1600, "lot 1")
   plan(edit records, "2025-06-01", [""])
   plan(edit records, "2025-07-01", ["4"])
-  expect unpaid(records) == ["lot 1 owes 4000.00 of 4000.00"]
+  expect unpaid(records, "2026-01-01") == ["lot 1 owes 4000.00 of 4000.00"]
 }
 
 test "one whose fee only falls to nothing doesn't" {
@@ -109,7 +105,7 @@ test "one whose fee only falls to nothing doesn't" {
   return_unspent(edit records, "R-0", "2025-03-01", 1600, "lot 1")
   plan(edit records, "2025-06-01", ["shed"])
   plan(edit records, "2025-07-01", ["house"])
-  expect unpaid(records) == ["lot 1 owes 2400.00 of 4000.00"]
+  expect unpaid(records, "2026-01-01") == ["lot 1 owes 2400.00 of 4000.00"]
 }
 
 test "a late overpaid refund is billed only as far as it leaves the lowered fee short" {
@@ -119,9 +115,9 @@ test "a late overpaid refund is billed only as far as it leaves the lowered fee 
   return_unspent(edit records, "R-0", "2025-03-01", 1600, "lot 1")
   plan(edit records, "2025-06-01", ["3"])
   pay_back(edit records, "R-0", "2025-06-02", 600)
-  expect unpaid(records).is_empty()
+  expect unpaid(records, "2026-01-01").is_empty()
   pay_back(edit records, "R-0", "2025-06-03", 600)
-  expect unpaid(records) == ["lot 1 owes 200.00 of 3000.00"]
+  expect unpaid(records, "2026-01-01") == ["lot 1 owes 200.00 of 3000.00"]
 }
 
 test "the oldest money is shown as paying a lowered fee, whatever has gone back since" {

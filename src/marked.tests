@@ -1,7 +1,8 @@
 // Payments that name their homes.
+import ./helpers { refusal }
 import ./impact_fees { reconcile }
 import ./records { Records }
-import ./tiny { district, outline, pay, pay_back, pay_for, plan, refusal_on_any_day, who_paid }
+import ./tiny { before_all, district, outline, pay, pay_back, pay_for, plan, who_paid }
 import ./worlds { Tick, World, date_of }
 
 fn houses(count: Size) -> Records {
@@ -88,7 +89,7 @@ test "a list of homes that's empty, unknown or repeated is refused" {
   )
   var records = houses(2)
   pay_for(edit records, "R-1", "2020-03-01", 0, homes)
-  expect refusal_on_any_day(records) == Text(message)
+  expect refusal(records, before_all)?.text() == Text(message)
 }
 
 test "no other home is paid for by a marked payment, or has its money refunded to it" (

@@ -1,6 +1,6 @@
 // Compares the library with a slow model that follows each cent by itself.
 import ./balances { Balance }
-import ./helpers { record }
+import ./helpers { record, refusal }
 import ./impact_fees { reconcile }
 import ./money { Dollars }
 import ./owed_back { OwedBack }
@@ -780,7 +780,7 @@ fn check_a_cent_more(world: World, paid_back: [DrawnRefund], bounces: Bounces) {
 
   // Whatever is accepted without the bounced checks is accepted with them.
   if bounces.any((_, tick) => tick <= last.tick)
-      and problem_with(without_bounced(records, last.tick), last.tick) is none {
+      and refusal(without_bounced(records, last.tick), refund.date) is none {
     return
   }
 
@@ -792,12 +792,7 @@ fn check_a_cent_more(world: World, paid_back: [DrawnRefund], bounces: Bounces) {
     last.problem(:refund_too_large)
   }
 
-  _ = reconcile(records, refund.date) catch problem {
-    expect problem == expected
-    return
-  }
-
-  panic("the refund was accepted")
+  expect refusal(records, refund.date) == expected
 }
 
 test "the report agrees with the model" (world: World, paid_back: [DrawnRefund; 6], now: Tick) {
@@ -849,13 +844,13 @@ fn check_report(world: World, paid_back: [DrawnRefund], now: Tick, bounces: Boun
   records = with_bounces(records_with(world, run_model(world, paid_back, 7, bounces).paid), bounces)
   model = run_model(world, paid_back, now, bounces)
   if model.is_undone { return }  // The next test has these.
-  refusal = model.first_unclear(world, now).map(paid => paid.problem(:needs_home))
+  unclear = model.first_unclear(world, now).map(paid => paid.problem(:needs_home))
   report = reconcile(records, date_of(now)) catch problem {
-    expect refusal == problem
+    expect unclear == problem
     return
   }
 
-  expect refusal is none
+  expect unclear is none
 
   fees = model.houses
     .sorted_by(house => house.permit)
@@ -918,7 +913,7 @@ test "a report is as if a check had never bounced, and then as if it had never b
   records = with_bounces(records_with(world, paid), bounces)
   for now in 0..8 {
     plain = without_bounced(records, now)
-    if problem_with(plain, now) is some(problem) {
+    if refusal(plain, date_of(now)) is some(problem) {
       // Only an overpaid refund is let off, and only by a bounce in its own permit.
       is_let_off = paid.any(each => {
         each.refund.reason is :overpaid
@@ -926,7 +921,7 @@ test "a report is as if a check had never bounced, and then as if it had never b
           and bounces.any((place, tick) => place.0 == each.permit and tick <= now)
       })
 
-      expect is_let_off or problem_with(records, now) is not none
+      expect is_let_off or refusal(records, date_of(now)) is not none
     } else {
       debts = paid.filter(each => {
         each.refund.reason is :overpaid
@@ -953,7 +948,7 @@ test "entering bounces never gets an overpaid refund refused" (
   paid = run_model(world, paid_back, 7).paid
   records = with_bounces(records_with(world, paid), world.bounces(bounces))
   for now in 0..8 {
-    problem = problem_with(records, now)
+    problem = refusal(records, date_of(now))
     expect problem is none or paid.any(each => {
       each.refund.reason is :unspent and problem == problem.map(found => each.problem(found.reason))
     })
@@ -975,11 +970,6 @@ fn without_debts(take report: Report, debtors: [(Text, Text)]) -> Report {
   report
 }
 
-fn problem_with(records: Records, now: Tick) -> Problem? {
-  _ = reconcile(records, date_of(now)) catch problem { return problem }
-  none
-}
-
 test "renumbering homes changes only the ids that are shown" (
   world: World,
   paid_back: [DrawnRefund; 6],
@@ -991,7 +981,7 @@ test "renumbering homes changes only the ids that are shown" (
   plain = records_with(world, paid)
   renumbered = replat.records(plain)
   for now in 0..8 {
-    expect problem_with(renumbered, now) == problem_with(plain, now)
+    expect refusal(renumbered, date_of(now)) == refusal(plain, date_of(now))
     report = reconcile(plain, date_of(now)) catch _ { continue }
     expect reconcile(renumbered, date_of(now)) == replat.report(plain, report, now)
   }

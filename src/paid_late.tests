@@ -1,9 +1,10 @@
 // Overpayments that are paid back after a plan has used them.
-import ./helpers { day }
+import ./helpers { day, refusal }
 import ./money { Money }
 import ./problems { Problem }
 import ./records { Payment, Permit, Records }
-import ./tiny { bounce, district, outline, pay, pay_back, plan, who_paid, return_unspent, spend }
+import ./tiny { after_all, bounce, district, outline, pay, pay_back, plan, return_unspent, spend }
+import ./tiny { too_large, unpaid, who_paid }
 
 // R-1 is 1,000 more than lot 1's fee, until a plan adds lot 2.
 fn with_second_house() -> Records {
@@ -25,22 +26,13 @@ test "an overpayment may be paid back after a plan has used it, and leaves that 
   ]
 }
 
-fn refusal(records: Records) -> Problem? {
-  _ = outline(records, "2030-01-01") catch problem { return problem }
-  none
-}
-
-fn too_large(date: Str) -> Problem {
-  Problem { place: "permit alder, payment R-1, refund of {date}", reason: :refund_too_large }
-}
-
 test "it can't be paid back twice, or for more than it was" {
   var twice = with_second_house(), larger = with_second_house()
   pay_back(edit twice, "R-1", "2020-06-05", 1000)
   pay_back(edit twice, "R-1", "2020-06-08", 1000)
-  expect refusal(twice) == too_large("2020-06-08")
+  expect refusal(twice, after_all) == too_large("R-1", "2020-06-08")
   pay_back(edit larger, "R-1", "2020-06-05", 1000.01)
-  expect refusal(larger) == too_large("2020-06-05")
+  expect refusal(larger, after_all) == too_large("R-1", "2020-06-05")
 }
 
 test "money that's overpaid twice goes back once" {
@@ -48,14 +40,14 @@ test "money that's overpaid twice goes back once" {
   plan(edit records, "2020-06-02", ["house"])
   plan(edit records, "2020-06-03", ["house", "house"])
   pay_back(edit records, "R-1", "2020-06-05", 1000.01)
-  expect refusal(records) == too_large("2020-06-05")
+  expect refusal(records, after_all) == too_large("R-1", "2020-06-05")
 }
 
 test "money that a plan frees and uses at once was never overpaid" {
   var records = with_second_house()
   plan(edit records, "2020-06-02", ["", "house", "house"])
   pay_back(edit records, "R-1", "2020-06-05", 1000.01)
-  expect refusal(records) == too_large("2020-06-05")
+  expect refusal(records, after_all) == too_large("R-1", "2020-06-05")
 }
 
 test "it comes first from what's still overpaid, and spending is matched again without the rest" {
@@ -71,10 +63,6 @@ test "it comes first from what's still overpaid, and spending is matched again w
     "annex lacks 500.00",
     "R-1 spent 4300.00, held 0.00, refunded 1200.00",
   ]
-}
-
-fn unpaid(records: Records, as_of: Str) -> List<Text> {
-  outline(records, as_of).filter(line => line.contains(" owes "))
 }
 
 // R-1 is 3,000 more than lot 1's fee. Of that, 1,000 goes to lot 2, and then the rest to lot 1.
@@ -142,7 +130,7 @@ test "it's refused if that money has gone back unspent, even if its home is then
   return_unspent(edit records, "R-1", "2025-03-01", principal, home)
   if each(false, true) { plan(edit records, "2025-03-02", ["house"]) }
   pay_back(edit records, "R-1", "2025-04-01", 1000)
-  expect refusal(records) == too_large("2025-04-01")
+  expect refusal(records, after_all) == too_large("R-1", "2025-04-01")
 }
 
 test "a charge that was paid before an earlier overpayment went back doesn't stand in for it" {
@@ -155,7 +143,7 @@ test "a charge that was paid before an earlier overpayment went back doesn't sta
   plan(edit records, "2020-05-01", ["", "flat", "flat"])
   return_unspent(edit records, "R-1", "2025-03-01", 1000, "lot 3")
   pay_back(edit records, "R-1", "2025-04-01", 1000)
-  expect refusal(records) == too_large("2025-04-01")
+  expect refusal(records, after_all) == too_large("R-1", "2025-04-01")
 }
 
 test "it's accepted if only other money has gone back unspent" {
@@ -177,7 +165,7 @@ test "once it has been paid back, it can't go back again as unspent" {
   var records = with_second_house()
   pay_back(edit records, "R-1", each("2020-06-05", "2025-02-02"), 1000)
   return_unspent(edit records, "R-1", "2025-03-01", 0.01, "lot 2")
-  expect refusal(records) == too_large("2025-03-01")
+  expect refusal(records, after_all) == too_large("R-1", "2025-03-01")
 }
 
 test "it counts as gone on the deadline, unless it's paid after that" {
@@ -188,9 +176,10 @@ test "it counts as gone on the deadline, unless it's paid after that" {
   return_unspent(edit records, "R-1", "2025-03-01", 2000, "lot 1")
   var on_time = copy records
   pay_back(edit on_time, "R-1", "2025-02-01", 1000)
-  expect refusal(on_time) == Problem { ..too_large("2025-03-01"), reason: :refund_was_spent }
+  expect refusal(on_time, after_all)
+    == Problem { ..too_large("R-1", "2025-03-01"), reason: :refund_was_spent }
   pay_back(edit records, "R-1", "2025-02-03", 1000)
-  expect refusal(records) is none
+  expect refusal(records, after_all) is none
 }
 
 test "a payment still pays for a home once it has gone back unspent, but not once it's overpaid" {
@@ -238,7 +227,7 @@ test "but not if the payer is no longer owed that much, or never overpaid it" {
   (unspent, overpaid) = each<(Money, Money)>((2600, 1000), (1600.01, 1000), (1000, 1000.01))
   var records = with_payer_paid(unspent)
   pay_back(edit records, "R-1", "2025-04-01", overpaid)
-  expect refusal(records) == too_large("2025-04-01")
+  expect refusal(records, after_all) == too_large("R-1", "2025-04-01")
 }
 
 test "another permit's bounce doesn't undo it, though that leaves the money spent" {
@@ -252,9 +241,9 @@ test "another permit's bounce doesn't undo it, though that leaves the money spen
 
   records.projects["annex"].spending[0].amount = 2900
   pay_back(edit records, "R-1", "2025-04-01", 1000)
-  expect refusal(records) is none
+  expect refusal(records, after_all) is none
   records.permits["birch"].payments["R-0"].bounced = day("2025-02-01")
-  expect refusal(records) == too_large("2025-04-01")
+  expect refusal(records, after_all) == too_large("R-1", "2025-04-01")
 }
 
 test "nor does a bounce between the two refunds make it come from another home" {
@@ -269,7 +258,7 @@ test "a bounce after an unspent refund lets a late overpaid one come out of anot
   var records = with_second_house()
   return_unspent(edit records, "R-1", "2025-03-01", 400, "lot 2")
   pay_back(edit records, "R-1", "2025-04-01", 1000)
-  expect refusal(records) == too_large("2025-04-01")
+  expect refusal(records, after_all) == too_large("R-1", "2025-04-01")
   pay(edit records, "R-2", "2025-03-10", 1)
   bounce(edit records, "R-2", "2025-03-20")
   expect who_paid(records, "2025-04-01") == ["R-1 lot 1 3600.00", "R-1 lot 2 400.00"]

@@ -1,5 +1,5 @@
 import json
-import ./helpers { day, example, example_text, example_with, record }
+import ./helpers { day, example, example_text, example_with, record, refusal }
 import ./impact_fees { reconcile }
 import ./problems { Problem }
 import ./records { PaidRefund, Records }
@@ -181,13 +181,8 @@ test "a refund that couldn't have been due is refused" {
   var records = example()
   paid = PaidRefund { date: day(date), reason: ground, principal: Dollars(principal) }
   record(edit records, "birch", "R-203", paid)
-  expected = Problem { place: "permit birch, payment R-203, refund of {date}", reason }
-  _ = reconcile(records, day("2030-01-01")) catch problem {
-    expect problem == expected
-    return
-  }
-
-  panic("the refund was accepted")
+  expect refusal(records, day("2030-01-01"))
+    == Problem { place: "permit birch, payment R-203, refund of {date}", reason }
 }
 
 test "refunds whose totals are too large are refused" {

@@ -1,12 +1,10 @@
 // Lots that a plan renumbers.
-import ./helpers { day }
+import ./helpers { day, refusal }
 import ./impact_fees { reconcile }
 import ./problems { Problem }
 import ./records { Records }
-import ./tiny {
-  district, outline, pay, pay_for, plan, refusal_on_any_day, renumber, who_paid, return_unspent,
-  spend,
-}
+import ./tiny { before_all, district, outline, pay, pay_for, plan, renumber, return_unspent, spend }
+import ./tiny { who_paid }
 
 // Lot 1 becomes lot 9 on 2022-02-01, when houses have gone up to 6,000.
 fn replatted(kind: Str = "house") -> Records {
@@ -94,14 +92,14 @@ test "a plan that can't be priced is refused under its own id for the home" {
 test "an old id can't come back" {
   var records = replatted()
   plan(edit records, "2023-02-01", ["flat"])
-  expect refusal_on_any_day(records)
+  expect refusal(records, before_all)?.text()
     == "permit alder, plan of 2023-02-01, home lot 1: that's the old id of a home that was renumbered"
 }
 
 test "a payment can't name it by two ids" {
   var records = replatted()
   pay_for(edit records, "R-1", "2020-03-01", 1000, ["lot 1", "lot 9"])
-  expect refusal_on_any_day(records)
+  expect refusal(records, before_all)?.text()
     == "permit alder, payment R-1, home lot 9: the home is named twice"
 }
 
@@ -110,8 +108,8 @@ test "it can't be sold under two ids on one day, though two renumbered lots can 
   renumber(edit records, "2023-02-01", "lot 2", "lot 8", "house")
   sell(edit records, "lot 1", "2024-01-01", "Ann")
   sell(edit records, "lot 8", "2024-01-01", "Ann")
-  expect refusal_on_any_day(records) is none
+  expect refusal(records, before_all) is none
   sell(edit records, "lot 9", "2024-01-01", each("Ann", "Ben"))
-  expect refusal_on_any_day(records)
+  expect refusal(records, before_all)?.text()
     == "permit alder, sale of lot 1 and sale of lot 9 on 2024-01-01: one home can't be sold twice on one day"
 }

@@ -1,10 +1,16 @@
 // A district with one permit, for tests that follow a few plans and payments.
+import time { Date }
 import ./helpers { day, record }
 import ./impact_fees { reconcile }
 import ./money { Money }
 import ./numbering { PlannedHome }
+import ./problems { Problem }
 import ./rates { Rate }
 import ./records { Expense, PaidRefund, Payment, Permit, Project, Records, Rules, Zone }
+
+// No test's records count on the first of these days, and all of them do on the second.
+pub const before_all = Date { year: 2000, month: 1, day: 1 }
+pub const after_all = Date { year: 2030, month: 1, day: 1 }
 
 // A house costs 4,000 and a flat 1,000 from 2020, and each of `later` is a rate from its year.
 pub fn district(later: [(Str, Int, Money)] = []) -> Records {
@@ -87,10 +93,13 @@ pub fn who_paid(records: Records, as_of: Str) -> List<Text> {
     .flat_map(line => line.pays_for.map(part => "{line.payment} {part.home} {part.amount}"))
 }
 
-// Why the records are refused, on a day before any of them counts.
-pub fn refusal_on_any_day(records: Records) -> Text? {
-  _ = reconcile(records, day("2000-01-01")) catch problem { return "{problem}" }
-  none
+pub fn unpaid(records: Records, as_of: Str) -> List<Text> {
+  outline(records, as_of).filter(line => line.contains(" owes "))
+}
+
+// The problem with a paid refund that's for more than was there.
+pub fn too_large(id: Str, date: Str) -> Problem {
+  Problem { place: "permit alder, payment {id}, refund of {date}", reason: :refund_too_large }
 }
 
 // Adds a plan that's the latest one with a lot renumbered, and of this kind.
