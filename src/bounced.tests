@@ -20,7 +20,7 @@ test "a check counts until the day that it bounces" {
   expect outline(with_bad_check(), "2020-02-20") == ["lot 1 owes 4000.00 of 4000.00"]
 }
 
-test "its replacement pays the same fee, and has its own deadline" {
+test "a bounced check's replacement pays the same fee, and has its own deadline" {
   var records = with_bad_check()
   pay(edit records, "R-2", "2021-06-01", 4000)
   expect outline(records, "2026-06-01") == ["R-2 spent 0.00, held 4000.00, refunded 0.00"]
@@ -33,7 +33,7 @@ test "a replacement that came before the bounce is overpaid only until then" {
   expect outline(records, "2020-02-20") == ["R-2 spent 0.00, held 4000.00, refunded 0.00"]
 }
 
-test "money that made way for it is back where it was" {
+test "money that made way for a bounced check is back where it was" {
   var records = district()
   plan(edit records, "2020-02-01", ["house", "house"])
   pay(edit records, "R-1", "2020-02-01", 4000)
@@ -43,14 +43,14 @@ test "money that made way for it is back where it was" {
   expect who_paid(records, "2020-03-10") == ["R-1 lot 1 4000.00"]
 }
 
-test "its own overpaid refunds are owed back" {
+test "a bounced check's own overpaid refunds are owed back" {
   var records = with_bad_check(5000)
   pay_back(edit records, "R-1", each("2020-02-10", "2020-02-20", "2020-02-25"), 1000)
   expect outline(records, "2020-03-01")
     == ["lot 1 owes 4000.00 of 4000.00", "Alder Homes owes back 1000.00 of R-1"]
 }
 
-test "it may bounce on its own date, but not before" {
+test "a check may bounce on its own date, but not before" {
   var records = with_bad_check()
   bounce(edit records, "R-1", "2020-02-01")
   expect outline(records, "2020-02-01") == ["lot 1 owes 4000.00 of 4000.00"]
@@ -59,7 +59,7 @@ test "it may bounce on its own date, but not before" {
     == "permit alder, payment R-1: it can't have bounced before its own date"
 }
 
-test "its homes are still checked" {
+test "a bounced check's homes are still checked" {
   var records = with_bad_check()
   pay_for(edit records, "R-2", "2020-03-01", 4000, ["lot 9"])
   bounce(edit records, "R-2", "2020-03-01")
@@ -76,7 +76,7 @@ fn paid_twice() -> Records {
   records
 }
 
-test "an overpayment that it caused may be paid back on any day, and then pays for no home" {
+test "what a bounced check made overpaid may be paid back on any day, and then pays for no home" {
   var records = paid_twice()
   expect outline(records, "2020-02-05")[0] == "R-2 overpaid 4000.00 + 0.00"
   pay_back(edit records, "R-2", each("2020-02-05", "2020-02-20", "2027-01-01"), 4000)
@@ -84,7 +84,7 @@ test "an overpayment that it caused may be paid back on any day, and then pays f
     == ["lot 1 owes 4000.00 of 4000.00", "R-2 spent 0.00, held 0.00, refunded 4000.00"]
 }
 
-test "but not twice, or for more than it was" {
+test "what a bounced check made overpaid can't be paid back twice, or for more than it was" {
   var records = with_bad_check(1000)
   pay(edit records, "R-2", "2020-02-05", 4000)
   pay_back(edit records, "R-2", "2020-02-10", 600)
@@ -94,7 +94,7 @@ test "but not twice, or for more than it was" {
   expect refusal(records, day("2020-02-26")) == too_large("R-2", "2020-02-26")
 }
 
-test "a second bounce doesn't make it any larger" {
+test "a second bounce doesn't let any more be paid back as overpaid" {
   var records = with_bad_check(1000)
   pay(edit records, "R-2", "2020-02-05", 4000)
   pay(edit records, "R-3", "2020-03-01", 1)
@@ -104,7 +104,7 @@ test "a second bounce doesn't make it any larger" {
   expect refusal(records, day("2020-03-26")) == too_large("R-2", "2020-03-26")
 }
 
-test "a later bounce, and a bad refund before it, play no part" {
+test "a later bounce, and a bad refund before it, play no part in an earlier report" {
   var records = paid_twice()
   pay_back(edit records, "R-2", "2020-02-10", 4000)
   pay_back(edit records, "R-2", "2020-03-10", 1)
@@ -113,7 +113,7 @@ test "a later bounce, and a bad refund before it, play no part" {
   expect who_paid(records, "2020-03-09") == ["R-3 lot 1 4000.00"]
 }
 
-test "it can't be paid back before it was overpaid" {
+test "a bounce doesn't let money be paid back before it was overpaid" {
   var records = district()
   plan(edit records, "2020-02-01", ["house", "house"])
   for id in ["R-1", "R-2"] { pay(edit records, id, "2020-02-01", 4000) }
@@ -133,7 +133,7 @@ test "a payment on or after the day of the bounce was overpaid, until the bounce
   expect refusal(records, day("2020-03-02")) == too_large("R-2", "2020-03-02")
 }
 
-test "it too can't be paid back before it would have been overpaid" {
+test "a payment made after a bounce can't be paid back before it would have been overpaid" {
   var records = with_bad_check()
   plan(edit records, "2020-02-10", ["house", "house"])
   pay(edit records, "R-2", "2020-02-25", 4000)
@@ -142,7 +142,7 @@ test "it too can't be paid back before it would have been overpaid" {
   expect refusal(records, day("2020-04-01")) == too_large("R-2", "2020-03-09")
 }
 
-test "another payment's refund doesn't spoil it, though that's only good with the bounce" {
+test "a refund is vouched for, though another payment's is good only with the bounce entered" {
   var records = with_bad_check()
   plan(edit records, "2020-02-10", ["house", "house"])
   pay(edit records, "R-3", "2020-02-25", 4000)
@@ -153,7 +153,7 @@ test "another payment's refund doesn't spoil it, though that's only good with th
   expect outline(records, "2025-03-04").has("lot 2 owes 4000.00 of 4000.00")
 }
 
-test "nor does a bounced check's refund that was never due" {
+test "a refund is vouched for, though the bounced check's own refund was never due" {
   var records = with_bad_check()
   pay_back(edit records, "R-1", "2020-02-10", 1)
   pay(edit records, "R-2", "2020-02-20", 4000)
@@ -161,7 +161,7 @@ test "nor does a bounced check's refund that was never due" {
   expect refusal(records, day("2020-03-01")) is none
 }
 
-test "the refund stands when the replacement bounces too, and the next one pays" {
+test "an overpaid refund stands when the replacement bounces too, and the next check pays" {
   var records = paid_twice()
   pay_back(edit records, "R-2", each("2020-02-10", "2020-03-25"), 4000)
   pay(edit records, "R-3", "2020-03-01", 4000)
@@ -171,7 +171,7 @@ test "the refund stands when the replacement bounces too, and the next one pays"
   expect who_paid(records, "2020-04-01") == ["R-4 lot 1 4000.00"]
 }
 
-test "it comes from the charges that were paid most recently" {
+test "a refund that a bounce allows comes from the charges that were paid most recently" {
   var records = district()
   plan(edit records, "2020-02-01", ["flat", "house"])
   pay(edit records, "R-1", "2020-02-01", 500)
@@ -202,21 +202,21 @@ fn with_two_lots(bounced: Str) -> Records {
   records
 }
 
-test "the overpayment can't be paid back once its new home's owner has had it" {
+test "what's carried over a bounce can't be paid back once its new home's owner has had it" {
   var records = with_two_lots(each("2020-02-20", "2025-03-01"))
   return_unspent(edit records, "R-2", "2025-03-01", each<Money>(1000, 0.01), "lot 2")
   pay_back(edit records, "R-2", "2025-04-01", 1000)
   expect refusal(records, day("2025-04-01")) == too_large("R-2", "2025-04-01")
 }
 
-test "it can if only other money has gone back unspent" {
+test "what's carried over a bounce can be paid back if only other money has gone back unspent" {
   var records = with_two_lots("2020-02-20")
   return_unspent(edit records, "R-2", "2025-03-01", 4000, "lot 1")
   pay_back(edit records, "R-2", "2025-04-01", 1000)
   expect who_paid(records, "2025-04-01") == ["R-2 lot 1 4000.00"]
 }
 
-test "and it still comes from the latest charge first" {
+test "what's carried over comes from the latest charge, after other money has gone back unspent" {
   var records = with_two_lots("2020-02-20")
   records.permits["alder"].payments["R-1"].amount = 2000
   records.permits["alder"].payments["R-1"].homes = none
@@ -232,7 +232,7 @@ test "unspent money that went back before the bounce was no part of the overpaym
   expect outline(records, "2025-04-01").last() == "R-2 spent 0.00, held 0.00, refunded 5000.00"
 }
 
-test "it passes over the latest charge, if that has gone back unspent in part" {
+test "a refund that a bounce allows passes over what has gone back of the latest charge" {
   var records = with_two_lots("2020-02-01")
   records.permits["alder"].payments["R-1"].amount = 2000
   records.permits["alder"].payments["R-1"].homes = none
@@ -241,7 +241,7 @@ test "it passes over the latest charge, if that has gone back unspent in part" {
   expect who_paid(records, "2025-04-01") == ["R-2 lot 1 2600.00", "R-2 lot 2 400.00"]
 }
 
-test "if unspent fees go to the payer, it still comes from that charge alone" {
+test "a payer's refund that a bounce allows comes from the latest charge, though that went back" {
   var records = with_two_lots(each("2020-02-01", "2020-02-20", "2025-03-01"))
   records.rules.unspent_goes_to = :payer
   return_unspent(edit records, "R-2", "2025-03-01", 1600, none)
@@ -258,7 +258,7 @@ test "a later bounce doesn't bring back an overpayment that has gone back unspen
   expect refusal(records, day("2025-04-01")) == too_large("R-2", "2025-04-01")
 }
 
-test "an unspent refund is judged as if the check had never been made" {
+test "an unspent refund is judged as if a bounced check had never been made" {
   var records = district()
   plan(edit records, "2020-02-01", ["house", "house"])
   pay(edit records, "R-2", "2020-02-05", 4000)
@@ -272,7 +272,7 @@ test "an unspent refund is judged as if the check had never been made" {
   expect who_paid(unnamed, "2025-03-02") == ["R-2 lot 1 4000.00"]
 }
 
-test "so it needs despite_spending if the check had covered the spending" {
+test "an unspent refund needs despite_spending if a bounced check had covered the spending" {
   var records = with_two_lots("2025-03-02")
   spend(edit records, "2021-01-01", 1000)
   pay_back(edit records, "R-2", "2020-03-01", 1000)

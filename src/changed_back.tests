@@ -20,7 +20,7 @@ test "a house that's a flat for a day gets no refund, though the gap between the
   ]
 }
 
-test "nor does it pay more if the gap has widened" {
+test "a house that's a flat for a day pays no more, though the gap between them has widened" {
   expect outline(house_made(["flat", "house"], [("house", 2022, 6000)]), "2022-03-01") == [
     "lot 1 raised on 2022-02-02 by 3000.00",
     "lot 1 lowered on 2022-02-01 by 3000.00",
@@ -48,7 +48,7 @@ const four_kinds: [(Str, Int, Money)] = [
   ("villa", 2022, 7000),
 ]
 
-test "a design that's still cheaper than the house is priced at the old rates" {
+test "a design that's still cheaper than the remembered house is priced at the old rates" {
   expect outline(house_made(["flat", "townhouse"], four_kinds), "2022-03-01") == [
     "lot 1 raised on 2022-02-02 by 1500.00",
     "lot 1 lowered on 2022-02-01 by 3000.00",
@@ -57,7 +57,7 @@ test "a design that's still cheaper than the house is priced at the old rates" {
   ]
 }
 
-test "a dearer one owes the house's fee, and the difference from the house at current rates" {
+test "a design dearer than the remembered house owes its fee, and the rest at current rates" {
   expect outline(house_made(["flat", "townhouse", "villa"], four_kinds), "2022-03-01") == [
     "lot 1 raised on 2022-02-02 by 1500.00",
     "lot 1 raised on 2022-02-03 by 4500.00",

@@ -125,7 +125,7 @@ test "a listed overpayment may be paid on any later day, and then pays for no ho
   pay_late(world, waits, Map())
 }
 
-test "it may be paid whatever checks have bounced" (
+test "a listed overpayment may be paid later, whatever checks have bounced" (
   world: World,
   waits: [Tick; 8],
   bounces: [DrawnBounce; 4],
@@ -133,7 +133,7 @@ test "it may be paid whatever checks have bounced" (
   pay_late(world, waits, world.bounces(bounces))
 }
 
-test "it may be paid before any bounce has been entered" (
+test "a listed overpayment may be paid before any bounce has been entered" (
   world: World,
   waits: [Tick; 8],
   bounces: [DrawnBounce; 4],

@@ -98,7 +98,7 @@ test "a home that's removed and put back owes its whole fee" {
   expect unpaid(records, "2026-01-01") == ["lot 1 owes 4000.00 of 4000.00"]
 }
 
-test "one whose fee only falls to nothing doesn't" {
+test "a home whose fee falls to nothing and rises again isn't billed for what went back unspent" {
   var records = district([("shed", 2020, 0)])
   plan(edit records, "2020-02-01", ["house"])
   pay(edit records, "R-0", "2020-02-01", 4000)

@@ -19,7 +19,7 @@ test "unmarked money moves to the other homes, but no more than they have unpaid
   expect outline(records, "2021-02-01")[0] == "R-2 overpaid 3000.00 + 0.00"
 }
 
-test "it moves on its deadline, which it keeps, but not after" {
+test "unmarked money makes way on its deadline, which it keeps, but not after" {
   var on_time = first_paid(["house", "house"]), late = first_paid(["house", "house"])
   pay_for(edit on_time, "R-2", "2025-02-01", 4000, ["lot 1"])
   expect who_paid(on_time, "2025-02-02") == ["R-1 lot 2 4000.00", "R-2 lot 1 4000.00"]
@@ -28,7 +28,7 @@ test "it moves on its deadline, which it keeps, but not after" {
   expect who_paid(late, "2025-02-02") == ["R-1 lot 1 4000.00"]
 }
 
-test "homes are taken in the order listed" {
+test "money makes way in a marked payment's homes in the order listed" {
   var records = district()
   plan(edit records, "2020-02-01", ["flat", "flat", "house"])
   pay(edit records, "R-1", "2020-02-01", 2000)
@@ -37,7 +37,7 @@ test "homes are taken in the order listed" {
     == ["R-1 lot 1 800.00", "R-1 lot 3 1200.00", "R-2 lot 1 200.00", "R-2 lot 2 1000.00"]
 }
 
-test "the newest payment is freed first, and the oldest then covers the first home in line" {
+test "the newest payment makes way first, and the oldest then covers the first home in line" {
   var records = district()
   plan(edit records, "2020-02-01", ["house", "flat", "house"])
   pay(edit records, "R-9", "2020-02-01", 3000)
@@ -47,7 +47,7 @@ test "the newest payment is freed first, and the oldest then covers the first ho
     == ["R-9 lot 1 2000.00", "R-9 lot 2 1000.00", "R-8 lot 3 1000.00", "R-7 lot 1 2000.00"]
 }
 
-test "of two payments on one day, the one with the later id is the newer" {
+test "of two payments on one day, the one with the later id makes way first" {
   var records = district()
   plan(edit records, "2020-02-01", ["house", "flat"])
   for id in ["R-2", "R-3", "R-1"] { pay(edit records, id, "2020-02-01", 1000) }
@@ -77,7 +77,7 @@ test "money that made way was never overpaid" {
   expect outline(records, "2020-03-01") fails Problem { reason: :refund_too_large, .. }
 }
 
-test "an overpayment that's paid back late comes from the home that it has moved to" {
+test "an overpayment that made way and is paid back late comes from the home that it moved to" {
   var records = district()
   plan(edit records, "2020-02-01", ["house"])
   pay(edit records, "R-1", "2020-02-01", 5000)
@@ -87,7 +87,7 @@ test "an overpayment that's paid back late comes from the home that it has moved
   expect who_paid(records, "2020-05-01") == ["R-1 lot 1 4000.00", "R-2 lot 2 1000.00"]
 }
 
-test "a charge that it has left isn't one of those that it paid most recently" {
+test "a late overpaid refund doesn't come from a charge in which its payment has made way" {
   var records = district([("row", 2020, 3000)])
   plan(edit records, "2020-02-01", ["flat"])
   pay(edit records, "R-1", "2020-02-01", 4000)
@@ -98,7 +98,7 @@ test "a charge that it has left isn't one of those that it paid most recently" {
   expect who_paid(records, "2020-06-01") == ["R-1 lot 1 1000.00", "R-2 lot 1 2000.00"]
 }
 
-test "the home that it moved to may have back what went unspent, and no more" {
+test "the home that money moved to in making way may have back what went unspent, and no more" {
   var records = first_paid(["house", "house"])
   pay_for(edit records, "R-2", "2020-03-01", 4000, ["lot 1"])
   spend(edit records, "2021-01-01", 1000)
@@ -108,7 +108,7 @@ test "the home that it moved to may have back what went unspent, and no more" {
   expect outline(records, "2025-02-02") fails Problem { reason: :refund_was_spent, .. }
 }
 
-test "the other homes may have more unpaid than one amount can hold" {
+test "money makes way even if the other homes have more unpaid than one amount can hold" {
   var records = district([("tower", 2020, 90_000_000_000_000_000)])
   plan(edit records, "2020-02-01", ["house", "tower", "tower"])
   pay(edit records, "R-1", "2020-02-01", 4000)

@@ -23,7 +23,7 @@ test "a marked payment pays for its homes in the order listed" {
   expect who_paid(records, "2020-03-01") == ["R-1 lot 2 1000.00", "R-1 lot 3 4000.00"]
 }
 
-test "what's left is overpaid while other homes are unpaid, and unmarked money passes its homes by" {
+test "the rest of a marked payment is overpaid, and unmarked money passes its homes by" {
   var records = houses(3)
   pay_for(edit records, "R-1", "2020-03-01", 5000, ["lot 1"])
   pay(edit records, "R-2", "2020-04-01", 4000)
@@ -39,7 +39,7 @@ test "marked money that a lowered fee frees goes only to its own homes" {
   expect overpaid(records, "2020-04-01") == ["R-1 overpaid 2000.00"]
 }
 
-test "it pays for a home that a later plan adds, but not after its deadline" {
+test "a marked payment pays for a home that a later plan adds, but not after its deadline" {
   var records = houses(1)
   pay_for(edit records, "R-1", "2020-03-01", 2000, ["lot 2", "lot 3"])
   plan(edit records, "2025-03-01", ["house", "flat"])
@@ -48,7 +48,7 @@ test "it pays for a home that a later plan adds, but not after its deadline" {
   expect who_paid(records, "2025-03-02") == ["R-1 lot 2 1000.00"]
 }
 
-test "it pays for a home that's removed and put back" {
+test "a marked payment pays for a home that's removed and put back" {
   var records = houses(2)
   pay_for(edit records, "R-1", "2020-03-01", 4000, ["lot 2"])
   plan(edit records, "2020-04-01", ["house"])
@@ -67,7 +67,7 @@ test "overpaid money covers charges with the marked first, and the oldest first 
     == ["R-4 lot 2 3000.00", "R-3 lot 1 3000.00", "R-2 lot 2 1000.00", "R-1 lot 1 1000.00"]
 }
 
-test "so it does for a charge that a late refund leaves unpaid" {
+test "marked money goes first to a charge that a late refund leaves unpaid" {
   var records = houses(1)
   pay(edit records, "R-1", "2020-02-01", 5000)
   plan(edit records, "2020-03-01", ["house", "flat"])

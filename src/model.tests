@@ -762,7 +762,7 @@ test "a paid refund is refused if it's a cent more than was there" (
   check_a_cent_more(world, paid_back, Map())
 }
 
-test "it's refused after checks have bounced, too" (
+test "a refund of a cent too much is refused after checks have bounced, too" (
   world: World,
   paid_back: [DrawnRefund; 12],
   bounces: [DrawnBounce; 3],
@@ -799,7 +799,7 @@ test "the report agrees with the model" (world: World, paid_back: [DrawnRefund; 
   check_report(world, paid_back, now, Map())
 }
 
-test "it agrees when checks bounce, too" (
+test "the report agrees with the model when checks bounce" (
   world: World,
   paid_back: [DrawnRefund; 12],
   bounces: [DrawnBounce; 3],
@@ -809,7 +809,7 @@ test "it agrees when checks bounce, too" (
 
 // One permit has all the plans and payments. Three early payments have all the refunds, most of
 // them after the deadline, so that overpaid and unspent ones often meet.
-test "it agrees when one payment has many refunds, and refuses a cent more" (
+test "with many refunds from one payment, the model agrees and a cent more is refused" (
   drawn: World,
   drawn_refunds: [DrawnRefund; 12],
   drawn_bounces: [DrawnBounce?; 2],

@@ -59,7 +59,7 @@ test "a debt begins with the bounce, and counts the overpaid refunds paid so far
   expect debts(records, each("2020-03-25", "2026-01-01")) == ["alder R-1 1200.00"]
 }
 
-test "an ordinary payment repays it, once the fees are paid" {
+test "an ordinary payment repays a debt, once the fees are paid" {
   var records = with_debt()
   pay(edit records, "R-2", "2020-04-01", 4000)
   pay(edit records, "R-3", "2020-05-01", 1000)
@@ -70,7 +70,7 @@ test "an ordinary payment repays it, once the fees are paid" {
   ]
 }
 
-test "it's owed again if a plan uses that money, and isn't taken off an unspent refund" {
+test "a debt is owed again if a plan uses its repayment, and isn't taken off an unspent refund" {
   var records = with_debt()
   records.rules.unspent_goes_to = :payer
   pay(edit records, "R-2", "2020-04-01", 5000)
@@ -79,7 +79,7 @@ test "it's owed again if a plan uses that money, and isn't taken off an unspent 
   expect reconcile(records, day("2026-01-01")).refunds.map(refund => refund.principal) == [5000]
 }
 
-test "the oldest check is paid off first, whatever its id or the day that it bounced" {
+test "the oldest check's debt is paid off first, whatever its id or the day that it bounced" {
   var records = with_debt()
   for (id, date) in [("R-0", "2020-03-03"), ("R-9", "2020-03-01")] {
     pay(edit records, id, date, 500)
@@ -93,7 +93,7 @@ test "the oldest check is paid off first, whatever its id or the day that it bou
   expect debts(records, "2020-04-01") == ["alder R-1 900.00", "alder R-0 500.00"]
 }
 
-test "it isn't taken off the payer's refunds on another permit" {
+test "a debt isn't taken off the payer's refunds on another permit" {
   var records = with_debt()
   records.permits["birch"] = records.permits["alder"]
   pay(edit records, "R-2", "2020-04-01", 5000)

@@ -26,7 +26,7 @@ test "an overpayment may be paid back after a plan has used it, and leaves that 
   ]
 }
 
-test "it can't be paid back twice, or for more than it was" {
+test "an overpayment that a plan has used can't be paid back twice, or for more than it was" {
   var twice = with_second_house(), larger = with_second_house()
   pay_back(edit twice, "R-1", "2020-06-05", 1000)
   pay_back(edit twice, "R-1", "2020-06-08", 1000)
@@ -50,7 +50,7 @@ test "money that a plan frees and uses at once was never overpaid" {
   expect refusal(records, after_all) == too_large("R-1", "2020-06-05")
 }
 
-test "it comes first from what's still overpaid, and spending is matched again without the rest" {
+test "a late refund comes first from what's still overpaid, and spending is matched again" {
   var records = district()
   plan(edit records, "2020-02-01", ["", "house"])
   pay(edit records, "R-1", "2020-02-01", 5500)
@@ -75,21 +75,21 @@ fn with_two_additions() -> Records {
   records
 }
 
-test "the rest comes from the latest charges, whichever home joined first" {
+test "a late refund comes from the latest charges, whichever home joined first" {
   var records = with_two_additions()
   pay_back(edit records, "R-1", "2020-06-05", 2300)
   expect unpaid(records, "2020-06-05")
     == ["lot 1 owes 2000.00 of 3000.00", "lot 2 owes 300.00 of 1000.00"]
 }
 
-test "a charge that a later plan undid isn't one of them" {
+test "a late refund doesn't come from a charge that a later plan undid" {
   var records = with_two_additions()
   plan(edit records, "2020-05-01", ["flat", "flat"])
   pay_back(edit records, "R-1", "2020-06-05", 2300)
   expect unpaid(records, "2020-06-05") == ["lot 2 owes 300.00 of 1000.00"]
 }
 
-test "nor is one that was undone after a newer charge was paid" {
+test "a late refund doesn't come from a charge that was undone after a newer one was paid" {
   var records = district([("row", 2020, 3000)])
   plan(edit records, "2020-02-01", ["flat"])
   pay(edit records, "R-1", "2020-02-01", 5000)
@@ -101,7 +101,7 @@ test "nor is one that was undone after a newer charge was paid" {
     == ["lot 2 owes 500.00 of 1000.00", "lot 3 owes 1000.00 of 1000.00"]
 }
 
-test "the permit's other overpaid money covers the charge, and may itself be paid back" {
+test "other overpaid money covers what a late refund leaves unpaid, and may itself be paid back" {
   var records = with_second_house()
   pay(edit records, "R-2", "2020-06-02", 3600)
   pay_back(edit records, "R-1", "2020-06-05", 1000)
@@ -117,14 +117,14 @@ test "the permit's other overpaid money covers the charge, and may itself be pai
   expect unpaid(records, "2020-06-07").is_empty()
 }
 
-test "other overpaid money doesn't cover the charge once it's past its deadline" {
+test "overpaid money that's past its deadline doesn't cover what a late refund leaves unpaid" {
   var records = with_second_house()
   pay(edit records, "R-2", "2020-06-02", 3600)
   pay_back(edit records, "R-1", "2025-06-03", 1000)
   expect unpaid(records, "2025-06-03") == ["lot 2 owes 1000.00 of 4000.00"]
 }
 
-test "it's refused if that money has gone back unspent, even if its home is then removed" {
+test "a late refund is refused if its money went back unspent, even if its home is then removed" {
   var records = with_second_house()
   (home, principal) = each<(Text?, Money)>((none, 5000), ("lot 2", 1000), ("lot 2", 0.01))
   return_unspent(edit records, "R-1", "2025-03-01", principal, home)
@@ -133,7 +133,7 @@ test "it's refused if that money has gone back unspent, even if its home is then
   expect refusal(records, after_all) == too_large("R-1", "2025-04-01")
 }
 
-test "a charge that was paid before an earlier overpayment went back doesn't stand in for it" {
+test "a late refund can't come from a charge paid before an earlier overpayment went back" {
   var records = district()
   plan(edit records, "2020-02-01", ["house"])
   pay(edit records, "R-1", "2020-02-01", 5000)
@@ -146,7 +146,7 @@ test "a charge that was paid before an earlier overpayment went back doesn't sta
   expect refusal(records, after_all) == too_large("R-1", "2025-04-01")
 }
 
-test "it's accepted if only other money has gone back unspent" {
+test "a late refund is accepted if only other money has gone back unspent" {
   var records = with_second_house()
   return_unspent(edit records, "R-1", "2025-03-01", 4000, "lot 1")
   pay_back(edit records, "R-1", "2025-04-01", 1000)
@@ -154,21 +154,21 @@ test "it's accepted if only other money has gone back unspent" {
     == ["lot 2 owes 4000.00 of 4000.00", "R-1 spent 0.00, held 0.00, refunded 5000.00"]
 }
 
-test "the part of it that hasn't gone back unspent may still be paid" {
+test "the part of an overpayment that hasn't gone back unspent may still be paid" {
   var records = with_two_additions()
   return_unspent(edit records, "R-1", "2025-03-01", 3000, "lot 1")
   pay_back(edit records, "R-1", "2025-04-01", 1000)
   expect unpaid(records, "2025-04-01") == ["lot 2 owes 1000.00 of 1000.00"]
 }
 
-test "once it has been paid back, it can't go back again as unspent" {
+test "an overpayment that has been paid back can't go back again as unspent" {
   var records = with_second_house()
   pay_back(edit records, "R-1", each("2020-06-05", "2025-02-02"), 1000)
   return_unspent(edit records, "R-1", "2025-03-01", 0.01, "lot 2")
   expect refusal(records, after_all) == too_large("R-1", "2025-03-01")
 }
 
-test "it counts as gone on the deadline, unless it's paid after that" {
+test "an overpaid refund counts as gone on the deadline, unless it's paid after that" {
   var records = with_second_house()
   spend(edit records, "2021-01-01", 2500)
 
@@ -210,27 +210,27 @@ test "a payer's two refunds may be paid in either order, and the overpayment in 
     == ["lot 2 owes 4000.00 of 4000.00", "R-1 spent 2400.00, held 0.00, refunded 2600.00"]
 }
 
-test "that holds even if the unspent refund named the home that the overpayment went to" {
+test "a payer's overpayment may be paid after an unspent refund that named the home it went to" {
   var records = with_payer_paid(520, "lot 2")
   pay_back(edit records, "R-1", "2025-04-01", 1000)
   expect who_paid(records, "2025-04-01") == ["R-1 lot 1 4000.00"]
 }
 
-test "or if that home has been removed since" {
+test "a payer's overpayment may be paid after an unspent refund, though its home is removed" {
   var records = with_payer_paid(1600)
   plan(edit records, "2025-03-02", ["house"])
   pay_back(edit records, "R-1", "2025-04-01", 1000)
   expect outline(records, "2025-04-01")[2..] == ["R-1 spent 2400.00, held 0.00, refunded 2600.00"]
 }
 
-test "but not if the payer is no longer owed that much, or never overpaid it" {
+test "a payer's late refund is refused if it's no longer owed that much, or never overpaid it" {
   (unspent, overpaid) = each<(Money, Money)>((2600, 1000), (1600.01, 1000), (1000, 1000.01))
   var records = with_payer_paid(unspent)
   pay_back(edit records, "R-1", "2025-04-01", overpaid)
   expect refusal(records, after_all) == too_large("R-1", "2025-04-01")
 }
 
-test "another permit's bounce doesn't undo it, though that leaves the money spent" {
+test "another permit's bounce doesn't undo a payer's late refund, though the money is now spent" {
   var records = with_payer_paid(1600)
   records.permits["birch"] = Permit {
     ..records.permits["alder"],
@@ -246,7 +246,7 @@ test "another permit's bounce doesn't undo it, though that leaves the money spen
   expect refusal(records, after_all) == too_large("R-1", "2025-04-01")
 }
 
-test "nor does a bounce between the two refunds make it come from another home" {
+test "a bounce between a payer's two refunds doesn't make the later one come from another home" {
   var records = with_payer_paid(1600)
   pay(edit records, "R-2", "2025-03-10", 1)
   bounce(edit records, "R-2", "2025-03-20")

@@ -31,20 +31,20 @@ test "a renumbered lot keeps its fee and its place in line" {
     == ["lot 9 owes 1000.00 of 4000.00", "lot 2 owes 4000.00 of 4000.00"]
 }
 
-test "a new design is priced as any redesign, and listed under the id on the report's day" {
+test "a renumbered lot's new design is priced as usual, and listed under its current id" {
   var records = replatted("villa")
   renumber(edit records, "2023-02-01", "lot 9", "lot 0", "villa")
   expect outline(records, "2023-01-31")[0] == "lot 9 raised on 2022-02-01 by 1000.00"
   expect outline(records, "2023-02-01")[0] == "lot 0 raised on 2022-02-01 by 1000.00"
 }
 
-test "it keeps the design that it gave up" {
+test "a renumbered lot remembers the design that it gave up" {
   var records = replatted("flat")
   renumber(edit records, "2023-02-01", "lot 9", "lot 0", "house")
   expect outline(records, "2023-02-01")[2] == "lot 0 owes 4000.00 of 4000.00"
 }
 
-test "a payment may name it by any id, whatever the dates" {
+test "a payment may name a renumbered lot by any id, whatever the dates" {
   var records = replatted()
   pay_for(edit records, "R-1", "2020-03-01", 1000, [each("lot 1", "lot 9")])
   pay_for(edit records, "R-2", "2022-03-01", 2000, [each("lot 1", "lot 9")])
@@ -52,7 +52,7 @@ test "a payment may name it by any id, whatever the dates" {
   expect who_paid(records, "2022-03-01") == ["R-1 lot 9 1000.00", "R-2 lot 9 2000.00"]
 }
 
-test "its owner is the latest buyer under any id" {
+test "a renumbered lot's owner is the latest buyer under any id" {
   var records = replatted()
   pay(edit records, "R-1", "2020-02-01", 4000)
   sell(edit records, each("lot 1", "lot 9"), "2021-01-01", "Ann")
@@ -72,7 +72,7 @@ test "what was paid back under each id counts against the one home" {
   expect owed(records, "2025-03-01") fails Problem { reason: :refund_was_spent, .. }
 }
 
-test "if it's removed and put back, it goes by its first id among the homes that join with it" {
+test "a renumbered lot that's put back goes by its first id among the homes that join with it" {
   var records = replatted()
   plan(edit records, "2023-02-01", [])
   plan(edit records, "2024-02-01", ["", "", "", "", "flat", "", "", "", "flat"])
@@ -96,14 +96,14 @@ test "an old id can't come back" {
     == "permit alder, plan of 2023-02-01, home lot 1: that's the old id of a home that was renumbered"
 }
 
-test "a payment can't name it by two ids" {
+test "a payment can't name a renumbered lot by two ids" {
   var records = replatted()
   pay_for(edit records, "R-1", "2020-03-01", 1000, ["lot 1", "lot 9"])
   expect refusal(records, before_all)?.text()
     == "permit alder, payment R-1, home lot 9: the home is named twice"
 }
 
-test "it can't be sold under two ids on one day, though two renumbered lots can be sold" {
+test "a lot can't be sold under two ids on one day, though two renumbered lots can be sold" {
   var records = replatted()
   renumber(edit records, "2023-02-01", "lot 2", "lot 8", "house")
   sell(edit records, "lot 1", "2024-01-01", "Ann")
