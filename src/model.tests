@@ -14,13 +14,12 @@ import ./reports { AtRisk, Match, Report }
 import ./shares { Part }
 import ./spending { Shortfall, Uncovered }
 import ./worlds { Bounces, Cents, DrawnBounce, DrawnExpense, DrawnHome, DrawnPlan, OneOfEight }
-import ./worlds { DrawnPayment, OneOfThree, Tick, World, buyer, date_of, interest_percent }
-import ./worlds { with_bounces, without_bounced, zone_of }
+import ./worlds { DrawnPayment, OneOfThree, PaymentId, Tick, World, buyer, date_of }
+import ./worlds { interest_percent, with_bounces, without_bounced, zone_of }
 
 // A coin that went back unspent stays with its home until that's removed, and still pays for it.
 data Coin {
-  permit: Int,
-  payment: Int,
+  payment: PaymentId,
   tick: Int,
   named: List<Int>?,  // The homes that its payment names.
   home: Int? = none,
@@ -43,7 +42,7 @@ data DrawnRefund {
 }
 
 // `most` is all that could have been paid back instead.
-data Paid { permit: Int, payment: Int, tick: Int, refund: PaidRefund, most: Int, home: Int? }
+data Paid { payment: PaymentId, tick: Int, refund: PaidRefund, most: Int, home: Int? }
 
 // One cent of a fee, which took the home's price up to `price` at this tick's rates.
 data Charge { tick: Int, price: Int }
@@ -57,17 +56,18 @@ data House {
 }
 
 // A coin joined a home. `was_overpaid` says whether its payment could have had a refund by then.
-data Use { permit: Int, payment: Int, home: Int, was_overpaid: Bool }
+data Use { payment: PaymentId, home: Int, was_overpaid: Bool }
 
 // How many of a payment's coins were overpaid at some time, and how many have gone back since.
-data Surplus { permit: Int, payment: Int, cents: Int, paid_since: Int = 0 }
+data Surplus { payment: PaymentId, cents: Int, paid_since: Int = 0 }
 
 data Model {
   is_all_payers: Bool,
   permitted: List<Int> = [],
   houses: List<House> = [],
   coins: List<Coin> = [],
-  paid_for: List<(Int, Int, Int)> = [],  // Each permit, payment and home that a coin has joined.
+  // The homes that its coins have ever joined, in order.
+  joined: Map<PaymentId, List<Int>> = Map(),
   uses: List<Use> = [],
   surpluses: List<Surplus> = [],
   extra_charges: List<Adjustment> = [],
@@ -76,11 +76,14 @@ data Model {
   matches: List<Match> = [],
   uncovered: List<Uncovered> = [],
   owed_back: List<OwedBack> = [],
-  refused: List<(Int, Int)> = [],  // The payments that had a refund which it would have refused.
-  is_undone: Bool = false,         // A bounce took away money that had gone back unspent.
+  refused: List<PaymentId> = [],  // The payments that had a refund which it would have refused.
+  is_undone: Bool = false,        // A bounce took away money that had gone back unspent.
 }
 
-fn Coin.pays_for(self, house: House) -> Bool { @permit == house.permit and @home == house.home }
+fn Coin.pays_for(self, house: House) -> Bool {
+  @payment.permit == house.permit and @home == house.home
+}
+
 fn Coin.is_in_time(self, tick: Int) -> Bool { @tick <= tick <= @tick + 2 }
 
 fn Coin.is_overpaid(self) -> Bool { @home is none and not @is_returned }
@@ -88,8 +91,8 @@ fn Coin.is_kept(self) -> Bool { @home is not none and not @is_returned }
 fn Coin.is_idle(self) -> Bool { @is_kept() and not @is_spent }
 fn Coin.is_held(self, tick: Int) -> Bool { @is_idle() and @is_in_time(tick) }
 
-fn Model.coins_of(self, permit: Int, payment: Int) -> List<Coin> {
-  @coins.filter(coin => coin.permit == permit and coin.payment == payment)
+fn Model.coins_of(self, payment: PaymentId) -> List<Coin> {
+  @coins.filter(coin => coin.payment == payment)
 }
 
 fn House.unpaid(self, coins: [Coin]) -> Int {
@@ -154,7 +157,7 @@ fn Model.settle(edit self, tick: Int) {
     while @coins.count(coin => coin.pays_for(house) and coin.is_kept()) > house.charges.size {
       at = @coins.find_last_where(coin => coin.pays_for(house) and coin.is_kept())
         else panic("it has too many")
-      @forget_use(house.permit, @coins[at].payment, house.home)
+      @forget_use(@coins[at].payment, house.home)
       @coins[at].home = none
     }
 
@@ -169,9 +172,9 @@ fn Model.settle(edit self, tick: Int) {
     }
   }
 
-  overpaid = @coins.filter(coin => coin.is_overpaid()).map(coin => (coin.permit, coin.payment))
-  for run in overpaid.chunks_by(source => source) {
-    @surpluses.push(Surplus { permit: run[0].0, payment: run[0].1, cents: run.size })
+  overpaid = @coins.filter(coin => coin.is_overpaid()).map(coin => coin.payment)
+  for run in overpaid.chunks_by(payment => payment) {
+    @surpluses.push(Surplus { payment: run[0], cents: run.size })
   }
 }
 
@@ -185,16 +188,16 @@ fn Model.owing(self, permit: Int) -> List<Int> {
 fn Model.find_home(edit self, at: Int, tick: Int) {
   coin = @coins[at]
   if not coin.is_overpaid() or not coin.is_in_time(tick) { return }
-  owing = @owing(coin.permit)
+  owing = @owing(coin.payment.permit)
   home = (coin.named else owing).first_where(each => owing.has(each)) else return
   @join(at, home)
 }
 
 fn Model.join(edit self, at: Int, home: Int) {
   @coins[at].home = home
-  (permit, payment) = (@coins[at].permit, @coins[at].payment)
-  @paid_for.push_unique((permit, payment, home))
-  @uses.push(Use { permit, payment, home, was_overpaid: @refundable(permit, payment) > 0 })
+  payment = @coins[at].payment
+  @joined.get_or_insert(payment, []).push_unique(home)
+  @uses.push(Use { payment, home, was_overpaid: @refundable(payment) > 0 })
 }
 
 // A marked coin that finds no home takes the place of the newest unmarked one in its homes, so long
@@ -204,16 +207,17 @@ fn Model.collect(edit self, coin: Coin, cents: Int) {
   arrived = @coins.size - cents
   for at in arrived..@coins.size { @find_home(at, coin.tick) }
 
-  var room = @houses.filter(house => house.permit == coin.permit).sum(house => house.unpaid(@coins))
+  permit = coin.payment.permit
+  var room = @houses.filter(house => house.permit == permit).sum(house => house.unpaid(@coins))
   for at in arrived..@coins.size {
     for home in coin.named else [] {
       if room == 0 or not @coins[at].is_overpaid() { break }
       other = @coins.find_last_where(
-        each => (each.permit, each.home) == (coin.permit, home)
+        each => (each.payment.permit, each.home) == (permit, home)
           and each.named is none
           and each.is_in_time(coin.tick)
       ) else continue
-      @forget_use(coin.permit, @coins[other].payment, home)
+      @forget_use(@coins[other].payment, home)
       @coins[other].home = none
       @join(at, home)
       room -= 1
@@ -223,36 +227,33 @@ fn Model.collect(edit self, coin: Coin, cents: Int) {
   @settle(coin.tick)
 }
 
-fn Model.forget_use(edit self, permit: Int, payment: Int, home: Int) {
-  at = @uses.find_last_where(
-    each => (each.permit, each.payment, each.home) == (permit, payment, home)
-  )
+fn Model.forget_use(edit self, payment: PaymentId, home: Int) {
+  at = @uses.find_last_where(each => (each.payment, each.home) == (payment, home))
   _ = @uses.remove(at else panic("the coin joined this home"))
 }
 
-fn Model.refundable(self, permit: Int, payment: Int) -> Int {
-  own = @surpluses.filter(each => (each.permit, each.payment) == (permit, payment))
+fn Model.refundable(self, payment: PaymentId) -> Int {
+  own = @surpluses.filter(each => each.payment == payment)
   max(0, own.map(each => each.cents - each.paid_since).max() else 0)
 }
 
 // Frees the payment's coin that last paid a charge, if there's one that's still there to pay back.
-fn Model.take_back(edit self, permit: Int, payment: Int, is_vouched: Bool) -> Bool {
+fn Model.take_back(edit self, payment: PaymentId, is_vouched: Bool) -> Bool {
   for use in reverse copy @uses {
-    if (use.permit, use.payment) != (permit, payment) { continue }
+    if use.payment != payment { continue }
 
     // Only a coin that has gone back unspent can put an overpaid refund out of reach.
     if not is_vouched
         and not use.was_overpaid
-        and @coins_of(permit, payment).any(coin => coin.returned_for is not none) {
+        and @coins_of(payment).any(coin => coin.returned_for is not none) {
       break
     }
 
     at = @coins.find_last_where(
-      coin => (coin.permit, coin.payment, coin.home) == (permit, payment, use.home)
-        and coin.is_kept()
+      coin => (coin.payment, coin.home) == (payment, use.home) and coin.is_kept()
     ) else continue
     @coins[at].home = none
-    @forget_use(permit, payment, use.home)
+    @forget_use(payment, use.home)
     return true
   }
 
@@ -260,25 +261,25 @@ fn Model.take_back(edit self, permit: Int, payment: Int, is_vouched: Bool) -> Bo
 }
 
 // Makes as many as it can of these cents of a payment overpaid again, and returns how many are.
-fn Model.gather(edit self, permit: Int, payment: Int, cents: Int, is_vouched: Bool = false) -> Int {
-  var found = min(cents, @coins_of(permit, payment).count(coin => coin.is_overpaid()))
-  while found < cents and @take_back(permit, payment, is_vouched) { found += 1 }
+fn Model.gather(edit self, payment: PaymentId, cents: Int, is_vouched: Bool = false) -> Int {
+  var found = min(cents, @coins_of(payment).count(coin => coin.is_overpaid()))
+  while found < cents and @take_back(payment, is_vouched) { found += 1 }
   found
 }
 
 fn Model.spend(edit self, expense: DrawnExpense, is_ruled_out: Bool) {
   (project, date) = ("{expense.project}", date_of(expense.tick))
-  var used = List<(Int, Int)>()
+  var used = List<PaymentId>()
   for edit coin in @coins {
     if is_ruled_out or used.size == expense.cents { break }
-    if zone_of(coin.permit) == zone_of(expense.project) and coin.is_held(expense.tick) {
+    if zone_of(coin.payment.permit) == zone_of(expense.project) and coin.is_held(expense.tick) {
       coin.is_spent = true
-      used.push((coin.permit, coin.payment))
+      used.push(coin.payment)
     }
   }
 
-  for run in used.chunks_by(source => source) {
-    (permit, payment) = ("{run[0].0}", "{run[0].1}")
+  for run in used.chunks_by(id => id) {
+    (permit, payment) = ("{run[0].permit}", "{run[0].number}")
     @matches.push(Match { project, date, permit, payment, amount: Dollars.units(run.size) })
   }
 
@@ -290,18 +291,21 @@ fn Model.spend(edit self, expense: DrawnExpense, is_ruled_out: Bool) {
 }
 
 // The home that each of a payment's coins is kept for, or went back for.
-fn Model.stakes(self, permit: Int, payment: Int) -> List<Int> {
-  @coins_of(permit, payment)
+fn Model.stakes(self, payment: PaymentId) -> List<Int> {
+  @coins_of(payment)
     .filter_map(coin => if coin.is_returned { coin.returned_for } else { coin.home })
 }
+
+// One home's part of a payment's unspent cents.
+data Portion { home: Int, cents: Int }
 
 // Shares out some of a payment's cents among its homes, along with those that have gone back, by
 // how many coins each has. The odd cents go one at a time to the home that's furthest below its
 // exact share. If a home has had too many back, the others take turns to give one up.
-fn Model.share_out(self, permit: Int, payment: Int, cents: Int) -> List<(Int, Int)> {
-  (coins, stakes) = (@coins_of(permit, payment), @stakes(permit, payment))
-  homes = @paid_for.filter(each => (each.0, each.1) == (permit, payment)).map(each => each.2)
+fn Model.share_out(self, payment: PaymentId, cents: Int) -> List<Portion> {
   if cents == 0 { return [] }
+  (coins, stakes) = (@coins_of(payment), @stakes(payment))
+  homes = @joined[payment]
 
   returned = homes.map(home => coins.count(coin => coin.returned_for == home))
   unspent = cents + returned.sum()
@@ -318,23 +322,23 @@ fn Model.share_out(self, permit: Int, payment: Int, cents: Int) -> List<(Int, In
     if owed[turn] > 0 { owed[turn] -= 1 }
   }
 
-  List.filled_by(homes.size, at => (homes[at], owed[at]))
+  List.filled_by(homes.size, at => Portion { home: homes[at], cents: owed[at] })
 }
 
 // How many of a payment's cents that were overpaid are still there to pay back.
-fn Model.traced(self, permit: Int, payment: Int) -> Int {
+fn Model.traced(self, payment: PaymentId) -> Int {
   var trial = copy self
-  trial.gather(permit, payment, @refundable(permit, payment))
+  trial.gather(payment, @refundable(payment))
 }
 
 // How many of a payment's cents are spent, if each payment has the coins that it had on its
 // deadline.
-fn Model.spent_in_time(self, world: World, permit: Int, payment: Int, now: Tick) -> Int {
+fn Model.spent_in_time(self, world: World, payment: PaymentId, now: Tick) -> Int {
   coins =
     @coins.filter(coin => coin.was_kept).map(coin => Coin { ..coin, home: 0, is_returned: false })
   var trial = Model { is_all_payers: @is_all_payers, coins }
   trial.spend_all(world, now)
-  trial.coins_of(permit, payment).count(coin => coin.is_spent)
+  trial.coins_of(payment).count(coin => coin.is_spent)
 }
 
 fn Model.spend_all(edit self, world: World, now: Tick) {
@@ -346,21 +350,19 @@ fn Model.spend_all(edit self, world: World, now: Tick) {
 
 // Makes the coins that last paid a charge overpaid again, even those that went back unspent, and
 // returns how many those were.
-fn Model.swap(edit self, permit: Int, payment: Int, cents: Int) -> Int {
+fn Model.swap(edit self, payment: PaymentId, cents: Int) -> Int {
   var moved = 0
-  for _ in @coins_of(permit, payment).count(coin => coin.is_overpaid())..cents {
-    home = @uses.last_where(use => (use.permit, use.payment) == (permit, payment))?.home
+  for _ in @coins_of(payment).count(coin => coin.is_overpaid())..cents {
+    home = @uses.last_where(use => use.payment == payment)?.home
       else panic("it has paid that many charges")
     at = @coins.find_last_where(
-      coin => (coin.permit, coin.payment, coin.home) == (permit, payment, home) and coin.is_kept()
+      coin => (coin.payment, coin.home) == (payment, home) and coin.is_kept()
     )
-      else @coins.find_last_where(
-        coin => (coin.permit, coin.payment, coin.returned_for) == (permit, payment, home)
-      )
+      else @coins.find_last_where(coin => (coin.payment, coin.returned_for) == (payment, home))
       else panic("a coin joined this home")
     if @coins[at].is_returned { moved += 1 }
     @coins[at] = Coin { ..@coins[at], home: none, is_returned: false, returned_for: none }
-    @forget_use(permit, payment, home)
+    @forget_use(payment, home)
   }
 
   moved
@@ -369,8 +371,7 @@ fn Model.swap(edit self, permit: Int, payment: Int, cents: Int) -> Int {
 // How many more cents a payment could pay back, if this many count as spent.
 fn Model.most(
   self,
-  permit: Int,
-  payment: Int,
+  payment: PaymentId,
   reason: Ground,
   home: Int?,
   tick: Int,
@@ -378,42 +379,39 @@ fn Model.most(
 ) -> Int {
   match reason {
     :overpaid => {
-      traced = @traced(permit, payment)
-      owed = @coins_of(permit, payment).count(coin => not coin.is_returned) - spent
-      if @is_all_payers { max(traced, min(owed, @refundable(permit, payment))) } else { traced }
+      traced = @traced(payment)
+      owed = @coins_of(payment).count(coin => not coin.is_returned) - spent
+      if @is_all_payers { max(traced, min(owed, @refundable(payment))) } else { traced }
     }
-    :unspent => @coins_of(permit, payment).count(
+    :unspent => @coins_of(payment).count(
       coin => coin.is_kept() and not coin.is_in_time(tick) and (home is none or coin.home == home)
     )
   }
 }
 
 // How many cents a model that knows of no bounce would let a payment pay back as overpaid.
-fn Model.vouches(self, permit: Int, payment: Int, tick: Int) -> Int {
-  if @refused.has((permit, payment)) { 0 } else { @most(permit, payment, :overpaid, none, tick) }
+fn Model.vouches(self, payment: PaymentId, tick: Int) -> Int {
+  if @refused.has(payment) { 0 } else { @most(payment, :overpaid, none, tick) }
 }
 
 // Pays a refund, unless it or one of its payment's earlier ones would be refused.
 fn Model.try_paying(edit self, paid: Paid) {
-  most = @most(paid.permit, paid.payment, paid.refund.reason, paid.home, paid.tick)
-  if paid.refund.principal.units > most { @refused.push((paid.permit, paid.payment)) }
-  if not @refused.has((paid.permit, paid.payment)) { @pay_back(paid, Past {}, 0) }
+  most = @most(paid.payment, paid.refund.reason, paid.home, paid.tick)
+  if paid.refund.principal.units > most { @refused.push(paid.payment) }
+  if not @refused.has(paid.payment) { @pay_back(paid, Past {}, 0) }
 }
 
 // As much of a drawn refund as can be paid.
 fn Model.allow(
   self,
-  permit: Int,
-  payment: Int,
+  payment: PaymentId,
   drawn: DrawnRefund,
   tick: Int,
   vouched: Int,
   spent: Int,
 ) -> Paid? {
-  var most = @most(permit, payment, drawn.reason, drawn.home, tick, spent)
-  if drawn.reason is :overpaid and not @coins_of(permit, payment).is_empty() {
-    most = max(most, vouched)
-  }
+  var most = @most(payment, drawn.reason, drawn.home, tick, spent)
+  if drawn.reason is :overpaid and not @coins_of(payment).is_empty() { most = max(most, vouched) }
 
   if most == 0 { return none }
   refund = PaidRefund {
@@ -424,76 +422,75 @@ fn Model.allow(
     despite_spending: true,
   }
 
-  Paid { permit, payment, tick, refund, most, home: drawn.home }
+  Paid { payment, tick, refund, most, home: drawn.home }
 }
 
 fn Model.pay_back(edit self, paid: Paid, past: Past, vouched: Int) {
-  (permit, payment, cents) = (paid.permit, paid.payment, paid.refund.principal.units)
+  (payment, cents) = (paid.payment, paid.refund.principal.units)
   var moved = 0
   if paid.refund.reason is :overpaid {
-    if @is_all_payers and cents > @traced(permit, payment) { moved = @swap(permit, payment, cents) }
-    if @gather(permit, payment, cents, cents <= vouched) < cents {
+    if @is_all_payers and cents > @traced(payment) { moved = @swap(payment, cents) }
+    if @gather(payment, cents, cents <= vouched) < cents {
       panic("no bounce undoes an overpaid refund")
     }
 
     for edit surplus in @surpluses {
-      if (surplus.permit, surplus.payment) == (permit, payment) { surplus.paid_since += cents }
+      if surplus.payment == payment { surplus.paid_since += cents }
     }
 
-    if @refundable(permit, payment) == 0 {
+    if @refundable(payment) == 0 {
       for edit use in @uses {
-        if (use.permit, use.payment) == (permit, payment) { use.was_overpaid = false }
+        if use.payment == payment { use.was_overpaid = false }
       }
     }
-  } else if cents > @most(permit, payment, :unspent, paid.home, paid.tick) {
+  } else if cents > @most(payment, :unspent, paid.home, paid.tick) {
     @is_undone = true
     return
-  } else if past.promises.get((permit, payment)) is some((since, promised)) {
-    if promised > 0 and since <= paid.tick { @place_promised(permit, payment) }
+  } else if past.carried_over.get(payment) is some(carried) {
+    if carried.cents > 0 and carried.bounce <= paid.tick { @place_carried_over(payment) }
   }
 
-  shares: List<(Int?, Int)> = match paid.refund.reason {
-    :overpaid => [(none, cents)]
-    :unspent if paid.home is some(home) => [(home, cents)]
-    :unspent => @share_out(permit, payment, cents).map(((home, share)) => (some(home), share))
+  if paid.refund.reason is :overpaid {
+    @return_coins(payment, none, cents)
+    @return_to_all(payment, moved)
+  } else if paid.home is some(home) {
+    @return_coins(payment, home, cents)
+  } else {
+    @return_to_all(payment, cents)
   }
 
-  @return_coins(permit, payment, shares)
-  @return_coins(
-    permit,
-    payment,
-    @share_out(permit, payment, moved).map(((home, share)) => (some(home), share)),
-  )
   @settle(paid.tick)
 }
 
-fn Model.return_coins(edit self, permit: Int, payment: Int, shares: [(Int?, Int)]) {
-  for (home, share) in shares {
-    for _ in 0..share {
-      at = @coins.find_last_where(
-        coin => (coin.permit, coin.payment, coin.home) == (permit, payment, home)
-          and not coin.is_returned
-      ) else panic("it has that many")
-      @coins[at].is_returned = true
-      @coins[at].returned_for = home
-    }
+fn Model.return_to_all(edit self, payment: PaymentId, cents: Int) {
+  for portion in @share_out(payment, cents) { @return_coins(payment, portion.home, portion.cents) }
+}
+
+// The coins are overpaid if there's no home.
+fn Model.return_coins(edit self, payment: PaymentId, home: Int?, cents: Int) {
+  for _ in 0..cents {
+    at = @coins.find_last_where(
+      coin => (coin.payment, coin.home) == (payment, home) and not coin.is_returned
+    ) else panic("it has that many")
+    @coins[at].is_returned = true
+    @coins[at].returned_for = home
   }
 }
 
 // How many of a payment's cents have gone back as overpaid, or still could.
-fn Model.promised(self, permit: Int, payment: Int) -> Int {
-  gone = @coins_of(permit, payment).count(coin => coin.is_returned and coin.returned_for is none)
-  gone + @most(permit, payment, :overpaid, none, 0)
+fn Model.overpaid_limit(self, payment: PaymentId) -> Int {
+  gone = @coins_of(payment).count(coin => coin.is_returned and coin.returned_for is none)
+  gone + @most(payment, :overpaid, none, 0)
 }
 
 // After a bounce, the cents that may still go back as overpaid are the last that joined a home.
-fn Model.place_promised(edit self, permit: Int, payment: Int) {
-  coins = @coins_of(permit, payment)
-  var left = @refundable(permit, payment) - coins.count(coin => coin.is_overpaid())
+fn Model.place_carried_over(edit self, payment: PaymentId) {
+  coins = @coins_of(payment)
+  var left = @refundable(payment) - coins.count(coin => coin.is_overpaid())
   var kept = coins.filter(coin => coin.is_kept()).filter_map(coin => coin.home)
   for at in reverse 0..@uses.size {
     edit use = @uses[at]
-    if (use.permit, use.payment) != (permit, payment) { continue }
+    if use.payment != payment { continue }
     if left <= 0 {
       use.was_overpaid = false
     } else if kept.find(use.home) is some(found) {
@@ -511,25 +508,26 @@ fn Model.first_unclear(self, world: World, now: Tick) -> Paid? {
       and paid.refund.reason is :unspent
       and paid.refund.home is none
       and paid.refund.principal > 0
-      and Set.of(@stakes(paid.permit, paid.payment)).size > 1
-      and @refunds(world, paid.permit, paid.payment, now).any(refund => refund.reason is :unspent)
+      and Set.of(@stakes(paid.payment)).size > 1
+      and @refunds(world, paid.payment, now).any(refund => refund.reason is :unspent)
   })
 
   unclear.min_by(
-    paid => (paid.permit, world.payments_of(paid.permit)[paid.payment].tick, paid.payment)
+    paid => (paid.payment.permit, world.payment(paid.payment).tick, paid.payment.number)
   )
 }
 
 fn Paid.problem(self, reason: Reason) -> Problem {
-  Problem { place: "permit {@permit}, payment {@payment}, refund of {@refund.date}", reason }
+  PaymentId { permit, number } = @payment
+  Problem { place: "permit {permit}, payment {number}, refund of {@refund.date}", reason }
 }
 
 // The days from each tick to the next.
 const days_in_tick = [182, 184, 181, 184, 181, 184, 181, 184, 182]
 
-fn Model.refunds(self, world: World, permit: Int, payment: Int, now: Tick) -> List<Refund> {
-  drawn = world.payments_of(permit)[payment]
-  coins = @coins_of(permit, payment)
+fn Model.refunds(self, world: World, payment: PaymentId, now: Tick) -> List<Refund> {
+  (permit, drawn) = (payment.permit, world.payment(payment))
+  coins = @coins_of(payment)
   unspent = coins.count(coin => coin.is_idle() and not coin.is_in_time(now))
   developer = "builder {permit}"
   payer = if drawn.is_by_bank { "bank" } else { developer }
@@ -539,17 +537,17 @@ fn Model.refunds(self, world: World, permit: Int, payment: Int, now: Tick) -> Li
   ]
   match world.unspent_goes_to {
     :payer => owed.push((:unspent, none, payer, unspent))
-    :owner => for (home, cents) in @share_out(permit, payment, unspent) {
+    :owner => for Portion { home, cents } in @share_out(payment, unspent) {
       sold = world.sales[permit][home].filter(tick => 0 < tick <= now).max()
       owed.push((:unspent, "{home}", (sold.map(tick => buyer(home, tick)) else developer), cents))
     }
   }
 
-  owed.filter(each => each.3 > 0).map(((reason, home, recipient, cents)) => {
+  owed.filter(((_, _, _, cents)) => cents > 0).map(((reason, home, recipient, cents)) => {
     interest = (cents * interest_percent * days_in_tick[drawn.tick..now].sum() + 18_250) / 36_500
     Refund {
       permit: "{permit}",
-      payment: "{payment}",
+      payment: "{payment.number}",
       reason,
       home,
       recipient,
@@ -560,12 +558,14 @@ fn Model.refunds(self, world: World, permit: Int, payment: Int, now: Tick) -> Li
   })
 }
 
-// What bounces leave of the histories before them. The refunds up to `until` are facts. A promise
-// is the tick of a payment's permit's latest bounce, and the cents that could go back just before.
+// The latest bounce in a payment's permit, and the cents that could go back just before it.
+data CarriedOver { bounce: Int, cents: Int }
+
+// What bounces leave of the histories before them. The refunds up to `until` are facts.
 data Past {
   until: Int = -1,
   paid: List<Paid> = [],
-  promises: Map<(Int, Int), (Int, Int)> = Map(),
+  carried_over: Map<PaymentId, CarriedOver> = Map(),
   plain: List<Int> = [],  // The permits whose refunds are tried with no allowance for bounces.
   is_undone: Bool = false,
 }
@@ -574,13 +574,16 @@ data Past {
 fn run_model(world: World, paid_back: [DrawnRefund], now: Tick, bounces: Bounces = Map()) -> Model {
   var past = Past {}
   for tick in 1..=now {
-    permits = bounces.keys().filter(place => bounces[place] == tick).map(place => place.0)
+    permits = bounces.keys().filter(check => bounces[check] == tick).map(check => check.permit)
     if permits.is_empty() { continue }
     eve = run_history(world, paid_back, tick - 1, bounces, past)
     past = Past { ..past, until: tick - 1, paid: eve.paid, is_undone: eve.is_undone }
     for permit in permits {
-      for payment in 0..8 {
-        past.promises[(permit, payment)] = (tick, eve.promised(permit, payment))
+      for payment in world.oldest_first(permit) {
+        past.carried_over[payment] = CarriedOver {
+          bounce: tick,
+          cents: eve.overpaid_limit(payment),
+        }
       }
     }
   }
@@ -588,12 +591,12 @@ fn run_model(world: World, paid_back: [DrawnRefund], now: Tick, bounces: Bounces
   model = run_history(world, paid_back, now, bounces, past)
   if bounces.is_empty() or not model.is_all_payers { return model }
 
-  // A promise can change which homes a payer's refund comes from. It plays no part in a permit
-  // whose refunds are all good without it.
+  // What's carried over can change which homes a payer's refund comes from. It plays no part in a
+  // permit whose refunds are all good without it.
   past = Past { ..past, until: now, paid: model.paid, plain: [0, 1, 2], is_undone: model.is_undone }
   plain = run_history(world, paid_back, now, bounces, past)
   if plain.refused.is_empty() { return plain }
-  past.plain.retain(permit => plain.refused.all(place => place.0 != permit))
+  past.plain.retain(permit => plain.refused.all(payment => payment.permit != permit))
   run_history(world, paid_back, now, bounces, past)
 }
 
@@ -608,7 +611,7 @@ fn run_history(
   is_all_payers = world.unspent_goes_to is :payer
   var model = Model { is_all_payers, is_undone: past.is_undone }, unaware = Model { is_all_payers }
   has_bounces =
-    [0, 1, 2].map(permit => bounces.any((place, tick) => place.0 == permit and tick <= now))
+    [0, 1, 2].map(permit => bounces.any((check, tick) => check.permit == permit and tick <= now))
   for tick in 0..=now {
     for permit in 0..3 {
       if world.plan_at(permit, tick) is some(plan) {
@@ -620,13 +623,14 @@ fn run_history(
         }
       }
 
-      for payment, drawn in world.payments_of(permit) {
+      for payment in world.oldest_first(permit) {
+        drawn = world.payment(payment)
         if drawn.tick != tick { continue }
-        coin = Coin { permit, payment, tick, named: world.named_by(drawn) }
+        coin = Coin { payment, tick, named: world.named_by(drawn) }
         if has_bounces[permit] { unaware.collect(coin, drawn.cents) }
-        if has_bounced(bounces, permit, payment, now) { continue }
-        if past.promises.get((permit, payment)) is some((_, cents)) and not past.plain.has(permit) {
-          model.surpluses.push(Surplus { permit, payment, cents })
+        if has_bounced(bounces, payment, now) { continue }
+        if past.carried_over.get(payment) is some(carried) and not past.plain.has(permit) {
+          model.surpluses.push(Surplus { payment, cents: carried.cents })
         }
 
         model.collect(coin, drawn.cents)
@@ -634,9 +638,9 @@ fn run_history(
     }
 
     for paid in past.paid.filter(each => each.tick == tick) {
-      vouched = unaware.vouches(paid.permit, paid.payment, tick)
-      if not has_bounced(bounces, paid.permit, paid.payment, now) {
-        if past.plain.has(paid.permit) {
+      vouched = unaware.vouches(paid.payment, tick)
+      if not has_bounced(bounces, paid.payment, now) {
+        if past.plain.has(paid.payment.permit) {
           model.try_paying(paid)
         } else {
           model.pay_back(paid, past, vouched)
@@ -652,17 +656,18 @@ fn run_history(
         continue
       }
 
-      (permit, payment) = world.place_of(refund.payment)
-      vouched = unaware.vouches(permit, payment, tick)
+      payment = world.id_of(refund.payment)
+      permit = payment.permit
+      vouched = unaware.vouches(payment, tick)
 
       // Spending doesn't count once a bounce may have caused it.
       deadline = world.payments[refund.payment].tick + 2
       is_let_off = has_bounces[permit]
         or bounces.any(
-          (place, when) => zone_of(place.0) == zone_of(permit) and deadline < when <= now
+          (check, when) => zone_of(check.permit) == zone_of(permit) and deadline < when <= now
         )
-      spent = if is_let_off { 0 } else { model.spent_in_time(world, permit, payment, tick) }
-      paid = model.allow(permit, payment, refund, tick, vouched, spent) else continue
+      spent = if is_let_off { 0 } else { model.spent_in_time(world, payment, tick) }
+      paid = model.allow(payment, refund, tick, vouched, spent) else continue
       model.pay_back(paid, past, vouched)
       unaware.try_paying(paid)
       model.paid.push(paid)
@@ -676,9 +681,8 @@ fn run_history(
   model.spend_all(world, now)
   model.mark_spare()
   for permit in 0..3 {
-    checks = world.payments_of(permit)
-    for check in List.filled_by(checks.size, at => at).sorted_by(each => checks[each].tick) {
-      if has_bounced(bounces, permit, check, now) { model.recover(checks, permit, check) }
+    for check in world.oldest_first(permit) {
+      if has_bounced(bounces, check, now) { model.recover(world, check) }
     }
   }
 
@@ -687,14 +691,15 @@ fn run_history(
 
 // Each cent that went back as overpaid from a bounced check takes its payer's oldest overpaid coin,
 // or else is owed back.
-fn Model.recover(edit self, checks: [DrawnPayment], permit: Int, check: Int) {
-  is_by_bank = checks[check].is_by_bank
+fn Model.recover(edit self, world: World, check: PaymentId) {
+  (permit, is_by_bank) = (check.permit, world.payment(check).is_by_bank)
   var cents = @paid
-    .filter(paid => (paid.permit, paid.payment, paid.refund.reason) == (permit, check, :overpaid))
+    .filter(paid => paid.payment == check and paid.refund.reason is :overpaid)
     .sum(paid => paid.refund.principal.units)
   for edit coin in @coins {
-    if coin.permit != permit or checks[coin.payment].is_by_bank != is_by_bank { continue }
-    if cents == 0 or not coin.is_overpaid() or coin.is_taken_off { continue }
+    is_payers =
+      coin.payment.permit == permit and world.payment(coin.payment).is_by_bank == is_by_bank
+    if cents == 0 or not is_payers or not coin.is_overpaid() or coin.is_taken_off { continue }
     coin.is_taken_off = true
     cents -= 1
   }
@@ -703,7 +708,7 @@ fn Model.recover(edit self, checks: [DrawnPayment], permit: Int, check: Int) {
   payer = if is_by_bank { "bank" } else { "builder {permit}" }
   @owed_back.push(OwedBack {
     permit: "{permit}",
-    payment: "{check}",
+    payment: "{check.number}",
     payer,
     amount: Dollars.units(cents),
   })
@@ -719,8 +724,8 @@ fn Model.mark_spare(edit self) {
   }
 }
 
-fn has_bounced(bounces: Bounces, permit: Int, payment: Int, now: Int) -> Bool {
-  bounces.get((permit, payment)) is some(tick) and tick <= now
+fn has_bounced(bounces: Bounces, payment: PaymentId, now: Int) -> Bool {
+  bounces.get(payment) is some(tick) and tick <= now
 }
 
 // What's collected, spent, held and refunded.
@@ -749,7 +754,7 @@ fn Balance.cents(self) -> List<Int> {
 fn records_with(world: World, paid: [Paid]) -> Records {
   var records = world.records()
   for each in paid {
-    record(edit records, "{each.permit}", "{each.payment}", each.refund)
+    record(edit records, "{each.payment.permit}", "{each.payment.number}", each.refund)
   }
 
   records
@@ -786,7 +791,7 @@ fn check_a_cent_more(world: World, paid_back: [DrawnRefund], bounces: Bounces) {
 
   // A fault in an earlier zone is found first.
   expected = if model.first_unclear(world, last.tick) is some(other)
-      and zone_of(other.permit) < zone_of(last.permit) {
+      and zone_of(other.payment.permit) < zone_of(last.payment.permit) {
     other.problem(:needs_home)
   } else {
     last.problem(:refund_too_large)
@@ -863,14 +868,13 @@ fn check_report(world: World, paid_back: [DrawnRefund], now: Tick, bounces: Boun
 
   var lines = List<(Text, List<Int>, List<Part>)>(), refunds = List<Refund>()
   for permit in 0..3 {
-    for tick in 0..=now {
-      for payment, drawn in world.payments_of(permit) {
-        if drawn.tick != tick or has_bounced(bounces, permit, payment, now) { continue }
-        heading = "{zone_of(permit)} {permit} {payment} {date_of(tick)} {date_of(tick + 2)}"
-        coins = model.coins_of(permit, payment)
-        lines.push((heading, tally(coins, now), pays_for(coins)))
-        refunds.append(model.refunds(world, permit, payment, now))
-      }
+    for payment in world.oldest_first(permit) {
+      tick = world.payment(payment).tick
+      if tick > now or has_bounced(bounces, payment, now) { continue }
+      heading = "{zone_of(permit)} {permit} {payment.number} {date_of(tick)} {date_of(tick + 2)}"
+      coins = model.coins_of(payment)
+      lines.push((heading, tally(coins, now), pays_for(coins)))
+      refunds.append(model.refunds(world, payment, now))
     }
   }
 
@@ -886,7 +890,7 @@ fn check_report(world: World, paid_back: [DrawnRefund], now: Tick, bounces: Boun
   var risks = List<AtRisk>()
   expect report.zones.map(line => line.zone) == ["0", "1"]
   for zone in 0..2 {
-    coins = model.coins.filter(coin => zone_of(coin.permit) == zone)
+    coins = model.coins.filter(coin => zone_of(coin.payment.permit) == zone)
     expect report.zones[zone].balance.cents() == tally(coins, now)
 
     held = coins.filter(coin => coin.is_held(now))
@@ -918,7 +922,7 @@ test "a report is as if a check had never bounced, and then as if it had never b
       is_let_off = paid.any(each => {
         each.refund.reason is :overpaid
           and problem == each.problem(:refund_too_large)
-          and bounces.any((place, tick) => place.0 == each.permit and tick <= now)
+          and bounces.any((check, tick) => check.permit == each.payment.permit and tick <= now)
       })
 
       expect is_let_off or refusal(records, date_of(now)) is not none
@@ -926,12 +930,15 @@ test "a report is as if a check had never bounced, and then as if it had never b
       debts = paid.filter(each => {
         each.refund.reason is :overpaid
           and each.tick <= now
-          and has_bounced(bounces, each.permit, each.payment, now)
+          and has_bounced(bounces, each.payment, now)
       })
 
       debtors = debts.map(each => {
-        permit = records.permits["{each.permit}"]
-        ("{each.permit}", permit.payments["{each.payment}"].payer else permit.developer)
+        permit = records.permits["{each.payment.permit}"]
+        (
+          "{each.payment.permit}",
+          permit.payments["{each.payment.number}"].payer else permit.developer,
+        )
       })
 
       expect without_debts(reconcile(records, date_of(now)), debtors)

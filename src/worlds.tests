@@ -171,22 +171,33 @@ pub fn World.payments_of(self, permit: Int) -> List<DrawnPayment> {
   @payments.filter(payment => payment.permit == permit)
 }
 
-// The permit and the id of one of the world's payments.
-pub fn World.place_of(self, payment: OneOfEight) -> (Int, Int) {
+// Which payment this is. `number` is its id in the records.
+pub data PaymentId { permit: Int, number: Int }
+
+pub fn World.id_of(self, payment: OneOfEight) -> PaymentId {
   permit = @payments[payment].permit
-  (permit, @payments[..payment].count(each => each.permit == permit))
+  PaymentId { permit, number: @payments[..payment].count(each => each.permit == permit) }
 }
 
-// The tick at which each check bounces, by its permit and id.
-pub type Bounces = Map<(Int, Int), Int>
+pub fn World.payment(self, id: PaymentId) -> DrawnPayment { @payments_of(id.permit)[id.number] }
+
+// The ids of a permit's payments, with the oldest first.
+pub fn World.oldest_first(self, permit: Int) -> List<PaymentId> {
+  List
+    .filled_by(@payments_of(permit).size, number => PaymentId { permit, number })
+    .sorted_by(id => @payment(id).tick)
+}
+
+// The tick at which each check bounces.
+pub type Bounces = Map<PaymentId, Int>
 
 pub fn World.bounces(self, drawn: [DrawnBounce]) -> Bounces {
-  Map.of(drawn, each => (@place_of(each.payment), @payments[each.payment].tick + each.wait))
+  Map.of(drawn, each => (@id_of(each.payment), @payments[each.payment].tick + each.wait))
 }
 
 pub fn with_bounces(take records: Records, bounces: Bounces) -> Records {
-  for (permit, payment), tick in bounces {
-    records.permits["{permit}"].payments["{payment}"].bounced = date_of(tick)
+  for check, tick in bounces {
+    records.permits["{check.permit}"].payments["{check.number}"].bounced = date_of(tick)
   }
 
   records
