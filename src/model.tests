@@ -148,6 +148,7 @@ fn Model.amend(edit self, plan: DrawnPlan) {
   }
 
   @permitted.push_unique(permit)
+  @settle(plan.tick)
 }
 
 // Each house gives up its newest coins if it keeps too many. Then each overpaid coin looks for a
@@ -389,16 +390,11 @@ fn Model.most(
   }
 }
 
-// How many cents a model that knows of no bounce would let a payment pay back as overpaid.
-fn Model.vouches(self, payment: PaymentId, tick: Int) -> Int {
-  if @refused.has(payment) { 0 } else { @most(payment, :overpaid, none, tick) }
-}
-
 // Pays a refund, unless it or one of its payment's earlier ones would be refused.
 fn Model.try_paying(edit self, paid: Paid) {
   most = @most(paid.payment, paid.refund.reason, paid.home, paid.tick)
   if paid.refund.principal.units > most { @refused.push(paid.payment) }
-  if not @refused.has(paid.payment) { @pay_back(paid, Past {}, 0) }
+  if not @refused.has(paid.payment) { @pay_back(paid) }
 }
 
 // As much of a drawn refund as can be paid.
@@ -425,7 +421,7 @@ fn Model.allow(
   Paid { payment, tick, refund, most, home: drawn.home }
 }
 
-fn Model.pay_back(edit self, paid: Paid, past: Past, vouched: Int) {
+fn Model.pay_back(edit self, paid: Paid, vouched: Int = 0, carried_over: CarriedOver? = none) {
   (payment, cents) = (paid.payment, paid.refund.principal.units)
   var moved = 0
   if paid.refund.reason is :overpaid {
@@ -446,7 +442,7 @@ fn Model.pay_back(edit self, paid: Paid, past: Past, vouched: Int) {
   } else if cents > @most(payment, :unspent, paid.home, paid.tick) {
     @is_undone = true
     return
-  } else if past.carried_over.get(payment) is some(carried) {
+  } else if carried_over is some(carried) {
     if carried.cents > 0 and carried.bounce <= paid.tick { @place_carried_over(payment) }
   }
 
@@ -600,6 +596,10 @@ fn run_model(world: World, paid_back: [DrawnRefund], now: Tick, bounces: Bounces
   run_history(world, paid_back, now, bounces, past)
 }
 
+// One telling of a world's history, up to `now`, in which the checks that have bounced by then were
+// never made. `unaware` knows of no bounce, and follows only the permits that have had one.
+data History { world: World, bounces: Bounces, now: Tick, past: Past, model: Model, unaware: Model }
+
 fn run_history(
   world: World,
   paid_back: [DrawnRefund],
@@ -607,86 +607,101 @@ fn run_history(
   bounces: Bounces,
   past: Past,
 ) -> Model {
-  // A second model knows of no bounce. It's only needed for the permits that have had one.
-  is_all_payers = world.unspent_goes_to is :payer
-  var model = Model { is_all_payers, is_undone: past.is_undone }, unaware = Model { is_all_payers }
-  has_bounces =
-    [0, 1, 2].map(permit => bounces.any((check, tick) => check.permit == permit and tick <= now))
+  empty = Model { is_all_payers: world.unspent_goes_to is :payer }
+  model = Model { ..empty, is_undone: past.is_undone }
+  var history = History { world, bounces, now, past, model, unaware: empty }
   for tick in 0..=now {
     for permit in 0..3 {
-      if world.plan_at(permit, tick) is some(plan) {
-        model.amend(plan)
-        model.settle(tick)
-        if has_bounces[permit] {
-          unaware.amend(plan)
-          unaware.settle(tick)
-        }
-      }
-
+      if world.plan_at(permit, tick) is some(plan) { history.amend(plan) }
       for payment in world.oldest_first(permit) {
-        drawn = world.payment(payment)
-        if drawn.tick != tick { continue }
-        coin = Coin { payment, tick, named: world.named_by(drawn) }
-        if has_bounces[permit] { unaware.collect(coin, drawn.cents) }
-        if has_bounced(bounces, payment, now) { continue }
-        if past.carried_over.get(payment) is some(carried) and not past.plain.has(permit) {
-          model.surpluses.push(Surplus { payment, cents: carried.cents })
-        }
-
-        model.collect(coin, drawn.cents)
+        if world.payment(payment).tick == tick { history.collect(payment) }
       }
     }
 
-    for paid in past.paid.filter(each => each.tick == tick) {
-      vouched = unaware.vouches(paid.payment, tick)
-      if not has_bounced(bounces, paid.payment, now) {
-        if past.plain.has(paid.payment.permit) {
-          model.try_paying(paid)
-        } else {
-          model.pay_back(paid, past, vouched)
-        }
-      }
-
-      unaware.try_paying(paid)
-      model.paid.push(paid)
+    for paid in past.paid.filter(each => each.tick == tick) { history.pay_back(paid) }
+    for drawn in paid_back.sorted_by(each => each.payment) {
+      if history.draw(drawn, tick) is some(paid) { history.pay_back(paid) }
     }
 
-    for refund in paid_back.sorted_by(each => each.payment) {
-      if tick <= past.until or world.payments[refund.payment].tick + refund.wait != tick {
-        continue
-      }
+    history.model.note_kept(tick)
+  }
 
-      payment = world.id_of(refund.payment)
-      permit = payment.permit
-      vouched = unaware.vouches(payment, tick)
+  history.model.close(world, bounces, now)
+  history.model
+}
 
-      // Spending doesn't count once a bounce may have caused it.
-      deadline = world.payments[refund.payment].tick + 2
-      is_let_off = has_bounces[permit]
-        or bounces.any(
-          (check, when) => zone_of(check.permit) == zone_of(permit) and deadline < when <= now
-        )
-      spent = if is_let_off { 0 } else { model.spent_in_time(world, payment, tick) }
-      paid = model.allow(payment, refund, tick, vouched, spent) else continue
-      model.pay_back(paid, past, vouched)
-      unaware.try_paying(paid)
-      model.paid.push(paid)
-    }
+fn History.has_bounces(self, permit: Int) -> Bool {
+  @bounces.any((check, tick) => check.permit == permit and tick <= @now)
+}
 
-    for edit coin in model.coins {
-      if coin.is_in_time(tick) { coin.was_kept = coin.is_kept() }
+fn History.amend(edit self, plan: DrawnPlan) {
+  @model.amend(plan)
+  if @has_bounces(plan.permit) { @unaware.amend(plan) }
+}
+
+fn History.collect(edit self, payment: PaymentId) {
+  drawn = @world.payment(payment)
+  coin = Coin { payment, tick: drawn.tick, named: @world.named_by(drawn) }
+  if @has_bounces(payment.permit) { @unaware.collect(coin, drawn.cents) }
+  if has_bounced(@bounces, payment, @now) { return }
+  if @past.carried_over.get(payment) is some(carried) and not @past.plain.has(payment.permit) {
+    @model.surpluses.push(Surplus { payment, cents: carried.cents })
+  }
+
+  @model.collect(coin, drawn.cents)
+}
+
+// How many cents a payment could pay back as overpaid if no bounce had been entered.
+fn History.vouched(self, payment: PaymentId, tick: Int) -> Int {
+  if @unaware.refused.has(payment) { 0 } else { @unaware.most(payment, :overpaid, none, tick) }
+}
+
+fn History.pay_back(edit self, paid: Paid) {
+  payment = paid.payment
+  if not has_bounced(@bounces, payment, @now) {
+    if @past.plain.has(payment.permit) {
+      @model.try_paying(paid)
+    } else {
+      @model.pay_back(paid, @vouched(payment, paid.tick), @past.carried_over.get(payment))
     }
   }
 
-  model.spend_all(world, now)
-  model.mark_spare()
+  @unaware.try_paying(paid)
+  @model.paid.push(paid)
+}
+
+// As much of a drawn refund as can be paid, if this is its tick and the past hasn't settled it.
+fn History.draw(self, drawn: DrawnRefund, tick: Int) -> Paid? {
+  made = @world.payments[drawn.payment].tick
+  if tick <= @past.until or tick != made + drawn.wait { return none }
+  payment = @world.id_of(drawn.payment)
+  spent = if @is_let_off(payment) { 0 } else { @model.spent_in_time(@world, payment, tick) }
+  @model.allow(payment, drawn, tick, @vouched(payment, tick), spent)
+}
+
+// Spending doesn't count once a bounce may have caused it.
+fn History.is_let_off(self, payment: PaymentId) -> Bool {
+  (zone, deadline) = (zone_of(payment.permit), @world.payment(payment).tick + 2)
+  @has_bounces(payment.permit)
+    or @bounces.any((check, tick) => zone_of(check.permit) == zone and deadline < tick <= @now)
+}
+
+// Call this at the end of each tick.
+fn Model.note_kept(edit self, tick: Int) {
+  for edit coin in @coins {
+    if coin.is_in_time(tick) { coin.was_kept = coin.is_kept() }
+  }
+}
+
+// Works out what a report adds to the history: the spending, and the debts.
+fn Model.close(edit self, world: World, bounces: Bounces, now: Tick) {
+  @spend_all(world, now)
+  @mark_spare()
   for permit in 0..3 {
     for check in world.oldest_first(permit) {
-      if has_bounced(bounces, check, now) { model.recover(world, check) }
+      if has_bounced(bounces, check, now) { @recover(world, check) }
     }
   }
-
-  model
 }
 
 // Each cent that went back as overpaid from a bounced check takes its payer's oldest overpaid coin,
