@@ -72,7 +72,7 @@ pub fn Allowance.take_back(
   }
 
   spec is_all_there = every id: Text { total_for(charges, id) <= within(reach, shares, id) }
-  spec is_all_listed = every id: Text { stake_in(shares, id) <= total_for(charges, id) }
+  spec is_all_listed = every id: Text { kept_in(shares, id) <= total_for(charges, id) }
   claim if is_all_there and amount <= charges.sum(part => part.amount) { result is not none }
   claim if is_all_listed and amount <= total_kept(shares) { result is not none }
 
