@@ -283,13 +283,20 @@ test "an unspent refund needs despite_spending if a bounced check had covered th
   expect outline(records, "2025-03-02").has("annex lacks 1000.00")
 }
 
-// R-3 comes after the bounce, and is 1,000 overpaid. That goes to lot 2, and then the rest moves to
-// lot 3. R-2's refund is there so that the permit needs an allowance for the bounce.
+// R-3 is 1,000 overpaid, but only after the last bounce. That goes to lot 2, and then the rest
+// moves to lot 3. R-2's refund is there so that the permit needs an allowance for a bounce.
 test "a payment that carries nothing over a bounce isn't held to its latest charges" {
   var records = paid_twice()
   records.rules.unspent_goes_to = :payer
   pay_back(edit records, "R-2", "2020-02-10", 4000)
+  plan(edit records, "2020-02-25", ["house", "flat"])
   pay(edit records, "R-3", "2020-03-01", 5000)
+  if each(false, true) {
+    pay(edit records, "R-4", "2020-03-10", 1)
+    bounce(edit records, "R-4", "2020-03-20")
+  }
+
+  plan(edit records, "2020-03-25", ["house"])
   plan(edit records, "2020-04-01", ["house", "flat"])
   plan(edit records, "2020-05-01", ["", "flat", "house"])
   return_unspent(edit records, "R-3", "2025-04-01", 4000, "lot 3")
