@@ -83,6 +83,6 @@ There are none.
 - That debt comes off the principal of the same payer's overpaid refunds on the same permit, with the oldest payment and the oldest bounced check first. A check's age goes by its own date and then its id, and not by when it bounced. Only what's left is listed, and earns interest.
 - What's taken off is still overpaid in every other way. It may be recorded as paid back, and it pays for a later charge, and either way the debt is owed again.
 - Another payment's unspent refund is judged as if the check had never been made. So it's refused if its money now counts as spent, or no longer pays for the home that it names.
-- Another payment's overpaid refund is accepted if it would be with all of the permit's bounces entered, on the day before one of them, or with none entered. No other mix is tried. The last two apply only to a permit whose refunds are refused without them:
+- Another payment's overpaid refund is accepted if it would be with all of the permit's bounces entered, on the day before one of them, or with none entered. No other mix is tried. The last two apply only to a permit whose refunds are refused without them, and if they're refused with both, they're tried with nothing carried over. That can change which home an earlier refund came from.
   - What could be paid back on the day before a bounce is carried over, even if it's paid after the bounce, or is more than would have been overpaid without that check. From the bounce on, that money is taken to be in the charges that its payment had paid most recently, so it's lost if those go back unspent. An unspent refund from before the bounce doesn't hold it to those charges, so a bounce after an unspent refund can let a late overpaid refund come out of another home's money.
   - A refund that would be good with no bounce entered stands if its payment's earlier refunds would be too. Another payment's refund that wouldn't be is left out when that's judged. It comes from what's still overpaid, and then from any of the payment's charges, the most recent first. If unspent fees go to owners, it passes over money that has gone back unspent. If they go to the payer, one that's good only in this way comes from the latest charges even if they've gone back.

@@ -303,3 +303,20 @@ test "a payment that carries nothing over a bounce isn't held to its latest char
   pay_back(edit records, "R-3", "2025-05-01", 1000)
   expect who_paid(records, "2025-05-01") == ["R-3 lot 3 4000.00"]
 }
+
+// If R-2's overpayment is carried over, its refund takes 1,000 from lot 2. If it's only vouched
+// for, it takes the place of what went back for lot 3, and lot 2 keeps more.
+test "an unspent refund that's good only with nothing carried over a bounce is accepted" {
+  var records = district()
+  records.rules.unspent_goes_to = :payer
+  plan(edit records, "2020-02-01", ["house", "house", "house"])
+  pay(edit records, "R-1", "2020-02-01", 8000)
+  pay(edit records, "R-2", "2020-02-05", 12000)
+  bounce(edit records, "R-1", "2020-02-20")
+  return_unspent(edit records, "R-2", "2025-03-01", 1000, "lot 3")
+  plan(edit records, "2025-03-10", ["house", "house"])
+  pay_back(edit records, "R-2", "2025-04-01", 4000)
+  expect who_paid(records, "2025-04-01") == ["R-2 lot 1 4000.00", "R-2 lot 2 3000.00"]
+  return_unspent(edit records, "R-2", "2025-05-01", 3500, "lot 2")
+  expect who_paid(records, "2025-05-01") == ["R-2 lot 1 4000.00", "R-2 lot 2 4000.00"]
+}

@@ -4,7 +4,7 @@ import ./helpers { record, refusal }
 import ./impact_fees { reconcile }
 import ./model/coins { Paid }
 import ./model/expected { days_in_tick, first_unclear, pays_for, refunds_from, tally }
-import ./model/history { DrawnRefund, has_bounced, run_model }
+import ./model/history { DrawnRefund, has_bounced, is_good_by_vouching, run_model }
 import ./money { Dollars }
 import ./records { PaidRefund, Records }
 import ./refunds { Refund }
@@ -46,13 +46,22 @@ fn check_a_cent_more(world: World, paid_back: [DrawnRefund], bounces: Bounces) {
   var paid = run_model(world, paid_back, 7, bounces).paid
   last = paid.pop() else return
   refund = PaidRefund { ..last.refund, principal: Dollars.units(last.most + 1) }
-  records = with_bounces(records_with(world, paid + [Paid { ..last, refund }]), bounces)
+  paid.push(Paid { ..last, refund })
+  records = with_bounces(records_with(world, paid), bounces)
   model = run_model(world, paid_back, last.tick, bounces)
   if model.is_undone { return }
 
   // Whatever is accepted without the bounced checks is accepted with them.
   if bounces.any((_, tick) => tick <= last.tick)
       and refusal(without_bounced(records, last.tick), refund.date) is none {
+    return
+  }
+
+  // With nothing carried over, a payer's late refund may have left this home the cent.
+  if model.is_all_payers
+      and refund.reason is :unspent
+      and is_good_by_vouching(world, paid, last.tick, bounces, last.payment.permit) {
+    expect refusal(records, refund.date) is none
     return
   }
 

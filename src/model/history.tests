@@ -23,7 +23,8 @@ data Past {
   until: Int = -1,
   paid: List<Paid> = [],
   carried_over: Map<PaymentId, CarriedOver> = Map(),
-  plain: List<Int> = [],  // The permits whose refunds are tried with no allowance for bounces.
+  plain: List<Int> = [],      // The permits whose refunds are tried with nothing carried over.
+  is_vouching: Bool = false,  // Whether those are still vouched for.
   is_undone: Bool = false,
 }
 
@@ -60,6 +61,18 @@ pub fn run_model(
   if plain.refused.is_empty() { return plain }
   past.plain.retain(permit => plain.refused.all(payment => payment.permit != permit))
   run_history(world, paid_back, now, bounces, past)
+}
+
+// Whether a permit's refunds are all good if they're vouched for, but nothing is carried over.
+pub fn is_good_by_vouching(
+  world: World,
+  paid: [Paid],
+  now: Tick,
+  bounces: Bounces,
+  permit: Int,
+) -> Bool {
+  past = Past { until: now, paid, plain: [0, 1, 2], is_vouching: true }
+  run_history(world, [], now, bounces, past).refused.all(payment => payment.permit != permit)
 }
 
 // How many of a payment's cents have gone back as overpaid, or still could.
@@ -140,7 +153,7 @@ fn History.pay_back(edit self, paid: Paid) {
   payment = paid.payment
   if not has_bounced(@bounces, payment, @now) {
     if @past.plain.has(payment.permit) {
-      @model.try_paying(paid)
+      @model.try_paying(paid, if @past.is_vouching { @vouched(payment, paid.tick) } else { 0 })
     } else {
       pay_back(edit @model, paid, @vouched(payment, paid.tick), @past.carried_over.get(payment))
     }
@@ -151,10 +164,11 @@ fn History.pay_back(edit self, paid: Paid) {
 }
 
 // Pays a refund, unless it or one of its payment's earlier ones would be refused.
-fn Model.try_paying(edit self, paid: Paid) {
-  most = most_payable(self, paid.payment, paid.refund.reason, paid.home, paid.tick)
+fn Model.try_paying(edit self, paid: Paid, vouched: Int = 0) {
+  var most = most_payable(self, paid.payment, paid.refund.reason, paid.home, paid.tick)
+  if paid.refund.reason is :overpaid { most = max(most, vouched) }
   if paid.refund.principal.units > most { @refused.push(paid.payment) }
-  if not @refused.has(paid.payment) { pay_back(edit self, paid) }
+  if not @refused.has(paid.payment) { pay_back(edit self, paid, vouched) }
 }
 
 // As much of a drawn refund as can be paid, if this is its tick and the past hasn't settled it.
